@@ -1,0 +1,19 @@
+// These tests break each rule in `State.rules` on purpose. The routes never do, so nothing else
+// would notice if a rule were weakened or removed.
+import ./library { Work }
+
+// Returns whether the rules let `user_id` make this edit. The rabbi's id is "rabbi".
+fn is_allowed(user_id: Str, make_edit: fn(edit State)) -> Bool {
+  before = State {}
+  role = if user_id == "rabbi" { rabbi_role } else { 0 }
+  var after = copy before, tx = saved_state.fake_tx(user_id, Moment.epoch(), role)
+  make_edit(edit after)
+  saved_state.run_rules(before, after, edit tx)
+  tx.broken_rule is none
+}
+
+test "only the rabbi changes the tables" {
+  ruth = Work { name: "Ruth", abbreviations: [], chapters: [22, 23, 18, 22] }
+  expect is_allowed("rabbi", state => state.library.works.put("ruth", ruth))
+  expect not is_allowed("ann", state => state.library.works.put("ruth", ruth))
+}
