@@ -1,11 +1,17 @@
-// Signing up, logging in and leaving.
+// Joining by the rabbi's invitation, logging in and leaving.
+import codec
+import error
+import json { Json }
+import sha256
 import server/account
-import server/http { Anyone, NoLimit, Request, Response, SignedIn }
+import server/http { Anyone, Created, NoLimit, Request, Response, SignedIn, Staff }
 import server/members
+import server/saved_state
 import server/verbs { Verbs }
-import ./state { database }
+import ./state { database, Invitation, rabbi_role }
 
 pub fn add_routes(edit router: http.Router<Text>) {
+  router.write("POST /invitations", invite)
   router.write("POST /logout", log_out)
 
   // These hash a password, so they get a longer time limit.
@@ -16,10 +22,55 @@ pub fn add_routes(edit router: http.Router<Text>) {
   })
 }
 
-// server/members limits these two itself. Give any other route that lets anyone write a rate limit
-// (`stet doc http.Limit`).
-fn join(_: Anyone<NoLimit>, request: Request) -> Response {
-  members.sign_up_by_name(request, database)
+const invitation_lifetime = 30 * 24h
+
+data NewInvitation is Json { code: Text, expires: Moment }
+
+fn invite(rabbi: Staff<Text>, request: Request) -> Response {
+  code = codec.hex(Random.bytes(16))
+  database.write(request, rabbi, (state, tx) => {
+    for (hash, invitation) in state.invitations.all().to_list() {
+      if invitation.has_expired(tx.now) { state.invitations.remove(hash) }
+    }
+
+    expires = tx.now + invitation_lifetime
+    state.invitations.put(sha256.sha256(code), Invitation { by: tx.user_id, expires })
+    tx.mark_response_secret()
+    Created(NewInvitation { code, expires }).respond()
+  })
+}
+
+// An invitation lapses with the account of the rabbi who made it.
+fn check_invitation(found: Invitation?, accounts: members.Members, now: Moment) {
+  is_open = found is some(invitation)
+    and not invitation.has_expired(now)
+    and accounts.get(invitation.by) is some(maker)
+    and maker.role >= rabbi_role
+    and not maker.disabled
+  if not is_open {
+    fail error.forbidden("That invitation is unknown, used or expired.", code: "bad_invitation")
+  }
+}
+
+data Join is Json { name: Text, password: account.Password, invitation: Text }
+
+// server/members limits the rate of this route and the next.
+fn join(_: Anyone<NoLimit>, request: Request, form: Join) -> Response {
+  hash = sha256.sha256(form.invitation)
+
+  // Check this first too, or the sign-up's 409 would tell a stranger which names are taken.
+  check_invitation(database.state().invitations.get(hash), database.members(), Clock.now())
+  login = members.Login(form.name, form.password)
+  members.sign_up_and_log_in(
+    request,
+    login,
+    database,
+    (saved_state.Draft { state, tx }, member) => {
+      check_invitation(state.invitations.get(hash), tx.members, tx.now)
+      state.invitations.remove(hash)
+      member.to_member().to_response(201)
+    },
+  )
 }
 
 fn log_in(_: Anyone<NoLimit>, request: Request) -> Response {

@@ -17,3 +17,9 @@ test "only the rabbi changes the tables" {
   expect is_allowed("rabbi", state => state.library.works.put("ruth", ruth))
   expect not is_allowed("ann", state => state.library.works.put("ruth", ruth))
 }
+
+test "only the rabbi invites" {
+  invitation = Invitation { by: "rabbi", expires: Moment.epoch() }
+  expect is_allowed("rabbi", state => state.invitations.put([0; 32], invitation))
+  expect not is_allowed("ann", state => state.invitations.put([0; 32], invitation))
+}

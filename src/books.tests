@@ -1,0 +1,19 @@
+import server/scenarios { anonymous, kill, start }
+import ./scenes { log_in, sign_up, with_server }
+
+const ruth = `{"name":"Ruth","chapters":[22,23,18,22]}`
+
+test "only the rabbi supplies a book, and it survives a crash" with scenarios {
+  with_server(() => {
+    rabbi = log_in("rabbi")
+    expect anonymous().put("/books/ruth", ruth).status() == 401
+    expect sign_up(rabbi, "ann").put("/books/ruth", ruth).status() == 403
+    expect rabbi.put("/books/ruth", `{"name":"Ruth","chapters":[22,0]}`).status() == 400
+    expect rabbi.put("/books/ruth", `{"name":"Ruth","chapters":[]}`).status() == 400
+    expect rabbi.put("/books/ruth", ruth).status() == 201
+
+    kill()
+    start([])
+    expect rabbi.put("/books/ruth", ruth).status() == 200
+  })
+}
