@@ -1,6 +1,120 @@
 // Chapters and verses, within one book.
+//
+// A citation is stored as a Range, which has the numbers that its author wrote. To count or compare
+// verses it's turned into a Span, by the chapter lengths of the day. So if the rabbi corrects a
+// length, older citations don't slide onto other verses.
 
 pub type ChapterLength = Int where 1 <= it <= 1_000
 
 // How many verses each chapter of a book has, starting with chapter 1.
 pub type Chapters = List<ChapterLength> where 1 <= it.size <= 1_000
+
+// With no verse, it's the chapter's first verse when it begins a range, and its last when it ends
+// one.
+pub data Place { chapter: Int, verse: Int? }
+
+pub data Range { first: Place, last: Place }
+
+// Counting a book's verses from 0, these are the ones from `start` up to but not including `end`.
+pub data Span { start: Size, end: Size }
+
+pub type Fault =
+  | no_chapter(chapter: Int)
+  | no_verse(chapter: Int, verse: Int, length: Int)
+  | backwards
+
+pub spec fn has_verse(chapters: Chapters, chapter: Int, verse: Int) -> Bool {
+  1 <= chapter <= chapters.size and 1 <= verse <= chapters[chapter - 1]
+}
+
+pub spec fn position(chapters: Chapters, chapter: Int, verse: Int) -> Int {
+  chapters[..chapter - 1].sum() + verse - 1
+}
+
+pub spec fn Span.has(self, at: Int) -> Bool { @start <= at < @end }
+
+// What a reader takes the range to mean, which needs no table.
+pub spec fn Range.includes(self, chapter: Int, verse: Int) -> Bool {
+  has_begun =
+    chapter > @first.chapter or (chapter == @first.chapter and verse >= (@first.verse else verse))
+  has_ended =
+    chapter > @last.chapter or (chapter == @last.chapter and verse > (@last.verse else verse))
+  has_begun and not has_ended
+}
+
+// Returns why the range is impossible, or none if it's a good one.
+pub fn Range.fault(self, chapters: Chapters) -> Fault? {
+  claim (result is none)
+    == (has_verse(chapters, @first.chapter, @first.verse else 1)
+      and has_verse(chapters, @last.chapter, @last.verse else 1)
+      and @includes(@first.chapter, @first.verse else 1))
+
+  if @first.fault(chapters) is some(fault) { return fault }
+  if @last.fault(chapters) is some(fault) { return fault }
+  if @last.chapter < @first.chapter { return :backwards }
+  if @last.chapter == @first.chapter
+      and @last.verse is some(last)
+      and last < (@first.verse else 1) {
+    return :backwards
+  }
+
+  none
+}
+
+fn Place.fault(self, chapters: Chapters) -> Fault? {
+  if not (1 <= @chapter <= chapters.size) { return :no_chapter(@chapter) }
+  verse = try @verse
+  length = chapters[@chapter - 1]
+  if 1 <= verse <= length { none } else { :no_verse(@chapter, verse, length) }
+}
+
+// Returns the verses that the tables have between the range's ends. An end may be missing from
+// them, if they've been corrected since the range was accepted.
+pub fn Range.span(self, chapters: Chapters) -> Span {
+  claim every chapter: Int, verse: Int {
+    if has_verse(chapters, chapter, verse) {
+      result.has(position(chapters, chapter, verse)) == @includes(chapter, verse)
+    }
+  }
+
+  claim result.end <= chapters.sum()
+
+  verses_skipped = if @first.verse is some(verse) and verse > 1 { verse - 1 } else { 0 }
+  Span {
+    start: count_through(chapters, @first.chapter, verses_skipped),
+    end: count_through(chapters, @last.chapter, @last.verse),
+  }
+}
+
+// Counts the book's verses up to and including this one, or with no verse, to the chapter's end.
+fn count_through(chapters: Chapters, chapter: Int, verse: Int?) -> Size {
+  if chapter < 1 { return 0 }
+  if chapter > chapters.size { return chapters.sum() }
+  length = chapters[chapter - 1]
+  chapters[..chapter - 1].sum() + (verse else length).clamp(0, length)
+}
+
+pub fn Span.size(self) -> Size { max(@end - @start, 0) }
+
+// Counts the verses that are in both.
+pub fn Span.shared_with(self, other: Span) -> Size {
+  claim (result > 0) == any at: Int { @has(at) and other.has(at) }
+
+  spec first = max(@start, other.start)
+  prove if first < min(@end, other.end) { @has(first) and other.has(first) }
+  max(min(@end, other.end) - max(@start, other.start), 0)
+}
+
+// The usual way to write it, as in 1:26-2:3.
+pub fn Range.text(self) -> Text {
+  if @first == @last { return @first.text() }
+  if @first.chapter == @last.chapter and @first.verse is not none {
+    return if @last.verse is some(verse) { "{@first.text()}-{verse}" } else { "{@first.text()}ff" }
+  }
+
+  "{@first.text()}-{@last.text()}"
+}
+
+fn Place.text(self) -> Text {
+  if @verse is some(verse) { "{@chapter}:{verse}" } else { "{@chapter}" }
+}
