@@ -17,3 +17,21 @@ test "only the rabbi supplies a book, and it survives a crash" with scenarios {
     expect rabbi.put("/books/ruth", ruth).status() == 200
   })
 }
+
+test "members can list the books, and no two books share a name" with scenarios {
+  with_server(() => {
+    rabbi = log_in("rabbi")
+    expect rabbi.put("/books/ruth", ruth).status() == 201
+    expect rabbi.put("/books/rut", `{"name":"Rut","abbreviations":["RUTH."],"chapters":[1]}`)
+        .status()
+      == 409
+    expect rabbi.put("/books/rut", `{"name":"1:2","chapters":[1]}`).text_at("error") == "bad_name"
+
+    // One book may list a name twice.
+    expect rabbi.put("/books/ruth", `{"name":"Ruth","abbreviations":["Ru","Ru."],"chapters":[22]}`)
+        .status()
+      == 200
+    expect sign_up(rabbi, "ann").get("/books").json_at("books")
+      == `[{"id":"ruth","name":"Ruth","abbreviations":["Ru","Ru."],"chapters":[22]}]`
+  })
+}

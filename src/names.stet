@@ -1,0 +1,51 @@
+// How the name of a book or a commentary is recognized, in full or abbreviated.
+import ./tokens { Token }
+
+pub const max_words = 8
+
+// The fewest letters that a word can be cut down to, unless the rabbi lists the abbreviation.
+const stem_size = 3
+
+// A name's words and numbers, without its case, accents and punctuation.
+pub data Name { words: List<Text> }
+
+// Returns none unless the tokens have the shape of a name: a few words and numbers, where a word
+// may be followed by a period, a comma or a hyphen.
+pub fn Name.of(parts: [Token]) -> Name? {
+  var words = List<Text>()
+  for at, token in parts {
+    if token.kind is :word | :number {
+      words.push(token.key)
+    } else if at == 0 or parts[at - 1].kind is not :word or not token.is_one_of([".", ",", "-"]) {
+      return none
+    }
+  }
+
+  if words.size > max_words or not parts.any(token => token.kind is :word) { return none }
+  if words.size > 1 and words[0] == "i" { words[0] = "1" }
+  if words.size > 1 and words[0] == "ii" { words[0] = "2" }
+  Name { words }
+}
+
+pub fn Name.read(text: Str) -> Name? { Name.of(tokens.split(text)) }
+
+pub fn Name.key(self) -> Text { @words.join(" ") }
+
+// A name has the same stem as everything that it abbreviates.
+pub fn Name.stem(self) -> Text { @words.map(word => word_stem(word)).join(" ") }
+
+fn word_stem(word: Str) -> Text {
+  var stem = ""
+  for c in word.char_list().first_items(stem_size) { stem.push_char(c) }
+  stem
+}
+
+// As Gen. Rab. does Genesis Rabbah.
+pub fn Name.abbreviates(self, full: Name) -> Bool {
+  if @words.size != full.words.size { return false }
+  for at, word in @words {
+    if not full.words[at].starts_with(word) { return false }
+  }
+
+  @stem() == full.stem()
+}
