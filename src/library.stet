@@ -1,7 +1,7 @@
 // The tables that the rabbi supplies.
 import server/store
 import ./names { Name }
-import ./verses { Chapters }
+import ./verses { Chapters, Range }
 
 // The rabbi chooses a work's id. It stays the same when the work is renamed or corrected.
 pub type WorkId = Text
@@ -15,6 +15,8 @@ pub data Work { name: WorkName, abbreviations: Abbreviations, chapters: Chapters
 fn Work.names(self) -> List<Name> {
   ([@name] + @abbreviations).filter_map(spelling => Name.read(spelling))
 }
+
+pub data Passage { work: Text, range: Range }
 
 pub data WorkIndexes { name: store.Index<Text>, stem: store.Index<Text> }
 

@@ -1,7 +1,8 @@
 // How the name of a book or a commentary is recognized, in full or abbreviated.
 import ./tokens { Token }
 
-pub const max_words = 8
+const max_words = 8
+pub const max_tokens = 2 * max_words  // Each word may have a mark after it.
 
 // The fewest letters that a word can be cut down to, unless the rabbi lists the abbreviation.
 const stem_size = 3

@@ -2,8 +2,9 @@
 import ./tokens { Token }
 import ./verses { Place, Range }
 
-// What's written just after the numbers. `following` is "ff", and `time` is "am" or "pm".
-pub type Ending = plain | following | time | garbled
+// What's written just after the numbers. `following` is "ff", `time` is "am" or "pm", and `ordinal`
+// is as in "2nd".
+pub type Ending = plain | following | time | ordinal | garbled
 
 // One end of a range as it's written: a number, or two with a colon or a period between them.
 // `next` is the first token after it.
@@ -52,6 +53,7 @@ fn ending_at(all: [Token], at: Int) -> (Ending, Size) {
   }
 
   if token.gap is :space { return (:plain, 0) }
+  if token.is_one_of(["st", "nd", "rd", "th"]) { return (:ordinal, 1) }
 
   // Half a verse, as in 2:4a, counts as the whole of it.
   (if token.is_one_of(["a", "b", "c"]) { :plain } else { :garbled }, 1)
@@ -71,7 +73,7 @@ pub fn range_of(from: Point, to: Point?, chapter: Int?) -> Range? {
 }
 
 fn Point.place(self, chapter: Int?) -> Place? {
-  if @ending is :garbled { return none }
+  if @ending is :ordinal | :garbled { return none }
   if @minor is none and chapter is some(current) {
     return Place { chapter: current, verse: @major }
   }

@@ -15,6 +15,8 @@ pub data Place { chapter: Int, verse: Int? }
 
 pub data Range { first: Place, last: Place }
 
+pub fn Range.names_a_verse(self) -> Bool { @first.verse is not none or @last.verse is not none }
+
 // Counting a book's verses from 0, these are the ones from `start` up to but not including `end`.
 pub data Span { start: Size, end: Size }
 

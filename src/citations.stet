@@ -1,0 +1,212 @@
+// Finds the citations in a text, and checks each against the rabbi's tables.
+import json { Json }
+import unicode
+import ./library { Library, Passage, Work }
+import ./names { Name }
+import ./numbers { Point }
+import ./tokens { Token }
+import ./verses { Fault, Range }
+
+pub data Citation { written: Text, passage: Passage }
+
+pub type Mistake =
+  | unknown_name
+  | ambiguous_name
+  | no_such_chapter
+  | no_such_verse
+  | backwards_range
+  | crosses_books
+  | unreadable
+
+// Something for the author to correct. `at` counts characters from the start of the text.
+pub data Problem is Json { written: Text, at: Int, code: Mistake, message: Text }
+
+pub data Scan { citations: List<Citation> = [], problems: List<Problem> = [] }
+
+pub fn scan(tables: Library, text: Str) -> Scan {
+  source = Source { tables, text, tokens: tokens.split(text) }
+  var found = Scan {}, at: Size = 0
+  while at < source.tokens.size { at = source.read_citation(at, edit found) else (at + 1) }
+  found
+}
+
+// Every position below is an index into `tokens`.
+type Source { tables: read Library, text: Str, tokens: List<Token> }
+
+// A name in the text, which may mean any of `works`.
+data Mention { name: Name, works: List<(Text, Work)>, next: Size }
+
+// One range of a citation, as it's written. `to` is none if it's a single verse or chapter.
+data Item { start: Size, from: Point, to: Point? = none, crosses_books: Bool = false }
+
+fn Item.next(self) -> Size { (@to else @from).next }
+
+// Reads the citation that begins here, if one does, and returns where it ends.
+fn Source.read_citation(self, start: Size, edit found: Scan) -> Size? {
+  mention =
+    @mention_at(start, before_number: true) else return @read_unknown_name(start, edit found)
+  point = try numbers.point_at(@tokens, mention.next)
+  if not @is_citation(start, mention, point) { return none }
+
+  [(id, work)] = mention.works else {
+    choices = mention.works.map(((_, choice)) => choice.name).join(" or ")
+    found.problems.push(@problem(start, point.next, :ambiguous_name, "This could be {choices}."))
+    return point.next
+  }
+
+  // In a book of one chapter, such as Obadiah, a lone number is a verse.
+  only_chapter: Int? = if work.chapters.size == 1 { 1 } else { none }
+  var item = @item(start, point, id), chapter = only_chapter
+  loop {
+    range = numbers.range_of(item.from, item.to, chapter)
+    @record(item, range, id, work, edit found)
+
+    // In Gen 1:1, 3; 4, the 3 is a verse and the 4 is a chapter.
+    end = item.next()
+    item = @next_item(end, id) else return end
+    chapter = only_chapter
+    if range is some(previous) and previous.names_a_verse() and @tokens[end].key != ";" {
+      chapter = previous.last.chapter
+    }
+  }
+}
+
+// Returns the longest name that begins here.
+fn Source.mention_at(self, start: Size, before_number: Bool) -> Mention? {
+  if @tokens.get(start)?.kind is not some(:word | :number) { return none }
+  for next in reverse start + 1..min(start + names.max_tokens, @tokens.size) + 1 {
+    if before_number and @tokens.get(next)?.kind is not some(:number) { continue }
+    name = Name.of(without_lead_in(@tokens[start..next])) else continue
+    works = @tables.works_called(name)
+    if not works.is_empty() { return Mention { name, works, next } }
+  }
+
+  none
+}
+
+const chapter_words: [Str; 4] = ["chapter", "chapters", "chap", "ch"]
+
+// Drops what may stand between a name and its numbers, as in "*Genesis* (1:1)" or "Genesis ch. 1".
+fn without_lead_in(parts: [Token]) -> [Token] {
+  last = parts.find_last_where(token => {
+    not token.is_one_of([".", ",", "*", "_", "(", "["]) and not token.is_one_of(chapter_words)
+  })
+
+  if last is some(at) { parts[..at + 1] } else { parts }
+}
+
+// Tells "Am 2" from "I am 2", and "Genesis 3" from "…in Genesis. 3 people agreed".
+fn Source.is_citation(self, start: Size, mention: Mention, point: Point) -> Bool {
+  first_word = @tokens[start..].first_where(token => token.kind is :word) else return false
+  is_lower_case = unicode.is_lower(first_word.first_char)
+  if point.minor is not none { return not (is_lower_case and point.ending is :time) }
+
+  if @tokens[start..mention.next].any(token => token.is_one_of(chapter_words)) { return true }
+
+  last = @tokens[mention.next - 1]
+  is_full_name = mention.works.any(((_, work)) => Name.read(work.name) == some(mention.name))
+  is_detached = @tokens[mention.next].gap is :line_break
+    or (last.kind is :mark and (is_full_name or last.key != "."))
+  not is_lower_case and not is_detached and point.ending is not :time | :ordinal
+}
+
+// A capitalized word before a chapter and verse is likely to be a misspelled book. If it were
+// passed over, the note would silently be missing from that book's pages.
+fn Source.read_unknown_name(self, start: Size, edit found: Scan) -> Size? {
+  word = @tokens[start]
+  if word.kind is not :word or not unicode.is_upper(word.first_char) { return none }
+  at = if @tokens.get(start + 1)?.key == "." { start + 2 } else { start + 1 }
+  point = try numbers.point_at(@tokens, at)
+  has_colon =
+    point.minor is not none and @tokens[at + 1].key == ":" and @tokens[at + 2].gap is :touching
+  if not has_colon or point.ending is :time or @tokens[at].gap is :line_break { return none }
+
+  message = "No book or commentary has this name. If it isn't a citation, put it in backticks."
+  found.problems.push(@problem(start, point.next, :unknown_name, message))
+  point.next
+}
+
+// Reads the other end of the range that `from` begins, if it has one.
+fn Source.item(self, start: Size, from: Point, work_id: Str) -> Item {
+  single = Item { start, from }
+  joiner = @tokens.get(from.next) else return single
+  is_dash = numbers.is_dash(joiner)
+  is_tight_em_dash = joiner.key == "—" and joiner.gap is :touching
+  if not is_dash and not is_tight_em_dash and not joiner.is_one_of(["to", "through"]) {
+    return single
+  }
+
+  at = from.next + 1
+  if @mention_at(at, before_number: true) is some(mention) {
+    // "Compare Gen 1:1 to Ex 2:1" is two citations.
+    if not is_dash { return single }
+    crosses_books = not mention.works.any(((id, _)) => id == work_id)
+    return Item { start, from, to: numbers.point_at(@tokens, mention.next), crosses_books }
+  }
+
+  Item { start, from, to: @point_in_list(at) }
+}
+
+// Reads what follows a comma, a semicolon or "and", if it belongs to the same citation.
+fn Source.next_item(self, end: Size, work_id: Str) -> Item? {
+  var start = end
+  if @tokens.get(start)?.key is some("," | ";") { start += 1 }
+  if @tokens.get(start)?.key is some("and" | "&") { start += 1 }
+  if start == end { return none }
+  @item(start, try @point_in_list(start), work_id)
+}
+
+// The 2 of "2 Samuel", "2nd" or "2 pm" doesn't carry on the citation before it.
+fn Source.point_in_list(self, at: Size) -> Point? {
+  point = try numbers.point_at(@tokens, at)
+  if point.ending is :time | :ordinal or @mention_at(at, before_number: false) is not none {
+    return none
+  }
+
+  point
+}
+
+// Adds the item as a citation if the tables have it, and otherwise as a problem.
+fn Source.record(self, item: Item, range: Range?, work_id: Str, work: Work, edit found: Scan) {
+  (code, message): (Mistake, Text) = if item.crosses_books {
+    (:crosses_books, "A range stays within one book. Cite each book separately.")
+  } else if range is some(readable) and not @runs_on(item.next()) {
+    fault = readable.fault(work.chapters) else {
+      passage = Passage { work: work_id, range: readable }
+      return found.citations.push(Citation { written: @written(item.start, item.next()), passage })
+    }
+
+    explain(fault, work)
+  } else {
+    (:unreadable, "Write a chapter and verse as in 1:26, and a range as in 1:26-2:3.")
+  }
+
+  found.problems.push(@problem(item.start, item.next(), code, message))
+}
+
+// As 1:1-3 does in 1:1-3-5.
+fn Source.runs_on(self, end: Size) -> Bool {
+  @tokens.get(end) is some(dash)
+    and numbers.is_dash(dash)
+    and dash.gap is :touching
+    and @tokens.get(end + 1)?.kind is some(:number)
+}
+
+fn explain(fault: Fault, work: Work) -> (Mistake, Text) {
+  match fault {
+    :no_chapter(chapter) =>
+      (:no_such_chapter, "{work.name} has no chapter {chapter}. Its last is {work.chapters.size}.")
+    :no_verse(chapter, verse, length) =>
+      (:no_such_verse, "{work.name} {chapter} has no verse {verse}. Its last is {length}.")
+    :backwards => (:backwards_range, "This range ends before it begins.")
+  }
+}
+
+fn Source.written(self, start: Size, end: Size) -> Str {
+  @text[@tokens[start].start..@tokens[end - 1].end]
+}
+
+fn Source.problem(self, start: Size, end: Size, code: Mistake, message: Str) -> Problem {
+  at = @text[..@tokens[start].start].char_count()
+  Problem { written: @written(start, end), at, code, message }
+}

@@ -1,0 +1,118 @@
+import ./samples
+
+// The citations in the text, and then its problems.
+fn read(text: Str) -> Text {
+  found = scan(samples.tanakh(), text)
+  cited = found.citations.map(it => "{it.passage.work} {it.passage.range.text()}")
+  (cited + found.problems.map(it => "{it.code.name}: {it.written}")).join(" | ")
+}
+
+test "a citation is found in prose, however its book is written" {
+  written = each(
+    "Genesis 1:26",
+    "Gen. 1:26",
+    "gen 1.26",
+    "Gn1:26",
+    "Genesis, 1:26",
+    "Gen\n1:26",
+    "בראשית 1:26",
+  )
+  expect read("As it says ({written}), 'Let us make'.") == "genesis 1:26"
+  expect read("See 2 Sam 3:39 and I Sam. 1") == "2-samuel 3:39 | 1-samuel 1"
+  expect read(each("*Genesis* 2:4", "Genesis (2:4)")) == "genesis 2:4"
+  expect read(each("Genesis chapter 2", "Genesis, ch. 2", "Gen. 2")) == "genesis 2"
+  expect read("Song of Songs 2:1") == "song 2:1"
+  expect read("Obadiah 15-17, 21 and Obad 1:3") == "obadiah 1:15-17 | obadiah 1:21 | obadiah 1:3"
+}
+
+test "a range may cross chapters" {
+  joined = each("-", "–", " - ", "—", " to ", " through ", "-Gen ")
+  expect read("Gen 1:26{joined}2:3") == "genesis 1:26-2:3"
+  expect read("Gen 1-3") == "genesis 1-3"
+}
+
+test "a list carries its book and chapter along" {
+  expect read("Gen 1:1, 3-5; 2:4 and 6; 3, 4")
+    == "genesis 1:1 | genesis 1:3-5 | genesis 2:4 | genesis 2:6 | genesis 3 | genesis 4"
+  expect read("Gen 1:31-2:1, 3") == "genesis 1:31-2:1 | genesis 2:3"
+  expect read("Gen 1:1, 2 Sam 3:4") == "genesis 1:1 | 2-samuel 3:4"
+  expect read("Gen 1:1, 2nd word") == "genesis 1:1"
+  expect read("Gen 1:1, and 2 Samuel too") == "genesis 1:1"
+  expect read(each("Compare Gen 1:1 to Ex 2:1", "- Gen 1:1\n- Ex 2:1"))
+    == "genesis 1:1 | exodus 2:1"
+}
+
+test "ordinary prose isn't a citation" {
+  prose = each(
+    "I am 2 minutes late",
+    "We finished Genesis. 3 people stayed",
+    "Notes on Genesis\n\n1. Light",
+    "Amos, 2 of us think",
+    "We meet at 7:30, or Tuesday 7:30 pm, or Shabbat 9:00am",
+    "Page 3.2",
+    "`Gen 99:1` and `Tuesday 7:30`",
+  )
+  expect read(prose) == ""
+}
+
+test "an impossible citation is a problem" {
+  expect read("Gen 1:32") == "no_such_verse: Gen 1:32"
+  expect read("Gen 1:0") == "no_such_verse: Gen 1:0"
+  expect read("Gen 1:26-2:26") == "no_such_verse: Gen 1:26-2:26"
+  expect read("Gen 7") == "no_such_chapter: Gen 7"
+  expect read("Gen 2:5-3") == "backwards_range: Gen 2:5-3"
+  expect read("Gen 1:1, 99") == "genesis 1:1 | no_such_verse: 99"
+  expect read("Genisis 1:1") == "unknown_name: Genisis 1:1"
+  expect read("3 Samuel 1:1") == "unknown_name: Samuel 1:1"
+  expect read("Jud 1:1") == "ambiguous_name: Jud 1:1"
+  expect read("1 Sam 3:1-2 Sam 1:4") == "crosses_books: 1 Sam 3:1-2 Sam 1:4"
+  expect read("Gen 1:2:3") == "unreadable: Gen 1:2:3"
+  expect read("Gen 1:1-3-5") == "unreadable: Gen 1:1-3"
+  expect read("Gen 1:99999999999999999999") == "unreadable: Gen 1:99999999999999999999"
+}
+
+test "a problem says where it is and what the tables have" {
+  expect scan(samples.tanakh(), "אור: Gen 1:32").problems == [
+    Problem {
+      written: "Gen 1:32",
+      at: 5,
+      code: :no_such_verse,
+      message: "Genesis 1 has no verse 32. Its last is 31.",
+    },
+  ]
+}
+
+type Small = Int where 0 <= it <= 33
+
+test "a range is accepted just when the table has both ends, in order" (
+  a: Small,
+  b: Small,
+  c: Small,
+  d: Small,
+) {
+  (first_chapter, last_chapter, lengths) = (a % 5, c % 5, [0, 22, 25, 22, 0])
+  is_possible = 1 <= b <= lengths[first_chapter]
+    and 1 <= d <= lengths[last_chapter]
+    and (first_chapter, b) <= (last_chapter, d)
+  found = scan(samples.tanakh(), "Ex {first_chapter}:{b}-{last_chapter}:{d}")
+  expect (found.citations.size, found.problems.size) == if is_possible { (1, 0) } else { (0, 1) }
+}
+
+const pieces: [Str; 22] = [
+  "Gen", "Obad", "Jud", "Sam", "Xyz", "1", "2", "31", "0", ":", ":", ".", "-", ",", ";", " ", " ",
+  "\n", "ff", "and", "`", "pm",
+]
+
+test "whatever is accepted from a jumble is in the tables, and reads back the same" (
+  picks: List<u8>,
+) {
+  tables = samples.tanakh()
+  text = picks.map(pick => pieces[pick % pieces.size]).join("")
+  for citation in scan(tables, text).citations {
+    Passage { work: id, range } = citation.passage
+    work = tables.works.get(id) else panic("it's in the tables")
+    expect range.fault(work.chapters) is none
+    again = scan(tables, "{work.name} {range.text()}").citations
+    expect again.map(it => it.passage.range.span(work.chapters)) == [range.span(work.chapters)]
+  }
+}
