@@ -8,7 +8,7 @@ import server/http { Anyone, Created, NoLimit, Request, Response, SignedIn, Staf
 import server/members
 import server/saved_state
 import server/verbs { Verbs }
-import ./state { database, Invitation, rabbi_role }
+import ./state { database, Invitation, rabbi_role, State }
 
 pub fn add_routes(edit router: http.Router<Text>) {
   router.write("POST /invitations", invite)
@@ -20,6 +20,8 @@ pub fn add_routes(edit router: http.Router<Text>) {
     group.write("POST /login", log_in)
     group.write("DELETE /me", leave)
   })
+
+  members.on_removed(edit router, database, State.remove_member)
 }
 
 const invitation_lifetime = 30 * 24h

@@ -11,11 +11,13 @@ import server/members
 import server/saved_state
 import ./accounts
 import ./books
+import ./groups
 import ./state { database, rabbi_role }
 
 fn add_routes(edit router: http.Router<Text>) {
   accounts.add_routes(edit router)
   books.add_routes(edit router)
+  groups.add_routes(edit router)
   router.health("/healthz", () => true)
 }
 

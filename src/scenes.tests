@@ -22,3 +22,9 @@ pub fn join(name: Str, code: Str) -> Reply {
 pub fn sign_up(rabbi: TestClient, name: Str) -> TestClient {
   as_user(name).with_login(join(name, invite(rabbi)))
 }
+
+// Returns the new group's id.
+pub fn add_group(rabbi: TestClient, name: Str, is_private: Bool, members: List<Text>) -> Text {
+  group = json.object().put("name", name).put("private", is_private).put("members", members)
+  rabbi.post("/groups", group.finish()).text_at("id")
+}
