@@ -1,7 +1,10 @@
-// Who may do what. Handlers ask these functions, and don't test the caller themselves.
+// Who may do what. Handlers ask these functions, and don't test the caller themselves. Nor can they
+// look inside a note in any other way.
 import error
 import server/http
+import server/private_rows { Private }
 import server/saved_state { Tx }
+import ./note { everyone, Note }
 import ./state { Group, rabbi_role, State }
 
 // Who is asking.
@@ -43,6 +46,35 @@ pub fn permit_dismissing(state: State, viewer: Viewer, group_id: Str, member_id:
   _ = group(state, viewer, group_id)
   if not viewer.is_rabbi and member_id != viewer.id {
     fail error.forbidden("Only the rabbi can remove someone else.", code: "not_allowed")
+  }
+}
+
+// Returns none if the viewer may not see this note. Every list calls this for each of its rows.
+pub fn read_note(state: State, viewer: Viewer, stored: Private<Note>) -> read Note? {
+  claim (result is not none)
+    == (stored.owner == everyone or state.seats.row((stored.owner, viewer.id)) is not none)
+
+  if not state.is_in_audience(stored.owner, viewer.id) { return none }
+  stored.read(private_rows.read_as(stored.owner))
+}
+
+// A note that the viewer may not see gets 404, as if it didn't exist.
+pub fn note(state: State, viewer: Viewer, id: Str) -> Note {
+  stored = error.found(state.notes.get(id))
+  read_note(state, viewer, stored) else fail error.not_found()
+}
+
+// Returns who may read a note that's written for this group. Only its members may write one.
+pub fn audience_for(state: State, viewer: Viewer, group_id: Text?) -> Text {
+  id = group_id else return everyone
+  is_private = group(state, viewer, id).is_private
+  if not state.is_in_group(id, viewer.id) { fail not_in_group() }
+  if is_private { id } else { everyone }
+}
+
+pub fn permit_removing(state: State, viewer: Viewer, note_id: Str) {
+  if note(state, viewer, note_id).author != viewer.id {
+    fail error.forbidden("Only its author can remove a note.", code: "not_allowed")
   }
 }
 

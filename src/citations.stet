@@ -1,5 +1,4 @@
 // Finds the citations in a text, and checks each against the rabbi's tables.
-import json { Json }
 import unicode
 import ./library { Library, Passage, Work }
 import ./names { Name }
@@ -19,7 +18,7 @@ pub type Mistake =
   | unreadable
 
 // Something for the author to correct. `at` counts characters from the start of the text.
-pub data Problem is Json { written: Text, at: Int, code: Mistake, message: Text }
+pub data Problem { written: Text, at: Int, code: Mistake, message: Text }
 
 pub data Scan { citations: List<Citation> = [], problems: List<Problem> = [] }
 

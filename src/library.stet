@@ -1,7 +1,7 @@
 // The tables that the rabbi supplies.
 import server/store
 import ./names { Name }
-import ./verses { Chapters, Range }
+import ./verses { Chapters, Range, Span }
 
 // The rabbi chooses a work's id. It stays the same when the work is renamed or corrected.
 pub type WorkId = Text
@@ -38,4 +38,16 @@ pub fn Library.works_called(self, name: Name) -> List<(Text, Work)> {
   if @works.find(it => it.name, name.key()) is some(exact) { return [exact] }
   similar = @works.all_with_key(it => it.stem, name.stem()).to_list()
   similar.filter(((_, work)) => work.names().any(full => name.abbreviates(full)))
+}
+
+// The work that a stored passage is in.
+pub fn Library.work(self, id: Str) -> Work { @works.get(id) else panic("a work is never removed") }
+
+pub fn Library.span(self, passage: Passage) -> Span {
+  passage.range.span(@work(passage.work).chapters)
+}
+
+// As in "Genesis 1:26-2:3".
+pub fn Library.reference(self, passage: Passage) -> Text {
+  "{@work(passage.work).name} {passage.range.text()}"
 }

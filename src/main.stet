@@ -8,16 +8,24 @@ import server/auth
 import server/config
 import server/http
 import server/members
+import server/private_rows
 import server/saved_state
+import ./access
 import ./accounts
 import ./books
 import ./groups
+import ./notes
 import ./state { database, rabbi_role }
+
+// Apart from the store's own rules, nothing can look inside a note except through
+// `access.read_note`, whose claim says who may. That doesn't hide ids, counts or indexes.
+claim never uses private_rows.read_as except [access.read_note, state.State.rules]
 
 fn add_routes(edit router: http.Router<Text>) {
   accounts.add_routes(edit router)
   books.add_routes(edit router)
   groups.add_routes(edit router)
+  notes.add_routes(edit router)
   router.health("/healthz", () => true)
 }
 
@@ -29,7 +37,7 @@ fn main() {
   system.private_file_modes()  // so that this machine's other users can't read what it saves
   host = settings.host("HOST") else "127.0.0.1"
   port = settings.port("PORT") else 8080
-  http_config = http.Config { max_body: 65_536, staff_role: rabbi_role }
+  http_config = http.Config { max_body: 262_144, staff_role: rabbi_role }
 
   // Check the settings first, since opening the data may upgrade it, and that can't be undone.
   http_config.validate(host)

@@ -1,6 +1,6 @@
 // Helpers for the tests that run the real server on a simulated network, disk and clock.
 import json
-import server/scenarios { Reply, TestClient, anonymous, as_user }
+import server/scenarios { Reply, TestClient, anonymous, as_user, wait }
 import ./main
 
 pub fn with_server(scene: fn()) {
@@ -27,4 +27,20 @@ pub fn sign_up(rabbi: TestClient, name: Str) -> TestClient {
 pub fn add_group(rabbi: TestClient, name: Str, is_private: Bool, members: List<Text>) -> Text {
   group = json.object().put("name", name).put("private", is_private).put("members", members)
   rabbi.post("/groups", group.finish()).text_at("id")
+}
+
+// Logs the rabbi in, and has them supply the start of two books.
+pub fn rabbi_with_books() -> TestClient {
+  rabbi = log_in("rabbi")
+  expect rabbi.put("/books/genesis", `{"name":"Genesis","chapters":[31,25,24]}`).status() == 201
+  expect rabbi.put("/books/exodus", `{"name":"Exodus","chapters":[22,25]}`).status() == 201
+  rabbi
+}
+
+pub data Draft is json.Json { text: Text, title: Text? = none, group: Text? = none }
+
+// Returns the new note's id. It waits first, so that no two notes are posted at the same moment.
+pub fn post(author: TestClient, draft: Draft) -> Text {
+  wait(1s)
+  author.post("/notes", json.encode(draft)).text_at("id")
 }

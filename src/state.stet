@@ -1,8 +1,10 @@
 // The stored data, and the rules that it follows. Rows are kept in memory, and each change is
 // synced to a log on disk before its response is sent.
+import server/private_rows { Private }
 import server/saved_state { Tx }
 import server/store
 import ./library { Library }
+import ./note { everyone, Note, NoteIndexes }
 
 pub const rabbi_role = 1
 
@@ -28,6 +30,7 @@ pub type State {
   pub groups: store.Table<Text, Group> = store.Table(),
   // by group and member
   pub seats: store.Table<(Text, Text), Seat, store.InMemory, SeatIndexes> = store.Table(),
+  pub notes: store.Table<Text, Private<Note>, store.InMemory, NoteIndexes> = store.Table(),
 }
 
 pub State is store.Tables
@@ -38,6 +41,10 @@ pub fn State.is_in_group(self, group_id: Str, member_id: Str) -> Bool {
   @seats.has((group_id, member_id))
 }
 
+pub fn State.is_in_audience(self, audience: Str, member_id: Str) -> Bool {
+  audience == everyone or @is_in_group(audience, member_id)
+}
+
 pub fn State.groups_of(self, member_id: Str) -> List<Text> {
   @seats.all_with_key(it => it.member, member_id).keys().map(key => key.0)
 }
@@ -46,8 +53,9 @@ pub fn State.groups_of(self, member_id: Str) -> List<Text> {
 // member.
 pub fn State.remove_member(edit self, edit tx: Tx, _member_id: Str) {
   // A new table won't compile until it's listed here.
-  State { library: _, invitations: _, groups: _, seats: _ } = self
+  State { library: _, invitations: _, groups: _, seats: _, notes: _ } = self
   for group_id in @groups_of(tx.user_id) { @seats.remove((group_id, tx.user_id)) }
+  for id in @notes.all_with_key(it => it.author, tx.user_id).keys() { @notes.remove(id) }
 }
 
 pub State is saved_state.Stored {
@@ -56,11 +64,13 @@ pub State is saved_state.Stored {
   // This runs after every change, whichever route made it. If a rule is broken, nothing is saved.
   fn rules(before: State, after: State, edit tx: Tx) {
     // A new table won't compile until it's listed here.
-    State { library: Library { works }, invitations, groups, seats } = after
+    State { library: Library { works }, invitations, groups, seats, notes } = after
     is_rabbi = tx.role >= rabbi_role
 
     rabbi_keeps_tables = works.all_changes(before.library.works, (_, _, _) => is_rabbi)
     tx.guard_rule("only the rabbi changes the tables", rabbi_keeps_tables)
+    works_stay = works.all_changes(before.library.works, (_, _, new) => new is not none)
+    tx.guard_rule("a work is never removed, since notes cite it", works_stay)
 
     rabbi_invites =
       invitations.all_changes(before.invitations, (_, _, new) => new is none or is_rabbi)
@@ -80,5 +90,31 @@ pub State is saved_state.Stored {
     })
 
     tx.guard_rule("only a private group's members add to it", admitted_from_inside)
+
+    only_by_author = notes.all_changes(before.notes, (_, earlier, new) => {
+      (earlier is none or new is none)
+        and (earlier else new) is some(stored)
+        and stored.read(private_rows.read_as(stored.owner))?.author == tx.user_id
+    })
+
+    tx.guard_rule("a note is added or removed by its author, and never altered", only_by_author)
+
+    has_right_audience = notes.all_changes(before.notes, (_, _, new) => {
+      stored = new else return true
+      group_id =
+        stored.read(private_rows.read_as(stored.owner))?.group else return stored.owner == everyone
+      group = groups.get(group_id) else return false
+      stored.owner == if group.is_private { group_id } else { everyone }
+    })
+
+    tx.guard_rule("a note for a private group is for that group alone", has_right_audience)
+
+    // A request may break this rule. It has a message, so it gets 409 and not 500.
+    note_count = notes.count_by(it => it.author, tx.user_id)
+    tx.guard_rule(
+      "a member has at most 10,000 notes",
+      note_count <= 10_000,
+      message: "You have too many notes.",
+    )
   }
 }

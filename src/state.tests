@@ -2,7 +2,22 @@
 // would notice if a rule were weakened or removed.
 import ./library { Work }
 
-// Ann is in a private group and an open one.
+const ruth = Work { name: "Ruth", abbreviations: [], chapters: [22, 23, 18, 22] }
+
+fn note_by(author: Str, group: Text?, audience: Str) -> Private<Note> {
+  posted = Moment.epoch()
+  Private(audience, Note {
+    author,
+    author_name: author,
+    group,
+    posted,
+    title: none,
+    text: "a",
+    citations: [],
+  })
+}
+
+// Ann is in a private group and an open one, and has written a note for the private one.
 fn sample() -> State {
   var state = State {}
   for (id, is_private) in [("private", true), ("open", false)] {
@@ -10,6 +25,8 @@ fn sample() -> State {
     state.seats.put((id, "ann"), Seat { name: "Ann" })
   }
 
+  state.library.works.put("ruth", ruth)
+  state.notes.put("first", note_by("ann", "private", "private"))
   state
 }
 
@@ -24,9 +41,10 @@ fn is_allowed(user_id: Str, make_edit: fn(edit State)) -> Bool {
 }
 
 test "only the rabbi changes the tables" {
-  ruth = Work { name: "Ruth", abbreviations: [], chapters: [22, 23, 18, 22] }
-  expect is_allowed("rabbi", state => state.library.works.put("ruth", ruth))
-  expect not is_allowed("ann", state => state.library.works.put("ruth", ruth))
+  shorter = Work { ..ruth, chapters: [22] }
+  expect is_allowed("rabbi", state => state.library.works.put("ruth", shorter))
+  expect not is_allowed("ann", state => state.library.works.put("ruth", shorter))
+  expect not is_allowed("rabbi", state => state.library.works.remove("ruth"))
 }
 
 test "only the rabbi invites" {
@@ -48,4 +66,29 @@ test "only a private group's members add to it" {
   expect is_allowed("ann", state => state.seats.put(("private", "bo"), seat))
   expect is_allowed("bo", state => state.seats.put(("open", "bo"), seat))
   expect not is_allowed(each("bo", "rabbi"), state => state.seats.put(("private", "bo"), seat))
+}
+
+test "a note is added or removed by its author, and never altered" {
+  expect is_allowed("ann", state => state.notes.remove("first"))
+  expect not is_allowed(each("bo", "rabbi"), state => state.notes.remove("first"))
+  expect not is_allowed("bo", state => state.notes.put("new", note_by("ann", none, everyone)))
+  expect not is_allowed("ann", state => state.notes.put("first", note_by("ann", none, everyone)))
+}
+
+test "a note for a private group is for that group alone" {
+  expect is_allowed("ann", state => state.notes.put("new", note_by("ann", "private", "private")))
+  expect is_allowed("ann", state => state.notes.put("new", note_by("ann", "open", everyone)))
+  expect not is_allowed(
+    "ann",
+    state => state.notes.put("new", note_by("ann", "private", each(everyone, "open"))),
+  )
+}
+
+fn add_notes(edit state: State, count: Int) {
+  for i in 0..count { state.notes.put("{i}", note_by("bo", none, everyone)) }
+}
+
+test "a member has at most 10,000 notes" {
+  expect is_allowed("bo", state => add_notes(edit state, 10_000))
+  expect not is_allowed("bo", state => add_notes(edit state, 10_001))
 }

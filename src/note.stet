@@ -1,0 +1,31 @@
+// A note as it's stored, and the ways to find one.
+import server/private_rows { Private }
+import server/store
+import ./citations { Citation }
+
+pub type Title = Text where 1 <= it.char_count() <= 200
+pub type NoteText = Text where not it.is_blank() and it.char_count() <= 20_000
+
+// A note is stored as a `Private`, whose owner is its audience. That's its group's id if the group
+// is private, and otherwise this.
+pub const everyone = ""
+
+pub data Note {
+  author: Text,
+  author_name: Text,
+  group: Text?,
+  posted: Moment,
+  title: Title?,
+  text: NoteText,
+  citations: List<Citation>,
+}
+
+pub data NoteIndexes { posted: store.Index<Moment>, author: store.Index<Text> }
+
+pub NoteIndexes is store.Indexes<Text, Private<Note>> {
+  fn add_keys(edit self, _id: Text, stored: Private<Note>) {
+    note = stored.read_for_index(@posted)
+    @posted.add(note.posted)
+    @author.add(note.author)
+  }
+}

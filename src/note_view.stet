@@ -1,0 +1,44 @@
+// A note as it's sent to a member who may read it.
+import json { Json }
+import ./citations { Citation }
+import ./library { Library }
+import ./note { Note }
+import ./state { State }
+
+pub data CitationView is Json { written: Text, reference: Text, verses: Int }
+pub data GroupLabel is Json { id: Text, name: Text, private: Bool }
+
+pub data NoteView is Json {
+  id: Text,
+  author: Text,
+  posted: Moment,
+  group: GroupLabel?,
+  title: Text?,
+  text: Text,
+  citations: List<CitationView>,
+}
+
+pub fn NoteView.of(state: State, id: Str, note: Note) -> NoteView {
+  NoteView {
+    id,
+    author: note.author_name,
+    posted: note.posted,
+    group: note.group.map(group_id => GroupLabel.of(state, group_id)),
+    title: note.title,
+    text: note.text,
+    citations: note.citations.map(citation => citation_view(state.library, citation)),
+  }
+}
+
+pub fn GroupLabel.of(state: State, id: Str) -> GroupLabel {
+  group = state.groups.get(id) else panic("a group is never removed")
+  GroupLabel { id, name: group.name, private: group.is_private }
+}
+
+fn citation_view(tables: Library, citation: Citation) -> CitationView {
+  CitationView {
+    written: citation.written,
+    reference: tables.reference(citation.passage),
+    verses: tables.span(citation.passage).size(),
+  }
+}

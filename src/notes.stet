@@ -1,0 +1,87 @@
+// The routes for writing, reading and removing notes.
+import codec
+import error
+import json { Json }
+import server/http { Created, Reply, Request, Response, SignedIn }
+import server/private_rows { Private }
+import server/verbs { Verbs }
+import ./access
+import ./corrections { Corrections }
+import ./note { Note, NoteText, Title }
+import ./note_view { NoteView }
+import ./state { database }
+
+pub fn add_routes(edit router: http.Router<Text>) {
+  router.read("GET /notes", list)
+  router.read("GET /notes/:id", show)
+  router.write("POST /notes", create)
+  router.write("DELETE /notes/:id", delete)
+}
+
+pub type PageSize = Int where 1 <= it <= 100
+
+data Wanted is http.Query { from: Text = "", limit: PageSize = 50 }
+data Notes is Json { notes: List<NoteView>, next: Text? }
+
+fn list(caller: SignedIn<Text>, request: Request, wanted: Wanted) -> Notes {
+  database.read(request, state => {
+    viewer = access.viewer_for(caller)
+    newest_first = state.notes.all_by(it => it.posted).reversed()
+    page = newest_first.page(wanted.from, wanted.limit, (id, stored) => {
+      NoteView.of(state, id, try access.read_note(state, viewer, stored))
+    })
+
+    Notes { notes: page.items, next: page.next }
+  })
+}
+
+fn show(caller: SignedIn<Text>, request: Request, id: Str) -> NoteView {
+  database.read(request, state => {
+    NoteView.of(state, id, access.note(state, access.viewer_for(caller), id))
+  })
+}
+
+const max_citations = 200
+
+data NewNote is Json { title: Title?, text: NoteText, group: Text? }
+
+fn create(caller: SignedIn<Text>, request: Request, new: NewNote) -> Response {
+  // Ids are random, since gaps in a sequence would count the private notes.
+  id = codec.hex(Random.bytes(16))
+  database.write(request, caller, (state, tx) => {
+    audience = access.audience_for(state, access.writer_for(tx), new.group)
+
+    var corrections = Corrections()
+    in_title = corrections.citations_in(state.library, "title", new.title else "")
+    in_text = corrections.citations_in(state.library, "text", new.text)
+    if corrections.refusal() is some(refusal) { return refusal }
+    citations = in_title + in_text
+    error.check(
+      citations.size <= max_citations,
+      "A note has at most 200 citations.",
+      code: "too_many_citations",
+    )
+
+    author = tx.members.get(tx.user_id) else panic("the caller is a member")
+    written = Note {
+      author: tx.user_id,
+      author_name: author.name,
+      group: new.group,
+      posted: tx.now,
+      title: new.title,
+      text: new.text,
+      citations,
+    }
+
+    state.notes.insert(id, Private(audience, written))
+    Created(NoteView.of(state, id, written)).respond()
+  })
+}
+
+fn delete(caller: SignedIn<Text>, request: Request, id: Str) -> Response {
+  database.write(request, caller, (state, tx) => {
+    access.permit_removing(state, access.writer_for(tx), id)
+    state.notes.remove(id)
+    http.empty(204)
+  })
+}

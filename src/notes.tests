@@ -1,0 +1,94 @@
+import tasks
+import server/scenarios { TestClient, becomes_true, kill, start }
+import ./scenes { Draft, add_group, post, rabbi_with_books, sign_up, with_server }
+
+test "a note shows how its citations were read, and survives a crash" with scenarios {
+  with_server(() => {
+    ann = sign_up(rabbi_with_books(), "ann")
+    id = post(ann, Draft { text: "The image, in Gen. 1:26–2:3." })
+    kill()
+    start([])
+    expect ann.get("/notes/{id}").json_at("citations")
+      == `[{"written":"Gen. 1:26–2:3","reference":"Genesis 1:26-2:3","verses":9}]`
+  })
+}
+
+test "a note with impossible citations comes back with all of them, and isn't saved"
+    with scenarios {
+  with_server(() => {
+    ann = sign_up(rabbi_with_books(), "ann")
+    reply = ann.post("/notes", `{"title":"Gen 4","text":"Gen 1:1 and Exod 1:23"}`)
+    expect reply.status() == 422 and reply.int_at("corrections.size") == 2
+    expect reply.text_at("corrections.0.field") == "title"
+    expect reply.json_at("corrections.1")
+      == `{"field":"text","written":"Exod 1:23","at":12,"code":"no_such_verse","message":"Exodus 1 has no verse 23. Its last is 22."}`
+    expect ann.get("/notes").int_at("notes.size") == 0
+  })
+}
+
+test "a note has at most 200 citations" with scenarios {
+  with_server(() => {
+    ann = sign_up(rabbi_with_books(), "ann")
+    _ = post(ann, Draft { text: "Gen 1:1 ".repeat(200) })
+    expect ann.post("/notes", json.encode(Draft { text: "Gen 1:1 ".repeat(201) })).status() == 400
+  })
+}
+
+fn can_read(client: TestClient, id: Str) -> Bool {
+  is_listed = client.get("/notes").contains(id)
+  expect client.get("/notes/{id}").status() == if is_listed { 200 } else { 404 }
+  is_listed
+}
+
+test "a private group's notes are for those who are in it now" with scenarios {
+  with_server(() => {
+    rabbi = rabbi_with_books()
+    (ann, bo) = (sign_up(rabbi, "ann"), sign_up(rabbi, "bo"))
+    (private, open) = (add_group(rabbi, "A", true, ["ann"]), add_group(rabbi, "B", false, ["ann"]))
+    expect can_read(bo, post(ann, Draft { text: "Gen 1:1", group: open }))
+    expect bo.post("/notes", json.encode(Draft { text: "a", group: open })).status() == 403
+    expect bo.post("/notes", json.encode(Draft { text: "a", group: private })).status() == 404
+
+    id = post(ann, Draft { text: "Gen 1:1", group: private })
+    expect can_read(ann, id) and not can_read(bo, id) and not can_read(rabbi, id)
+    expect bo.delete("/notes/{id}").status() == 404
+
+    expect ann.put("/groups/{private}/members/bo", "").status() == 204
+    expect ann.delete("/groups/{private}/members/ann").status() == 204
+    expect can_read(bo, id) and not can_read(ann, id)
+  })
+}
+
+test "only its author removes a note, and closing an account removes them all" with scenarios {
+  with_server(() => {
+    rabbi = rabbi_with_books()
+    ann = sign_up(rabbi, "ann")
+    (first, second) = (post(ann, Draft { text: "a" }), post(ann, Draft { text: "b" }))
+    kept = post(rabbi, Draft { text: "c" })
+    expect rabbi.delete("/notes/{first}").status() == 403
+    expect ann.delete("/notes/{first}").status() == 204
+    expect not can_read(rabbi, first) and can_read(rabbi, second)
+
+    expect ann.delete("/me").status() == 204
+    expect becomes_true(5m, () => not rabbi.get("/notes").contains(second))
+    expect can_read(rabbi, kept)
+  })
+}
+
+fn post_with_key(client: TestClient, i: Int) -> scenarios.Reply {
+  client.with_header("idempotency-key", "key-{i}").post("/notes", `{"text":"Gen 1:1"}`)
+}
+
+test "whatever fails, an acknowledged note is kept and a retry doesn't save it twice"
+    with scenarios {
+  with_server(() => {
+    ann = sign_up(rabbi_with_books(), "ann")
+    replies = simulate(() => tasks.map_index(3, i => post_with_key(ann, i)))
+    for reply in replies {
+      if reply.end is :status(201) { expect can_read(ann, reply.text_at("id")) }
+    }
+
+    expect tasks.map_index(3, i => post_with_key(ann, i)).all(reply => reply.status() == 201)
+    expect ann.get("/notes").int_at("notes.size") == 3
+  })
+}
