@@ -22,10 +22,34 @@ pub data Problem { written: Text, at: Int, code: Mistake, message: Text }
 
 pub data Scan { citations: List<Citation> = [], problems: List<Problem> = [] }
 
+// Reads prose, which may have citations anywhere in it.
 pub fn scan(tables: Library, text: Str) -> Scan {
   source = Source { tables, text, tokens: tokens.split(text) }
   var found = Scan {}, at: Size = 0
   while at < source.tokens.size { at = source.read_citation(at, edit found) else (at + 1) }
+  found
+}
+
+// Reads a text that has to be one or more citations, and nothing else.
+pub fn scan_list(tables: Library, text: Str) -> Scan {
+  source = Source { tables, text, tokens: tokens.split(text) }
+  message = "Write only citations here, as in Genesis 1:1-6:8; Isaiah 42:5-21."
+  var found = Scan {}, at: Size = 0
+  while at < source.tokens.size {
+    if source.tokens[at].is_one_of([";", ",", ".", "and", "&"]) {
+      at += 1
+    } else {
+      at = source.read_citation(at, edit found) else {
+        found.problems.push(source.problem(at, source.tokens.size, :unreadable, message))
+        break
+      }
+    }
+  }
+
+  if found == Scan {} {
+    found.problems.push(Problem { written: text, at: 0, code: :unreadable, message })
+  }
+
   found
 }
 

@@ -2,7 +2,7 @@
 import json { Json }
 import server/http { Response }
 import ./citations { Citation, Mistake, Problem }
-import ./library { Library }
+import ./library { Library, Passage }
 
 data Correction is Json { field: Text, written: Text, at: Int, code: Mistake, message: Text }
 data Refusal is Json { error: Text, message: Text, corrections: List<Correction> }
@@ -26,6 +26,13 @@ pub fn Corrections.citations_in(
   scan = citations.scan(tables, text)
   for problem in scan.problems { @add(field, problem) }
   scan.citations
+}
+
+// Returns the good passages in a list of them.
+pub fn Corrections.passages_in(edit self, tables: Library, field: Str, text: Str) -> List<Passage> {
+  scan = citations.scan_list(tables, text)
+  for problem in scan.problems { @add(field, problem) }
+  scan.citations.map(citation => citation.passage)
 }
 
 // Returns none if there's nothing to correct.

@@ -15,6 +15,7 @@ import ./accounts
 import ./books
 import ./groups
 import ./notes
+import ./schedule
 import ./state { database, rabbi_role }
 
 // Apart from the store's own rules, nothing can look inside a note except through
@@ -25,6 +26,7 @@ fn add_routes(edit router: http.Router<Text>) {
   accounts.add_routes(edit router)
   books.add_routes(edit router)
   groups.add_routes(edit router)
+  schedule.add_routes(edit router)
   notes.add_routes(edit router)
   router.health("/healthz", () => true)
 }

@@ -44,3 +44,7 @@ pub fn post(author: TestClient, draft: Draft) -> Text {
   wait(1s)
   author.post("/notes", json.encode(draft)).text_at("id")
 }
+
+pub fn assign(rabbi: TestClient, group: Str, date: Str, reading: Str) -> Reply {
+  rabbi.put("/groups/{group}/schedule/{date}", json.object().put("reading", reading).finish())
+}

@@ -1,9 +1,10 @@
 // The stored data, and the rules that it follows. Rows are kept in memory, and each change is
 // synced to a log on disk before its response is sent.
+import time { Date }
 import server/private_rows { Private }
 import server/saved_state { Tx }
 import server/store
-import ./library { Library }
+import ./library { Library, Passage }
 import ./note { everyone, Note, NoteIndexes }
 
 pub const rabbi_role = 1
@@ -24,12 +25,15 @@ pub SeatIndexes is store.Indexes<(Text, Text), Seat> {
   fn add_keys(edit self, key: (Text, Text), _seat: Seat) { @member.add(key.1) }
 }
 
+pub data Reading { passages: List<Passage> }
+
 pub type State {
   pub library: Library = Library {},
   pub invitations: store.Table<[u8; 32], Invitation> = store.Table(),  // by the hash of the code
   pub groups: store.Table<Text, Group> = store.Table(),
   // by group and member
   pub seats: store.Table<(Text, Text), Seat, store.InMemory, SeatIndexes> = store.Table(),
+  pub readings: store.Table<(Text, Date), Reading> = store.Table(),  // by group and Sunday
   pub notes: store.Table<Text, Private<Note>, store.InMemory, NoteIndexes> = store.Table(),
 }
 
@@ -53,7 +57,7 @@ pub fn State.groups_of(self, member_id: Str) -> List<Text> {
 // member.
 pub fn State.remove_member(edit self, edit tx: Tx, _member_id: Str) {
   // A new table won't compile until it's listed here.
-  State { library: _, invitations: _, groups: _, seats: _, notes: _ } = self
+  State { library: _, invitations: _, groups: _, seats: _, readings: _, notes: _ } = self
   for group_id in @groups_of(tx.user_id) { @seats.remove((group_id, tx.user_id)) }
   for id in @notes.all_with_key(it => it.author, tx.user_id).keys() { @notes.remove(id) }
 }
@@ -64,13 +68,16 @@ pub State is saved_state.Stored {
   // This runs after every change, whichever route made it. If a rule is broken, nothing is saved.
   fn rules(before: State, after: State, edit tx: Tx) {
     // A new table won't compile until it's listed here.
-    State { library: Library { works }, invitations, groups, seats, notes } = after
+    State { library: Library { works }, invitations, groups, seats, readings, notes } = after
     is_rabbi = tx.role >= rabbi_role
 
     rabbi_keeps_tables = works.all_changes(before.library.works, (_, _, _) => is_rabbi)
     tx.guard_rule("only the rabbi changes the tables", rabbi_keeps_tables)
     works_stay = works.all_changes(before.library.works, (_, _, new) => new is not none)
     tx.guard_rule("a work is never removed, since notes cite it", works_stay)
+
+    rabbi_schedules = readings.all_changes(before.readings, (_, _, _) => is_rabbi)
+    tx.guard_rule("only the rabbi changes a schedule", rabbi_schedules)
 
     rabbi_invites =
       invitations.all_changes(before.invitations, (_, _, new) => new is none or is_rabbi)

@@ -47,6 +47,12 @@ test "only the rabbi changes the tables" {
   expect not is_allowed("rabbi", state => state.library.works.remove("ruth"))
 }
 
+test "only the rabbi changes a schedule" {
+  key = ("open", time.date(Moment.epoch()))
+  expect is_allowed("rabbi", state => state.readings.put(key, Reading { passages: [] }))
+  expect not is_allowed("ann", state => state.readings.put(key, Reading { passages: [] }))
+}
+
 test "only the rabbi invites" {
   invitation = Invitation { by: "rabbi", expires: Moment.epoch() }
   expect is_allowed("rabbi", state => state.invitations.put([0; 32], invitation))
