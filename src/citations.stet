@@ -6,7 +6,8 @@ import ./numbers { Point }
 import ./tokens { Token }
 import ./verses { Fault, Range }
 
-pub data Citation { written: Text, passage: Passage }
+// An aside is introduced by words such as "cf.", or carries on a list that was.
+pub data Citation { written: Text, passage: Passage, is_aside: Bool = false }
 
 pub type Mistake =
   | unknown_name
@@ -25,8 +26,18 @@ pub data Scan { citations: List<Citation> = [], problems: List<Problem> = [] }
 // Reads prose, which may have citations anywhere in it.
 pub fn scan(tables: Library, text: Str) -> Scan {
   source = Source { tables, text, tokens: tokens.split(text) }
-  var found = Scan {}, at: Size = 0
-  while at < source.tokens.size { at = source.read_citation(at, edit found) else (at + 1) }
+  var found = Scan {}, at: Size = 0, is_aside = false
+  while at < source.tokens.size {
+    count = found.citations.size
+    if source.read_citation(at, edit found) is some(end) {
+      for edit citation in found.citations[count..] { citation.is_aside = is_aside }
+      at = end
+    } else {
+      is_aside = source.opens_aside(at) or (is_aside and source.continues_aside(at))
+      at += 1
+    }
+  }
+
   found
 }
 
@@ -63,6 +74,23 @@ data Mention { name: Name, works: List<(Text, Work)>, next: Size }
 data Item { start: Size, from: Point, to: Point? = none, crosses_books: Bool = false }
 
 fn Item.next(self) -> Size { (@to else @from).next }
+
+// Whether this token ends "cf", "e.g" or "see also".
+fn Source.opens_aside(self, at: Size) -> Bool {
+  match @tokens[at].key {
+    "cf" => true
+    "g" => at >= 2 and @tokens[at - 2].key == "e"
+    "also" => at >= 1 and @tokens[at - 1].key == "see"
+    else => false
+  }
+}
+
+// A period ends an aside, unless it's the one in "cf." or "e.g.".
+fn Source.continues_aside(self, at: Size) -> Bool {
+  token = @tokens[at]
+  if token.key == "." { return at >= 1 and @opens_aside(at - 1) }
+  token.is_one_of([",", ";", ":", "and", "&", "also", "*", "_"])
+}
 
 // Reads the citation that begins here, if one does, and returns where it ends.
 fn Source.read_citation(self, start: Size, edit found: Scan) -> Size? {

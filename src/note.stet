@@ -2,6 +2,7 @@
 import server/private_rows { Private }
 import server/store
 import ./citations { Citation }
+import ./library { Passage }
 
 pub type Title = Text where 1 <= it.char_count() <= 200
 pub type NoteText = Text where not it.is_blank() and it.char_count() <= 20_000
@@ -18,6 +19,7 @@ pub data Note {
   title: Title?,
   text: NoteText,
   citations: List<Citation>,
+  subject: List<Passage>,  // the citations that it's about
 }
 
 pub data NoteIndexes { posted: store.Index<Moment>, author: store.Index<Text> }

@@ -16,6 +16,7 @@ pub data NoteView is Json {
   title: Text?,
   text: Text,
   citations: List<CitationView>,
+  subject: List<Text>,
 }
 
 pub fn NoteView.of(state: State, id: Str, note: Note) -> NoteView {
@@ -27,6 +28,7 @@ pub fn NoteView.of(state: State, id: Str, note: Note) -> NoteView {
     title: note.title,
     text: note.text,
     citations: note.citations.map(citation => citation_view(state.library, citation)),
+    subject: note.subject.map(passage => state.library.reference(passage)),
   }
 }
 

@@ -10,6 +10,7 @@ import ./corrections { Corrections }
 import ./note { Note, NoteText, Title }
 import ./note_view { NoteView }
 import ./state { database }
+import ./treatment
 
 pub fn add_routes(edit router: http.Router<Text>) {
   router.read("GET /notes", list)
@@ -71,6 +72,7 @@ fn create(caller: SignedIn<Text>, request: Request, new: NewNote) -> Response {
       title: new.title,
       text: new.text,
       citations,
+      subject: treatment.subject_of(in_title, in_text),
     }
 
     state.notes.insert(id, Private(audience, written))

@@ -14,6 +14,7 @@ fn note_by(author: Str, group: Text?, audience: Str) -> Private<Note> {
     title: none,
     text: "a",
     citations: [],
+    subject: [],
   })
 }
 

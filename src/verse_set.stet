@@ -1,0 +1,66 @@
+// Any set of one book's verses, such as a reading that's in several pieces.
+import ./verses { Span }
+
+pub type VerseSet { spans: List<Span> }
+  // No verse is in two spans, so none is counted twice.
+  claim every i in 0..@spans.size {
+    every j in i + 1..@spans.size { @spans[i].end <= @spans[j].start }
+  }
+
+pub spec fn any_has(spans: [Span], at: Int) -> Bool {
+  any span in spans { span.has(at) }
+}
+
+pub spec fn VerseSet.has(self, at: Int) -> Bool { any_has(@spans, at) }
+
+pub fn VerseSet.of(pieces: [Span]) -> VerseSet {
+  claim every at: Int { result.has(at) == any_has(pieces, at) }
+
+  sorted = pieces.sorted_by(piece => piece.start)
+  var set = VerseSet { spans: [] }
+  for done, piece in sorted {
+    invariant every at: Int { set.has(at) == any_has(sorted[..done], at) }
+    invariant every span in set.spans {
+      every later in sorted[done..] { span.start <= later.start }
+    }
+
+    set.add_at_end(piece)
+  }
+
+  set
+}
+
+fn VerseSet.add_at_end(edit self, piece: Span) {
+  proved require every span in @spans { span.start <= piece.start }
+  claim every span in @spans { span.start <= piece.start }
+  claim every at: Int { @has(at) == ((old self).has(at) or piece.has(at)) }
+
+  if @spans.last() is some(last) and piece.start <= last.end {
+    @spans[@spans.size - 1].end = max(last.end, piece.end)
+  } else if piece.size() > 0 {
+    @spans.push(piece)
+  }
+}
+
+// Counts the verses of `span` that are in the set.
+pub fn VerseSet.count_in(self, span: Span) -> Int {
+  claim (result > 0) == any at: Int { @has(at) and span.has(at) }
+
+  @spans.sum(own => own.shared_with(span))
+}
+
+type Small = Int where 0 <= it <= 12
+
+test "a set counts as a plain list of its verses does" (
+  ends: List<(Small, Small)>,
+  start: Small,
+  end: Small,
+) {
+  set = VerseSet.of(ends.map(((from, to)) => Span { start: from, end: to }))
+  var count = 0
+  for at in start..end {
+    if ends.any(((from, to)) => from <= at < to) { count += 1 }
+  }
+
+  expect set.count_in(Span { start, end }) == count
+}
