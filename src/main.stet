@@ -4,6 +4,8 @@
 import cores
 import settings
 import system
+import tzdata
+import zone
 import server/auth
 import server/config
 import server/http
@@ -15,6 +17,7 @@ import ./accounts
 import ./books
 import ./groups
 import ./notes
+import ./page
 import ./schedule
 import ./state { database, rabbi_role }
 
@@ -28,6 +31,7 @@ fn add_routes(edit router: http.Router<Text>) {
   groups.add_routes(edit router)
   schedule.add_routes(edit router)
   notes.add_routes(edit router)
+  page.add_routes(edit router)
   router.health("/healthz", () => true)
 }
 
@@ -39,11 +43,16 @@ fn main() {
   system.private_file_modes()  // so that this machine's other users can't read what it saves
   host = settings.host("HOST") else "127.0.0.1"
   port = settings.port("PORT") else 8080
+  time_zone = settings.parsed(
+    "TIME_ZONE",
+    name => tzdata.load(name),
+    "a name such as America/New_York",
+  ) else zone.Zone.new_utc()
   http_config = http.Config { max_body: 262_144, staff_role: rabbi_role }
 
   // Check the settings first, since opening the data may upgrade it, and that can't be undone.
   http_config.validate(host)
-  with saved_state.Store = database.open() {
+  with saved_state.Store = database.open(), settings.Given = settings.give(time_zone) {
     members.add_admin_from_env("RABBI_NAME", "RABBI_PASSWORD", database, role: rabbi_role)
     cores.each(config.core_count(port), _ => {
       http.serve(

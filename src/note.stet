@@ -22,12 +22,17 @@ pub data Note {
   subject: List<Passage>,  // the citations that it's about
 }
 
-pub data NoteIndexes { posted: store.Index<Moment>, author: store.Index<Text> }
+pub data NoteIndexes {
+  posted: store.Index<Moment>,
+  author: store.Index<Text>,
+  cited: store.Index<(Text, Text)>,  // by audience and work
+}
 
 pub NoteIndexes is store.Indexes<Text, Private<Note>> {
   fn add_keys(edit self, _id: Text, stored: Private<Note>) {
     note = stored.read_for_index(@posted)
     @posted.add(note.posted)
     @author.add(note.author)
+    for citation in note.citations { @cited.add((stored.owner, citation.passage.work)) }
   }
 }

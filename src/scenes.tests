@@ -3,8 +3,14 @@ import json
 import server/scenarios { Reply, TestClient, anonymous, as_user, wait }
 import ./main
 
+// A scene begins on Monday 2027-03-01, at 09:00 UTC.
 pub fn with_server(scene: fn()) {
-  scenarios.run(main.main, settings: ["RABBI_NAME=rabbi", "RABBI_PASSWORD=rabbi password"], scene)
+  settings: List<Text> = [
+    "RABBI_NAME=rabbi",
+    "RABBI_PASSWORD=rabbi password",
+    "TIME_ZONE=America/Los_Angeles",
+  ]
+  scenarios.run(main.main, settings: settings, scene)
 }
 
 pub fn log_in(name: Str) -> TestClient {
@@ -47,4 +53,11 @@ pub fn post(author: TestClient, draft: Draft) -> Text {
 
 pub fn assign(rabbi: TestClient, group: Str, date: Str, reading: Str) -> Reply {
   rabbi.put("/groups/{group}/schedule/{date}", json.object().put("reading", reading).finish())
+}
+
+// The id and treatment of each entry on a page.
+pub fn entries(page: Reply) -> List<(Text, Text)> {
+  List.filled_by(page.int_at("entries.size"), i => {
+    (page.text_at("entries.{i}.note.id"), page.text_at("entries.{i}.treatment"))
+  })
 }
