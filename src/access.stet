@@ -72,6 +72,18 @@ pub fn audience_for(state: State, viewer: Viewer, group_id: Text?) -> Text {
   if is_private { id } else { everyone }
 }
 
+// Returns the group that a reply is for. A reply to a private note stays in that note's group.
+pub fn group_for_reply(state: State, viewer: Viewer, parent_id: Str, asked: Text?) -> Text? {
+  audience = error.found(state.notes.get(parent_id)).owner
+  if not state.is_in_audience(audience, viewer.id) { fail error.not_found() }
+  if audience == everyone { return asked }
+  if asked is some(other) and other != audience {
+    fail error.forbidden("A reply to a private note stays in its group.", code: "stays_in_group")
+  }
+
+  audience
+}
+
 pub fn permit_removing(state: State, viewer: Viewer, note_id: Str) {
   if note(state, viewer, note_id).author != viewer.id {
     fail error.forbidden("Only its author can remove a note.", code: "not_allowed")

@@ -20,12 +20,15 @@ pub data Note {
   text: NoteText,
   citations: List<Citation>,
   subject: List<Passage>,  // the citations that it's about
+  reply_to: Text? = none,
+  inherited: List<Passage> = [],  // the subjects of the notes above it in its discussion
 }
 
 pub data NoteIndexes {
   posted: store.Index<Moment>,
   author: store.Index<Text>,
   cited: store.Index<(Text, Text)>,  // by audience and work
+  parent: store.Index<(Text, Moment)>,
 }
 
 pub NoteIndexes is store.Indexes<Text, Private<Note>> {
@@ -34,5 +37,7 @@ pub NoteIndexes is store.Indexes<Text, Private<Note>> {
     @posted.add(note.posted)
     @author.add(note.author)
     for citation in note.citations { @cited.add((stored.owner, citation.passage.work)) }
+    for passage in note.inherited { @cited.add((stored.owner, passage.work)) }
+    if note.reply_to is some(parent) { @parent.add((parent, note.posted)) }
   }
 }

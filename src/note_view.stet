@@ -13,6 +13,7 @@ pub data NoteView is Json {
   author: Text,
   posted: Moment,
   group: GroupLabel?,
+  reply_to: Text?,
   title: Text?,
   text: Text,
   citations: List<CitationView>,
@@ -25,6 +26,7 @@ pub fn NoteView.of(state: State, id: Str, note: Note) -> NoteView {
     author: note.author_name,
     posted: note.posted,
     group: note.group.map(group_id => GroupLabel.of(state, group_id)),
+    reply_to: note.reply_to,
     title: note.title,
     text: note.text,
     citations: note.citations.map(citation => citation_view(state.library, citation)),

@@ -5,16 +5,18 @@ import json { Json }
 import server/http { Created, Reply, Request, Response, SignedIn }
 import server/private_rows { Private }
 import server/verbs { Verbs }
-import ./access
+import ./access { Viewer }
 import ./corrections { Corrections }
+import ./library { Passage }
 import ./note { Note, NoteText, Title }
 import ./note_view { NoteView }
-import ./state { database }
+import ./state { database, State }
 import ./treatment
 
 pub fn add_routes(edit router: http.Router<Text>) {
   router.read("GET /notes", list)
   router.read("GET /notes/:id", show)
+  router.read("GET /notes/:id/replies", list_replies)
   router.write("POST /notes", create)
   router.write("DELETE /notes/:id", delete)
 }
@@ -42,15 +44,31 @@ fn show(caller: SignedIn<Text>, request: Request, id: Str) -> NoteView {
   })
 }
 
-const max_citations = 200
+fn list_replies(caller: SignedIn<Text>, request: Request, id: Str, wanted: Wanted) -> Notes {
+  database.read(request, state => {
+    viewer = access.viewer_for(caller)
+    _ = access.note(state, viewer, id)
+    oldest_first = state.notes.all_by(it => it.parent).under(id)
+    page = oldest_first.page(wanted.from, wanted.limit, (reply_id, stored) => {
+      NoteView.of(state, reply_id, try access.read_note(state, viewer, stored))
+    })
 
-data NewNote is Json { title: Title?, text: NoteText, group: Text? }
+    Notes { notes: page.items, next: page.next }
+  })
+}
+
+const max_citations = 200
+const max_inherited = 500
+
+data NewNote is Json { title: Title?, text: NoteText, group: Text?, reply_to: Text? }
 
 fn create(caller: SignedIn<Text>, request: Request, new: NewNote) -> Response {
   // Ids are random, since gaps in a sequence would count the private notes.
   id = codec.hex(Random.bytes(16))
   database.write(request, caller, (state, tx) => {
-    audience = access.audience_for(state, access.writer_for(tx), new.group)
+    writer = access.writer_for(tx)
+    (group, inherited) = place_in_discussion(state, writer, new)
+    audience = access.audience_for(state, writer, group)
 
     var corrections = Corrections()
     in_title = corrections.citations_in(state.library, "title", new.title else "")
@@ -67,17 +85,33 @@ fn create(caller: SignedIn<Text>, request: Request, new: NewNote) -> Response {
     written = Note {
       author: tx.user_id,
       author_name: author.name,
-      group: new.group,
+      group,
       posted: tx.now,
       title: new.title,
       text: new.text,
       citations,
       subject: treatment.subject_of(in_title, in_text),
+      reply_to: new.reply_to,
+      inherited,
     }
 
     state.notes.insert(id, Private(audience, written))
     Created(NoteView.of(state, id, written)).respond()
   })
+}
+
+// Returns the group that the note is for, and what it inherits from the note that it answers.
+fn place_in_discussion(state: State, writer: Viewer, new: NewNote) -> (Text?, List<Passage>) {
+  parent_id = new.reply_to else return (new.group, [])
+  inherited = treatment.inherited_from(access.note(state, writer, parent_id))
+  if inherited.size > max_inherited {
+    fail error.conflict(
+      "This discussion is about over 500 passages. Start a new one.",
+      code: "discussion_too_wide",
+    )
+  }
+
+  (access.group_for_reply(state, writer, parent_id, new.group), inherited)
 }
 
 fn delete(caller: SignedIn<Text>, request: Request, id: Str) -> Response {

@@ -92,3 +92,45 @@ test "whatever fails, an acknowledged note is kept and a retry doesn't save it t
     expect ann.get("/notes").int_at("notes.size") == 3
   })
 }
+
+test "a reply to a private note stays in its group" with scenarios {
+  with_server(() => {
+    rabbi = rabbi_with_books()
+    ann = sign_up(rabbi, "ann")
+    (private, open) = (add_group(rabbi, "A", true, ["ann"]), add_group(rabbi, "B", false, ["ann"]))
+    id = post(ann, Draft { text: "Gen 1:1", group: private })
+    expect not can_read(rabbi, post(ann, Draft { text: "More", reply_to: id }))
+    expect ann.post("/notes", json.encode(Draft { text: "a", reply_to: id, group: open })).status()
+      == 403
+    expect rabbi.post("/notes", json.encode(Draft { text: "a", reply_to: id })).status() == 404
+    expect rabbi.get("/notes/{id}/replies").status() == 404
+  })
+}
+
+test "a private group can discuss an open note unseen" with scenarios {
+  with_server(() => {
+    rabbi = rabbi_with_books()
+    ann = sign_up(rabbi, "ann")
+    id = post(rabbi, Draft { text: "Gen 1:1" })
+    hidden =
+      post(ann, Draft { text: "a", reply_to: id, group: add_group(rabbi, "A", true, ["ann"]) })
+    shown = post(ann, Draft { text: "b", reply_to: id })
+    expect ann.get("/notes/{id}/replies").text_at("notes.0.id") == hidden
+    replies = rabbi.get("/notes/{id}/replies")
+    expect replies.int_at("notes.size") == 1 and replies.text_at("notes.0.id") == shown
+  })
+}
+
+test "a discussion is about at most 500 passages" with scenarios {
+  with_server(() => {
+    rabbi = rabbi_with_books()
+    expect rabbi.put("/books/long", `{"name":"Long","chapters":[200,200,200]}`).status() == 201
+    var last: Text? = none
+    for chapter in 1..=3 {
+      verses = List.filled_by(200, i => "{i + 1}").join(", ")
+      last = post(rabbi, Draft { text: "Long {chapter}:{verses}", reply_to: last })
+    }
+
+    expect rabbi.post("/notes", json.encode(Draft { text: "a", reply_to: last })).status() == 409
+  })
+}

@@ -90,3 +90,21 @@ test "a corrected chapter length takes effect on older notes" with scenarios {
     expect rabbi.get("/notes/{last_verse}").int_at("citations.0.verses") == 0
   })
 }
+
+test "replies follow their discussion onto the page, even once its first note is gone"
+    with scenarios {
+  with_server(() => {
+    rabbi = rabbi_with_books()
+    _ = assign(rabbi, add_group(rabbi, "All", false, ["rabbi"]), "2027-03-01", "Gen 1")
+    first = post(rabbi, Draft { text: "Gen 1:1" })
+    second = post(rabbi, Draft { text: "But Exod 1:1?", reply_to: first })
+    third = post(rabbi, Draft { text: "Agreed.", reply_to: second })
+    aside = post(rabbi, Draft { text: "Exod 2:2 (cf. Gen 1:4)" })
+    _ = post(rabbi, Draft { text: "Agreed.", reply_to: aside })
+    expect entries(rabbi.get("/page"))
+      == [(first, "close"), (aside, "passing"), (third, "reply"), (second, "reply")]
+
+    expect rabbi.delete("/notes/{first}").status() == 204
+    expect ids_on(rabbi) == [aside, third, second]
+  })
+}

@@ -43,7 +43,12 @@ pub fn rabbi_with_books() -> TestClient {
   rabbi
 }
 
-pub data Draft is json.Json { text: Text, title: Text? = none, group: Text? = none }
+pub data Draft is json.Json {
+  text: Text,
+  title: Text? = none,
+  group: Text? = none,
+  reply_to: Text? = none,
+}
 
 // Returns the new note's id. It waits first, so that no two notes are posted at the same moment.
 pub fn post(author: TestClient, draft: Draft) -> Text {

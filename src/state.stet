@@ -116,6 +116,15 @@ pub State is saved_state.Stored {
 
     tx.guard_rule("a note for a private group is for that group alone", has_right_audience)
 
+    replies_stay_inside = notes.all_changes(before.notes, (_, _, new) => {
+      stored = new else return true
+      parent_id = stored.read(private_rows.read_as(stored.owner))?.reply_to else return true
+      parent = before.notes.get(parent_id) else return false
+      parent.owner == everyone or parent.owner == stored.owner
+    })
+
+    tx.guard_rule("a reply to a private note stays in its group", replies_stay_inside)
+
     // A request may break this rule. It has a message, so it gets 409 and not 500.
     note_count = notes.count_by(it => it.author, tx.user_id)
     tx.guard_rule(

@@ -4,7 +4,7 @@ import ./library { Work }
 
 const ruth = Work { name: "Ruth", abbreviations: [], chapters: [22, 23, 18, 22] }
 
-fn note_by(author: Str, group: Text?, audience: Str) -> Private<Note> {
+fn note_by(author: Str, group: Text?, audience: Str, reply_to: Text? = none) -> Private<Note> {
   posted = Moment.epoch()
   Private(audience, Note {
     author,
@@ -15,6 +15,7 @@ fn note_by(author: Str, group: Text?, audience: Str) -> Private<Note> {
     text: "a",
     citations: [],
     subject: [],
+    reply_to,
   })
 }
 
@@ -88,6 +89,17 @@ test "a note for a private group is for that group alone" {
   expect not is_allowed(
     "ann",
     state => state.notes.put("new", note_by("ann", "private", each(everyone, "open"))),
+  )
+}
+
+test "a reply to a private note stays in its group" {
+  expect is_allowed(
+    "ann",
+    state => state.notes.put("new", note_by("ann", "private", "private", "first")),
+  )
+  expect not is_allowed(
+    "ann",
+    state => state.notes.put("new", note_by("ann", none, everyone, "first")),
   )
 }
 

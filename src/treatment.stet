@@ -14,8 +14,13 @@ fn without_asides(citations: [Citation]) -> List<Passage> {
   citations.filter(citation => not citation.is_aside).map(citation => citation.passage)
 }
 
-// A page shows them in this order.
-pub type Treatment = close | passing
+// What a reply to this note is about, even if it cites nothing.
+pub fn inherited_from(parent: Note) -> List<Passage> {
+  Set.of(parent.inherited + parent.subject).keys()
+}
+
+// A page shows them in this order. A `reply` is there only through the notes that it answers.
+pub type Treatment = close | passing | reply
 
 // Returns none if the note has nothing to do with the reading.
 pub fn Treatment.of(note: Note, reading: Cover) -> Treatment? {
@@ -25,5 +30,6 @@ pub fn Treatment.of(note: Note, reading: Cover) -> Treatment? {
     return :passing
   }
 
+  if note.inherited.any(passage => reading.overlap(passage) is not :apart) { return :reply }
   none
 }
