@@ -35,3 +35,20 @@ test "members can list the books, and no two books share a name" with scenarios 
       == `[{"id":"ruth","name":"Ruth","abbreviations":["Ru","Ru."],"chapters":[22]}]`
   })
 }
+
+test "a commentary is listed apart from the books, and a work keeps its kind" with scenarios {
+  with_server(() => {
+    rabbi = log_in("rabbi")
+    expect rabbi.put("/books/ruth", ruth).status() == 201
+    expect rabbi.put("/commentaries/rashi", `{"name":"Rashi"}`).status() == 201
+    expect rabbi.get("/commentaries").json_at("commentaries")
+      == `[{"id":"rashi","name":"Rashi","abbreviations":[]}]`
+    expect rabbi.get("/books").int_at("books.size") == 1
+
+    expect rabbi.put("/commentaries/ruth", ruth).text_at("error") == "wrong_kind"
+    expect rabbi.put("/commentaries/rashi", `{"name":"Rashi","chapters":[1]}`).text_at("error")
+      == "wrong_kind"
+    expect rabbi.post("/notes", `{"text":"Rashi, Ruth 1:16"}`).text_at("subject.0")
+      == "Rashi on Ruth 1:16"
+  })
+}

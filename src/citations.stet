@@ -4,7 +4,7 @@ import ./library { Library, Passage, Work }
 import ./names { Name }
 import ./numbers { Point }
 import ./tokens { Token }
-import ./verses { Fault, Range }
+import ./verses { Chapters, Fault, Range }
 
 // An aside is introduced by words such as "cf.", or carries on a list that was.
 pub data Citation { written: Text, passage: Passage, is_aside: Bool = false }
@@ -16,6 +16,8 @@ pub type Mistake =
   | no_such_verse
   | backwards_range
   | crosses_books
+  | names_no_book
+  | wrong_work
   | unreadable
 
 // Something for the author to correct. `at` counts characters from the start of the text.
@@ -41,20 +43,36 @@ pub fn scan(tables: Library, text: Str) -> Scan {
   found
 }
 
-// Reads a text that has to be one or more citations, and nothing else.
-pub fn scan_list(tables: Library, text: Str) -> Scan {
+// Reads a text that has to be one or more citations, and nothing else. They have to be of the
+// commentary with this id, or with none, of books.
+pub fn scan_list(tables: Library, text: Str, commentary: Text? = none) -> Scan {
   source = Source { tables, text, tokens: tokens.split(text) }
   message = "Write only citations here, as in Genesis 1:1-6:8; Isaiah 42:5-21."
   var found = Scan {}, at: Size = 0
   while at < source.tokens.size {
     if source.tokens[at].is_one_of([";", ",", ".", "and", "&"]) {
       at += 1
-    } else {
-      at = source.read_citation(at, edit found) else {
-        found.problems.push(source.problem(at, source.tokens.size, :unreadable, message))
-        break
-      }
+      continue
     }
+
+    count = found.citations.size
+    end = source.read_citation(at, edit found) else {
+      found.problems.push(source.problem(at, source.tokens.size, :unreadable, message))
+      break
+    }
+
+    if found.citations.get(count) is some(first)
+        and tables.commentary_of(first.passage) != commentary {
+      wanted = if commentary is some(id) {
+        tables.work(id).name
+      } else {
+        "a book, and not a commentary"
+      }
+
+      found.problems.push(source.problem(at, end, :wrong_work, "This has to cite {wanted}."))
+    }
+
+    at = end
   }
 
   if found == Scan {} {
@@ -68,7 +86,15 @@ pub fn scan_list(tables: Library, text: Str) -> Scan {
 type Source { tables: read Library, text: Str, tokens: List<Token> }
 
 // A name in the text, which may mean any of `works`.
-data Mention { name: Name, works: List<(Text, Work)>, next: Size }
+data Mention { name: Name, works: List<(Text, Work)>, next: Size, commentator: Text? = none }
+
+// Returns its id if it's a commentary that's cited by a book's verses.
+fn Mention.as_commentator(self) -> Text? {
+  if @works is [(id, work)] and work.chapters is none { id } else { none }
+}
+
+// The one work that a citation's numbers are in.
+data Cited { id: Text, name: Text, chapters: Chapters, commentator: Text? }
 
 // One range of a citation, as it's written. `to` is none if it's a single verse or chapter.
 data Item { start: Size, from: Point, to: Point? = none, crosses_books: Bool = false }
@@ -94,8 +120,7 @@ fn Source.continues_aside(self, at: Size) -> Bool {
 
 // Reads the citation that begins here, if one does, and returns where it ends.
 fn Source.read_citation(self, start: Size, edit found: Scan) -> Size? {
-  mention =
-    @mention_at(start, before_number: true) else return @read_unknown_name(start, edit found)
+  mention = @cited_work_at(start) else return @read_unknown_name(start, edit found)
   point = try numbers.point_at(@tokens, mention.next)
   if not @is_citation(start, mention, point) { return none }
 
@@ -105,16 +130,33 @@ fn Source.read_citation(self, start: Size, edit found: Scan) -> Size? {
     return point.next
   }
 
+  chapters = work.chapters else {
+    if point.minor is none { return none }
+    message = "Name the book too, as in {work.name} on Genesis 1:1."
+    found.problems.push(@problem(start, point.next, :names_no_book, message))
+    return point.next
+  }
+
+  @read_items(
+    start,
+    point,
+    Cited { id, name: work.name, chapters, commentator: mention.commentator },
+    edit found,
+  )
+}
+
+// Reads each range in a citation's list, and returns where the list ends.
+fn Source.read_items(self, start: Size, point: Point, work: Cited, edit found: Scan) -> Size {
   // In a book of one chapter, such as Obadiah, a lone number is a verse.
   only_chapter: Int? = if work.chapters.size == 1 { 1 } else { none }
-  var item = @item(start, point, id), chapter = only_chapter
+  var item = @item(start, point, work.id), chapter = only_chapter
   loop {
     range = numbers.range_of(item.from, item.to, chapter)
-    @record(item, range, id, work, edit found)
+    @record(item, range, work, edit found)
 
     // In Gen 1:1, 3; 4, the 3 is a verse and the 4 is a chapter.
     end = item.next()
-    item = @next_item(end, id) else return end
+    item = @next_item(end, work.id) else return end
     chapter = only_chapter
     if range is some(previous) and previous.names_a_verse() and @tokens[end].key != ";" {
       chapter = previous.last.chapter
@@ -122,9 +164,29 @@ fn Source.read_citation(self, start: Size, edit found: Scan) -> Size? {
   }
 }
 
+// Returns the name that begins here and is followed by a number. It may be a book's name that comes
+// after a commentator's, as in "Rashi on Gen 1:1".
+fn Source.cited_work_at(self, start: Size) -> Mention? {
+  direct = @mention_at(start, before_number: true)
+  if direct is some(mention) and mention.as_commentator() is none { return direct }
+  @book_after_commentator(start) else direct
+}
+
+fn Source.book_after_commentator(self, start: Size) -> Mention? {
+  first = try @mention_at(start, before_number: false)
+  commentator = try first.as_commentator()
+  has_preposition = (try @tokens.get(first.next)).is_one_of(["on", "to", "al", "על"])
+  if not has_preposition and @tokens[first.next - 1].key == "." { return none }
+
+  book =
+    try @mention_at(if has_preposition { first.next + 1 } else { first.next }, before_number: true)
+  if book.works.any(((_, work)) => work.is_commentary) { return none }
+  Mention { ..book, commentator }
+}
+
 // Returns the longest name that begins here.
 fn Source.mention_at(self, start: Size, before_number: Bool) -> Mention? {
-  if @tokens.get(start)?.kind is not some(:word | :number) { return none }
+  if not @tables.may_open_a_name((try @tokens.get(start)).key) { return none }
   for next in reverse start + 1..min(start + names.max_tokens, @tokens.size) + 1 {
     if before_number and @tokens.get(next)?.kind is not some(:number) { continue }
     name = Name.of(without_lead_in(@tokens[start..next])) else continue
@@ -218,12 +280,12 @@ fn Source.point_in_list(self, at: Size) -> Point? {
 }
 
 // Adds the item as a citation if the tables have it, and otherwise as a problem.
-fn Source.record(self, item: Item, range: Range?, work_id: Str, work: Work, edit found: Scan) {
+fn Source.record(self, item: Item, range: Range?, work: Cited, edit found: Scan) {
   (code, message): (Mistake, Text) = if item.crosses_books {
     (:crosses_books, "A range stays within one book. Cite each book separately.")
   } else if range is some(readable) and not @runs_on(item.next()) {
     fault = readable.fault(work.chapters) else {
-      passage = Passage { work: work_id, range: readable }
+      passage = Passage { work: work.id, range: readable, commentator: work.commentator }
       return found.citations.push(Citation { written: @written(item.start, item.next()), passage })
     }
 
@@ -243,7 +305,7 @@ fn Source.runs_on(self, end: Size) -> Bool {
     and @tokens.get(end + 1)?.kind is some(:number)
 }
 
-fn explain(fault: Fault, work: Work) -> (Mistake, Text) {
+fn explain(fault: Fault, work: Cited) -> (Mistake, Text) {
   match fault {
     :no_chapter(chapter) =>
       (:no_such_chapter, "{work.name} has no chapter {chapter}. Its last is {work.chapters.size}.")

@@ -3,7 +3,11 @@ import ./samples
 // The citations in the text, and then its problems.
 fn read(text: Str) -> Text {
   found = scan(samples.tanakh(), text)
-  cited = found.citations.map(it => "{it.passage.work} {it.passage.range.text()}")
+  cited = found.citations.map(it => {
+    Passage { work, range, commentator } = it.passage
+    if commentator is some(id) { "{id}/{work} {range.text()}" } else { "{work} {range.text()}" }
+  })
+
   (cited + found.problems.map(it => "{it.code.name}: {it.written}")).join(" | ")
 }
 
@@ -40,6 +44,18 @@ test "a list carries its book and chapter along" {
   expect read("Gen 1:1, and 2 Samuel too") == "genesis 1:1"
   expect read(each("Compare Gen 1:1 to Ex 2:1", "- Gen 1:1\n- Ex 2:1"))
     == "genesis 1:1 | exodus 2:1"
+}
+
+test "a commentary is cited by its own chapters, or by the verse that it explains" {
+  expect read(each("Genesis Rabbah 2:1", "Gen. Rab. 2:1")) == "rabbah 2:1"
+  expect read(each("Rashi on Gen 1:1", "Rashi, Gen 1:1", "Rashi (Gen 1:1)", "רש\"י על בראשית 1:1"))
+    == "rashi/genesis 1:1"
+  expect read("Rashi, 1 Sam 3:4, 6") == "rashi/1-samuel 3:4 | rashi/1-samuel 3:6"
+  expect read(each("So says Rashi. Gen 1:1 agrees", "Sforno on Gen 1:1")) == "genesis 1:1"
+  expect read("Rashi 1040-1105") == ""
+  expect read("Gen Rab 2:6") == "no_such_verse: Gen Rab 2:6"
+  expect read("Rashi on Gen 1:32") == "no_such_verse: Rashi on Gen 1:32"
+  expect read("Rashi 1:1") == "names_no_book: Rashi 1:1"
 }
 
 test "ordinary prose isn't a citation" {
@@ -98,9 +114,9 @@ test "a range is accepted just when the table has both ends, in order" (
   expect (found.citations.size, found.problems.size) == if is_possible { (1, 0) } else { (0, 1) }
 }
 
-const pieces: [Str; 22] = [
-  "Gen", "Obad", "Jud", "Sam", "Xyz", "1", "2", "31", "0", ":", ":", ".", "-", ",", ";", " ", " ",
-  "\n", "ff", "and", "`", "pm",
+const pieces: [Str; 25] = [
+  "Gen", "Obad", "Jud", "Sam", "Xyz", "Rashi", "on", "Rab", "1", "2", "31", "0", ":", ":", ".", "-",
+  ",", ";", " ", " ", "\n", "ff", "and", "`", "pm",
 ]
 
 test "whatever is accepted from a jumble is in the tables, and reads back the same" (
@@ -109,10 +125,9 @@ test "whatever is accepted from a jumble is in the tables, and reads back the sa
   tables = samples.tanakh()
   text = picks.map(pick => pieces[pick % pieces.size]).join("")
   for citation in scan(tables, text).citations {
-    Passage { work: id, range } = citation.passage
-    work = tables.works.get(id) else panic("it's in the tables")
-    expect range.fault(work.chapters) is none
-    again = scan(tables, "{work.name} {range.text()}").citations
-    expect again.map(it => it.passage.range.span(work.chapters)) == [range.span(work.chapters)]
+    passage = citation.passage
+    expect passage.range.fault(tables.chapters(passage.work)) is none
+    again = scan(tables, tables.reference(passage)).citations
+    expect again.map(it => tables.span(it.passage)) == [tables.span(passage)]
   }
 }

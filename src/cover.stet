@@ -16,7 +16,7 @@ pub fn Cover.of(tables: Library, reading: [Passage]) -> Cover {
 
   var parts = Map<Text, Part>()
   for work, spans in pieces {
-    parts[work] = Part { chapters: tables.work(work).chapters, verses: VerseSet.of(spans) }
+    parts[work] = Part { chapters: tables.chapters(work), verses: VerseSet.of(spans) }
   }
 
   Cover { parts }

@@ -10,27 +10,51 @@ pub type WorkId = Text
 pub type WorkName = Text where 1 <= it.char_count() <= 80
 pub type Abbreviations = List<WorkName> where it.size <= 50
 
-pub data Work { name: WorkName, abbreviations: Abbreviations, chapters: Chapters }
+// A commentary may have chapters of its own, as in "Genesis Rabbah 8:1". One that has none is cited
+// by the verse that it explains, as in "Rashi on Genesis 1:1".
+pub data Work {
+  name: WorkName,
+  abbreviations: Abbreviations,
+  chapters: Chapters?,
+  is_commentary: Bool = false,
+} where is_commentary or chapters is not none
+
+// Citations of one can be read as citations of the other.
+pub fn Work.is_same_kind(self, other: Work) -> Bool {
+  @is_commentary == other.is_commentary and (@chapters is none) == (other.chapters is none)
+}
 
 fn Work.names(self) -> List<Name> {
   ([@name] + @abbreviations).filter_map(spelling => Name.read(spelling))
 }
 
-pub data Passage { work: Text, range: Range }
+// `work` is the one whose chapters number the range. `commentator` is a commentary that has no
+// chapters of its own, if the passage is its comments on those verses.
+pub data Passage { work: Text, range: Range, commentator: Text? = none }
 
-pub data WorkIndexes { name: store.Index<Text>, stem: store.Index<Text> }
+pub data WorkIndexes {
+  name: store.Index<Text>,
+  stem: store.Index<Text>,
+  opening: store.Index<Text>,
+}
 
 pub WorkIndexes is store.Indexes<Text, Work> {
   fn add_keys(edit self, _id: Text, work: Work) {
     for name in work.names() {
       @name.add_unique(name.key())
       @stem.add(name.stem())
+      @opening.add(names.opening(name.words[0]))
     }
   }
 }
 
 pub type Library { pub works: store.Table<Text, Work, store.InMemory, WorkIndexes> = store.Table() }
 pub Library is store.Tables
+
+// A quick test, which rules out nearly every word of a note.
+pub fn Library.may_open_a_name(self, word: Str) -> Bool {
+  @works.count_by(it => it.opening, names.opening(word)) > 0
+}
 
 // Returns each work that the name may mean, with its id. One that the rabbi listed wins over any
 // that it merely begins.
@@ -43,11 +67,19 @@ pub fn Library.works_called(self, name: Name) -> List<(Text, Work)> {
 // The work that a stored passage is in.
 pub fn Library.work(self, id: Str) -> Work { @works.get(id) else panic("a work is never removed") }
 
-pub fn Library.span(self, passage: Passage) -> Span {
-  passage.range.span(@work(passage.work).chapters)
+pub fn Library.chapters(self, work_id: Str) -> Chapters {
+  @work(work_id).chapters else panic("a passage is in a work that has chapters")
 }
 
-// As in "Genesis 1:26-2:3".
+pub fn Library.span(self, passage: Passage) -> Span { passage.range.span(@chapters(passage.work)) }
+
+// As in "Genesis 1:26-2:3" or "Rashi on Genesis 1:1".
 pub fn Library.reference(self, passage: Passage) -> Text {
-  "{@work(passage.work).name} {passage.range.text()}"
+  place = "{@work(passage.work).name} {passage.range.text()}"
+  if passage.commentator is some(id) { "{@work(id).name} on {place}" } else { place }
+}
+
+// Returns the id of the commentary that the passage is from, or none if it's a book's own verses.
+pub fn Library.commentary_of(self, passage: Passage) -> Text? {
+  if @work(passage.work).is_commentary { passage.work } else { passage.commentator }
 }

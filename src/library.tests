@@ -10,7 +10,7 @@ test "a book is found by its name, a listed abbreviation or its first letters" {
     == "genesis"
   expect ids_called(each("2 Samuel", "2Sam", "II Sam.")) == "2-samuel"
   expect ids_called(each("Song of Songs", "Shir ha-Shirim", "shir ha shirim")) == "song"
-  expect ids_called(each("Ge", "Genisis", "Genesises", "Samuel", "Genesis Rabbah")) == ""
+  expect ids_called(each("Ge", "Genisis", "Genesises", "Samuel", "Exodus Rabbah")) == ""
 }
 
 test "an abbreviation may fit two books, unless the rabbi gave it to one" {

@@ -23,10 +23,20 @@ pub fn Name.of(parts: [Token]) -> Name? {
   }
 
   if words.size > max_words or not parts.any(token => token.kind is :word) { return none }
-  if words.size > 1 and words[0] == "i" { words[0] = "1" }
-  if words.size > 1 and words[0] == "ii" { words[0] = "2" }
+  words[0] = without_roman_numeral(words[0])
   Name { words }
 }
+
+fn without_roman_numeral(word: Str) -> Text {
+  match word {
+    "i" => "1"
+    "ii" => "2"
+    else => word
+  }
+}
+
+// This is the same for a name's first word as for that of anything that it abbreviates.
+pub fn opening(first_word: Str) -> Text { word_stem(without_roman_numeral(first_word)) }
 
 pub fn Name.read(text: Str) -> Name? { Name.of(tokens.split(text)) }
 

@@ -19,5 +19,13 @@ pub fn tanakh() -> Library {
   all.works.put("obadiah", book("Obadiah", [], [21]))
   all.works.put("song", book("Song of Songs", ["Shir ha-Shirim"], [17, 17]))
   all.works.put("ezra", book("Ezra", ["Eze"], [11, 70]))
+  all.works.put("rabbah", Work { ..book("Genesis Rabbah", [], [15, 5]), is_commentary: true })
+  all.works.put("rashi", Work {
+    name: "Rashi",
+    abbreviations: ["רש\"י"],
+    chapters: none,
+    is_commentary: true,
+  })
+
   all
 }

@@ -23,7 +23,10 @@ test "a reading is returned unless all of it is good citations" with scenarios {
   with_server(() => {
     rabbi = rabbi_with_books()
     id = add_group(rabbi, "Parashah", false, [])
-    for reading in ["", ";", "Noach", "Gen 1:1-9:1", "Gen 1; Exodos 2", "Gen 1:1-", "Gen 1 2"] {
+    expect rabbi.put("/commentaries/rashi", `{"name":"Rashi"}`).status() == 201
+    for reading in [
+      "", "Rashi on Gen 1", ";", "Noach", "Gen 1:1-9:1", "Gen 1; Exodos 2", "Gen 1:1-", "Gen 1 2",
+    ] {
       expect assign(rabbi, id, "2027-03-01", reading).status() == 422
     }
 

@@ -73,8 +73,11 @@ pub State is saved_state.Stored {
 
     rabbi_keeps_tables = works.all_changes(before.library.works, (_, _, _) => is_rabbi)
     tx.guard_rule("only the rabbi changes the tables", rabbi_keeps_tables)
-    works_stay = works.all_changes(before.library.works, (_, _, new) => new is not none)
-    tx.guard_rule("a work is never removed, since notes cite it", works_stay)
+    works_stay = works.all_changes(before.library.works, (_, earlier, new) => {
+      new is some(work) and (earlier else work).is_same_kind(work)
+    })
+
+    tx.guard_rule("a work is never removed and keeps its kind, since notes cite it", works_stay)
 
     rabbi_schedules = readings.all_changes(before.readings, (_, _, _) => is_rabbi)
     tx.guard_rule("only the rabbi changes a schedule", rabbi_schedules)

@@ -47,6 +47,10 @@ test "only the rabbi changes the tables" {
   expect is_allowed("rabbi", state => state.library.works.put("ruth", shorter))
   expect not is_allowed("ann", state => state.library.works.put("ruth", shorter))
   expect not is_allowed("rabbi", state => state.library.works.remove("ruth"))
+  expect not is_allowed("rabbi", state => state.library.works.put("ruth", Work {
+    ..ruth,
+    is_commentary: true,
+  }))
 }
 
 test "only the rabbi changes a schedule" {
