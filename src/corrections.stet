@@ -28,9 +28,15 @@ pub fn Corrections.citations_in(
   scan.citations
 }
 
-// Returns the good passages in a list of them.
-pub fn Corrections.passages_in(edit self, tables: Library, field: Str, text: Str) -> List<Passage> {
-  scan = citations.scan_list(tables, text)
+// Returns the good passages in a list of them, which are verses unless a commentary is given.
+pub fn Corrections.passages_in(
+  edit self,
+  tables: Library,
+  field: Str,
+  text: Str,
+  commentary: Text? = none,
+) -> List<Passage> {
+  scan = citations.scan_list(tables, text, commentary)
   for problem in scan.problems { @add(field, problem) }
   scan.citations.map(citation => citation.passage)
 }

@@ -32,6 +32,21 @@ fn Work.names(self) -> List<Name> {
 // chapters of its own, if the passage is its comments on those verses.
 pub data Passage { work: Text, range: Range, commentator: Text? = none }
 
+// What a passage is in. Rashi on Genesis is a different volume from Genesis, with the same
+// chapters.
+pub data Volume { work: Text, commentator: Text? = none }
+
+pub fn Passage.volume(self) -> Volume { Volume { work: @work, commentator: @commentator } }
+
+// Says that some sections of a commentary explain some verses of a book.
+pub data Link { from: Passage, to: Passage }
+
+pub data LinkIndexes { book: store.Index<Text> }
+
+pub LinkIndexes is store.Indexes<(Text, Int), Link> {
+  fn add_keys(edit self, _key: (Text, Int), link: Link) { @book.add(link.to.work) }
+}
+
 pub data WorkIndexes {
   name: store.Index<Text>,
   stem: store.Index<Text>,
@@ -48,7 +63,12 @@ pub WorkIndexes is store.Indexes<Text, Work> {
   }
 }
 
-pub type Library { pub works: store.Table<Text, Work, store.InMemory, WorkIndexes> = store.Table() }
+pub type Library {
+  pub works: store.Table<Text, Work, store.InMemory, WorkIndexes> = store.Table(),
+  // by commentary, in the order that the rabbi gave them
+  pub links: store.Table<(Text, Int), Link, store.InMemory, LinkIndexes> = store.Table(),
+}
+
 pub Library is store.Tables
 
 // A quick test, which rules out nearly every word of a note.
@@ -72,6 +92,10 @@ pub fn Library.chapters(self, work_id: Str) -> Chapters {
 }
 
 pub fn Library.span(self, passage: Passage) -> Span { passage.range.span(@chapters(passage.work)) }
+
+pub fn Library.links_into(self, book_id: Str) -> List<Link> {
+  @links.all_with_key(it => it.book, book_id).values()
+}
 
 // As in "Genesis 1:26-2:3" or "Rashi on Genesis 1:1".
 pub fn Library.reference(self, passage: Passage) -> Text {

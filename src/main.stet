@@ -16,6 +16,7 @@ import ./access
 import ./accounts
 import ./books
 import ./groups
+import ./links
 import ./notes
 import ./page
 import ./schedule
@@ -28,6 +29,7 @@ claim never uses private_rows.read_as except [access.read_note, state.State.rule
 fn add_routes(edit router: http.Router<Text>) {
   accounts.add_routes(edit router)
   books.add_routes(edit router)
+  links.add_routes(edit router)
   groups.add_routes(edit router)
   schedule.add_routes(edit router)
   notes.add_routes(edit router)

@@ -66,3 +66,17 @@ pub fn entries(page: Reply) -> List<(Text, Text)> {
     (page.text_at("entries.{i}.note.id"), page.text_at("entries.{i}.treatment"))
   })
 }
+
+// Adds Genesis Rabbah, which has its own chapters, and Rashi, who has none.
+pub fn add_commentaries(rabbi: TestClient) {
+  expect rabbi.put("/commentaries/rabbah", `{"name":"Genesis Rabbah","chapters":[15,5]}`).status()
+    == 201
+  expect rabbi.put("/commentaries/rashi", `{"name":"Rashi"}`).status() == 201
+}
+
+data Link is json.Json { from: Text, to: Text }
+
+pub fn set_links(rabbi: TestClient, commentary: Str, pairs: [(Str, Str)]) -> Reply {
+  links = pairs.map(((from, to)) => Link { from, to })
+  rabbi.put("/commentaries/{commentary}/links", json.object().put("links", links).finish())
+}

@@ -43,8 +43,8 @@ fn list(caller: SignedIn<Text>, request: Request, id: Str, wanted: Wanted) -> Sc
   })
 }
 
-type ReadingText = Text where it.char_count() <= 1_000
-data NewReading is Json { reading: ReadingText }
+pub type PassageList = Text where it.char_count() <= 1_000
+data NewReading is Json { reading: PassageList }
 
 fn set_reading(
   rabbi: Staff<Text>,

@@ -68,10 +68,11 @@ pub State is saved_state.Stored {
   // This runs after every change, whichever route made it. If a rule is broken, nothing is saved.
   fn rules(before: State, after: State, edit tx: Tx) {
     // A new table won't compile until it's listed here.
-    State { library: Library { works }, invitations, groups, seats, readings, notes } = after
+    State { library: Library { works, links }, invitations, groups, seats, readings, notes } = after
     is_rabbi = tx.role >= rabbi_role
 
     rabbi_keeps_tables = works.all_changes(before.library.works, (_, _, _) => is_rabbi)
+      and links.all_changes(before.library.links, (_, _, _) => is_rabbi)
     tx.guard_rule("only the rabbi changes the tables", rabbi_keeps_tables)
     works_stay = works.all_changes(before.library.works, (_, earlier, new) => {
       new is some(work) and (earlier else work).is_same_kind(work)

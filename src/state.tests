@@ -1,6 +1,7 @@
 // These tests break each rule in `State.rules` on purpose. The routes never do, so nothing else
 // would notice if a rule were weakened or removed.
 import ./library { Work }
+import ./verses
 
 const ruth = Work { name: "Ruth", abbreviations: [], chapters: [22, 23, 18, 22] }
 
@@ -51,6 +52,14 @@ test "only the rabbi changes the tables" {
     ..ruth,
     is_commentary: true,
   }))
+}
+
+test "only the rabbi changes the links" {
+  place = verses.Place { chapter: 1, verse: 1 }
+  to = Passage { work: "ruth", range: verses.Range { first: place, last: place } }
+  link = library.Link { from: Passage { ..to, commentator: "rashi" }, to }
+  expect is_allowed("rabbi", state => state.library.links.put(("rashi", 0), link))
+  expect not is_allowed("ann", state => state.library.links.put(("rashi", 0), link))
 }
 
 test "only the rabbi changes a schedule" {
