@@ -18,6 +18,7 @@ import ./books
 import ./groups
 import ./links
 import ./notes
+import ./notices
 import ./page
 import ./schedule
 import ./state { database, rabbi_role }
@@ -34,6 +35,7 @@ fn add_routes(edit router: http.Router<Text>) {
   schedule.add_routes(edit router)
   notes.add_routes(edit router)
   page.add_routes(edit router)
+  notices.add_routes(edit router)
   router.health("/healthz", () => true)
 }
 

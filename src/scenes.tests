@@ -80,3 +80,12 @@ pub fn set_links(rabbi: TestClient, commentary: Str, pairs: [(Str, Str)]) -> Rep
   links = pairs.map(((from, to)) => Link { from, to })
   rabbi.put("/commentaries/{commentary}/links", json.object().put("links", links).finish())
 }
+
+// For each of a member's notices: the other note, the reason, and their own note.
+pub fn notices(client: TestClient) -> List<(Text, Text, Text)> {
+  reply = client.get("/notices")
+  List.filled_by(reply.int_at("notices.size"), i => {
+    at = "notices.{i}"
+    (reply.text_at("{at}.note.id"), reply.text_at("{at}.reason"), reply.text_at("{at}.your_note"))
+  })
+}

@@ -35,6 +35,7 @@ pub type State {
   pub seats: store.Table<(Text, Text), Seat, store.InMemory, SeatIndexes> = store.Table(),
   pub readings: store.Table<(Text, Date), Reading> = store.Table(),  // by group and Sunday
   pub notes: store.Table<Text, Private<Note>, store.InMemory, NoteIndexes> = store.Table(),
+  pub notices_seen: store.Table<Text, Moment> = store.Table(),  // by member
 }
 
 pub State is store.Tables
@@ -57,9 +58,19 @@ pub fn State.groups_of(self, member_id: Str) -> List<Text> {
 // member.
 pub fn State.remove_member(edit self, edit tx: Tx, _member_id: Str) {
   // A new table won't compile until it's listed here.
-  State { library: _, invitations: _, groups: _, seats: _, readings: _, notes: _ } = self
+  State {
+    library: _,
+    invitations: _,
+    groups: _,
+    seats: _,
+    readings: _,
+    notes: _,
+    notices_seen: _,
+  } = self
+
   for group_id in @groups_of(tx.user_id) { @seats.remove((group_id, tx.user_id)) }
   for id in @notes.all_with_key(it => it.author, tx.user_id).keys() { @notes.remove(id) }
+  @notices_seen.remove(tx.user_id)
 }
 
 pub State is saved_state.Stored {
@@ -68,7 +79,16 @@ pub State is saved_state.Stored {
   // This runs after every change, whichever route made it. If a rule is broken, nothing is saved.
   fn rules(before: State, after: State, edit tx: Tx) {
     // A new table won't compile until it's listed here.
-    State { library: Library { works, links }, invitations, groups, seats, readings, notes } = after
+    State {
+      library: Library { works, links },
+      invitations,
+      groups,
+      seats,
+      readings,
+      notes,
+      notices_seen,
+    } = after
+
     is_rabbi = tx.role >= rabbi_role
 
     rabbi_keeps_tables = works.all_changes(before.library.works, (_, _, _) => is_rabbi)
@@ -128,6 +148,10 @@ pub State is saved_state.Stored {
     })
 
     tx.guard_rule("a reply to a private note stays in its group", replies_stay_inside)
+
+    only_own_notices =
+      notices_seen.all_changes(before.notices_seen, (member_id, _, _) => member_id == tx.user_id)
+    tx.guard_rule("a member marks only their own notices as seen", only_own_notices)
 
     // A request may break this rule. It has a message, so it gets 409 and not 500.
     note_count = notes.count_by(it => it.author, tx.user_id)

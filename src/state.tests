@@ -116,6 +116,11 @@ test "a reply to a private note stays in its group" {
   )
 }
 
+test "a member marks only their own notices as seen" {
+  expect is_allowed("ann", state => state.notices_seen.put("ann", Moment.epoch()))
+  expect not is_allowed("bo", state => state.notices_seen.put("ann", Moment.epoch()))
+}
+
 fn add_notes(edit state: State, count: Int) {
   for i in 0..count { state.notes.put("{i}", note_by("bo", none, everyone)) }
 }

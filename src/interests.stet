@@ -1,0 +1,87 @@
+// The passages that one author has written about, and which of their notes came first on each.
+import ./library { Library, Passage, Volume }
+import ./verses { Chapters, Span }
+
+pub type Interests { volumes: Map<Volume, Marks> }
+
+// `spans` pairs some verses with the number of a note that's about them, in order of that number.
+type Marks { chapters: Chapters, spans: List<(Size, Span)> }
+
+// `subjects` has each note's subject, oldest first. A note's number is its position there.
+pub fn Interests.of(tables: Library, subjects: [List<Passage>]) -> Interests {
+  var own = List<(Size, Passage)>()
+  for number, subject in subjects {
+    for passage in subject { own.push((number, passage)) }
+  }
+
+  var interests = Interests { volumes: Map() }
+  interests.add(tables, own)
+  interests.add(tables, interests.verses_explained(tables, own))
+  interests.add(tables, interests.sections_explaining(tables))
+  interests
+}
+
+fn Interests.add(edit self, tables: Library, numbered: [(Size, Passage)]) {
+  for (number, passage) in numbered {
+    edit marks = @volumes.get_or_insert_by(passage.volume(), () => {
+      Marks { chapters: tables.chapters(passage.work), spans: [] }
+    })
+
+    marks.spans.push((number, passage.range.span(marks.chapters)))
+  }
+
+  for _, edit marks in @volumes { marks.spans.sort_by_int(((number, _)) => number) }
+}
+
+// A note on a commentary is also about the verses that it explains.
+fn Interests.verses_explained(
+  self,
+  tables: Library,
+  own: [(Size, Passage)],
+) -> List<(Size, Passage)> {
+  var explained = List<(Size, Passage)>()
+  for (number, passage) in own {
+    if passage.commentator is not none {
+      explained.push((number, Passage { ..passage, commentator: none }))
+    }
+  }
+
+  for commentary in Set.of(@volumes.keys().map(volume => volume.commentator else volume.work)) {
+    for link in tables.links.all().under(commentary).values() {
+      if @first_in(link.from.volume(), link.from) is some(number) {
+        explained.push((number, link.to))
+      }
+    }
+  }
+
+  explained
+}
+
+// To write about a commentary on some verses is to take those verses up.
+fn Interests.sections_explaining(self, tables: Library) -> List<(Size, Passage)> {
+  var sections = List<(Size, Passage)>()
+  for volume, _ in @volumes {
+    if volume.commentator is not none { continue }
+    for link in tables.links_into(volume.work) {
+      if @first_in(volume, link.to) is some(number) { sections.push((number, link.from)) }
+    }
+  }
+
+  sections
+}
+
+// Returns the number of the first note that's about any of these passages.
+pub fn Interests.first_on(self, passages: [Passage]) -> Size? {
+  in_own_volume = passages.filter_map(passage => @first_in(passage.volume(), passage))
+  commented = passages.filter(passage => passage.commentator is not none)
+  (
+    in_own_volume
+      + commented.filter_map(passage => @first_in(Volume { work: passage.work }, passage))
+  ).min()
+}
+
+fn Interests.first_in(self, volume: Volume, passage: Passage) -> Size? {
+  marks = try @volumes.get(volume)
+  span = passage.range.span(marks.chapters)
+  (try marks.spans.first_where(((_, marked)) => marked.shared_with(span) > 0)).0
+}
