@@ -13,11 +13,14 @@ import ./state { database, Invitation, rabbi_role, State }
 pub fn add_routes(edit router: http.Router<Text>) {
   router.write("POST /invitations", invite)
   router.write("POST /logout", log_out)
+  router.write("PUT /members/:name/barred", bar)
+  router.write("DELETE /members/:name/barred", readmit)
 
   // These hash a password, so they get a longer time limit.
   router.with(members.slow, group => {
     group.write("POST /join", join)
     group.write("POST /login", log_in)
+    group.write("POST /password", change_password)
     group.write("DELETE /me", leave)
   })
 
@@ -81,6 +84,40 @@ fn log_in(_: Anyone<NoLimit>, request: Request) -> Response {
 
 fn log_out(caller: SignedIn<Text>, request: Request) -> Response {
   members.log_out(request, caller, database)
+}
+
+data NewPassword is Json { old_password: account.Password, new_password: account.Password }
+
+fn change_password(caller: SignedIn<Text>, request: Request, form: NewPassword) -> Response {
+  members.new_password(
+    request,
+    caller,
+    form.old_password,
+    form.new_password,
+    database,
+    (_, member) => { member.to_response() },
+  )
+}
+
+// Shuts out someone who has left the synagogue. Their notes stay, for later years.
+fn bar(rabbi: Staff<Text>, request: Request, name: Str) -> Response {
+  database.write(request, rabbi, (_, tx) => {
+    member = error.found(tx.members.any_by_name(name))
+    if member.id == tx.user_id {
+      fail error.conflict("You can't bar yourself.", code: "is_self")
+    }
+
+    members.disable(edit tx, member.id, members.as_staff(rabbi), database)
+    http.empty(204)
+  })
+}
+
+fn readmit(rabbi: Staff<Text>, request: Request, name: Str) -> Response {
+  database.write(request, rabbi, (_, tx) => {
+    member = error.found(tx.members.any_by_name(name))
+    members.enable(edit tx, member.id, members.as_staff(rabbi), database)
+    http.empty(204)
+  })
 }
 
 // Ten minutes after logging in, a member has to send their password to do this.

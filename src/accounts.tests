@@ -50,3 +50,30 @@ test "an old session needs the password to delete the account" with scenarios {
     expect ann.call("DELETE", "/me", `{"password":"ann password"}`).status() == 204
   })
 }
+
+test "a new password takes the old one, and ends the old sessions" with scenarios {
+  scenes.with_server(() => {
+    ann = scenes.sign_up(scenes.log_in("rabbi"), "ann")
+    expect ann.post("/password", `{"old_password":"a wrong guess","new_password":"another phrase"}`)
+        .status()
+      == 403
+    reply = ann.post("/password", `{"old_password":"ann password","new_password":"another phrase"}`)
+    expect ann.get("/page").status() == 401
+    expect scenarios.as_user("ann").with_login(reply).get("/page").status() == 200
+  })
+}
+
+test "the rabbi can bar a member, whose notes stay" with scenarios {
+  scenes.with_server(() => {
+    rabbi = scenes.log_in("rabbi")
+    ann = scenes.sign_up(rabbi, "ann")
+    id = scenes.post(ann, scenes.Draft { text: "Farewell" })
+    expect ann.put("/members/rabbi/barred", "").status() == 403
+    expect rabbi.put("/members/rabbi/barred", "").status() == 409
+    expect rabbi.put("/members/ann/barred", "").status() == 204
+    expect ann.get("/notes").status() == 401 and rabbi.get("/notes/{id}").status() == 200
+
+    expect rabbi.delete("/members/ann/barred").status() == 204
+    expect scenes.log_in("ann").get("/notes").status() == 200
+  })
+}
