@@ -1,0 +1,105 @@
+// These tests find each route by themselves, including any that's added later.
+import json
+import tasks
+import server/access_test { Customer }
+import server/request_search
+import server/scenarios { TestClient, anonymous }
+import server/two_worlds
+import ./scenes {
+  Draft, add_commentaries, add_group, assign, log_in, post, rabbi_with_books, set_links, sign_up,
+}
+
+fn with_tables(scene: fn()) {
+  scenes.with_server(() => {
+    rabbi = rabbi_with_books()
+    add_commentaries(rabbi)
+    expect set_links(rabbi, "rabbah", [("Gen Rab 1:1", "Gen 1:1")]).status() == 204
+    scene()
+  })
+}
+
+// A customer here is a private group. Both groups are reading the same passage.
+fn set_up_group(name: Str) -> Customer {
+  rabbi = log_in("rabbi")
+  (first, second, spare) =
+    (sign_up(rabbi, name), sign_up(rabbi, "{name}2"), sign_up(rabbi, "{name}3"))
+  expect rabbi.put("/commentaries/zohar", `{"name":"Zohar","chapters":[3,2]}`).status() < 300
+  group = add_group(rabbi, name, true, [name, "{name}2"])
+  expect first.put("/groups/{group}/members/{name}3", "").status() == 204
+  expect assign(rabbi, group, "2027-03-01", "Gen 1").status() == 200
+  id = post(first, Draft { text: "{name} on Gen 1:1", group })
+  _ = post(spare, Draft { text: "{name} on Gen Rab 1:1", group })
+  _ = post(second, Draft { text: "{name} agrees", reply_to: id })
+  expect first.get("/page?from={first.get("/page?limit=1").text_at("next")}").status() == 200
+  Customer {
+    people: [first, second],
+    staff: [rabbi],
+    staff_only: [
+      "PUT /books/*",
+      "PUT /commentaries/*",
+      "POST /groups",
+      "PUT DELETE /groups/:id/schedule/*",
+      "/invitations",
+      "/members/*",
+    ],
+    leavers: [(spare, rabbi.new_request("DELETE", "/groups/{group}/members/{name}3", ""))],
+  }
+}
+
+test "each route keeps private groups apart" with scenarios {
+  set_time_limit(5m)
+  access_test.run(with_tables, set_up_group, [
+    // A group may admit any member of the synagogue, even one who's in another group.
+    :shared_input("PUT /groups/:id/members/:name", "name"),
+    // The tables and the invitations are the whole synagogue's.
+    :shared("GET /books"),
+    :shared("GET /commentaries/*"),
+    :shared_input("POST /join", "invitation"),
+    :outlives_removal("POST /join"),
+  ])
+}
+
+test "no sequence of requests breaks a rule" (seed: request_search.Seed) with scenarios {
+  set_time_limit(5m)
+  request_search.run(with_tables, seed, set_up_group)
+}
+
+// The note is written in only one of two worlds, and the outsiders have to be sent the same in
+// both.
+test "no outsider can tell that a private note was written, not even the rabbi" with scenarios {
+  set_time_limit(5m)
+  two_worlds.run(with_tables, worlds => {
+    rabbi = log_in("rabbi")
+    (ann, bo) = (sign_up(rabbi, "ann"), sign_up(rabbi, "bo"))
+    group = add_group(rabbi, "Mourners", true, ["ann"])
+    _ = assign(rabbi, add_group(rabbi, "All", false, ["ann", "bo", "rabbi"]), "2027-03-01", "Gen 1")
+    _ = post(rabbi, Draft { text: "Gen 1:31" })
+    open = post(bo, Draft { text: "Gen 1:1" })
+    secret = json.encode(Draft { text: "My father loved Gen 1:1, 31", group, reply_to: open })
+    _ = worlds.secretly(
+      owner: ann,
+      outsiders: [bo, rabbi, anonymous()],
+      () => ann.post("/notes", secret),
+    )
+    worlds.also_get(["/notes?limit=1", "/page?limit=1", "/page?limit=2", "/notices?limit=1"])
+  })
+}
+
+test "a note that races with its author's removal is saved for the group or not at all"
+    with scenarios {
+  with_tables(() => {
+    rabbi = log_in("rabbi")
+    (ann, bo) = (sign_up(rabbi, "ann"), sign_up(rabbi, "bo"))
+    group = add_group(rabbi, "Mourners", true, ["ann", "bo"])
+    statuses = simulate(only: [], () => tasks.map_index(3, i => match i {
+      0 => ann.post("/notes", json.encode(Draft { text: "Gen 1:1", group })).status()
+      1 => rabbi.delete("/groups/{group}/members/ann").status()
+      else => bo.post("/notes", json.encode(Draft { text: "Gen 1:1", group })).status()
+    }))
+
+    expect statuses == [201, 204, 201] or statuses == [404, 204, 201]
+    expect bo.get("/notes").int_at("notes.size") == statuses.count(status => status == 201)
+    expect ann.get("/notes").int_at("notes.size") == 0
+      and rabbi.get("/notes").int_at("notes.size") == 0
+  })
+}
