@@ -72,8 +72,9 @@ pub fn audience_for(state: State, viewer: Viewer, group_id: Text?) -> Text {
   if is_private { id } else { everyone }
 }
 
-// Returns the group that a reply is for. A reply to a private note stays in that note's group.
-pub fn group_for_reply(state: State, viewer: Viewer, parent_id: Str, asked: Text?) -> Text? {
+// Returns the group that a new note is for. A reply to a private note stays in that note's group.
+pub fn group_for_note(state: State, viewer: Viewer, asked: Text?, reply_to: Text?) -> Text? {
+  parent_id = reply_to else return asked
   audience = error.found(state.notes.get(parent_id)).owner
   if not state.is_in_audience(audience, viewer.id) { fail error.not_found() }
   if audience == everyone { return asked }
@@ -81,6 +82,7 @@ pub fn group_for_reply(state: State, viewer: Viewer, parent_id: Str, asked: Text
     fail error.forbidden("A reply to a private note stays in its group.", code: "stays_in_group")
   }
 
+  if not group(state, viewer, audience).is_private { panic("only a private group is an audience") }
   audience
 }
 

@@ -66,10 +66,6 @@ fn create(caller: SignedIn<Text>, request: Request, new: NewNote) -> Response {
   // Ids are random, since gaps in a sequence would count the private notes.
   id = codec.hex(Random.bytes(16))
   database.write(request, caller, (state, tx) => {
-    writer = access.writer_for(tx)
-    (group, inherited) = place_in_discussion(state, writer, new)
-    audience = access.audience_for(state, writer, group)
-
     var corrections = Corrections()
     in_title = corrections.citations_in(state.library, "title", new.title else "")
     in_text = corrections.citations_in(state.library, "text", new.text)
@@ -81,28 +77,29 @@ fn create(caller: SignedIn<Text>, request: Request, new: NewNote) -> Response {
       code: "too_many_citations",
     )
 
-    author = tx.members.get(tx.user_id) else panic("the caller is a member")
+    writer = access.writer_for(tx)
+    author = tx.members.get(writer.id) else panic("the caller is a member")
     written = Note {
-      author: tx.user_id,
+      author: writer.id,
       author_name: author.name,
-      group,
+      group: access.group_for_note(state, writer, new.group, new.reply_to),
       posted: tx.now,
       title: new.title,
       text: new.text,
       citations,
       subject: treatment.subject_of(in_title, in_text),
       reply_to: new.reply_to,
-      inherited,
+      inherited: inherited_by_reply(state, writer, new.reply_to),
     }
 
+    audience = access.audience_for(state, writer, written.group)
     state.notes.insert(id, Private(audience, written))
     Created(NoteView.of(state, id, written)).respond()
   })
 }
 
-// Returns the group that the note is for, and what it inherits from the note that it answers.
-fn place_in_discussion(state: State, writer: Viewer, new: NewNote) -> (Text?, List<Passage>) {
-  parent_id = new.reply_to else return (new.group, [])
+fn inherited_by_reply(state: State, writer: Viewer, reply_to: Text?) -> List<Passage> {
+  parent_id = reply_to else return []
   inherited = treatment.inherited_from(access.note(state, writer, parent_id))
   if inherited.size > max_inherited {
     fail error.conflict(
@@ -111,7 +108,7 @@ fn place_in_discussion(state: State, writer: Viewer, new: NewNote) -> (Text?, Li
     )
   }
 
-  (access.group_for_reply(state, writer, parent_id, new.group), inherited)
+  inherited
 }
 
 fn delete(caller: SignedIn<Text>, request: Request, id: Str) -> Response {

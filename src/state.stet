@@ -80,39 +80,22 @@ pub State is saved_state.Stored {
   fn rules(before: State, after: State, edit tx: Tx) {
     // A new table won't compile until it's listed here.
     State {
-      library: Library { works, links },
-      invitations,
+      library: Library { works: _, links: _ },
+      invitations: _,
       groups,
       seats,
-      readings,
+      readings: _,
       notes,
-      notices_seen,
+      notices_seen: _,
     } = after
 
-    is_rabbi = tx.role >= rabbi_role
+    keep_rabbis_rules(before, after, edit tx)
+    keep_members_rules(before, after, edit tx)
 
-    rabbi_keeps_tables = works.all_changes(before.library.works, (_, _, _) => is_rabbi)
-      and links.all_changes(before.library.links, (_, _, _) => is_rabbi)
-    tx.guard_rule("only the rabbi changes the tables", rabbi_keeps_tables)
-    works_stay = works.all_changes(before.library.works, (_, earlier, new) => {
-      new is some(work) and (earlier else work).is_same_kind(work)
-    })
-
-    tx.guard_rule("a work is never removed and keeps its kind, since notes cite it", works_stay)
-
-    rabbi_schedules = readings.all_changes(before.readings, (_, _, _) => is_rabbi)
-    tx.guard_rule("only the rabbi changes a schedule", rabbi_schedules)
-
-    rabbi_invites =
-      invitations.all_changes(before.invitations, (_, _, new) => new is none or is_rabbi)
-    tx.guard_rule("only the rabbi invites", rabbi_invites)
-
-    groups_are_fixed =
-      groups.all_changes(before.groups, (_, earlier, _) => earlier is none and is_rabbi)
-    tx.guard_rule(
-      "only the rabbi adds a group, and it then stays private or open",
-      groups_are_fixed,
-    )
+    // The rules that keep a group private are also proved of every route.
+    groups_are_fixed = groups.all_old_rows(before.groups, _ => false)
+    kept_groups = tx.keeps_rule("a group stays private or open", groups_are_fixed)
+    proved require kept_groups
 
     admitted_from_inside = seats.all_changes(before.seats, ((group_id, _), _, new) => {
       new is none
@@ -120,45 +103,83 @@ pub State is saved_state.Stored {
         or before.is_in_group(group_id, tx.user_id)
     })
 
-    tx.guard_rule("only a private group's members add to it", admitted_from_inside)
-
-    only_by_author = notes.all_changes(before.notes, (_, earlier, new) => {
-      (earlier is none or new is none)
-        and (earlier else new) is some(stored)
-        and stored.read(private_rows.read_as(stored.owner))?.author == tx.user_id
-    })
-
-    tx.guard_rule("a note is added or removed by its author, and never altered", only_by_author)
+    kept_admissions =
+      tx.keeps_rule("only a private group's members add to it", admitted_from_inside)
+    proved require kept_admissions
 
     has_right_audience = notes.all_changes(before.notes, (_, _, new) => {
       stored = new else return true
-      group_id =
-        stored.read(private_rows.read_as(stored.owner))?.group else return stored.owner == everyone
+      group_id = look_inside(stored).group else return stored.owner == everyone
       group = groups.get(group_id) else return false
       stored.owner == if group.is_private { group_id } else { everyone }
     })
 
-    tx.guard_rule("a note for a private group is for that group alone", has_right_audience)
+    kept_audience =
+      tx.keeps_rule("a note for a private group is for that group alone", has_right_audience)
+    proved require kept_audience
 
     replies_stay_inside = notes.all_changes(before.notes, (_, _, new) => {
       stored = new else return true
-      parent_id = stored.read(private_rows.read_as(stored.owner))?.reply_to else return true
+      parent_id = look_inside(stored).reply_to else return true
       parent = before.notes.get(parent_id) else return false
       parent.owner == everyone or parent.owner == stored.owner
     })
 
-    tx.guard_rule("a reply to a private note stays in its group", replies_stay_inside)
-
-    only_own_notices =
-      notices_seen.all_changes(before.notices_seen, (member_id, _, _) => member_id == tx.user_id)
-    tx.guard_rule("a member marks only their own notices as seen", only_own_notices)
-
-    // A request may break this rule. It has a message, so it gets 409 and not 500.
-    note_count = notes.count_by(it => it.author, tx.user_id)
-    tx.guard_rule(
-      "a member has at most 10,000 notes",
-      note_count <= 10_000,
-      message: "You have too many notes.",
-    )
+    kept_replies =
+      tx.keeps_rule("a reply to a private note stays in its group", replies_stay_inside)
+    proved require kept_replies
   }
+}
+
+fn keep_rabbis_rules(before: State, after: State, edit tx: Tx) {
+  State { library: Library { works, links }, invitations, groups, readings, .. } = after
+  is_rabbi = tx.role >= rabbi_role
+
+  rabbi_keeps_tables = works.all_changes(before.library.works, (_, _, _) => is_rabbi)
+    and links.all_changes(before.library.links, (_, _, _) => is_rabbi)
+  tx.guard_rule("only the rabbi changes the tables", rabbi_keeps_tables)
+
+  works_stay = works.all_changes(before.library.works, (_, earlier, new) => {
+    new is some(work) and (earlier else work).is_same_kind(work)
+  })
+
+  tx.guard_rule("a work is never removed and keeps its kind, since notes cite it", works_stay)
+
+  rabbi_schedules = readings.all_changes(before.readings, (_, _, _) => is_rabbi)
+  tx.guard_rule("only the rabbi changes a schedule", rabbi_schedules)
+
+  rabbi_invites =
+    invitations.all_changes(before.invitations, (_, _, new) => new is none or is_rabbi)
+  tx.guard_rule("only the rabbi invites", rabbi_invites)
+
+  tx.guard_rule("only the rabbi adds a group", is_rabbi or groups.size() == before.groups.size())
+}
+
+fn keep_members_rules(before: State, after: State, edit tx: Tx) {
+  State { notes, notices_seen, .. } = after
+
+  only_by_author = notes.all_changes(before.notes, (_, earlier, new) => {
+    (earlier is none or new is none)
+      and (earlier else new) is some(stored)
+      and look_inside(stored).author == tx.user_id
+  })
+
+  tx.guard_rule("a note is added or removed by its author, and never altered", only_by_author)
+
+  only_own_notices =
+    notices_seen.all_changes(before.notices_seen, (member_id, _, _) => member_id == tx.user_id)
+  tx.guard_rule("a member marks only their own notices as seen", only_own_notices)
+
+  // A request may break this rule. It has a message, so it gets 409 and not 500.
+  note_count = notes.count_by(it => it.author, tx.user_id)
+  tx.guard_rule(
+    "a member has at most 10,000 notes",
+    note_count <= 10_000,
+    message: "You have too many notes.",
+  )
+}
+
+// The claim in main.stet keeps everything but the rules from calling this.
+fn look_inside(stored: Private<Note>) -> read Note {
+  stored.read(private_rows.read_as(stored.owner)) else panic("a row's owner may read it")
 }
