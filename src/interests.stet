@@ -1,30 +1,52 @@
 // The passages that one author has written about, and which of their notes came first on each.
 import ./library { Library, Passage, Volume }
+import ./verse_set { VerseSet }
 import ./verses { Chapters, Span }
 
 pub type Interests { volumes: Map<Volume, Marks> }
 
 // `spans` pairs some verses with the number of a note that's about them, in order of that number.
-type Marks { chapters: Chapters, spans: List<(Size, Span)> }
+// `cited` is the verses that the notes cite themselves, and not by a link.
+type Marks { chapters: Chapters, spans: List<(Size, Span)> = [], cited: VerseSet = VerseSet.of([]) }
 
-// `subjects` has each note's subject, oldest first. A note's number is its position there.
-pub fn Interests.of(tables: Library, subjects: [List<Passage>]) -> Interests {
-  var own = List<(Size, Passage)>()
-  for number, subject in subjects {
-    for passage in subject { own.push((number, passage)) }
+// `subject_of` gives the subject of each of `count` notes, which are numbered from the oldest.
+pub fn Interests.of<E>(
+  tables: Library,
+  count: Size,
+  subject_of: fn(Size) -> List<Passage> fails E,
+) -> Interests {
+  var interests = Interests { volumes: Map() }
+  for number in 0..count {
+    for passage in subject_of(number) {
+      interests.add_cited(tables, number, passage)
+      if passage.commentator is not none {
+        interests.add_cited(tables, number, Passage { ..passage, commentator: none })
+      }
+    }
   }
 
-  var interests = Interests { volumes: Map() }
-  interests.add(tables, own)
-  interests.add(tables, interests.verses_explained(tables, own))
-  interests.add(tables, interests.sections_explaining(tables))
+  interests.add_linked(tables, interests.verses_explained(tables))
+  interests.add_linked(tables, interests.sections_explaining(tables))
   interests
 }
 
-fn Interests.add(edit self, tables: Library, numbered: [(Size, Passage)]) {
+// A passage that earlier notes cover can never come first. Leaving it out keeps the marks no more
+// than the volume's verses, however much the author has written.
+fn Interests.add_cited(edit self, tables: Library, number: Size, passage: Passage) {
+  edit marks = @volumes.get_or_insert_by(passage.volume(), () => Marks {
+    chapters: tables.chapters(passage.work),
+  })
+
+  span = passage.range.span(marks.chapters)
+  if marks.cited.count_in(span) == span.size() { return }
+  marks.spans.push((number, span))
+  marks.cited.add(span)
+}
+
+fn Interests.add_linked(edit self, tables: Library, numbered: [(Size, Passage)]) {
   for (number, passage) in numbered {
-    edit marks = @volumes.get_or_insert_by(passage.volume(), () => {
-      Marks { chapters: tables.chapters(passage.work), spans: [] }
+    edit marks = @volumes.get_or_insert_by(passage.volume(), () => Marks {
+      chapters: tables.chapters(passage.work),
     })
 
     marks.spans.push((number, passage.range.span(marks.chapters)))
@@ -34,18 +56,8 @@ fn Interests.add(edit self, tables: Library, numbered: [(Size, Passage)]) {
 }
 
 // A note on a commentary is also about the verses that it explains.
-fn Interests.verses_explained(
-  self,
-  tables: Library,
-  own: [(Size, Passage)],
-) -> List<(Size, Passage)> {
+fn Interests.verses_explained(self, tables: Library) -> List<(Size, Passage)> {
   var explained = List<(Size, Passage)>()
-  for (number, passage) in own {
-    if passage.commentator is not none {
-      explained.push((number, Passage { ..passage, commentator: none }))
-    }
-  }
-
   for commentary in Set.of(@volumes.keys().map(volume => volume.commentator else volume.work)) {
     for link in tables.links.all().under(commentary).values() {
       if @first_in(link.from.volume(), link.from) is some(number) {

@@ -17,7 +17,7 @@ pub fn add_routes(edit router: http.Router<Text>) {
   router.read("GET /notes", list)
   router.read("GET /notes/:id", show)
   router.read("GET /notes/:id/replies", list_replies)
-  router.write("POST /notes", create)
+  router.with(http.Options { cpu: 1s }, group => group.write("POST /notes", create))
   router.write("DELETE /notes/:id", delete)
 }
 

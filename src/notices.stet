@@ -8,7 +8,6 @@ import server/http { Request, Response, SignedIn }
 import server/verbs { Verbs }
 import ./access { Viewer }
 import ./interests { Interests }
-import ./library { Passage }
 import ./note { Note }
 import ./note_view { NoteView }
 import ./notes { PageSize }
@@ -44,7 +43,7 @@ fn list(caller: SignedIn<Text>, request: Request, wanted: Wanted) -> Notices {
   })
 }
 
-data OwnNote { posted: Moment, id: Text, subject: List<Passage> }
+data OwnNote { posted: Moment, id: Text }
 
 // `notes` is oldest first, and `interests` numbers them in that order.
 type Author { id: Text, notes: List<OwnNote>, note_ids: Set<Text>, interests: Interests }
@@ -54,11 +53,15 @@ fn Author.of(state: State, viewer: Viewer) -> Author {
   for row in state.notes.all_with_key(it => it.author, viewer.id) {
     // They may have left the private group that they wrote it for.
     written = access.read_note(state, viewer, row.value()) else continue
-    own.push(OwnNote { posted: written.posted, id: row.key(), subject: written.subject })
+    own.push(OwnNote { posted: written.posted, id: row.key() })
   }
 
   own.sort_by(it => it.posted)
-  interests = Interests.of(state.library, own.map(it => it.subject))
+  interests = Interests.of(
+    state.library,
+    own.size,
+    number => access.note(state, viewer, own[number].id).subject,
+  )
   Author { id: viewer.id, note_ids: Set.of(own.map(it => it.id)), notes: own, interests }
 }
 

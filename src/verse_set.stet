@@ -42,6 +42,8 @@ fn VerseSet.add_at_end(edit self, piece: Span) {
   }
 }
 
+pub fn VerseSet.add(edit self, span: Span) { @spans = VerseSet.of(@spans + [span]).spans }
+
 // Counts the verses of `span` that are in the set.
 pub fn VerseSet.count_in(self, span: Span) -> Int {
   claim (result > 0) == any at: Int { @has(at) and span.has(at) }

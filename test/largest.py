@@ -1,0 +1,133 @@
+#!/usr/bin/env python3
+"""Sends the built server the largest inputs that its limits allow, then kills and restarts it.
+
+NOTES sets how many ordinary notes it posts, for timing a larger archive by hand.
+"""
+import http.client
+import json
+import os
+import random
+import subprocess
+import time
+from concurrent.futures import ThreadPoolExecutor
+
+NOTES = int(os.environ.get("NOTES", 2_000))
+WEEK = "2027-03-01"
+
+
+def start():
+    env = dict(os.environ, RABBI_NAME="rabbi", RABBI_PASSWORD="a long password")
+    server = subprocess.Popen(
+        [env["PROGRAM"]], env=env, stdout=subprocess.PIPE, stderr=open("server.log", "a")
+    )
+    assert server.stdout.readline(), "the server didn't start"
+    return server
+
+
+def call(token, method, path, body=None, status=200, label=None):
+    connection = http.client.HTTPConnection("127.0.0.1", int(os.environ["PORT"]), timeout=60)
+    headers = {"content-type": "application/json"}
+    if token:
+        headers["authorization"] = f"Bearer {token}"
+    began = time.monotonic()
+    connection.request(method, path, None if body is None else json.dumps(body), headers)
+    response = connection.getresponse()
+    text = response.read()
+    connection.close()
+    if label:
+        print(f"{(time.monotonic() - began) * 1000:7.0f} ms  {label}")
+    assert response.status == status, (method, path, response.status, text[:300])
+    return json.loads(text) if text else None
+
+
+def join(rabbi, name):
+    code = call(rabbi, "POST", "/invitations", status=201)["code"]
+    form = {"name": name, "password": "a long password", "invitation": code}
+    return call(None, "POST", "/join", form, 201)["token"]
+
+
+def supply_tables(rabbi):
+    call(rabbi, "PUT", "/books/genesis", {"name": "Genesis", "chapters": [30] * 50}, 201)
+    abbreviations = [f"{n} " + "\U00010400" * 77 for n in range(50)]
+    huge = {"name": "Huge", "abbreviations": abbreviations, "chapters": [1_000] * 1_000}
+    call(rabbi, "PUT", "/books/huge", huge, 201, "the largest book")
+    call(rabbi, "PUT", "/commentaries/rabbah", {"name": "Genesis Rabbah", "chapters": [100] * 100}, 201)
+    links = [
+        {"from": f"Gen. Rab. {n // 100 + 1}:{n % 100 + 1}", "to": f"Gen {n // 200 + 1}:{n % 30 + 1}"}
+        for n in range(10_000)
+    ]
+    call(rabbi, "PUT", "/commentaries/rabbah/links", {"links": links}, 204, "10,000 links")
+    call(rabbi, "PUT", "/commentaries/rabbah/links", {"links": links}, 204, "replacing them")
+
+
+def post_largest_notes(author):
+    def post(text, status, label):
+        return call(author, "POST", "/notes", {"text": text[:20_000]}, status, label)
+
+    whole = post("Huge 1:1-1000:1000; " * 200, 201, "200 citations of a million verses")
+    assert whole["citations"][0]["verses"] == 1_000_000
+    post("Gen Rab 1-100; " * 200, 201, "200 citations of a whole commentary")
+    post("\U00010400" * 20_000, 201, "the most bytes")
+    post("gen 1 " * 4_000, 201, "words that nearly cite")
+    post("1 " * 10_000, 201, "numbers")
+    post("1 a " * 5_000, 201, "numbers and words")
+    post("`" + "ש.(" * 7_000, 201, "punctuation")
+    post("Gen 1:1" + ",1" * 10_000, 400, "too many citations")
+    refusal = post("Huge 1:1" + ",0" * 10_000, 422, "the most mistakes")
+    assert len(refusal["corrections"]) == 9_996
+    post("Huge 1 " * 3_000, 400, "too many citations of the largest book")
+
+
+def post_archive(authors):
+    """Returns the ids of the notes that cite Genesis 1-6."""
+    rng = random.Random(1)
+    chapters = [rng.randint(1, 50) for _ in range(NOTES)]
+
+    def post(n):
+        text = f"On Gen {chapters[n]}:{n % 30 + 1}, and Gen. Rab. {chapters[n] * 2}:5. " + "word " * 200
+        return call(authors[n % len(authors)], "POST", "/notes", {"text": text}, 201)["id"]
+
+    with ThreadPoolExecutor(8) as pool:
+        ids = list(pool.map(post, range(NOTES)))
+    return {id for id, chapter in zip(ids, chapters) if chapter <= 6}
+
+
+def read_page(member):
+    entries, query = [], ""
+    while True:
+        page = call(member, "GET", f"/page?week={WEEK}&limit=100{query}", label=not query and "a page")
+        entries += page["entries"]
+        if "next" not in page:
+            return entries
+        query = f"&from={page['next']}"
+
+
+def main():
+    server = start()
+    try:
+        rabbi = call(None, "POST", "/login", {"name": "rabbi", "password": "a long password"})["token"]
+        supply_tables(rabbi)
+        authors = [join(rabbi, f"member{n}") for n in range(NOTES // 10_000 + 2)]
+        group = call(rabbi, "POST", "/groups", {"name": "All", "private": False, "members": ["rabbi"]}, 201)
+        reading = ("Gen 1-6; Huge 1:1" + ",1" * 500)[:999]
+        call(rabbi, "PUT", f"/groups/{group['id']}/schedule/{WEEK}", {"reading": reading}, label="a reading")
+        post_largest_notes(rabbi)
+        wanted = post_archive(authors)
+
+        server.kill()
+        server.wait()
+        server = start()
+        entries = read_page(rabbi)
+        ids = [entry["note"]["id"] for entry in entries]
+        assert len(ids) == len(wanted) + 2 and set(ids[:-2]) == wanted
+        assert [entry["treatment"] for entry in entries] == ["close"] * len(wanted) + ["passing"] * 2
+        for label, member in [("the widest author's notices", rabbi), ("a busy author's notices", authors[0])]:
+            assert len(call(member, "GET", "/notices?limit=100", label=label)["notices"]) == 100
+
+        server.terminate()
+        assert server.wait(30) == 0
+    finally:
+        server.kill()
+
+
+main()
