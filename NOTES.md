@@ -2,11 +2,16 @@
 
 ## Open questions
 - **Is the rabbi outside a private group?** Taken as yes, unless they're one of its members. The
-  rabbi sees its name, members and schedule, but not its notes, and can't add anyone to it.
+  rabbi sees its name, members and schedule, but not its notes, and can't add anyone to it later.
 - **Does "outside it" mean people or pages?** Taken as people. A member of a private group sees its
   notes, marked as private, anywhere on their own page, even beside another group's reading.
-- **What's a close treatment?** The spec doesn't say. It's judged from a note's citations alone.
-- **How do authors hear?** By a list of notices that they fetch. The service sends no mail.
+- **What's a close treatment?** The spec doesn't say. It's judged from a note's citations alone, by
+  the rule in README.md.
+- **How do authors hear?** By a list of notices that they fetch. The service sends no mail, so a
+  forgotten password can't be reset either.
+- **Is a name that isn't in the tables an impossible citation?** Taken as yes, so that a typo can't
+  silently keep a note off its pages. The cost is that "Berakhot 1:1" needs backticks until the rabbi
+  adds that work.
 
 ## Rules that must always hold
 1. A note that I write for a private group is never shown to, or hinted at to, anyone outside it.
@@ -14,5 +19,25 @@
 3. If I cite something impossible, my note comes back for correction and nothing is saved.
 4. My page has every note on my groups' readings that I may see, from any year, and each just once.
 5. On my page, close treatments come before passing references.
-6. I hear, once, when someone else answers my note or takes up its passage.
+6. I hear, once, when someone else answers my note or takes up its passage, if I may see their note.
 7. Only the rabbi changes the tables and schedules, and nobody else can write or remove my notes.
+
+## Other rules
+- Someone who joins a private group sees its earlier notes. Someone who leaves sees none, not even
+  their own, and can then remove those only by closing their account.
+- A private group that loses its last member stays closed for good.
+- Only a group's members write for it. An open group's notes are for the whole synagogue.
+- A reply to a private note is for that group. A reply to any other note may be for a private group.
+- A note can't be edited. Removing one leaves its replies where they were on pages.
+- A note needn't cite anything. Unless it's a reply, it's then on no page.
+- A range stays within one book, and a reading cites books and not commentaries.
+- A lone "2:4" with no name before it isn't a citation. Nor is a time with "am" or "pm".
+- An abbreviation that the rabbi lists wins over a cut-down name. One that fits two works is returned
+  for correction.
+- Corrections to chapter lengths and links apply to older notes too. A citation then covers whichever
+  of its verses the table still has. New names apply only to new notes.
+- Books, commentaries and groups can't be removed, and a group can't be renamed.
+- A work has up to 1,000 chapters of 1,000 verses, and 50 abbreviations. A commentary has up to 10,000
+  links, and a reading up to 1,000 characters.
+- A member has up to 10,000 notes. Each has up to 20,000 characters, 200 more in its title, and 200
+  citations. A note can't be answered once it and those above it are about over 500 passages.

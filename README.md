@@ -1,4 +1,116 @@
 # Study Notes by Passage
 
-An HTTP service that reads the citations in a synagogue's study notes, and gathers the notes around
-each group's passage for the week.
+An HTTP service for a synagogue's study groups. Members post notes on verses, on commentaries and on
+each other's notes. The service reads the citations in each note, and gives every member a weekly
+page of the discussions that overlap their groups' readings, from this year or any other.
+
+## Running it
+
+    stet build
+    RABBI_NAME=rabbi RABBI_PASSWORD='a long password' TIME_ZONE=America/New_York tmp/main
+
+It listens on `HOST` and `PORT` (127.0.0.1:8080), and keeps its data in the folder `DATA` (data).
+The rabbi's account is made at the first start. `TIME_ZONE` (UTC) says when a new week begins.
+
+This session needs curl and python3:
+
+```sh
+api() { curl -s -X "$1" "127.0.0.1:8080$2" -H "Authorization: Bearer $token" ${3:+--json "$3"}; echo; }
+field() { python3 -c "import json, sys; print(json.load(sys.stdin)['$1'])"; }
+
+# The rabbi supplies the tables, and starts a group.
+token=$(curl -s 127.0.0.1:8080/login --json '{"name": "rabbi", "password": "a long password"}' | field token)
+api PUT /books/genesis '{"name": "Genesis", "abbreviations": ["Gn", "Bereshit"], "chapters": [31, 25, 24]}'
+api PUT /commentaries/rabbah '{"name": "Genesis Rabbah", "chapters": [15, 5, 9]}'
+api PUT /commentaries/rabbah/links '{"links": [{"from": "Gen. Rab. 3:6", "to": "Gen 1:4"}]}'
+group=$(api POST /groups '{"name": "Parashah", "private": false}' | field id)
+api PUT /groups/$group/schedule/2027-10-30 '{"reading": "Gen 1:1-2:3"}'
+code=$(api POST /invitations | field code)
+
+# Ann joins and writes. Her last note comes back for correction.
+token=$(curl -s 127.0.0.1:8080/join --json '{"name": "ann", "password": "her own password", "invitation": "'$code'"}' | field token)
+api PUT /groups/$group/members/ann
+api POST /notes '{"text": "Gen. Rab. 3:6 says that the first light was hidden away."}'
+api POST /notes '{"title": "On Gen 3:7", "text": "Their eyes were opened (cf. Gen 1:31-2:1)."}'
+api POST /notes '{"text": "What of Gen 1:32?"}'
+api GET '/page?week=2027-10-30'
+```
+
+## Routes
+Bodies are JSON, and a caller sends their token as a bearer token. An error has `error` and
+`message`. A list that has more comes with `next`: pass that as `?from=`. `?limit=` is up to 100.
+A write to the tables, groups or notes that repeats an `Idempotency-Key` header is done once.
+
+| Route | Who | What |
+|-|-|-|
+| `POST /invitations` | rabbi | Makes a `code` that works once, within 30 days |
+| `POST /join` | anyone | Takes `name`, `password` and `invitation`, and gives a `token` |
+| `POST /login`, `POST /logout` | members | Logging in takes `name` and `password` |
+| `POST /password` | members | Takes `old_password` and `new_password`, and gives a new `token` |
+| `DELETE /me` | members | Takes `password`, and erases the account and its notes |
+| `PUT`, `DELETE /members/:name/barred` | rabbi | Shuts a member out, or lets them back. Their notes stay |
+| `PUT /books/:id` | rabbi | Takes `name`, `abbreviations` and `chapters`, which is each chapter's length |
+| `PUT /commentaries/:id` | rabbi | The same. Leave out `chapters` for one that's cited by verse, as Rashi is |
+| `PUT /commentaries/:id/links` | rabbi | Replaces its `links`, each `from` its sections `to` some verses |
+| `GET /books`, `/commentaries`, `/commentaries/:id/links` | members | The tables |
+| `POST /groups` | rabbi | Takes `name`, `private` and the first `members` |
+| `GET /groups` | members | The open groups and the caller's own. The rabbi sees all |
+| `PUT /groups/:id/members/:name` | its members | Adds someone. For an open group, so may they or the rabbi |
+| `DELETE /groups/:id/members/:name` | that member, rabbi | Removes them |
+| `PUT`, `DELETE /groups/:id/schedule/:date` | rabbi | Sets or clears the `reading` for that date's week, Sunday to Shabbat |
+| `GET /groups/:id/schedule` | whoever sees the group | Its readings |
+| `POST /notes` | members | Takes `text`, and optionally `title`, `group` and `reply_to` |
+| `GET /notes`, `/notes/:id`, `/notes/:id/replies` | members | The notes that the caller may see |
+| `DELETE /notes/:id` | its author | Removes it |
+| `GET /page` | members | The caller's page for this week, or for `?week=` any date |
+| `GET /notices` | members | Who has answered the caller's notes or taken up their passages, newest first |
+| `PUT /notices/seen` | members | Takes `through`, a note's `posted` time. Only later notices are then `new` |
+
+## Citations
+| Written | Means |
+|-|-|
+| `Gen 1:26`, `gen. 1.26`, `Bereshit (1:26a)` | One verse. A name may be cut to its first three or more letters |
+| `Gen 1:26-28`, `Gen 1:26–2:3`, `Gen 1:26 to 2:3`, `Gen 1:26ff` | A range. "ff" runs to the end of the chapter |
+| `Gen 2`, `Gen 1-3`, `Genesis chapter 2` | Whole chapters. The name can't be in lower case without "chapter" |
+| `Gen 1:1, 3; 2:4` | A list. A number after a comma or "and" is another verse |
+| `2 Sam 3:4`, `II Sam. 3:4`, `Obadiah 15` | In a book of one chapter, a lone number is a verse |
+| `Gen. Rab. 3:6` | A commentary's section, and the verses that it's linked to |
+| `Rashi on Gen 1:1` | That verse, and any others that the comment is linked to |
+
+Names may be in Hebrew, but numbers have to be digits. A note shows how its citations were read.
+
+A note, a reading or a link with an impossible citation gets 422 and isn't saved. `corrections` lists
+each mistake, with its `field`, what was `written`, the character that it's `at`, a `code` and a
+`message`. An unknown name before a chapter and verse, as in "Genisis 1:1", is a mistake too. To keep
+something from being read as a citation, such as "Tuesday 7:30", put it in backticks.
+
+## Pages and notices
+A note's *subject* is what its title cites, or failing that its text, leaving out citations after
+"cf.", "e.g." or "see also". A page lists each note once, newest first within these three kinds:
+1. `close`: at least half of its subject's citations have at least half of their verses in one
+   group's reading.
+2. `passing`: one of its citations shares a verse with a reading.
+3. `reply`: it's below a note whose subject shares a verse with a reading.
+
+An author gets one notice of someone else's later note if it answers one of theirs, or if the two
+subjects share a verse or a commentary's section.
+
+## What's proved, and what isn't
+Proved:
+- A range is accepted just when both of its ends are in the table, in order. It covers exactly the
+  table's verses between them, even across chapters. Reading the range from text is only tested.
+- A set of verses made from several ranges has just their verses, and overlaps a range just when they
+  share one.
+- Putting a page in order lists each note that was found exactly once, with close treatments first.
+  Finding the notes, judging how close they are, and cutting the page into parts are only tested.
+- Outside the store's own rules, one function opens every stored note, and it opens a private one
+  just for a current member of its group. That each route asks on behalf of its own caller, and
+  gives nothing away by a count or a status, is only tested.
+- No route can change whether a group is private, let an outsider add to a private group, save a
+  private group's note for a wider audience, or take a reply to such a note out of its group.
+
+Checked on every write: only the rabbi changes the tables and schedules, and only its author adds or
+removes a note.
+
+Only tested: the citation reader, commentary links, notices, accounts and surviving a crash. Pages and
+notices are compared with a plain model on generated histories.
