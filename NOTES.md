@@ -31,7 +31,7 @@
 - A note can't be edited. Removing one leaves its replies where they were on pages.
 - A note needn't cite anything. Unless it's a reply, it's then on no page.
 - A range stays within one book, and a reading cites books and not commentaries.
-- A lone "2:4" with no name before it isn't a citation. Nor is a time with "am" or "pm".
+- A lone "2:4" with no name before it isn't a citation. Nor is "Tuesday 7:30 pm".
 - An abbreviation that the rabbi lists wins over a cut-down name. One that fits two works is returned
   for correction.
 - Corrections to chapter lengths and links apply to older notes too. A citation then covers whichever

@@ -257,7 +257,8 @@ fn Source.item(self, start: Size, from: Point, work_id: Str) -> Item {
     return Item { start, from, to: numbers.point_at(@tokens, mention.next), crosses_books }
   }
 
-  Item { start, from, to: @point_in_list(at) }
+  to = numbers.point_at(@tokens, at) else return single
+  if to.ending is :ordinal { single } else { Item { start, from, to } }
 }
 
 // Reads what follows a comma, a semicolon or "and", if it belongs to the same citation.

@@ -35,6 +35,11 @@ test "a range may cross chapters" {
   expect read("Gen 1-3") == "genesis 1-3"
 }
 
+test "the word after a range doesn't cut it short" {
+  expect read("In 1 Sam 3:1-2 Samuel is a boy") == "1-samuel 3:1-2"
+  expect read("Gen 4:8-9 Am I my brother's keeper?") == "genesis 4:8-9"
+}
+
 test "a list carries its book and chapter along" {
   expect read("Gen 1:1, 3-5; 2:4 and 6; 3, 4")
     == "genesis 1:1 | genesis 1:3-5 | genesis 2:4 | genesis 2:6 | genesis 3 | genesis 4"
