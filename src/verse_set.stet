@@ -20,9 +20,6 @@ pub fn VerseSet.of(pieces: [Span]) -> VerseSet {
   var set = VerseSet { spans: [] }
   for done, piece in sorted {
     invariant every at: Int { set.has(at) == any_has(sorted[..done], at) }
-    invariant every span in set.spans {
-      every later in sorted[done..] { span.start <= later.start }
-    }
 
     set.add_at_end(piece)
   }
