@@ -63,6 +63,48 @@ test "a commentary is cited by its own chapters, or by the verse that it explain
   expect read("Rashi 1:1") == "names_no_book: Rashi 1:1"
 }
 
+test "a verse word after a chapter's number means what a colon does" {
+  expect read(each("Gen 6v8", "gen 6 V.8", "Gen 6,\nverse 8", "Gen 6, verse\n8a")) == "genesis 6:8"
+  expect read("Gen 1, vv. 26ff; 2 verse 4, 6") == "genesis 1:26ff | genesis 2:4 | genesis 2:6"
+  expect read("Jud 1, verse 1") == "ambiguous_name: Jud 1, verse 1"
+  expect read("Rashi 1, verse 1") == "names_no_book: Rashi 1, verse 1"
+  expect read("Gen 1, verse 2:3") == "unreadable: Gen 1, verse 2:3"
+  expect read("Gen 1 v 99999999999999999999") == "unreadable: Gen 1 v 99999999999999999999"
+}
+
+test "a verse word anywhere else is prose" {
+  expect read(each("See verse 5", "Genesis, verse 5", "Jud v. 5", "Rashi, v. 5")) == ""
+  expect read(each("We finished Obadiah. Verse 22 is next", "Genisis 1, verse 1")) == ""
+  expect read(each("Gen 1. Verse 5", "Gen 1, verse. 5", "Gen 1 to verse 5", "Gen 1 and verse 5"))
+    == "genesis 1"
+  expect read(each("Gen 1:1, verse 5", "Gen 1, verse 1 and verse 5")) == "genesis 1:1"
+  expect read(each("Gen 1:1-5, verse 3 above all", "Gen 1:1-5\nVerse 3")) == "genesis 1:1-5"
+  expect read("Gen 1:1, 3, verse 5") == "genesis 1:1 | genesis 1:3"
+  expect read("Obadiah 1-4, verse 3 above all") == "obadiah 1:1-4"
+}
+
+test "a number before a verse word is a chapter if it can't be a later verse" {
+  expect read(each("Gen 1:26 to 2, verse 3", "Gen 1 v. 26-2 v. 3")) == "genesis 1:26-2:3"
+  expect read(each("Gen 1v1-2v3", "Gen 1:1-Gen 2, verse 3")) == "genesis 1:1-2:3"
+  expect read("Gen 1 verse 26 and 2 verse 4") == "genesis 1:26 | genesis 2:4"
+}
+
+test "a range's far end may say what its number is" {
+  expect read(each("Gen 1:26 to Ch. 2:3", "Gen 1:26 to verse 2:3")) == "genesis 1:26-2:3"
+  expect read("Gen 1:1, 3 to verse 5") == "genesis 1:1 | genesis 1:3-5"
+  expect read("Gen 1:1-Gen ch. 1") == "genesis 1:1ff"
+  expect read("Gen 1:26 to chapter 1 and 4") == "genesis 1:26ff | genesis 4"
+  expect read("Gen 1:1-Obadiah v. 3") == "crosses_books: Gen 1:1-Obadiah v. 3"
+  expect read(each("Gen 1:1 to chapter and verse", "Gen 1:1 to verses unknown")) == "genesis 1:1"
+}
+
+test "a book of one chapter may be cited in words" {
+  expect read(each("obadiah v 15", "Obad. v. 15", "*Obadiah* (verse 15)", "Obadiah 1, verse 15"))
+    == "obadiah 1:15"
+  expect read("Obadiah vv. 3, 5 to verse 7") == "obadiah 1:3 | obadiah 1:5-7"
+  expect read("Obadiah chapter 1") == "obadiah 1:1ff"
+}
+
 test "ordinary prose isn't a citation" {
   prose = each(
     "I am 2 minutes late",

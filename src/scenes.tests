@@ -89,3 +89,17 @@ pub fn notices(client: TestClient) -> List<(Text, Text, Text)> {
     (reply.text_at("{at}.note.id"), reply.text_at("{at}.reason"), reply.text_at("{at}.your_note"))
   })
 }
+
+// Logs the rabbi in, and has them supply the whole of Genesis and Obadiah.
+pub fn rabbi_with_whole_books() -> TestClient {
+  rabbi = log_in("rabbi")
+  chapters: List<Int> = [
+    31, 25, 24, 26, 32, 22, 24, 22, 29, 32, 32, 20, 18, 24, 21, 16, 27, 33, 38, 18, 34, 24, 20, 67,
+    34, 35, 46, 22, 35, 43, 54, 33, 20, 31, 29, 43, 36, 30, 23, 23, 57, 38, 34, 34, 28, 34, 31, 22,
+    33, 26,
+  ]
+  genesis = json.object().put("name", "Genesis").put("chapters", chapters).finish()
+  expect rabbi.put("/books/genesis", genesis).status() == 201
+  expect rabbi.put("/books/obadiah", `{"name":"Obadiah","chapters":[21]}`).status() == 201
+  rabbi
+}

@@ -1,0 +1,112 @@
+// Sentences that members write, sent to the real server.
+import json
+import server/scenarios { TestClient }
+import ./scenes {
+  Draft, add_commentaries, add_group, assign, entries, post, rabbi_with_whole_books, set_links,
+  with_server,
+}
+
+// Posts the text, and returns each citation's reference and size, or else each correction.
+fn outcome(author: TestClient, text: Str) -> Text {
+  reply = author.post("/notes", json.encode(Draft { text }))
+  if reply.status() == 422 {
+    return List
+      .filled_by(reply.int_at("corrections.size"), i => {
+        "{reply.text_at("corrections.{i}.code")}: {reply.text_at("corrections.{i}.written")}"
+      })
+      .join(" | ")
+  }
+
+  List
+    .filled_by(reply.int_at("citations.size"), i => {
+      "{reply.text_at("citations.{i}.reference")} ({reply.int_at("citations.{i}.verses")})"
+    })
+    .join(" | ")
+}
+
+test "a verse in words is on its own week's page, and not on the rest of its chapter's"
+    with scenarios {
+  with_server(() => {
+    rabbi = rabbi_with_whole_books()
+    group = add_group(rabbi, "Parashah", false, ["rabbi"])
+    expect assign(rabbi, group, "2027-10-30", "Gen 1:1-6:8").status() == 200
+    expect assign(rabbi, group, "2027-11-06", "Gen 6:9-11:32").status() == 200
+    id = post(rabbi, Draft { text: "Genesis chapter 6, verse 8 says that Noah found favor." })
+    expect rabbi.get("/notes/{id}").json_at("citations")
+      == `[{"written":"Genesis chapter 6, verse 8","reference":"Genesis 6:8","verses":1}]`
+    expect entries(rabbi.get("/page?week=2027-10-30")) == [(id, "close")]
+    expect entries(rabbi.get("/page?week=2027-11-06")).is_empty()
+  })
+}
+
+test "ranges and lists in words have their usual references" with scenarios {
+  with_server(() => {
+    rabbi = rabbi_with_whole_books()
+    add_commentaries(rabbi)
+    for (text, expected) in [
+      ("Gen. ch. 6, vv. 5-8", "Genesis 6:5-8 (4)"),
+      ("Genesis 6 verses 5 to 8", "Genesis 6:5-8 (4)"),
+      ("Genesis 1, verses 1, 3 and 5", "Genesis 1:1 (1) | Genesis 1:3 (1) | Genesis 1:5 (1)"),
+      ("Genesis chapter 1, verse 26 to chapter 2, verse 3", "Genesis 1:26-2:3 (9)"),
+      ("Gen 1:26 to chapter 2, verse 3", "Genesis 1:26-2:3 (9)"),
+      ("Gen 1:26 to verse 28", "Genesis 1:26-28 (3)"),
+      ("Genesis chapter 1 to chapter 3", "Genesis 1-3 (80)"),
+      ("Gen 1:26 to chapter 2", "Genesis 1:26-2:25 (31)"),
+      ("Rashi on Genesis chapter 1, verse 1", "Rashi on Genesis 1:1 (1)"),
+      ("Obadiah, v. 15", "Obadiah 1:15 (1)"),
+      ("In Genesis 1, verses of praise are few, and I am 2 verses behind.", "Genesis 1 (31)"),
+    ] {
+      expect outcome(rabbi, text) == expected
+    }
+  })
+}
+
+test "an impossible citation in words comes back, and nothing is saved" with scenarios {
+  with_server(() => {
+    rabbi = rabbi_with_whole_books()
+    for (text, code) in [
+      ("Genesis chapter 1, verse 99", "no_such_verse"),
+      ("Obadiah verse 22", "no_such_verse"),
+      ("Obadiah chapter 2", "no_such_chapter"),
+      ("Genesis chapter 2, verse 3 to chapter 1, verse 26", "backwards_range"),
+    ] {
+      expect outcome(rabbi, text) == "{code}: {text}"
+    }
+
+    expect rabbi.get("/notes").int_at("notes.size") == 0
+  })
+}
+
+test "titles, readings and links may be in words too" with scenarios {
+  with_server(() => {
+    rabbi = rabbi_with_whole_books()
+    id = post(rabbi, Draft { title: "On Genesis 6, verse 8", text: "Gen 1:1" })
+    expect rabbi.get("/notes/{id}").json_at("subject") == `["Genesis 6:8"]`
+
+    group = add_group(rabbi, "Parashah", false, [])
+    expect assign(rabbi, group, "2027-11-13", "Genesis chapter 12, verses 1-9").json_at("passages")
+      == `["Genesis 12:1-9"]`
+
+    add_commentaries(rabbi)
+    expect set_links(rabbi, "rabbah", [("Gen. Rab. 2, v. 1", "Obadiah verse 3")]).status() == 204
+    expect rabbi.get("/commentaries/rabbah/links").json_at("links")
+      == `[{"from":"Genesis Rabbah 2:1","to":"Obadiah 1:3"}]`
+  })
+}
+
+test "a range that runs to the end of a chapter follows corrections to the table" with scenarios {
+  with_server(() => {
+    rabbi = rabbi_with_whole_books()
+    id = post(rabbi, Draft { text: "Gen 1:1 to chapter 2" })
+    for (chapters, reference, verses) in [
+      ("[31,26]", "Genesis 1:1-2:26", 57),
+      ("[31]", "Genesis 1:1 to chapter 2", 31),
+    ] {
+      expect rabbi.put("/books/genesis", `{"name":"Genesis","chapters":` + chapters + "}").status()
+        == 200
+      note = rabbi.get("/notes/{id}")
+      expect note.text_at("citations.0.reference") == reference
+      expect note.int_at("citations.0.verses") == verses
+    }
+  })
+}
