@@ -1,0 +1,142 @@
+// Draws passages, writes each in one of the ways that README.md allows, and checks that it's read
+// as the verses that were meant. What was meant is worked out here, and not by the code under test.
+import random { Rng }
+import unicode
+import ./citations
+import ./library { Library, Passage, Volume }
+import ./samples
+import ./verses { Place }
+
+data Work { names: List<Text>, volume: Volume, lengths: List<Int> }
+
+const works: List<Work> = [
+  Work { names: ["Exodus", "Ex."], volume: Volume { work: "exodus" }, lengths: [22, 25, 22] },
+  Work {
+    names: ["2 Samuel", "II Sam"],
+    volume: Volume { work: "2-samuel" },
+    lengths: [27, 32, 39],
+  },
+  Work { names: ["Obadiah", "Obad."], volume: Volume { work: "obadiah" }, lengths: [21] },
+  Work { names: ["Gen. Rab."], volume: Volume { work: "rabbah" }, lengths: [15, 5] },
+  Work {
+    names: ["Rashi on Obadiah", "Rashi, Obad"],
+    volume: Volume { work: "obadiah", commentator: "rashi" },
+    lengths: [21],
+  },
+]
+
+// Returns the positions of the first and last verses that the place names, if the work has it.
+fn Work.positions(self, place: Place) -> (Int, Int)? {
+  length = try @lengths.get(place.chapter - 1)
+  before = @lengths[..place.chapter - 1].sum()
+  verse = place.verse else return (before, before + length - 1)
+  if 1 <= verse <= length { (before + verse - 1, before + verse - 1) } else { none }
+}
+
+// Returns the positions of the range's first and last verses, or none if it's impossible.
+fn Work.meant(self, near: Place, far: Place) -> (Int, Int)? {
+  (first, last) = ((try @positions(near)).0, (try @positions(far)).1)
+  if first <= last { (first, last) } else { none }
+}
+
+type Author { rng: Rng, work: Work }
+
+fn Author.pick(edit self, choices: [Str]) -> Text { choices[@rng.below(choices.size)] }
+
+fn Author.word(edit self, choices: [Str]) -> Text {
+  word = @pick(choices)
+  @pick([word, unicode.upper(word), unicode.upper(word[..1]) + word[1..]])
+}
+
+fn Author.chapter_word(edit self) -> Text {
+  @word(["chapter ", "chapters ", "chap ", "chap. ", "ch ", "ch. ", "ch."])
+}
+
+fn Author.verse_word(edit self) -> Text {
+  @word(["verse ", "verses ", "v ", "v. ", "v.", "vv ", "vv. "])
+}
+
+// About one in four is just outside the work.
+fn Author.place(edit self) -> Place {
+  count = @work.lengths.size
+  chapter = if @rng.chance(0.9) { @rng.between(1, count) } else { @rng.below(2) * (count + 1) }
+  length = @work.lengths.get(chapter - 1) else 1
+  verses: [Int?; 5] = [none, 1, length, @rng.between(1, length), @rng.below(2) * (length + 1)]
+  Place { chapter, verse: verses[@rng.below(verses.size)] }
+}
+
+fn Author.numbers(edit self, place: Place) -> Text {
+  verse = place.verse else return "{place.chapter}"
+  divider = if @rng.chance(0.3) { ":" } else { @pick([" ", ", ", ","]) + @verse_word() }
+  "{place.chapter}{divider}{verse}"
+}
+
+fn Author.near_end(edit self, near: Place) -> Text {
+  has_one_chapter = @work.lengths.size == 1
+  if has_one_chapter and near.chapter == 1 and near.verse is some(verse) and @rng.chance(0.5) {
+    return if @rng.chance(0.3) { " {verse}" } else { "{@pick([" ", ", "])}{@verse_word()}{verse}" }
+  }
+
+  says_chapter = (has_one_chapter and near.verse is none) or @rng.chance(0.5)
+  " " + (if says_chapter { @chapter_word() } else { "" }) + @numbers(near)
+}
+
+fn Author.far_end(edit self, near: Place, far: Place) -> Text {
+  if near.verse is none {
+    return (if @rng.chance(0.5) { @chapter_word() } else { "" }) + @numbers(far)
+  }
+
+  if far.verse is some(verse) {
+    if @rng.chance(0.3) { return "{far.chapter}:{verse}" }
+    if far.chapter == near.chapter and @rng.chance(0.7) {
+      return (if @rng.chance(0.5) { @verse_word() } else { "" }) + "{verse}"
+    }
+  }
+
+  @chapter_word() + @numbers(far)
+}
+
+fn Author.citation(edit self, near: Place, far: Place) -> Text {
+  name = @work.names[@rng.below(@work.names.size)]
+  start = name + @near_end(near)
+  if far == near { return start }
+  start + @pick(["-", "–", " - ", " to ", " through "]) + @far_end(near, far)
+}
+
+fn positions(tables: Library, passage: Passage) -> (Volume, Int, Int) {
+  span = tables.span(passage)
+  (passage.volume(), span.start, span.end - 1)
+}
+
+test "however a passage is written, it's read as its own verses, or returned if it's impossible" (
+  seed: u64,
+) {
+  tables = samples.tanakh()
+  for at, work in works {
+    var author = Author { rng: random.stream(seed, at), work }
+    for _ in 0..10 {
+      near = author.place()
+      far = if author.rng.chance(0.3) { near } else { author.place() }
+      written = author.citation(near, far)
+      after = author.pick([".", " says so", ", verses that I love", ". Verse 2 is next"])
+      found = citations.scan(tables, "As in {written}{after}")
+      (first, last) = work.meant(near, far) else {
+        expect found.problems.map(it => it.written) == [written] and found.citations.is_empty()
+        continue
+      }
+
+      meant = (work.volume, first, last)
+      expect found.citations.map(it => (it.written, positions(tables, it.passage)))
+        == [(written, meant)]
+      expect found.problems.is_empty()
+
+      // The rabbi may send it, or the reference that's shown for it, as a reading or a link.
+      passage = found.citations[0].passage
+      for text in [written, tables.reference(passage)] {
+        again = citations.scan_list(tables, text, tables.commentary_of(passage))
+        expect again.citations.map(it => (text, positions(tables, it.passage))) == [(text, meant)]
+        expect again.problems.is_empty()
+      }
+    }
+  }
+}
