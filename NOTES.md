@@ -1,6 +1,12 @@
 # Notes
 
 ## Open questions
+- **Is the 5 of "Gen 1:1-5, verse 3" a chapter's number?** Taken as no. After a verse, a number in a
+  range or a list is still a verse if it can be a later one, and the words after it are prose. So
+  "Gen 1:26 to 2, verse 3" ends at 2:3, but "Gen 1:1 to 2, verse 3" ends at 1:2 unless it says
+  "chapter 2".
+- **May a list go on with "chapter", as in "Gen 1:1 and chapter 2, verse 4"?** Taken as no, since
+  only a range's far end was asked for. That has one citation, Genesis 1:1.
 - **Is the rabbi outside a private group?** Taken as yes, unless they're one of its members. The
   rabbi sees its name, members and schedule, but not its notes, and can't add anyone to it later.
 - **Does "outside it" mean people or pages?** Taken as people. A member of a private group sees its
@@ -9,18 +15,20 @@
   the rule in README.md.
 - **How do authors hear?** By a list of notices that they fetch. The service sends no mail, so a
   forgotten password can't be reset either.
-- **Is a name that isn't in the tables an impossible citation?** Taken as yes, so that a typo can't
-  silently keep a note off its pages. The cost is that "Berakhot 1:1" needs backticks until the rabbi
-  adds that work.
+- **Is a name that isn't in the tables an impossible citation?** Taken as yes, within README.md's
+  limits, so that a typo doesn't silently keep a note off its pages. The cost is that "Berakhot 1:1"
+  needs backticks until the rabbi adds that work.
 
 ## Rules that must always hold
 1. A note that I write for a private group is never shown to, or hinted at to, anyone outside it.
 2. A range covers exactly the verses that the rabbi's tables have between its two ends.
-3. If I cite something impossible, my note comes back for correction and nothing is saved.
+3. If I cite something impossible, with a colon or in words, my note comes back for correction and
+   nothing is saved.
 4. My page has every note on my groups' readings that I may see, from any year, and each just once.
 5. On my page, close treatments come before passing references.
 6. I hear, once, when someone else answers my note or takes up its passage, if I may see their note.
 7. Only the rabbi changes the tables and schedules, and nobody else can write or remove my notes.
+8. A citation covers the same verses whether I write it with a colon or in words.
 
 ## Other rules
 - Someone who joins a private group sees its earlier notes. Someone who leaves sees none, not even
@@ -32,10 +40,15 @@
 - A note needn't cite anything. Unless it's a reply, it's then on no page.
 - A range stays within one book, and a reading cites books and not commentaries.
 - A lone "2:4" with no name before it isn't a citation. Nor is "Tuesday 7:30 pm".
+- A citation in words may run over a line break, but not past the end of a sentence, as in
+  "Genesis 6. Verse 8" or "Obadiah. Verse 3".
+- The reference of "Gen 1:26 to chapter 2" ends at the table's last verse, as in Genesis 1:26-2:25. It
+  stays in words if that chapter is dropped. That of "Obadiah chapter 1" is Obadiah 1:1ff.
 - An abbreviation that the rabbi lists wins over a cut-down name. One that fits two works is returned
   for correction.
 - Corrections to chapter lengths and links apply to older notes too. A citation then covers whichever
-  of its verses the table still has. New names apply only to new notes.
+  of its verses the table still has. New names, and changes to how citations are read, apply only to
+  new notes.
 - Books, commentaries and groups can't be removed, and a group can't be renamed.
 - A work has up to 1,000 chapters of 1,000 verses, and 50 abbreviations. A commentary has up to 10,000
   links, and a reading up to 1,000 characters.

@@ -72,17 +72,22 @@ A write to the tables, groups or notes that repeats an `Idempotency-Key` header 
 | `Gen 1:26`, `gen. 1.26`, `Bereshit (1:26a)` | One verse. A name may be cut to its first three or more letters |
 | `Gen 1:26-28`, `Gen 1:26–2:3`, `Gen 1:26 to 2:3`, `Gen 1:26ff` | A range. "ff" runs to the end of the chapter |
 | `Gen 2`, `Gen 1-3`, `Genesis chapter 2` | Whole chapters. The name can't be in lower case without "chapter" |
+| `Genesis chapter 6, verse 8`, `Gen 6 vv. 5-8` | After a chapter's number, "verse", "verses", "v" or "vv" is a colon. Its case and the comma don't matter |
+| `Gen 1:26 to verse 28`, `Gen 1:26 to ch. 2, v. 3`, `Gen 1:26 to chapter 2` | A range's far end in words. It may be "verse" only if the near end names one. A whole chapter runs to its end |
 | `Gen 1:1, 3; 2:4` | A list. A number after a comma or "and" is another verse |
-| `2 Sam 3:4`, `II Sam. 3:4`, `Obadiah 15` | In a book of one chapter, a lone number is a verse |
+| `2 Sam 3:4`, `II Sam. 3:4`, `Obadiah 15`, `Obadiah, v. 15` | In a book of one chapter, a lone number is a verse, unless it follows "chapter" |
 | `Gen. Rab. 3:6` | A commentary's section, and the verses that it's linked to |
 | `Rashi on Gen 1:1` | That verse, and any others that the comment is linked to |
 
 Names may be in Hebrew, but numbers have to be digits. A note shows how its citations were read.
+A "verse 5" anywhere else isn't a citation, as in "Genesis, verse 5" or "Gen 1:1 and verse 5". Nor is
+a "chapter 2" later in a list, so write "Genesis 1, verse 1; 2, verse 4".
 
 A note, a reading or a link with an impossible citation gets 422 and isn't saved. `corrections` lists
 each mistake, with its `field`, what was `written`, the character that it's `at`, a `code` and a
-`message`. An unknown name before a chapter and verse, as in "Genisis 1:1", is a mistake too. To keep
-something from being read as a citation, such as "Tuesday 7:30", put it in backticks.
+`message`. An unknown name before a chapter and verse, as in "Genisis 1:1", is a mistake too, but only
+before the form with a colon: "Genisis 1, verse 1" is left as prose. To keep something from being
+read as a citation, such as "Tuesday 7:30", put it in backticks.
 
 ## Pages and notices
 A note's *subject* is what its title cites, or failing that its text, leaving out citations after
@@ -112,5 +117,6 @@ Proved:
 Checked on every write: only the rabbi changes the tables and schedules, and only its author adds or
 removes a note.
 
-Only tested: the citation reader, commentary links, notices, accounts and surviving a crash. Pages and
-notices are compared with a plain model on generated histories.
+Only tested: the citation reader, commentary links, notices, accounts and surviving a crash. Generated
+passages are written with colons and in words, and have to be read as the verses that were meant.
+Pages and notices are compared with a plain model on generated histories.

@@ -2,7 +2,7 @@
 import unicode
 import ./library { Library, Passage, Work }
 import ./names { Name }
-import ./numbers { Point }
+import ./numbers { chapter_words, Point }
 import ./tokens { Token }
 import ./verses { Chapters, Fault, Range }
 
@@ -85,8 +85,19 @@ pub fn scan_list(tables: Library, text: Str, commentary: Text? = none) -> Scan {
 // Every position below is an index into `tokens`.
 type Source { tables: read Library, text: Str, tokens: List<Token> }
 
-// A name in the text, which may mean any of `works`.
-data Mention { name: Name, works: List<(Text, Work)>, next: Size, commentator: Text? = none }
+// A name in the text, which may mean any of `works`. `says_chapter` is whether a chapter word
+// follows it.
+data Mention {
+  name: Name,
+  works: List<(Text, Work)>,
+  next: Size,
+  says_chapter: Bool,
+  commentator: Text? = none,
+}
+
+fn Mention.is_full_name(self) -> Bool {
+  @works.any(((_, work)) => Name.read(work.name) == some(@name))
+}
 
 // Returns its id if it's a commentary that's cited by a book's verses.
 fn Mention.as_commentator(self) -> Text? {
@@ -121,7 +132,7 @@ fn Source.continues_aside(self, at: Size) -> Bool {
 // Reads the citation that begins here, if one does, and returns where it ends.
 fn Source.read_citation(self, start: Size, edit found: Scan) -> Size? {
   mention = @cited_work_at(start) else return @read_unknown_name(start, edit found)
-  point = try numbers.point_at(@tokens, mention.next)
+  point = try @point_after(mention)
   if not @is_citation(start, mention, point) { return none }
 
   [(id, work)] = mention.works else {
@@ -149,18 +160,17 @@ fn Source.read_citation(self, start: Size, edit found: Scan) -> Size? {
 fn Source.read_items(self, start: Size, point: Point, work: Cited, edit found: Scan) -> Size {
   // In a book of one chapter, such as Obadiah, a lone number is a verse.
   only_chapter: Int? = if work.chapters.size == 1 { 1 } else { none }
-  var item = @item(start, point, work.id), chapter = only_chapter
+  var item = @item(start, point, only_chapter, work.id), chapter = only_chapter
   loop {
     range = numbers.range_of(item.from, item.to, chapter)
     @record(item, range, work, edit found)
 
     // In Gen 1:1, 3; 4, the 3 is a verse and the 4 is a chapter.
     end = item.next()
-    item = @next_item(end, work.id) else return end
-    chapter = only_chapter
-    if range is some(previous) and previous.names_a_verse() and @tokens[end].key != ";" {
-      chapter = previous.last.chapter
-    }
+    last_written = if item.to is none { range?.first } else { range?.last }
+    verse = if @tokens.get(end)?.key == ";" { none } else { last_written?.verse }
+    chapter = if verse is none { only_chapter } else { last_written?.chapter }
+    item = @next_item(end, chapter, verse, work.id) else return end
   }
 }
 
@@ -184,20 +194,33 @@ fn Source.book_after_commentator(self, start: Size) -> Mention? {
   Mention { ..book, commentator }
 }
 
-// Returns the longest name that begins here.
+// Returns the longest name that begins here. If it's a work of one chapter, its number may have a
+// verse word before it.
 fn Source.mention_at(self, start: Size, before_number: Bool) -> Mention? {
   if not @tables.may_open_a_name((try @tokens.get(start)).key) { return none }
   for next in reverse start + 1..min(start + names.max_tokens, @tokens.size) + 1 {
-    if before_number and @tokens.get(next)?.kind is not some(:number) { continue }
-    name = Name.of(without_lead_in(@tokens[start..next])) else continue
+    lacks_number = before_number and @tokens.get(next)?.kind is not some(:number)
+    if lacks_number and numbers.verse_at(@tokens, next) is none { continue }
+    parts = without_lead_in(@tokens[start..next])
+    name = Name.of(parts) else continue
     works = @tables.works_called(name)
-    if not works.is_empty() { return Mention { name, works, next } }
+    if works.any(((_, work)) => not lacks_number or work.chapters?.size == 1) {
+      says_chapter = @tokens[start + parts.size..next].any(token => token.is_one_of(chapter_words))
+      return Mention { name, works, next, says_chapter }
+    }
   }
 
   none
 }
 
-const chapter_words: [Str; 4] = ["chapter", "chapters", "chap", "ch"]
+// Reads the numbers that follow a name. "Obadiah, v. 15" is Obadiah 1:15.
+fn Source.point_after(self, mention: Mention) -> Point? {
+  if numbers.verse_at(@tokens, mention.next) is some(point) {
+    return if point.minor is none { Point { ..point, major: 1, minor: point.major } } else { point }
+  }
+
+  Point { ..try numbers.chapter_at(@tokens, mention.next), says_chapter: mention.says_chapter }
+}
 
 // Drops what may stand between a name and its numbers, as in "*Genesis* (1:1)" or "Genesis ch. 1".
 fn without_lead_in(parts: [Token]) -> [Token] {
@@ -208,18 +231,21 @@ fn without_lead_in(parts: [Token]) -> [Token] {
   if last is some(at) { parts[..at + 1] } else { parts }
 }
 
-// Tells "Am 2" from "I am 2", and "Genesis 3" from "…in Genesis. 3 people agreed".
+// Tells "Am 2" from "I am 2", "Genesis 3" from "…in Genesis. 3 people agreed", and "Obad. verse 3"
+// from "…in Obadiah. Verse 3 of the psalm".
 fn Source.is_citation(self, start: Size, mention: Mention, point: Point) -> Bool {
+  last = @tokens[mention.next - 1]
+  has_verse_word = @tokens[mention.next].kind is :word
+  if has_verse_word and last.key == "." and mention.is_full_name() { return false }
+
   first_word = @tokens[start..].first_where(token => token.kind is :word) else return false
   is_lower_case = unicode.is_lower(first_word.first_char)
   if point.minor is not none { return not (is_lower_case and point.ending is :time) }
 
   if @tokens[start..mention.next].any(token => token.is_one_of(chapter_words)) { return true }
 
-  last = @tokens[mention.next - 1]
-  is_full_name = mention.works.any(((_, work)) => Name.read(work.name) == some(mention.name))
   is_detached = @tokens[mention.next].gap is :line_break
-    or (last.kind is :mark and (is_full_name or last.key != "."))
+    or (last.kind is :mark and (mention.is_full_name() or last.key != "."))
   not is_lower_case and not is_detached and point.ending is not :time | :ordinal
 }
 
@@ -239,8 +265,9 @@ fn Source.read_unknown_name(self, start: Size, edit found: Scan) -> Size? {
   point.next
 }
 
-// Reads the other end of the range that `from` begins, if it has one.
-fn Source.item(self, start: Size, from: Point, work_id: Str) -> Item {
+// Reads the other end of the range that `from` begins, if it has one. A lone number is a verse of
+// `chapter` if there is one.
+fn Source.item(self, start: Size, from: Point, chapter: Int?, work_id: Str) -> Item {
   single = Item { start, from }
   joiner = @tokens.get(from.next) else return single
   is_dash = numbers.is_dash(joiner)
@@ -254,25 +281,26 @@ fn Source.item(self, start: Size, from: Point, work_id: Str) -> Item {
     // "Compare Gen 1:1 to Ex 2:1" is two citations.
     if not is_dash { return single }
     crosses_books = not mention.works.any(((id, _)) => id == work_id)
-    return Item { start, from, to: numbers.point_at(@tokens, mention.next), crosses_books }
+    return Item { start, from, to: @point_after(mention), crosses_books }
   }
 
-  to = numbers.point_at(@tokens, at) else return single
+  to = numbers.far_end_at(@tokens, at, from.place(chapter)?.verse) else return single
   if to.ending is :ordinal { single } else { Item { start, from, to } }
 }
 
-// Reads what follows a comma, a semicolon or "and", if it belongs to the same citation.
-fn Source.next_item(self, end: Size, work_id: Str) -> Item? {
+// Reads what follows a comma, a semicolon or "and", if it belongs to the same citation. It carries
+// on from `chapter` and `verse`, where the list has reached those.
+fn Source.next_item(self, end: Size, chapter: Int?, verse: Int?, work_id: Str) -> Item? {
   var start = end
   if @tokens.get(start)?.key is some("," | ";") { start += 1 }
   if @tokens.get(start)?.key is some("and" | "&") { start += 1 }
   if start == end { return none }
-  @item(start, try @point_in_list(start), work_id)
+  @item(start, try @point_in_list(start, verse), chapter, work_id)
 }
 
 // The 2 of "2 Samuel", "2nd" or "2 pm" doesn't carry on the citation before it.
-fn Source.point_in_list(self, at: Size) -> Point? {
-  point = try numbers.point_at(@tokens, at)
+fn Source.point_in_list(self, at: Size, verse: Int?) -> Point? {
+  point = try numbers.continuation_at(@tokens, at, verse)
   if point.ending is :time | :ordinal or @mention_at(at, before_number: false) is not none {
     return none
   }
@@ -284,7 +312,7 @@ fn Source.point_in_list(self, at: Size) -> Point? {
 fn Source.record(self, item: Item, range: Range?, work: Cited, edit found: Scan) {
   (code, message): (Mistake, Text) = if item.crosses_books {
     (:crosses_books, "A range stays within one book. Cite each book separately.")
-  } else if range is some(readable) and not @runs_on(item.next()) {
+  } else if range is some(readable) and not @runs_on(item.next(), readable) {
     fault = readable.fault(work.chapters) else {
       passage = Passage { work: work.id, range: readable, commentator: work.commentator }
       return found.citations.push(Citation { written: @written(item.start, item.next()), passage })
@@ -299,11 +327,11 @@ fn Source.record(self, item: Item, range: Range?, work: Cited, edit found: Scan)
 }
 
 // As 1:1-3 does in 1:1-3-5.
-fn Source.runs_on(self, end: Size) -> Bool {
+fn Source.runs_on(self, end: Size, range: Range) -> Bool {
   @tokens.get(end) is some(dash)
     and numbers.is_dash(dash)
     and dash.gap is :touching
-    and @tokens.get(end + 1)?.kind is some(:number)
+    and numbers.far_end_at(@tokens, end + 1, range.last.verse) is not none
 }
 
 fn explain(fault: Fault, work: Cited) -> (Mistake, Text) {

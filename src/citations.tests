@@ -94,6 +94,7 @@ test "a range's far end may say what its number is" {
   expect read("Gen 1:1, 3 to verse 5") == "genesis 1:1 | genesis 1:3-5"
   expect read("Gen 1:1-Gen ch. 1") == "genesis 1:1ff"
   expect read("Gen 1:26 to chapter 1 and 4") == "genesis 1:26ff | genesis 4"
+  expect read(each("Gen 1:1-3-verse 5", "Gen 1:1-3-chapter 5")) == "unreadable: Gen 1:1-3"
   expect read("Gen 1:1-Obadiah v. 3") == "crosses_books: Gen 1:1-Obadiah v. 3"
   expect read(each("Gen 1:1 to chapter and verse", "Gen 1:1 to verses unknown")) == "genesis 1:1"
 }
@@ -161,9 +162,9 @@ test "a range is accepted just when the table has both ends, in order" (
   expect (found.citations.size, found.problems.size) == if is_possible { (1, 0) } else { (0, 1) }
 }
 
-const pieces: [Str; 25] = [
+const pieces: [Str; 29] = [
   "Gen", "Obad", "Jud", "Sam", "Xyz", "Rashi", "on", "Rab", "1", "2", "31", "0", ":", ":", ".", "-",
-  ",", ";", " ", " ", "\n", "ff", "and", "`", "pm",
+  ",", ";", " ", " ", "\n", "ff", "and", "`", "pm", "v", "verse", "ch", "to",
 ]
 
 test "whatever is accepted from a jumble is in the tables, and reads back the same" (

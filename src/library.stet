@@ -99,7 +99,9 @@ pub fn Library.links_into(self, book_id: Str) -> List<Link> {
 
 // As in "Genesis 1:26-2:3" or "Rashi on Genesis 1:1".
 pub fn Library.reference(self, passage: Passage) -> Text {
-  place = "{@work(passage.work).name} {passage.range.text()}"
+  work = @work(passage.work)
+  chapters = work.chapters else panic("a passage is in a work that has chapters")
+  place = "{work.name} {passage.range.in_numbers(chapters).text()}"
   if passage.commentator is some(id) { "{@work(id).name} on {place}" } else { place }
 }
 

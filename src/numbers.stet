@@ -1,4 +1,5 @@
-// Reads the numbers of a citation, such as 1:26 or 1:26ff, and works out the range that they mean.
+// Reads the numbers of a citation, such as 1:26ff or "1, verse 26", and works out the range that
+// they mean.
 import ./tokens { Token }
 import ./verses { Place, Range }
 
@@ -6,19 +7,69 @@ import ./verses { Place, Range }
 // is as in "2nd".
 pub type Ending = plain | following | time | ordinal | garbled
 
-// One end of a range as it's written: a number, or two with a colon or a period between them.
-// `next` is the first token after it.
-pub data Point { major: Int, minor: Int?, ending: Ending, next: Size }
+// One end of a range as it's written: a number, or two with a colon, a period or a verse word
+// between them. `next` is the first token after it. `says_chapter` is whether it comes after a
+// chapter word, which keeps a lone number from being taken for a verse.
+pub data Point { major: Int, minor: Int?, ending: Ending, next: Size, says_chapter: Bool = false }
 
+pub const chapter_words: [Str; 4] = ["chapter", "chapters", "chap", "ch"]
+const verse_words: [Str; 4] = ["verse", "verses", "v", "vv"]
+const short_words: [Str; 4] = ["chap", "ch", "v", "vv"]  // A period may follow these.
+
+// If one of the words is here, and then a number, returns where the number is.
+fn number_after(all: [Token], at: Int, words: [Str]) -> Int? {
+  word = try all.get(at)
+  if not word.is_one_of(words) { return none }
+  has_period = word.is_one_of(short_words) and all.get(at + 1)?.key == "."
+  next = if has_period { at + 2 } else { at + 1 }
+  if all.get(next)?.kind is some(:number) { next } else { none }
+}
+
+// Reads "26" or "1:26", and no words.
 pub fn point_at(all: [Token], at: Int) -> Point? {
+  read_point(all, at, if is_divider(all, at + 1, allows_space: true) { at + 2 } else { none })
+}
+
+// Reads "verse 26".
+pub fn verse_at(all: [Token], at: Int) -> Point? {
+  point_at(all, try number_after(all, at, verse_words))
+}
+
+// Reads from a number that may be a chapter's, so that "1, verse 26" is 1:26.
+pub fn chapter_at(all: [Token], at: Int) -> Point? {
+  word_at = if all.get(at + 1)?.key == "," { at + 2 } else { at + 1 }
+  minor_at = number_after(all, word_at, verse_words) else return point_at(all, at)
+  read_point(all, at, minor_at)
+}
+
+// Reads a number that carries on a range or a list, from `verse` if that had reached one. In
+// "1:1-5, verse 3 above all" the 5 is a later verse, and the rest is prose. The 2 of
+// "1:26-2, verse 3" or "1v1-2v3" can't be one, so it's a chapter.
+pub fn continuation_at(all: [Token], at: Int, verse: Int?) -> Point? {
+  point = try point_at(all, at)
+  is_later_verse =
+    verse is some(previous) and point.major > previous and point.ending is not :garbled
+  if is_later_verse { point } else { chapter_at(all, at) }
+}
+
+// Reads the far end of a range. `verse` is the one that its near end names, if any.
+pub fn far_end_at(all: [Token], at: Int, verse: Int?) -> Point? {
+  if number_after(all, at, chapter_words) is some(number_at) {
+    return Point { ..try chapter_at(all, number_at), says_chapter: true }
+  }
+
+  if verse is not none and verse_at(all, at) is some(point) { return point }
+  continuation_at(all, at, verse)
+}
+
+fn read_point(all: [Token], at: Int, minor_at: Int?) -> Point? {
   first = try all.get(at)
   if first.kind is not :number { return none }
 
-  has_minor = is_divider(all, at + 1, allows_space: true)
-  end = if has_minor { at + 3 } else { at + 1 }
+  end = (minor_at else at) + 1
   major = first.key.to_int() else return garbled_point(end)
-  minor: Int? = if has_minor {
-    all[at + 2].key.to_int() else return garbled_point(end)
+  minor: Int? = if minor_at is some(second) {
+    all[second].key.to_int() else return garbled_point(end)
   } else {
     none
   }
@@ -65,16 +116,24 @@ pub fn range_of(from: Point, to: Point?, chapter: Int?) -> Range? {
   first = try from.place(chapter)
   final = to else from
   last = try final.place(if first.verse is none { none } else { first.chapter })
-  if final.ending is not :following { return Range { first, last } }
 
   // "ff" runs to the end of the chapter.
-  if to is not none or first.verse is none { return none }
-  Range { first, last: Place { chapter: first.chapter, verse: none } }
+  if final.ending is :following {
+    if to is not none or first.verse is none { return none }
+    return Range { first, last: Place { chapter: first.chapter, verse: none } }
+  }
+
+  // "Obadiah chapter 1" begins at 1:1, since "Obadiah 1" would be the reference of a verse.
+  if chapter is not none and first.verse is none {
+    return Range { first: Place { ..first, verse: 1 }, last }
+  }
+
+  Range { first, last }
 }
 
-fn Point.place(self, chapter: Int?) -> Place? {
+pub fn Point.place(self, chapter: Int?) -> Place? {
   if @ending is :ordinal | :garbled { return none }
-  if @minor is none and chapter is some(current) {
+  if @minor is none and not @says_chapter and chapter is some(current) {
     return Place { chapter: current, verse: @major }
   }
 

@@ -15,8 +15,6 @@ pub data Place { chapter: Int, verse: Int? }
 
 pub data Range { first: Place, last: Place }
 
-pub fn Range.names_a_verse(self) -> Bool { @first.verse is not none or @last.verse is not none }
-
 // Counting a book's verses from 0, these are the ones from `start` up to but not including `end`.
 pub data Span { start: Size, end: Size }
 
@@ -114,7 +112,21 @@ pub fn Range.text(self) -> Text {
     return if @last.verse is some(verse) { "{@first.text()}-{verse}" } else { "{@first.text()}ff" }
   }
 
+  if @ends_in_words() { return "{@first.text()} to chapter {@last.chapter}" }
   "{@first.text()}-{@last.text()}"
+}
+
+// Whether it runs from a verse to the end of a later chapter. Its own numbers can't say so, since
+// the 2 of 1:1-2 is a verse.
+fn Range.ends_in_words(self) -> Bool {
+  @first.verse is not none and @last.verse is none and @last.chapter > @first.chapter
+}
+
+// Turns "1:26 to chapter 2" into 1:26-2:25, so long as the table has that chapter.
+pub fn Range.in_numbers(self, chapters: Chapters) -> Range {
+  if not @ends_in_words() { return self }
+  length = chapters.get(@last.chapter - 1) else return self
+  Range { first: @first, last: Place { chapter: @last.chapter, verse: length } }
 }
 
 fn Place.text(self) -> Text {
