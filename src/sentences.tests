@@ -110,3 +110,13 @@ test "a range that runs to the end of a chapter follows corrections to the table
     }
   })
 }
+
+test "a chapter and verse after an ordinary word is prose" with scenarios {
+  with_server(() => {
+    rabbi = rabbi_with_whole_books()
+    expect outcome(rabbi, "Gen 12:1 is the call. In 12:10 he leaves. Cf. 13:1.")
+      == "Genesis 12:1 (1)"
+    expect outcome(rabbi, "In Genisis 12:10 he leaves.") == "unknown_name: Genisis 12:10"
+    expect rabbi.get("/notes").int_at("notes.size") == 1
+  })
+}
