@@ -1,3 +1,4 @@
+import unicode
 import ./samples
 
 // The citations in the text, and then its problems.
@@ -133,6 +134,42 @@ test "an impossible citation is a problem" {
   expect read("Gen 1:2:3") == "unreadable: Gen 1:2:3"
   expect read("Gen 1:1-3-5") == "unreadable: Gen 1:1-3"
   expect read("Gen 1:99999999999999999999") == "unreadable: Gen 1:99999999999999999999"
+}
+
+// These are written out again from README.md, so that a slip in the code's list is caught.
+const everyday_words = """
+  after also and at before but by cf chapter compare for from in like now of on see since so then to
+  unlike until verse verses with yet
+  """
+
+fn capitalized(word: Str) -> Text { unicode.upper(word[..1]) + word[1..] }
+
+test "giving an ordinary word capitals changes nothing about how a note is read" {
+  tables = samples.tanakh()
+  before = each("", "Gen 1:1 is first. ", "Cf. Genisis 1:1. ")
+  after = each(" 2:4", ". 99:1-3, 5", " 2:4; Ex 1:1", " Genisis 2:4")
+  for word in everyday_words.words() {
+    expected = scan(tables, before + word + after)
+    for written in [capitalized(word), unicode.upper(word)] {
+      expect (written, scan(tables, before + written + after)) == (written, expected)
+    }
+  }
+}
+
+test "any other capitalized word before a chapter and verse is returned" {
+  near_misses = everyday_words.words().map(word => capitalized(word) + "x")
+  for word in near_misses + ["Tuesday", "The", "Chapters", "Ch", "V", "Be", "Un"] {
+    expect read("{word} 7:30") == "unknown_name: {word} 7:30"
+  }
+}
+
+test "an ordinary word that names a work is read as that work" {
+  var tables = samples.tanakh()
+  tables.works.put("sotah", Work { name: "Sotah", abbreviations: ["So"], chapters: [9, 6] })
+  tables.works.put("forms", Work { name: "Forms", abbreviations: [], chapters: [9] })
+  found = scan(tables, "So 2:4. For 1:3. So 2:7.")
+  expect found.citations.map(it => tables.reference(it.passage)) == ["Sotah 2:4", "Forms 1:3"]
+  expect found.problems.map(it => it.code) == [:no_such_verse]
 }
 
 test "a problem says where it is and what the tables have" {
