@@ -86,8 +86,14 @@ a "chapter 2" later in a list, so write "Genesis 1, verse 1; 2, verse 4".
 A note, a reading or a link with an impossible citation gets 422 and isn't saved. `corrections` lists
 each mistake, with its `field`, what was `written`, the character that it's `at`, a `code` and a
 `message`. An unknown name before a chapter and verse, as in "Genisis 1:1", is a mistake too, but only
-before the form with a colon: "Genisis 1, verse 1" is left as prose. To keep something from being
-read as a citation, such as "Tuesday 7:30", put it in backticks.
+before the form with a colon: "Genisis 1, verse 1" is left as prose. So are the numbers after one of
+these words, in any case, unless it names a work in the tables:
+
+> after, also, and, at, before, but, by, cf, chapter, compare, for, from, in, like, now, of, on, see,
+> since, so, then, to, unlike, until, verse, verses, with, yet
+
+No rule can tell every word from a misspelled name, so any other capitalized word is returned, even in
+"Tuesday 7:30". To keep something from being read as a citation, put it in backticks.
 
 ## Pages and notices
 A note's *subject* is what its title cites, or failing that its text, leaving out citations after

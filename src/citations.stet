@@ -249,8 +249,15 @@ fn Source.is_citation(self, start: Size, mention: Mention, point: Point) -> Bool
   not is_lower_case and not is_detached and point.ending is not :time | :ordinal
 }
 
-// A capitalized word before a chapter and verse is likely to be a misspelled book. If it were
-// passed over, the note would silently be missing from that book's pages.
+// These often begin a sentence, as in "In 12:10 he leaves".
+const ordinary_words: [Str; 28] = [
+  "after", "also", "and", "at", "before", "but", "by", "cf", "chapter", "compare", "for", "from",
+  "in", "like", "now", "of", "on", "see", "since", "so", "then", "to", "unlike", "until", "verse",
+  "verses", "with", "yet",
+]
+
+// Any other capitalized word before a chapter and verse is likely to be a misspelled book. If it
+// were passed over, the note would silently be missing from that book's pages.
 fn Source.read_unknown_name(self, start: Size, edit found: Scan) -> Size? {
   word = @tokens[start]
   if word.kind is not :word or not unicode.is_upper(word.first_char) { return none }
@@ -259,6 +266,7 @@ fn Source.read_unknown_name(self, start: Size, edit found: Scan) -> Size? {
   has_colon =
     point.minor is not none and @tokens[at + 1].key == ":" and @tokens[at + 2].gap is :touching
   if not has_colon or point.ending is :time or @tokens[at].gap is :line_break { return none }
+  if word.is_one_of(ordinary_words) { return none }
 
   message = "No book or commentary has this name. If it isn't a citation, put it in backticks."
   found.problems.push(@problem(start, point.next, :unknown_name, message))
