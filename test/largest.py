@@ -52,6 +52,8 @@ def supply_tables(rabbi):
     huge = {"name": "Huge", "abbreviations": abbreviations, "chapters": [1_000] * 1_000}
     call(rabbi, "PUT", "/books/huge", huge, 201, "the largest book")
     call(rabbi, "PUT", "/commentaries/rabbah", {"name": "Genesis Rabbah", "chapters": [100] * 100}, 201)
+    in_words = {"from": "Gen. Rab. chapter 1, verse 1", "to": "Huge chapter 1, verse 1 to chapter 1000"}
+    call(rabbi, "PUT", "/commentaries/rabbah/links", {"links": [in_words] * 10_000}, 204, "links in words")
     links = [
         {"from": f"Gen. Rab. {n // 100 + 1}:{n % 100 + 1}", "to": f"Gen {n // 200 + 1}:{n % 30 + 1}"}
         for n in range(10_000)
@@ -72,6 +74,9 @@ def post_largest_notes(author):
     post("1 " * 10_000, 201, "numbers")
     post("1 a " * 5_000, 201, "numbers and words")
     post("`" + "ש.(" * 7_000, 201, "punctuation")
+    post("Gen v 1 " * 2_500, 201, "verse words that don't cite")
+    post("In 1:1 " * 3_000, 201, "ordinary words before verses")
+    post("Huge 1 v 1 to ch 1000" + ";1 v 1-ch 1000" * 1_500, 400, "too many citations in words")
     post("Gen 1:1" + ",1" * 10_000, 400, "too many citations")
     refusal = post("Huge 1:1" + ",0" * 10_000, 422, "the most mistakes")
     assert len(refusal["corrections"]) == 9_996
