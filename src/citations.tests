@@ -1,4 +1,5 @@
 import unicode
+import ./library { WorkName }
 import ./samples
 
 // The citations in the text, and then its problems.
@@ -28,6 +29,23 @@ test "a citation is found in prose, however its book is written" {
   expect read(each("Genesis chapter 2", "Genesis, ch. 2", "Gen. 2")) == "genesis 2"
   expect read("Song of Songs 2:1") == "song 2:1"
   expect read("Obadiah 15-17, 21 and Obad 1:3") == "obadiah 1:15-17 | obadiah 1:21 | obadiah 1:3"
+}
+
+fn with_chronicles(abbreviation: WorkName) -> Library {
+  var tables = samples.tanakh()
+  work = Work { name: "2 Chronicles", abbreviations: [abbreviation], chapters: [17, 18] }
+  tables.works.put("2-chronicles", work)
+  tables
+}
+
+fn references(tables: Library, text: Str) -> List<Text> {
+  scan(tables, text).citations.map(it => tables.reference(it.passage))
+}
+
+test "the Ch of 2 Ch is part of its name, if the rabbi lists it" {
+  tables = with_chronicles("2 Ch")
+  expect references(tables, "2 Ch 1:1 and II Ch. 2") == ["2 Chronicles 1:1", "2 Chronicles 2"]
+  expect scan(tables, "See vol. 2 ch. 1") == Scan {}
 }
 
 test "a range may cross chapters" {
