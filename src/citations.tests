@@ -48,6 +48,16 @@ test "the Ch of 2 Ch is part of its name, if the rabbi lists it" {
   expect scan(tables, "See vol. 2 ch. 1") == Scan {}
 }
 
+test "a listed name is read as its work, whichever of the reader's own words it ends in" {
+  word =
+    each("Ch", "Chap", "Chapter", "Chapters", "V", "Vv", "Verse", "To", "And", "On", "Ff", "Cf")
+  name = each("2 ", "Yamim ") + word
+  tables = with_chronicles(name)
+  for after in [" 2:3", ". 2:3", ", ch. 2, v. 3"] {
+    expect references(tables, name + after) == ["2 Chronicles 2:3"]
+  }
+}
+
 test "a range may cross chapters" {
   joined = each("-", "–", " - ", "—", " to ", " through ", "-Gen ")
   expect read("Gen 1:26{joined}2:3") == "genesis 1:26-2:3"
