@@ -201,12 +201,15 @@ fn Source.mention_at(self, start: Size, before_number: Bool) -> Mention? {
   for next in reverse start + 1..min(start + names.max_tokens, @tokens.size) + 1 {
     lacks_number = before_number and @tokens.get(next)?.kind is not some(:number)
     if lacks_number and numbers.verse_at(@tokens, next) is none { continue }
-    parts = without_lead_in(@tokens[start..next])
-    name = Name.of(parts) else continue
-    works = @tables.works_called(name)
-    if works.any(((_, work)) => not lacks_number or work.chapters?.size == 1) {
-      says_chapter = @tokens[start + parts.size..next].any(token => token.is_one_of(chapter_words))
-      return Mention { name, works, next, says_chapter }
+
+    // What looks like a lead-in may be the end of the name, as in "2 Ch".
+    for end in start + without_lead_in(@tokens[start..next]).size..=next {
+      name = Name.of(@tokens[start..end]) else continue
+      works = @tables.works_called(name)
+      if works.any(((_, work)) => not lacks_number or work.chapters?.size == 1) {
+        says_chapter = @tokens[end..next].any(token => token.is_one_of(chapter_words))
+        return Mention { name, works, next, says_chapter }
+      }
     }
   }
 
@@ -242,7 +245,7 @@ fn Source.is_citation(self, start: Size, mention: Mention, point: Point) -> Bool
   is_lower_case = unicode.is_lower(first_word.first_char)
   if point.minor is not none { return not (is_lower_case and point.ending is :time) }
 
-  if @tokens[start..mention.next].any(token => token.is_one_of(chapter_words)) { return true }
+  if mention.says_chapter { return true }
 
   is_detached = @tokens[mention.next].gap is :line_break
     or (last.kind is :mark and (mention.is_full_name() or last.key != "."))
