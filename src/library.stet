@@ -87,7 +87,12 @@ pub fn Library.works_called(self, name: Name) -> List<(Text, Work)> {
 // The work that a stored passage is in.
 pub fn Library.work(self, id: Str) -> Work { @works.get(id) else panic("a work is never removed") }
 
+// The work's chapter lengths, or none if it isn't in the tables or has no chapters of its own.
+pub spec fn Library.table_of(self, work_id: Str) -> Chapters? { @works.row(work_id)?.chapters }
+
 pub fn Library.chapters(self, work_id: Str) -> Chapters {
+  claim @table_of(work_id) == some(result)
+
   @work(work_id).chapters else panic("a passage is in a work that has chapters")
 }
 

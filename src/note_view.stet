@@ -4,6 +4,7 @@ import ./citations { Citation }
 import ./library { Library }
 import ./note { Note }
 import ./state { State }
+import ./verses
 
 pub data CitationView is Json { written: Text, reference: Text, verses: Int }
 pub data GroupLabel is Json { id: Text, name: Text, private: Bool }
@@ -40,6 +41,10 @@ pub fn GroupLabel.of(state: State, id: Str) -> GroupLabel {
 }
 
 fn citation_view(tables: Library, citation: Citation) -> CitationView {
+  claim tables.table_of(citation.passage.work) is some(chapters)
+    and result.verses == citation.passage.range.verse_count(chapters)
+
+  proof verses.span_counts_verses(citation.passage.range, tables.chapters(citation.passage.work))
   CitationView {
     written: citation.written,
     reference: tables.reference(citation.passage),

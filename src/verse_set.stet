@@ -44,8 +44,42 @@ pub fn VerseSet.add(edit self, span: Span) { @spans = VerseSet.of(@spans + [span
 // Counts the verses of `span` that are in the set.
 pub fn VerseSet.count_in(self, span: Span) -> Int {
   claim (result > 0) == any at: Int { @has(at) and span.has(at) }
+  claim result == range_list(0, span.end).count(at => @has(at) and span.has(at))
 
+  proof counts_add_up(@spans, span)
   @spans.sum(own => own.shared_with(span))
+}
+
+proof fn counts_add_up(spans: [Span], span: Span) {
+  require every i in 0..spans.size {
+    every j in i + 1..spans.size { spans[i].end <= spans[j].start }
+  }
+
+  claim spans.sum(own => own.shared_with(span))
+    == range_list(0, span.end).count(at => any_has(spans, at) and span.has(at))
+
+  last = spans.last() else return
+  earlier = spans[..spans.size - 1]
+  counts_add_up(earlier, span)
+  count_of_either(
+    range_list(0, span.end),
+    at => any_has(earlier, at) and span.has(at),
+    at => last.has(at) and span.has(at),
+    at => any_has(spans, at) and span.has(at),
+  )
+}
+
+proof fn count_of_either(
+  all: [Int],
+  one: fn(Int) -> Bool,
+  other: fn(Int) -> Bool,
+  either: fn(Int) -> Bool,
+) {
+  require every at in all {
+    either(at) == (one(at) or other(at)) and not (one(at) and other(at))
+  }
+
+  claim all.count(either) == all.count(one) + all.count(other)
 }
 
 type Small = Int where 0 <= it <= 12

@@ -31,6 +31,22 @@ pub spec fn position(chapters: Chapters, chapter: Int, verse: Int) -> Int {
   chapters[..chapter - 1].sum() + verse - 1
 }
 
+pub spec data Verse { chapter: Int, number: Int }
+
+// Every verse that the table has, in order. Claims count verses by going through this list.
+pub spec fn verses_of(chapters: [ChapterLength]) -> [Verse] {
+  claim result.size == chapters.sum()
+  claim every at, verse in result {
+    1 <= verse.chapter <= chapters.size
+      and 1 <= verse.number <= chapters[verse.chapter - 1]
+      and chapters[..verse.chapter - 1].sum() + verse.number - 1 == at
+  }
+
+  length = chapters.last() else return []
+  verses_of(chapters[..chapters.size - 1])
+    + range_list(1, length + 1).map(number => Verse { chapter: chapters.size, number })
+}
+
 pub spec fn Span.has(self, at: Int) -> Bool { @start <= at < @end }
 
 // What a reader takes the range to mean, which needs no table.
@@ -40,6 +56,13 @@ pub spec fn Range.includes(self, chapter: Int, verse: Int) -> Bool {
   has_ended =
     chapter > @last.chapter or (chapter == @last.chapter and verse > (@last.verse else verse))
   has_begun and not has_ended
+}
+
+pub spec fn Range.has(self, verse: Verse) -> Bool { @includes(verse.chapter, verse.number) }
+
+// How many of the table's verses are in the range.
+pub spec fn Range.verse_count(self, chapters: Chapters) -> Int {
+  verses_of(chapters).count(verse => @has(verse))
 }
 
 // Returns why the range is impossible, or none if it's a good one.
@@ -96,13 +119,43 @@ fn count_through(chapters: Chapters, chapter: Int, verse: Int?) -> Size {
 
 pub fn Span.size(self) -> Size { max(@end - @start, 0) }
 
+pub proof fn span_counts_verses(range: Range, chapters: Chapters) {
+  claim range.span(chapters).size() == range.verse_count(chapters)
+
+  span = range.span(chapters)
+  count_by_position(verses_of(chapters), verse => range.has(verse), at => span.has(at))
+  count_span(span, chapters.sum())
+}
+
+pub proof fn count_by_position(
+  verses: [Verse],
+  by_verse: fn(Verse) -> Bool,
+  by_position: fn(Int) -> Bool,
+) {
+  require every at, verse in verses { by_verse(verse) == by_position(at) }
+  claim verses.count(by_verse) == range_list(0, verses.size).count(by_position)
+}
+
+proof fn count_span(span: Span, size: Int) {
+  require size >= 0
+  claim range_list(0, size).count(at => span.has(at)) == max(min(span.end, size) - span.start, 0)
+}
+
 // Counts the verses that are in both.
 pub fn Span.shared_with(self, other: Span) -> Size {
   claim (result > 0) == any at: Int { @has(at) and other.has(at) }
+  claim result == range_list(0, other.end).count(at => @has(at) and other.has(at))
 
+  proof count_shared(self, other, other.end)
   spec first = max(@start, other.start)
   prove if first < min(@end, other.end) { @has(first) and other.has(first) }
   max(min(@end, other.end) - max(@start, other.start), 0)
+}
+
+proof fn count_shared(one: Span, other: Span, size: Int) {
+  require size >= 0
+  claim range_list(0, size).count(at => one.has(at) and other.has(at))
+    == max(min(min(one.end, other.end), size) - max(one.start, other.start), 0)
 }
 
 // The usual way to write it, as in 1:26-2:3.
