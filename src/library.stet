@@ -98,7 +98,15 @@ pub fn Library.chapters(self, work_id: Str) -> Chapters {
 
 pub fn Library.span(self, passage: Passage) -> Span { passage.range.span(@chapters(passage.work)) }
 
+pub spec fn Library.has_link(self, link: Link) -> Bool {
+  any key: (Text, Int) { @links.row(key) == some(link) }
+}
+
 pub fn Library.links_into(self, book_id: Str) -> List<Link> {
+  claim every link: Link {
+    result.has(link) == (@has_link(link) and link.to.work == book_id)
+  }
+
   @links.all_with_key(it => it.book, book_id).values()
 }
 
