@@ -4,6 +4,13 @@ import ./treatment { Treatment }
 // Where a note stands. No two notes stand in the same place, so this is also a page's cursor.
 pub data Rank { treatment: Treatment, posted: Moment, id: Text }
 
+// README.md's order: close, passing and then reply, and newest first within each. The store's
+// times are whole milliseconds.
+pub spec fn Rank.precedes(self, other: Rank) -> Bool {
+  if @treatment != other.treatment { return @treatment is :close or other.treatment is :reply }
+  if @posted.ms() != other.posted.ms() { @posted > other.posted } else { @id < other.id }
+}
+
 fn Rank.key(self) -> (Int, Int, Str) { (Int(@treatment), -@posted.ms(), @id) }
 
 // Puts the notes in order, which is newest first within each kind of treatment. `found` has each
@@ -19,6 +26,10 @@ pub fn ranked(found: Map<Text, (Treatment, Moment)>) -> List<Rank> {
   }
 
   claim every rank in result { found.get(rank.id) == some((rank.treatment, rank.posted)) }
+
+  claim every i in 0..result.size {
+    every j in 0..i { result[j].precedes(result[i]) }
+  }
 
   // Only close treatments come before a close treatment.
   claim every i in 0..result.size {

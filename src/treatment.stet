@@ -1,11 +1,16 @@
 // What a note is about, and how closely it treats a reading.
 import ./citations { Citation }
-import ./cover { Cover }
-import ./library { Passage }
+import ./cover { Cover, overlap_of }
+import ./library { Library, Passage }
 import ./note { Note }
+import ./verses
 
 // A note is about what its title cites, or failing that its text, leaving out asides.
 pub fn subject_of(in_title: [Citation], in_text: [Citation]) -> List<Passage> {
+  spec has_title = any citation in in_title { not citation.is_aside }
+  spec source = if has_title { in_title } else { in_text }
+  claim result == source.filter(citation => not citation.is_aside).map(citation => citation.passage)
+
   titled = without_asides(in_title)
   if titled.is_empty() { without_asides(in_text) } else { titled }
 }
@@ -16,11 +21,33 @@ fn without_asides(citations: [Citation]) -> List<Passage> {
 
 // What a reply to this note is about, even if it cites nothing.
 pub fn inherited_from(parent: Note) -> List<Passage> {
+  claim every passage: Passage {
+    result.has(passage) == (parent.inherited.has(passage) or parent.subject.has(passage))
+  }
+
   Set.of(parent.inherited + parent.subject).keys()
 }
 
 // A page shows them in this order. A `reply` is there only through the notes that it answers.
 pub type Treatment = close | passing | reply
+
+// README.md's three kinds, by the verses in the tables.
+pub spec fn treatment_of(tables: Library, reading: [Passage], note: Note) -> Treatment? {
+  within = note.subject.count(passage => overlap_of(tables, reading, passage) is :mostly)
+  outside = note.subject.size - within
+  if not note.subject.is_empty() and within >= outside { return :close }
+  if any citation in note.citations {
+    overlap_of(tables, reading, citation.passage) is not :apart
+  } {
+    return :passing
+  }
+
+  if any passage in note.inherited { overlap_of(tables, reading, passage) is not :apart } {
+    :reply
+  } else {
+    none
+  }
+}
 
 // Returns none if the note has nothing to do with the reading.
 pub fn Treatment.of(note: Note, reading: Cover) -> Treatment? {
@@ -32,4 +59,37 @@ pub fn Treatment.of(note: Note, reading: Cover) -> Treatment? {
 
   if note.inherited.any(passage => reading.overlap(passage) is not :apart) { return :reply }
   none
+}
+
+pub proof fn treatment_follows_the_tables(
+  note: Note,
+  of_reading: Cover,
+  tables: Library,
+  reading: [Passage],
+) {
+  require of_reading.is_of(tables, reading)
+  claim Treatment.of(note, of_reading) == treatment_of(tables, reading, note)
+
+  prove every passage: Passage {
+    of_reading.overlap(passage) == overlap_of(tables, reading, passage)
+  } by {
+    cover.overlap_follows_the_tables(of_reading, tables, reading, passage)
+  }
+}
+
+// A note that cites so much as one verse of the reading is never left off, nor put with the
+// replies.
+pub proof fn one_verse_is_enough(
+  tables: Library,
+  reading: [Passage],
+  note: Note,
+  cited: Citation,
+  assigned: Passage,
+  verse: verses.Verse,
+) {
+  require note.citations.has(cited), reading.has(assigned), assigned.commentator is none
+  require cited.passage.work == assigned.work
+  require tables.table_of(assigned.work) is some(chapters) and verses.verses_of(chapters).has(verse)
+  require cited.passage.range.has(verse), assigned.range.has(verse)
+  claim treatment_of(tables, reading, note) is some(:close | :passing)
 }
