@@ -53,15 +53,13 @@ type Assignment { view: ReadingView, cover: Cover }
 fn assemble(state: State, viewer: Viewer, sunday: Date, after: Rank?, limit: PageSize) -> Page {
   assignments = assignments_of(state, viewer, sunday)
   all = ranking.ranked(gather(state, viewer, assignments))
-  start = if after is some(seen) { all.partition_point(rank => not rank.is_after(seen)) } else { 0 }
-  rest = all[start..]
-  shown = rest.first_items(limit)
+  part = ranking.part_after(all, after, limit)
   Page {
     week: sunday,
     readings: assignments.map(assignment => assignment.view),
     total: all.size,
-    entries: shown.map(rank => entry(state, viewer, assignments, rank)),
-    next: if rest.size > limit { shown[limit - 1].cursor() } else { none },
+    entries: part.shown.map(rank => entry(state, viewer, assignments, rank)),
+    next: part.end.map(last => last.cursor()),
   }
 }
 

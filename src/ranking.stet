@@ -27,9 +27,7 @@ pub fn ranked(found: Map<Text, (Treatment, Moment)>) -> List<Rank> {
 
   claim every rank in result { found.get(rank.id) == some((rank.treatment, rank.posted)) }
 
-  claim every i in 0..result.size {
-    every j in 0..i { result[j].precedes(result[i]) }
-  }
+  claim is_in_order(result)
 
   // Only close treatments come before a close treatment.
   claim every i in 0..result.size {
@@ -43,15 +41,65 @@ pub fn ranked(found: Map<Text, (Treatment, Moment)>) -> List<Rank> {
     .sorted_by(rank => rank.key())
 }
 
-pub fn Rank.is_after(self, other: Rank) -> Bool { @key() > other.key() }
+pub spec fn is_in_order(ranks: [Rank]) -> Bool {
+  every i in 0..ranks.size {
+    every j in 0..i { ranks[j].precedes(ranks[i]) }
+  }
+}
+
+// Whether it's after `start` and not after `end`. A none leaves that side open. Each part of a page
+// starts where the one before it ended, so a rank is within just one of them.
+pub spec fn Rank.is_within(self, start: Rank?, end: Rank?) -> Bool {
+  (start is not some(seen) or seen.precedes(self))
+    and not (end is some(last) and last.precedes(self))
+}
+
+// One reply's worth of a page. `end` is its last note if there are more to come.
+pub data Part { shown: List<Rank>, end: Rank? }
+
+pub fn part_after(all: [Rank], start: Rank?, limit: Int) -> Part {
+  require limit >= 1
+  proved require is_in_order(all)
+  claim every rank: Rank {
+    result.shown.has(rank) == (all.has(rank) and rank.is_within(start, result.end))
+  }
+
+  claim is_in_order(result.shown) and result.shown.size <= limit
+
+  // Only the last part is short, and none after the first is empty.
+  claim if result.end is some(last) {
+    result.shown.size == limit
+      and result.shown.last() == last
+      and any rank in all { last.precedes(rank) }
+  }
+
+  skipped = if start is some(seen) {
+    all.partition_point(rank => rank.key() <= seen.key())
+  } else {
+    0
+  }
+
+  rest = all[skipped..]
+  Part {
+    shown: rest.first_items(limit),
+    end: if rest.size > limit { rest[limit - 1] } else { none },
+  }
+}
 
 pub fn Rank.cursor(self) -> Text { "{@treatment.name}.{@posted.ms()}.{@id}" }
 
 pub fn Rank.from_cursor(cursor: Str) -> Rank? {
-  [name, ms, id] = cursor.split('.').list() else return none
+  (name, rest) = cursor.cut('.')
+  (ms, id) = (try rest).cut('.')
   Rank {
     treatment: try Treatment.from_name(name),
     posted: try Moment.checked_from_ms(try ms.to_int()),
-    id,
+    id: try id,
   }
+}
+
+// Passing `next` back as `from` goes on from just where the part ended.
+pub proof fn cursor_reads_back(end: Rank, other: Rank) {
+  claim Rank.from_cursor(end.cursor()) is some(start)
+    and start.precedes(other) == end.precedes(other)
 }
