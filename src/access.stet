@@ -7,6 +7,14 @@ import server/saved_state { Tx }
 import ./note { everyone, Note }
 import ./state { Group, rabbi_role, State }
 
+// The note with this id, if there is one and the member may see it. This is all that a reply to
+// them may depend on. It doesn't call the tests below, so that a slip there can't change it too.
+pub spec fn visible(state: State, member_id: Text, id: Text) -> Note? {
+  stored = try state.notes.row(id)
+  if stored.owner != everyone and state.seats.row((stored.owner, member_id)) is none { return none }
+  stored.read(private_rows.read_as(stored.owner))
+}
+
 // Who is asking.
 pub check Viewer { pub readonly id: Text, is_rabbi: Bool }
 
@@ -60,8 +68,60 @@ pub fn read_note(state: State, viewer: Viewer, stored: Private<Note>) -> read No
 
 // A note that the viewer may not see gets 404, as if it didn't exist.
 pub fn note(state: State, viewer: Viewer, id: Str) -> Note {
+  claim if visible(state, viewer.id, id) is some(found) {
+    succeeds and result == found
+  } else {
+    fails
+  }
+
   stored = error.found(state.notes.get(id))
   read_note(state, viewer, stored) else fail error.not_found()
+}
+
+// Returns the ids of the notes that the viewer may see, and that cite or inherit any of the works.
+pub fn notes_in(state: State, viewer: Viewer, works: [Text]) -> Set<Text> {
+  claim every id: Text {
+    result.has(id)
+      == (visible(state, viewer.id, id) is some(found)
+        and any work in works { found.is_in_work(work) })
+  }
+
+  audiences = state.groups_of(viewer.id) + [everyone]
+  var ids = Set<Text>()
+  for done, audience in audiences {
+    invariant every id: Text {
+      ids.has(id) == any earlier in audiences[..done] {
+        any work in works { is_filed(state, id, earlier, work) }
+      }
+    }
+
+    ids.extend(filed_under(state, audience, works))
+  }
+
+  ids
+}
+
+spec fn is_filed(state: State, id: Text, audience: Text, work: Text) -> Bool {
+  state.notes.row(id) is some(stored)
+    and stored.read(private_rows.read_as(audience)) is some(found)
+    and found.is_in_work(work)
+}
+
+fn filed_under(state: State, audience: Text, works: [Text]) -> List<Text> {
+  claim every id: Text {
+    result.has(id) == any work in works { is_filed(state, id, audience, work) }
+  }
+
+  var ids = List<Text>()
+  for done, work in works {
+    invariant every id: Text {
+      ids.has(id) == any earlier in works[..done] { is_filed(state, id, audience, earlier) }
+    }
+
+    ids.append(state.notes.all_with_key(it => it.cited, (audience, work)).keys())
+  }
+
+  ids
 }
 
 // Returns who may read a note that's written for this group. Only its members may write one.

@@ -42,6 +42,7 @@ pub spec fn overlap_of(tables: Library, reading: [Passage], passage: Passage) ->
 // A reading's verses, and the sections of commentaries that explain any of them. It's worked out
 // afresh for each page, so older notes follow the links that the rabbi adds later.
 pub type Cover { books: Map<Volume, Part>, parts: Map<Volume, Part> }
+  claim every volume, _ in @books { @parts.has(volume) }
 
 type Part { chapters: Chapters, verses: VerseSet }
 
@@ -91,10 +92,6 @@ fn parts_of(tables: Library, passages: [Passage]) -> Map<Volume, Part> {
   parts
 }
 
-pub spec fn cites_books(reading: [Passage]) -> Bool {
-  every passage in reading { passage.commentator is none }
-}
-
 // Whether this is the cover of that reading.
 pub spec fn Cover.is_of(self, tables: Library, reading: [Passage]) -> Bool {
   every volume: Volume {
@@ -111,32 +108,27 @@ pub spec fn Cover.is_of(self, tables: Library, reading: [Passage]) -> Bool {
 }
 
 pub fn Cover.of(tables: Library, reading: [Passage]) -> Cover {
-  claim if cites_books(reading) { result.is_of(tables, reading) }
+  require reading.all(passage => passage.commentator is none)
+  claim result.is_of(tables, reading)
 
   books = parts_of(tables, reading)
   links = links_to(tables, books)
-  prove if cites_books(reading) {
-    every link: Link { links.has(link) == leads_to(tables, link, reading) }
-  }
+  prove every link: Link { links.has(link) == leads_to(tables, link, reading) }
 
   passages = with_commentaries(reading, links)
-  prove if cites_books(reading) {
-    every volume: Volume, verse: Verse {
-      is_on(tables, reading, volume, verse)
-        == (any_cites(reading, Volume { work: volume.work }, verse)
-          or any_links_from(links, volume, verse))
-    }
+  prove every volume: Volume, verse: Verse {
+    is_on(tables, reading, volume, verse)
+      == (any_cites(reading, Volume { work: volume.work }, verse)
+        or any_links_from(links, volume, verse))
   }
 
-  prove if cites_books(reading) {
-    every volume: Volume, verse: Verse {
-      is_on(tables, reading, volume, verse)
-        == if any passage in passages { passage.volume() == volume } {
-          any_cites(passages, volume, verse)
-        } else {
-          any_cites(reading, Volume { work: volume.work }, verse)
-        }
-    }
+  prove every volume: Volume, verse: Verse {
+    is_on(tables, reading, volume, verse)
+      == if any passage in passages { passage.volume() == volume } {
+        any_cites(passages, volume, verse)
+      } else {
+        any_cites(reading, Volume { work: volume.work }, verse)
+      }
   }
 
   parts = parts_of(tables, passages)
@@ -230,7 +222,25 @@ fn Cover.part_in(self, volume: Volume) -> read Part? {
 }
 
 // A passage in any other work is apart from the reading.
-pub fn Cover.works(self) -> List<Text> { @parts.keys().map(volume => volume.work) }
+pub fn Cover.works(self) -> List<Text> {
+  claim every tables: Library, reading: List<Passage>, passage: Passage {
+    if @is_of(tables, reading) and not result.has(passage.work) {
+      overlap_of(tables, reading, passage) is :apart
+    }
+  }
+
+  works = @parts.keys().map(volume => volume.work)
+  prove every volume: Volume { works.has(volume.work) or @part_in(volume) is none }
+  prove every tables: Library, reading: List<Passage>, passage: Passage {
+    if @is_of(tables, reading) and not works.has(passage.work) {
+      overlap_of(tables, reading, passage) is :apart
+    }
+  } by {
+    overlap_follows_the_tables(self, tables, reading, passage)
+  }
+
+  works
+}
 
 pub fn Cover.overlap(self, passage: Passage) -> Overlap {
   part = @part_in(passage.volume()) else return :apart

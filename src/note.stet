@@ -36,8 +36,23 @@ pub NoteIndexes is store.Indexes<Text, Private<Note>> {
     note = stored.read_for_index(@posted)
     @posted.add(note.posted)
     @author.add(note.author)
-    for citation in note.citations { @cited.add((stored.owner, citation.passage.work)) }
-    for passage in note.inherited { @cited.add((stored.owner, passage.work)) }
+    add_works(edit @cited, stored.owner, note)
     if note.reply_to is some(parent) { @parent.add((parent, note.posted)) }
   }
+}
+
+pub spec fn Note.is_in_work(self, work: Text) -> Bool {
+  (any citation in @citations { citation.passage.work == work })
+    or any passage in @subject + @inherited { passage.work == work }
+}
+
+// With these loops in `add_keys` itself, a proof wouldn't know the order of the other indexes.
+fn add_works(edit index: store.Index<(Text, Text)>, audience: Text, note: Note) {
+  claim every key: (Text, Text) {
+    index.has(key) == ((old index).has(key) or (key.0 == audience and note.is_in_work(key.1)))
+  }
+
+  for citation in note.citations { index.add((audience, citation.passage.work)) }
+  for passage in note.subject { index.add((audience, passage.work)) }
+  for passage in note.inherited { index.add((audience, passage.work)) }
 }

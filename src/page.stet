@@ -5,15 +5,17 @@ import settings
 import time { Date }
 import zone { Zone }
 import server/http { Request, SignedIn }
+import server/store
 import server/verbs { Verbs }
 import ./access { Viewer }
-import ./cover { Cover }
-import ./note { everyone, Note }
+import ./cover { Cover, overlap_of }
+import ./library { Library, Passage }
+import ./note { Note }
 import ./note_view { GroupLabel, NoteView }
 import ./notes { PageSize }
 import ./ranking { Rank }
 import ./schedule
-import ./state { database, State }
+import ./state { database, Reading, State }
 import ./treatment { Treatment }
 
 pub fn add_routes(edit router: http.Router<Text>) { router.read("GET /page", show) }
@@ -33,6 +35,17 @@ data Page is Json {
   next: Text?,
 }
 
+spec fn Entry.rank(self) -> Rank {
+  Rank { treatment: @treatment, posted: @note.posted, id: @note.id }
+}
+
+spec fn Page.ranks(self) -> [Rank] { @entries.map(it => it.rank()) }
+
+// Where the next part of the page starts, if there is one.
+spec fn Page.end(self) -> Rank? {
+  if @next is none { none } else { @ranks().last() }
+}
+
 fn show(caller: SignedIn<Text>, request: Request, wanted: Wanted) -> Page {
   sunday = schedule.week_of(wanted.week else settings.Given<Zone>.get().to_local(Clock.now()).date)
   after: Rank? = if wanted.from is some(cursor) {
@@ -47,66 +60,223 @@ fn show(caller: SignedIn<Text>, request: Request, wanted: Wanted) -> Page {
   )
 }
 
+// Whether the note has this treatment of the reading of one of the member's groups.
+spec fn treats(state: State, member_id: Text, sunday: Date, note: Note, kind: Treatment) -> Bool {
+  any group_id: Text {
+    state.seats.row((group_id, member_id)) is not none
+      and state.readings.row((group_id, sunday)) is some(reading)
+      and treatment.treatment_of(state.library, reading.passages, note) == kind
+  }
+}
+
+// Where the note with this id belongs on the member's page for that week, if it does.
+pub spec fn rank_of(state: State, member_id: Text, sunday: Date, id: Text) -> Rank? {
+  note = try access.visible(state, member_id, id)
+  if treats(state, member_id, sunday, note, :close) {
+    return Rank { treatment: :close, posted: note.posted, id }
+  }
+
+  if treats(state, member_id, sunday, note, :passing) {
+    return Rank { treatment: :passing, posted: note.posted, id }
+  }
+
+  if treats(state, member_id, sunday, note, :reply) {
+    return Rank { treatment: :reply, posted: note.posted, id }
+  }
+
+  none
+}
+
 // One group's reading for the week.
 type Assignment { view: ReadingView, cover: Cover }
 
+spec fn Assignment.is_for(self, state: State, member_id: Text, sunday: Date) -> Bool {
+  state.seats.row((@view.group.id, member_id)) is not none
+    and state.readings.row((@view.group.id, sunday)) is some(reading)
+    and @cover.is_of(state.library, reading.passages)
+}
+
+spec fn are_assigned(
+  assignments: [Assignment],
+  state: State,
+  member_id: Text,
+  sunday: Date,
+) -> Bool {
+  (every assignment in assignments { assignment.is_for(state, member_id, sunday) })
+    and every group_id: Text {
+      if state.seats.row((group_id, member_id)) is not none
+          and state.readings.row((group_id, sunday)) is not none {
+        any assignment in assignments { assignment.view.group.id == group_id }
+      }
+    }
+}
+
 fn assemble(state: State, viewer: Viewer, sunday: Date, after: Rank?, limit: PageSize) -> Page {
+  // It has just the notes that belong between its two cursors, in order, and so each only once.
+  claim succeeds and every rank: Rank {
+    result.ranks().has(rank)
+      == (rank_of(state, viewer.id, sunday, rank.id) == rank
+        and rank.is_within(after, result.end()))
+  }
+
+  claim succeeds and ranking.is_in_order(result.ranks())
+  claim succeeds
+    and (result.next is none
+      or (result.entries.size == limit and result.next == result.end()?.cursor()))
+
   assignments = assignments_of(state, viewer, sunday)
-  all = ranking.ranked(gather(state, viewer, assignments))
+  all = whole_page(state, viewer, assignments, proof_only(sunday))
   part = ranking.part_after(all, after, limit)
+  entries = part.shown.map(rank => entry(state, viewer, assignments, rank))
+  prove entries.map(it => it.rank()) == part.shown
   Page {
     week: sunday,
     readings: assignments.map(assignment => assignment.view),
     total: all.size,
-    entries: part.shown.map(rank => entry(state, viewer, assignments, rank)),
+    entries,
     next: part.end.map(last => last.cursor()),
   }
 }
 
 fn assignments_of(state: State, viewer: Viewer, sunday: Date) -> List<Assignment> {
-  assignments = state.groups_of(viewer.id).filter_map(group_id => {
-    passages = (try state.readings.get((group_id, sunday))).passages
-    view = ReadingView {
-      group: GroupLabel.of(state, group_id),
-      passages: passages.map(passage => state.library.reference(passage)),
-    }
+  claim are_assigned(result, state, viewer.id, sunday)
 
-    Assignment { view, cover: Cover.of(state.library, passages) }
-  })
+  scheduled = state.groups_of(viewer.id).filter(group_id => state.readings.has((group_id, sunday)))
+  labels =
+    scheduled.map(group_id => GroupLabel.of(state, group_id)).sorted_by(label => label.name[..])
+  prove every label in labels { scheduled.has(label.id) }
+  prove every group_id in scheduled {
+    any label in labels { label.id == group_id }
+  }
 
-  assignments.sorted_by(assignment => assignment.view.group.name[..])
+  assignments = labels.map(label => Assignment.of(state.library, state.readings, label, sunday))
+  prove every at, label in labels { assignments[at].view.group.id == label.id }
+  prove every group_id in scheduled {
+    any assignment in assignments { assignment.view.group.id == group_id }
+  }
+
+  prove every group_id: Text {
+    scheduled.has(group_id)
+      == (state.seats.row((group_id, viewer.id)) is not none
+        and state.readings.row((group_id, sunday)) is not none)
+  }
+
+  assignments
 }
 
-// Finds the notes on any of the readings, whenever they were written.
-fn gather(
+fn Assignment.of(
+  tables: Library,
+  readings: store.Table<(Text, Date), Reading>,
+  group: GroupLabel,
+  sunday: Date,
+) -> Assignment {
+  claim result.view.group.id == group.id
+  claim readings.row((group.id, sunday)) is some(reading)
+    and result.cover.is_of(tables, reading.passages)
+
+  passages = (readings.get((group.id, sunday)) else panic("the group has a reading")).passages
+  view = ReadingView { group, passages: passages.map(passage => tables.reference(passage)) }
+  Assignment { view, cover: Cover.of(tables, passages) }
+}
+
+// Returns the ids of the notes that might be on the page.
+fn candidates_for(
   state: State,
   viewer: Viewer,
   assignments: [Assignment],
-) -> Map<Text, (Treatment, Moment)> {
-  works = Set.of(assignments.flat_map(assignment => assignment.cover.works()))
-  var candidates = Set<Text>()
-  for audience in state.groups_of(viewer.id) + [everyone] {
-    for work in works {
-      candidates.extend(state.notes.all_with_key(it => it.cited, (audience, work)).keys())
+  sunday: ProofOnly<Date>,
+) -> Set<Text> {
+  proved require are_assigned(assignments, state, viewer.id, sunday)
+  claim every id in result { access.visible(state, viewer.id, id) is not none }
+  claim every id: Text {
+    result.has(id) or rank_of(state, viewer.id, sunday, id) is none
+  }
+
+  works = works_of(assignments)
+  prove every group_id: Text, passage: Passage {
+    if state.seats.row((group_id, viewer.id)) is not none
+        and state.readings.row((group_id, sunday)) is some(reading) {
+      works.has(passage.work) or overlap_of(state.library, reading.passages, passage) is :apart
     }
   }
 
+  prove every note: Note, kind: Treatment {
+    if treats(state, viewer.id, sunday, note, kind) {
+      any work in works { note.is_in_work(work) }
+    }
+  }
+
+  access.notes_in(state, viewer, works)
+}
+
+fn works_of(assignments: [Assignment]) -> List<Text> {
+  claim every assignment in assignments {
+    every tables: Library, reading: List<Passage>, passage: Passage {
+      if assignment.cover.is_of(tables, reading) {
+        result.has(passage.work) or overlap_of(tables, reading, passage) is :apart
+      }
+    }
+  }
+
+  Set.of(assignments.flat_map(assignment => assignment.cover.works())).keys()
+}
+
+// Finds the notes on any of the readings, whenever they were written, and puts them in order.
+fn whole_page(
+  state: State,
+  viewer: Viewer,
+  assignments: [Assignment],
+  sunday: ProofOnly<Date>,
+) -> List<Rank> {
+  proved require are_assigned(assignments, state, viewer.id, sunday)
+  claim succeeds and ranking.is_in_order(result)
+  claim succeeds and every rank: Rank {
+    result.has(rank) == (rank_of(state, viewer.id, sunday, rank.id) == rank)
+  }
+
+  candidates = candidates_for(state, viewer, assignments, sunday)
   var found = Map<Text, (Treatment, Moment)>()
   for id in candidates {
+    invariant every other: Text {
+      found.get(other)
+        == if candidates.has(other)
+            and not _rest.has(other)
+            and rank_of(state, viewer.id, sunday, other) is some(rank) {
+              some((rank.treatment, rank.posted))
+            } else {
+              none
+            }
+    }
+
     candidate = access.note(state, viewer, id)
     if closest(candidate, assignments) is some(best) { found[id] = (best, candidate.posted) }
   }
 
-  found
+  ranking.ranked(found)
 }
 
 fn closest(candidate: Note, assignments: [Assignment]) -> Treatment? {
+  claim every state: State, member_id: Text, sunday: Date {
+    if are_assigned(assignments, state, member_id, sunday) {
+      (result is none or treats(state, member_id, sunday, candidate, result else :close))
+        and every kind: Treatment {
+          if treats(state, member_id, sunday, candidate, kind) {
+            result is some(best) and Int(best) <= Int(kind)
+          }
+        }
+    }
+  }
+
   assignments
     .filter_map(assignment => Treatment.of(candidate, assignment.cover))
     .min_by(it => Int(it))
 }
 
 fn entry(state: State, viewer: Viewer, assignments: [Assignment], rank: Rank) -> Entry {
+  claim if access.visible(state, viewer.id, rank.id) is some(found) {
+    succeeds and result.rank() == Rank { ..rank, posted: found.posted }
+  }
+
   shown = access.note(state, viewer, rank.id)
   groups = assignments.filter_map(assignment => {
     Treatment.of(shown, assignment.cover).map(_ => assignment.view.group.id)

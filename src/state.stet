@@ -51,6 +51,8 @@ pub fn State.is_in_audience(self, audience: Str, member_id: Str) -> Bool {
 }
 
 pub fn State.groups_of(self, member_id: Str) -> List<Text> {
+  claim every id: Text { result.has(id) == (@seats.row((id, member_id)) is not none) }
+
   @seats.all_with_key(it => it.member, member_id).keys().map(key => key.0)
 }
 

@@ -33,6 +33,10 @@ pub type Treatment = close | passing | reply
 
 // README.md's three kinds, by the verses in the tables.
 pub spec fn treatment_of(tables: Library, reading: [Passage], note: Note) -> Treatment? {
+  claim result is none or any passage: Passage {
+    note.is_in_work(passage.work) and overlap_of(tables, reading, passage) is not :apart
+  }
+
   within = note.subject.count(passage => overlap_of(tables, reading, passage) is :mostly)
   outside = note.subject.size - within
   if not note.subject.is_empty() and within >= outside { return :close }
@@ -51,6 +55,18 @@ pub spec fn treatment_of(tables: Library, reading: [Passage], note: Note) -> Tre
 
 // Returns none if the note has nothing to do with the reading.
 pub fn Treatment.of(note: Note, reading: Cover) -> Treatment? {
+  claim every tables: Library, passages: List<Passage> {
+    if reading.is_of(tables, passages) { result == treatment_of(tables, passages, note) }
+  }
+
+  prove every tables: Library, passages: List<Passage>, passage: Passage {
+    if reading.is_of(tables, passages) {
+      reading.overlap(passage) == overlap_of(tables, passages, passage)
+    }
+  } by {
+    cover.overlap_follows_the_tables(reading, tables, passages, passage)
+  }
+
   within = note.subject.count(passage => reading.overlap(passage) is :mostly)
   if within > 0 and 2 * within >= note.subject.size { return :close }
   if note.citations.any(citation => reading.overlap(citation.passage) is not :apart) {
@@ -59,22 +75,6 @@ pub fn Treatment.of(note: Note, reading: Cover) -> Treatment? {
 
   if note.inherited.any(passage => reading.overlap(passage) is not :apart) { return :reply }
   none
-}
-
-pub proof fn treatment_follows_the_tables(
-  note: Note,
-  of_reading: Cover,
-  tables: Library,
-  reading: [Passage],
-) {
-  require of_reading.is_of(tables, reading)
-  claim Treatment.of(note, of_reading) == treatment_of(tables, reading, note)
-
-  prove every passage: Passage {
-    of_reading.overlap(passage) == overlap_of(tables, reading, passage)
-  } by {
-    cover.overlap_follows_the_tables(of_reading, tables, reading, passage)
-  }
 }
 
 // A note that cites so much as one verse of the reading is never left off, nor put with the
