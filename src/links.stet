@@ -5,7 +5,7 @@ import server/http { Request, Response, SignedIn, Staff }
 import server/verbs { Verbs }
 import ./corrections { Corrections }
 import ./library { Library, Link }
-import ./notes { PageSize }
+import ./feed { PageSize }
 import ./schedule { PassageList }
 import ./state { database }
 

@@ -24,20 +24,29 @@ pub data Note {
   inherited: List<Passage> = [],  // the subjects of the notes above it in its discussion
 }
 
+// What a row holds. Only claims can call this.
+pub spec fn inside(stored: Private<Note>) -> Note? {
+  stored.read(private_rows.read_as(stored.owner))
+}
+
 pub data NoteIndexes {
   posted: store.Index<Moment>,
   author: store.Index<Text>,
   cited: store.Index<(Text, Text)>,  // by audience and work
-  parent: store.Index<(Text, Moment)>,
+  parent: store.Index<Text>,
 }
 
 pub NoteIndexes is store.Indexes<Text, Private<Note>> {
   fn add_keys(edit self, _id: Text, stored: Private<Note>) {
+    claim every time: Moment {
+      @posted.has(time) == ((old @posted).has(time) or inside(stored)?.posted == time)
+    }
+
     note = stored.read_for_index(@posted)
     @posted.add(note.posted)
     @author.add(note.author)
     add_works(edit @cited, stored.owner, note)
-    if note.reply_to is some(parent) { @parent.add((parent, note.posted)) }
+    if note.reply_to is some(parent) { @parent.add(parent) }
   }
 }
 

@@ -7,6 +7,7 @@ import server/private_rows { Private }
 import server/verbs { Verbs }
 import ./access { Viewer }
 import ./corrections { Corrections }
+import ./feed { PageSize, Place }
 import ./library { Passage }
 import ./note { Note, NoteText, Title }
 import ./note_view { NoteView }
@@ -21,40 +22,41 @@ pub fn add_routes(edit router: http.Router<Text>) {
   router.write("DELETE /notes/:id", delete)
 }
 
-pub type PageSize = Int where 1 <= it <= 100
-
-data Wanted is http.Query { from: Text = "", limit: PageSize = 50 }
-data Notes is Json { notes: List<NoteView>, next: Text? }
+pub data Wanted is http.Query { from: Text = "", limit: PageSize = 50 }
+pub data Notes is Json { notes: List<NoteView>, next: Text? }
 
 fn list(caller: SignedIn<Text>, request: Request, wanted: Wanted) -> Notes {
-  database.read(request, state => {
-    viewer = access.viewer_for(caller)
-    newest_first = state.notes.all_by(it => it.posted).reversed()
-    page = newest_first.page(wanted.from, wanted.limit, (id, stored) => {
-      NoteView.of(state, id, try access.read_note(state, viewer, stored))
-    })
+  database.read(request, state => all_notes(state, access.viewer_for(caller), wanted))
+}
 
-    Notes { notes: page.items, next: page.next }
-  })
+pub fn all_notes(state: State, viewer: Viewer, wanted: Wanted) -> Notes {
+  start = Place.from_cursor(wanted.from)
+  Notes.of(state, viewer, feed.newest_first(state, viewer, start, wanted.limit, none, _ => true))
 }
 
 fn show(caller: SignedIn<Text>, request: Request, id: Str) -> NoteView {
-  database.read(request, state => {
-    NoteView.of(state, id, access.note(state, access.viewer_for(caller), id))
-  })
+  database.read(request, state => one_note(state, access.viewer_for(caller), id))
+}
+
+pub fn one_note(state: State, viewer: Viewer, id: Str) -> NoteView {
+  NoteView.of(state, id, access.note(state, viewer, id))
 }
 
 fn list_replies(caller: SignedIn<Text>, request: Request, id: Str, wanted: Wanted) -> Notes {
-  database.read(request, state => {
-    viewer = access.viewer_for(caller)
-    _ = access.note(state, viewer, id)
-    oldest_first = state.notes.all_by(it => it.parent).under(id)
-    page = oldest_first.page(wanted.from, wanted.limit, (reply_id, stored) => {
-      NoteView.of(state, reply_id, try access.read_note(state, viewer, stored))
-    })
+  database.read(request, state => replies(state, access.viewer_for(caller), id, wanted))
+}
 
-    Notes { notes: page.items, next: page.next }
-  })
+pub fn replies(state: State, viewer: Viewer, id: Str, wanted: Wanted) -> Notes {
+  _ = access.note(state, viewer, id)
+  all = feed.replies_to(state, viewer, id)
+  Notes.of(state, viewer, feed.oldest_first(all, Place.from_cursor(wanted.from), wanted.limit))
+}
+
+fn Notes.of(state: State, viewer: Viewer, part: feed.Part) -> Notes {
+  Notes {
+    notes: part.shown.map(place => one_note(state, viewer, place.id)),
+    next: part.end.map(last => last.cursor()),
+  }
 }
 
 const max_citations = 200

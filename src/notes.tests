@@ -134,3 +134,32 @@ test "a discussion is about at most 500 passages" with scenarios {
     expect rabbi.post("/notes", json.encode(Draft { text: "a", reply_to: last })).status() == 409
   })
 }
+
+// Follows each `next`, and returns the ids in each part.
+fn parts(client: TestClient, path: Str) -> List<List<Text>> {
+  var all = List<List<Text>>(), reply = client.get("{path}?limit=2")
+  loop {
+    all.push(List.filled_by(reply.int_at("notes.size"), i => reply.text_at("notes.{i}.id")))
+    if not reply.contains(`"next"`) { return all }
+    reply = client.get("{path}?limit=2&from={reply.text_at("next")}")
+  }
+}
+
+test "notes come newest first and replies oldest first, in parts that pass over private ones"
+    with scenarios {
+  with_server(() => {
+    rabbi = rabbi_with_books()
+    ann = sign_up(rabbi, "ann")
+    group = add_group(rabbi, "A", true, ["ann"])
+    first = post(rabbi, Draft { text: "Gen 1:1" })
+    ids = [false, true, false, true, true].map(is_private => {
+      post(ann, Draft { text: "a", reply_to: first, group: if is_private { group } else { none } })
+    })
+
+    expect parts(rabbi, "/notes") == [[ids[2], ids[0]], [first]]
+    expect parts(rabbi, "/notes/{first}/replies") == [[ids[0], ids[2]]]
+    expect parts(ann, "/notes") == [[ids[4], ids[3]], [ids[2], ids[1]], [ids[0], first]]
+    expect parts(ann, "/notes/{first}/replies") == [[ids[0], ids[1]], [ids[2], ids[3]], [ids[4]]]
+    expect rabbi.get("/notes?from=junk").body == rabbi.get("/notes").body
+  })
+}

@@ -10,7 +10,7 @@ import ./access { Viewer }
 import ./interests { Interests }
 import ./note { Note }
 import ./note_view { NoteView }
-import ./notes { PageSize }
+import ./feed { PageSize }
 import ./state { database, State }
 
 pub fn add_routes(edit router: http.Router<Text>) {

@@ -12,7 +12,7 @@ import ./cover { Cover, overlap_of }
 import ./library { Library, Passage }
 import ./note { Note }
 import ./note_view { GroupLabel, NoteView }
-import ./notes { PageSize }
+import ./feed { PageSize }
 import ./ranking { Rank }
 import ./schedule
 import ./state { database, Reading, State }

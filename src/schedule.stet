@@ -7,7 +7,7 @@ import server/verbs { Verbs }
 import ./access
 import ./corrections { Corrections }
 import ./library { Library }
-import ./notes { PageSize }
+import ./feed { PageSize }
 import ./state { database, Reading }
 import ./week
 

@@ -1,0 +1,270 @@
+// The lists that go by when notes were posted, and how they're cut into parts.
+//
+// The store's own `page` would do this, but a proof can't tell which rows it puts on a page. These
+// claims say exactly which notes are listed, in terms of those that the viewer may see.
+import ./access { Viewer, visible }
+import ./note { inside, Note }
+import ./state { State }
+
+pub type PageSize = Int where 1 <= it <= 100
+
+// Where a note stands. No two notes stand in the same place, so this is also a list's cursor.
+pub data Place { posted: Moment, id: Text }
+
+pub spec fn Place.is_older_than(self, other: Place) -> Bool {
+  @posted < other.posted or (@posted == other.posted and @id < other.id)
+}
+
+fn Place.key(self) -> (Int, Str) { (@posted.micros(), @id) }
+
+pub spec fn is_oldest_first(places: [Place]) -> Bool {
+  every i in 0..places.size {
+    every j in 0..i { places[j].is_older_than(places[i]) }
+  }
+}
+
+pub spec fn is_newest_first(places: [Place]) -> Bool {
+  every i in 0..places.size {
+    every j in 0..i { places[i].is_older_than(places[j]) }
+  }
+}
+
+// Whether a note that the member may see stands here, and passes the test.
+pub spec fn stands_at(state: State, member_id: Text, place: Place, test: fn(Note) -> Bool) -> Bool {
+  visible(state, member_id, place.id) is some(note) and note.posted == place.posted and test(note)
+}
+
+// Of the notes with these ids, returns those that the viewer may see and that pass the test.
+pub fn places_of(
+  state: State,
+  viewer: Viewer,
+  ids: [Text],
+  test: pure fn(Note) -> Bool,
+) -> List<Place> {
+  claim every place: Place {
+    result.has(place) == (ids.has(place.id) and stands_at(state, viewer.id, place, test))
+  }
+
+  claim is_oldest_first(result)
+
+  var found = Map<Text, Moment>()
+  for done, id in ids {
+    invariant every other: Text {
+      found.get(other)
+        == if ids[..done].has(other)
+            and visible(state, viewer.id, other) is some(note)
+            and test(note) {
+              some(note.posted)
+            } else {
+              none
+            }
+    }
+
+    stored = state.notes.get(id) else continue
+    if access.read_note(state, viewer, stored) is some(note) and test(note) {
+      found[id] = note.posted
+    }
+  }
+
+  in_order(found)
+}
+
+fn in_order(found: Map<Text, Moment>) -> List<Place> {
+  claim every place: Place { result.has(place) == (found.get(place.id) == place.posted) }
+  claim is_oldest_first(result)
+
+  found.map((id, posted) => Place { posted, id }).sorted_by(place => place.key())
+}
+
+// The replies to a note that the viewer may see.
+pub fn replies_to(state: State, viewer: Viewer, id: Str) -> List<Place> {
+  claim every place: Place {
+    result.has(place) == stands_at(state, viewer.id, place, note => note.reply_to == id)
+  }
+
+  claim is_oldest_first(result)
+
+  places_of(state, viewer, state.notes.all_with_key(it => it.parent, id).keys(), _ => true)
+}
+
+// One reply's worth of a list. `end` is its last note if there are more to come, and the next part
+// starts there.
+pub data Part { shown: List<Place>, end: Place? }
+
+fn Part.of(rest: [Place], limit: PageSize) -> Part {
+  Part {
+    shown: rest.first_items(limit),
+    end: if rest.size > limit { rest[limit - 1] } else { none },
+  }
+}
+
+// Whether it's past `start` and not past `end`, in a list that's newest first. A none leaves that
+// side open.
+pub spec fn Place.is_within(self, start: Place?, end: Place?) -> Bool {
+  (start is not some(seen) or @is_older_than(seen))
+    and not (end is some(last) and @is_older_than(last))
+}
+
+pub fn oldest_first(all: [Place], start: Place?, limit: PageSize) -> Part {
+  proved require is_oldest_first(all)
+  claim every place: Place {
+    result.shown.has(place)
+      == (all.has(place)
+        and (start is not some(seen) or seen.is_older_than(place))
+        and not (result.end is some(last) and last.is_older_than(place)))
+  }
+
+  claim is_oldest_first(result.shown)
+  claim result.end is none or (result.shown.size == limit and result.end == result.shown.last())
+
+  skipped = if start is some(seen) {
+    all.partition_point(place => place.key() <= seen.key())
+  } else {
+    0
+  }
+
+  Part.of(all[skipped..], limit)
+}
+
+// Returns a part of the list of notes that pass the test. It doesn't look further back than
+// `since`.
+pub fn newest_first(
+  state: State,
+  viewer: Viewer,
+  start: Place?,
+  limit: PageSize,
+  since: Moment?,
+  test: pure fn(Note) -> Bool,
+) -> Part {
+  proved require are_all_since(state, viewer.id, since, test)
+  claim every place: Place {
+    result.shown.has(place)
+      == (stands_at(state, viewer.id, place, test) and place.is_within(start, result.end))
+  }
+
+  claim is_newest_first(result.shown)
+  claim result.end is none or (result.shown.size == limit and result.end == result.shown.last())
+
+  Part.of(newest(state, viewer, start, limit + 1, since, test), limit)
+}
+
+pub spec fn are_all_since(
+  state: State,
+  member_id: Text,
+  since: Moment?,
+  test: fn(Note) -> Bool,
+) -> Bool {
+  every place: Place {
+    if stands_at(state, member_id, place, test) { (since else place.posted) <= place.posted }
+  }
+}
+
+// Whether these are the `count` newest of the places that belong, or else all of them.
+spec fn are_newest(places: [Place], count: Int, belongs: fn(Place) -> Bool) -> Bool {
+  is_newest_first(places)
+    and places.size <= count
+    and (every place in places { belongs(place) })
+    and every place: Place {
+      if belongs(place) and not places.has(place) {
+        places.size == count and every listed in places { place.is_older_than(listed) }
+      }
+    }
+}
+
+fn newest(
+  state: State,
+  viewer: Viewer,
+  start: Place?,
+  count: Size,
+  since: Moment?,
+  test: pure fn(Note) -> Bool,
+) -> List<Place> {
+  proved require are_all_since(state, viewer.id, since, test)
+  claim are_newest(
+    result,
+    count,
+    place => stands_at(state, viewer.id, place, test) and place.is_within(start, none),
+  )
+
+  var found = List<Place>(), reached = copy start
+  loop {
+    invariant is_newest_first(found)
+    invariant if reached is none { start is none and found.is_empty() }
+    invariant if reached is some(last) {
+      (start is not some(first) or not first.is_older_than(last)) and every place: Place {
+        found.has(place)
+          == (stands_at(state, viewer.id, place, test) and place.is_within(start, last))
+      }
+    }
+
+    floor = step_back(state, reached?.posted, since)
+    found.append(stretch(state, viewer, reached, floor else since, test))
+    if found.size >= count { return found.first_items(count) }
+
+    // No id comes before "", so this is past every note of that moment.
+    reached = Place { posted: floor else return found, id: "" }
+  }
+}
+
+// Returns the notes that are past `start`, and no older than `earliest`.
+fn stretch(
+  state: State,
+  viewer: Viewer,
+  start: Place?,
+  earliest: Moment?,
+  test: pure fn(Note) -> Bool,
+) -> List<Place> {
+  claim is_newest_first(result)
+  claim every place: Place {
+    result.has(place)
+      == (stands_at(state, viewer.id, place, test)
+        and place.is_within(start, none)
+        and (earliest else place.posted) <= place.posted)
+  }
+
+  places_of(state, viewer, ids_between(state, earliest, start?.posted), test)
+    .filter(
+      place => (start is not some(seen) or place.key() < seen.key())
+        and (earliest else place.posted) <= place.posted
+    )
+    .reversed()
+}
+
+const step_size = 100
+
+// Returns the time of the note that's `step_size` before `latest`, if that's within `since`. It
+// counts notes that the viewer can't see, but it only sets how many are read at once.
+fn step_back(state: State, latest: Moment?, since: Moment?) -> Moment? {
+  claim if result is some(time) and latest is some(limit) { time < limit }
+
+  var walk = state.notes.all_by(it => it.posted).before(latest)
+  if since is some(time) { walk = walk.from(time) }
+  earliest = try walk.reversed().limit(step_size).map(row => row.walk_key()).get(step_size - 1)
+  if latest is some(limit) and earliest >= limit { panic("the walk is before that time") }
+  earliest
+}
+
+fn ids_between(state: State, earliest: Moment?, latest: Moment?) -> List<Text> {
+  claim every id: Text {
+    if state.notes.row(id) is some(stored)
+        and inside(stored)?.posted is some(time)
+        and (earliest else time) <= time <= (latest else time) {
+      result.has(id)
+    }
+  }
+
+  var walk = state.notes.all_by(it => it.posted)
+  if earliest is some(time) { walk = walk.from(time) }
+  if latest is some(time) { walk = walk.through(time) }
+  walk.keys()
+}
+
+pub fn Place.cursor(self) -> Text { "{@posted.micros()}.{@id}" }
+
+// Returns none for anything but a cursor, and the list then starts from its top.
+pub fn Place.from_cursor(cursor: Str) -> Place? {
+  (micros, id) = cursor.cut('.')
+  Place { posted: try Moment.checked_from_micros(try micros.to_int()), id: try id }
+}
+
+pub proof fn cursor_reads_back(place: Place) { claim Place.from_cursor(place.cursor()) == place }
