@@ -35,7 +35,7 @@ pub spec fn stands_at(state: State, member_id: Text, place: Place, test: fn(Note
 }
 
 // Of the notes with these ids, returns those that the viewer may see and that pass the test.
-pub fn places_of(
+fn places_of(
   state: State,
   viewer: Viewer,
   ids: [Text],
@@ -85,6 +85,17 @@ pub fn replies_to(state: State, viewer: Viewer, id: Str) -> List<Place> {
   claim is_oldest_first(result)
 
   places_of(state, viewer, state.notes.all_with_key(it => it.parent, id).keys(), _ => true)
+}
+
+// The viewer's own notes, apart from those for a private group that they've left.
+pub fn written_by(state: State, viewer: Viewer) -> List<Place> {
+  claim every place: Place {
+    result.has(place) == stands_at(state, viewer.id, place, note => note.author == viewer.id)
+  }
+
+  claim is_oldest_first(result)
+
+  places_of(state, viewer, state.notes.all_with_key(it => it.author, viewer.id).keys(), _ => true)
 }
 
 // One reply's worth of a list. `end` is its last note if there are more to come, and the next part

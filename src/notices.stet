@@ -6,11 +6,12 @@ import error
 import json { Json }
 import server/http { Request, Response, SignedIn }
 import server/verbs { Verbs }
-import ./access { Viewer }
+import ./access { Viewer, visible }
 import ./interests { Interests }
+import ./library { Passage }
 import ./note { Note }
 import ./note_view { NoteView }
-import ./feed { PageSize }
+import ./feed { PageSize, Place }
 import ./state { database, State }
 
 pub fn add_routes(edit router: http.Router<Text>) {
@@ -21,49 +22,155 @@ pub fn add_routes(edit router: http.Router<Text>) {
 type Reason = reply | passage
 
 data Notice is Json { reason: Reason, your_note: Text, new: Bool, note: NoteView }
-data Notices is Json { notices: List<Notice>, next: Text? }
-data Wanted is http.Query { from: Text = "", limit: PageSize = 50 }
+pub data Notices is Json { notices: List<Notice>, next: Text? }
+pub data Wanted is http.Query { from: Text = "", limit: PageSize = 50 }
 
 fn list(caller: SignedIn<Text>, request: Request, wanted: Wanted) -> Notices {
-  database.read(request, state => {
-    viewer = access.viewer_for(caller)
-    author = Author.of(state, viewer)
-    first = author.notes.first() else return Notices { notices: [], next: none }
-    seen = state.notices_seen.get(viewer.id)
-
-    newest_first = state.notes.all_by(it => it.posted).from(first.posted).reversed()
-    page = newest_first.page(wanted.from, wanted.limit, (id, stored) => {
-      other = try access.read_note(state, viewer, stored)
-      (reason, your_note) = try author.reason_to_hear_of(other)
-      new = seen is not some(through) or other.posted > through
-      Notice { reason, your_note, new, note: NoteView.of(state, id, other) }
-    })
-
-    Notices { notices: page.items, next: page.next }
-  })
+  database.read(request, state => notices_for(state, access.viewer_for(caller), wanted))
 }
 
-data OwnNote { posted: Moment, id: Text }
+// Whether it's someone else's reply to one of the member's notes.
+spec fn answers(state: State, member_id: Text, other: Note) -> Bool {
+  other.author != member_id
+    and other.reply_to is some(parent)
+    and visible(state, member_id, parent)?.author == member_id
+}
 
-// `notes` is oldest first, and `interests` numbers them in that order.
-type Author { id: Text, notes: List<OwnNote>, note_ids: Set<Text>, interests: Interests }
+spec fn Notice.place(self) -> Place { Place { posted: @note.posted, id: @note.id } }
 
-fn Author.of(state: State, viewer: Viewer) -> Author {
-  var own = List<OwnNote>()
-  for row in state.notes.all_with_key(it => it.author, viewer.id) {
-    // They may have left the private group that they wrote it for.
-    written = access.read_note(state, viewer, row.value()) else continue
-    own.push(OwnNote { posted: written.posted, id: row.key() })
+spec fn Notices.places(self) -> [Place] { @notices.map(notice => notice.place()) }
+
+// Where the next part of the list starts, if there is one.
+spec fn Notices.end(self) -> Place? {
+  if @next is none { none } else { @places().last() }
+}
+
+pub fn notices_for(state: State, viewer: Viewer, wanted: Wanted) -> Notices {
+  spec start = Place.from_cursor(wanted.from)
+
+  // Each notice is of someone else's note, and is between the two cursors. They're in order, so no
+  // note comes twice, in this part or in another.
+  claim succeeds and every place in result.places() {
+    feed.stands_at(state, viewer.id, place, other => other.author != viewer.id)
+      and place.is_within(start, result.end())
   }
 
-  own.sort_by(it => it.posted)
-  interests = Interests.of(
-    state.library,
-    own.size,
-    number => access.note(state, viewer, own[number].id).subject,
-  )
-  Author { id: viewer.id, note_ids: Set.of(own.map(it => it.id)), notes: own, interests }
+  claim succeeds and feed.is_newest_first(result.places())
+  claim succeeds and result.next == result.end()?.cursor()
+
+  // No reply is missed.
+  claim succeeds and every place: Place {
+    if feed.stands_at(state, viewer.id, place, other => answers(state, viewer.id, other))
+        and place.is_within(start, result.end()) {
+      result.places().has(place)
+    }
+  }
+
+  author = Author.of(state, viewer)
+  prove every other: Note {
+    if answers(state, viewer.id, other) { author.hears_of(other) }
+  } by {
+    if other.reply_to is some(parent) and visible(state, viewer.id, parent) is some(own) {
+      prove author.notes.has(Place { posted: own.posted, id: parent })
+      prove author.note_ids.has(parent)
+    }
+  }
+
+  part = heard_of(state, viewer, author, Place.from_cursor(wanted.from), wanted.limit)
+  notices = part.shown.map(place => notice(state, viewer, author, place.id))
+  prove notices.map(it => it.place()) == part.shown
+  Notices { notices, next: part.end.map(last => last.cursor()) }
 }
+
+pub fn heard_of(
+  state: State,
+  viewer: Viewer,
+  author: Author,
+  start: Place?,
+  limit: PageSize,
+) -> feed.Part {
+  proved require author.is_of(state, viewer.id)
+  claim every place: Place {
+    result.shown.has(place)
+      == (feed.stands_at(state, viewer.id, place, other => author.hears_of(other))
+        and place.is_within(start, result.end))
+  }
+
+  claim feed.is_newest_first(result.shown)
+  claim result.end is none or (result.shown.size == limit and result.end == result.shown.last())
+
+  since = earliest_possible(state, viewer, author) else return feed.Part { shown: [], end: none }
+  feed.newest_first(state, viewer, start, limit, since, other => author.hears_of(other))
+}
+
+// No notice is older than this. If the clock was set back, a reply may be older than what it
+// answers.
+fn earliest_possible(state: State, viewer: Viewer, author: Author) -> Moment? {
+  proved require author.is_of(state, viewer.id)
+  claim every place: Place {
+    if feed.stands_at(state, viewer.id, place, other => author.hears_of(other)) {
+      result is some(time) and time <= place.posted
+    }
+  }
+
+  var earliest = (try author.notes.first()).posted
+  for done, own in author.notes {
+    invariant earliest <= author.notes[0].posted
+    invariant every place: Place {
+      every earlier in author.notes[..done] {
+        if feed.stands_at(state, viewer.id, place, other => other.reply_to == earlier.id) {
+          earliest <= place.posted
+        }
+      }
+    }
+
+    if feed.replies_to(state, viewer, own.id).first() is some(reply) {
+      earliest = min(earliest, reply.posted)
+    }
+  }
+
+  earliest
+}
+
+fn notice(state: State, viewer: Viewer, author: Author, id: Str) -> Notice {
+  claim if visible(state, viewer.id, id) is some(other) {
+    succeeds and result.place() == Place { posted: other.posted, id }
+  }
+
+  other = access.note(state, viewer, id)
+  (reason, your_note) = author.reason_to_hear_of(other) else panic("it was listed for a reason")
+  new = state.notices_seen.get(viewer.id) is not some(through) or other.posted > through
+  Notice { reason, your_note, new, note: NoteView.of(state, id, other) }
+}
+
+// `notes` is oldest first, and `interests` numbers them in that order.
+pub type Author { id: Text, notes: List<Place>, note_ids: Set<Text>, interests: Interests }
+
+spec fn Author.is_of(self, state: State, member_id: Text) -> Bool {
+  @id == member_id
+    and feed.is_oldest_first(@notes)
+    and (every place: Place {
+      @notes.has(place) == feed.stands_at(state, member_id, place, own => own.author == member_id)
+    })
+    and every id: Text {
+      @note_ids.has(id) == any place in @notes { place.id == id }
+    }
+}
+
+pub fn Author.of(state: State, viewer: Viewer) -> Author {
+  claim result.is_of(state, viewer.id)
+
+  notes = feed.written_by(state, viewer)
+  interests =
+    Interests.of(state.library, notes.size, number => subject_at(state, viewer, notes[number]))
+  Author { id: viewer.id, note_ids: Set.of(notes.map(it => it.id)), notes, interests }
+}
+
+fn subject_at(state: State, viewer: Viewer, place: Place) -> List<Passage> {
+  (access.note(state, viewer, place.id) catch _ { panic("the viewer may see it") }).subject
+}
+
+fn Author.hears_of(self, other: Note) -> Bool { @reason_to_hear_of(other) is not none }
 
 // Also returns the id of the author's note that the other one takes up.
 fn Author.reason_to_hear_of(self, other: Note) -> (Reason, Text)? {

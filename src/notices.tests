@@ -74,3 +74,15 @@ test "a notice is new until it's marked as seen, and a long list comes in parts"
     expect second.text_at("notices.0.note.id") == earlier
   })
 }
+
+test "an author hears of a reply even if the clock was set back before it came" with scenarios {
+  with_server(() => {
+    rabbi = rabbi_with_books()
+    ann = sign_up(rabbi, "ann")
+    scenarios.wait(1h)
+    own = post(ann, Draft { text: "Gen 1:1" })
+    scenarios.move_clock(-10m)
+    answer = post(rabbi, Draft { text: "Yes", reply_to: own })
+    expect notices(ann) == [(answer, "reply", own)]
+  })
+}
