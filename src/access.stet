@@ -15,6 +15,12 @@ pub spec fn visible(state: State, member_id: Text, id: Text) -> Note? {
   stored.read(private_rows.read_as(stored.owner))
 }
 
+// Whether the two differ only in notes that the member may not see.
+pub spec fn look_alike(one: State, other: State, member_id: Text) -> Bool {
+  identical(other, State { ..one, notes: other.notes })
+    and every id: Text { visible(one, member_id, id) == visible(other, member_id, id) }
+}
+
 // Who is asking.
 pub check Viewer { pub readonly id: Text, is_rabbi: Bool }
 
@@ -76,6 +82,15 @@ pub fn note(state: State, viewer: Viewer, id: Str) -> Note {
 
   stored = error.found(state.notes.get(id))
   read_note(state, viewer, stored) else fail error.not_found()
+}
+
+// Opens notes that have been found for the viewer.
+pub fn open_all(state: State, viewer: Viewer, ids: [Text]) -> List<Note> {
+  proved require every id in ids { visible(state, viewer.id, id) is not none }
+  claim result.size == ids.size
+    and every at, id in ids { visible(state, viewer.id, id) == result[at] }
+
+  ids.map(id => note(state, viewer, id) catch _ { panic("the viewer may see it") })
 }
 
 // Returns the ids of the notes that the viewer may see, and that cite or inherit any of the works.

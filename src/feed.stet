@@ -109,6 +109,12 @@ fn Part.of(rest: [Place], limit: PageSize) -> Part {
   }
 }
 
+pub inline fn Part.open(self, state: State, viewer: Viewer) -> List<Note> {
+  proved require every place in @shown { visible(state, viewer.id, place.id) is not none }
+
+  access.open_all(state, viewer, @shown.map(place => place.id))
+}
+
 // Whether it's past `start` and not past `end`, in a list that's newest first. A none leaves that
 // side open.
 pub spec fn Place.is_within(self, start: Place?, end: Place?) -> Bool {
@@ -156,7 +162,16 @@ pub fn newest_first(
   claim is_newest_first(result.shown)
   claim result.end is none or (result.shown.size == limit and result.end == result.shown.last())
 
+  claim result.is_top(
+    limit,
+    place => stands_at(state, viewer.id, place, test) and place.is_within(start, none),
+  )
+
   Part.of(newest(state, viewer, start, limit + 1, since, test), limit)
+}
+
+pub fn all_notes(state: State, viewer: Viewer, start: Place?, limit: PageSize) -> Part {
+  newest_first(state, viewer, start, limit, none, _ => true)
 }
 
 pub spec fn are_all_since(
@@ -180,6 +195,12 @@ spec fn are_newest(places: [Place], count: Int, belongs: fn(Place) -> Bool) -> B
         places.size == count and every listed in places { place.is_older_than(listed) }
       }
     }
+}
+
+// Whether it has the newest places that belong, and has an end just if there are more.
+pub spec fn Part.is_top(self, limit: Int, belongs: fn(Place) -> Bool) -> Bool {
+  has_more = any place: Place { belongs(place) and not @shown.has(place) }
+  are_newest(@shown, limit, belongs) and @end == if has_more { @shown.last() } else { none }
 }
 
 fn newest(
@@ -279,3 +300,52 @@ pub fn Place.from_cursor(cursor: Str) -> Place? {
 }
 
 pub proof fn cursor_reads_back(place: Place) { claim Place.from_cursor(place.cursor()) == place }
+
+pub proof fn same_places(one: [Place], other: [Place]) {
+  require is_oldest_first(one), is_oldest_first(other)
+  require every place: Place { one.has(place) == other.has(place) }
+  claim one == other
+
+  same_members_sorted(one, other, (a, b) => a.is_older_than(b))
+}
+
+proof fn newest_agree(one: [Place], other: [Place], count: Int, belongs: fn(Place) -> Bool) {
+  require are_newest(one, count, belongs), are_newest(other, count, belongs)
+  claim one == other
+
+  prove every at in 0..=min(one.size, other.size) { one[..at] == other[..at] } by {
+    newest_agree_up_to(one, other, count, belongs, at)
+  }
+
+  spec shorter = min(one.size, other.size)
+  prove one[..shorter] == other[..shorter]
+  prove if one.size > shorter { belongs(one[shorter]) and not other.has(one[shorter]) }
+  prove if other.size > shorter { belongs(other[shorter]) and not one.has(other[shorter]) }
+}
+
+proof fn newest_agree_up_to(
+  one: [Place],
+  other: [Place],
+  count: Int,
+  belongs: fn(Place) -> Bool,
+  size: Int,
+) {
+  require are_newest(one, count, belongs), are_newest(other, count, belongs)
+  require 0 <= size <= min(one.size, other.size)
+  claim every at in 0..size { one[at] == other[at] }
+
+  if size > 0 {
+    newest_agree_up_to(one, other, count, belongs, size - 1)
+    prove belongs(one[size - 1]) and belongs(other[size - 1])
+    prove not one[size - 1].is_older_than(other[size - 1])
+    prove not other[size - 1].is_older_than(one[size - 1])
+  }
+}
+
+// There's only one first part of a list.
+pub proof fn same_part(one: Part, other: Part, limit: Int, belongs: fn(Place) -> Bool) {
+  require one.is_top(limit, belongs), other.is_top(limit, belongs)
+  claim one == other
+
+  newest_agree(one.shown, other.shown, limit, belongs)
+}

@@ -20,6 +20,7 @@ import ./links
 import ./notes
 import ./notices
 import ./page
+import ./privacy
 import ./schedule
 import ./state { database, rabbi_role }
 

@@ -3,7 +3,7 @@ import json { Json }
 import ./citations { Citation }
 import ./library { Library }
 import ./note { Note }
-import ./state { State }
+import ./state { Groups }
 import ./verses
 
 pub data CitationView is Json { written: Text, reference: Text, verses: Int }
@@ -21,22 +21,23 @@ pub data NoteView is Json {
   subject: List<Text>,
 }
 
-pub fn NoteView.of(state: State, id: Str, note: Note) -> NoteView {
+// This isn't given the stored notes, so that it plainly can't depend on any other.
+pub fn NoteView.of(tables: Library, groups: Groups, id: Str, note: Note) -> NoteView {
   NoteView {
     id,
     author: note.author_name,
     posted: note.posted,
-    group: note.group.map(group_id => GroupLabel.of(state, group_id)),
+    group: note.group.map(group_id => GroupLabel.of(groups, group_id)),
     reply_to: note.reply_to,
     title: note.title,
     text: note.text,
-    citations: note.citations.map(citation => citation_view(state.library, citation)),
-    subject: note.subject.map(passage => state.library.reference(passage)),
+    citations: note.citations.map(citation => citation_view(tables, citation)),
+    subject: note.subject.map(passage => tables.reference(passage)),
   }
 }
 
-pub fn GroupLabel.of(state: State, id: Str) -> GroupLabel {
-  group = state.groups.get(id) else panic("a group is never removed")
+pub fn GroupLabel.of(groups: Groups, id: Str) -> GroupLabel {
+  group = groups.get(id) else panic("a group is never removed")
   GroupLabel { id, name: group.name, private: group.is_private }
 }
 

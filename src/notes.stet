@@ -8,10 +8,10 @@ import server/verbs { Verbs }
 import ./access { Viewer }
 import ./corrections { Corrections }
 import ./feed { PageSize, Place }
-import ./library { Passage }
+import ./library { Library, Passage }
 import ./note { Note, NoteText, Title }
 import ./note_view { NoteView }
-import ./state { database, State }
+import ./state { database, Groups, State }
 import ./treatment
 
 pub fn add_routes(edit router: http.Router<Text>) {
@@ -30,8 +30,8 @@ fn list(caller: SignedIn<Text>, request: Request, wanted: Wanted) -> Notes {
 }
 
 pub fn all_notes(state: State, viewer: Viewer, wanted: Wanted) -> Notes {
-  start = Place.from_cursor(wanted.from)
-  Notes.of(state, viewer, feed.newest_first(state, viewer, start, wanted.limit, none, _ => true))
+  part = feed.all_notes(state, viewer, Place.from_cursor(wanted.from), wanted.limit)
+  Notes.of(state.library, state.groups, part, part.open(state, viewer))
 }
 
 fn show(caller: SignedIn<Text>, request: Request, id: Str) -> NoteView {
@@ -39,7 +39,7 @@ fn show(caller: SignedIn<Text>, request: Request, id: Str) -> NoteView {
 }
 
 pub fn one_note(state: State, viewer: Viewer, id: Str) -> NoteView {
-  NoteView.of(state, id, access.note(state, viewer, id))
+  NoteView.of(state.library, state.groups, id, access.note(state, viewer, id))
 }
 
 fn list_replies(caller: SignedIn<Text>, request: Request, id: Str, wanted: Wanted) -> Notes {
@@ -49,12 +49,16 @@ fn list_replies(caller: SignedIn<Text>, request: Request, id: Str, wanted: Wante
 pub fn replies(state: State, viewer: Viewer, id: Str, wanted: Wanted) -> Notes {
   _ = access.note(state, viewer, id)
   all = feed.replies_to(state, viewer, id)
-  Notes.of(state, viewer, feed.oldest_first(all, Place.from_cursor(wanted.from), wanted.limit))
+  part = feed.oldest_first(all, Place.from_cursor(wanted.from), wanted.limit)
+  Notes.of(state.library, state.groups, part, part.open(state, viewer))
 }
 
-fn Notes.of(state: State, viewer: Viewer, part: feed.Part) -> Notes {
+fn Notes.of(tables: Library, groups: Groups, part: feed.Part, notes: [Note]) -> Notes {
   Notes {
-    notes: part.shown.map(place => one_note(state, viewer, place.id)),
+    notes: List.filled_by(
+      notes.size,
+      at => NoteView.of(tables, groups, part.shown[at].id, notes[at]),
+    ),
     next: part.end.map(last => last.cursor()),
   }
 }
@@ -96,7 +100,7 @@ fn create(caller: SignedIn<Text>, request: Request, new: NewNote) -> Response {
 
     audience = access.audience_for(state, writer, written.group)
     state.notes.insert(id, Private(audience, written))
-    Created(NoteView.of(state, id, written)).respond()
+    Created(NoteView.of(state.library, state.groups, id, written)).respond()
   })
 }
 

@@ -140,7 +140,7 @@ fn notice(state: State, viewer: Viewer, author: Author, id: Str) -> Notice {
   other = access.note(state, viewer, id)
   (reason, your_note) = author.reason_to_hear_of(other) else panic("it was listed for a reason")
   new = state.notices_seen.get(viewer.id) is not some(through) or other.posted > through
-  Notice { reason, your_note, new, note: NoteView.of(state, id, other) }
+  Notice { reason, your_note, new, note: NoteView.of(state.library, state.groups, id, other) }
 }
 
 // `notes` is oldest first, and `interests` numbers them in that order.

@@ -142,8 +142,9 @@ fn assignments_of(state: State, viewer: Viewer, sunday: Date) -> List<Assignment
   claim are_assigned(result, state, viewer.id, sunday)
 
   scheduled = state.groups_of(viewer.id).filter(group_id => state.readings.has((group_id, sunday)))
-  labels =
-    scheduled.map(group_id => GroupLabel.of(state, group_id)).sorted_by(label => label.name[..])
+  labels = scheduled
+    .map(group_id => GroupLabel.of(state.groups, group_id))
+    .sorted_by(label => label.name[..])
   prove every label in labels { scheduled.has(label.id) }
   prove every group_id in scheduled {
     any label in labels { label.id == group_id }
@@ -282,5 +283,9 @@ fn entry(state: State, viewer: Viewer, assignments: [Assignment], rank: Rank) ->
     Treatment.of(shown, assignment.cover).map(_ => assignment.view.group.id)
   })
 
-  Entry { treatment: rank.treatment, groups, note: NoteView.of(state, rank.id, shown) }
+  Entry {
+    treatment: rank.treatment,
+    groups,
+    note: NoteView.of(state.library, state.groups, rank.id, shown),
+  }
 }

@@ -16,6 +16,8 @@ pub fn Invitation.has_expired(self, now: Moment) -> Bool { now >= @expires }
 pub type GroupName = Text where 1 <= it.char_count() <= 100
 pub data Group { name: GroupName, is_private: Bool }
 
+pub type Groups = store.Table<Text, Group>
+
 // A member's place in a group. Members' names never change, so it's safe to keep a copy.
 pub data Seat { name: Text }
 

@@ -1,0 +1,69 @@
+// Proves that no reply depends on a note that its caller may not see. Nothing calls this code.
+//
+// Each claim compares two states, which may differ in any number of hidden notes, and in nothing
+// else. It compares refusals too. None of them says anything of timing or of panics.
+import error
+import ./access { look_alike, Viewer }
+import ./feed { PageSize, Place }
+import ./notes
+import ./notices
+import ./page
+import ./ranking { Rank }
+import ./state { State }
+
+type Outcome<T> = replied(T) | refused(error.Error)
+
+fn outcome<T>(reply: fn() -> T fails error.Error) -> Outcome<T> {
+  :replied(reply() catch refusal { return :refused(refusal) })
+}
+
+// GET /notes/:id
+pub fn note_hides(one: State, other: State, viewer: Viewer, id: Str) -> ProofOnly<Bool>
+    fails nothing {
+  proved require look_alike(one, other, viewer.id)
+  claim result
+
+  first = outcome(() => notes.one_note(one, viewer, id))
+  second = outcome(() => notes.one_note(other, viewer, id))
+  proof_only(identical(first, second))
+}
+
+// GET /notes
+pub fn list_hides(one: State, other: State, viewer: Viewer, wanted: notes.Wanted) -> ProofOnly<Bool>
+    fails nothing {
+  proved require look_alike(one, other, viewer.id)
+  claim result
+
+  start = Place.from_cursor(wanted.from)
+  part = feed.all_notes(one, viewer, start, wanted.limit)
+  other_part = feed.all_notes(other, viewer, start, wanted.limit)
+  proof feed.same_part(
+    part,
+    other_part,
+    wanted.limit,
+    place => feed.stands_at(one, viewer.id, place, _ => true) and place.is_within(start, none),
+  )
+
+  first = outcome(() => notes.all_notes(one, viewer, wanted))
+  second = outcome(() => notes.all_notes(other, viewer, wanted))
+  proof_only(identical(first, second))
+}
+
+// GET /notes/:id/replies
+pub fn replies_hide(
+  one: State,
+  other: State,
+  viewer: Viewer,
+  id: Str,
+  wanted: notes.Wanted,
+) -> ProofOnly<Bool> fails nothing {
+  proved require look_alike(one, other, viewer.id)
+  claim result
+
+  all = feed.replies_to(one, viewer, id)
+  other_all = feed.replies_to(other, viewer, id)
+  proof feed.same_places(all, other_all)
+  first = outcome(() => notes.replies(one, viewer, id, wanted))
+  second = outcome(() => notes.replies(other, viewer, id, wanted))
+  proof_only(identical(first, second))
+}
