@@ -84,13 +84,20 @@ pub fn note(state: State, viewer: Viewer, id: Str) -> Note {
   read_note(state, viewer, stored) else fail error.not_found()
 }
 
-// Opens notes that have been found for the viewer.
+// Opens a note that has been found for the viewer.
+pub fn open(state: State, viewer: Viewer, id: Text) -> Note {
+  proved require visible(state, viewer.id, id) is not none
+  claim visible(state, viewer.id, id) == result
+
+  note(state, viewer, id) catch _ { panic("the viewer may see it") }
+}
+
 pub fn open_all(state: State, viewer: Viewer, ids: [Text]) -> List<Note> {
   proved require every id in ids { visible(state, viewer.id, id) is not none }
   claim result.size == ids.size
     and every at, id in ids { visible(state, viewer.id, id) == result[at] }
 
-  ids.map(id => note(state, viewer, id) catch _ { panic("the viewer may see it") })
+  ids.map(id => open(state, viewer, id))
 }
 
 // Returns the ids of the notes that the viewer may see, and that cite or inherit any of the works.

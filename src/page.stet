@@ -15,7 +15,7 @@ import ./note_view { GroupLabel, NoteView }
 import ./feed { PageSize }
 import ./ranking { Rank }
 import ./schedule
-import ./state { database, Reading, State }
+import ./state { database, Groups, Reading, State }
 import ./treatment { Treatment }
 
 pub fn add_routes(edit router: http.Router<Text>) { router.read("GET /page", show) }
@@ -27,7 +27,7 @@ data ReadingView is Json { group: GroupLabel, passages: List<Text> }
 // `groups` has the ids of the groups whose readings the note is on.
 data Entry is Json { treatment: Treatment, groups: List<Text>, note: NoteView }
 
-data Page is Json {
+pub data Page is Json {
   week: Date,
   readings: List<ReadingView>,
   total: Int,
@@ -87,8 +87,10 @@ pub spec fn rank_of(state: State, member_id: Text, sunday: Date, id: Text) -> Ra
   none
 }
 
+type Readings = store.Table<(Text, Date), Reading>
+
 // One group's reading for the week.
-type Assignment { view: ReadingView, cover: Cover }
+pub type Assignment { view: ReadingView, cover: Cover }
 
 spec fn Assignment.is_for(self, state: State, member_id: Text, sunday: Date) -> Bool {
   state.seats.row((@view.group.id, member_id)) is not none
@@ -111,55 +113,68 @@ spec fn are_assigned(
     }
 }
 
-fn assemble(state: State, viewer: Viewer, sunday: Date, after: Rank?, limit: PageSize) -> Page {
+pub fn assemble(state: State, viewer: Viewer, sunday: Date, after: Rank?, limit: PageSize) -> Page {
   // It has just the notes that belong between its two cursors, in order, and so each only once.
-  claim succeeds and every rank: Rank {
+  claim every rank: Rank {
     result.ranks().has(rank)
       == (rank_of(state, viewer.id, sunday, rank.id) == rank
         and rank.is_within(after, result.end()))
   }
 
-  claim succeeds and ranking.is_in_order(result.ranks())
-  claim succeeds
-    and (result.next is none
-      or (result.entries.size == limit and result.next == result.end()?.cursor()))
+  claim ranking.is_in_order(result.ranks())
+  claim result.next is none
+    or (result.entries.size == limit and result.next == result.end()?.cursor())
 
   assignments = assignments_of(state, viewer, sunday)
   all = whole_page(state, viewer, assignments, proof_only(sunday))
   part = ranking.part_after(all, after, limit)
-  entries = part.shown.map(rank => entry(state, viewer, assignments, rank))
-  prove entries.map(it => it.rank()) == part.shown
+  notes = access.open_all(state, viewer, part.shown.map(rank => rank.id))
   Page {
     week: sunday,
     readings: assignments.map(assignment => assignment.view),
     total: all.size,
-    entries,
+    entries: entries_for(state.library, state.groups, assignments, part.shown, notes),
     next: part.end.map(last => last.cursor()),
   }
 }
 
-fn assignments_of(state: State, viewer: Viewer, sunday: Date) -> List<Assignment> {
+pub fn assignments_of(state: State, viewer: Viewer, sunday: Date) -> List<Assignment> {
   claim are_assigned(result, state, viewer.id, sunday)
 
-  scheduled = state.groups_of(viewer.id).filter(group_id => state.readings.has((group_id, sunday)))
-  labels = scheduled
-    .map(group_id => GroupLabel.of(state.groups, group_id))
-    .sorted_by(label => label.name[..])
+  own = state.groups_of(viewer.id)
+  assigned_to(state.library, state.groups, state.readings, own, sunday)
+}
+
+fn assigned_to(
+  tables: Library,
+  groups: Groups,
+  readings: Readings,
+  group_ids: [Text],
+  sunday: Date,
+) -> List<Assignment> {
+  claim every assignment in result {
+    group_ids.has(assignment.view.group.id)
+      and readings.row((assignment.view.group.id, sunday)) is some(reading)
+      and assignment.cover.is_of(tables, reading.passages)
+  }
+
+  claim every id in group_ids {
+    readings.row((id, sunday)) is none
+      or any assignment in result { assignment.view.group.id == id }
+  }
+
+  scheduled = group_ids.filter(group_id => readings.has((group_id, sunday)))
+  labels =
+    scheduled.map(group_id => GroupLabel.of(groups, group_id)).sorted_by(label => label.name[..])
   prove every label in labels { scheduled.has(label.id) }
   prove every group_id in scheduled {
     any label in labels { label.id == group_id }
   }
 
-  assignments = labels.map(label => Assignment.of(state.library, state.readings, label, sunday))
+  assignments = labels.map(label => Assignment.of(tables, readings, label, sunday))
   prove every at, label in labels { assignments[at].view.group.id == label.id }
   prove every group_id in scheduled {
     any assignment in assignments { assignment.view.group.id == group_id }
-  }
-
-  prove every group_id: Text {
-    scheduled.has(group_id)
-      == (state.seats.row((group_id, viewer.id)) is not none
-        and state.readings.row((group_id, sunday)) is not none)
   }
 
   assignments
@@ -167,7 +182,7 @@ fn assignments_of(state: State, viewer: Viewer, sunday: Date) -> List<Assignment
 
 fn Assignment.of(
   tables: Library,
-  readings: store.Table<(Text, Date), Reading>,
+  readings: Readings,
   group: GroupLabel,
   sunday: Date,
 ) -> Assignment {
@@ -223,15 +238,15 @@ fn works_of(assignments: [Assignment]) -> List<Text> {
 }
 
 // Finds the notes on any of the readings, whenever they were written, and puts them in order.
-fn whole_page(
+pub fn whole_page(
   state: State,
   viewer: Viewer,
   assignments: [Assignment],
   sunday: ProofOnly<Date>,
 ) -> List<Rank> {
   proved require are_assigned(assignments, state, viewer.id, sunday)
-  claim succeeds and ranking.is_in_order(result)
-  claim succeeds and every rank: Rank {
+  claim ranking.is_in_order(result)
+  claim every rank: Rank {
     result.has(rank) == (rank_of(state, viewer.id, sunday, rank.id) == rank)
   }
 
@@ -249,7 +264,7 @@ fn whole_page(
             }
     }
 
-    candidate = access.note(state, viewer, id)
+    candidate = access.open(state, viewer, id)
     if closest(candidate, assignments) is some(best) { found[id] = (best, candidate.posted) }
   }
 
@@ -273,19 +288,27 @@ fn closest(candidate: Note, assignments: [Assignment]) -> Treatment? {
     .min_by(it => Int(it))
 }
 
-fn entry(state: State, viewer: Viewer, assignments: [Assignment], rank: Rank) -> Entry {
-  claim if access.visible(state, viewer.id, rank.id) is some(found) {
-    succeeds and result.rank() == Rank { ..rank, posted: found.posted }
+fn entries_for(
+  tables: Library,
+  groups: Groups,
+  assignments: [Assignment],
+  ranks: [Rank],
+  notes: [Note],
+) -> List<Entry> {
+  require notes.size == ranks.size
+  claim if every at, rank in ranks { rank.posted == notes[at].posted } {
+    result.map(entry => entry.rank()) == ranks
   }
 
-  shown = access.note(state, viewer, rank.id)
-  groups = assignments.filter_map(assignment => {
-    Treatment.of(shown, assignment.cover).map(_ => assignment.view.group.id)
+  List.filled_by(ranks.size, at => Entry {
+    treatment: ranks[at].treatment,
+    groups: groups_reading(notes[at], assignments),
+    note: NoteView.of(tables, groups, ranks[at].id, notes[at]),
   })
+}
 
-  Entry {
-    treatment: rank.treatment,
-    groups,
-    note: NoteView.of(state.library, state.groups, rank.id, shown),
-  }
+fn groups_reading(note: Note, assignments: [Assignment]) -> List<Text> {
+  assignments.filter_map(
+    assignment => Treatment.of(note, assignment.cover).map(_ => assignment.view.group.id)
+  )
 }

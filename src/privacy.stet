@@ -3,6 +3,7 @@
 // Each claim compares two states, which may differ in any number of hidden notes, and in nothing
 // else. It compares refusals too. None of them says anything of timing or of panics.
 import error
+import time { Date }
 import ./access { look_alike, Viewer }
 import ./feed { PageSize, Place }
 import ./notes
@@ -65,5 +66,33 @@ pub fn replies_hide(
   proof feed.same_places(all, other_all)
   first = outcome(() => notes.replies(one, viewer, id, wanted))
   second = outcome(() => notes.replies(other, viewer, id, wanted))
+  proof_only(identical(first, second))
+}
+
+// GET /page
+pub fn page_hides(
+  one: State,
+  other: State,
+  viewer: Viewer,
+  sunday: Date,
+  after: Rank?,
+  limit: PageSize,
+) -> ProofOnly<Bool> fails nothing {
+  proved require look_alike(one, other, viewer.id)
+  claim result
+
+  assigned = page.assignments_of(one, viewer, sunday)
+  other_assigned = page.assignments_of(other, viewer, sunday)
+  prove identical(assigned, other_assigned)
+  all = page.whole_page(one, viewer, assigned, proof_only(sunday))
+  other_all = page.whole_page(other, viewer, other_assigned, proof_only(sunday))
+  prove every id: Text {
+    page.rank_of(one, viewer.id, sunday, id) == page.rank_of(other, viewer.id, sunday, id)
+  }
+
+  proof ranking.same_ranks(all, other_all)
+
+  first = page.assemble(one, viewer, sunday, after, limit)
+  second = page.assemble(other, viewer, sunday, after, limit)
   proof_only(identical(first, second))
 }

@@ -103,3 +103,11 @@ pub proof fn cursor_reads_back(end: Rank, other: Rank) {
   claim Rank.from_cursor(end.cursor()) is some(start)
     and start.precedes(other) == end.precedes(other)
 }
+
+pub proof fn same_ranks(one: [Rank], other: [Rank]) {
+  require is_in_order(one), is_in_order(other)
+  require every rank: Rank { one.has(rank) == other.has(rank) }
+  claim one == other
+
+  same_members_sorted(one, other, (a, b) => a.precedes(b))
+}
