@@ -10,24 +10,62 @@ pub type Interests { volumes: Map<Volume, Marks> }
 type Marks { chapters: Chapters, spans: List<(Size, Span)> = [], cited: VerseSet = VerseSet.of([]) }
 
 // `subject_of` gives the subject of each of `count` notes, which are numbered from the oldest.
-pub fn Interests.of<E>(
+pub fn Interests.of(
   tables: Library,
   count: Size,
-  subject_of: fn(Size) -> List<Passage> fails E,
+  subject_of: pure fn(Size) -> List<Passage>,
 ) -> Interests {
-  var interests = Interests { volumes: Map() }
+  // They depend on nothing but the tables and those subjects.
+  claim identical(
+    result,
+    interests_in(tables, range_list(0, count).map(number => subject_of(number))),
+  )
+
+  var interests = Interests.empty()
   for number in 0..count {
-    for passage in subject_of(number) {
-      interests.add_cited(tables, number, passage)
-      if passage.commentator is not none {
-        interests.add_cited(tables, number, Passage { ..passage, commentator: none })
-      }
+    invariant identical(
+      interests,
+      cited_in(tables, range_list(0, number).map(at => subject_of(at))),
+    )
+
+    interests = interests.with_subject(tables, number, subject_of(number))
+  }
+
+  interests.with_links(tables)
+}
+
+fn Interests.empty() -> Interests { Interests { volumes: Map() } }
+
+pub spec fn interests_in(tables: Library, subjects: [List<Passage>]) -> Interests {
+  cited_in(tables, subjects).with_links(tables)
+}
+
+spec fn cited_in(tables: Library, subjects: [List<Passage>]) -> Interests {
+  last = subjects.last() else return Interests.empty()
+  number = Size.of(subjects.size - 1) else return Interests.empty()
+  cited_in(tables, subjects[..number]).with_subject(tables, number, last)
+}
+
+fn Interests.with_subject(
+  take self,
+  tables: Library,
+  number: Size,
+  subject: [Passage],
+) -> Interests {
+  for passage in subject {
+    @add_cited(tables, number, passage)
+    if passage.commentator is not none {
+      @add_cited(tables, number, Passage { ..passage, commentator: none })
     }
   }
 
-  interests.add_linked(tables, interests.verses_explained(tables))
-  interests.add_linked(tables, interests.sections_explaining(tables))
-  interests
+  self
+}
+
+fn Interests.with_links(take self, tables: Library) -> Interests {
+  @add_linked(tables, @verses_explained(tables))
+  @add_linked(tables, @sections_explaining(tables))
+  self
 }
 
 // A passage that earlier notes cover can never come first. Leaving it out keeps the marks no more

@@ -8,11 +8,11 @@ import server/http { Request, Response, SignedIn }
 import server/verbs { Verbs }
 import ./access { Viewer, visible }
 import ./interests { Interests }
-import ./library { Passage }
+import ./library { Library, Passage }
 import ./note { Note }
 import ./note_view { NoteView }
 import ./feed { PageSize, Place }
-import ./state { database, State }
+import ./state { database, Groups, State }
 
 pub fn add_routes(edit router: http.Router<Text>) {
   router.read("GET /notices", list)
@@ -23,10 +23,14 @@ type Reason = reply | passage
 
 data Notice is Json { reason: Reason, your_note: Text, new: Bool, note: NoteView }
 pub data Notices is Json { notices: List<Notice>, next: Text? }
-pub data Wanted is http.Query { from: Text = "", limit: PageSize = 50 }
+data Wanted is http.Query { from: Text = "", limit: PageSize = 50 }
 
 fn list(caller: SignedIn<Text>, request: Request, wanted: Wanted) -> Notices {
-  database.read(request, state => notices_for(state, access.viewer_for(caller), wanted))
+  start = Place.from_cursor(wanted.from)
+  database.read(
+    request,
+    state => notices_for(state, access.viewer_for(caller), start, wanted.limit),
+  )
 }
 
 // Whether it's someone else's reply to one of the member's notes.
@@ -45,21 +49,19 @@ spec fn Notices.end(self) -> Place? {
   if @next is none { none } else { @places().last() }
 }
 
-pub fn notices_for(state: State, viewer: Viewer, wanted: Wanted) -> Notices {
-  spec start = Place.from_cursor(wanted.from)
-
+pub fn notices_for(state: State, viewer: Viewer, start: Place?, limit: PageSize) -> Notices {
   // Each notice is of someone else's note, and is between the two cursors. They're in order, so no
   // note comes twice, in this part or in another.
-  claim succeeds and every place in result.places() {
+  claim every place in result.places() {
     feed.stands_at(state, viewer.id, place, other => other.author != viewer.id)
       and place.is_within(start, result.end())
   }
 
-  claim succeeds and feed.is_newest_first(result.places())
-  claim succeeds and result.next == result.end()?.cursor()
+  claim feed.is_newest_first(result.places())
+  claim result.next == result.end()?.cursor()
 
   // No reply is missed.
-  claim succeeds and every place: Place {
+  claim every place: Place {
     if feed.stands_at(state, viewer.id, place, other => answers(state, viewer.id, other))
         and place.is_within(start, result.end()) {
       result.places().has(place)
@@ -76,9 +78,9 @@ pub fn notices_for(state: State, viewer: Viewer, wanted: Wanted) -> Notices {
     }
   }
 
-  part = heard_of(state, viewer, author, Place.from_cursor(wanted.from), wanted.limit)
-  notices = part.shown.map(place => notice(state, viewer, author, place.id))
-  prove notices.map(it => it.place()) == part.shown
+  part = heard_of(state, viewer, author, start, limit)
+  seen = state.notices_seen.get(viewer.id)
+  notices = author.notices(state.library, state.groups, seen, part.shown, part.open(state, viewer))
   Notices { notices, next: part.end.map(last => last.cursor()) }
 }
 
@@ -97,6 +99,11 @@ pub fn heard_of(
   }
 
   claim feed.is_newest_first(result.shown)
+  claim result.is_top(
+    limit,
+    place => feed.stands_at(state, viewer.id, place, other => author.hears_of(other))
+      and place.is_within(start, none),
+  )
   claim result.end is none or (result.shown.size == limit and result.end == result.shown.last())
 
   since = earliest_possible(state, viewer, author) else return feed.Part { shown: [], end: none }
@@ -132,15 +139,25 @@ fn earliest_possible(state: State, viewer: Viewer, author: Author) -> Moment? {
   earliest
 }
 
-fn notice(state: State, viewer: Viewer, author: Author, id: Str) -> Notice {
-  claim if visible(state, viewer.id, id) is some(other) {
-    succeeds and result.place() == Place { posted: other.posted, id }
+fn Author.notices(
+  self,
+  tables: Library,
+  groups: Groups,
+  seen: Moment?,
+  places: [Place],
+  others: [Note],
+) -> List<Notice> {
+  require others.size == places.size
+  claim if every at, place in places { place.posted == others[at].posted } {
+    result.map(notice => notice.place()) == places
   }
 
-  other = access.note(state, viewer, id)
-  (reason, your_note) = author.reason_to_hear_of(other) else panic("it was listed for a reason")
-  new = state.notices_seen.get(viewer.id) is not some(through) or other.posted > through
-  Notice { reason, your_note, new, note: NoteView.of(state.library, state.groups, id, other) }
+  List.filled_by(places.size, at => {
+    other = others[at]
+    (reason, your_note) = @reason_to_hear_of(other) else panic("it was listed for a reason")
+    new = seen is not some(through) or other.posted > through
+    Notice { reason, your_note, new, note: NoteView.of(tables, groups, places[at].id, other) }
+  })
 }
 
 // `notes` is oldest first, and `interests` numbers them in that order.
@@ -157,20 +174,44 @@ spec fn Author.is_of(self, state: State, member_id: Text) -> Bool {
     }
 }
 
+// Whether the rest of it was worked out from its notes alone.
+spec fn Author.is_made_from(self, state: State) -> Bool {
+  identical(@note_ids, ids_of(@notes))
+    and identical(
+      @interests,
+      interests.interests_in(state.library, subjects_at(state, @id, @notes)),
+    )
+}
+
 pub fn Author.of(state: State, viewer: Viewer) -> Author {
-  claim result.is_of(state, viewer.id)
+  claim result.is_of(state, viewer.id) and result.is_made_from(state)
 
   notes = feed.written_by(state, viewer)
-  interests =
-    Interests.of(state.library, notes.size, number => subject_at(state, viewer, notes[number]))
-  Author { id: viewer.id, note_ids: Set.of(notes.map(it => it.id)), notes, interests }
+  Author {
+    id: viewer.id,
+    note_ids: ids_of(notes),
+    interests: Interests.of(
+      state.library,
+      notes.size,
+      number => subject_at(state, viewer, notes[number]),
+    ),
+    notes,
+  }
+}
+
+fn ids_of(places: [Place]) -> Set<Text> { Set.of(places.map(place => place.id)) }
+
+spec fn subjects_at(state: State, member_id: Text, places: [Place]) -> [List<Passage>] {
+  places.map(place => visible(state, member_id, place.id)?.subject else [])
 }
 
 fn subject_at(state: State, viewer: Viewer, place: Place) -> List<Passage> {
+  claim visible(state, viewer.id, place.id)?.subject == result
+
   (access.note(state, viewer, place.id) catch _ { panic("the viewer may see it") }).subject
 }
 
-fn Author.hears_of(self, other: Note) -> Bool { @reason_to_hear_of(other) is not none }
+pub fn Author.hears_of(self, other: Note) -> Bool { @reason_to_hear_of(other) is not none }
 
 // Also returns the id of the author's note that the other one takes up.
 fn Author.reason_to_hear_of(self, other: Note) -> (Reason, Text)? {
@@ -190,4 +231,14 @@ fn mark_seen(caller: SignedIn<Text>, request: Request, seen: Seen) -> Response {
     state.notices_seen.put(tx.user_id, seen.through)
     http.empty(204)
   })
+}
+
+pub proof fn same_author(one: State, other: State, viewer: Viewer, first: Author, second: Author) {
+  require access.look_alike(one, other, viewer.id)
+  require first.is_of(one, viewer.id), second.is_of(other, viewer.id)
+  require first.is_made_from(one), second.is_made_from(other)
+  claim identical(first, second)
+
+  feed.same_places(first.notes, second.notes)
+  prove subjects_at(one, viewer.id, first.notes) == subjects_at(other, viewer.id, second.notes)
 }

@@ -96,3 +96,35 @@ pub fn page_hides(
   second = page.assemble(other, viewer, sunday, after, limit)
   proof_only(identical(first, second))
 }
+
+// GET /notices
+pub fn notices_hide(
+  one: State,
+  other: State,
+  viewer: Viewer,
+  start: Place?,
+  limit: PageSize,
+) -> ProofOnly<Bool> fails nothing {
+  proved require look_alike(one, other, viewer.id)
+  claim result
+
+  author = notices.Author.of(one, viewer)
+  other_author = notices.Author.of(other, viewer)
+  proof notices.same_author(one, other, viewer, author, other_author)
+  part = notices.heard_of(one, viewer, author, start, limit)
+  other_part = notices.heard_of(other, viewer, other_author, start, limit)
+  proof feed.same_part(
+    part,
+    other_part,
+    limit,
+    place => feed.stands_at(one, viewer.id, place, note => author.hears_of(note))
+      and place.is_within(start, none),
+  )
+
+  opened = part.open(one, viewer)
+  other_opened = part.open(other, viewer)
+  prove opened == other_opened
+  first = notices.notices_for(one, viewer, start, limit)
+  second = notices.notices_for(other, viewer, start, limit)
+  proof_only(identical(first, second))
+}
