@@ -18,7 +18,10 @@ pub spec fn visible(state: State, member_id: Text, id: Text) -> Note? {
 // Whether the two differ only in notes that the member may not see.
 pub spec fn look_alike(one: State, other: State, member_id: Text) -> Bool {
   identical(other, State { ..one, notes: other.notes })
-    and every id: Text { visible(one, member_id, id) == visible(other, member_id, id) }
+    and (every id: Text { visible(one, member_id, id) == visible(other, member_id, id) })
+    and every id: Text {
+      visible(one, member_id, id) is none or one.notes.row(id)?.owner == other.notes.row(id)?.owner
+    }
 }
 
 // Who is asking.

@@ -66,42 +66,58 @@ fn Notes.of(tables: Library, groups: Groups, part: feed.Part, notes: [Note]) -> 
 const max_citations = 200
 const max_inherited = 500
 
-data NewNote is Json { title: Title?, text: NoteText, group: Text?, reply_to: Text? }
+pub data NewNote is Json { title: Title?, text: NoteText, group: Text?, reply_to: Text? }
 
 fn create(caller: SignedIn<Text>, request: Request, new: NewNote) -> Response {
   // Ids are random, since gaps in a sequence would count the private notes.
   id = codec.hex(Random.bytes(16))
   database.write(request, caller, (state, tx) => {
-    var corrections = Corrections()
-    in_title = corrections.citations_in(state.library, "title", new.title else "")
-    in_text = corrections.citations_in(state.library, "text", new.text)
-    if corrections.refusal() is some(refusal) { return refusal }
-    citations = in_title + in_text
-    error.check(
-      citations.size <= max_citations,
-      "A note has at most 200 citations.",
-      code: "too_many_citations",
-    )
-
-    writer = access.writer_for(tx)
-    author = tx.members.get(writer.id) else panic("the caller is a member")
-    written = Note {
-      author: writer.id,
-      author_name: author.name,
-      group: access.group_for_note(state, writer, new.group, new.reply_to),
-      posted: tx.now,
-      title: new.title,
-      text: new.text,
-      citations,
-      subject: treatment.subject_of(in_title, in_text),
-      reply_to: new.reply_to,
-      inherited: inherited_by_reply(state, writer, new.reply_to),
+    author = tx.members.get(tx.user_id) else panic("the caller is a member")
+    match review(state, access.writer_for(tx), author.name, tx.now, new) {
+      :returned(refusal) => refusal
+      :accepted(audience, written) => {
+        state.notes.insert(id, Private(audience, written))
+        Created(NoteView.of(state.library, state.groups, id, written)).respond()
+      }
     }
-
-    audience = access.audience_for(state, writer, written.group)
-    state.notes.insert(id, Private(audience, written))
-    Created(NoteView.of(state.library, state.groups, id, written)).respond()
   })
+}
+
+pub type Verdict = accepted(audience: Text, note: Note) | returned(Response)
+
+// Decides whether a new note is saved, and as what.
+pub fn review(
+  state: State,
+  writer: Viewer,
+  author_name: Str,
+  now: Moment,
+  new: NewNote,
+) -> Verdict {
+  var corrections = Corrections()
+  in_title = corrections.citations_in(state.library, "title", new.title else "")
+  in_text = corrections.citations_in(state.library, "text", new.text)
+  if corrections.refusal() is some(refusal) { return :returned(refusal) }
+  citations = in_title + in_text
+  error.check(
+    citations.size <= max_citations,
+    "A note has at most 200 citations.",
+    code: "too_many_citations",
+  )
+
+  written = Note {
+    author: writer.id,
+    author_name,
+    group: access.group_for_note(state, writer, new.group, new.reply_to),
+    posted: now,
+    title: new.title,
+    text: new.text,
+    citations,
+    subject: treatment.subject_of(in_title, in_text),
+    reply_to: new.reply_to,
+    inherited: inherited_by_reply(state, writer, new.reply_to),
+  }
+
+  :accepted(access.audience_for(state, writer, written.group), written)
 }
 
 fn inherited_by_reply(state: State, writer: Viewer, reply_to: Text?) -> List<Passage> {

@@ -4,8 +4,10 @@
 // else. It compares refusals too. None of them says anything of timing or of panics.
 import error
 import time { Date }
+import server/private_rows { Private }
 import ./access { look_alike, Viewer }
 import ./feed { PageSize, Place }
+import ./note { everyone, Note }
 import ./notes
 import ./notices
 import ./page
@@ -16,6 +18,22 @@ type Outcome<T> = replied(T) | refused(error.Error)
 
 fn outcome<T>(reply: fn() -> T fails error.Error) -> Outcome<T> {
   :replied(reply() catch refusal { return :refused(refusal) })
+}
+
+// So the claims below apply to anyone outside a private group, before and after it gets a note.
+pub fn outsider_sees_no_change(
+  edit state: State,
+  member_id: Text,
+  id: Text,
+  stored: Private<Note>,
+) -> ProofOnly<Bool> {
+  claim result
+
+  is_outsider = stored.owner != everyone and not state.seats.has((stored.owner, member_id))
+  if not is_outsider or state.notes.has(id) { return proof_only(true) }
+  earlier = copy state
+  state.notes.insert(id, stored)
+  proof_only(look_alike(earlier, state, member_id))
 }
 
 // GET /notes/:id
@@ -126,5 +144,33 @@ pub fn notices_hide(
   prove opened == other_opened
   first = notices.notices_for(one, viewer, start, limit)
   second = notices.notices_for(other, viewer, start, limit)
+  proof_only(identical(first, second))
+}
+
+// POST /notes
+pub fn posting_hides(
+  one: State,
+  other: State,
+  writer: Viewer,
+  name: Str,
+  now: Moment,
+  new: notes.NewNote,
+) -> ProofOnly<Bool> fails nothing {
+  proved require look_alike(one, other, writer.id)
+  claim result
+
+  first = outcome(() => notes.review(one, writer, name, now, new))
+  second = outcome(() => notes.review(other, writer, name, now, new))
+  proof_only(identical(first, second))
+}
+
+// DELETE /notes/:id
+pub fn removing_hides(one: State, other: State, writer: Viewer, id: Str) -> ProofOnly<Bool>
+    fails nothing {
+  proved require look_alike(one, other, writer.id)
+  claim result
+
+  first = outcome(() => access.permit_removing(one, writer, id))
+  second = outcome(() => access.permit_removing(other, writer, id))
   proof_only(identical(first, second))
 }
