@@ -28,6 +28,13 @@ import ./state { database, rabbi_role }
 // `access.read_note`, whose claim says who may. That doesn't hide ids, counts or indexes.
 claim never uses private_rows.read_as except [access.read_note, state.State.rules]
 
+// Every route opens notes on behalf of the caller that the library signed in for that request, or
+// of the user that its change is made for.
+claim before access.read_note(_, viewer, _) inside http.run_route {
+  (any access.viewer_for(caller) returned _ { caller.id == viewer.id })
+    or any access.writer_for(_) returned writer { writer.id == viewer.id }
+}
+
 fn add_routes(edit router: http.Router<Text>) {
   accounts.add_routes(edit router)
   books.add_routes(edit router)
