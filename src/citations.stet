@@ -25,11 +25,19 @@ pub data Problem { written: Text, at: Int, code: Mistake, message: Text }
 
 pub data Scan { citations: List<Citation> = [], problems: List<Problem> = [] }
 
+pub spec fn are_possible(tables: Library, citations: [Citation]) -> Bool {
+  every citation in citations { tables.has_passage(citation.passage) }
+}
+
 // Reads prose, which may have citations anywhere in it.
 pub fn scan(tables: Library, text: Str) -> Scan {
+  claim are_possible(tables, result.citations)
+
   source = Source { tables, text, tokens: tokens.split(text) }
   var found = Scan {}, at: Size = 0, is_aside = false
   while at < source.tokens.size {
+    invariant are_possible(tables, found.citations)
+
     count = found.citations.size
     if source.read_citation(at, edit found) is some(end) {
       for edit citation in found.citations[count..] { citation.is_aside = is_aside }
@@ -46,10 +54,14 @@ pub fn scan(tables: Library, text: Str) -> Scan {
 // Reads a text that has to be one or more citations, and nothing else. They have to be of the
 // commentary with this id, or with none, of books.
 pub fn scan_list(tables: Library, text: Str, commentary: Text? = none) -> Scan {
+  claim are_possible(tables, result.citations)
+
   source = Source { tables, text, tokens: tokens.split(text) }
   message = "Write only citations here, as in Genesis 1:1-6:8; Isaiah 42:5-21."
   var found = Scan {}, at: Size = 0
   while at < source.tokens.size {
+    invariant are_possible(tables, found.citations)
+
     if source.tokens[at].is_one_of([";", ",", ".", "and", "&"]) {
       at += 1
       continue
@@ -131,6 +143,8 @@ fn Source.continues_aside(self, at: Size) -> Bool {
 
 // Reads the citation that begins here, if one does, and returns where it ends.
 fn Source.read_citation(self, start: Size, edit found: Scan) -> Size? {
+  claim if are_possible(@tables, old found.citations) { are_possible(@tables, found.citations) }
+
   mention = @cited_work_at(start) else return @read_unknown_name(start, edit found)
   point = try @point_after(mention)
   if not @is_citation(start, mention, point) { return none }
@@ -158,6 +172,9 @@ fn Source.read_citation(self, start: Size, edit found: Scan) -> Size? {
 
 // Reads each range in a citation's list, and returns where the list ends.
 fn Source.read_items(self, start: Size, point: Point, work: Cited, edit found: Scan) -> Size {
+  proved require @tables.table_of(work.id) == work.chapters
+  claim if are_possible(@tables, old found.citations) { are_possible(@tables, found.citations) }
+
   // In a book of one chapter, such as Obadiah, a lone number is a verse.
   only_chapter: Int? = if work.chapters.size == 1 { 1 } else { none }
   var item = @item(start, point, only_chapter, work.id), chapter = only_chapter
@@ -177,6 +194,8 @@ fn Source.read_items(self, start: Size, point: Point, work: Cited, edit found: S
 // Returns the name that begins here and is followed by a number. It may be a book's name that comes
 // after a commentator's, as in "Rashi on Gen 1:1".
 fn Source.cited_work_at(self, start: Size) -> Mention? {
+  claim result is not some(mention) or @tables.has_works(mention.works)
+
   direct = @mention_at(start, before_number: true)
   if direct is some(mention) and mention.as_commentator() is none { return direct }
   @book_after_commentator(start) else direct
@@ -197,6 +216,8 @@ fn Source.book_after_commentator(self, start: Size) -> Mention? {
 // Returns the longest name that begins here. If it's a work of one chapter, its number may have a
 // verse word before it.
 fn Source.mention_at(self, start: Size, before_number: Bool) -> Mention? {
+  claim result is not some(mention) or @tables.has_works(mention.works)
+
   if not @tables.may_open_a_name((try @tokens.get(start)).key) { return none }
   for next in reverse start + 1..min(start + names.max_tokens, @tokens.size) + 1 {
     lacks_number = before_number and @tokens.get(next)?.kind is not some(:number)
@@ -321,6 +342,19 @@ fn Source.point_in_list(self, at: Size, verse: Int?) -> Point? {
 
 // Adds the item as a citation if the tables have it, and otherwise as a problem.
 fn Source.record(self, item: Item, range: Range?, work: Cited, edit found: Scan) {
+  // Nothing is passed over in silence, and nothing is changed to make it fit.
+  claim if range is some(readable)
+      and readable.is_possible(work.chapters)
+      and not item.crosses_books
+      and not @runs_on(item.next(), readable) {
+    found.problems == old found.problems
+      and found.citations.map(it => it.passage)
+        == (old found.citations).map(it => it.passage)
+          + [Passage { work: work.id, range: readable, commentator: work.commentator }]
+  } else {
+    found.citations == old found.citations and found.problems.size == old found.problems.size + 1
+  }
+
   (code, message): (Mistake, Text) = if item.crosses_books {
     (:crosses_books, "A range stays within one book. Cite each book separately.")
   } else if range is some(readable) and not @runs_on(item.next(), readable) {

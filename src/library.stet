@@ -76,9 +76,15 @@ pub fn Library.may_open_a_name(self, word: Str) -> Bool {
   @works.count_by(it => it.opening, names.opening(word)) > 0
 }
 
+pub spec fn Library.has_works(self, works: [(Text, Work)]) -> Bool {
+  every (id, work) in works { @works.row(id) == work }
+}
+
 // Returns each work that the name may mean, with its id. One that the rabbi listed wins over any
 // that it merely begins.
 pub fn Library.works_called(self, name: Name) -> List<(Text, Work)> {
+  claim @has_works(result)
+
   if @works.find(it => it.name, name.key()) is some(exact) { return [exact] }
   similar = @works.all_with_key(it => it.stem, name.stem()).to_list()
   similar.filter(((_, work)) => work.names().any(full => name.abbreviates(full)))
@@ -89,6 +95,10 @@ pub fn Library.work(self, id: Str) -> Work { @works.get(id) else panic("a work i
 
 // The work's chapter lengths, or none if it isn't in the tables or has no chapters of its own.
 pub spec fn Library.table_of(self, work_id: Str) -> Chapters? { @works.row(work_id)?.chapters }
+
+pub spec fn Library.has_passage(self, passage: Passage) -> Bool {
+  @table_of(passage.work) is some(chapters) and passage.range.is_possible(chapters)
+}
 
 pub fn Library.chapters(self, work_id: Str) -> Chapters {
   claim @table_of(work_id) == some(result)

@@ -6,6 +6,7 @@ import server/http { Created, Reply, Request, Response, SignedIn }
 import server/private_rows { Private }
 import server/verbs { Verbs }
 import ./access { Viewer }
+import ./citations { Citation }
 import ./corrections { Corrections }
 import ./feed { PageSize, Place }
 import ./library { Library, Passage }
@@ -93,31 +94,83 @@ pub fn review(
   now: Moment,
   new: NewNote,
 ) -> Verdict {
+  spec title_scan = citations.scan(state.library, new.title else "")
+  spec text_scan = citations.scan(state.library, new.text)
+  spec has_mistake = not title_scan.problems.is_empty() or not text_scan.problems.is_empty()
+
+  // It comes back for correction just if the reader finds a mistake in its title or its text.
+  claim (succeeds and result is :returned(_)) == has_mistake
+  claim if succeeds and result is :returned(refusal) { refusal.status == 422 }
+
+  // What's saved is what was sent, with all that it cites, and all of that is in the tables.
+  claim if succeeds and result is :accepted(_, note) {
+    (note.author, note.title, note.text, note.reply_to)
+        == (writer.id, new.title, new.text, new.reply_to)
+      and note.citations == title_scan.citations + text_scan.citations
+      and note.subject == treatment.subject_of(title_scan.citations, text_scan.citations)
+      and citations.are_possible(state.library, note.citations)
+  }
+
+  // A reply is also about what the note that it answers is about, or has inherited.
+  claim if succeeds and result is :accepted(_, note) {
+    every passage: Passage {
+      note.inherited.has(passage)
+        == (new.reply_to is some(id)
+          and access.visible(state, writer.id, id) is some(parent)
+          and (parent.subject.has(passage) or parent.inherited.has(passage)))
+    }
+  }
+
+  // A good note for everyone is never refused.
+  claim if new.group is none
+      and new.reply_to is none
+      and title_scan.citations.size + text_scan.citations.size <= 200 {
+    succeeds
+  }
+
+  match cited_in(state.library, new) {
+    :mistaken(refusal) => :returned(refusal)
+    :good(cited, subject) => {
+      Placement { group, inherited, audience } = placement(state, writer, new)
+      :accepted(audience, Note {
+        author: writer.id,
+        author_name,
+        group,
+        posted: now,
+        title: new.title,
+        text: new.text,
+        citations: cited,
+        subject,
+        reply_to: new.reply_to,
+        inherited,
+      })
+    }
+  }
+}
+
+type Cited = good(List<Citation>, subject: List<Passage>) | mistaken(Response)
+
+fn cited_in(tables: Library, new: NewNote) -> Cited {
   var corrections = Corrections()
-  in_title = corrections.citations_in(state.library, "title", new.title else "")
-  in_text = corrections.citations_in(state.library, "text", new.text)
-  if corrections.refusal() is some(refusal) { return :returned(refusal) }
-  citations = in_title + in_text
+  in_title = corrections.citations_in(tables, "title", new.title else "")
+  in_text = corrections.citations_in(tables, "text", new.text)
+  if corrections.refusal() is some(refusal) { return :mistaken(refusal) }
   error.check(
-    citations.size <= max_citations,
+    in_title.size + in_text.size <= max_citations,
     "A note has at most 200 citations.",
     code: "too_many_citations",
   )
 
-  written = Note {
-    author: writer.id,
-    author_name,
-    group: access.group_for_note(state, writer, new.group, new.reply_to),
-    posted: now,
-    title: new.title,
-    text: new.text,
-    citations,
-    subject: treatment.subject_of(in_title, in_text),
-    reply_to: new.reply_to,
-    inherited: inherited_by_reply(state, writer, new.reply_to),
-  }
+  :good(in_title + in_text, treatment.subject_of(in_title, in_text))
+}
 
-  :accepted(access.audience_for(state, writer, written.group), written)
+// All that a new note takes from the notes and groups that are there already.
+pub data Placement { group: Text?, inherited: List<Passage>, audience: Text }
+
+pub fn placement(state: State, writer: Viewer, new: NewNote) -> Placement {
+  group = access.group_for_note(state, writer, new.group, new.reply_to)
+  inherited = inherited_by_reply(state, writer, new.reply_to)
+  Placement { group, inherited, audience: access.audience_for(state, writer, group) }
 }
 
 fn inherited_by_reply(state: State, writer: Viewer, reply_to: Text?) -> List<Passage> {

@@ -159,6 +159,10 @@ pub fn posting_hides(
   proved require look_alike(one, other, writer.id)
   claim result
 
+  placed = outcome(() => notes.placement(one, writer, new))
+  other_placed = outcome(() => notes.placement(other, writer, new))
+  prove identical(placed, other_placed)
+
   first = outcome(() => notes.review(one, writer, name, now, new))
   second = outcome(() => notes.review(other, writer, name, now, new))
   proof_only(identical(first, second))

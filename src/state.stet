@@ -4,8 +4,9 @@ import time { Date }
 import server/private_rows { Private }
 import server/saved_state { Tx }
 import server/store
+import ./citations
 import ./library { Library, Passage }
-import ./note { everyone, Note, NoteIndexes }
+import ./note { everyone, inside, Note, NoteIndexes }
 
 pub const rabbi_role = 1
 
@@ -132,6 +133,27 @@ pub State is saved_state.Stored {
     kept_replies =
       tx.keeps_rule("a reply to a private note stays in its group", replies_stay_inside)
     proved require kept_replies
+
+    citations_are_possible = notes.all_changes(before.notes, (_, _, new) => {
+      look_inside(new else return true).citations
+        .all(citation => is_in(after.library, citation.passage))
+    })
+
+    kept_citations =
+      tx.keeps_rule("a new note's citations are in the tables", citations_are_possible)
+    proved require kept_citations
+
+    // Reading the note again would double the cost of a write, so this one is only proved.
+    if not tx.skips_proof {
+      proved require every id: Text {
+        if before.notes.row(id) is none
+            and notes.row(id) is some(stored)
+            and inside(stored) is some(new) {
+          citations.scan(before.library, new.title else "").problems.is_empty()
+            and citations.scan(before.library, new.text).problems.is_empty()
+        }
+      }
+    }
   }
 }
 
@@ -181,6 +203,13 @@ fn keep_members_rules(before: State, after: State, edit tx: Tx) {
     note_count <= 10_000,
     message: "You have too many notes.",
   )
+}
+
+fn is_in(tables: Library, passage: Passage) -> Bool {
+  claim result == tables.has_passage(passage)
+
+  tables.works.get(passage.work)?.chapters is some(chapters)
+    and passage.range.fault(chapters) is none
 }
 
 // The claim in main.stet keeps everything but the rules from calling this.

@@ -116,6 +116,19 @@ test "a reply to a private note stays in its group" {
   )
 }
 
+fn note_citing(work: Str, chapter: Int, verse: Int) -> Private<Note> {
+  place = verses.Place { chapter, verse }
+  passage = Passage { work, range: verses.Range { first: place, last: place } }
+  plain = look_inside(note_by("ann", none, everyone))
+  Private(everyone, Note { ..plain, citations: [citations.Citation { written: "a", passage }] })
+}
+
+test "a new note's citations are in the tables" {
+  expect is_allowed("ann", state => state.notes.put("new", note_citing("ruth", 4, 22)))
+  (work, chapter, verse) = each(("ruth", 4, 23), ("ruth", 5, 1), ("job", 1, 1))
+  expect not is_allowed("ann", state => state.notes.put("new", note_citing(work, chapter, verse)))
+}
+
 test "a member marks only their own notices as seen" {
   expect is_allowed("ann", state => state.notices_seen.put("ann", Moment.epoch()))
   expect not is_allowed("bo", state => state.notices_seen.put("ann", Moment.epoch()))

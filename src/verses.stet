@@ -65,12 +65,16 @@ pub spec fn Range.verse_count(self, chapters: Chapters) -> Int {
   verses_of(chapters).count(verse => @has(verse))
 }
 
+// Whether the table has both of its ends, in order.
+pub spec fn Range.is_possible(self, chapters: Chapters) -> Bool {
+  has_verse(chapters, @first.chapter, @first.verse else 1)
+    and has_verse(chapters, @last.chapter, @last.verse else 1)
+    and @includes(@first.chapter, @first.verse else 1)
+}
+
 // Returns why the range is impossible, or none if it's a good one.
 pub fn Range.fault(self, chapters: Chapters) -> Fault? {
-  claim (result is none)
-    == (has_verse(chapters, @first.chapter, @first.verse else 1)
-      and has_verse(chapters, @last.chapter, @last.verse else 1)
-      and @includes(@first.chapter, @first.verse else 1))
+  claim (result is none) == @is_possible(chapters)
 
   if @first.fault(chapters) is some(fault) { return fault }
   if @last.fault(chapters) is some(fault) { return fault }
