@@ -95,7 +95,7 @@ pub fn written_by(state: State, viewer: Viewer) -> List<Place> {
 
   claim is_oldest_first(result)
 
-  places_of(state, viewer, state.notes.all_with_key(it => it.author, viewer.id).keys(), _ => true)
+  places_of(state, viewer, state.notes_by(viewer.id), _ => true)
 }
 
 // One reply's worth of a list. `end` is its last note if there are more to come, and the next part

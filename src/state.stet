@@ -59,6 +59,14 @@ pub fn State.groups_of(self, member_id: Str) -> List<Text> {
   @seats.all_with_key(it => it.member, member_id).keys().map(key => key.0)
 }
 
+pub fn State.notes_by(self, member_id: Str) -> List<Text> {
+  claim every id: Text {
+    result.has(id) == (@notes.row(id) is some(stored) and inside(stored)?.author == member_id)
+  }
+
+  @notes.all_with_key(it => it.author, member_id).keys()
+}
+
 // Deletes what's left of a member who has closed their account. The library calls it as that
 // member.
 pub fn State.remove_member(edit self, edit tx: Tx, _member_id: Str) {
@@ -74,7 +82,7 @@ pub fn State.remove_member(edit self, edit tx: Tx, _member_id: Str) {
   } = self
 
   for group_id in @groups_of(tx.user_id) { @seats.remove((group_id, tx.user_id)) }
-  for id in @notes.all_with_key(it => it.author, tx.user_id).keys() { @notes.remove(id) }
+  for id in @notes_by(tx.user_id) { @notes.remove(id) }
   @notices_seen.remove(tx.user_id)
 }
 
@@ -82,6 +90,7 @@ pub State is saved_state.Stored {
   keeps_members = true
 
   // This runs after every change, whichever route made it. If a rule is broken, nothing is saved.
+  // Each one that has a `proved require` is also proved of every route.
   fn rules(before: State, after: State, edit tx: Tx) {
     // A new table won't compile until it's listed here.
     State {
@@ -97,7 +106,6 @@ pub State is saved_state.Stored {
     keep_rabbis_rules(before, after, edit tx)
     keep_members_rules(before, after, edit tx)
 
-    // The rules that keep a group private are also proved of every route.
     groups_are_fixed = groups.all_old_rows(before.groups, _ => false)
     kept_groups = tx.keeps_rule("a group stays private or open", groups_are_fixed)
     proved require kept_groups
@@ -163,22 +171,29 @@ fn keep_rabbis_rules(before: State, after: State, edit tx: Tx) {
 
   rabbi_keeps_tables = works.all_changes(before.library.works, (_, _, _) => is_rabbi)
     and links.all_changes(before.library.links, (_, _, _) => is_rabbi)
-  tx.guard_rule("only the rabbi changes the tables", rabbi_keeps_tables)
+  kept_tables = tx.keeps_rule("only the rabbi changes the tables", rabbi_keeps_tables)
+  proved require kept_tables
 
   works_stay = works.all_changes(before.library.works, (_, earlier, new) => {
     new is some(work) and (earlier else work).is_same_kind(work)
   })
 
-  tx.guard_rule("a work is never removed and keeps its kind, since notes cite it", works_stay)
+  kept_works =
+    tx.keeps_rule("a work is never removed and keeps its kind, since notes cite it", works_stay)
+  proved require kept_works
 
   rabbi_schedules = readings.all_changes(before.readings, (_, _, _) => is_rabbi)
-  tx.guard_rule("only the rabbi changes a schedule", rabbi_schedules)
+  kept_schedules = tx.keeps_rule("only the rabbi changes a schedule", rabbi_schedules)
+  proved require kept_schedules
 
   rabbi_invites =
     invitations.all_changes(before.invitations, (_, _, new) => new is none or is_rabbi)
-  tx.guard_rule("only the rabbi invites", rabbi_invites)
+  kept_invitations = tx.keeps_rule("only the rabbi invites", rabbi_invites)
+  proved require kept_invitations
 
-  tx.guard_rule("only the rabbi adds a group", is_rabbi or groups.size() == before.groups.size())
+  rabbi_adds_groups = is_rabbi or groups.size() == before.groups.size()
+  kept_additions = tx.keeps_rule("only the rabbi adds a group", rabbi_adds_groups)
+  proved require kept_additions
 }
 
 fn keep_members_rules(before: State, after: State, edit tx: Tx) {
@@ -190,11 +205,21 @@ fn keep_members_rules(before: State, after: State, edit tx: Tx) {
       and look_inside(stored).author == tx.user_id
   })
 
-  tx.guard_rule("a note is added or removed by its author, and never altered", only_by_author)
+  kept_authorship =
+    tx.keeps_rule("a note is added or removed by its author, and never altered", only_by_author)
+  proved require kept_authorship
+
+  written_from_inside = notes.all_changes(before.notes, (_, _, new) => {
+    look_inside(new else return true).group is not some(id) or before.is_in_group(id, tx.user_id)
+  })
+
+  kept_writers = tx.keeps_rule("only a group's members write for it", written_from_inside)
+  proved require kept_writers
 
   only_own_notices =
     notices_seen.all_changes(before.notices_seen, (member_id, _, _) => member_id == tx.user_id)
-  tx.guard_rule("a member marks only their own notices as seen", only_own_notices)
+  kept_notices = tx.keeps_rule("a member marks only their own notices as seen", only_own_notices)
+  proved require kept_notices
 
   // A request may break this rule. It has a message, so it gets 409 and not 500.
   note_count = notes.count_by(it => it.author, tx.user_id)

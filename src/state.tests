@@ -105,6 +105,12 @@ test "a note for a private group is for that group alone" {
   )
 }
 
+test "only a group's members write for it" {
+  (group, audience) = each(("private", "private"), ("open", everyone))
+  expect is_allowed("ann", state => state.notes.put("new", note_by("ann", group, audience)))
+  expect not is_allowed("bo", state => state.notes.put("new", note_by("bo", group, audience)))
+}
+
 test "a reply to a private note stays in its group" {
   expect is_allowed(
     "ann",
