@@ -300,6 +300,16 @@ fn Source.read_unknown_name(self, start: Size, edit found: Scan) -> Size? {
 // Reads the other end of the range that `from` begins, if it has one. A lone number is a verse of
 // `chapter` if there is one.
 fn Source.item(self, start: Size, from: Point, chapter: Int?, work_id: Str) -> Item {
+  // A range keeps its far end, unless that's the start of a name.
+  claim if @tokens.get(from.next) is some(between)
+      and between.gap is not :line_break
+      and between.is_one_of(["-", "–", "to", "through"])
+      and @mention_at(from.next + 1, before_number: true) is none
+      and numbers.far_end_at(@tokens, from.next + 1, from.place(chapter)?.verse) is some(far)
+      and far.ending is :plain {
+    result == Item { start, from, to: far }
+  }
+
   single = Item { start, from }
   joiner = @tokens.get(from.next) else return single
   is_dash = numbers.is_dash(joiner)

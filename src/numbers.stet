@@ -1,5 +1,7 @@
 // Reads the numbers of a citation, such as 1:26ff or "1, verse 26", and works out the range that
 // they mean.
+part number_forms
+
 import ./tokens { Token }
 import ./verses { Place, Range }
 
