@@ -142,6 +142,27 @@ fn Synagogue.join_or_leave(edit self, circle: Circle, person: Person) {
   }
 }
 
+// The handlers pass each cursor and limit on, which the proofs don't cover.
+fn Synagogue.compare_in_parts(self, person: Person) {
+  (client, page) = (@people[Int(person)], @world.page(person))
+  parts = scenes.in_parts(client, "/page")
+  expect parts.flat_map(part => scenes.entries(part)) == page
+  expect parts.size == max(page.size.ceil_div(2), 1)
+  expect parts.all(part => part.int_at("total") == page.size)
+  expect scenes.in_parts(client, "/notices").flat_map(part => scenes.notices_in(part))
+    == @world.notices(person)
+
+  shown = @world.posts.filter(post => @world.shows(person, post))
+  expect scenes.in_parts(client, "/notes").flat_map(part => scenes.note_ids(part))
+    == shown.reversed().map(post => post.id)
+  for at, parent in @world.posts {
+    if not @world.shows(person, parent) { continue }
+    expect scenes.in_parts(client, "/notes/{parent.id}/replies")
+        .flat_map(part => scenes.note_ids(part))
+      == shown.filter(post => post.parent == at).map(post => post.id)
+  }
+}
+
 test "pages and notices agree with a plain model" (open: Verses, private: Verses, actions: Actions)
     with scenarios {
   set_time_limit(5m)
@@ -177,5 +198,7 @@ test "pages and notices agree with a plain model" (open: Verses, private: Verses
         expect scenes.notices(client) == synagogue.world.notices(person)
       }
     }
+
+    for person in Person.all { synagogue.compare_in_parts(person) }
   })
 }

@@ -85,6 +85,29 @@ test "no outsider can tell that a private note was written, not even the rabbi" 
   })
 }
 
+// Unlike a stranger, Bo has notes of his own in the group, and is still the author of them.
+test "someone who has left a private group can't tell that it answered them" with scenarios {
+  set_time_limit(5m)
+  two_worlds.run(with_tables, worlds => {
+    rabbi = log_in("rabbi")
+    (ann, bo) = (sign_up(rabbi, "ann"), sign_up(rabbi, "bo"))
+    group = add_group(rabbi, "Mourners", true, ["ann", "bo"])
+    _ = assign(rabbi, add_group(rabbi, "All", false, ["ann", "bo"]), "2027-03-01", "Gen 1")
+    open = post(bo, Draft { text: "Gen 1:1" })
+    own = post(bo, Draft { text: "Gen 1:2", group })
+    _ = post(ann, Draft { text: "Gen 1:1", reply_to: open })
+    expect bo.delete("/groups/{group}/members/bo").status() == 204
+    secret = json.encode(Draft { text: "Bo was wrong on Gen 1:1-2", reply_to: own })
+    _ = worlds.secretly(owner: ann, outsiders: [bo], () => ann.post("/notes", secret))
+    worlds.also_get([
+      "/notes?limit=2",
+      "/page?limit=2",
+      "/notices?limit=1",
+      "/notes/{open}/replies?limit=1",
+    ])
+  })
+}
+
 test "a note that races with its author's removal is saved for the group or not at all"
     with scenarios {
   with_tables(() => {

@@ -135,14 +135,8 @@ test "a discussion is about at most 500 passages" with scenarios {
   })
 }
 
-// Follows each `next`, and returns the ids in each part.
 fn parts(client: TestClient, path: Str) -> List<List<Text>> {
-  var all = List<List<Text>>(), reply = client.get("{path}?limit=2")
-  loop {
-    all.push(List.filled_by(reply.int_at("notes.size"), i => reply.text_at("notes.{i}.id")))
-    if not reply.contains(`"next"`) { return all }
-    reply = client.get("{path}?limit=2&from={reply.text_at("next")}")
-  }
+  scenes.in_parts(client, path).map(part => scenes.note_ids(part))
 }
 
 test "notes come newest first and replies oldest first, in parts that pass over private ones"

@@ -60,6 +60,21 @@ pub fn assign(rabbi: TestClient, group: Str, date: Str, reading: Str) -> Reply {
   rabbi.put("/groups/{group}/schedule/{date}", json.object().put("reading", reading).finish())
 }
 
+// Asks for a list two at a time, following each `next`.
+pub fn in_parts(client: TestClient, path: Str) -> List<Reply> {
+  var parts = List<Reply>(), from = ""
+  loop {
+    reply = client.get("{path}?limit=2&from={from}")
+    parts.push(reply)
+    if not reply.contains(`"next"`) { return parts }
+    from = reply.text_at("next")
+  }
+}
+
+pub fn note_ids(list: Reply) -> List<Text> {
+  List.filled_by(list.int_at("notes.size"), i => list.text_at("notes.{i}.id"))
+}
+
 // The id and treatment of each entry on a page.
 pub fn entries(page: Reply) -> List<(Text, Text)> {
   List.filled_by(page.int_at("entries.size"), i => {
@@ -83,7 +98,10 @@ pub fn set_links(rabbi: TestClient, commentary: Str, pairs: [(Str, Str)]) -> Rep
 
 // For each of a member's notices: the other note, the reason, and their own note.
 pub fn notices(client: TestClient) -> List<(Text, Text, Text)> {
-  reply = client.get("/notices")
+  notices_in(client.get("/notices"))
+}
+
+pub fn notices_in(reply: Reply) -> List<(Text, Text, Text)> {
   List.filled_by(reply.int_at("notices.size"), i => {
     at = "notices.{i}"
     (reply.text_at("{at}.note.id"), reply.text_at("{at}.reason"), reply.text_at("{at}.your_note"))
