@@ -60,10 +60,12 @@ fn places_of(
             }
     }
 
-    stored = state.notes.get(id) else continue
-    if access.read_note(state, viewer, stored) is some(note) and test(note) {
-      found[id] = note.posted
-    }
+    posted = state.notes.read(id, stored => {
+      note = try access.read_note(state, viewer, stored)
+      if test(note) { some(note.posted) } else { none }
+    })
+
+    if posted is some(some(time)) { found[id] = time }
   }
 
   in_order(found)

@@ -98,6 +98,15 @@ def post_archive(authors):
     return {id for id, chapter in zip(ids, chapters) if chapter <= 6}
 
 
+def list_largest_notes(author, answerer):
+    """A part of a list has up to 100 notes, however large they are."""
+    first = call(author, "POST", "/notes", {"text": "A question"}, 201)["id"]
+    for _ in range(100):
+        call(answerer, "POST", "/notes", {"text": "\U00010400" * 20_000, "reply_to": first}, 201)
+    for path, field in [("/notes", "notes"), (f"/notes/{first}/replies", "notes"), ("/notices", "notices")]:
+        assert len(call(author, "GET", f"{path}?limit=100", label=f"the largest {field}")[field]) == 100
+
+
 def read_page(member):
     entries, query = [], ""
     while True:
@@ -129,6 +138,7 @@ def main():
         assert [entry["treatment"] for entry in entries] == ["close"] * len(wanted) + ["passing"] * 2
         for label, member in [("the widest author's notices", rabbi), ("a busy author's notices", authors[0])]:
             assert len(call(member, "GET", "/notices?limit=100", label=label)["notices"]) == 100
+        list_largest_notes(rabbi, authors[0])
 
         server.terminate()
         assert server.wait(30) == 0
