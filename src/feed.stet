@@ -124,13 +124,15 @@ pub spec fn Place.is_within(self, start: Place?, end: Place?) -> Bool {
     and not (end is some(last) and @is_older_than(last))
 }
 
+pub spec fn Place.is_within_oldest_first(self, start: Place?, end: Place?) -> Bool {
+  (start is not some(seen) or seen.is_older_than(self))
+    and not (end is some(last) and last.is_older_than(self))
+}
+
 pub fn oldest_first(all: [Place], start: Place?, limit: PageSize) -> Part {
   proved require is_oldest_first(all)
   claim every place: Place {
-    result.shown.has(place)
-      == (all.has(place)
-        and (start is not some(seen) or seen.is_older_than(place))
-        and not (result.end is some(last) and last.is_older_than(place)))
+    result.shown.has(place) == (all.has(place) and place.is_within_oldest_first(start, result.end))
   }
 
   claim is_oldest_first(result.shown)

@@ -23,15 +23,33 @@ pub fn add_routes(edit router: http.Router<Text>) {
   router.write("DELETE /notes/:id", delete)
 }
 
-pub data Wanted is http.Query { from: Text = "", limit: PageSize = 50 }
+data Wanted is http.Query { from: Text = "", limit: PageSize = 50 }
 pub data Notes is Json { notes: List<NoteView>, next: Text? }
 
-fn list(caller: SignedIn<Text>, request: Request, wanted: Wanted) -> Notes {
-  database.read(request, state => all_notes(state, access.viewer_for(caller), wanted))
+spec fn Notes.places(self) -> [Place] {
+  @notes.map(note => Place { posted: note.posted, id: note.id })
 }
 
-pub fn all_notes(state: State, viewer: Viewer, wanted: Wanted) -> Notes {
-  part = feed.all_notes(state, viewer, Place.from_cursor(wanted.from), wanted.limit)
+// Where the next part of the list starts, if there is one.
+spec fn Notes.end(self) -> Place? {
+  if @next is none { none } else { @places().last() }
+}
+
+fn list(caller: SignedIn<Text>, request: Request, wanted: Wanted) -> Notes {
+  start = Place.from_cursor(wanted.from)
+  database.read(request, state => all_notes(state, access.viewer_for(caller), start, wanted.limit))
+}
+
+pub fn all_notes(state: State, viewer: Viewer, start: Place?, limit: PageSize) -> Notes {
+  claim every place: Place {
+    result.places().has(place)
+      == (feed.stands_at(state, viewer.id, place, _ => true)
+        and place.is_within(start, result.end()))
+  }
+
+  claim feed.is_newest_first(result.places())
+
+  part = feed.all_notes(state, viewer, start, limit)
   Notes.of(state.library, state.groups, part, part.open(state, viewer))
 }
 
@@ -44,17 +62,37 @@ pub fn one_note(state: State, viewer: Viewer, id: Str) -> NoteView {
 }
 
 fn list_replies(caller: SignedIn<Text>, request: Request, id: Str, wanted: Wanted) -> Notes {
-  database.read(request, state => replies(state, access.viewer_for(caller), id, wanted))
+  start = Place.from_cursor(wanted.from)
+  database.read(
+    request,
+    state => replies(state, access.viewer_for(caller), id, start, wanted.limit),
+  )
 }
 
-pub fn replies(state: State, viewer: Viewer, id: Str, wanted: Wanted) -> Notes {
+pub fn replies(state: State, viewer: Viewer, id: Str, start: Place?, limit: PageSize) -> Notes {
+  claim succeeds == (access.visible(state, viewer.id, id) is not none)
+  claim if succeeds {
+    feed.is_oldest_first(result.places()) and every place: Place {
+      result.places().has(place)
+        == (feed.stands_at(state, viewer.id, place, note => note.reply_to == id)
+          and place.is_within_oldest_first(start, result.end()))
+    }
+  }
+
   _ = access.note(state, viewer, id)
   all = feed.replies_to(state, viewer, id)
-  part = feed.oldest_first(all, Place.from_cursor(wanted.from), wanted.limit)
+  part = feed.oldest_first(all, start, limit)
   Notes.of(state.library, state.groups, part, part.open(state, viewer))
 }
 
 fn Notes.of(tables: Library, groups: Groups, part: feed.Part, notes: [Note]) -> Notes {
+  require notes.size == part.shown.size
+  claim if every at, place in part.shown { place.posted == notes[at].posted } {
+    result.places() == part.shown
+  }
+
+  claim result.next == part.end?.cursor()
+
   Notes {
     notes: List.filled_by(
       notes.size,

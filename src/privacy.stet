@@ -48,23 +48,27 @@ pub fn note_hides(one: State, other: State, viewer: Viewer, id: Str) -> ProofOnl
 }
 
 // GET /notes
-pub fn list_hides(one: State, other: State, viewer: Viewer, wanted: notes.Wanted) -> ProofOnly<Bool>
-    fails nothing {
+pub fn list_hides(
+  one: State,
+  other: State,
+  viewer: Viewer,
+  start: Place?,
+  limit: PageSize,
+) -> ProofOnly<Bool> fails nothing {
   proved require look_alike(one, other, viewer.id)
   claim result
 
-  start = Place.from_cursor(wanted.from)
-  part = feed.all_notes(one, viewer, start, wanted.limit)
-  other_part = feed.all_notes(other, viewer, start, wanted.limit)
+  part = feed.all_notes(one, viewer, start, limit)
+  other_part = feed.all_notes(other, viewer, start, limit)
   proof feed.same_part(
     part,
     other_part,
-    wanted.limit,
+    limit,
     place => feed.stands_at(one, viewer.id, place, _ => true) and place.is_within(start, none),
   )
 
-  first = outcome(() => notes.all_notes(one, viewer, wanted))
-  second = outcome(() => notes.all_notes(other, viewer, wanted))
+  first = outcome(() => notes.all_notes(one, viewer, start, limit))
+  second = outcome(() => notes.all_notes(other, viewer, start, limit))
   proof_only(identical(first, second))
 }
 
@@ -74,7 +78,8 @@ pub fn replies_hide(
   other: State,
   viewer: Viewer,
   id: Str,
-  wanted: notes.Wanted,
+  start: Place?,
+  limit: PageSize,
 ) -> ProofOnly<Bool> fails nothing {
   proved require look_alike(one, other, viewer.id)
   claim result
@@ -82,8 +87,8 @@ pub fn replies_hide(
   all = feed.replies_to(one, viewer, id)
   other_all = feed.replies_to(other, viewer, id)
   proof feed.same_places(all, other_all)
-  first = outcome(() => notes.replies(one, viewer, id, wanted))
-  second = outcome(() => notes.replies(other, viewer, id, wanted))
+  first = outcome(() => notes.replies(one, viewer, id, start, limit))
+  second = outcome(() => notes.replies(other, viewer, id, start, limit))
   proof_only(identical(first, second))
 }
 
