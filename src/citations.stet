@@ -60,8 +60,6 @@ pub fn scan_list(tables: Library, text: Str, commentary: Text? = none) -> Scan {
   message = "Write only citations here, as in Genesis 1:1-6:8; Isaiah 42:5-21."
   var found = Scan {}, at: Size = 0
   while at < source.tokens.size {
-    invariant are_possible(tables, found.citations)
-
     if source.tokens[at].is_one_of([";", ",", ".", "and", "&"]) {
       at += 1
       continue

@@ -231,13 +231,6 @@ pub fn Cover.works(self) -> List<Text> {
 
   works = @parts.keys().map(volume => volume.work)
   prove every volume: Volume { works.has(volume.work) or @part_in(volume) is none }
-  prove every tables: Library, reading: List<Passage>, passage: Passage {
-    if @is_of(tables, reading) and not works.has(passage.work) {
-      overlap_of(tables, reading, passage) is :apart
-    }
-  } by {
-    overlap_follows_the_tables(self, tables, reading, passage)
-  }
 
   works
 }

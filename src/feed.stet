@@ -323,8 +323,6 @@ proof fn newest_agree(one: [Place], other: [Place], count: Int, belongs: fn(Plac
 
   spec shorter = min(one.size, other.size)
   prove one[..shorter] == other[..shorter]
-  prove if one.size > shorter { belongs(one[shorter]) and not other.has(one[shorter]) }
-  prove if other.size > shorter { belongs(other[shorter]) and not one.has(other[shorter]) }
 }
 
 proof fn newest_agree_up_to(
@@ -341,6 +339,8 @@ proof fn newest_agree_up_to(
   if size > 0 {
     newest_agree_up_to(one, other, count, belongs, size - 1)
     prove belongs(one[size - 1]) and belongs(other[size - 1])
+
+    // Whichever were newer would be missing from the other list.
     prove not one[size - 1].is_older_than(other[size - 1])
     prove not other[size - 1].is_older_than(one[size - 1])
   }

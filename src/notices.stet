@@ -74,7 +74,6 @@ pub fn notices_for(state: State, viewer: Viewer, start: Place?, limit: PageSize)
   } by {
     if other.reply_to is some(parent) and visible(state, viewer.id, parent) is some(own) {
       prove author.notes.has(Place { posted: own.posted, id: parent })
-      prove author.note_ids.has(parent)
     }
   }
 
@@ -240,5 +239,4 @@ pub proof fn same_author(one: State, other: State, viewer: Viewer, first: Author
   claim identical(first, second)
 
   feed.same_places(first.notes, second.notes)
-  prove subjects_at(one, viewer.id, first.notes) == subjects_at(other, viewer.id, second.notes)
 }

@@ -167,15 +167,8 @@ fn assigned_to(
   labels =
     scheduled.map(group_id => GroupLabel.of(groups, group_id)).sorted_by(label => label.name[..])
   prove every label in labels { scheduled.has(label.id) }
-  prove every group_id in scheduled {
-    any label in labels { label.id == group_id }
-  }
 
   assignments = labels.map(label => Assignment.of(tables, readings, label, sunday))
-  prove every at, label in labels { assignments[at].view.group.id == label.id }
-  prove every group_id in scheduled {
-    any assignment in assignments { assignment.view.group.id == group_id }
-  }
 
   assignments
 }

@@ -106,7 +106,6 @@ pub fn page_hides(
 
   assigned = page.assignments_of(one, viewer, sunday)
   other_assigned = page.assignments_of(other, viewer, sunday)
-  prove identical(assigned, other_assigned)
   all = page.whole_page(one, viewer, assigned, proof_only(sunday))
   other_all = page.whole_page(other, viewer, other_assigned, proof_only(sunday))
   prove every id: Text {

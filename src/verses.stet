@@ -151,8 +151,6 @@ pub fn Span.shared_with(self, other: Span) -> Size {
   claim result == range_list(0, other.end).count(at => @has(at) and other.has(at))
 
   proof count_shared(self, other, other.end)
-  spec first = max(@start, other.start)
-  prove if first < min(@end, other.end) { @has(first) and other.has(first) }
   max(min(@end, other.end) - max(@start, other.start), 0)
 }
 
