@@ -18,6 +18,9 @@
 - **Is a name that isn't in the tables an impossible citation?** Taken as yes, within README.md's
   limits, so that a typo doesn't silently keep a note off its pages. The cost is that "Berakhot 1:1"
   needs backticks until the rabbi adds that work.
+- **Does the time that a reply takes count as a hint of a private note?** Taken as no. `GET /notes`, a
+  note's replies and the notices pass over the notes that their caller may not see, at about a
+  microsecond each.
 
 ## Rules that must always hold
 1. A note that I write for a private group is never shown to, or hinted at to, anyone outside it.
@@ -37,6 +40,11 @@
 - Only a group's members write for it. An open group's notes are for the whole synagogue.
 - A reply to a private note is for that group. A reply to any other note may be for a private group.
 - A note can't be edited. Removing one leaves its replies where they were on pages.
+- "Newest" and "later" go by the server's clock, to the millisecond. Notes that tie have a fixed order,
+  and each counts as later than the other. If the clock is set back, an author still hears of a reply,
+  but not of a note on their passage that's dated before their own.
+- A note's replies are listed oldest first, and `GET /notes` newest first. A `from` that isn't a cursor
+  gets the first part of a list, except on a page, where it gets 400.
 - A note needn't cite anything. Unless it's a reply, it's then on no page.
 - A range stays within one book, and a reading cites books and not commentaries.
 - A lone "2:4" with no name before it isn't a citation. Nor is "Tuesday 7:30 pm".

@@ -107,22 +107,66 @@ An author gets one notice of someone else's later note if it answers one of thei
 subjects share a verse or a commentary's section.
 
 ## What's proved, and what isn't
-Proved:
-- A range is accepted just when both of its ends are in the table, in order. It covers exactly the
-  table's verses between them, even across chapters. Reading the range from text is only tested.
-- A set of verses made from several ranges has just their verses, and overlaps a range just when they
-  share one.
-- Putting a page in order lists each note that was found exactly once, with close treatments first.
-  Finding the notes, judging how close they are, and cutting the page into parts are only tested.
-- Outside the store's own rules, one function opens every stored note, and it opens a private one
-  just for a current member of its group. That each route asks on behalf of its own caller, and
-  gives nothing away by a count or a status, is only tested.
-- No route can change whether a group is private, let an outsider add to a private group, save a
-  private group's note for a wider audience, or take a reply to such a note out of its group.
+The proofs take the store and the server library on trust. They're about calls that return, so they
+say nothing of a crash, a limit on time or memory, or how long a reply takes. Most are about the
+function that makes a reply. That its handler passes the request's inputs on, and sends that reply as
+JSON, is only tested.
 
-Checked on every write: only the rabbi changes the tables and schedules, and only its author adds or
-removes a note.
+**Ranges**
+- Proved: a range is accepted just when both of its ends are in the table, in order. It covers exactly
+  the table's verses between them, even across chapters, and a citation's `verses` is how many those
+  are. So is the count of verses that it shares with a reading, where none counts twice.
+- Proved: the numbers of "1:26", "1.26" or "1, verse 26" are read as the same verse. A range from there
+  to a later "28", or to "verse 28", "2:3" or "chapter 2, verse 3", is read with those two ends.
+- Only tested: splitting text into words and numbers, finding a work's name and where a citation
+  begins, and passing the numbers on from there. So are whole chapters, "ff", lists and asides.
 
-Only tested: the citation reader, commentary links, notices, accounts and surviving a crash. Generated
-passages are written with colons and in words, and have to be read as the verses that were meant.
-Pages and notices are compared with a plain model on generated histories.
+**Corrections**
+- Proved: a note gets 422 just if the reader finds a mistake in its title or its text, and no route
+  saves such a note. Every citation of a new note is in the tables. A note with no mistake and up to
+  200 citations is accepted if it names no group and isn't a reply, so long as its author has room.
+- Only tested: that the reader notices each citation or misspelled name, and the return of a reading
+  or a link that has a mistake.
+
+**Pages**
+- Proved: a page has each note that the member may see and that's on one of their groups' readings for
+  that week, from any year, and no other. Its kind follows the three rules above, counted verse by
+  verse in the tables, through the rabbi's links. A new note's subject follows the rule above, and a
+  reply inherits all that its parent is about.
+- Proved: the order is `close`, `passing` and `reply`, and newest first within each. Each part has just
+  the notes between its two cursors, and `next` reads back as the place where it ended. So none is lost
+  or repeated, unless a change to the readings or the tables moves it between two requests.
+- Checked on every page: a reading has no commentator's notes in it.
+- Only tested: which week it is, a page's `readings` and `total`, each entry's `groups`, and the text
+  of a reference.
+
+**Lists and notices**
+- Proved: `GET /notes` lists just the notes that the member may see, newest first, and a note's replies
+  are listed oldest first. Neither loses or repeats a note from one part to the next.
+- Proved: an author never has two notices of one note, or one of their own. They have one of every
+  reply by someone else, if they may see both notes.
+- Only tested: which notes take up an author's passage, and a notice's `reason`, `your_note` and `new`.
+
+**Private groups**
+- Proved: outside the store's own rules, one function opens every stored note, and it opens a private
+  one just for a current member of its group. Every route calls it on behalf of its own caller.
+- Proved, in src/privacy.stet: the notes that a member may not see make no difference to a note, a
+  list of notes or replies, a page or their notices, or to whether they may post or remove a note. That
+  covers counts, order, cursors and refusals.
+- Proved: no route can change whether a group is private, let an outsider add to a private group or
+  write for any group, save a private group's note for a wider audience, or take a reply to such a note
+  out of its group.
+- Only tested: that the other routes, and the few lines of each handler around those proofs, give away
+  nothing of a private note, and that a private group's name and schedule are hidden.
+- Not hidden: a list takes slightly longer for each private note that it passes over. A member's limit
+  of 10,000 notes counts their own in a group that they've left.
+
+**Who may change what**
+- Proved of every route, and checked on every write: only the rabbi changes the tables and schedules,
+  adds a group or invites. Only its author adds or removes a note, and nobody alters one.
+- Checked on every write: the limit of 10,000 notes.
+
+Accounts, surviving a crash and requests that race are only tested. Generated passages are written with
+colons and in words, and have to be read as the verses that were meant. Pages, notices and lists are
+compared with a plain model on generated histories, whole and in parts. Every route is tried with and
+without a private note, and has to send an outsider the same.

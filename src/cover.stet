@@ -40,7 +40,8 @@ pub spec fn overlap_of(tables: Library, reading: [Passage], passage: Passage) ->
 }
 
 // A reading's verses, and the sections of commentaries that explain any of them. It's worked out
-// afresh for each page, so older notes follow the links that the rabbi adds later.
+// afresh for each page, so older notes follow the links that the rabbi adds later. `books` has just
+// the reading's own verses, and `parts` has those and the sections.
 pub type Cover { books: Map<Volume, Part>, parts: Map<Volume, Part> }
   claim every volume, _ in @books { @parts.has(volume) }
 
@@ -139,6 +140,7 @@ spec fn Part.meets(self, range: Range) -> Bool {
   any verse in verses_of(@chapters) { range.has(verse) and @has(verse) }
 }
 
+// Returns the links to any of these verses.
 fn links_to(tables: Library, books: Map<Volume, Part>) -> List<Link> {
   claim every link: Link {
     result.has(link)
@@ -169,6 +171,7 @@ fn Part.linked_from(self, links: [Link]) -> List<Link> {
   links.filter(link => @count_in(link.to.range) > 0)
 }
 
+// Returns the reading, along with what the commentaries say of it.
 fn with_commentaries(reading: [Passage], links: [Link]) -> List<Passage> {
   claim every volume: Volume, verse: Verse {
     any_cites(result, volume, verse)
@@ -217,6 +220,7 @@ spec fn has_commentator(links: [Link], volume: Volume) -> Bool {
     and any link in links { link.from.commentator == volume.commentator }
 }
 
+// A commentator who has no part of their own in a book is on just the reading's verses.
 fn Cover.part_in(self, volume: Volume) -> read Part? {
   @parts.get(volume) else @books.get(Volume { work: volume.work })
 }

@@ -129,6 +129,7 @@ pub spec fn Place.is_within_oldest_first(self, start: Place?, end: Place?) -> Bo
     and not (end is some(last) and last.is_older_than(self))
 }
 
+// Returns a part of a list that has been found in full.
 pub fn oldest_first(all: [Place], start: Place?, limit: PageSize) -> Part {
   proved require is_oldest_first(all)
   claim every place: Place {
@@ -207,6 +208,7 @@ pub spec fn Part.is_top(self, limit: Int, belongs: fn(Place) -> Bool) -> Bool {
   are_newest(@shown, limit, belongs) and @end == if has_more { @shown.last() } else { none }
 }
 
+// Works back through the index a stretch at a time, until it has enough.
 fn newest(
   state: State,
   viewer: Viewer,
@@ -305,6 +307,8 @@ pub fn Place.from_cursor(cursor: Str) -> Place? {
 
 pub proof fn cursor_reads_back(place: Place) { claim Place.from_cursor(place.cursor()) == place }
 
+// The lemmas from here on say that the claims above leave only one answer. src/privacy.stet uses
+// them to show that two runs agree.
 pub proof fn same_places(one: [Place], other: [Place]) {
   require is_oldest_first(one), is_oldest_first(other)
   require every place: Place { one.has(place) == other.has(place) }

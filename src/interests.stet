@@ -36,6 +36,8 @@ pub fn Interests.of(
 
 fn Interests.empty() -> Interests { Interests { volumes: Map() } }
 
+// The same steps, on a list of the subjects. That's too large for the code to hold, but it lets
+// src/privacy.stet compare two runs. It doesn't say that the steps are right.
 pub spec fn interests_in(tables: Library, subjects: [List<Passage>]) -> Interests {
   cited_in(tables, subjects).with_links(tables)
 }

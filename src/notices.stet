@@ -7,11 +7,11 @@ import json { Json }
 import server/http { Request, Response, SignedIn }
 import server/verbs { Verbs }
 import ./access { Viewer, visible }
+import ./feed { PageSize, Place }
 import ./interests { Interests }
 import ./library { Library, Passage }
 import ./note { Note }
 import ./note_view { NoteView }
-import ./feed { PageSize, Place }
 import ./state { database, Groups, State }
 
 pub fn add_routes(edit router: http.Router<Text>) {

@@ -9,10 +9,10 @@ import server/store
 import server/verbs { Verbs }
 import ./access { Viewer }
 import ./cover { Cover, overlap_of }
+import ./feed { PageSize }
 import ./library { Library, Passage }
 import ./note { Note }
 import ./note_view { GroupLabel, NoteView }
-import ./feed { PageSize }
 import ./ranking { Rank }
 import ./schedule
 import ./state { database, Groups, Reading, State }

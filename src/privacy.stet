@@ -2,6 +2,9 @@
 //
 // Each claim compares two states, which may differ in any number of hidden notes, and in nothing
 // else. It compares refusals too. None of them says anything of timing or of panics.
+//
+// They're about the functions that the handlers call, so keep the stored notes out of the handlers
+// themselves, and add a claim here for each new route that reads them.
 import error
 import time { Date }
 import server/private_rows { Private }
@@ -20,7 +23,7 @@ fn outcome<T>(reply: fn() -> T fails error.Error) -> Outcome<T> {
   :replied(reply() catch refusal { return :refused(refusal) })
 }
 
-// So the claims below apply to anyone outside a private group, before and after it gets a note.
+// To anyone outside a private group, the states before and after it gets a note look alike.
 pub fn outsider_sees_no_change(
   edit state: State,
   member_id: Text,
