@@ -10,7 +10,7 @@ import ./citations { Citation }
 import ./corrections { Corrections }
 import ./feed { PageSize, Place }
 import ./library { Library, Passage }
-import ./note { Note, NoteText, Title }
+import ./note { everyone, Note, NoteText, Title }
 import ./note_view { NoteView }
 import ./state { database, Groups, State }
 import ./treatment
@@ -159,8 +159,22 @@ pub fn review(
     }
   }
 
-  // A good note for everyone is never refused.
-  claim if new.group is none
+  // A note goes to the group that its author named, and if that's private, to nobody else. The
+  // store's rules can't say this, since they don't see the request.
+  claim if succeeds and result is :accepted(audience, note) and new.group is some(id) {
+    note.group == id
+      and state.groups.row(id) is some(group)
+      and audience == if group.is_private { id } else { everyone }
+  }
+
+  // One that names no group is for everyone, unless it answers a private note.
+  claim if succeeds and result is :accepted(audience, _) and new.group is none {
+    audience == if new.reply_to is some(id) { state.notes.row(id)?.owner } else { some(everyone) }
+  }
+
+  // A good note for everyone, or for one of its author's groups, is never refused.
+  claim if (new.group is not some(id)
+        or (state.groups.row(id) is not none and state.seats.row((id, writer.id)) is not none))
       and new.reply_to is none
       and title_scan.citations.size + text_scan.citations.size <= 200 {
     succeeds
