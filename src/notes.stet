@@ -35,6 +35,11 @@ spec fn Notes.end(self) -> Place? {
   if @next is none { none } else { @places().last() }
 }
 
+// Only the last part is short, and `next` is the cursor of the place where this one ended.
+spec fn Notes.leads_on(self, limit: PageSize) -> Bool {
+  @next is none or (@notes.size == limit and @next == @end()?.cursor())
+}
+
 fn list(caller: SignedIn<Text>, request: Request, wanted: Wanted) -> Notes {
   start = Place.from_cursor(wanted.from)
   database.read(request, state => all_notes(state, access.viewer_for(caller), start, wanted.limit))
@@ -48,6 +53,7 @@ pub fn all_notes(state: State, viewer: Viewer, start: Place?, limit: PageSize) -
   }
 
   claim feed.is_newest_first(result.places())
+  claim result.leads_on(limit)
 
   part = feed.all_notes(state, viewer, start, limit)
   Notes.of(state.library, state.groups, part, part.open(state, viewer))
@@ -78,6 +84,8 @@ pub fn replies(state: State, viewer: Viewer, id: Str, start: Place?, limit: Page
           and place.is_within_oldest_first(start, result.end()))
     }
   }
+
+  claim if succeeds { result.leads_on(limit) }
 
   _ = access.note(state, viewer, id)
   all = feed.replies_to(state, viewer, id)
