@@ -64,6 +64,27 @@ test "a range may cross chapters" {
   expect read("Gen 1-3") == "genesis 1-3"
 }
 
+test "a range may name its book at both ends" {
+  expect read(each("Gen 1:26 through Gen 2:3", "It runs from Genesis 1:26 to Genesis 2:3"))
+    == "genesis 1:26-2:3"
+  expect read("Gen 1:1-Gen 3") == "genesis 1:1 to chapter 3"
+  expect read("Rashi on Gen 1:1-Rashi on Gen 1:3") == "rashi/genesis 1:1-3"
+}
+
+test "a range may have a long dash, or two hyphens for one" {
+  expect read(each("Gen 1:26--2:3", "Gen 1:26 — 2:3", "Gen 1:26 -- 2:3")) == "genesis 1:26-2:3"
+  expect read("Gen 1:26--99") == "no_such_verse: Gen 1:26--99"
+}
+
+test "a dash or a word between two citations may be only prose" {
+  expect read("Compare Gen 1:27 to Gen 2:7") == "genesis 1:27 | genesis 2:7"
+  expect read("So says Gen 1:27—Gen 2:7 differs") == "genesis 1:27 | genesis 2:7"
+  expect read(each("Read Gen 1:1 through Ex 2:1", "From Gen 1:1 to Ex 2:1"))
+    == "genesis 1:1 | exodus 2:1"
+  expect read("Gen 1:1 - Rashi on Gen 1:3") == "genesis 1:1 | rashi/genesis 1:3"
+  expect read("Gen 1:1 {each("—", "--")} {each("3 ways to read it", "7:30 pm")}") == "genesis 1:1"
+}
+
 test "the word after a range doesn't cut it short" {
   expect read("In 1 Sam 3:1-2 Samuel is a boy") == "1-samuel 3:1-2"
   expect read("Gen 4:8-9 Am I my brother's keeper?") == "genesis 4:8-9"
