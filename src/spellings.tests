@@ -100,7 +100,13 @@ fn Author.citation(edit self, near: Place, far: Place) -> Text {
   name = @work.names[@rng.below(@work.names.size)]
   start = name + @near_end(near)
   if far == near { return start }
-  start + @pick(["-", "–", " - ", " to ", " through "]) + @far_end(near, far)
+  if @rng.chance(0.3) {
+    return start + @pick(["-", "–", " - ", " to ", " through "]) + name + @near_end(far)
+  }
+
+  end = @far_end(near, far)
+  if end.has(':') and @rng.chance(0.3) { return start + @pick([" — ", " -- "]) + end }
+  start + @pick(["-", "–", " - ", "—", "--", " to ", " through "]) + end
 }
 
 fn positions(tables: Library, passage: Passage) -> (Volume, Int, Int) {
@@ -119,7 +125,7 @@ test "however a passage is written, it's read as its own verses, or returned if 
       far = if author.rng.chance(0.3) { near } else { author.place() }
       written = author.citation(near, far)
       after = author.pick([".", " says so", ", verses that I love", ". Verse 2 is next"])
-      found = citations.scan(tables, "As in {written}{after}")
+      found = citations.scan(tables, "Read from {written}{after}")
       (first, last) = work.meant(near, far) else {
         expect found.problems.map(it => it.written) == [written] and found.citations.is_empty()
         continue
