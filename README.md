@@ -71,6 +71,8 @@ A write to the tables, groups or notes that repeats an `Idempotency-Key` header 
 |-|-|
 | `Gen 1:26`, `gen. 1.26`, `Bereshit (1:26a)` | One verse. A name may be cut to its first three or more letters |
 | `Gen 1:26-28`, `Gen 1:26–2:3`, `Gen 1:26 to 2:3`, `Gen 1:26ff` | A range. "ff" runs to the end of the chapter |
+| `Gen 1:26-Gen 2:3`, `Gen 1:26 through Gen 2:3`, `from Gen 1:26 to Gen 2:3` | A range that names its book again. In a note, "to" needs the "from" |
+| `Gen 1:26--28`, `Gen 1:26 — 2:3` | A range with a long dash. After a space, the far end needs a chapter and verse |
 | `Gen 2`, `Gen 1-3`, `Genesis chapter 2` | Whole chapters. The name can't be in lower case without "chapter" |
 | `Genesis chapter 6, verse 8`, `Gen 6 vv. 5-8` | After a chapter's number, "verse", "verses", "v" or "vv" is a colon. Its case and the comma don't matter |
 | `Gen 1:26 to verse 28`, `Gen 1:26 to ch. 2, v. 3`, `Gen 1:26 to chapter 2` | A range's far end in words. It may be "verse" only if the near end names one. A whole chapter runs to its end |

@@ -2,7 +2,7 @@
 import unicode
 import ./library { Library, Passage, Work }
 import ./names { Name }
-import ./numbers { chapter_words, Point }
+import ./numbers { chapter_words, Joiner, Point }
 import ./tokens { Token }
 import ./verses { Chapters, Fault, Range }
 
@@ -56,7 +56,7 @@ pub fn scan(tables: Library, text: Str) -> Scan {
 pub fn scan_list(tables: Library, text: Str, commentary: Text? = none) -> Scan {
   claim are_possible(tables, result.citations)
 
-  source = Source { tables, text, tokens: tokens.split(text) }
+  source = Source { tables, text, tokens: tokens.split(text), is_list: true }
   message = "Write only citations here, as in Genesis 1:1-6:8; Isaiah 42:5-21."
   var found = Scan {}, at: Size = 0
   while at < source.tokens.size {
@@ -92,8 +92,8 @@ pub fn scan_list(tables: Library, text: Str, commentary: Text? = none) -> Scan {
   found
 }
 
-// Every position below is an index into `tokens`.
-type Source { tables: read Library, text: Str, tokens: List<Token> }
+// Every position below is an index into `tokens`. A list has only citations, and no prose.
+type Source { tables: read Library, text: Str, tokens: List<Token>, is_list: Bool = false }
 
 // A name in the text, which may mean any of `works`. `says_chapter` is whether a chapter word
 // follows it.
@@ -175,7 +175,7 @@ fn Source.read_items(self, start: Size, point: Point, work: Cited, edit found: S
 
   // In a book of one chapter, such as Obadiah, a lone number is a verse.
   only_chapter: Int? = if work.chapters.size == 1 { 1 } else { none }
-  var item = @item(start, point, only_chapter, work.id), chapter = only_chapter
+  var item = @item(start, point, only_chapter, work), chapter = only_chapter
   loop {
     range = numbers.range_of(item.from, item.to, chapter)
     @record(item, range, work, edit found)
@@ -185,7 +185,7 @@ fn Source.read_items(self, start: Size, point: Point, work: Cited, edit found: S
     last_written = if item.to is none { range?.first } else { range?.last }
     verse = if @tokens.get(end)?.key == ";" { none } else { last_written?.verse }
     chapter = if verse is none { only_chapter } else { last_written?.chapter }
-    item = @next_item(end, chapter, verse, work.id) else return end
+    item = @next_item(end, chapter, verse, work) else return end
   }
 }
 
@@ -297,45 +297,50 @@ fn Source.read_unknown_name(self, start: Size, edit found: Scan) -> Size? {
 
 // Reads the other end of the range that `from` begins, if it has one. A lone number is a verse of
 // `chapter` if there is one.
-fn Source.item(self, start: Size, from: Point, chapter: Int?, work_id: Str) -> Item {
+fn Source.item(self, start: Size, from: Point, chapter: Int?, work: Cited) -> Item {
   // A range keeps its far end, unless that's the start of a name.
   claim if @tokens.get(from.next) is some(between)
       and between.gap is not :line_break
       and between.is_one_of(["-", "–", "to", "through"])
-      and @mention_at(from.next + 1, before_number: true) is none
+      and @cited_work_at(from.next + 1) is none
       and numbers.far_end_at(@tokens, from.next + 1, from.place(chapter)?.verse) is some(far)
       and far.ending is :plain {
     result == Item { start, from, to: far }
   }
 
   single = Item { start, from }
-  joiner = @tokens.get(from.next) else return single
-  is_dash = numbers.is_dash(joiner)
-  is_tight_em_dash = joiner.key == "—" and joiner.gap is :touching
-  if not is_dash and not is_tight_em_dash and not joiner.is_one_of(["to", "through"]) {
+  (joiner, at) = numbers.joiner_at(@tokens, from.next) else return single
+  if @cited_work_at(at) is some(mention) {
+    if mention.commentator is not none and mention.commentator != work.commentator { return single }
+    is_same_book = mention.works.any(((id, _)) => id == work.id)
+    if joiner is :dash or (is_same_book and @joins_names(start, joiner)) {
+      to = @point_after(mention).map(point => point.after_name(work.chapters.size))
+      return Item { start, from, to, crosses_books: not is_same_book }
+    }
+
     return single
   }
 
-  at = from.next + 1
-  if @mention_at(at, before_number: true) is some(mention) {
-    // "Compare Gen 1:1 to Ex 2:1" is two citations.
-    if not is_dash { return single }
-    crosses_books = not mention.works.any(((id, _)) => id == work_id)
-    return Item { start, from, to: @point_after(mention), crosses_books }
-  }
-
   to = numbers.far_end_at(@tokens, at, from.place(chapter)?.verse) else return single
-  if to.ending is :ordinal { single } else { Item { start, from, to } }
+
+  // As in "Gen 1:1 — 3 ways to read it".
+  is_prose = joiner is :pause and (to.minor is none or to.ending is :time)
+  if is_prose or to.ending is :ordinal { single } else { Item { start, from, to } }
+}
+
+// Tells "from Gen 1:27 to Gen 2:7", which is a range, from "Compare Gen 1:27 to Gen 2:7".
+fn Source.joins_names(self, start: Size, joiner: Joiner) -> Bool {
+  joiner is :through or (joiner is :to and (@is_list or @tokens.get(start - 1)?.key == "from"))
 }
 
 // Reads what follows a comma, a semicolon or "and", if it belongs to the same citation. It carries
 // on from `chapter` and `verse`, where the list has reached those.
-fn Source.next_item(self, end: Size, chapter: Int?, verse: Int?, work_id: Str) -> Item? {
+fn Source.next_item(self, end: Size, chapter: Int?, verse: Int?, work: Cited) -> Item? {
   var start = end
   if @tokens.get(start)?.key is some("," | ";") { start += 1 }
   if @tokens.get(start)?.key is some("and" | "&") { start += 1 }
   if start == end { return none }
-  @item(start, try @point_in_list(start, verse), chapter, work_id)
+  @item(start, try @point_in_list(start, verse), chapter, work)
 }
 
 // The 2 of "2 Samuel", "2nd" or "2 pm" doesn't carry on the citation before it.
@@ -381,10 +386,9 @@ fn Source.record(self, item: Item, range: Range?, work: Cited, edit found: Scan)
 
 // As 1:1-3 does in 1:1-3-5.
 fn Source.runs_on(self, end: Size, range: Range) -> Bool {
-  @tokens.get(end) is some(dash)
-    and numbers.is_dash(dash)
-    and dash.gap is :touching
-    and numbers.far_end_at(@tokens, end + 1, range.last.verse) is not none
+  numbers.joiner_at(@tokens, end) is some((:dash, at))
+    and @tokens[end].gap is :touching
+    and numbers.far_end_at(@tokens, at, range.last.verse) is not none
 }
 
 fn explain(fault: Fault, work: Cited) -> (Mistake, Text) {

@@ -142,7 +142,36 @@ pub fn Point.place(self, chapter: Int?) -> Place? {
   Place { chapter: @major, verse: @minor }
 }
 
-// Whether this token may join the two ends of a range. A dash that begins a line is a bullet.
-pub fn is_dash(token: Token) -> Bool {
-  (token.is_one_of(["-", "‐", "‑", "‒", "–", "−", "\u{05be}"]) and token.gap is not :line_break)
+// What the point means right after the name of a work that has this many chapters. It says so in
+// full, so that the 3 of "Gen 1:1-Gen 3" isn't taken for a verse.
+pub fn Point.after_name(self, chapter_count: Int) -> Point {
+  if chapter_count == 1 and @minor is none and not @says_chapter {
+    return Point { ..self, major: 1, minor: @major }
+  }
+
+  Point { ..self, says_chapter: true }
+}
+
+// What may stand between the two ends of a range. A long dash is "—" or "--", and with a space
+// before it, it's a `pause`.
+pub type Joiner = dash | long_dash | pause | to | through
+
+// Also returns where the far end would begin. A dash that begins a line is a bullet.
+pub fn joiner_at(all: [Token], at: Size) -> (Joiner, Size)? {
+  token = try all.get(at)
+  if token.key == "to" { return (:to, at + 1) }
+  if token.key == "through" { return (:through, at + 1) }
+  if token.gap is :line_break { return none }
+
+  long: Joiner = if token.gap is :touching { :long_dash } else { :pause }
+  if token.key == "—" { return (long, at + 1) }
+  if token.key == "-"
+      and all.get(at + 1) is some(second)
+      and second.kind is :mark
+      and second.key == "-"
+      and second.gap is :touching {
+    return (long, at + 2)
+  }
+
+  if token.is_one_of(["-", "‐", "‑", "‒", "–", "−", "\u{05be}"]) { (:dash, at + 1) } else { none }
 }
