@@ -139,6 +139,15 @@ test "a number before a verse word is a chapter if it can't be a later verse" {
   expect read("Gen 1 verse 26 and 2 verse 4") == "genesis 1:26 | genesis 2:4"
 }
 
+test "a citation that begins in words may go on in the same words" {
+  expect read(each("Genesis 1 verse 1 to 6 verse 8", "Genesis 1, verse 1 to 6, verse 8"))
+    == "genesis 1:1-6:8"
+  expect read("Gen. 1 v. 1-2 v. 99") == "no_such_verse: Gen. 1 v. 1-2 v. 99"
+  expect read("Gen 1 verse 1, 3 and 4 verse 2") == "genesis 1:1 | genesis 1:3 | genesis 4:2"
+  expect read(each("Gen 1, verses 1-5, verse 3 above all", "Gen 1 v. 1-5\nVerse 3 is the key"))
+    == "genesis 1:1-5"
+}
+
 test "a range's far end may say what its number is" {
   expect read(each("Gen 1:26 to Ch. 2:3", "Gen 1:26 to verse 2:3")) == "genesis 1:26-2:3"
   expect read("Gen 1:1, 3 to verse 5") == "genesis 1:1 | genesis 1:3-5"
