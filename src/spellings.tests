@@ -146,3 +146,31 @@ test "however a passage is written, it's read as its own verses, or returned if 
     }
   }
 }
+
+type Small = Int where 1 <= it <= 7
+
+// Each is a mark or a word, and then a number or two.
+type Rest = List<(u8, Small?, Small)> where it.size <= 3
+
+fn outcome(tables: Library, text: Str) -> (List<Passage>, List<citations.Mistake>) {
+  found = citations.scan(tables, text)
+  (found.citations.map(it => it.passage), found.problems.map(it => it.code))
+}
+
+test "writing each of a citation's colons as \"verse\" doesn't change it" (
+  chapter: Small,
+  verse: Small,
+  rest: Rest,
+) {
+  var text = "Genesis {chapter}:{verse}"
+  for (pick, major, minor) in rest {
+    text.add(["-", " to ", ", ", " and ", "; "][pick % 5])
+    text.add(if major is some(number) { "{number}:{minor}" } else { "{minor}" })
+  }
+
+  tables = samples.tanakh()
+  for colon in [" verse ", ", verse ", " v. ", "v"] {
+    in_words = text.replace(":", colon)
+    expect (in_words, outcome(tables, in_words)) == (in_words, outcome(tables, text))
+  }
+}
