@@ -4,7 +4,8 @@
 - **Is the 5 of "Gen 1:1-5, verse 3" a chapter's number?** Taken as no. After a verse, a number in a
   range or a list is still a verse if it can be a later one, and the words after it are prose. So
   "Gen 1:26 to 2, verse 3" ends at 2:3, but "Gen 1:1 to 2, verse 3" ends at 1:2 unless it says
-  "chapter 2".
+  "chapter 2". That doesn't apply to a citation that begins as "Gen 1, verse 1" does, whose later
+  "2, verse 3" is always 2:3, unless its line ends at the 2.
 - **May a list go on with "chapter", as in "Gen 1:1 and chapter 2, verse 4"?** Taken as no, since
   only a range's far end was asked for. That has one citation, Genesis 1:1.
 - **Is the rabbi outside a private group?** Taken as yes, unless they're one of its members. The

@@ -76,6 +76,7 @@ A write to the tables, groups or notes that repeats an `Idempotency-Key` header 
 | `Gen 2`, `Gen 1-3`, `Genesis chapter 2` | Whole chapters. The name can't be in lower case without "chapter" |
 | `Genesis chapter 6, verse 8`, `Gen 6 vv. 5-8` | After a chapter's number, "verse", "verses", "v" or "vv" is a colon. Its case and the comma don't matter |
 | `Gen 1:26 to verse 28`, `Gen 1:26 to ch. 2, v. 3`, `Gen 1:26 to chapter 2` | A range's far end in words. It may be "verse" only if the near end names one. A whole chapter runs to its end |
+| `Gen 1, verse 1 to 6, verse 8` | Gen 1:1-6:8. Once "verse" or "v" has stood for a colon, it does to the end of the citation |
 | `Gen 1:1, 3; 2:4` | A list. A number after a comma or "and" is another verse |
 | `2 Sam 3:4`, `II Sam. 3:4`, `Obadiah 15`, `Obadiah, v. 15` | In a book of one chapter, a lone number is a verse, unless it follows "chapter" |
 | `Gen. Rab. 3:6` | A commentary's section, and the verses that it's linked to |

@@ -122,6 +122,8 @@ data Item { start: Size, from: Point, to: Point? = none, crosses_books: Bool = f
 
 fn Item.next(self) -> Size { (@to else @from).next }
 
+fn Item.in_words(self) -> Bool { @from.in_words or @to?.in_words == true }
+
 // Whether this token ends "cf", "e.g" or "see also".
 fn Source.opens_aside(self, at: Size) -> Bool {
   match @tokens[at].key {
@@ -185,7 +187,7 @@ fn Source.read_items(self, start: Size, point: Point, work: Cited, edit found: S
     last_written = if item.to is none { range?.first } else { range?.last }
     verse = if @tokens.get(end)?.key == ";" { none } else { last_written?.verse }
     chapter = if verse is none { only_chapter } else { last_written?.chapter }
-    item = @next_item(end, chapter, verse, work) else return end
+    item = @next_item(item, chapter, verse, work) else return end
   }
 }
 
@@ -303,7 +305,8 @@ fn Source.item(self, start: Size, from: Point, chapter: Int?, work: Cited) -> It
       and between.gap is not :line_break
       and between.is_one_of(["-", "–", "to", "through"])
       and @cited_work_at(from.next + 1) is none
-      and numbers.far_end_at(@tokens, from.next + 1, from.place(chapter)?.verse) is some(far)
+      and numbers.far_end_at(@tokens, from.next + 1, from.place(chapter)?.verse, from.in_words)
+        is some(far)
       and far.ending is :plain {
     result == Item { start, from, to: far }
   }
@@ -321,7 +324,7 @@ fn Source.item(self, start: Size, from: Point, chapter: Int?, work: Cited) -> It
     return single
   }
 
-  to = numbers.far_end_at(@tokens, at, from.place(chapter)?.verse) else return single
+  to = numbers.far_end_at(@tokens, at, from.place(chapter)?.verse, from.in_words) else return single
 
   // As in "Gen 1:1 — 3 ways to read it".
   is_prose = joiner is :pause and (to.minor is none or to.ending is :time)
@@ -335,22 +338,22 @@ fn Source.joins_names(self, start: Size, joiner: Joiner) -> Bool {
 
 // Reads what follows a comma, a semicolon or "and", if it belongs to the same citation. It carries
 // on from `chapter` and `verse`, where the list has reached those.
-fn Source.next_item(self, end: Size, chapter: Int?, verse: Int?, work: Cited) -> Item? {
-  var start = end
+fn Source.next_item(self, last: Item, chapter: Int?, verse: Int?, work: Cited) -> Item? {
+  var start = last.next()
   if @tokens.get(start)?.key is some("," | ";") { start += 1 }
   if @tokens.get(start)?.key is some("and" | "&") { start += 1 }
-  if start == end { return none }
-  @item(start, try @point_in_list(start, verse), chapter, work)
+  if start == last.next() { return none }
+  @item(start, try @point_in_list(start, verse, last.in_words()), chapter, work)
 }
 
 // The 2 of "2 Samuel", "2nd" or "2 pm" doesn't carry on the citation before it.
-fn Source.point_in_list(self, at: Size, verse: Int?) -> Point? {
-  point = try numbers.continuation_at(@tokens, at, verse)
+fn Source.point_in_list(self, at: Size, verse: Int?, in_words: Bool) -> Point? {
+  point = try numbers.continuation_at(@tokens, at, verse, in_words)
   if point.ending is :time | :ordinal or @mention_at(at, before_number: false) is not none {
     return none
   }
 
-  point
+  Point { ..point, in_words: in_words or point.in_words }
 }
 
 // Adds the item as a citation if the tables have it, and otherwise as a problem.
@@ -388,7 +391,7 @@ fn Source.record(self, item: Item, range: Range?, work: Cited, edit found: Scan)
 fn Source.runs_on(self, end: Size, range: Range) -> Bool {
   numbers.joiner_at(@tokens, end) is some((:dash, at))
     and @tokens[end].gap is :touching
-    and numbers.far_end_at(@tokens, at, range.last.verse) is not none
+    and numbers.far_end_at(@tokens, at, range.last.verse, in_words: false) is not none
 }
 
 fn explain(fault: Fault, work: Cited) -> (Mistake, Text) {

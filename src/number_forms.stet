@@ -50,24 +50,35 @@ spec fn has_colon(all: [Token], at: Int) -> Bool {
 
 // Whether the tokens from `at` to `end` are "1:26", "1.26", "1, verse 26", "1 v. 26" or the like.
 spec fn spells(all: [Token], at: Int, end: Int, place: Place) -> Bool {
-  word_at = if key_at(all, at + 1) == "," { at + 2 } else { at + 1 }
   place.verse is not none
     and number_at(all, at) == place.chapter
     and number_at(all, end - 1) == place.verse
-    and ((has_colon(all, at) and end == at + 3) or after_verse_word(all, word_at) == end - 1)
+    and ((has_colon(all, at) and end == at + 3)
+      or after_verse_word(all, word_after(all, at)) == end - 1)
     and ends_at(all, end)
 }
 
+// What follows the number that's here, apart from a comma.
+spec fn word_after(all: [Token], at: Int) -> Int {
+  if key_at(all, at + 1) == "," { at + 2 } else { at + 1 }
+}
+
 // Whether they're "28" or "verse 28" in the chapter of `first`, or else "2:3" or "chapter 2, verse
-// 3".
-spec fn spells_far_end(all: [Token], at: Int, end: Int, first: Place, last: Place) -> Bool {
+// 3". If the near end, which begins at `near`, has "verse" or "v", they may be "2, verse 3" too.
+spec fn spells_far_end(all: [Token], near: Int, at: Int, end: Int, range: Range) -> Bool {
+  Range { first, last } = range
+  near_word = key_at(all, word_after(all, near))
+  goes_on_in_words = (near_word == "verse" or near_word == "v")
+    and all.get(at + 1)?.gap is not some(:line_break)
+    and after_verse_word(all, word_after(all, at)) is not none
   is_verse_alone = last.chapter == first.chapter
     and last.verse is some(verse)
     and number_at(all, end - 1) == verse
     and ends_at(all, end)
-    and (after_verse_word(all, at) == end - 1 or (end == at + 1 and verse > (first.verse else 0)))
+    and (after_verse_word(all, at) == end - 1
+      or (end == at + 1 and verse > (first.verse else 0) and not goes_on_in_words))
   is_verse_alone
-    or (has_colon(all, at) and spells(all, at, end, last))
+    or ((has_colon(all, at) or goes_on_in_words) and spells(all, at, end, last))
     or (after_chapter_word(all, at) is some(number) and spells(all, number, end, last))
 }
 
@@ -89,11 +100,10 @@ pub proof fn range_reads_as_written(
   range: Range,
   chapter: Int?,
 ) {
-  require spells(all, at, joiner, range.first),
-    spells_far_end(all, joiner + 1, end, range.first, range.last)
+  require spells(all, at, joiner, range.first), spells_far_end(all, at, joiner + 1, end, range)
   claim chapter_at(all, at) is some(from)
     and from.next == joiner
-    and far_end_at(all, joiner + 1, range.first.verse) is some(to)
+    and far_end_at(all, joiner + 1, range.first.verse, from.in_words) is some(to)
     and to.next == end
     and range_of(from, to, chapter) == range
 

@@ -11,8 +11,16 @@ pub type Ending = plain | following | time | ordinal | garbled
 
 // One end of a range as it's written: a number, or two with a colon, a period or a verse word
 // between them. `next` is the first token after it. `says_chapter` is whether it comes after a
-// chapter word, which keeps a lone number from being taken for a verse.
-pub data Point { major: Int, minor: Int?, ending: Ending, next: Size, says_chapter: Bool = false }
+// chapter word, which keeps a lone number from being taken for a verse. `in_words` is whether its
+// citation has had "verse" or "v" for a colon.
+pub data Point {
+  major: Int,
+  minor: Int?,
+  ending: Ending,
+  next: Size,
+  says_chapter: Bool = false,
+  in_words: Bool = false,
+}
 
 pub const chapter_words: [Str; 4] = ["chapter", "chapters", "chap", "ch"]
 const verse_words: [Str; 4] = ["verse", "verses", "v", "vv"]
@@ -41,13 +49,16 @@ pub fn verse_at(all: [Token], at: Int) -> Point? {
 pub fn chapter_at(all: [Token], at: Int) -> Point? {
   word_at = if all.get(at + 1)?.key == "," { at + 2 } else { at + 1 }
   minor_at = number_after(all, word_at, verse_words) else return point_at(all, at)
-  read_point(all, at, minor_at)
+  Point { ..try read_point(all, at, minor_at), in_words: all[word_at].is_one_of(["verse", "v"]) }
 }
 
 // Reads a number that carries on a range or a list, from `verse` if that had reached one. In
 // "1:1-5, verse 3 above all" the 5 is a later verse, and the rest is prose. The 2 of
-// "1:26-2, verse 3" or "1v1-2v3" can't be one, so it's a chapter.
-pub fn continuation_at(all: [Token], at: Int, verse: Int?) -> Point? {
+// "1:26-2, verse 3" or "1v1-2v3" can't be one, so it's a chapter. So is the 6 of
+// "1, verse 1 to 6, verse 8", whose author writes a colon in that way.
+pub fn continuation_at(all: [Token], at: Int, verse: Int?, in_words: Bool) -> Point? {
+  if in_words and all.get(at + 1)?.gap is not some(:line_break) { return chapter_at(all, at) }
+
   point = try point_at(all, at)
   is_later_verse =
     verse is some(previous) and point.major > previous and point.ending is not :garbled
@@ -55,13 +66,13 @@ pub fn continuation_at(all: [Token], at: Int, verse: Int?) -> Point? {
 }
 
 // Reads the far end of a range. `verse` is the one that its near end names, if any.
-pub fn far_end_at(all: [Token], at: Int, verse: Int?) -> Point? {
+pub fn far_end_at(all: [Token], at: Int, verse: Int?, in_words: Bool) -> Point? {
   if number_after(all, at, chapter_words) is some(number_at) {
     return Point { ..try chapter_at(all, number_at), says_chapter: true }
   }
 
   if verse is not none and verse_at(all, at) is some(point) { return point }
-  continuation_at(all, at, verse)
+  continuation_at(all, at, verse, in_words)
 }
 
 fn read_point(all: [Token], at: Int, minor_at: Int?) -> Point? {
