@@ -101,6 +101,13 @@ test "a list carries its book and chapter along" {
     == "genesis 1:1 | exodus 2:1"
 }
 
+test "a list goes on after the period of ff." {
+  expect read("Gen 1:26ff.; 2:4") == "genesis 1:26ff | genesis 2:4"
+  expect read("Gen 1:26 ff. and 2:99") == "genesis 1:26ff | no_such_verse: 2:99"
+  expect read(each("Gen 1:26ff. And 3 people agreed", "Gen 1:26ff. 3 people agreed"))
+    == "genesis 1:26ff"
+}
+
 test "a commentary is cited by its own chapters, or by the verse that it explains" {
   expect read(each("Genesis Rabbah 2:1", "Gen. Rab. 2:1")) == "rabbah 2:1"
   expect read(each("Rashi on Gen 1:1", "Rashi, Gen 1:1", "Rashi (Gen 1:1)", "רש\"י על בראשית 1:1"))
