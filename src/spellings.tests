@@ -152,9 +152,9 @@ type Small = Int where 1 <= it <= 7
 // Each is a mark or a word, and then a number or two.
 type Rest = List<(u8, Small?, Small)> where it.size <= 3
 
-fn outcome(tables: Library, text: Str) -> (List<Passage>, List<citations.Mistake>) {
+fn meaning(tables: Library, text: Str) -> (List<(Passage, Bool)>, List<citations.Mistake>) {
   found = citations.scan(tables, text)
-  (found.citations.map(it => it.passage), found.problems.map(it => it.code))
+  (found.citations.map(it => (it.passage, it.is_aside)), found.problems.map(it => it.code))
 }
 
 test "writing each of a citation's colons as \"verse\" doesn't change it" (
@@ -171,6 +171,15 @@ test "writing each of a citation's colons as \"verse\" doesn't change it" (
   tables = samples.tanakh()
   for colon in [" verse ", ", verse ", " v. ", "v"] {
     in_words = text.replace(":", colon)
-    expect (in_words, outcome(tables, in_words)) == (in_words, outcome(tables, text))
+    expect (in_words, meaning(tables, in_words)) == (in_words, meaning(tables, text))
   }
+}
+
+test "a period after any of a citation's short words doesn't change it, or what follows it" {
+  tables = samples.tanakh()
+  short = each("Gen# 1:26", "Gen 1:26ff#", "Gen 1:26 ff#", "Gen ch# 1", "Gen 1 vv# 2ff#", "Obad# 3")
+  joint = each(", ", "; ", " and ", ", and ", " & ")
+  text = each("", "cf# ") + short + joint + each("2:4", "2:99", "3", "Ex# 1:1")
+  expect (text, meaning(tables, text.replace("#", ".")))
+    == (text, meaning(tables, text.replace("#", "")))
 }
