@@ -105,12 +105,21 @@ fn is_divider(all: [Token], at: Int, allows_space: Bool) -> Bool {
   }
 }
 
+// Whether it's a period that a list goes on after, and so doesn't end a sentence.
+fn is_inner_period(all: [Token], at: Int) -> Bool {
+  after = all.get(at + 1) else return false
+  all.get(at)?.key == "." and after.is_one_of([",", ";", "&", "and"]) and after.first_char != 'A'
+}
+
 // Also returns how many tokens the ending takes.
 fn ending_at(all: [Token], at: Int) -> (Ending, Size) {
   if is_divider(all, at, allows_space: false) { return (:garbled, 2) }
   token = all.get(at) else return (:plain, 0)
   if token.kind is not :word or token.gap is :line_break { return (:plain, 0) }
-  if token.key == "ff" { return (:following, 1) }
+  if token.key == "ff" {
+    return (:following, if is_inner_period(all, at + 1) { 2 } else { 1 })
+  }
+
   if token.is_one_of(["am", "pm"]) { return (:time, 0) }
   if token.is_one_of(["a", "p"]) and all.get(at + 1)?.key == "." and all.get(at + 2)?.key == "m" {
     return (:time, 0)
