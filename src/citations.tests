@@ -185,6 +185,12 @@ test "ordinary prose isn't a citation" {
   expect read(prose) == ""
 }
 
+test "a name that ends one sentence doesn't begin a citation in the next" {
+  expect read("We finished Genesis. Chapter 3 of Exodus is next.") == ""
+  expect read("We finished Obadiah. Chapter 3 of Jonah is next.") == ""
+  expect read("So says Rashi. On Gen 1:1, I differ.") == "genesis 1:1"
+}
+
 test "an impossible citation is a problem" {
   expect read("Gen 1:32") == "no_such_verse: Gen 1:32"
   expect read("Gen 1:0") == "no_such_verse: Gen 1:0"
