@@ -183,3 +183,24 @@ test "a period after any of a citation's short words doesn't change it, or what 
   expect (text, meaning(tables, text.replace("#", ".")))
     == (text, meaning(tables, text.replace("#", "")))
 }
+
+// The second doesn't begin with a chapter and verse, since "Amos. 1:1" is taken for a citation.
+test "a sentence is read the same after one that ends in a work's full name" {
+  tables = samples.tanakh()
+  name = each("Genesis", "Obadiah", "2 Samuel", "Genesis Rabbah", "Rashi", "*Genesis*")
+  opening = each(
+    "Chapter 2",
+    "Ch. 99",
+    "Chapters 1-2",
+    "Chapter 1, verse 2",
+    "Chapter 1:2",
+    "Verse 2",
+    "V. 99",
+    "2",
+    "On Gen 1:1",
+    "Ex 1:1",
+  )
+  second = each("", "(", "*") + opening + " is next."
+  text = "We finished {name}. {second}"
+  expect (text, meaning(tables, text)) == (text, meaning(tables, second))
+}
