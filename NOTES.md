@@ -50,7 +50,7 @@
 - A range stays within one book, and a reading cites books and not commentaries.
 - A lone "2:4" with no name before it isn't a citation. Nor is "Tuesday 7:30 pm".
 - A citation in words may run over a line break, but not past the end of a sentence, as in
-  "Genesis 6. Verse 8" or "Obadiah. Verse 3".
+  "Genesis 6. Verse 8", "Genesis. Chapter 3" or "Rashi. On Gen 1:1". But "Amos. 1:1" is a citation.
 - The reference of "Gen 1:26 to chapter 2" ends at the table's last verse, as in Genesis 1:26-2:25. It
   stays in words if that chapter is dropped. That of "Obadiah chapter 1" is Obadiah 1:1ff.
 - An abbreviation that the rabbi lists wins over a cut-down name. One that fits two works is returned

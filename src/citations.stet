@@ -96,18 +96,22 @@ pub fn scan_list(tables: Library, text: Str, commentary: Text? = none) -> Scan {
 type Source { tables: read Library, text: Str, tokens: List<Token>, is_list: Bool = false }
 
 // A name in the text, which may mean any of `works`. `says_chapter` is whether a chapter word
-// follows it.
+// follows it, and `has_period` is whether a period comes before any such word.
 data Mention {
   name: Name,
   works: List<(Text, Work)>,
   next: Size,
   says_chapter: Bool,
+  has_period: Bool,
   commentator: Text? = none,
 }
 
 fn Mention.is_full_name(self) -> Bool {
   @works.any(((_, work)) => Name.read(work.name) == some(@name))
 }
+
+// A period after any other name may only say that it's short.
+fn Mention.ends_sentence(self) -> Bool { @has_period and @is_full_name() }
 
 // Returns its id if it's a commentary that's cited by a book's verses.
 fn Mention.as_commentator(self) -> Text? {
@@ -204,6 +208,7 @@ fn Source.cited_work_at(self, start: Size) -> Mention? {
 fn Source.book_after_commentator(self, start: Size) -> Mention? {
   first = try @mention_at(start, before_number: false)
   commentator = try first.as_commentator()
+  if first.ends_sentence() { return none }
   has_preposition = (try @tokens.get(first.next)).is_one_of(["on", "to", "al", "על"])
   if not has_preposition and @tokens[first.next - 1].key == "." { return none }
 
@@ -228,8 +233,10 @@ fn Source.mention_at(self, start: Size, before_number: Bool) -> Mention? {
       name = Name.of(@tokens[start..end]) else continue
       works = @tables.works_called(name)
       if works.any(((_, work)) => not lacks_number or work.chapters?.size == 1) {
-        says_chapter = @tokens[end..next].any(token => token.is_one_of(chapter_words))
-        return Mention { name, works, next, says_chapter }
+        lead_in = @tokens[end..next]
+        word_at = lead_in.find_where(token => token.is_one_of(chapter_words))
+        has_period = lead_in[..word_at else lead_in.size].any(token => token.key == ".")
+        return Mention { name, works, next, says_chapter: word_at is not none, has_period }
       }
     }
   }
@@ -258,9 +265,8 @@ fn without_lead_in(parts: [Token]) -> [Token] {
 // Tells "Am 2" from "I am 2", "Genesis 3" from "…in Genesis. 3 people agreed", and "Obad. verse 3"
 // from "…in Obadiah. Verse 3 of the psalm".
 fn Source.is_citation(self, start: Size, mention: Mention, point: Point) -> Bool {
-  last = @tokens[mention.next - 1]
-  has_verse_word = @tokens[mention.next].kind is :word
-  if has_verse_word and last.key == "." and mention.is_full_name() { return false }
+  is_in_words = mention.says_chapter or @tokens[mention.next].kind is :word
+  if is_in_words and mention.ends_sentence() { return false }
 
   first_word = @tokens[start..].first_where(token => token.kind is :word) else return false
   is_lower_case = unicode.is_lower(first_word.first_char)
@@ -268,6 +274,7 @@ fn Source.is_citation(self, start: Size, mention: Mention, point: Point) -> Bool
 
   if mention.says_chapter { return true }
 
+  last = @tokens[mention.next - 1]
   is_detached = @tokens[mention.next].gap is :line_break
     or (last.kind is :mark and (mention.is_full_name() or last.key != "."))
   not is_lower_case and not is_detached and point.ending is not :time | :ordinal
