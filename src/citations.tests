@@ -120,6 +120,27 @@ test "a commentary is cited by its own chapters, or by the verse that it explain
   expect read("Rashi 1:1") == "names_no_book: Rashi 1:1"
 }
 
+const commentators: [WorkName; 5] = ["Ramban", "Rashbam", "Ibn Ezra", "Bekhor Shor", "Targum"]
+
+fn with_commentators() -> Library {
+  var tables = samples.tanakh()
+  for name in commentators {
+    tables.works.put(name, Work { name, abbreviations: [], chapters: none, is_commentary: true })
+  }
+
+  tables
+}
+
+test "a ram isn't Ramban, and Ibn Ezra isn't Ezra" {
+  tables = with_commentators()
+  expect references(tables, each("He saw a ram (Gen 2:13)", "The Ram, Gen 2:13"))
+    == ["Genesis 2:13"]
+  expect references(tables, "Ramb. on Gen 2:13") == ["Ramban on Genesis 2:13"]
+  expect scan(tables, each("Ibn Ezra 1089-1167", "Ibn Ezra 2")) == Scan {}
+  expect scan(tables, "Rash. on Gen 1:1").problems.map(it => (it.written, it.message))
+    == [("Rash. on Gen 1:1", "This could be Rashbam or Rashi.")]
+}
+
 test "a verse word after a chapter's number means what a colon does" {
   expect read(each("Gen 6v8", "gen 6 V.8", "Gen 6,\nverse 8", "Gen 6, verse\n8a")) == "genesis 6:8"
   expect read("Gen 1, vv. 26ff; 2 verse 4, 6") == "genesis 1:26ff | genesis 2:4 | genesis 2:6"
