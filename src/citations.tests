@@ -141,6 +141,34 @@ test "a ram isn't Ramban, and Ibn Ezra isn't Ezra" {
     == [("Rash. on Gen 1:1", "This could be Rashbam or Rashi.")]
 }
 
+test "the start of a commentator's name is theirs just if it has a capital and a preposition" {
+  tables = with_commentators()
+  all = ["Rashi"] + commentators.map(name => name[..])
+  for name in all {
+    expect scan(tables, "{name} {each("2", "1089-1167", "chapter 2")}") == Scan {}
+    expect references(tables, "{name.lower_ascii()} (Gen 1:1)") == ["{name} on Genesis 1:1"]
+    last_word = (name.find_last(' ') else -1) + 1
+    for size in last_word + 3..name.size {
+      start = name[..size]
+      for prose in [
+        "{start} (Gen 1:1)",
+        "{start}, Gen 1:1",
+        "{start.lower_ascii()} (Gen 1:1)",
+        "{start.lower_ascii()} to Gen 1:1",
+      ] {
+        expect (prose, references(tables, prose)) == (prose, ["Genesis 1:1"])
+      }
+
+      cited = "{start}. on Gen 1:1"
+      if all.count(other => other.starts_with(start)) == 1 {
+        expect references(tables, cited) == ["{name} on Genesis 1:1"]
+      } else {
+        expect scan(tables, cited).problems.map(it => it.code) == [:ambiguous_name]
+      }
+    }
+  }
+}
+
 test "a verse word after a chapter's number means what a colon does" {
   expect read(each("Gen 6v8", "gen 6 V.8", "Gen 6,\nverse 8", "Gen 6, verse\n8a")) == "genesis 6:8"
   expect read("Gen 1, vv. 26ff; 2 verse 4, 6") == "genesis 1:26ff | genesis 2:4 | genesis 2:6"
