@@ -80,7 +80,7 @@ A write to the tables, groups or notes that repeats an `Idempotency-Key` header 
 | `Gen 1:1, 3; 2:4` | A list. A number after a comma or "and" is another verse |
 | `2 Sam 3:4`, `II Sam. 3:4`, `Obadiah 15`, `Obadiah, v. 15` | In a book of one chapter, a lone number is a verse, unless it follows "chapter" |
 | `Gen. Rab. 3:6` | A commentary's section, and the verses that it's linked to |
-| `Rashi on Gen 1:1` | That verse, and any others that the comment is linked to |
+| `Rashi on Gen 1:1` | That verse, and any others that the comment is linked to. A name that's cut down needs its capital and the "on" |
 
 Names may be in Hebrew, but numbers have to be digits. A note shows how its citations were read.
 A "verse 5" anywhere else isn't a citation, as in "Genesis, verse 5" or "Gen 1:1 and verse 5". Nor is

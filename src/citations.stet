@@ -113,10 +113,11 @@ fn Mention.is_full_name(self) -> Bool {
 // A period after any other name may only say that it's short.
 fn Mention.ends_sentence(self) -> Bool { @has_period and @is_full_name() }
 
-// Returns its id if it's a commentary that's cited by a book's verses.
-fn Mention.as_commentator(self) -> Text? {
-  if @works is [(id, work)] and work.chapters is none { id } else { none }
-}
+// Whether it's written as the rabbi gave it, and isn't cut down.
+fn Mention.is_listed_name(self) -> Bool { @works.any(((_, work)) => work.names().has(@name)) }
+
+// Whether it can only mean a commentary that's cited by a book's verses.
+fn Mention.is_commentator(self) -> Bool { @works.all(((_, work)) => work.chapters is none) }
 
 // The one work that a citation's numbers are in.
 data Cited { id: Text, name: Text, chapters: Chapters, commentator: Text? }
@@ -151,6 +152,12 @@ fn Source.read_citation(self, start: Size, edit found: Scan) -> Size? {
 
   mention = @cited_work_at(start) else return @read_unknown_name(start, edit found)
   point = try @point_after(mention)
+
+  // Pass over the whole name, or "Ibn Ezra 1089-1167" would go on to cite Ezra.
+  if mention.is_commentator() and point.minor is none {
+    return if @is_list { none } else { start + without_lead_in(@tokens[start..mention.next]).size }
+  }
+
   if not @is_citation(start, mention, point) { return none }
 
   [(id, work)] = mention.works else {
@@ -160,7 +167,6 @@ fn Source.read_citation(self, start: Size, edit found: Scan) -> Size? {
   }
 
   chapters = work.chapters else {
-    if point.minor is none { return none }
     message = "Name the book too, as in {work.name} on Genesis 1:1."
     found.problems.push(@problem(start, point.next, :names_no_book, message))
     return point.next
@@ -201,20 +207,25 @@ fn Source.cited_work_at(self, start: Size) -> Mention? {
   claim result is not some(mention) or @tables.has_works(mention.works)
 
   direct = @mention_at(start, before_number: true)
-  if direct is some(mention) and mention.as_commentator() is none { return direct }
+  if direct is some(mention) and not mention.is_commentator() { return direct }
   @book_after_commentator(start) else direct
 }
 
+// If the commentator's name fits several, the mention's `works` are those.
 fn Source.book_after_commentator(self, start: Size) -> Mention? {
   first = try @mention_at(start, before_number: false)
-  commentator = try first.as_commentator()
-  if first.ends_sentence() { return none }
+  if not first.is_commentator() or first.ends_sentence() { return none }
   has_preposition = (try @tokens.get(first.next)).is_one_of(["on", "to", "al", "על"])
   if not has_preposition and @tokens[first.next - 1].key == "." { return none }
+
+  // The ram of "a ram (Gen 22:13)" isn't short for Ramban.
+  may_be_short = has_preposition and not unicode.is_lower(@tokens[start].first_char)
+  if not may_be_short and not first.is_listed_name() { return none }
 
   book =
     try @mention_at(if has_preposition { first.next + 1 } else { first.next }, before_number: true)
   if book.works.any(((_, work)) => work.is_commentary) { return none }
+  [(commentator, _)] = first.works else return Mention { ..book, works: first.works }
   Mention { ..book, commentator }
 }
 

@@ -24,7 +24,7 @@ pub fn Work.is_same_kind(self, other: Work) -> Bool {
   @is_commentary == other.is_commentary and (@chapters is none) == (other.chapters is none)
 }
 
-fn Work.names(self) -> List<Name> {
+pub fn Work.names(self) -> List<Name> {
   ([@name] + @abbreviations).filter_map(spelling => Name.read(spelling))
 }
 
