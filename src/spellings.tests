@@ -204,3 +204,32 @@ test "a sentence is read the same after one that ends in a work's full name" {
   text = "We finished {name}. {second}"
   expect (text, meaning(tables, text)) == (text, meaning(tables, second))
 }
+
+type Length = Int where 1 <= it <= 3
+type Sentences = List<(Bool, Length)> where it.size <= 4
+
+test "a citation is an aside just if its own sentence says so" (seed: u64, sentences: Sentences) {
+  var author = Author { rng: random.stream(seed, 0), work: works[0] }
+  var text = "", expected = List<Bool>()
+  for (is_aside, length) in sentences {
+    if is_aside {
+      text.add(author.word(["cf. ", "cf ", "e.g., ", "see also ", "see also:\n\n"]))
+    }
+
+    (open, close) = [("", ""), ("(", ")"), ("[", "]"), ("*", "*")][author.rng.below(4)]
+    text.add(open)
+    for at in 0..length {
+      if at > 0 {
+        text.add(author.pick([", ", "; ", ";\n", " and ", " or ", ", and also "]))
+      }
+
+      text.add(author.pick(["Gen 1:1", "Ex. 2", "Rashi on Gen 1:2-3", "Obad. v. 3"]))
+      expected.push(is_aside)
+    }
+
+    text.add(close + author.pick([". ", " says so. ", "\n\n", "\r\n\r\n"]))
+  }
+
+  expect (text, citations.scan(samples.tanakh(), text).citations.map(it => it.is_aside))
+    == (text, expected)
+}
