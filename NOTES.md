@@ -46,6 +46,8 @@
   but not of a note on their passage that's dated before their own.
 - A note's replies are listed oldest first, and `GET /notes` newest first. A `from` that isn't a cursor
   gets the first part of a list, except on a page, where it gets 400.
+- An aside, after "cf.", "e.g." or "see also", lasts as long as its list of citations, and not past a
+  closing bracket, a dash or a blank line.
 - A note needn't cite anything. Unless it's a reply, it's then on no page.
 - A range stays within one book, and a reading cites books and not commentaries.
 - A lone "2:4" with no name before it isn't a citation. Nor is "Tuesday 7:30 pm".

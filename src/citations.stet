@@ -38,6 +38,7 @@ pub fn scan(tables: Library, text: Str) -> Scan {
   while at < source.tokens.size {
     invariant are_possible(tables, found.citations)
 
+    is_aside = is_aside and not source.leaves_paragraph(at)
     count = found.citations.size
     if source.read_citation(at, edit found) is some(end) {
       for edit citation in found.citations[count..] { citation.is_aside = is_aside }
@@ -143,7 +144,15 @@ fn Source.opens_aside(self, at: Size) -> Bool {
 fn Source.continues_aside(self, at: Size) -> Bool {
   token = @tokens[at]
   if token.key == "." { return at >= 1 and @opens_aside(at - 1) }
-  token.is_one_of([",", ";", ":", "and", "&", "also", "*", "_"])
+  token.is_one_of([",", ";", ":", "and", "&", "or", "also", "*", "_", "(", "["])
+}
+
+// Whether a blank line comes before this token, and not just after a heading such as "See also:".
+fn Source.leaves_paragraph(self, at: Size) -> Bool {
+  previous = @tokens.get(at - 1) else return false
+  @text[previous.end..@tokens[at].start].count("\n") > 1
+    and previous.key != ":"
+    and not @opens_aside(at - 1)
 }
 
 // Reads the citation that begins here, if one does, and returns where it ends.
