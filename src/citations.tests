@@ -31,6 +31,12 @@ test "a citation is found in prose, however its book is written" {
   expect read("Obadiah 15-17, 21 and Obad 1:3") == "obadiah 1:15-17 | obadiah 1:21 | obadiah 1:3"
 }
 
+test "a Hebrew name is read with a keyboard's apostrophe, or with a maqaf" {
+  expect read("ברא' 1:26") == "genesis 1:26"
+  expect read("ברא' 1:99") == "no_such_verse: ברא' 1:99"
+  expect read("Shir ha\u{05be}Shirim 2:1") == "song 2:1"
+}
+
 fn with_chronicles(abbreviation: WorkName) -> Library {
   var tables = samples.tanakh()
   work = Work { name: "2 Chronicles", abbreviations: [abbreviation], chapters: [17, 18] }
