@@ -37,6 +37,23 @@ test "a Hebrew name is read with a keyboard's apostrophe, or with a maqaf" {
   expect read("Shir ha\u{05be}Shirim 2:1") == "song 2:1"
 }
 
+test "a name is the same whichever geresh, gershayim or hyphen the rabbi and the member type" {
+  (name, marks): (Text, List<Text>) = each(
+    ("דב#", ["\u{05f3}", "'", "’"]),
+    ("דב# הימ# ב#", ["\u{05f3}", "'", "’"]),
+    ("דה#ב", ["\u{05f4}", "\"", "”"]),
+    ("דברי#הימים", ["\u{05be}", "-", "‐", "‑", " "]),
+  )
+  for listed in marks {
+    tables = with_chronicles(name.replace("#", listed))
+    for typed in marks {
+      text = "{name.replace("#", typed)} 1:2; 2"
+      expect (listed, text, references(tables, text))
+        == (listed, text, ["2 Chronicles 1:2", "2 Chronicles 2"])
+    }
+  }
+}
+
 fn with_chronicles(abbreviation: WorkName) -> Library {
   var tables = samples.tanakh()
   work = Work { name: "2 Chronicles", abbreviations: [abbreviation], chapters: [17, 18] }
