@@ -7,6 +7,8 @@ pub const max_tokens = 2 * max_words  // Each word may have a mark after it.
 // The fewest letters that a word can be cut down to, unless the rabbi lists the abbreviation.
 const stem_size = 3
 
+const inner_marks: [Str; 6] = [".", ",", "-", "‐", "‑", "\u{05be}"]  // The last is Hebrew's maqaf.
+
 // A name's words and numbers, without its case, accents and punctuation.
 pub data Name { words: List<Text> }
 
@@ -17,7 +19,7 @@ pub fn Name.of(parts: [Token]) -> Name? {
   for at, token in parts {
     if token.kind is :word | :number {
       words.push(token.key)
-    } else if at == 0 or parts[at - 1].kind is not :word or not token.is_one_of([".", ",", "-"]) {
+    } else if at == 0 or parts[at - 1].kind is not :word or not token.is_one_of(inner_marks) {
       return none
     }
   }

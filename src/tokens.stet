@@ -37,7 +37,7 @@ fn first_token(rest: Str, first_char: Char) -> (Kind, Str) {
     return (:number, unicode.split_prefix_where(rest, c => c.is_digit()).0)
   }
 
-  if unicode.is_letter(first_char) { return (:word, first_word(rest)) }
+  if unicode.is_letter(first_char) { return (:word, first_word(rest, first_char is 'א'..='ת')) }
   if first_char == '`' and rest[1..].find('`') is some(size) and not rest[1..size + 1].has('\n') {
     return (:literal, rest[..size + 2])
   }
@@ -47,11 +47,12 @@ fn first_token(rest: Str, first_char: Char) -> (Kind, Str) {
 
 const geresh = '\u{05f3}'  // It ends a Hebrew abbreviation.
 
-// An apostrophe belongs to a word if a letter follows it, as in Sh'mot.
-fn first_word(rest: Str) -> Str {
+// An apostrophe belongs to a word if a letter follows it, as in Sh'mot, or if it's typed for a
+// geresh.
+fn first_word(rest: Str, is_hebrew: Bool) -> Str {
   var end = 0
   for (at, c) in unicode.char_indices(rest) {
-    if unicode.is_letter(c) or is_accent(c) or c == geresh {
+    if unicode.is_letter(c) or is_accent(c) or c == geresh or (is_hebrew and c is '\'' | '’') {
       end = at + c.utf8_size()
     } else if at > end or not is_apostrophe(c) {
       break
@@ -63,7 +64,7 @@ fn first_word(rest: Str) -> Str {
 
 // People type all of these for an alef, an ayin or the gershayim of an acronym.
 fn is_apostrophe(c: Char) -> Bool {
-  c is '\'' | '’' | '‘' | '`' | '"' | '\u{05f4}' | '\u{05f3}' | 'ʼ' | 'ʾ' | 'ʿ'
+  c is '\'' | '’' | '‘' | '`' | '"' | '”' | '\u{05f4}' | '\u{05f3}' | 'ʼ' | 'ʾ' | 'ʿ'
 }
 
 // This includes Hebrew's vowel points.
