@@ -107,6 +107,19 @@ def list_largest_notes(author, answerer):
         assert len(call(author, "GET", f"{path}?limit=100", label=f"the largest {field}")[field]) == 100
 
 
+def pass_over_notes(author, other):
+    """The author's one note is about 9,800 linked sections. The other's million citations miss them."""
+    call(author, "POST", "/notes", {"text": "Gen 1-49"}, 201)
+    wanted = call(other, "POST", "/notes", {"text": "Gen. Rab. 98:100"}, 201)["id"]
+    missing = {"text": "Gen. Rab. 100:100" + ",100" * 199}
+    with ThreadPoolExecutor(8) as pool:
+        list(pool.map(lambda _: call(other, "POST", "/notes", missing, 201)["id"], range(5_000)))
+    began = time.monotonic()
+    for_author = call(author, "GET", "/notices", label="notices past a million citations")["notices"]
+    assert [notice["note"]["id"] for notice in for_author] == [wanted]
+    assert time.monotonic() - began < 4, "comparing each citation with each section takes over 10 s"
+
+
 def read_page(member):
     entries, query = [], ""
     while True:
@@ -139,6 +152,7 @@ def main():
         for label, member in [("the widest author's notices", rabbi), ("a busy author's notices", authors[0])]:
             assert len(call(member, "GET", "/notices?limit=100", label=label)["notices"]) == 100
         list_largest_notes(rabbi, authors[0])
+        pass_over_notes(join(rabbi, "wide"), join(rabbi, "prolific"))
 
         server.terminate()
         assert server.wait(30) == 0
