@@ -107,6 +107,13 @@ def list_largest_notes(author, answerer):
         assert len(call(author, "GET", f"{path}?limit=100", label=f"the largest {field}")[field]) == 100
 
 
+def get_within(seconds, member, path, label):
+    began = time.monotonic()
+    reply = call(member, "GET", path, label=label)
+    assert time.monotonic() - began < seconds, f"{label} took over {seconds} s"
+    return reply
+
+
 def pass_over_notes(author, other):
     """The author's one note is about 9,800 linked sections. The other's million citations miss them."""
     call(author, "POST", "/notes", {"text": "Gen 1-49"}, 201)
@@ -114,10 +121,19 @@ def pass_over_notes(author, other):
     missing = {"text": "Gen. Rab. 100:100" + ",100" * 199}
     with ThreadPoolExecutor(8) as pool:
         list(pool.map(lambda _: call(other, "POST", "/notes", missing, 201)["id"], range(5_000)))
-    began = time.monotonic()
-    for_author = call(author, "GET", "/notices", label="notices past a million citations")["notices"]
-    assert [notice["note"]["id"] for notice in for_author] == [wanted]
-    assert time.monotonic() - began < 4, "comparing each citation with each section takes over 10 s"
+    notices = get_within(4, author, "/notices", "notices past a million citations")["notices"]
+    assert [notice["note"]["id"] for notice in notices] == [wanted]
+
+
+def read_scattered_page(rabbi):
+    """Three groups read a verse that 4,999 separate sections explain. The million citations miss those too."""
+    links = [{"from": f"Gen. Rab. {n // 100 + 1}:{n % 100 + 1}", "to": "Gen 50:30"} for n in range(1, 9_999, 2)]
+    call(rabbi, "PUT", "/commentaries/rabbah/links", {"links": links}, 204)
+    for name in "ABC":
+        group = call(rabbi, "POST", "/groups", {"name": name, "private": False, "members": ["rabbi"]}, 201)
+        call(rabbi, "PUT", f"/groups/{group['id']}/schedule/2027-06-01", {"reading": "Gen 50:30"})
+    page = get_within(12, rabbi, "/page?week=2027-06-01", "a page past a million citations")
+    assert [entry["note"]["text"] for entry in page["entries"][:1]] == ["Gen. Rab. 98:100"]
 
 
 def read_page(member):
@@ -153,6 +169,7 @@ def main():
             assert len(call(member, "GET", "/notices?limit=100", label=label)["notices"]) == 100
         list_largest_notes(rabbi, authors[0])
         pass_over_notes(join(rabbi, "wide"), join(rabbi, "prolific"))
+        read_scattered_page(rabbi)
 
         server.terminate()
         assert server.wait(30) == 0
