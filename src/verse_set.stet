@@ -97,3 +97,11 @@ test "a set counts as a plain list of its verses does" (
 
   expect set.count_in(Span { start, end }) == count
 }
+
+// With no time limit of its own, a test is held to the same count of steps on any machine.
+test "it's quick to count a span's verses, however many pieces the set is in" {
+  set = VerseSet.of(List.filled_by(50_000, at => Span { start: 2 * at, end: 2 * at + 1 }))
+  for (start, end, count) in [(1, 2, 0), (99_998, 99_999, 1), (1, 100_000, 49_999)] {
+    for _ in 0..100_000 { expect set.count_in(Span { start, end }) == count }
+  }
+}
