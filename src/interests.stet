@@ -1,13 +1,19 @@
 // The passages that one author has written about, and which of their notes came first on each.
 import ./library { Library, Passage, Volume }
+import ./marks { Mark, Marks }
 import ./verse_set { VerseSet }
-import ./verses { Chapters, Span }
+import ./verses { Chapters }
 
-pub type Interests { volumes: Map<Volume, Marks> }
+pub type Interests { volumes: Map<Volume, Marked> }
 
-// `spans` pairs some verses with the number of a note that's about them, in order of that number.
-// `cited` is the verses that the notes cite themselves, and not by a link.
-type Marks { chapters: Chapters, spans: List<(Size, Span)> = [], cited: VerseSet = VerseSet.of([]) }
+// `cited` is the verses that the notes cite themselves, and not by a link. `in_order` has the marks
+// in order of their numbers, as of the last `put_in_order`.
+type Marked {
+  chapters: Chapters,
+  marks: List<Mark> = [],
+  cited: VerseSet = VerseSet.of([]),
+  in_order: Marks = :empty,
+}
 
 // `subject_of` gives the subject of each of `count` notes, which are numbered from the oldest.
 pub fn Interests.of(
@@ -65,34 +71,43 @@ fn Interests.with_subject(
 }
 
 fn Interests.with_links(take self, tables: Library) -> Interests {
+  @put_in_order()
   @add_linked(tables, @verses_explained(tables))
   @add_linked(tables, @sections_explaining(tables))
   self
 }
 
-// A passage that earlier notes cover can never come first. Leaving it out keeps the marks no more
+// A passage that earlier notes cover can never come first. Leaving it out keeps these marks no more
 // than the volume's verses, however much the author has written.
 fn Interests.add_cited(edit self, tables: Library, number: Size, passage: Passage) {
-  edit marks = @volumes.get_or_insert_by(passage.volume(), () => Marks {
+  edit marked = @volumes.get_or_insert_by(passage.volume(), () => Marked {
     chapters: tables.chapters(passage.work),
   })
 
-  span = passage.range.span(marks.chapters)
-  if marks.cited.count_in(span) == span.size() { return }
-  marks.spans.push((number, span))
-  marks.cited.add(span)
+  span = passage.range.span(marked.chapters)
+  if marked.cited.count_in(span) == span.size() { return }
+  marked.marks.push(Mark { number, span })
+  marked.cited.add(span)
 }
 
 fn Interests.add_linked(edit self, tables: Library, numbered: [(Size, Passage)]) {
+  if numbered.is_empty() { return }
   for (number, passage) in numbered {
-    edit marks = @volumes.get_or_insert_by(passage.volume(), () => Marks {
+    edit marked = @volumes.get_or_insert_by(passage.volume(), () => Marked {
       chapters: tables.chapters(passage.work),
     })
 
-    marks.spans.push((number, passage.range.span(marks.chapters)))
+    marked.marks.push(Mark { number, span: passage.range.span(marked.chapters) })
   }
 
-  for _, edit marks in @volumes { marks.spans.sort_by_int(((number, _)) => number) }
+  @put_in_order()
+}
+
+fn Interests.put_in_order(edit self) {
+  for _, edit marked in @volumes {
+    marked.marks.sort_by_int(mark => mark.number)
+    marked.in_order = Marks.of(marked.marks)
+  }
 }
 
 // A note on a commentary is also about the verses that it explains.
@@ -133,7 +148,6 @@ pub fn Interests.first_on(self, passages: [Passage]) -> Size? {
 }
 
 fn Interests.first_in(self, volume: Volume, passage: Passage) -> Size? {
-  marks = try @volumes.get(volume)
-  span = passage.range.span(marks.chapters)
-  (try marks.spans.first_where(((_, marked)) => marked.shared_with(span) > 0)).0
+  marked = try @volumes.get(volume)
+  marked.in_order.first_on(passage.range.span(marked.chapters))
 }

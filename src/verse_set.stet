@@ -1,11 +1,16 @@
 // Any set of one book's verses, such as a reading that's in several pieces.
 import ./verses { Span }
 
-pub type VerseSet { spans: List<Span> }
+// `before` has, for each span, how many verses are in those before it.
+pub type VerseSet { spans: List<Span>, before: List<Int> }
   // No verse is in two spans, so none is counted twice.
   claim every i in 0..@spans.size {
     every j in i + 1..@spans.size { @spans[i].end <= @spans[j].start }
   }
+  claim every span in @spans { span.start < span.end }
+  claim @before.size == @spans.size
+    and every i in 0..@spans.size { @before[i] == @spans[..i].sum(span => span.size()) }
+  claim every i in 0..@spans.size { 0 <= @before[i] <= @spans[i].start }
 
 pub spec fn any_has(spans: [Span], at: Int) -> Bool {
   any span in spans { span.has(at) }
@@ -17,7 +22,7 @@ pub fn VerseSet.of(pieces: [Span]) -> VerseSet {
   claim every at: Int { result.has(at) == any_has(pieces, at) }
 
   sorted = pieces.sorted_by(piece => piece.start)
-  var set = VerseSet { spans: [] }
+  var set = VerseSet { spans: [], before: [] }
   for done, piece in sorted {
     invariant every at: Int { set.has(at) == any_has(sorted[..done], at) }
 
@@ -35,11 +40,25 @@ fn VerseSet.add_at_end(edit self, piece: Span) {
   if @spans.last() is some(last) and piece.start <= last.end {
     @spans[@spans.size - 1].end = max(last.end, piece.end)
   } else if piece.size() > 0 {
+    @before.push(@size())
     @spans.push(piece)
   }
 }
 
-pub fn VerseSet.add(edit self, span: Span) { @spans = VerseSet.of(@spans + [span]).spans }
+fn VerseSet.size(self) -> Int {
+  claim result == @spans.sum(span => span.size())
+
+  last = @spans.last() else return 0
+  @before[@spans.size - 1] + last.size()
+}
+
+pub fn VerseSet.add(edit self, span: Span) { self = VerseSet.of(@spans + [span]) }
+
+pub fn VerseSet.union(self, other: VerseSet) -> VerseSet {
+  claim every at: Int { result.has(at) == (@has(at) or other.has(at)) }
+
+  VerseSet.of(@spans + other.spans)
+}
 
 // Counts the verses of `span` that are in the set.
 pub fn VerseSet.count_in(self, span: Span) -> Int {
@@ -47,7 +66,47 @@ pub fn VerseSet.count_in(self, span: Span) -> Int {
   claim result == range_list(0, span.end).count(at => @has(at) and span.has(at))
 
   proof counts_add_up(@spans, span)
-  @spans.sum(own => own.shared_with(span))
+  proof count_by_ends(@spans, span)
+  max(@count_below(span.end) - @count_below(span.start), 0)
+}
+
+spec fn below(spans: [Span], end: Int) -> Int {
+  spans.sum(own => max(min(own.end, end) - own.start, 0))
+}
+
+fn VerseSet.count_below(self, end: Size) -> Int {
+  claim result == below(@spans, end)
+  claim 0 <= result <= end
+  claim never panics
+
+  at = @spans.partition_point(own => own.end <= end)
+  proof count_up_to(@spans, at, end)
+  own = @spans.get(at) else return @size()
+  @before[at] + max(end - own.start, 0)
+}
+
+// The spans before `at` count in full, and those after it don't count at all.
+proof fn count_up_to(spans: [Span], at: Int, end: Int) {
+  require 0 <= at <= spans.size
+  require every i in 0..at { spans[i].end <= end }
+  require every i in at + 1..spans.size { end <= spans[i].start }
+  claim below(spans, end)
+    == spans[..at].sum(own => own.size()) + below(spans[at..min(at + 1, spans.size)], end)
+
+  if not spans.is_empty() {
+    count_up_to(spans[..spans.size - 1], min(at, spans.size - 1), end)
+  }
+}
+
+proof fn count_by_ends(spans: [Span], span: Span) {
+  claim if span.start <= span.end {
+    spans.sum(own => own.shared_with(span)) == below(spans, span.end) - below(spans, span.start)
+  } else {
+    spans.sum(own => own.shared_with(span)) == 0
+      and below(spans, span.end) <= below(spans, span.start)
+  }
+
+  if not spans.is_empty() { count_by_ends(spans[..spans.size - 1], span) }
 }
 
 proof fn counts_add_up(spans: [Span], span: Span) {
