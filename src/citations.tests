@@ -182,11 +182,13 @@ test "the start of a commentator's name is theirs just if it has a capital and a
         expect (prose, references(tables, prose)) == (prose, ["Genesis 1:1"])
       }
 
-      cited = "{start}. on Gen 1:1"
-      if all.count(other => other.starts_with(start)) == 1 {
-        expect references(tables, cited) == ["{name} on Genesis 1:1"]
-      } else {
-        expect scan(tables, cited).problems.map(it => it.code) == [:ambiguous_name]
+      for place in ["1:1", "1"] {
+        cited = "{start}. on Gen {place}"
+        if all.count(other => other.starts_with(start)) == 1 {
+          expect references(tables, cited) == ["{name} on Genesis {place}"]
+        } else {
+          expect scan(tables, cited).problems.map(it => it.code) == [:ambiguous_name]
+        }
       }
     }
   }
