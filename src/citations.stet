@@ -163,7 +163,7 @@ fn Source.read_citation(self, start: Size, edit found: Scan) -> Size? {
   point = try @point_after(mention)
 
   // Pass over the whole name, or "Ibn Ezra 1089-1167" would go on to cite Ezra.
-  if mention.is_commentator() and point.minor is none {
+  if mention.works.size == 1 and mention.is_commentator() and point.minor is none {
     return if @is_list { none } else { start + without_lead_in(@tokens[start..mention.next]).size }
   }
 
