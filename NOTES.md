@@ -6,8 +6,12 @@
   "Gen 1:26 to 2, verse 3" ends at 2:3, but "Gen 1:1 to 2, verse 3" ends at 1:2 unless it says
   "chapter 2". That doesn't apply to a citation that begins as "Gen 1, verse 1" does, whose later
   "2, verse 3" is always 2:3, unless its line ends at the 2.
+- **Is "Gen 1:1 to Gen 6:8" a range?** Taken as yes in a reading or a link, and in a note only after
+  "from", since "Compare Gen 1:27 to Gen 2:7" is two citations. The cost is that "the shift from
+  Gen 1:27 to Gen 2:7" is a range.
 - **May a list go on with "chapter", as in "Gen 1:1 and chapter 2, verse 4"?** Taken as no, since
-  only a range's far end was asked for. That has one citation, Genesis 1:1.
+  only a range's far end was asked for. That has one citation, Genesis 1:1, and is saved even if the
+  rest is impossible.
 - **Is the rabbi outside a private group?** Taken as yes, unless they're one of its members. The
   rabbi sees its name, members and schedule, but not its notes, and can't add anyone to it later.
 - **Does "outside it" mean people or pages?** Taken as people. A member of a private group sees its
@@ -19,6 +23,14 @@
 - **Is a name that isn't in the tables an impossible citation?** Taken as yes, within README.md's
   limits, so that a typo doesn't silently keep a note off its pages. The cost is that "Berakhot 1:1"
   needs backticks until the rabbi adds that work.
+- **Should a Hebrew name that isn't in the tables be returned?** Taken as no, since Hebrew has no
+  capitals to tell it from any other word. So "בראשת 1:1" cites nothing, and nor does "בבראשית 1:1",
+  with its prefix, unless the rabbi lists that form.
+- **May the only rabbi close their own account?** Taken as yes. Nobody can then invite or change the
+  tables until the operator adds another, as README.md says.
+- **Should a member's notes have a limit on their total size?** Taken as no, since members are invited.
+  One who fills every limit takes up 2 GB of memory and adds about a second to others' pages. Barring
+  them leaves their notes, and if they close their account, other writes wait about two seconds.
 - **Does the time that a reply takes count as a hint of a private note?** Taken as no. `GET /notes`, a
   note's replies and the notices pass over the notes that their caller may not see, at about a
   microsecond each.
@@ -51,6 +63,9 @@
 - A note needn't cite anything. Unless it's a reply, it's then on no page.
 - A range stays within one book, and a reading cites books and not commentaries.
 - A lone "2:4" with no name before it isn't a citation. Nor is "Tuesday 7:30 pm".
+- A list goes on over a line break, so the "2." of a numbered list joins a citation that ends in a
+  comma or a semicolon. It stops at a number before "am" or "pm", in any case.
+- A whole chapter's number comes right after its name, so "*Genesis* 3" and "Genesis (3)" cite nothing.
 - A citation in words may run over a line break, but not past the end of a sentence, as in
   "Genesis 6. Verse 8", "Genesis. Chapter 3" or "Rashi. On Gen 1:1". But "Amos. 1:1" is a citation.
 - The reference of "Gen 1:26 to chapter 2" ends at the table's last verse, as in Genesis 1:26-2:25. It

@@ -10,7 +10,8 @@ page of the discussions that overlap their groups' readings, from this year or a
     RABBI_NAME=rabbi RABBI_PASSWORD='a long password' TIME_ZONE=America/New_York tmp/main
 
 It listens on `HOST` and `PORT` (127.0.0.1:8080), and keeps its data in the folder `DATA` (data).
-The rabbi's account is made at the first start. `TIME_ZONE` (UTC) says when a new week begins.
+The rabbi's account is made at the first start. If it's closed or its password is lost, start with a
+new `RABBI_NAME`, which adds another rabbi. `TIME_ZONE` (UTC) says when a new week begins.
 
 This session needs curl and python3:
 
@@ -89,8 +90,9 @@ a "chapter 2" later in a list, so write "Genesis 1, verse 1; 2, verse 4".
 A note, a reading or a link with an impossible citation gets 422 and isn't saved. `corrections` lists
 each mistake, with its `field`, what was `written`, the character that it's `at`, a `code` and a
 `message`. An unknown name before a chapter and verse, as in "Genisis 1:1", is a mistake too, but only
-before the form with a colon: "Genisis 1, verse 1" is left as prose. So are the numbers after one of
-these words, in any case, unless it names a work in the tables:
+if it has a capital and comes just before the form with a colon. "Genisis 1, verse 1", "Genisis (1:1)"
+and a misspelled Hebrew name are left as prose. So are the numbers after one of these words, in any
+case, unless it names a work in the tables:
 
 > after, also, and, at, before, but, by, cf, chapter, compare, for, from, in, like, now, of, on, see,
 > since, so, then, to, unlike, until, verse, verses, with, yet
@@ -121,21 +123,24 @@ JSON, is only tested.
   are. So is the count of verses that it shares with a reading, where none counts twice.
 - Proved: the numbers of "1:26", "1.26" or "1, verse 26" are read as the same verse. A range from there
   to a later "28", or to "verse 28", "2:3" or "chapter 2, verse 3", is read with those two ends.
+  So is "1, verse 26 to 2, verse 3", where a number before a verse word is always a chapter.
 - Only tested: splitting text into words and numbers, finding a work's name and where a citation
-  begins, and passing the numbers on from there. So are whole chapters, "ff", lists and asides.
+  begins, and passing the numbers on from there. So are whole chapters, "ff", lists, asides,
+  long dashes and a far end that names its book.
 
 **Corrections**
 - Proved: a note gets 422 just if the reader finds a mistake in its title or its text, and no route
   saves such a note. Every citation of a new note is in the tables. A note with no mistake and up to
-  200 citations is accepted if it names no group and isn't a reply, so long as its author has room.
+  200 citations is accepted if it isn't a reply, and names no group or one that its author is in, so
+  long as they have room.
 - Only tested: that the reader notices each citation or misspelled name, and the return of a reading
   or a link that has a mistake.
 
 **Pages**
 - Proved: a page has each note that the member may see and that's on one of their groups' readings for
   that week, from any year, and no other. Its kind follows the three rules above, counted verse by
-  verse in the tables, through the rabbi's links. A new note's subject follows the rule above, and a
-  reply inherits all that its parent is about.
+  verse in the tables, through the rabbi's links. A new note's subject follows the rule above, given
+  which citations were read as asides, and a reply inherits all that its parent is about.
 - Proved: the order is `close`, `passing` and `reply`, and newest first within each. Each part has just
   the notes between its two cursors, and `next` reads back as the place where it ended. So none is lost
   or repeated, unless a change to the readings or the tables moves it between two requests.
@@ -156,11 +161,14 @@ JSON, is only tested.
 - Proved, in src/privacy.stet: the notes that a member may not see make no difference to a note, a
   list of notes or replies, a page or their notices, or to whether they may post or remove a note. That
   covers counts, order, cursors and refusals.
+- Proved: a note is for the group that its author named, and if that's private, for nobody else. One
+  that names no group is for everyone, unless it answers a private note.
 - Proved: no route can change whether a group is private, let an outsider add to a private group or
   write for any group, save a private group's note for a wider audience, or take a reply to such a note
   out of its group.
 - Only tested: that the other routes, and the few lines of each handler around those proofs, give away
-  nothing of a private note, and that a private group's name and schedule are hidden.
+  nothing of a private note, and that a private group's name and schedule are hidden. So is that a
+  group is made private when the rabbi asks, and that someone who leaves or is removed is taken out.
 - Not hidden: a list takes slightly longer for each private note that it passes over. A member's limit
   of 10,000 notes counts their own in a group that they've left.
 
@@ -168,6 +176,7 @@ JSON, is only tested.
 - Proved of every route, and checked on every write: only the rabbi changes the tables and schedules,
   adds a group or invites. Only its author adds or removes a note, and nobody alters one.
 - Checked on every write: the limit of 10,000 notes.
+- Only tested: who may add someone to an open group, or remove someone from any group.
 
 Accounts, surviving a crash and requests that race are only tested. Generated passages are written with
 colons and in words, and have to be read as the verses that were meant. Pages, notices and lists are
