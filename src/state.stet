@@ -157,8 +157,8 @@ pub State is saved_state.Stored {
         if before.notes.row(id) is none
             and notes.row(id) is some(stored)
             and inside(stored) is some(new) {
-          citations.scan(before.library, new.title else "").problems.is_empty()
-            and citations.scan(before.library, new.text).problems.is_empty()
+          has_no_mistake(before.library, new.title else "")
+            and has_no_mistake(before.library, new.text)
         }
       }
     }
@@ -228,6 +228,10 @@ fn keep_members_rules(before: State, after: State, edit tx: Tx) {
     note_count <= 10_000,
     message: "You have too many notes.",
   )
+}
+
+spec fn has_no_mistake(tables: Library, text: Str) -> Bool {
+  if citations.scan(tables, text) returns found { found.problems.is_empty() }
 }
 
 fn is_in(tables: Library, passage: Passage) -> Bool {
