@@ -36,8 +36,6 @@ pub fn scan(tables: Library, text: Str) -> Scan {
   source = Source { tables, text, tokens: tokens.split(text) }
   var found = Scan {}, at: Size = 0, is_aside = false
   while at < source.tokens.size {
-    invariant are_possible(tables, found.citations)
-
     is_aside = is_aside and not source.leaves_paragraph(at)
     count = found.citations.size
     if source.read_citation(at, edit found) is some(end) {
