@@ -123,7 +123,7 @@ JSON, is only tested.
   are. So is the count of verses that it shares with a reading, where none counts twice.
 - Proved: the numbers of "1:26", "1.26" or "1, verse 26" are read as the same verse. A range from there
   to a later "28", or to "verse 28", "2:3" or "chapter 2, verse 3", is read with those two ends.
-  So is "1, verse 26 to 2, verse 3", where a number before a verse word is always a chapter.
+  So is "1, verse 26 to 2, verse 3", on one line, even where the 2 could be a later verse.
 - Only tested: splitting text into words and numbers, finding a work's name and where a citation
   begins, and passing the numbers on from there. So are whole chapters, "ff", lists, asides,
   long dashes and a far end that names its book.
