@@ -29,6 +29,11 @@ pub spec fn are_possible(tables: Library, citations: [Citation]) -> Bool {
   every citation in citations { tables.has_passage(citation.passage) }
 }
 
+// This is false of a text on which the reader panics or never ends.
+pub spec fn has_no_mistake(tables: Library, text: Str) -> Bool {
+  scan(tables, text) returns _ and if scan(tables, text) returns found { found.problems.is_empty() }
+}
+
 // Reads prose, which may have citations anywhere in it.
 pub fn scan(tables: Library, text: Str) -> Scan {
   claim are_possible(tables, result.citations)

@@ -23,6 +23,8 @@ pub fn Corrections.citations_in(
   field: Str,
   text: Str,
 ) -> List<Citation> {
+  claim @found.size > old @found.size or citations.has_no_mistake(tables, text)
+
   scan = citations.scan(tables, text)
   for problem in scan.problems { @add(field, problem) }
   scan.citations

@@ -6,7 +6,7 @@ import server/http { Created, Reply, Request, Response, SignedIn }
 import server/private_rows { Private }
 import server/verbs { Verbs }
 import ./access { Viewer }
-import ./citations { Citation }
+import ./citations { Citation, has_no_mistake }
 import ./corrections { Corrections }
 import ./feed { PageSize, Place }
 import ./library { Library, Passage }
@@ -155,6 +155,10 @@ pub fn review(
       and note.citations == title_scan.citations + text_scan.citations
       and note.subject == treatment.subject_of(title_scan.citations, text_scan.citations)
       and citations.are_possible(state.library, note.citations)
+  }
+
+  claim if succeeds and result is :accepted(_, _) {
+    has_no_mistake(state.library, new.title else "") and has_no_mistake(state.library, new.text)
   }
 
   // A reply is also about what the note that it answers is about, or has inherited.

@@ -4,7 +4,7 @@ import time { Date }
 import server/private_rows { Private }
 import server/saved_state { Tx }
 import server/store
-import ./citations
+import ./citations { has_no_mistake }
 import ./library { Library, Passage }
 import ./note { everyone, inside, Note, NoteIndexes }
 
@@ -228,10 +228,6 @@ fn keep_members_rules(before: State, after: State, edit tx: Tx) {
     note_count <= 10_000,
     message: "You have too many notes.",
   )
-}
-
-spec fn has_no_mistake(tables: Library, text: Str) -> Bool {
-  if citations.scan(tables, text) returns found { found.problems.is_empty() }
 }
 
 fn is_in(tables: Library, passage: Passage) -> Bool {
