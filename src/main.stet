@@ -26,7 +26,12 @@ import ./state { database, rabbi_role }
 
 // Apart from the store's own rules, nothing can look inside a note except through
 // `access.read_note`, whose claim says who may. That doesn't hide ids, counts or indexes.
-claim never uses private_rows.read_as except [access.read_note, state.State.rules]
+// `remove_note` opens one to make its stub, and returns nothing.
+claim never uses private_rows.read_as except [
+  access.read_note,
+  state.State.rules,
+  state.State.remove_note,
+]
 
 // Every route opens notes on behalf of the caller that the library signed in for that request, or
 // of the user that its change is made for.

@@ -65,3 +65,19 @@ fn add_works(edit index: store.Index<(Text, Text)>, audience: Text, note: Note) 
   for passage in note.subject { index.add((audience, passage.work)) }
   for passage in note.inherited { index.add((audience, passage.work)) }
 }
+
+// A note's place in its discussion, and what it passes down to its replies. It's all that's kept of
+// a removed note, so it has no author and no words.
+pub data Stub { reply_to: Text?, subject: List<Passage>, inherited: List<Passage> }
+
+pub fn Note.stub(self) -> Stub {
+  Stub { reply_to: @reply_to, subject: @subject, inherited: @inherited }
+}
+
+pub data StubIndexes { parent: store.Index<Text> }
+
+pub StubIndexes is store.Indexes<Text, Private<Stub>> {
+  fn add_keys(edit self, _id: Text, stored: Private<Stub>) {
+    if stored.read_for_index(@parent).reply_to is some(parent) { @parent.add(parent) }
+  }
+}

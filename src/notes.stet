@@ -253,7 +253,7 @@ fn inherited_by_reply(state: State, writer: Viewer, reply_to: Text?) -> List<Pas
 fn delete(caller: SignedIn<Text>, request: Request, id: Str) -> Response {
   database.write(request, caller, (state, tx) => {
     access.permit_removing(state, access.writer_for(tx), id)
-    state.notes.remove(id)
+    state.remove_note(id)
     http.empty(204)
   })
 }

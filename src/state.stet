@@ -6,7 +6,7 @@ import server/saved_state { Tx }
 import server/store
 import ./citations { has_no_mistake }
 import ./library { Library, Passage }
-import ./note { everyone, inside, Note, NoteIndexes }
+import ./note { everyone, inside, Note, NoteIndexes, Stub, StubIndexes }
 
 pub const rabbi_role = 1
 
@@ -38,6 +38,8 @@ pub type State {
   pub seats: store.Table<(Text, Text), Seat, store.InMemory, SeatIndexes> = store.Table(),
   pub readings: store.Table<(Text, Date), Reading> = store.Table(),  // by group and Sunday
   pub notes: store.Table<Text, Private<Note>, store.InMemory, NoteIndexes> = store.Table(),
+  // the removed notes that still have a note below them
+  pub stubs: store.Table<Text, Private<Stub>, store.InMemory, StubIndexes> = store.Table(),
   pub notices_seen: store.Table<Text, Moment> = store.Table(),  // by member
 }
 
@@ -67,6 +69,29 @@ pub fn State.notes_by(self, member_id: Str) -> List<Text> {
   @notes.all_with_key(it => it.author, member_id).keys()
 }
 
+// Whether any note or stub answers this one, whoever may see it.
+pub fn State.is_answered(self, id: Str) -> Bool {
+  @notes.count_by(it => it.parent, id) > 0 or @stubs.count_by(it => it.parent, id) > 0
+}
+
+// Leaves a stub if there's a note below it. Otherwise it also drops the stubs that were kept just
+// for its sake.
+pub fn State.remove_note(edit self, id: Str) {
+  stored = @notes.get(id) else return
+  @notes.remove(id)
+  if @is_answered(id) { return @stubs.put(id, stub_of(stored)) }
+
+  var above = copy look_inside(stored).reply_to
+  while above is some(parent) and not @is_answered(parent) and @stubs.get(parent) is some(stub) {
+    @stubs.remove(parent)
+    above = look_inside(stub).reply_to
+  }
+}
+
+fn stub_of(stored: Private<Note>) -> Private<Stub> {
+  Private(stored.owner, look_inside(stored).stub())
+}
+
 // Deletes what's left of a member who has closed their account. The library calls it as that
 // member.
 pub fn State.remove_member(edit self, edit tx: Tx, _member_id: Str) {
@@ -78,11 +103,12 @@ pub fn State.remove_member(edit self, edit tx: Tx, _member_id: Str) {
     seats: _,
     readings: _,
     notes: _,
+    stubs: _,
     notices_seen: _,
   } = self
 
   for group_id in @groups_of(tx.user_id) { @seats.remove((group_id, tx.user_id)) }
-  for id in @notes_by(tx.user_id) { @notes.remove(id) }
+  for id in @notes_by(tx.user_id) { @remove_note(id) }
   @notices_seen.remove(tx.user_id)
 }
 
@@ -100,11 +126,13 @@ pub State is saved_state.Stored {
       seats,
       readings: _,
       notes,
+      stubs: _,
       notices_seen: _,
     } = after
 
     keep_rabbis_rules(before, after, edit tx)
     keep_members_rules(before, after, edit tx)
+    keep_discussions_whole(before, after, edit tx)
 
     groups_are_fixed = groups.all_old_rows(before.groups, _ => false)
     kept_groups = tx.keeps_rule("a group stays private or open", groups_are_fixed)
@@ -230,6 +258,25 @@ fn keep_members_rules(before: State, after: State, edit tx: Tx) {
   )
 }
 
+fn keep_discussions_whole(before: State, after: State, edit tx: Tx) {
+  State { notes, stubs, .. } = after
+
+  leaves_stub = notes.all_changes(before.notes, (id, _, new) => {
+    new is not none or stubs.has(id) or not after.is_answered(id)
+  })
+
+  stub_stays =
+    stubs.all_changes(before.stubs, (id, _, new) => new is not none or not after.is_answered(id))
+  tx.guard_rule("a removed note has a stub while it has replies", leaves_stub and stub_stays)
+
+  stubs_are_true = stubs.all_changes(before.stubs, (id, _, new) => {
+    stub = new else return true
+    not notes.has(id) and before.notes.get(id) is some(stored) and stub == stub_of(stored)
+  })
+
+  tx.guard_rule("a stub has its note's last subject, place and audience", stubs_are_true)
+}
+
 fn is_in(tables: Library, passage: Passage) -> Bool {
   claim result == tables.has_passage(passage)
 
@@ -237,7 +284,7 @@ fn is_in(tables: Library, passage: Passage) -> Bool {
     and passage.range.fault(chapters) is none
 }
 
-// The claim in main.stet keeps everything but the rules from calling this.
-fn look_inside(stored: Private<Note>) -> read Note {
+// The claim in main.stet keeps everything but the rules and `remove_note` from calling this.
+fn look_inside<T>(stored: Private<T>) -> read T {
   stored.read(private_rows.read_as(stored.owner)) else panic("a row's owner may read it")
 }

@@ -35,7 +35,10 @@ fn sample() -> State {
 
 // Returns whether the rules let `user_id` make this edit. The rabbi's id is "rabbi".
 fn is_allowed(user_id: Str, make_edit: fn(edit State)) -> Bool {
-  before = sample()
+  is_allowed_on(sample(), user_id, make_edit)
+}
+
+fn is_allowed_on(before: State, user_id: Str, make_edit: fn(edit State)) -> Bool {
   role = if user_id == "rabbi" { rabbi_role } else { 0 }
   var after = copy before, tx = saved_state.fake_tx(user_id, Moment.epoch(), role)
   make_edit(edit after)
@@ -120,6 +123,48 @@ test "a reply to a private note stays in its group" {
     "ann",
     state => state.notes.put("new", note_by("ann", none, everyone, "first")),
   )
+}
+
+// Ann's first note is answered by a second, and that by a third.
+fn discussion() -> State {
+  var state = sample()
+  state.notes.put("second", note_by("ann", "private", "private", "first"))
+  state.notes.put("third", note_by("ann", "private", "private", "second"))
+  state
+}
+
+test "a removed note has a stub just while there's a note below it" {
+  var state = discussion()
+  for id in each(["first", "second"], ["second", "first"]) { state.remove_note(id) }
+  expect state.stubs.all().keys() == ["first", "second"]
+  expect is_allowed_on(state, "ann", after => after.remove_note("third"))
+  expect not is_allowed_on(state, "ann", after => after.stubs.remove(each("first", "second")))
+
+  state.remove_note("third")
+  expect state.stubs.size() == 0
+  expect not is_allowed_on(discussion(), "ann", after => after.notes.remove("second"))
+}
+
+test "closing an account leaves no stub of a discussion that nobody else joined" {
+  var state = discussion(), tx = saved_state.fake_tx("ann", Moment.epoch(), 0)
+  state.remove_member(edit tx, "ann")
+  expect state.notes.size() == 0 and state.stubs.size() == 0
+}
+
+test "a stub has its note's last subject, place and audience" {
+  stub = Stub { reply_to: "first", subject: [], inherited: [] }
+  expect is_allowed_on(discussion(), "ann", state => state.remove_note("second"))
+  expect not is_allowed_on(
+    discussion(),
+    "ann",
+    state => state.stubs.put("second", Private("private", stub)),
+  )
+
+  wrong = each(Private(everyone, stub), Private("private", Stub { ..stub, reply_to: none }))
+  expect not is_allowed_on(discussion(), "ann", state => {
+    state.remove_note("second")
+    state.stubs.put("second", wrong)
+  })
 }
 
 fn note_citing(work: Str, chapter: Int, verse: Int) -> Private<Note> {
