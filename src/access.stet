@@ -4,7 +4,8 @@ import error
 import server/http
 import server/private_rows { Private }
 import server/saved_state { Tx }
-import ./note { everyone, Note }
+import ./discussion { Distance, handed_down }
+import ./note { everyone, Note, Stub }
 import ./state { Group, rabbi_role, State }
 
 // The note with this id, if there is one and the member may see it. This is all that a reply to
@@ -15,9 +16,26 @@ pub spec fn visible(state: State, member_id: Text, id: Text) -> Note? {
   stored.read(private_rows.read_as(stored.owner))
 }
 
-// Whether the two differ only in notes that the member may not see.
+// The same for a note's place in its discussion, even if the note has been removed.
+pub spec fn visible_stub(state: State, member_id: Text, id: Text) -> Stub? {
+  if visible(state, member_id, id) is some(found) {
+    return Stub { reply_to: found.reply_to, subject: found.subject, inherited: found.inherited }
+  }
+
+  stored = try state.stubs.row(id)
+  if stored.owner != everyone and state.seats.row((stored.owner, member_id)) is none { return none }
+  stored.read(private_rows.read_as(stored.owner))
+}
+
+// Whether the two differ only in notes that the member may not see, and in stubs that aren't above
+// any that they may. A hidden reply can be all that keeps a stub.
 pub spec fn look_alike(one: State, other: State, member_id: Text) -> Bool {
-  identical(other, State { ..one, notes: other.notes })
+  identical(other, State { ..one, notes: other.notes, stubs: other.stubs })
+    and (every id: Text, distance: Distance {
+      visible(one, member_id, id) is none
+        or handed_down(one, member_id, id, distance.between)
+          == handed_down(other, member_id, id, distance.between)
+    })
     and (every id: Text { visible(one, member_id, id) == visible(other, member_id, id) })
     and every id: Text {
       visible(one, member_id, id) is none or one.notes.row(id)?.owner == other.notes.row(id)?.owner
@@ -66,8 +84,9 @@ pub fn permit_dismissing(state: State, viewer: Viewer, group_id: Str, member_id:
   }
 }
 
-// Returns none if the viewer may not see this note. Every list calls this for each of its rows.
-pub fn read_note(state: State, viewer: Viewer, stored: Private<Note>) -> read Note? {
+// Returns none if the viewer may not see this note or stub. Every list calls this for each of its
+// rows.
+pub fn read_note<T>(state: State, viewer: Viewer, stored: Private<T>) -> read T? {
   claim (result is not none)
     == (stored.owner == everyone or state.seats.row((stored.owner, viewer.id)) is not none)
 
@@ -85,6 +104,21 @@ pub fn note(state: State, viewer: Viewer, id: Str) -> Note {
 
   stored = error.found(state.notes.get(id))
   read_note(state, viewer, stored) else fail error.not_found()
+}
+
+pub fn may_see(state: State, viewer: Viewer, id: Str) -> Bool {
+  claim result == (visible(state, viewer.id, id) is not none)
+
+  state.notes.read(id, stored => read_note(state, viewer, stored) is not none) == true
+}
+
+pub fn stub(state: State, viewer: Viewer, id: Str) -> Stub? {
+  claim result == visible_stub(state, viewer.id, id)
+
+  of_note = state.notes.read(id, stored => read_note(state, viewer, stored)?.stub())
+  if of_note is some(some(found)) { return found }
+  stored = try state.stubs.get(id)
+  read_note(state, viewer, stored)
 }
 
 // Opens a note that has been found for the viewer.

@@ -21,7 +21,9 @@ pub data Note {
   citations: List<Citation>,
   subject: List<Passage>,  // the citations that it's about
   reply_to: Text? = none,
-  inherited: List<Passage> = [],  // the subjects of the notes above it in its discussion
+  // Only a reply that was saved before notes could be revised has this. It's what the notes above
+  // it were about then, and it counts only if its parent was removed without leaving a stub.
+  inherited: List<Passage> = [],
 }
 
 // What a row holds. Only claims can call this.

@@ -8,6 +8,7 @@ import server/verbs { Verbs }
 import ./access { Viewer }
 import ./citations { Citation, has_no_mistake }
 import ./corrections { Corrections }
+import ./discussion
 import ./feed { PageSize, Place }
 import ./library { Library, Passage }
 import ./note { everyone, Note, NoteText, Title }
@@ -161,13 +162,12 @@ pub fn review(
     has_no_mistake(state.library, new.title else "") and has_no_mistake(state.library, new.text)
   }
 
-  // A reply is also about what the note that it answers is about, or has inherited.
-  claim if succeeds and result is :accepted(_, note) {
-    every passage: Passage {
-      note.inherited.has(passage)
-        == (new.reply_to is some(id)
-          and access.visible(state, writer.id, id) is some(parent)
-          and (parent.subject.has(passage) or parent.inherited.has(passage)))
+  // A reply is refused for its width just if the notes above it are now about over 500 passages.
+  claim if new.reply_to is some(id)
+      and new.group is none
+      and state.notes.row(id)?.owner == everyone {
+    if not has_mistake and title_scan.citations.size + text_scan.citations.size <= 200 {
+      fails == discussion.passes_on_over(state, writer.id, id, 500)
     }
   }
 
@@ -195,7 +195,7 @@ pub fn review(
   match cited_in(state.library, new) {
     :mistaken(refusal) => :returned(refusal)
     :good(cited, subject) => {
-      Placement { group, inherited, audience } = placement(state, writer, new)
+      Placement { group, audience } = placement(state, writer, new)
       :accepted(audience, Note {
         author: writer.id,
         author_name,
@@ -206,7 +206,6 @@ pub fn review(
         citations: cited,
         subject,
         reply_to: new.reply_to,
-        inherited,
       })
     }
   }
@@ -229,25 +228,19 @@ fn cited_in(tables: Library, new: NewNote) -> Cited {
 }
 
 // All that a new note takes from the notes and groups that are there already.
-pub data Placement { group: Text?, inherited: List<Passage>, audience: Text }
+pub data Placement { group: Text?, audience: Text }
 
 pub fn placement(state: State, writer: Viewer, new: NewNote) -> Placement {
   group = access.group_for_note(state, writer, new.group, new.reply_to)
-  inherited = inherited_by_reply(state, writer, new.reply_to)
-  Placement { group, inherited, audience: access.audience_for(state, writer, group) }
-}
-
-fn inherited_by_reply(state: State, writer: Viewer, reply_to: Text?) -> List<Passage> {
-  parent_id = reply_to else return []
-  inherited = treatment.inherited_from(access.note(state, writer, parent_id))
-  if inherited.size > max_inherited {
+  if new.reply_to is some(parent)
+      and discussion.is_wider_than(state, writer, parent, max_inherited) {
     fail error.conflict(
       "This discussion is about over 500 passages. Start a new one.",
       code: "discussion_too_wide",
     )
   }
 
-  inherited
+  Placement { group, audience: access.audience_for(state, writer, group) }
 }
 
 fn delete(caller: SignedIn<Text>, request: Request, id: Str) -> Response {

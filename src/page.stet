@@ -9,6 +9,7 @@ import server/store
 import server/verbs { Verbs }
 import ./access { Viewer }
 import ./cover { Cover, overlap_of }
+import ./discussion
 import ./feed { PageSize }
 import ./library { Library, Passage }
 import ./note { Note }
@@ -60,27 +61,39 @@ fn show(caller: SignedIn<Text>, request: Request, wanted: Wanted) -> Page {
   )
 }
 
+// Whether the note with this id is below one whose subject is on the reading.
+spec fn follows(state: State, member_id: Text, id: Text, reading: [Passage]) -> Bool {
+  discussion.is_below(state, member_id, id, passage => {
+    overlap_of(state.library, reading, passage) is not :apart
+  })
+}
+
 // Whether the note has this treatment of the reading of one of the member's groups.
-spec fn treats(state: State, member_id: Text, sunday: Date, note: Note, kind: Treatment) -> Bool {
-  any group_id: Text {
+spec fn treats(state: State, member_id: Text, sunday: Date, id: Text, kind: Treatment) -> Bool {
+  access.visible(state, member_id, id) is some(note) and any group_id: Text {
     state.seats.row((group_id, member_id)) is not none
       and state.readings.row((group_id, sunday)) is some(reading)
-      and treatment.treatment_of(state.library, reading.passages, note) == kind
+      and treatment.treatment_of(
+        state.library,
+        reading.passages,
+        note,
+        follows(state, member_id, id, reading.passages),
+      ) == kind
   }
 }
 
 // Where the note with this id belongs on the member's page for that week, if it does.
 pub spec fn rank_of(state: State, member_id: Text, sunday: Date, id: Text) -> Rank? {
   note = try access.visible(state, member_id, id)
-  if treats(state, member_id, sunday, note, :close) {
+  if treats(state, member_id, sunday, id, :close) {
     return Rank { treatment: :close, posted: note.posted, id }
   }
 
-  if treats(state, member_id, sunday, note, :passing) {
+  if treats(state, member_id, sunday, id, :passing) {
     return Rank { treatment: :passing, posted: note.posted, id }
   }
 
-  if treats(state, member_id, sunday, note, :reply) {
+  if treats(state, member_id, sunday, id, :reply) {
     return Rank { treatment: :reply, posted: note.posted, id }
   }
 
@@ -90,12 +103,12 @@ pub spec fn rank_of(state: State, member_id: Text, sunday: Date, id: Text) -> Ra
 type Readings = store.Table<(Text, Date), Reading>
 
 // One group's reading for the week.
-pub type Assignment { view: ReadingView, cover: Cover }
+pub type Assignment { view: ReadingView, reading: List<Passage>, cover: Cover }
 
 spec fn Assignment.is_for(self, state: State, member_id: Text, sunday: Date) -> Bool {
   state.seats.row((@view.group.id, member_id)) is not none
-    and state.readings.row((@view.group.id, sunday)) is some(reading)
-    and @cover.is_of(state.library, reading.passages)
+    and state.readings.row((@view.group.id, sunday))?.passages == @reading
+    and @cover.is_of(state.library, @reading)
 }
 
 spec fn are_assigned(
@@ -126,14 +139,16 @@ pub fn assemble(state: State, viewer: Viewer, sunday: Date, after: Rank?, limit:
     or (result.entries.size == limit and result.next == result.end()?.cursor())
 
   assignments = assignments_of(state, viewer, sunday)
-  all = whole_page(state, viewer, assignments, proof_only(sunday))
+  leads = leads_for(state, viewer, assignments)
+  all = whole_page(state, viewer, assignments, leads, proof_only(sunday))
   part = ranking.part_after(all, after, limit)
   notes = access.open_all(state, viewer, part.shown.map(rank => rank.id))
+  below = leads.below_each(part.shown)
   Page {
     week: sunday,
     readings: assignments.map(assignment => assignment.view),
     total: all.size,
-    entries: entries_for(state.library, state.groups, assignments, part.shown, notes),
+    entries: entries_for(state.library, state.groups, assignments, part.shown, notes, below),
     next: part.end.map(last => last.cursor()),
   }
 }
@@ -154,8 +169,8 @@ fn assigned_to(
 ) -> List<Assignment> {
   claim every assignment in result {
     group_ids.has(assignment.view.group.id)
-      and readings.row((assignment.view.group.id, sunday)) is some(reading)
-      and assignment.cover.is_of(tables, reading.passages)
+      and readings.row((assignment.view.group.id, sunday))?.passages == assignment.reading
+      and assignment.cover.is_of(tables, assignment.reading)
   }
 
   claim every id in group_ids {
@@ -180,42 +195,70 @@ fn Assignment.of(
   sunday: Date,
 ) -> Assignment {
   claim result.view.group.id == group.id
-  claim readings.row((group.id, sunday)) is some(reading)
-    and result.cover.is_of(tables, reading.passages)
+  claim readings.row((group.id, sunday))?.passages == result.reading
+    and result.cover.is_of(tables, result.reading)
 
   passages = (readings.get((group.id, sunday)) else panic("the group has a reading")).passages
   view = ReadingView { group, passages: passages.map(passage => tables.reference(passage)) }
-  Assignment { view, cover: Cover.of(tables, passages) }
+  Assignment { view, cover: Cover.of(tables, passages), reading: passages }
 }
 
-// Returns the ids of the notes that might be on the page.
-fn candidates_for(
-  state: State,
-  viewer: Viewer,
-  assignments: [Assignment],
-  sunday: ProofOnly<Date>,
-) -> Set<Text> {
-  proved require are_assigned(assignments, state, viewer.id, sunday)
-  claim every id in result { access.visible(state, viewer.id, id) is not none }
+// The ids of the notes that might be on a page. `near` has those in the readings' works, and
+// `replies` has, for each assignment, the notes and stubs that are below one on its reading.
+pub type Leads { near: Set<Text>, replies: List<Set<Text>> }
+
+spec fn Leads.are_for(self, assignments: [Assignment], state: State, member_id: Text) -> Bool {
+  @replies.size == assignments.size
+    and (every id in @near { access.visible(state, member_id, id) is not none })
+    and every at, assignment in assignments {
+      has_all_near(state, member_id, @near, assignment.reading) and every id: Text {
+        @replies[at].has(id) == follows(state, member_id, id, assignment.reading)
+      }
+    }
+}
+
+spec fn has_all_near(state: State, member_id: Text, ids: Set<Text>, reading: [Passage]) -> Bool {
+  every id: Text, passage: Passage {
+    if access.visible(state, member_id, id) is some(note) and note.is_in_work(passage.work) {
+      ids.has(id) or overlap_of(state.library, reading, passage) is :apart
+    }
+  }
+}
+
+pub fn leads_for(state: State, viewer: Viewer, assignments: [Assignment]) -> Leads {
+  proved require every it in assignments { it.cover.is_of(state.library, it.reading) }
+  claim result.are_for(assignments, state, viewer.id)
+
+  near = access.notes_in(state, viewer, works_of(assignments))
+  replies = assignments.map(assignment => assignment.replies(state, viewer, near))
+  Leads { near, replies }
+}
+
+fn Assignment.replies(self, state: State, viewer: Viewer, near: Set<Text>) -> Set<Text> {
+  proved require @cover.is_of(state.library, @reading)
+  proved require has_all_near(state, viewer.id, near, @reading)
+  claim every id: Text { result.has(id) == follows(state, viewer.id, id, @reading) }
+
+  discussion.replies_below(state, viewer, near, passage => @cover.overlap(passage) is not :apart)
+}
+
+// For each assignment, whether this note is below one on its reading.
+fn Leads.below(self, id: Text) -> List<Bool> { @replies.map(ids => ids.has(id)) }
+
+pub fn Leads.below_each(self, ranks: [Rank]) -> List<List<Bool>> {
+  ranks.map(rank => @below(rank.id))
+}
+
+fn Leads.candidates(self, state: State, viewer: Viewer) -> Set<Text> {
   claim every id: Text {
-    result.has(id) or rank_of(state, viewer.id, sunday, id) is none
+    result.has(id)
+      == (@near.has(id)
+        or (access.visible(state, viewer.id, id) is not none
+          and any ids in @replies { ids.has(id) }))
   }
 
-  works = works_of(assignments)
-  prove every group_id: Text, passage: Passage {
-    if state.seats.row((group_id, viewer.id)) is not none
-        and state.readings.row((group_id, sunday)) is some(reading) {
-      works.has(passage.work) or overlap_of(state.library, reading.passages, passage) is :apart
-    }
-  }
-
-  prove every note: Note, kind: Treatment {
-    if treats(state, viewer.id, sunday, note, kind) {
-      any work in works { note.is_in_work(work) }
-    }
-  }
-
-  access.notes_in(state, viewer, works)
+  replies = @replies.flat_map(ids => ids.keys()).filter(id => access.may_see(state, viewer, id))
+  @near.union(Set.of(replies))
 }
 
 fn works_of(assignments: [Assignment]) -> List<Text> {
@@ -235,15 +278,17 @@ pub fn whole_page(
   state: State,
   viewer: Viewer,
   assignments: [Assignment],
+  leads: Leads,
   sunday: ProofOnly<Date>,
 ) -> List<Rank> {
   proved require are_assigned(assignments, state, viewer.id, sunday)
+  proved require leads.are_for(assignments, state, viewer.id)
   claim ranking.is_in_order(result)
   claim every rank: Rank {
     result.has(rank) == (rank_of(state, viewer.id, sunday, rank.id) == rank)
   }
 
-  candidates = candidates_for(state, viewer, assignments, sunday)
+  candidates = leads.candidates(state, viewer)
   var found = Map<Text, (Treatment, Moment)>()
   for id in candidates {
     invariant every other: Text {
@@ -258,27 +303,37 @@ pub fn whole_page(
     }
 
     candidate = access.open(state, viewer, id)
-    if closest(candidate, assignments) is some(best) { found[id] = (best, candidate.posted) }
+    if closest(candidate, assignments, leads.below(id)) is some(best) {
+      found[id] = (best, candidate.posted)
+    }
   }
 
   ranking.ranked(found)
 }
 
-fn closest(candidate: Note, assignments: [Assignment]) -> Treatment? {
-  claim every state: State, member_id: Text, sunday: Date {
-    if are_assigned(assignments, state, member_id, sunday) {
-      (result is none or treats(state, member_id, sunday, candidate, result else :close))
+fn closest(candidate: Note, assignments: [Assignment], below: [Bool]) -> Treatment? {
+  claim every state: State, member_id: Text, sunday: Date, id: Text {
+    if are_assigned(assignments, state, member_id, sunday)
+        and access.visible(state, member_id, id) == candidate
+        and below.size == assignments.size
+        and every at, assignment in assignments {
+          below[at] == follows(state, member_id, id, assignment.reading)
+        } {
+      (result is none or treats(state, member_id, sunday, id, result else :close))
         and every kind: Treatment {
-          if treats(state, member_id, sunday, candidate, kind) {
+          if treats(state, member_id, sunday, id, kind) {
             result is some(best) and Int(best) <= Int(kind)
           }
         }
     }
   }
 
-  assignments
-    .filter_map(assignment => Treatment.of(candidate, assignment.cover))
-    .min_by(it => Int(it))
+  treatments(candidate, assignments, below).filter_map(it => it).min_by(it => Int(it))
+}
+
+// The note's treatment of each assignment.
+fn treatments(note: Note, assignments: [Assignment], below: [Bool]) -> List<Treatment?> {
+  List.filled_by(assignments.size, at => Treatment.of(note, assignments[at].cover, below[at]))
 }
 
 fn entries_for(
@@ -287,6 +342,7 @@ fn entries_for(
   assignments: [Assignment],
   ranks: [Rank],
   notes: [Note],
+  below: [List<Bool>],
 ) -> List<Entry> {
   require notes.size == ranks.size
   claim if every at, rank in ranks { rank.posted == notes[at].posted } {
@@ -295,13 +351,16 @@ fn entries_for(
 
   List.filled_by(ranks.size, at => Entry {
     treatment: ranks[at].treatment,
-    groups: groups_reading(notes[at], assignments),
+    groups: groups_reading(notes[at], assignments, below[at]),
     note: NoteView.of(tables, groups, ranks[at].id, notes[at]),
   })
 }
 
-fn groups_reading(note: Note, assignments: [Assignment]) -> List<Text> {
-  assignments.filter_map(
-    assignment => Treatment.of(note, assignment.cover).map(_ => assignment.view.group.id)
-  )
+fn groups_reading(note: Note, assignments: [Assignment], below: [Bool]) -> List<Text> {
+  var ids = List<Text>()
+  for at, kind in treatments(note, assignments, below) {
+    if kind is not none { ids.push(assignments[at].view.group.id) }
+  }
+
+  ids
 }

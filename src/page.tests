@@ -108,3 +108,17 @@ test "replies follow their discussion onto the page, even once its first note is
     expect ids_on(rabbi) == [aside, third, second]
   })
 }
+
+test "a reply names just the groups whose readings are above it" with scenarios {
+  with_server(() => {
+    rabbi = rabbi_with_books()
+    (a, b) = (add_group(rabbi, "A", false, ["rabbi"]), add_group(rabbi, "B", false, ["rabbi"]))
+    _ = assign(rabbi, a, "2027-03-01", "Gen 1")
+    _ = assign(rabbi, b, "2027-03-01", "Exod 1")
+    first = post(rabbi, Draft { text: "Exod 1:1" })
+    second = post(rabbi, Draft { text: "Agreed.", reply_to: first })
+    expect rabbi.delete("/notes/{first}").status() == 204
+    expect ids_on(rabbi) == [second]
+    expect rabbi.get("/page").json_at("entries.0.groups") == json.encode([b])
+  })
+}

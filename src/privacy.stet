@@ -109,8 +109,10 @@ pub fn page_hides(
 
   assigned = page.assignments_of(one, viewer, sunday)
   other_assigned = page.assignments_of(other, viewer, sunday)
-  all = page.whole_page(one, viewer, assigned, proof_only(sunday))
-  other_all = page.whole_page(other, viewer, other_assigned, proof_only(sunday))
+  leads = page.leads_for(one, viewer, assigned)
+  other_leads = page.leads_for(other, viewer, other_assigned)
+  all = page.whole_page(one, viewer, assigned, leads, proof_only(sunday))
+  other_all = page.whole_page(other, viewer, other_assigned, other_leads, proof_only(sunday))
   prove every id: Text {
     page.rank_of(one, viewer.id, sunday, id) == page.rank_of(other, viewer.id, sunday, id)
   }

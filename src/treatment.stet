@@ -19,21 +19,18 @@ fn without_asides(citations: [Citation]) -> List<Passage> {
   citations.filter(citation => not citation.is_aside).map(citation => citation.passage)
 }
 
-// What a reply to this note is about, even if it cites nothing.
-pub fn inherited_from(parent: Note) -> List<Passage> {
-  claim every passage: Passage {
-    result.has(passage) == (parent.inherited.has(passage) or parent.subject.has(passage))
-  }
-
-  Set.of(parent.inherited + parent.subject).keys()
-}
-
 // A page shows them in this order. A `reply` is there only through the notes that it answers.
 pub type Treatment = close | passing | reply
 
-// README.md's three kinds, by the verses in the tables.
-pub spec fn treatment_of(tables: Library, reading: [Passage], note: Note) -> Treatment? {
-  claim result is none or any passage: Passage {
+// README.md's three kinds, by the verses in the tables. `is_below` is whether the note is below one
+// whose subject is on the reading.
+pub spec fn treatment_of(
+  tables: Library,
+  reading: [Passage],
+  note: Note,
+  is_below: Bool,
+) -> Treatment? {
+  claim result is none or is_below or any passage: Passage {
     note.is_in_work(passage.work) and overlap_of(tables, reading, passage) is not :apart
   }
 
@@ -46,17 +43,13 @@ pub spec fn treatment_of(tables: Library, reading: [Passage], note: Note) -> Tre
     return :passing
   }
 
-  if any passage in note.inherited { overlap_of(tables, reading, passage) is not :apart } {
-    :reply
-  } else {
-    none
-  }
+  if is_below { :reply } else { none }
 }
 
 // Returns none if the note has nothing to do with the reading.
-pub fn Treatment.of(note: Note, reading: Cover) -> Treatment? {
+pub fn Treatment.of(note: Note, reading: Cover, is_below: Bool) -> Treatment? {
   claim every tables: Library, passages: List<Passage> {
-    if reading.is_of(tables, passages) { result == treatment_of(tables, passages, note) }
+    if reading.is_of(tables, passages) { result == treatment_of(tables, passages, note, is_below) }
   }
 
   prove every tables: Library, passages: List<Passage>, passage: Passage {
@@ -73,8 +66,7 @@ pub fn Treatment.of(note: Note, reading: Cover) -> Treatment? {
     return :passing
   }
 
-  if note.inherited.any(passage => reading.overlap(passage) is not :apart) { return :reply }
-  none
+  if is_below { :reply } else { none }
 }
 
 // A note that cites so much as one verse of the reading is never left off, nor put with the
@@ -83,6 +75,7 @@ pub proof fn one_verse_is_enough(
   tables: Library,
   reading: [Passage],
   note: Note,
+  is_below: Bool,
   cited: Citation,
   assigned: Passage,
   verse: verses.Verse,
@@ -91,5 +84,5 @@ pub proof fn one_verse_is_enough(
   require cited.passage.work == assigned.work
   require tables.table_of(assigned.work) is some(chapters) and verses.verses_of(chapters).has(verse)
   require cited.passage.range.has(verse), assigned.range.has(verse)
-  claim treatment_of(tables, reading, note) is some(:close | :passing)
+  claim treatment_of(tables, reading, note, is_below) is some(:close | :passing)
 }

@@ -17,7 +17,7 @@ fn treatment(reading: Str, text: NoteText, title: Str = "") -> Treatment? {
   }
 
   passages = citations.scan_list(tables, reading).citations.map(citation => citation.passage)
-  Treatment.of(written, Cover.of(tables, passages))
+  Treatment.of(written, Cover.of(tables, passages), is_below: false)
 }
 
 test "a note is on a reading just if they share a verse" {
