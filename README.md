@@ -62,6 +62,7 @@ A write to the tables, groups or notes that repeats an `Idempotency-Key` header 
 | `GET /groups/:id/schedule` | whoever sees the group | Its readings |
 | `POST /notes` | members | Takes `text`, and optionally `title`, `group` and `reply_to` |
 | `GET /notes`, `/notes/:id`, `/notes/:id/replies` | members | The notes that the caller may see |
+| `PUT /notes/:id` | its author | Takes `text`, optionally `title`, and the `revision` that it replaces |
 | `DELETE /notes/:id` | its author | Removes it |
 | `GET /page` | members | The caller's page for this week, or for `?week=` any date |
 | `GET /notices` | members | Who has answered the caller's notes or taken up their passages, newest first |
@@ -100,13 +101,25 @@ case, unless it names a work in the tables:
 No rule can tell every word from a misspelled name, so any other capitalized word is returned, even in
 "Tuesday 7:30". To keep something from being read as a citation, put it in backticks.
 
+## Revising
+A note's `revision` starts at 1. Each revision adds one and sets `edited`, and its words are read
+afresh, as a new note's are. Leaving out the title removes it. The id, author, `posted`, group and
+`reply_to` stay the same. A refusal changes nothing, and is the first of these that applies:
+1. 400 for a body that's malformed or too long, or has any other field.
+2. 404 if the caller can't see the note.
+3. 403 if it's someone else's, or is for an open group that its author has left.
+4. 409 `stale_revision` if `revision` isn't the present one, or `too_many_revisions` if that's 100.
+5. Whatever posting its citations would get, such as 422.
+
 ## Pages and notices
 A note's *subject* is what its title cites, or failing that its text, leaving out citations after
-"cf.", "e.g." or "see also". A page lists each note once, newest first within these three kinds:
+"cf.", "e.g." or "see also". A page goes by every note's present words. It lists each once, newest
+first by `posted` within these three kinds:
 1. `close`: at least half of its subject's citations have at least half of their verses in one
    group's reading.
 2. `passing`: one of its citations shares a verse with a reading.
-3. `reply`: it's below a note whose subject shares a verse with a reading.
+3. `reply`: it's below a note whose subject shares a verse with a reading, at any depth. A removed note
+   counts with the last subject that it had.
 
 An author gets one notice of someone else's later note if it answers one of theirs, or if the two
 subjects share a verse or a commentary's section.

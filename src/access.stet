@@ -211,6 +211,18 @@ pub fn permit_removing(state: State, viewer: Viewer, note_id: Str) {
   }
 }
 
+// Returns the note, if the viewer may revise it. As when it was posted, they have to be in its
+// group.
+pub fn note_to_revise(state: State, viewer: Viewer, note_id: Str) -> Note {
+  found = note(state, viewer, note_id)
+  if found.author != viewer.id {
+    fail error.forbidden("Only its author can revise a note.", code: "not_allowed")
+  }
+
+  if found.group is some(id) and not state.is_in_group(id, viewer.id) { fail not_in_group() }
+  found
+}
+
 fn not_in_group() -> error.Error {
   error.forbidden("Only the group's members can do that.", code: "not_in_group")
 }

@@ -7,6 +7,9 @@ import ./library { Passage }
 pub type Title = Text where 1 <= it.char_count() <= 200
 pub type NoteText = Text where not it.is_blank() and it.char_count() <= 20_000
 
+pub const max_revision = 100
+pub type Revision = Int where 1 <= it <= max_revision
+
 // A note is stored as a `Private`, whose owner is its audience. That's its group's id if the group
 // is private, and otherwise this.
 pub const everyone = ""
@@ -24,6 +27,8 @@ pub data Note {
   // Only a reply that was saved before notes could be revised has this. It's what the notes above
   // it were about then, and it counts only if its parent was removed without leaving a stub.
   inherited: List<Passage> = [],
+  revision: Revision = 1,
+  edited: Moment? = none,
 }
 
 // What a row holds. Only claims can call this.

@@ -13,6 +13,8 @@ pub data NoteView is Json {
   id: Text,
   author: Text,
   posted: Moment,
+  revision: Int,
+  edited: Moment?,
   group: GroupLabel?,
   reply_to: Text?,
   title: Text?,
@@ -27,6 +29,8 @@ pub fn NoteView.of(tables: Library, groups: Groups, id: Str, note: Note) -> Note
     id,
     author: note.author_name,
     posted: note.posted,
+    revision: note.revision,
+    edited: note.edited,
     group: note.group.map(group_id => GroupLabel.of(groups, group_id)),
     reply_to: note.reply_to,
     title: note.title,

@@ -1,4 +1,4 @@
-// The routes for writing, reading and removing notes.
+// The routes for writing, reading, revising and removing notes.
 import codec
 import error
 import json { Json }
@@ -11,7 +11,7 @@ import ./corrections { Corrections }
 import ./discussion
 import ./feed { PageSize, Place }
 import ./library { Library, Passage }
-import ./note { everyone, Note, NoteText, Title }
+import ./note { everyone, max_revision, Note, NoteText, Title }
 import ./note_view { NoteView }
 import ./state { database, Groups, State }
 import ./treatment
@@ -20,7 +20,11 @@ pub fn add_routes(edit router: http.Router<Text>) {
   router.read("GET /notes", list)
   router.read("GET /notes/:id", show)
   router.read("GET /notes/:id/replies", list_replies)
-  router.with(http.Options { cpu: 1s }, group => group.write("POST /notes", create))
+  router.with(http.Options { cpu: 1s }, group => {
+    group.write("POST /notes", create)
+    group.write("PUT /notes/:id", revise)
+  })
+
   router.write("DELETE /notes/:id", delete)
 }
 
@@ -192,7 +196,7 @@ pub fn review(
     succeeds
   }
 
-  match cited_in(state.library, new) {
+  match cited_in(state.library, new.title, new.text) {
     :mistaken(refusal) => :returned(refusal)
     :good(cited, subject) => {
       Placement { group, audience } = placement(state, writer, new)
@@ -213,10 +217,10 @@ pub fn review(
 
 type Cited = good(List<Citation>, subject: List<Passage>) | mistaken(Response)
 
-fn cited_in(tables: Library, new: NewNote) -> Cited {
+fn cited_in(tables: Library, title: Title?, text: NoteText) -> Cited {
   var corrections = Corrections()
-  in_title = corrections.citations_in(tables, "title", new.title else "")
-  in_text = corrections.citations_in(tables, "text", new.text)
+  in_title = corrections.citations_in(tables, "title", title else "")
+  in_text = corrections.citations_in(tables, "text", text)
   if corrections.refusal() is some(refusal) { return :mistaken(refusal) }
   error.check(
     in_title.size + in_text.size <= max_citations,
@@ -241,6 +245,92 @@ pub fn placement(state: State, writer: Viewer, new: NewNote) -> Placement {
   }
 
   Placement { group, audience: access.audience_for(state, writer, group) }
+}
+
+// `revision` is the one that this replaces.
+pub data Rewording is Json { title: Title?, text: NoteText, revision: Int }
+
+fn revise(caller: SignedIn<Text>, request: Request, id: Str, new: Rewording) -> Response {
+  database.write(request, caller, (state, tx) => {
+    match review_revision(state, access.writer_for(tx), id, tx.now, new) {
+      :returned(refusal) => refusal
+      :accepted(audience, revised) => {
+        state.notes.put(id, Private(audience, revised))
+        http.json_of(200, NoteView.of(state.library, state.groups, id, revised))
+      }
+    }
+  })
+}
+
+// Decides whether a note is revised, and to what.
+pub fn review_revision(
+  state: State,
+  writer: Viewer,
+  id: Str,
+  now: Moment,
+  new: Rewording,
+) -> Verdict {
+  spec title_scan = citations.scan(state.library, new.title else "")
+  spec text_scan = citations.scan(state.library, new.text)
+  spec has_mistake = not title_scan.problems.is_empty() or not text_scan.problems.is_empty()
+  spec present = access.visible(state, writer.id, id)
+  spec may_revise = present is some(own)
+    and own.author == writer.id
+    and (own.group is not some(group) or state.seats.row((group, writer.id)) is not none)
+    and own.revision == new.revision
+    and own.revision < 100
+
+  // Nothing else refuses it, and so no note above or below it does.
+  claim succeeds
+    == (may_revise and (has_mistake or title_scan.citations.size + text_scan.citations.size <= 200))
+  claim if succeeds { (result is :returned(_)) == has_mistake }
+  claim if succeeds and result is :returned(refusal) { refusal.status == 422 }
+
+  // It's read as a new note would be, and nothing else about it changes.
+  claim if succeeds and result is :accepted(audience, note) {
+    state.notes.row(id)?.owner == audience
+      and (note.title, note.text, note.edited) == (new.title, new.text, some(now))
+      and note.revision == new.revision + 1
+      and note.citations == title_scan.citations + text_scan.citations
+      and note.subject == treatment.subject_of(title_scan.citations, text_scan.citations)
+      and citations.are_possible(state.library, note.citations)
+      and present is some(before)
+      and (note.author, note.author_name, note.group, note.posted, note.reply_to, note.inherited)
+        == (
+          before.author,
+          before.author_name,
+          before.group,
+          before.posted,
+          before.reply_to,
+          before.inherited,
+        )
+  }
+
+  claim if succeeds and result is :accepted(_, _) {
+    has_no_mistake(state.library, new.title else "") and has_no_mistake(state.library, new.text)
+  }
+
+  earlier = access.note_to_revise(state, writer, id)
+  if new.revision != earlier.revision {
+    fail error.conflict("That isn't the note's present revision.", code: "stale_revision")
+  }
+
+  if earlier.revision == max_revision {
+    fail error.conflict("A note has at most 100 revisions.", code: "too_many_revisions")
+  }
+
+  match cited_in(state.library, new.title, new.text) {
+    :mistaken(refusal) => :returned(refusal)
+    :good(cited, subject) => :accepted(error.found(state.notes.get(id)).owner, Note {
+      ..earlier,
+      title: new.title,
+      text: new.text,
+      citations: cited,
+      subject,
+      revision: earlier.revision + 1,
+      edited: now,
+    })
+  }
 }
 
 fn delete(caller: SignedIn<Text>, request: Request, id: Str) -> Response {

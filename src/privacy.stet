@@ -177,6 +177,23 @@ pub fn posting_hides(
   proof_only(identical(first, second))
 }
 
+// PUT /notes/:id
+pub fn revising_hides(
+  one: State,
+  other: State,
+  writer: Viewer,
+  id: Str,
+  now: Moment,
+  new: notes.Rewording,
+) -> ProofOnly<Bool> fails nothing {
+  proved require look_alike(one, other, writer.id)
+  claim result
+
+  first = outcome(() => notes.review_revision(one, writer, id, now, new))
+  second = outcome(() => notes.review_revision(other, writer, id, now, new))
+  proof_only(identical(first, second))
+}
+
 // DELETE /notes/:id
 pub fn removing_hides(one: State, other: State, writer: Viewer, id: Str) -> ProofOnly<Bool>
     fails nothing {

@@ -56,6 +56,14 @@ pub fn post(author: TestClient, draft: Draft) -> Text {
   author.post("/notes", json.encode(draft)).text_at("id")
 }
 
+pub data Revised is json.Json { revision: Int, title: Text? = none, text: Text = "A thought." }
+
+// It waits first, as `post` does.
+pub fn revise(author: TestClient, id: Str, revised: Revised) -> Reply {
+  wait(1s)
+  author.put("/notes/{id}", json.encode(revised))
+}
+
 pub fn assign(rabbi: TestClient, group: Str, date: Str, reading: Str) -> Reply {
   rabbi.put("/groups/{group}/schedule/{date}", json.object().put("reading", reading).finish())
 }

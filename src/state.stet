@@ -148,8 +148,9 @@ pub State is saved_state.Stored {
       tx.keeps_rule("only a private group's members add to it", admitted_from_inside)
     proved require kept_admissions
 
-    has_right_audience = notes.all_changes(before.notes, (_, _, new) => {
+    has_right_audience = notes.all_changes(before.notes, (_, earlier, new) => {
       stored = new else return true
+      if earlier is some(was) { return has_same_place(was, stored) }
       group_id = look_inside(stored).group else return stored.owner == everyone
       group = groups.get(group_id) else return false
       stored.owner == if group.is_private { group_id } else { everyone }
@@ -159,8 +160,9 @@ pub State is saved_state.Stored {
       tx.keeps_rule("a note for a private group is for that group alone", has_right_audience)
     proved require kept_audience
 
-    replies_stay_inside = notes.all_changes(before.notes, (_, _, new) => {
+    replies_stay_inside = notes.all_changes(before.notes, (_, earlier, new) => {
       stored = new else return true
+      if earlier is some(was) { return has_same_place(was, stored) }
       parent_id = look_inside(stored).reply_to else return true
       parent = before.notes.get(parent_id) else return false
       parent.owner == everyone or parent.owner == stored.owner
@@ -176,14 +178,14 @@ pub State is saved_state.Stored {
     })
 
     kept_citations =
-      tx.keeps_rule("a new note's citations are in the tables", citations_are_possible)
+      tx.keeps_rule("a new or revised note's citations are in the tables", citations_are_possible)
     proved require kept_citations
 
     // Reading the note again would double the cost of a write, so this one is only proved.
     if not tx.skips_proof {
       proved require every id: Text {
-        if before.notes.row(id) is none
-            and notes.row(id) is some(stored)
+        if notes.row(id) is some(stored)
+            and before.notes.row(id) != stored
             and inside(stored) is some(new) {
           has_no_mistake(before.library, new.title else "")
             and has_no_mistake(before.library, new.text)
@@ -228,14 +230,27 @@ fn keep_members_rules(before: State, after: State, edit tx: Tx) {
   State { notes, notices_seen, .. } = after
 
   only_by_author = notes.all_changes(before.notes, (_, earlier, new) => {
-    (earlier is none or new is none)
-      and (earlier else new) is some(stored)
-      and look_inside(stored).author == tx.user_id
+    (earlier else new) is some(stored) and look_inside(stored).author == tx.user_id
   })
 
   kept_authorship =
-    tx.keeps_rule("a note is added or removed by its author, and never altered", only_by_author)
+    tx.keeps_rule("a note is added, revised or removed only by its author", only_by_author)
   proved require kept_authorship
+
+  only_words_change = notes.all_changes(before.notes, (_, earlier, new) => {
+    (was, stored) = (earlier else return true, new else return true)
+    (replaced, revised) = (look_inside(was), look_inside(stored))
+    has_same_place(was, stored)
+      and (revised.author, revised.posted) == (replaced.author, replaced.posted)
+      and revised.revision == replaced.revision + 1
+      and revised.edited == tx.now
+  })
+
+  kept_identity = tx.keeps_rule(
+    "a revision is counted, and keeps its note's author, time and place",
+    only_words_change,
+  )
+  proved require kept_identity
 
   written_from_inside = notes.all_changes(before.notes, (_, _, new) => {
     look_inside(new else return true).group is not some(id) or before.is_in_group(id, tx.user_id)
@@ -275,6 +290,13 @@ fn keep_discussions_whole(before: State, after: State, edit tx: Tx) {
   })
 
   tx.guard_rule("a stub has its note's last subject, place and audience", stubs_are_true)
+}
+
+// Whether the two have the same audience, group and parent.
+fn has_same_place(one: Private<Note>, other: Private<Note>) -> Bool {
+  one.owner == other.owner
+    and look_inside(one).group == look_inside(other).group
+    and look_inside(one).reply_to == look_inside(other).reply_to
 }
 
 fn is_in(tables: Library, passage: Passage) -> Bool {

@@ -92,11 +92,41 @@ test "only a private group's members add to it" {
   expect not is_allowed(each("bo", "rabbi"), state => state.seats.put(("private", "bo"), seat))
 }
 
-test "a note is added or removed by its author, and never altered" {
+// Ann's note, as it would be after a fair revision.
+fn revised() -> Note {
+  Note { ..look_inside(note_by("ann", "private", "private")), revision: 2, edited: Moment.epoch() }
+}
+
+test "a note is added, revised or removed only by its author" {
+  var shared = sample()
+  for id in ["bo", "rabbi"] { shared.seats.put(("private", id), Seat { name: id }) }
+  user_id = each("ann", "bo", "rabbi")
+  expect is_allowed_on(
+    shared,
+    user_id,
+    state => state.notes.put("first", Private("private", revised())),
+  ) == (user_id == "ann")
+
   expect is_allowed("ann", state => state.notes.remove("first"))
   expect not is_allowed(each("bo", "rabbi"), state => state.notes.remove("first"))
   expect not is_allowed("bo", state => state.notes.put("new", note_by("ann", none, everyone)))
   expect not is_allowed("ann", state => state.notes.put("first", note_by("ann", none, everyone)))
+}
+
+test "a revision is counted, and keeps its note's author, time and place" {
+  fair = revised()
+  wrong = each(
+    Private("private", Note { ..fair, revision: 1 }),
+    Private("private", Note { ..fair, revision: 3 }),
+    Private("private", Note { ..fair, edited: none }),
+    Private("private", Note { ..fair, author: "bo" }),
+    Private("private", Note { ..fair, posted: Moment.from_ms(1) }),
+    Private("private", Note { ..fair, reply_to: "first" }),
+    Private("private", Note { ..fair, group: "open" }),
+    Private(everyone, Note { ..fair, group: "open" }),
+    Private(everyone, fair),
+  )
+  expect not is_allowed("ann", state => state.notes.put("first", wrong))
 }
 
 test "a note for a private group is for that group alone" {
@@ -174,10 +204,13 @@ fn note_citing(work: Str, chapter: Int, verse: Int) -> Private<Note> {
   Private(everyone, Note { ..plain, citations: [citations.Citation { written: "a", passage }] })
 }
 
-test "a new note's citations are in the tables" {
+test "a new or revised note's citations are in the tables" {
   expect is_allowed("ann", state => state.notes.put("new", note_citing("ruth", 4, 22)))
   (work, chapter, verse) = each(("ruth", 4, 23), ("ruth", 5, 1), ("job", 1, 1))
   expect not is_allowed("ann", state => state.notes.put("new", note_citing(work, chapter, verse)))
+  cited = look_inside(note_citing(work, chapter, verse)).citations
+  wrong = Private("private", Note { ..revised(), citations: cited })
+  expect not is_allowed("ann", state => state.notes.put("first", wrong))
 }
 
 test "a member marks only their own notices as seen" {
