@@ -29,6 +29,22 @@ pub data Note {
   inherited: List<Passage> = [],
   revision: Revision = 1,
   edited: Moment? = none,
+  former: List<Former> = [],  // oldest first
+}
+
+// A subject that a revision replaced. It's kept to date the verses that stayed, and is never shown.
+pub data Former { subject: List<Passage>, until: Moment }
+
+// All that the dates of a note's verses depend on.
+pub data History { posted: Moment, former: List<Former>, subject: List<Passage> }
+
+pub fn Note.history(self) -> History {
+  History { posted: @posted, former: @former, subject: @subject }
+}
+
+// The note's former subjects, once it has been revised to this one.
+pub fn Note.former_after(self, subject: [Passage], now: Moment) -> List<Former> {
+  if subject == @subject { @former } else { @former + [Former { subject: @subject, until: now }] }
 }
 
 // What a row holds. Only claims can call this.

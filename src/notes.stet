@@ -11,7 +11,7 @@ import ./corrections { Corrections }
 import ./discussion
 import ./feed { PageSize, Place }
 import ./library { Library, Passage }
-import ./note { everyone, max_revision, Note, NoteText, Title }
+import ./note { everyone, Former, max_revision, Note, NoteText, Title }
 import ./note_view { NoteView }
 import ./state { database, Groups, State }
 import ./treatment
@@ -310,6 +310,16 @@ pub fn review_revision(
     has_no_mistake(state.library, new.title else "") and has_no_mistake(state.library, new.text)
   }
 
+  // The subject that it replaces is kept, with the time. If that's the same, no date changes.
+  claim if succeeds and result is :accepted(_, note) and present is some(before) {
+    note.former
+      == if note.subject == before.subject {
+        before.former
+      } else {
+        before.former + [Former { subject: before.subject, until: now }]
+      }
+  }
+
   earlier = access.note_to_revise(state, writer, id)
   if new.revision != earlier.revision {
     fail error.conflict("That isn't the note's present revision.", code: "stale_revision")
@@ -329,6 +339,7 @@ pub fn review_revision(
       subject,
       revision: earlier.revision + 1,
       edited: now,
+      former: earlier.former_after(subject, now),
     })
   }
 }

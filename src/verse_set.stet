@@ -2,7 +2,7 @@
 import ./verses { Span }
 
 // `before` has, for each span, how many verses are in those before it.
-pub type VerseSet { spans: List<Span>, before: List<Int> }
+pub type VerseSet { pub readonly spans: List<Span>, before: List<Int> }
   // No verse is in two spans, so none is counted twice.
   claim every i in 0..@spans.size {
     every j in i + 1..@spans.size { @spans[i].end <= @spans[j].start }
@@ -58,6 +58,39 @@ pub fn VerseSet.union(self, other: VerseSet) -> VerseSet {
   claim every at: Int { result.has(at) == (@has(at) or other.has(at)) }
 
   VerseSet.of(@spans + other.spans)
+}
+
+pub fn VerseSet.is_empty(self) -> Bool { @spans.is_empty() }
+
+pub fn VerseSet.without(self, other: VerseSet) -> VerseSet {
+  claim every at: Int { result.has(at) == (@has(at) and not other.has(at)) }
+
+  var pieces = List<Span>()
+  for done, span in @spans {
+    invariant every at: Int {
+      any_has(pieces, at) == (any_has(@spans[..done], at) and not other.has(at))
+    }
+
+    other.add_gaps_in(span, edit pieces)
+  }
+
+  VerseSet.of(pieces)
+}
+
+// Adds the parts of the span that aren't in the set. Some may be empty.
+fn VerseSet.add_gaps_in(self, span: Span, edit gaps: List<Span>) {
+  claim every at: Int {
+    any_has(gaps, at) == (any_has(old gaps, at) or (span.has(at) and not @has(at)))
+  }
+
+  var start = span.start, next = @spans.partition_point(own => own.end <= span.start)
+  while @spans.get(next) is some(own) and own.start < span.end {
+    gaps.push(Span { start, end: own.start })
+    start = own.end
+    next += 1
+  }
+
+  gaps.push(Span { start, end: span.end })
 }
 
 // Counts the verses of `span` that are in the set.
