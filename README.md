@@ -65,8 +65,8 @@ A write to the tables, groups or notes that repeats an `Idempotency-Key` header 
 | `PUT /notes/:id` | its author | Takes `text`, optionally `title`, and the `revision` that it replaces |
 | `DELETE /notes/:id` | its author | Removes it |
 | `GET /page` | members | The caller's page for this week, or for `?week=` any date |
-| `GET /notices` | members | Who has answered the caller's notes or taken up their passages, newest first |
-| `PUT /notices/seen` | members | Takes `through`, a note's `posted` time. Only later notices are then `new` |
+| `GET /notices` | members | Who has answered the caller's notes or taken up their passages, newest first by `at` |
+| `PUT /notices/seen` | members | Takes `through`, a notice's `at`. Only later notices are then `new` |
 
 ## Citations
 | Written | Means |
@@ -121,8 +121,14 @@ first by `posted` within these three kinds:
 3. `reply`: it's below a note whose subject shares a verse with a reading, at any depth. A removed note
    counts with the last subject that it had.
 
-An author gets one notice of someone else's later note if it answers one of theirs, or if the two
-subjects share a verse or a commentary's section.
+Each verse or commentary's section in a subject is dated from when it last came into that subject, by
+posting or by revising. One that a revision keeps has its old date, however it's now cited. A verse
+that comes in by a link has the date of what links to it.
+
+An author gets one notice of someone else's note if it answers one of theirs, and its `at` is then that
+note's `posted`. Failing that, they get one if the two present subjects share a verse or section, and
+the other note's date for it is no earlier than their own. Its `at` is the earliest such date. So a
+change of subject may move a notice or take it away, and any other revision does neither.
 
 ## What's proved, and what isn't
 The proofs take the store and the server library on trust. They're about calls that return, so they

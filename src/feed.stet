@@ -3,19 +3,20 @@
 // The store's own `page` would do this, but a proof can't tell which rows it puts on a page. These
 // claims say exactly which notes are listed, in terms of those that the viewer may see.
 import ./access { Viewer, visible }
-import ./note { inside, Note }
+import ./note { everyone, inside, Note }
 import ./state { State }
 
 pub type PageSize = Int where 1 <= it <= 100
 
-// Where a note stands. No two notes stand in the same place, so this is also a list's cursor.
-pub data Place { posted: Moment, id: Text }
+// Where a note stands, which is by when it was posted, except in a list of notices. No two notes
+// stand in the same place, so this is also a list's cursor.
+pub data Place { time: Moment, id: Text }
 
 pub spec fn Place.is_older_than(self, other: Place) -> Bool {
-  @posted < other.posted or (@posted == other.posted and @id < other.id)
+  @time < other.time or (@time == other.time and @id < other.id)
 }
 
-fn Place.key(self) -> (Int, Str) { (@posted.micros(), @id) }
+fn Place.key(self) -> (Int, Str) { (@time.micros(), @id) }
 
 pub spec fn is_oldest_first(places: [Place]) -> Bool {
   every i in 0..places.size {
@@ -31,7 +32,17 @@ pub spec fn is_newest_first(places: [Place]) -> Bool {
 
 // Whether a note that the member may see stands here, and passes the test.
 pub spec fn stands_at(state: State, member_id: Text, place: Place, test: fn(Note) -> Bool) -> Bool {
-  visible(state, member_id, place.id) is some(note) and note.posted == place.posted and test(note)
+  visible(state, member_id, place.id) is some(note) and note.posted == place.time and test(note)
+}
+
+// The same, in a list that goes by a date of its own, and leaves out the notes that have none.
+pub spec fn is_dated_at(
+  state: State,
+  member_id: Text,
+  place: Place,
+  date: fn(Note) -> Moment?,
+) -> Bool {
+  visible(state, member_id, place.id) is some(note) and date(note) == place.time
 }
 
 // Of the notes with these ids, returns those that the viewer may see and that pass the test.
@@ -47,35 +58,44 @@ fn places_of(
 
   claim is_oldest_first(result)
 
+  places_by(state, viewer, ids, note => if test(note) { some(note.posted) } else { none })
+}
+
+fn places_by(
+  state: State,
+  viewer: Viewer,
+  ids: [Text],
+  date: pure fn(Note) -> Moment?,
+) -> List<Place> {
+  claim every place: Place {
+    result.has(place) == (ids.has(place.id) and is_dated_at(state, viewer.id, place, date))
+  }
+
+  claim is_oldest_first(result)
+
   var found = Map<Text, Moment>()
   for done, id in ids {
     invariant every other: Text {
       found.get(other)
-        == if ids[..done].has(other)
-            and visible(state, viewer.id, other) is some(note)
-            and test(note) {
-              some(note.posted)
-            } else {
-              none
-            }
+        == if ids[..done].has(other) and visible(state, viewer.id, other) is some(note) {
+          date(note)
+        } else {
+          none
+        }
     }
 
-    posted = state.notes.read(id, stored => {
-      note = try access.read_note(state, viewer, stored)
-      if test(note) { some(note.posted) } else { none }
-    })
-
-    if posted is some(some(time)) { found[id] = time }
+    dated = state.notes.read(id, stored => date(try access.read_note(state, viewer, stored)))
+    if dated is some(some(time)) { found[id] = time }
   }
 
   in_order(found)
 }
 
 fn in_order(found: Map<Text, Moment>) -> List<Place> {
-  claim every place: Place { result.has(place) == (found.get(place.id) == place.posted) }
+  claim every place: Place { result.has(place) == (found.get(place.id) == place.time) }
   claim is_oldest_first(result)
 
-  found.map((id, posted) => Place { posted, id }).sorted_by(place => place.key())
+  found.map((id, posted) => Place { time: posted, id }).sorted_by(place => place.key())
 }
 
 // The replies to a note that the viewer may see.
@@ -179,6 +199,67 @@ pub fn all_notes(state: State, viewer: Viewer, start: Place?, limit: PageSize) -
   newest_first(state, viewer, start, limit, none, _ => true)
 }
 
+// Returns a part of a list that goes by `date`. That has to be when a note was posted, and no
+// earlier than `since`, unless the note has had another subject. No index knows the dates of those
+// that have, so they're all looked at.
+pub fn newest_by_date(
+  state: State,
+  viewer: Viewer,
+  start: Place?,
+  limit: PageSize,
+  since: Moment,
+  date: pure fn(Note) -> Moment?,
+) -> Part {
+  proved require every id: Text {
+    if visible(state, viewer.id, id) is some(note)
+        and note.former.is_empty()
+        and date(note) is some(time) {
+      time == note.posted and since <= time
+    }
+  }
+
+  claim every place: Place {
+    result.shown.has(place)
+      == (is_dated_at(state, viewer.id, place, date) and place.is_within(start, result.end))
+  }
+
+  claim is_newest_first(result.shown)
+  claim result.end is none or (result.shown.size == limit and result.end == result.shown.last())
+  claim result.is_top(
+    limit,
+    place => is_dated_at(state, viewer.id, place, date) and place.is_within(start, none),
+  )
+
+  unmoved = newest(state, viewer, start, limit + 1, since, note => {
+    note.former.is_empty() and date(note) is not none
+  })
+
+  ids = unmoved.map(place => place.id) + moved_ids(state, viewer)
+  all = past(places_by(state, viewer, ids, date), start)
+  Part.of(all.first_items(limit + 1), limit)
+}
+
+// Turns a list round, and leaves out what isn't past `start`.
+fn past(places: [Place], start: Place?) -> List<Place> {
+  proved require is_oldest_first(places)
+  claim is_newest_first(result)
+  claim every place: Place {
+    result.has(place) == (places.has(place) and place.is_within(start, none))
+  }
+
+  places.filter(place => start is not some(seen) or place.key() < seen.key()).reversed()
+}
+
+fn moved_ids(state: State, viewer: Viewer) -> List<Text> {
+  claim every id: Text {
+    if visible(state, viewer.id, id) is some(note) and not note.former.is_empty() { result.has(id) }
+  }
+
+  (state.groups_of(viewer.id) + [everyone]).flat_map(
+    audience => state.notes.all_with_key(it => it.moved, audience).keys()
+  )
+}
+
 pub spec fn are_all_since(
   state: State,
   member_id: Text,
@@ -186,7 +267,7 @@ pub spec fn are_all_since(
   test: fn(Note) -> Bool,
 ) -> Bool {
   every place: Place {
-    if stands_at(state, member_id, place, test) { (since else place.posted) <= place.posted }
+    if stands_at(state, member_id, place, test) { (since else place.time) <= place.time }
   }
 }
 
@@ -235,12 +316,12 @@ fn newest(
       }
     }
 
-    floor = step_back(state, reached?.posted, since)
+    floor = step_back(state, reached?.time, since)
     found.append(stretch(state, viewer, reached, floor else since, test))
     if found.size >= count { return found.first_items(count) }
 
     // No id comes before "", so this is past every note of that moment.
-    reached = Place { posted: floor else return found, id: "" }
+    reached = Place { time: floor else return found, id: "" }
   }
 }
 
@@ -257,13 +338,13 @@ fn stretch(
     result.has(place)
       == (stands_at(state, viewer.id, place, test)
         and place.is_within(start, none)
-        and (earliest else place.posted) <= place.posted)
+        and (earliest else place.time) <= place.time)
   }
 
-  places_of(state, viewer, ids_between(state, earliest, start?.posted), test)
+  places_of(state, viewer, ids_between(state, earliest, start?.time), test)
     .filter(
       place => (start is not some(seen) or place.key() < seen.key())
-        and (earliest else place.posted) <= place.posted
+        and (earliest else place.time) <= place.time
     )
     .reversed()
 }
@@ -297,12 +378,12 @@ fn ids_between(state: State, earliest: Moment?, latest: Moment?) -> List<Text> {
   walk.keys()
 }
 
-pub fn Place.cursor(self) -> Text { "{@posted.micros()}.{@id}" }
+pub fn Place.cursor(self) -> Text { "{@time.micros()}.{@id}" }
 
 // Returns none for anything but a cursor, and the list then starts from its top.
 pub fn Place.from_cursor(cursor: Str) -> Place? {
   (micros, id) = cursor.cut('.')
-  Place { posted: try Moment.checked_from_micros(try micros.to_int()), id: try id }
+  Place { time: try Moment.checked_from_micros(try micros.to_int()), id: try id }
 }
 
 pub proof fn cursor_reads_back(place: Place) { claim Place.from_cursor(place.cursor()) == place }

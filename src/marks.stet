@@ -2,8 +2,10 @@
 import ./verse_set { VerseSet }
 import ./verses { Span }
 
-// Some verses, and the number of a note that's about them.
-pub data Mark { number: Size, span: Span }
+// When some verses came into the subject of a note, and that note's number.
+pub data Arrival is Ordered { since: Moment, number: Size }
+
+pub data Mark { arrival: Arrival, span: Span }
 
 // A list of marks, cut in half again and again. `verses` has all that are in either half.
 pub type Marks = empty | one(Mark) | halves(verses: VerseSet, earlier: Marks, later: Marks)
@@ -49,15 +51,15 @@ fn Marks.verses(self) -> VerseSet {
   }
 }
 
-// Returns the number of the first mark in the list that shares a verse with the span.
-pub fn Marks.first_on(self, span: Span) -> Size? {
+// Returns the arrival of the first mark in the list that shares a verse with the span.
+pub fn Marks.first_on(self, span: Span) -> Arrival? {
   claim if @is_sound() {
-    result == @list().first_where(mark => mark.span.shared_with(span) > 0)?.number
+    result == @list().first_where(mark => mark.span.shared_with(span) > 0)?.arrival
   }
 
   match self {
     :empty => none
-    :one(mark) => if mark.span.shared_with(span) > 0 { mark.number } else { none }
+    :one(mark) => if mark.span.shared_with(span) > 0 { mark.arrival } else { none }
     :halves(all, earlier, later) => if all.count_in(span) > 0 {
       earlier.first_on(span) else later.first_on(span)
     } else {

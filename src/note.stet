@@ -42,6 +42,11 @@ pub fn Note.history(self) -> History {
   History { posted: @posted, former: @former, subject: @subject }
 }
 
+// None of its verses came into its subject after this.
+pub fn Note.latest_date(self) -> Moment {
+  max(@posted, @former.max_by(former => former.until)?.until else @posted)
+}
+
 // The note's former subjects, once it has been revised to this one.
 pub fn Note.former_after(self, subject: [Passage], now: Moment) -> List<Former> {
   if subject == @subject { @former } else { @former + [Former { subject: @subject, until: now }] }
@@ -57,6 +62,7 @@ pub data NoteIndexes {
   author: store.Index<Text>,
   cited: store.Index<(Text, Text)>,  // by audience and work
   parent: store.Index<Text>,
+  moved: store.Index<Text>,  // those that have had another subject, by audience
 }
 
 pub NoteIndexes is store.Indexes<Text, Private<Note>> {
@@ -70,6 +76,7 @@ pub NoteIndexes is store.Indexes<Text, Private<Note>> {
     @author.add(note.author)
     add_works(edit @cited, stored.owner, note)
     if note.reply_to is some(parent) { @parent.add(parent) }
+    if not note.former.is_empty() { @moved.add(stored.owner) }
   }
 }
 

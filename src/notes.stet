@@ -32,7 +32,7 @@ data Wanted is http.Query { from: Text = "", limit: PageSize = 50 }
 pub data Notes is Json { notes: List<NoteView>, next: Text? }
 
 spec fn Notes.places(self) -> [Place] {
-  @notes.map(note => Place { posted: note.posted, id: note.id })
+  @notes.map(note => Place { time: note.posted, id: note.id })
 }
 
 // Where the next part of the list starts, if there is one.
@@ -100,7 +100,7 @@ pub fn replies(state: State, viewer: Viewer, id: Str, start: Place?, limit: Page
 
 fn Notes.of(tables: Library, groups: Groups, part: feed.Part, notes: [Note]) -> Notes {
   require notes.size == part.shown.size
-  claim if every at, place in part.shown { place.posted == notes[at].posted } {
+  claim if every at, place in part.shown { place.time == notes[at].posted } {
     result.places() == part.shown
   }
 

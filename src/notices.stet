@@ -10,7 +10,7 @@ import ./access { Viewer, visible }
 import ./feed { PageSize, Place }
 import ./interests { Interests }
 import ./library { Library, Passage }
-import ./note { Note }
+import ./note { History, Note }
 import ./note_view { NoteView }
 import ./state { database, Groups, State }
 
@@ -21,7 +21,7 @@ pub fn add_routes(edit router: http.Router<Text>) {
 
 type Reason = reply | passage
 
-data Notice is Json { reason: Reason, your_note: Text, new: Bool, note: NoteView }
+data Notice is Json { reason: Reason, your_note: Text, at: Moment, new: Bool, note: NoteView }
 pub data Notices is Json { notices: List<Notice>, next: Text? }
 data Wanted is http.Query { from: Text = "", limit: PageSize = 50 }
 
@@ -40,7 +40,7 @@ spec fn answers(state: State, member_id: Text, other: Note) -> Bool {
     and visible(state, member_id, parent)?.author == member_id
 }
 
-spec fn Notice.place(self) -> Place { Place { posted: @note.posted, id: @note.id } }
+spec fn Notice.place(self) -> Place { Place { time: @at, id: @note.id } }
 
 spec fn Notices.places(self) -> [Place] { @notices.map(notice => notice.place()) }
 
@@ -50,17 +50,19 @@ spec fn Notices.end(self) -> Place? {
 }
 
 pub fn notices_for(state: State, viewer: Viewer, start: Place?, limit: PageSize) -> Notices {
-  // Each notice is of someone else's note, and is between the two cursors. They're in order, so no
-  // note comes twice, in this part or in another.
+  // Each notice is of someone else's note, and is between the two cursors. A note has one place and
+  // they're in order, so none comes twice, in this part or in another.
   claim every place in result.places() {
-    feed.stands_at(state, viewer.id, place, other => other.author != viewer.id)
+    visible(state, viewer.id, place.id) is some(other)
+      and other.author != viewer.id
+      and Author.of(state, viewer).hears_at(other) == place.time
       and place.is_within(start, result.end())
   }
 
   claim feed.is_newest_first(result.places())
   claim result.next == result.end()?.cursor()
 
-  // No reply is missed.
+  // No reply is missed, and each is dated when it was posted.
   claim every place: Place {
     if feed.stands_at(state, viewer.id, place, other => answers(state, viewer.id, other))
         and place.is_within(start, result.end()) {
@@ -70,10 +72,10 @@ pub fn notices_for(state: State, viewer: Viewer, start: Place?, limit: PageSize)
 
   author = Author.of(state, viewer)
   prove every other: Note {
-    if answers(state, viewer.id, other) { author.hears_of(other) }
+    if answers(state, viewer.id, other) { author.hears_at(other) == other.posted }
   } by {
     if other.reply_to is some(parent) and visible(state, viewer.id, parent) is some(own) {
-      prove author.notes.has(Place { posted: own.posted, id: parent })
+      prove author.notes.has(Place { time: own.posted, id: parent })
     }
   }
 
@@ -93,45 +95,46 @@ pub fn heard_of(
   proved require author.is_of(state, viewer.id)
   claim every place: Place {
     result.shown.has(place)
-      == (feed.stands_at(state, viewer.id, place, other => author.hears_of(other))
+      == (feed.is_dated_at(state, viewer.id, place, other => author.hears_at(other))
         and place.is_within(start, result.end))
   }
 
   claim feed.is_newest_first(result.shown)
   claim result.is_top(
     limit,
-    place => feed.stands_at(state, viewer.id, place, other => author.hears_of(other))
+    place => feed.is_dated_at(state, viewer.id, place, other => author.hears_at(other))
       and place.is_within(start, none),
   )
   claim result.end is none or (result.shown.size == limit and result.end == result.shown.last())
 
   since = earliest_possible(state, viewer, author) else return feed.Part { shown: [], end: none }
-  feed.newest_first(state, viewer, start, limit, since, other => author.hears_of(other))
+  feed.newest_by_date(state, viewer, start, limit, since, other => author.hears_at(other))
 }
 
-// No notice is older than this. If the clock was set back, a reply may be older than what it
-// answers.
+// No notice of a note that has kept its subject is older than this. If the clock was set back, a
+// reply may be older than what it answers, and a revision older than its note.
 fn earliest_possible(state: State, viewer: Viewer, author: Author) -> Moment? {
   proved require author.is_of(state, viewer.id)
-  claim every place: Place {
-    if feed.stands_at(state, viewer.id, place, other => author.hears_of(other)) {
-      result is some(time) and time <= place.posted
+  claim every id: Text {
+    if visible(state, viewer.id, id) is some(other) and author.hears_at(other) is some(at) {
+      result is some(time) and if other.former.is_empty() { at == other.posted and time <= at }
     }
   }
 
-  var earliest = (try author.notes.first()).posted
+  var earliest = (try author.notes.first()).time
+  if author.interests.earliest is some(time) { earliest = min(earliest, time) }
   for done, own in author.notes {
-    invariant earliest <= author.notes[0].posted
+    invariant author.interests.earliest is not some(first) or earliest <= first
     invariant every place: Place {
       every earlier in author.notes[..done] {
         if feed.stands_at(state, viewer.id, place, other => other.reply_to == earlier.id) {
-          earliest <= place.posted
+          earliest <= place.time
         }
       }
     }
 
     if feed.replies_to(state, viewer, own.id).first() is some(reply) {
-      earliest = min(earliest, reply.posted)
+      earliest = min(earliest, reply.time)
     }
   }
 
@@ -147,15 +150,13 @@ fn Author.notices(
   others: [Note],
 ) -> List<Notice> {
   require others.size == places.size
-  claim if every at, place in places { place.posted == others[at].posted } {
-    result.map(notice => notice.place()) == places
-  }
+  claim result.map(notice => notice.place()) == places
 
-  List.filled_by(places.size, at => {
-    other = others[at]
-    (reason, your_note) = @reason_to_hear_of(other) else panic("it was listed for a reason")
-    new = seen is not some(through) or other.posted > through
-    Notice { reason, your_note, new, note: NoteView.of(tables, groups, places[at].id, other) }
+  List.filled_by(places.size, i => {
+    (other, Place { time: at, id }) = (others[i], places[i])
+    (reason, your_note, _) = @reason_to_hear_of(other) else panic("it was listed for a reason")
+    new = seen is not some(through) or at > through
+    Notice { reason, your_note, at, new, note: NoteView.of(tables, groups, id, other) }
   })
 }
 
@@ -178,7 +179,7 @@ spec fn Author.is_made_from(self, state: State) -> Bool {
   identical(@note_ids, ids_of(@notes))
     and identical(
       @interests,
-      interests.interests_in(state.library, subjects_at(state, @id, @notes)),
+      interests.interests_in(state.library, histories_at(state, @id, @notes)),
     )
 }
 
@@ -192,7 +193,7 @@ pub fn Author.of(state: State, viewer: Viewer) -> Author {
     interests: Interests.of(
       state.library,
       notes.size,
-      number => subject_at(state, viewer, notes[number]),
+      number => history_at(state, viewer, notes[number]),
     ),
     notes,
   }
@@ -200,29 +201,36 @@ pub fn Author.of(state: State, viewer: Viewer) -> Author {
 
 fn ids_of(places: [Place]) -> Set<Text> { Set.of(places.map(place => place.id)) }
 
-spec fn subjects_at(state: State, member_id: Text, places: [Place]) -> [List<Passage>] {
-  places.map(place => visible(state, member_id, place.id)?.subject else [])
+spec fn histories_at(state: State, member_id: Text, places: [Place]) -> [History] {
+  places.map(place => {
+    visible(state, member_id, place.id)?.history()
+      else History { posted: place.time, former: [], subject: [] }
+  })
 }
 
-fn subject_at(state: State, viewer: Viewer, place: Place) -> List<Passage> {
-  claim visible(state, viewer.id, place.id)?.subject == result
+fn history_at(state: State, viewer: Viewer, place: Place) -> History {
+  claim visible(state, viewer.id, place.id)?.history() == result
 
-  (access.note(state, viewer, place.id) catch _ { panic("the viewer may see it") }).subject
+  (access.note(state, viewer, place.id) catch _ { panic("the viewer may see it") }).history()
 }
 
-pub fn Author.hears_of(self, other: Note) -> Bool { @reason_to_hear_of(other) is not none }
+// The date of the author's notice of this note, if they have one.
+pub fn Author.hears_at(self, other: Note) -> Moment? { (try @reason_to_hear_of(other)).2 }
 
-// Also returns the id of the author's note that the other one takes up.
-fn Author.reason_to_hear_of(self, other: Note) -> (Reason, Text)? {
+// Also returns the id of the author's note that the other one takes up, and the notice's date.
+fn Author.reason_to_hear_of(self, other: Note) -> (Reason, Text, Moment)? {
   if other.author == @id { return none }
-  if other.reply_to is some(parent) and @note_ids.has(parent) { return (:reply, parent) }
-  own = @notes[try @interests.first_on(other.subject)]
-  if own.posted <= other.posted { (:passage, own.id) } else { none }
+  if other.reply_to is some(parent) and @note_ids.has(parent) {
+    return (:reply, parent, other.posted)
+  }
+
+  (at, own) = try @interests.taken_up_by(other)
+  (:passage, @notes[own.number].id, at)
 }
 
 data Seen is Json { through: Moment }
 
-// The client sends the time of the newest notice that it showed, so one that has come since stays
+// The client sends the `at` of the newest notice that it showed, so one that has come since stays
 // new.
 fn mark_seen(caller: SignedIn<Text>, request: Request, seen: Seen) -> Response {
   database.write(request, caller, (state, tx) => {

@@ -144,7 +144,7 @@ pub fn notices_hide(
     part,
     other_part,
     limit,
-    place => feed.stands_at(one, viewer.id, place, note => author.hears_of(note))
+    place => feed.is_dated_at(one, viewer.id, place, note => author.hears_at(note))
       and place.is_within(start, none),
   )
 

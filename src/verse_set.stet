@@ -54,6 +54,8 @@ fn VerseSet.size(self) -> Int {
 
 pub fn VerseSet.add(edit self, span: Span) { self = VerseSet.of(@spans + [span]) }
 
+pub fn VerseSet.add_all(edit self, other: VerseSet) { self = VerseSet.of(@spans + other.spans) }
+
 pub fn VerseSet.union(self, other: VerseSet) -> VerseSet {
   claim every at: Int { result.has(at) == (@has(at) or other.has(at)) }
 
