@@ -1,18 +1,28 @@
 // Runs generated actions on both the server and the model, and compares what each member then sees.
 import json
-import server/scenarios { TestClient, kill, start, wait }
+import random
+import time
+import server/scenarios { Reply, TestClient, kill, start, wait }
 import ./model { Circle, Cite, Person, PlaceNumber, Post, World }
-import ./scenes { Draft }
+import ./scenes { Draft, Revised }
 
 type Cites = List<Cite> where it.size <= 3
 
-data Writing {
-  author: Person,
-  is_private: Bool,
-  answers: u8?,
-  title: Cite?,
-  cites: Cites,
-  aside: Cite?,
+data Wording { title: Cite?, cites: Cites, aside: Cite? }
+data Writing { author: Person, is_private: Bool, answers: u8?, wording: Wording }
+
+fn Wording.text(self) -> Text {
+  @cites.map(cite => "Read {cite.text()}. ").join("")
+    + (@aside.map(cite => "Cf. {cite.text()}") else "So.")
+}
+
+fn time_at(reply: Reply, path: Str) -> Moment {
+  time.parse(reply.text_at(path)) else panic("it's a time")
+}
+
+fn dated_notices(reply: Reply) -> List<(Text, Text, Text, Moment)> {
+  all = scenes.notices_in(reply)
+  List.filled_by(all.size, i => (all[i].0, all[i].1, all[i].2, time_at(reply, "notices.{i}.at")))
 }
 
 data Verses { is_genesis: Bool, one_end: PlaceNumber, other_end: PlaceNumber }
@@ -20,6 +30,7 @@ data Verses { is_genesis: Bool, one_end: PlaceNumber, other_end: PlaceNumber }
 type Action =
   | write(Writing)
   | write_about(Person, Cite)
+  | revise(Person, u8, Wording)
   | remove(Person, u8)
   | assign(Circle, Verses, Verses?)
   | join_or_leave(Circle, is_bo: Bool)
@@ -67,7 +78,8 @@ fn open_synagogue() -> Synagogue {
 }
 
 fn Synagogue.write(edit self, writing: Writing) {
-  Writing { author, title, cites, aside, .. } = writing
+  author = writing.author
+  Wording { title, cites, aside } = writing.wording
   posts = copy @world.posts
   parent: Size? = if writing.answers is some(pick) and not posts.is_empty() {
     pick % posts.size
@@ -75,10 +87,8 @@ fn Synagogue.write(edit self, writing: Writing) {
     none
   }
 
-  text = cites.map(cite => "Read {cite.text()}. ").join("")
-    + (aside.map(cite => "Cf. {cite.text()}") else "So.")
   draft = Draft {
-    text,
+    text: writing.wording.text(),
     title: title.map(cite => cite.text()),
     group: if writing.is_private { @groups[1] } else { none },
     reply_to: parent.map(at => posts[at].id),
@@ -92,15 +102,33 @@ fn Synagogue.write(edit self, writing: Writing) {
   if not is_allowed { return }
 
   is_private = writing.is_private or (parent is some(above) and posts[above].is_private)
-  @world.posts.push(Post {
-    id: reply.text_at("id"),
-    author,
-    is_private,
-    parent,
-    title,
-    cites,
-    aside,
-  })
+  (id, posted) = (reply.text_at("id"), time_at(reply, "posted"))
+  var post = Post { id, author, is_private, parent, title, cites, aside, posted }
+  post.date_subject(posted)
+  @world.posts.push(post)
+}
+
+// With no person, it's the note's author who tries.
+fn Synagogue.revise(edit self, who: Person?, pick: u8, wording: Wording) {
+  if @world.posts.is_empty() { return }
+  at = pick % @world.posts.size
+  post = copy @world.posts[at]
+  person = who else post.author
+  Wording { title, cites, aside } = wording
+  revised = Revised {
+    revision: post.revision,
+    title: title.map(it => it.text()),
+    text: wording.text(),
+  }
+
+  reply = scenes.revise(@people[Int(person)], post.id, revised)
+  is_shown = @world.shows(person, post)
+  expect reply.status()
+    == if not is_shown { 404 } else if post.author == person { 200 } else { 403 }
+  if reply.status() != 200 { return }
+
+  @world.posts[at] = Post { ..post, title, cites, aside, revision: post.revision + 1 }
+  @world.posts[at].date_subject(time_at(reply, "edited"))
 }
 
 fn Synagogue.remove(edit self, person: Person, pick: u8) {
@@ -142,6 +170,14 @@ fn Synagogue.join_or_leave(edit self, circle: Circle, person: Person) {
   }
 }
 
+fn Synagogue.compare(self) {
+  for person in Person.all {
+    client = @people[Int(person)]
+    expect scenes.entries(client.get("/page")) == @world.page(person)
+    expect dated_notices(client.get("/notices")) == @world.notices(person)
+  }
+}
+
 // The handlers pass each cursor and limit on, which the proofs don't cover.
 fn Synagogue.compare_in_parts(self, person: Person) {
   (client, page) = (@people[Int(person)], @world.page(person))
@@ -149,7 +185,7 @@ fn Synagogue.compare_in_parts(self, person: Person) {
   expect parts.flat_map(part => scenes.entries(part)) == page
   expect parts.size == max(page.size.ceil_div(2), 1)
   expect parts.all(part => part.int_at("total") == page.size)
-  expect scenes.in_parts(client, "/notices").flat_map(part => scenes.notices_in(part))
+  expect scenes.in_parts(client, "/notices").flat_map(part => dated_notices(part))
     == @world.notices(person)
 
   shown = @world.posts.filter(post => @world.shows(person, post))
@@ -177,10 +213,9 @@ test "pages and notices agree with a plain model" (open: Verses, private: Verses
           author,
           is_private: false,
           answers: none,
-          title: none,
-          cites: [cite],
-          aside: none,
+          wording: Wording { title: none, cites: [cite], aside: none },
         })
+        :revise(person, pick, wording) => synagogue.revise(person, pick, wording)
         :remove(person, pick) => synagogue.remove(person, pick)
         :assign(circle, first, second) =>
           synagogue.assign(circle, [some(first), second].filter_map(it => it))
@@ -192,11 +227,43 @@ test "pages and notices agree with a plain model" (open: Verses, private: Verses
         }
       }
 
-      for person in Person.all {
-        client = synagogue.people[Int(person)]
-        expect scenes.entries(client.get("/page")) == synagogue.world.page(person)
-        expect scenes.notices(client) == synagogue.world.notices(person)
+      synagogue.compare()
+    }
+
+    for person in Person.all { synagogue.compare_in_parts(person) }
+  })
+}
+
+fn any_wording(edit rng: random.Rng) -> Wording {
+  cites = List.filled_by(rng.below(4), _ => Cite {
+    volume: model.Volume.all[rng.below(4)],
+    one_end: rng.below(7),
+    other_end: rng.below(7),
+  })
+
+  Wording { title: none, cites, aside: none }
+}
+
+// The histories above seldom revise one note again and again, or go many replies deep.
+test "they agree when a few notes are revised many times" (reading: Verses, seed: u64)
+    with scenarios {
+  set_time_limit(5m)
+  scenes.with_server(() => {
+    var synagogue = open_synagogue(), rng = random.new(seed)
+    synagogue.assign(:open, [reading])
+    for step in 0..30 {
+      (person, pick, wording) =
+        (Person.all[rng.below(3)], u8(rng.below(256)), any_wording(edit rng))
+      if step < 3 or step % 5 == 0 {
+        answers: u8? = if rng.below(3) == 0 { none } else { pick }
+        synagogue.write(Writing { author: person, is_private: rng.below(6) == 0, answers, wording })
+      } else if step % 7 == 0 {
+        synagogue.remove(person, pick)
+      } else {
+        synagogue.revise(none, pick, wording)
       }
+
+      synagogue.compare()
     }
 
     for person in Person.all { synagogue.compare_in_parts(person) }

@@ -28,6 +28,8 @@ fn set_up_group(name: Str) -> Customer {
   expect first.put("/groups/{group}/members/{name}3", "").status() == 204
   expect assign(rabbi, group, "2027-03-01", "Gen 1").status() == 200
   id = post(first, Draft { text: "{name} on Gen 1:1", group })
+  revised = scenes.Revised { revision: 1, text: "{name} on Gen 1:1-2" }
+  expect scenes.revise(first, id, revised).status() == 200
   _ = post(spare, Draft { text: "{name} on Gen Rab 1:1", group })
   _ = post(second, Draft { text: "{name} agrees", reply_to: id })
   expect first.get("/page?from={first.get("/page?limit=1").text_at("next")}").status() == 200
@@ -124,5 +126,23 @@ test "a note that races with its author's removal is saved for the group or not 
     expect bo.get("/notes").int_at("notes.size") == statuses.count(status => status == 201)
     expect ann.get("/notes").int_at("notes.size") == 0
       and rabbi.get("/notes").int_at("notes.size") == 0
+  })
+}
+
+test "an author who revises or removes a note can't tell that it has a private reply"
+    with scenarios {
+  set_time_limit(5m)
+  is_removed = each(false, true)
+  two_worlds.run(with_tables, worlds => {
+    rabbi = log_in("rabbi")
+    (ann, bo) = (sign_up(rabbi, "ann"), sign_up(rabbi, "bo"))
+    group = add_group(rabbi, "Mourners", true, ["ann"])
+    _ = assign(rabbi, add_group(rabbi, "All", false, ["ann", "bo"]), "2027-03-01", "Gen 1")
+    open = post(bo, Draft { text: "Exod 1:1" })
+    secret = json.encode(Draft { text: "Gen 1:1", group, reply_to: open })
+    _ = worlds.secretly(owner: ann, outsiders: [bo], () => ann.post("/notes", secret))
+    expect scenes.revise(bo, open, scenes.Revised { revision: 1, text: "Gen 1:1" }).status() == 200
+    if is_removed { expect bo.delete("/notes/{open}").status() == 204 }
+    worlds.also_get(["/page?limit=1", "/notices?limit=1"])
   })
 }

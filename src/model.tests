@@ -22,7 +22,7 @@ pub fn Cite.text(self) -> Text {
   "{abbreviation(@volume)} {first.0}:{first.1}-{last.0}:{last.1}"
 }
 
-data Verse { volume: Volume, number: Int }
+pub data Verse { volume: Volume, number: Int }
 
 fn Cite.verses(self) -> List<Verse> {
   var all = List<Verse>()
@@ -80,7 +80,15 @@ pub data Post {
   title: Cite?,
   cites: List<Cite>,
   aside: Cite?,
+  posted: Moment,
+  revision: Int = 1,
+  dates: Map<Verse, Moment> = Map(),  // for each verse or section in its subject
   is_removed: Bool = false,
+}
+
+// Call this whenever it's given words.
+pub fn Post.date_subject(edit self, now: Moment) {
+  @dates = Map.of(meanings(@subject()), verse => (verse, @dates.get(verse) else now))
 }
 
 fn Post.subject(self) -> List<Cite> {
@@ -137,17 +145,28 @@ pub fn World.page(self, person: Person) -> List<(Text, Text)> {
   entries
 }
 
-pub fn World.notices(self, person: Person) -> List<(Text, Text, Text)> {
-  var heard = List<(Text, Text, Text)>()
-  for at, post in reverse @posts {
+// For each notice: the other note, the reason, the person's own note, and its `at`.
+pub fn World.notices(self, person: Person) -> List<(Text, Text, Text, Moment)> {
+  own = @posts.filter(post => post.author == person and @shows(person, post))
+  var heard = List<(Text, Text, Text, Moment)>()
+  for post in @posts {
     if post.author == person or not @shows(person, post) { continue }
-    own = @posts[..at].filter(earlier => earlier.author == person and @shows(person, earlier))
     if post.parent is some(parent) and own.has(@posts[parent]) {
-      heard.push((post.id, "reply", @posts[parent].id))
-    } else if own.first_where(earlier => meet(earlier.subject(), post.subject())) is some(first) {
-      heard.push((post.id, "passage", first.id))
+      heard.push((post.id, "reply", @posts[parent].id, post.posted))
+      continue
     }
+
+    var shared = List<(Moment, Moment, Text)>()
+    for verse, theirs in post.dates {
+      for earlier in own {
+        if earlier.dates.get(verse) is some(mine) and theirs >= mine {
+          shared.push((theirs, mine, earlier.id))
+        }
+      }
+    }
+
+    if shared.min() is some((at, _, id)) { heard.push((post.id, "passage", id, at)) }
   }
 
-  heard
+  heard.sorted_by(notice => notice.3).reversed()
 }
