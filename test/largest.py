@@ -120,9 +120,52 @@ def pass_over_notes(author, other):
     wanted = call(other, "POST", "/notes", {"text": "Gen. Rab. 98:100"}, 201)["id"]
     missing = {"text": "Gen. Rab. 100:100" + ",100" * 199}
     with ThreadPoolExecutor(8) as pool:
-        list(pool.map(lambda _: call(other, "POST", "/notes", missing, 201)["id"], range(5_000)))
+        ids = list(pool.map(lambda _: call(other, "POST", "/notes", missing, 201)["id"], range(5_000)))
     notices = get_within(4, author, "/notices", "notices past a million citations")["notices"]
     assert [notice["note"]["id"] for notice in notices] == [wanted]
+
+    # A note that has had another subject is looked at for every list of notices.
+    revised = {"text": "Gen. Rab. 100:99" + ",100" * 199, "revision": 1}
+    with ThreadPoolExecutor(8) as pool:
+        list(pool.map(lambda id: call(other, "PUT", f"/notes/{id}", revised)["id"], ids))
+    assert get_within(4, author, "/notices", "notices past a million revised citations")["notices"] == notices
+    get_within(12, other, "/notices", "the notices of their author")
+
+
+def revise_to_the_limit(author, other):
+    """Each revision leaves out 199 verses that no other does, so the last has 19,701 pieces to date."""
+
+    def subject(revision):
+        gaps = [2 * revision + 1 + 500 * n for n in range(199)]
+        pieces = zip([0] + [gap + 1 for gap in gaps], [gap - 1 for gap in gaps] + [999_999])
+        return "Huge " + "; ".join(f"{a // 1000 + 1}:{a % 1000 + 1}-{b // 1000 + 1}:{b % 1000 + 1}" for a, b in pieces)
+
+    id = call(author, "POST", "/notes", {"text": subject(1)}, 201)["id"]
+    taken_up = call(other, "POST", "/notes", {"text": "Huge 1-1000"}, 201)["id"]
+    for revision in range(1, 100):
+        text = f"{subject(revision + 1)}. ".ljust(20_000, "\U00010400")
+        label = revision == 99 and "the largest revision"
+        note = call(author, "PUT", f"/notes/{id}", {"text": text, "revision": revision}, label=label)
+        first_edit = note["edited"] if revision == 1 else first_edit
+    [notice] = get_within(4, other, "/notices", "a notice of a note with 100 subjects")["notices"]
+    assert (notice["note"]["id"], notice["at"]) == (id, first_edit)
+    [notice] = get_within(4, author, "/notices", "the notices of its author")["notices"]
+    assert notice["note"]["id"] == taken_up
+
+
+def move_deep_discussion(rabbi, author):
+    """It's 2,000 replies deep, and every other one is removed."""
+    group = call(rabbi, "POST", "/groups", {"name": "Deep", "private": False, "members": ["rabbi"]}, 201)
+    call(rabbi, "PUT", "/books/ruth", {"name": "Ruth", "chapters": [22, 23]}, 201)
+    call(rabbi, "PUT", f"/groups/{group['id']}/schedule/2027-07-01", {"reading": "Ruth 2"})
+    ids = [call(author, "POST", "/notes", {"text": "Ruth 1:1"}, 201)["id"]]
+    for n in range(2_000):
+        reply = {"text": "Ruth 1:2", "reply_to": ids[-1]}
+        ids.append(call(author, "POST", "/notes", reply, 201, n == 1_999 and "the deepest reply")["id"])
+    for id in ids[1::2]:
+        call(author, "DELETE", f"/notes/{id}", status=204)
+    call(author, "PUT", f"/notes/{ids[0]}", {"text": "Ruth 2:1", "revision": 1}, label="revising above them")
+    assert get_within(4, rabbi, "/page?week=2027-07-01", "their page")["total"] == 1_001
 
 
 def read_scattered_page(rabbi):
@@ -170,6 +213,8 @@ def main():
         list_largest_notes(rabbi, authors[0])
         pass_over_notes(join(rabbi, "wide"), join(rabbi, "prolific"))
         read_scattered_page(rabbi)
+        revise_to_the_limit(join(rabbi, "restless"), join(rabbi, "steady"))
+        move_deep_discussion(rabbi, join(rabbi, "deep"))
 
         server.terminate()
         assert server.wait(30) == 0
