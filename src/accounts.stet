@@ -24,7 +24,10 @@ pub fn add_routes(edit router: http.Router<Text>) {
     group.write("DELETE /me", leave)
   })
 
-  members.on_removed(edit router, database, State.remove_member)
+  // Unlike `members.on_removed`, this can take several changes. Nothing else gets the operator.
+  database.background(edit router, operator => {
+    members.clean_up_removed(operator, database, State.remove_member)
+  })
 }
 
 const invitation_lifetime = 30 * 24h

@@ -92,9 +92,12 @@ fn stub_of(stored: Private<Note>) -> Private<Stub> {
   Private(stored.owner, look_inside(stored).stub())
 }
 
-// Deletes what's left of a member who has closed their account. The library calls it as that
-// member.
-pub fn State.remove_member(edit self, edit tx: Tx, _member_id: Str) {
+// A change may write 64 MiB, and a stub with the longest ids can take over 100 KB.
+const removals_per_change = 200
+
+// Deletes some of what's left of a member who has closed their account, and returns whether there's
+// more. The library calls it as that member.
+pub fn State.remove_member(edit self, edit tx: Tx, _member_id: Str) -> Bool {
   // A new table won't compile until it's listed here.
   State {
     library: _,
@@ -108,8 +111,10 @@ pub fn State.remove_member(edit self, edit tx: Tx, _member_id: Str) {
   } = self
 
   for group_id in @groups_of(tx.user_id) { @seats.remove((group_id, tx.user_id)) }
-  for id in @notes_by(tx.user_id) { @remove_note(id) }
   @notices_seen.remove(tx.user_id)
+  ids = @notes_by(tx.user_id)
+  for id in ids.first_items(removals_per_change) { @remove_note(id) }
+  ids.size > removals_per_change
 }
 
 pub State is saved_state.Stored {

@@ -177,7 +177,7 @@ test "a removed note has a stub just while there's a note below it" {
 
 test "closing an account leaves no stub of a discussion that nobody else joined" {
   var state = discussion(), tx = saved_state.fake_tx("ann", Moment.epoch(), 0)
-  state.remove_member(edit tx, "ann")
+  expect not state.remove_member(edit tx, "ann")
   expect state.notes.size() == 0 and state.stubs.size() == 0
 }
 
@@ -225,4 +225,11 @@ fn add_notes(edit state: State, count: Int) {
 test "a member has at most 10,000 notes" {
   expect is_allowed("bo", state => add_notes(edit state, 10_000))
   expect not is_allowed("bo", state => add_notes(edit state, 10_001))
+}
+
+test "a closed account's notes are removed a batch at a time, until none is left" {
+  var state = sample(), tx = saved_state.fake_tx("bo", Moment.epoch(), 0)
+  add_notes(edit state, removals_per_change + 1)
+  expect state.remove_member(edit tx, "bo") and state.notes_by("bo").size == 1
+  expect not state.remove_member(edit tx, "bo") and state.notes.all().keys() == ["first"]
 }

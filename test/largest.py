@@ -36,7 +36,7 @@ def call(token, method, path, body=None, status=200, label=None):
     connection.close()
     if label:
         print(f"{(time.monotonic() - began) * 1000:7.0f} ms  {label}")
-    assert response.status == status, (method, path, response.status, text[:300])
+    assert response.status in (status if isinstance(status, tuple) else [status]), (method, path, response.status, text[:300])
     return json.loads(text) if text else None
 
 
@@ -168,6 +168,26 @@ def move_deep_discussion(rabbi, author):
     assert get_within(4, rabbi, "/page?week=2027-07-01", "their page")["total"] == 1_001
 
 
+def close_answered_account(rabbi, author, answerer):
+    """The stubs of its 2,500 notes come to more than one change may write."""
+    call(rabbi, "PUT", "/books/" + "b" * 64, {"name": "Psalms", "chapters": [200]}, 201)
+    call(rabbi, "PUT", "/commentaries/" + "c" * 64, {"name": "Radak"}, 201)
+    note = {"text": "Radak on Psalms 1:" + ",".join(str(n + 1) for n in range(200))}
+
+    def post(_):
+        id = call(author, "POST", "/notes", note, 201)["id"]
+        call(answerer, "POST", "/notes", {"text": "Yes", "reply_to": id}, 201)
+        return id
+
+    with ThreadPoolExecutor(8) as pool:
+        last = max(pool.map(post, range(2_500)))
+    call(author, "DELETE", "/me", {"password": "a long password"}, 204)
+    deadline = time.monotonic() + 30
+    while call(answerer, "GET", f"/notes/{last}", status=(200, 404)).get("id"):
+        assert time.monotonic() < deadline, "the account's notes weren't removed"
+        time.sleep(0.1)
+
+
 def read_scattered_page(rabbi):
     """Three groups read a verse that 4,999 separate sections explain. The million citations miss those too."""
     links = [{"from": f"Gen. Rab. {n // 100 + 1}:{n % 100 + 1}", "to": "Gen 50:30"} for n in range(1, 9_999, 2)]
@@ -215,6 +235,7 @@ def main():
         read_scattered_page(rabbi)
         revise_to_the_limit(join(rabbi, "restless"), join(rabbi, "steady"))
         move_deep_discussion(rabbi, join(rabbi, "deep"))
+        close_answered_account(rabbi, join(rabbi, "leaver"), join(rabbi, "stayer"))
 
         server.terminate()
         assert server.wait(30) == 0
