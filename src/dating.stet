@@ -9,9 +9,12 @@ import ./verses { Chapters, Span }
 
 // The tables, in a form that's quick to use on many subjects. Links are by the volume that they're
 // from, and then by the one that they're to.
-pub type Dater { chapters: Map<Text, Chapters>, links: Map<Volume, Map<Volume, List<SpanLink>>> }
+pub type Dater { chapters: Map<Text, Chapters>, links: Map<Volume, Map<Volume, Links>> }
 
 data SpanLink { from: Span, to: Span }
+
+// They're in order of where they're from, and none is from more than `widest` sections.
+data Links { all: List<SpanLink> = [], widest: Size = 0 }
 
 // Some verses or sections, which came into a subject at the same time and have stayed there.
 pub data Dated { since: Moment, volume: Volume, verses: VerseSet }
@@ -26,7 +29,13 @@ pub fn Dater.of(tables: Library) -> Dater {
     link = row.value()
     spans = SpanLink { from: dater.span(link.from), to: dater.span(link.to) }
     edit by_book = dater.links.get_or_insert(link.from.volume(), Map())
-    by_book.get_or_insert(link.to.volume(), []).push(spans)
+    edit links = by_book.get_or_insert(link.to.volume(), Links {})
+    links.all.push(spans)
+    links.widest = max(links.widest, spans.from.size())
+  }
+
+  for _, edit by_book in dater.links {
+    for _, edit links in by_book { links.all.sort_by_int(link => link.from.start) }
   }
 
   dater
@@ -67,10 +76,16 @@ fn Dater.verses_in(self, subject: [Passage]) -> Map<Volume, VerseSet> {
 
     cited = VerseSet.of(spans)
     for book, links in @links.get(volume) else continue {
-      linked = links.filter(link => cited.count_in(link.from) > 0)
-      found.get_or_insert(book, []).append(linked.map(link => link.to))
+      found.get_or_insert(book, []).append(links.followed_from(cited))
     }
   }
 
   Map.of_pairs(found.map((volume, spans) => (volume, VerseSet.of(spans))))
+}
+
+fn Links.followed_from(self, sections: VerseSet) -> List<Span> {
+  (first, last) = (sections.spans.first() else return [], sections.spans.last() else return [])
+  start = @all.partition_point(link => link.from.start + @widest <= first.start)
+  end = @all.partition_point(link => link.from.start < last.end)
+  @all[start..end].filter(link => sections.count_in(link.from) > 0).map(link => link.to)
 }

@@ -63,11 +63,13 @@ fn first_heirs(
   test: pure fn(Passage) -> Bool,
 ) -> List<Text> {
   // Most notes stop here, without being copied.
-  has_inherited = state.notes.read(id, stored => {
-    access.read_note(state, viewer, stored) is some(note) and not note.inherited.is_empty()
+  may_pass_on = state.notes.read(id, stored => {
+    access.read_note(state, viewer, stored) is not some(note)
+      or note.inherited.any(test)
+      or (state.is_answered(id) and note.subject.any(test))
   })
 
-  if has_inherited == false and not state.is_answered(id) { return [] }
+  if may_pass_on == false { return [] }
 
   own = access.stub(state, viewer, id) else return []
   if own.reply_to is some(parent)
