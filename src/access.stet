@@ -84,9 +84,17 @@ pub fn permit_dismissing(state: State, viewer: Viewer, group_id: Str, member_id:
   }
 }
 
-// Returns none if the viewer may not see this note or stub. Every list calls this for each of its
-// rows.
-pub fn read_note<T>(state: State, viewer: Viewer, stored: Private<T>) -> read T? {
+// Returns none if the viewer may not see this note. Every list calls this for each of its rows.
+pub fn read_note(state: State, viewer: Viewer, stored: Private<Note>) -> read Note? {
+  claim (result is not none)
+    == (stored.owner == everyone or state.seats.row((stored.owner, viewer.id)) is not none)
+
+  if not state.is_in_audience(stored.owner, viewer.id) { return none }
+  stored.read(private_rows.read_as(stored.owner))
+}
+
+// The same for what's left of a removed note.
+pub fn read_stub(state: State, viewer: Viewer, stored: Private<Stub>) -> read Stub? {
   claim (result is not none)
     == (stored.owner == everyone or state.seats.row((stored.owner, viewer.id)) is not none)
 
@@ -118,7 +126,7 @@ pub fn stub(state: State, viewer: Viewer, id: Str) -> Stub? {
   of_note = state.notes.read(id, stored => read_note(state, viewer, stored)?.stub())
   if of_note is some(some(found)) { return found }
   stored = try state.stubs.get(id)
-  read_note(state, viewer, stored)
+  read_stub(state, viewer, stored)
 }
 
 // Opens a note that has been found for the viewer.

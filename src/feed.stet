@@ -210,14 +210,7 @@ pub fn newest_by_date(
   since: Moment,
   date: pure fn(Note) -> Moment?,
 ) -> Part {
-  proved require every id: Text {
-    if visible(state, viewer.id, id) is some(note)
-        and note.former.is_empty()
-        and date(note) is some(time) {
-      time == note.posted and since <= time
-    }
-  }
-
+  proved require are_dated_as_posted(state, viewer.id, since, date)
   claim every place: Place {
     result.shown.has(place)
       == (is_dated_at(state, viewer.id, place, date) and place.is_within(start, result.end))
@@ -230,13 +223,80 @@ pub fn newest_by_date(
     place => is_dated_at(state, viewer.id, place, date) and place.is_within(start, none),
   )
 
-  unmoved = newest(state, viewer, start, limit + 1, since, note => {
+  Part.of(newest_dated(state, viewer, start, limit + 1, since, date), limit)
+}
+
+pub spec fn are_dated_as_posted(
+  state: State,
+  member_id: Text,
+  since: Moment,
+  date: fn(Note) -> Moment?,
+) -> Bool {
+  every id: Text {
+    if visible(state, member_id, id) is some(note)
+        and note.former.is_empty()
+        and date(note) is some(time) {
+      time == note.posted and since <= time
+    }
+  }
+}
+
+fn newest_dated(
+  state: State,
+  viewer: Viewer,
+  start: Place?,
+  count: Size,
+  since: Moment,
+  date: pure fn(Note) -> Moment?,
+) -> List<Place> {
+  proved require are_dated_as_posted(state, viewer.id, since, date)
+  claim are_newest(
+    result,
+    count,
+    place => is_dated_at(state, viewer.id, place, date) and place.is_within(start, none),
+  )
+
+  unmoved = newest(state, viewer, start, count, since, note => {
     note.former.is_empty() and date(note) is not none
   })
 
   ids = unmoved.map(place => place.id) + moved_ids(state, viewer)
   all = past(places_by(state, viewer, ids, date), start)
-  Part.of(all.first_items(limit + 1), limit)
+  prove every place in unmoved { ids.has(place.id) }
+  proof first_are_newest(
+    all,
+    unmoved,
+    count,
+    place => is_dated_at(state, viewer.id, place, date) and place.is_within(start, none),
+  )
+
+  all.first_items(count)
+}
+
+// `all` needn't have the places that are older than `count` of its own.
+proof fn first_are_newest(all: [Place], known: [Place], count: Int, belongs: fn(Place) -> Bool) {
+  require count >= 0, is_newest_first(all), is_newest_first(known)
+  require every place in all { belongs(place) }
+  require every place in known { all.has(place) }
+  require every place: Place {
+    if belongs(place) and not all.has(place) {
+      known.size == count and every listed in known { place.is_older_than(listed) }
+    }
+  }
+
+  claim are_newest(all[..min(count, all.size)], count, belongs)
+
+  if known.size == count and count > 0 { stands_no_sooner(all, known, count - 1) }
+}
+
+proof fn stands_no_sooner(all: [Place], known: [Place], at: Int) {
+  require is_newest_first(all), is_newest_first(known), 0 <= at < known.size
+  require every place in known { all.has(place) }
+  claim any i in at..all.size { all[i] == known[at] }
+
+  prove all.has(known[at])
+
+  if at > 0 { stands_no_sooner(all, known, at - 1) }
 }
 
 // Turns a list round, and leaves out what isn't past `start`.
@@ -255,9 +315,34 @@ fn moved_ids(state: State, viewer: Viewer) -> List<Text> {
     if visible(state, viewer.id, id) is some(note) and not note.former.is_empty() { result.has(id) }
   }
 
-  (state.groups_of(viewer.id) + [everyone]).flat_map(
-    audience => state.notes.all_with_key(it => it.moved, audience).keys()
-  )
+  audiences = state.groups_of(viewer.id) + [everyone]
+  var ids = List<Text>()
+  for done, audience in audiences {
+    invariant every id: Text {
+      if has_moved(state, id)
+          and any earlier in audiences[..done] { state.notes.row(id)?.owner == earlier } {
+        ids.has(id)
+      }
+    }
+
+    ids.append(moved_for(state, audience))
+  }
+
+  ids
+}
+
+spec fn has_moved(state: State, id: Text) -> Bool {
+  state.notes.row(id) is some(stored)
+    and inside(stored) is some(note)
+    and not note.former.is_empty()
+}
+
+fn moved_for(state: State, audience: Text) -> List<Text> {
+  claim every id: Text {
+    if has_moved(state, id) and state.notes.row(id)?.owner == audience { result.has(id) }
+  }
+
+  state.notes.all_with_key(it => it.moved, audience).keys()
 }
 
 pub spec fn are_all_since(

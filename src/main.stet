@@ -26,9 +26,10 @@ import ./state { database, rabbi_role }
 
 // Apart from the store's own rules, nothing can look inside a note except through
 // `access.read_note`, whose claim says who may. That doesn't hide ids, counts or indexes.
-// `remove_note` opens one to make its stub, and returns nothing.
+// `read_stub` is the same for a stub. `remove_note` opens a note to make one, and returns nothing.
 claim never uses private_rows.read_as except [
   access.read_note,
+  access.read_stub,
   state.State.rules,
   state.State.remove_note,
 ]
@@ -36,6 +37,11 @@ claim never uses private_rows.read_as except [
 // Every route opens notes on behalf of the caller that the library signed in for that request, or
 // of the user that its change is made for.
 claim before access.read_note(_, viewer, _) inside http.run_route {
+  (any access.viewer_for(caller) returned _ { caller.id == viewer.id })
+    or any access.writer_for(_) returned writer { writer.id == viewer.id }
+}
+
+claim before access.read_stub(_, viewer, _) inside http.run_route {
   (any access.viewer_for(caller) returned _ { caller.id == viewer.id })
     or any access.writer_for(_) returned writer { writer.id == viewer.id }
 }

@@ -11,7 +11,7 @@ import ./corrections { Corrections }
 import ./discussion
 import ./feed { PageSize, Place }
 import ./library { Library, Passage }
-import ./note { everyone, Former, max_revision, Note, NoteText, Title }
+import ./note { everyone, Former, inside, max_revision, Note, NoteText, Title }
 import ./note_view { NoteView }
 import ./state { database, Groups, State }
 import ./treatment
@@ -286,24 +286,28 @@ pub fn review_revision(
   claim if succeeds { (result is :returned(_)) == has_mistake }
   claim if succeeds and result is :returned(refusal) { refusal.status == 422 }
 
-  // It's read as a new note would be, and nothing else about it changes.
-  claim if succeeds and result is :accepted(audience, note) {
-    state.notes.row(id)?.owner == audience
-      and (note.title, note.text, note.edited) == (new.title, new.text, some(now))
-      and note.revision == new.revision + 1
+  // It's read as a new note would be.
+  claim if succeeds and result is :accepted(_, note) {
+    (note.title, note.text) == (new.title, new.text)
       and note.citations == title_scan.citations + text_scan.citations
       and note.subject == treatment.subject_of(title_scan.citations, text_scan.citations)
       and citations.are_possible(state.library, note.citations)
-      and present is some(before)
-      and (note.author, note.author_name, note.group, note.posted, note.reply_to, note.inherited)
-        == (
-          before.author,
-          before.author_name,
-          before.group,
-          before.posted,
-          before.reply_to,
-          before.inherited,
-        )
+  }
+
+  // It's counted, and nothing else about it changes.
+  claim if succeeds and result is :accepted(audience, note) {
+    state.notes.row(id) is some(stored)
+      and inside(stored) is some(before)
+      and audience == stored.owner
+      and note.revision == before.revision + 1
+      and note.edited == now
+      and note.author == writer.id
+      and note.author == before.author
+      and note.author_name == before.author_name
+      and note.group == before.group
+      and note.posted == before.posted
+      and note.reply_to == before.reply_to
+      and note.inherited == before.inherited
   }
 
   claim if succeeds and result is :accepted(_, _) {

@@ -138,6 +138,21 @@ fn earliest_possible(state: State, viewer: Viewer, author: Author) -> Moment? {
     }
   }
 
+  prove every id: Text {
+    if visible(state, viewer.id, id) is some(other)
+        and other.reply_to is some(parent)
+        and author.note_ids.has(parent) {
+      earliest <= other.posted
+    }
+  } by {
+    if visible(state, viewer.id, id) is some(other) {
+      place = Place { time: other.posted, id }
+      prove any own in author.notes {
+        feed.stands_at(state, viewer.id, place, note => note.reply_to == own.id)
+      }
+    }
+  }
+
   earliest
 }
 

@@ -138,6 +138,10 @@ pub fn assemble(state: State, viewer: Viewer, sunday: Date, after: Rank?, limit:
   claim result.next is none
     or (result.entries.size == limit and result.next == result.end()?.cursor())
 
+  // The claims in main.stet need to be told this.
+  claim before access.read_note(_, reader, _) { reader.id == viewer.id }
+  claim before access.read_stub(_, reader, _) { reader.id == viewer.id }
+
   assignments = assignments_of(state, viewer, sunday)
   leads = leads_for(state, viewer, assignments)
   all = whole_page(state, viewer, assignments, leads, proof_only(sunday))
@@ -230,7 +234,18 @@ pub fn leads_for(state: State, viewer: Viewer, assignments: [Assignment]) -> Lea
   claim result.are_for(assignments, state, viewer.id)
 
   near = access.notes_in(state, viewer, works_of(assignments))
-  replies = assignments.map(assignment => assignment.replies(state, viewer, near))
+  var replies = List<Set<Text>>()
+  for done, assignment in assignments {
+    invariant replies.size == done
+    invariant every at in 0..done {
+      every id: Text {
+        replies[at].has(id) == follows(state, viewer.id, id, assignments[at].reading)
+      }
+    }
+
+    replies.push(assignment.replies(state, viewer, near))
+  }
+
   Leads { near, replies }
 }
 
@@ -243,9 +258,19 @@ fn Assignment.replies(self, state: State, viewer: Viewer, near: Set<Text>) -> Se
 }
 
 // For each assignment, whether this note is below one on its reading.
-fn Leads.below(self, id: Text) -> List<Bool> { @replies.map(ids => ids.has(id)) }
+fn Leads.below(self, id: Text) -> List<Bool> {
+  claim result.size == @replies.size and every at, ids in @replies { result[at] == ids.has(id) }
+
+  @replies.map(ids => ids.has(id))
+}
 
 pub fn Leads.below_each(self, ranks: [Rank]) -> List<List<Bool>> {
+  claim result.size == ranks.size
+  claim every i, rank in ranks {
+    result[i].size == @replies.size
+      and every at, ids in @replies { result[i][at] == ids.has(rank.id) }
+  }
+
   ranks.map(rank => @below(rank.id))
 }
 
@@ -257,8 +282,43 @@ fn Leads.candidates(self, state: State, viewer: Viewer) -> Set<Text> {
           and any ids in @replies { ids.has(id) }))
   }
 
-  replies = @replies.flat_map(ids => ids.keys()).filter(id => access.may_see(state, viewer, id))
-  @near.union(Set.of(replies))
+  var ids = copy @near
+  for done, replies in @replies {
+    invariant every id: Text {
+      ids.has(id)
+        == (@near.has(id)
+          or (access.visible(state, viewer.id, id) is not none
+            and any earlier in @replies[..done] { earlier.has(id) }))
+    }
+
+    ids.extend(replies.keys().filter(id => access.may_see(state, viewer, id)))
+  }
+
+  ids
+}
+
+// Returns the ids of the notes that might be on the page.
+fn candidates_for(
+  state: State,
+  viewer: Viewer,
+  assignments: [Assignment],
+  leads: Leads,
+  sunday: ProofOnly<Date>,
+) -> Set<Text> {
+  proved require are_assigned(assignments, state, viewer.id, sunday)
+  proved require leads.are_for(assignments, state, viewer.id)
+  claim every id in result { access.visible(state, viewer.id, id) is not none }
+  claim every id: Text {
+    result.has(id) or rank_of(state, viewer.id, sunday, id) is none
+  }
+
+  prove every id: Text, kind: Treatment {
+    if treats(state, viewer.id, sunday, id, kind) {
+      leads.near.has(id) or any ids in leads.replies { ids.has(id) }
+    }
+  }
+
+  leads.candidates(state, viewer)
 }
 
 fn works_of(assignments: [Assignment]) -> List<Text> {
@@ -288,7 +348,7 @@ pub fn whole_page(
     result.has(rank) == (rank_of(state, viewer.id, sunday, rank.id) == rank)
   }
 
-  candidates = leads.candidates(state, viewer)
+  candidates = candidates_for(state, viewer, assignments, leads, sunday)
   var found = Map<Text, (Treatment, Moment)>()
   for id in candidates {
     invariant every other: Text {
@@ -302,13 +362,33 @@ pub fn whole_page(
             }
     }
 
-    candidate = access.open(state, viewer, id)
-    if closest(candidate, assignments, leads.below(id)) is some(best) {
-      found[id] = (best, candidate.posted)
-    }
+    if standing(state, viewer, assignments, leads, sunday, id) is some(place) { found[id] = place }
   }
 
   ranking.ranked(found)
+}
+
+// Returns the note's treatment and time, if it's on the page.
+fn standing(
+  state: State,
+  viewer: Viewer,
+  assignments: [Assignment],
+  leads: Leads,
+  sunday: ProofOnly<Date>,
+  id: Text,
+) -> (Treatment, Moment)? {
+  proved require are_assigned(assignments, state, viewer.id, sunday)
+  proved require leads.are_for(assignments, state, viewer.id)
+  proved require access.visible(state, viewer.id, id) is not none
+  claim result
+    == if rank_of(state, viewer.id, sunday, id) is some(rank) {
+      some((rank.treatment, rank.posted))
+    } else {
+      none
+    }
+
+  candidate = access.open(state, viewer, id)
+  (try closest(candidate, assignments, leads.below(id)), candidate.posted)
 }
 
 fn closest(candidate: Note, assignments: [Assignment], below: [Bool]) -> Treatment? {

@@ -9,7 +9,9 @@ import error
 import time { Date }
 import server/private_rows { Private }
 import ./access { look_alike, Viewer }
+import ./discussion { Distance, handed_down, inherits }
 import ./feed { PageSize, Place }
+import ./library { Passage }
 import ./note { everyone, Note }
 import ./notes
 import ./notices
@@ -36,6 +38,13 @@ pub fn outsider_sees_no_change(
   if not is_outsider or state.notes.has(id) { return proof_only(true) }
   earlier = copy state
   state.notes.insert(id, stored)
+  prove every below: Text, distance: Distance {
+    handed_down(earlier, member_id, below, distance.between)
+      == handed_down(state, member_id, below, distance.between)
+  } by {
+    discussion.same_above(earlier, state, member_id, below, distance.between)
+  }
+
   proof_only(look_alike(earlier, state, member_id))
 }
 
@@ -113,11 +122,24 @@ pub fn page_hides(
   other_leads = page.leads_for(other, viewer, other_assigned)
   all = page.whole_page(one, viewer, assigned, leads, proof_only(sunday))
   other_all = page.whole_page(other, viewer, other_assigned, other_leads, proof_only(sunday))
+  prove every id: Text, passage: Passage {
+    access.visible(one, viewer.id, id) is none
+      or inherits(one, viewer.id, id, passage) == inherits(other, viewer.id, id, passage)
+  }
+
   prove every id: Text {
     page.rank_of(one, viewer.id, sunday, id) == page.rank_of(other, viewer.id, sunday, id)
   }
 
   proof ranking.same_ranks(all, other_all)
+  part = ranking.part_after(all, after, limit)
+  below = leads.below_each(part.shown)
+  other_below = other_leads.below_each(part.shown)
+  prove identical(assigned, other_assigned)
+  prove below == other_below
+  opened = access.open_all(one, viewer, part.shown.map(rank => rank.id))
+  other_opened = access.open_all(other, viewer, part.shown.map(rank => rank.id))
+  prove opened == other_opened
 
   first = page.assemble(one, viewer, sunday, after, limit)
   second = page.assemble(other, viewer, sunday, after, limit)

@@ -69,8 +69,22 @@ pub fn State.notes_by(self, member_id: Str) -> List<Text> {
   @notes.all_with_key(it => it.author, member_id).keys()
 }
 
-// Whether any note or stub answers this one, whoever may see it.
+// Whether a note or a stub with the id `answer` is directly below this one, whoever may see it.
+pub spec fn State.is_answered_by(self, id: Text, answer: Text) -> Bool {
+  (@notes.row(answer) is some(stored) and inside(stored)?.reply_to == id)
+    or (@stubs.row(answer) is some(stub)
+      and stub.read(private_rows.read_as(stub.owner))?.reply_to == id)
+}
+
+pub fn State.answers_to(self, id: Str) -> List<Text> {
+  claim every answer: Text { result.has(answer) == @is_answered_by(id, answer) }
+
+  @notes.all_with_key(it => it.parent, id).keys() + @stubs.all_with_key(it => it.parent, id).keys()
+}
+
 pub fn State.is_answered(self, id: Str) -> Bool {
+  claim result or every answer: Text { not @is_answered_by(id, answer) }
+
   @notes.count_by(it => it.parent, id) > 0 or @stubs.count_by(it => it.parent, id) > 0
 }
 
@@ -299,6 +313,11 @@ fn keep_discussions_whole(before: State, after: State, edit tx: Tx) {
 
 // Whether the two have the same audience, group and parent.
 fn has_same_place(one: Private<Note>, other: Private<Note>) -> Bool {
+  claim result
+    == (one.owner == other.owner
+      and inside(one)?.group == inside(other)?.group
+      and inside(one)?.reply_to == inside(other)?.reply_to)
+
   one.owner == other.owner
     and look_inside(one).group == look_inside(other).group
     and look_inside(one).reply_to == look_inside(other).reply_to
