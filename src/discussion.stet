@@ -62,12 +62,6 @@ pub fn replies_below(
     }
   }
 
-  prove every heir: Text {
-    if gets_one_directly(state, viewer.id, heir, test) {
-      holds_one(state, viewer.id, source_of(state, viewer.id, heir), test)
-    }
-  }
-
   var waiting = all_first_heirs(state, viewer, sources, test)
   var found = Set<Text>()
   while waiting.pop() is some(id) {
@@ -139,17 +133,7 @@ fn all_first_heirs(
   }
 
   var heirs = List<Text>()
-  for done, id in sources {
-    invariant every heir in heirs { is_below(state, viewer.id, heir, test) }
-    invariant every heir: Text {
-      if gets_one_directly(state, viewer.id, heir, test)
-          and sources[..done].has(source_of(state, viewer.id, heir)) {
-        heirs.has(heir)
-      }
-    }
-
-    heirs.append(first_heirs(state, viewer, id, test))
-  }
+  for id in sources { heirs.append(first_heirs(state, viewer, id, test)) }
 
   heirs
 }
@@ -237,8 +221,6 @@ pub fn is_wider_than(state: State, viewer: Viewer, id: Text, limit: Size) -> Boo
       if every passage in others { passes_on(state, viewer.id, id, passage) } {
         others.size <= passages.size
       }
-    } by {
-      pigeonhole(others.keys(), passage => passage, passages.keys())
     }
   }
 
@@ -275,6 +257,7 @@ fn passed_on(state: State, viewer: Viewer, id: Text, limit: Size) -> Set<Passage
   passages
 }
 
+// The lemmas from here on turn "at some distance above" into steps from a note to its parent.
 proof fn found_at(state: State, member_id: Text, id: Text, passage: Passage, distance: Distance) {
   claim if handed_down(state, member_id, id, distance.between).has(passage) {
     inherits(state, member_id, id, passage)
@@ -322,8 +305,6 @@ proof fn inherits_by_steps(state: State, member_id: Text, id: Text) {
 proof fn heir_is_below(state: State, member_id: Text, id: Text, test: fn(Passage) -> Bool) {
   require gets_one_directly(state, member_id, id, test)
   claim is_below(state, member_id, id, test)
-
-  inherits_by_steps(state, member_id, id)
 }
 
 proof fn answer_is_below(
@@ -337,7 +318,6 @@ proof fn answer_is_below(
   require visible_stub(state, member_id, answer)?.reply_to == id
   claim is_below(state, member_id, answer, test)
 
-  inherits_by_steps(state, member_id, id)
   inherits_by_steps(state, member_id, answer)
 }
 

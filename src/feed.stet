@@ -262,7 +262,6 @@ fn newest_dated(
 
   ids = unmoved.map(place => place.id) + moved_ids(state, viewer)
   all = past(places_by(state, viewer, ids, date), start)
-  prove every place in unmoved { ids.has(place.id) }
   proof first_are_newest(
     all,
     unmoved,
@@ -293,8 +292,6 @@ proof fn stands_no_sooner(all: [Place], known: [Place], at: Int) {
   require is_newest_first(all), is_newest_first(known), 0 <= at < known.size
   require every place in known { all.has(place) }
   claim any i in at..all.size { all[i] == known[at] }
-
-  prove all.has(known[at])
 
   if at > 0 { stands_no_sooner(all, known, at - 1) }
 }

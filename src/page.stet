@@ -237,11 +237,6 @@ pub fn leads_for(state: State, viewer: Viewer, assignments: [Assignment]) -> Lea
   var replies = List<Set<Text>>()
   for done, assignment in assignments {
     invariant replies.size == done
-    invariant every at in 0..done {
-      every id: Text {
-        replies[at].has(id) == follows(state, viewer.id, id, assignments[at].reading)
-      }
-    }
 
     replies.push(assignment.replies(state, viewer, near))
   }
