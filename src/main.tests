@@ -146,3 +146,26 @@ test "an author who revises or removes a note can't tell that it has a private r
     worlds.also_get(["/page?limit=1", "/notices?limit=1"])
   })
 }
+
+test "no outsider can tell that a private reply was revised or removed" with scenarios {
+  set_time_limit(5m)
+  is_removed = each(false, true)
+  two_worlds.run(with_tables, worlds => {
+    rabbi = log_in("rabbi")
+    (ann, bo) = (sign_up(rabbi, "ann"), sign_up(rabbi, "bo"))
+    group = add_group(rabbi, "Mourners", true, ["ann"])
+    _ = assign(rabbi, add_group(rabbi, "All", false, ["ann", "bo"]), "2027-03-01", "Gen 1")
+    first = post(bo, Draft { text: "Gen 1:1" })
+    second = post(bo, Draft { text: "Gen 1:2", reply_to: first })
+    hidden = post(ann, Draft { text: "Exod 1:1", group, reply_to: second })
+    _ = post(rabbi, Draft { text: "Agreed.", reply_to: first })
+    for id in [first, second] { expect bo.delete("/notes/{id}").status() == 204 }
+    _ = post(bo, Draft { text: "Gen 1:3" })
+    revised = json.encode(scenes.Revised { revision: 1, text: "Gen 1:3" })
+    _ = worlds.secretly(owner: ann, outsiders: [bo], () => {
+      if is_removed { ann.delete("/notes/{hidden}") } else { ann.put("/notes/{hidden}", revised) }
+    })
+
+    worlds.also_get(["/page?limit=1", "/notices?limit=1"])
+  })
+}

@@ -25,7 +25,8 @@ fn outcome<T>(reply: fn() -> T fails error.Error) -> Outcome<T> {
   :replied(reply() catch refusal { return :refused(refusal) })
 }
 
-// To anyone outside a private group, the states before and after it gets a note look alike.
+// To anyone outside a private group, the states look alike before and after one of its notes is
+// posted or revised.
 pub fn outsider_sees_no_change(
   edit state: State,
   member_id: Text,
@@ -35,9 +36,10 @@ pub fn outsider_sees_no_change(
   claim result
 
   is_outsider = stored.owner != everyone and not state.seats.has((stored.owner, member_id))
-  if not is_outsider or state.notes.has(id) { return proof_only(true) }
+  changes_audience = state.notes.get(id) is some(was) and was.owner != stored.owner
+  if not is_outsider or changes_audience { return proof_only(true) }
   earlier = copy state
-  state.notes.insert(id, stored)
+  state.notes.put(id, stored)
   prove every below: Text, distance: Distance {
     handed_down(earlier, member_id, below, distance.between)
       == handed_down(state, member_id, below, distance.between)
