@@ -11,7 +11,8 @@ page of the discussions that overlap their groups' readings, from this year or a
 
 It listens on `HOST` and `PORT` (127.0.0.1:8080), and keeps its data in the folder `DATA` (data).
 The rabbi's account is made at the first start. If it's closed or its password is lost, start with a
-new `RABBI_NAME`, which adds another rabbi. `TIME_ZONE` (UTC) says when a new week begins.
+new `RABBI_NAME`, which adds another rabbi. `TIME_ZONE` (UTC) says when a new week begins. Data from
+before notes could be revised opens as it is, but going back to such a build takes a backup.
 
 This session needs curl and python3:
 
@@ -152,14 +153,29 @@ JSON, is only tested.
   saves such a note. Every citation of a new note is in the tables. A note with no mistake and up to
   200 citations is accepted if it isn't a reply, and names no group or one that its author is in, so
   long as they have room.
+- Proved of every route and every text: a note is posted or revised only if the reader came to the end
+  of its title and its text, and found no mistake. A revision's citations are in the tables too.
 - Only tested: that the reader notices each citation or misspelled name, and the return of a reading
   or a link that has a mistake.
+
+**Revising**
+- Proved: a revision is accepted just if its author can see the note and is still in any group that it
+  names, it names the present revision, that's under 100, and its words have no mistake and up to 200
+  citations. So no note above or below it stops it. It's read as a new note is.
+- Proved of every route, and checked on every write: a revision adds one to `revision`, sets `edited`,
+  and keeps its note's author, `posted`, group, `reply_to` and audience.
+- Only tested: the order of the refusals, and their statuses and codes other than 422.
 
 **Pages**
 - Proved: a page has each note that the member may see and that's on one of their groups' readings for
   that week, from any year, and no other. Its kind follows the three rules above, counted verse by
-  verse in the tables, through the rabbi's links. A new note's subject follows the rule above, given
-  which citations were read as asides, and a reply inherits all that its parent is about.
+  verse in the tables, through the rabbi's links. That depends on a note's present citations and
+  subject, and the present or last subjects of all the notes above it, and on nothing that a revision
+  replaced. A new or revised note's subject follows the rule above, given which citations were read as
+  asides.
+- Checked on every write: a removed note's last subject and place are kept while it has a note below it.
+- Proved: a good reply to a note for everyone, which names no group, is refused just if it would inherit
+  over 500 passages. For other replies that limit is only tested.
 - Proved: the order is `close`, `passing` and `reply`, and newest first within each. Each part has just
   the notes between its two cursors, and `next` reads back as the place where it ended. So none is lost
   or repeated, unless a change to the readings or the tables moves it between two requests.
@@ -171,15 +187,23 @@ JSON, is only tested.
 - Proved: `GET /notes` lists just the notes that the member may see, newest first, and a note's replies
   are listed oldest first. Neither loses or repeats a note from one part to the next.
 - Proved: an author never has two notices of one note, or one of their own. They have one of every
-  reply by someone else, if they may see both notes.
-- Only tested: which notes take up an author's passage, and a notice's `reason`, `your_note` and `new`.
+  reply by someone else, if they may see both notes, and its `at` is the reply's `posted`. Notices are
+  listed newest first by `at`.
+- Proved: a revision keeps the subject that it replaces, and when. One whose subject has the same
+  citations in the same order leaves that record as it was.
+- Only tested: dating verses from that record, which notes take up an author's passage and at what date,
+  and so that a revision with the same subject changes no notice. So are a notice's `reason`,
+  `your_note` and `new`.
 
 **Private groups**
-- Proved: outside the store's own rules, one function opens every stored note, and it opens a private
-  one just for a current member of its group. Every route calls it on behalf of its own caller.
+- Proved: one function opens every stored note for a reply, and another opens what's kept of a removed
+  one. They open a private one just for a current member of its group, and every route calls them on
+  behalf of its own caller. Only the store's own rules and the removal of a note can also look inside.
 - Proved, in src/privacy.stet: the notes that a member may not see make no difference to a note, a
-  list of notes or replies, a page or their notices, or to whether they may post or remove a note. That
-  covers counts, order, cursors and refusals.
+  list of notes or replies, a page or their notices, or to whether they may post, revise or remove a
+  note. That covers counts, order, cursors and refusals. It's given that the same subjects are above
+  each note that they may see. That posting or revising a private note leaves those alone is proved.
+  That removing one does is only tested.
 - Proved: a note is for the group that its author named, and if that's private, for nobody else. One
   that names no group is for everyone, unless it answers a private note.
 - Proved: no route can change whether a group is private, let an outsider add to a private group or
@@ -188,16 +212,16 @@ JSON, is only tested.
 - Only tested: that the other routes, and the few lines of each handler around those proofs, give away
   nothing of a private note, and that a private group's name and schedule are hidden. So is that a
   group is made private when the rabbi asks, and that someone who leaves or is removed is taken out.
-- Not hidden: a list takes slightly longer for each private note that it passes over. A member's limit
-  of 10,000 notes counts their own in a group that they've left.
+- Not hidden: a list or a page takes slightly longer for each private note that it passes over. A
+  member's limit of 10,000 notes counts their own in a group that they've left.
 
 **Who may change what**
 - Proved of every route, and checked on every write: only the rabbi changes the tables and schedules,
-  adds a group or invites. Only its author adds or removes a note, and nobody alters one.
+  adds a group or invites. Only its author adds, revises or removes a note.
 - Checked on every write: the limit of 10,000 notes.
 - Only tested: who may add someone to an open group, or remove someone from any group.
 
 Accounts, surviving a crash and requests that race are only tested. Generated passages are written with
 colons and in words, and have to be read as the verses that were meant. Pages, notices and lists are
-compared with a plain model on generated histories, whole and in parts. Every route is tried with and
-without a private note, and has to send an outsider the same.
+compared with a plain model on generated histories with revisions and removals, whole and in parts.
+Every route is tried with and without a private note, and has to send an outsider the same.
