@@ -12,7 +12,9 @@ fn passages(tables: Library, text: Str) -> List<Passage> {
 fn dates(subjects: [Str]) -> List<Text> {
   var tables = samples.tanakh()
   link = Link { from: passages(tables, "Gen Rab 1:2")[0], to: passages(tables, "Gen 1:4-5")[0] }
-  tables.links.put(("rabbah", 0), link)
+  wide = Link { from: passages(tables, "Gen Rab 1:5-9")[0], to: passages(tables, "Gen 1:9")[0] }
+  tables.links.put(("rabbah", 0), wide)
+  tables.links.put(("rabbah", 1), link)
 
   last = subjects.size - 1
   history = History {
@@ -55,4 +57,10 @@ test "a linked verse has the date of what links to it, unless it was there alrea
     == ["genesis 4-5 at 0", "rabbah 2-2 at 0", "rabbah 3-3 at 1"]
   expect dates(["Gen 1:4", "Gen Rab 1:2"])
     == ["genesis 4-4 at 0", "genesis 5-5 at 1", "rabbah 2-2 at 1"]
+}
+
+test "any section of a link leads to its verses" {
+  section = each(5, 7, 9)
+  expect dates(["Gen Rab 1:{section}", "Gen 1:9"]) == ["genesis 9-9 at 0"]
+  expect dates(["Gen Rab 1:4, 10", "Gen 1:9"]) == ["genesis 9-9 at 1"]
 }

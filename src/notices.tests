@@ -187,3 +187,15 @@ test "a revision is dated by the clock, even if that was set back" with scenario
     expect notices(ann) == [(id, "passage", own)]
   })
 }
+
+test "my date for a verse is the earliest among my notes, whichever was posted first"
+    with scenarios {
+  with_class(class => {
+    Class { ann, ben, .. } = class
+    (older, newer) = (post(ann, on("Gen 1:1")), post(ann, on("Gen 1:2")))
+    _ = retitle(ann, newer, "Gen 22:2")
+    id = post(ben, on("Gen 22:2"))
+    _ = retitle(ann, older, "Gen 22:2")
+    expect notices(ann) == [(id, "passage", newer)]
+  })
+}
