@@ -1,13 +1,9 @@
 # Notes
 
 ## Open questions
-- **Is a verse kept if a revision only reaches it through a link?** Taken as yes. If "Gen 1:4" becomes
-  "Gen. Rab. 3:6", which is linked to it, the section is dated from the revision and the verse keeps
-  its date, so nobody hears of that verse twice. A linked verse takes the date of what links to it
-  only if it wasn't in the subject already.
-- **Does a repeated request show "earlier wording"?** Taken as no. A write that repeats an
-  `Idempotency-Key` within a day still gets its first response, even if the note has been revised
-  since. That goes only to the author, and has just the words that the repeat itself sent.
+- **Does `replies` count a private group's replies?** Taken as only for that group's members, and
+  likewise `last_reply`. The ticket counts every direct reply, but that would tell an outsider that a
+  private note was written, and when, against rules 1 and 10. So two members may see different counts.
 
 ## Rules that must always hold
 1. A note that I write for a private group is never shown to, or hinted at to, anyone outside it.
@@ -25,6 +21,9 @@
     see.
 11. A revision that leaves the subject as it was gives nobody a notice, takes none away, and makes none
     new again.
+12. A note's `replies` and `last_reply` are up to date as soon as a reply is posted or removed, and are
+    the same wherever I'm shown that note.
+13. Being answered never changes a note's `revision`, its `edited` or its place on a page.
 
 ## Other rules
 - The rabbi is outside a private group unless they're one of its members. They see its name, members
@@ -41,6 +40,10 @@
   while it has a note below it. The same goes for the notes of a closed account.
 - Where a note was removed before notes could be revised, those below it keep all that it had passed
   on, and don't follow the notes that were above it.
+- A write that repeats an `Idempotency-Key` within a day gets its first response, with the words and
+  the count of replies that it had then, even if the note has been revised or answered since.
+- A verse keeps its date if a revision only reaches it through a link. If "Gen 1:4" becomes
+  "Gen. Rab. 3:6", which is linked to it, just the section is dated from the revision.
 - A notice's `your_note` is the note that was answered. Otherwise it's the one of mine that came first
   to any of the verses or sections that set the notice's `at`.
 - The service sends no mail. Authors fetch their notices, and a forgotten password can't be reset.
