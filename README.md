@@ -102,6 +102,12 @@ case, unless it names a work in the tables:
 No rule can tell every word from a misspelled name, so any other capitalized word is returned, even in
 "Tuesday 7:30". To keep something from being read as a citation, put it in backticks.
 
+## Replies
+Wherever a note is shown, `replies` is how many notes answer it directly, and `last_reply` is the latest
+`posted` among them, or is left out if there are none. Only the notes that the caller may see count, so
+a private group's reply counts just for its members. A removed reply doesn't count, and a barred
+member's does. Neither field can be sent.
+
 ## Revising
 A note's `revision` starts at 1. Each revision adds one and sets `edited`, and its words are read
 afresh, as a new note's are. Leaving out the title removes it. The id, author, `posted`, group and

@@ -131,10 +131,12 @@ fn Part.of(rest: [Place], limit: PageSize) -> Part {
   }
 }
 
+pub fn Part.ids(self) -> List<Text> { @shown.map(place => place.id) }
+
 pub inline fn Part.open(self, state: State, viewer: Viewer) -> List<Note> {
   proved require every place in @shown { visible(state, viewer.id, place.id) is not none }
 
-  access.open_all(state, viewer, @shown.map(place => place.id))
+  access.open_all(state, viewer, @ids())
 }
 
 // Whether it's past `start` and not past `end`, in a list that's newest first. A none leaves that

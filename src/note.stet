@@ -62,6 +62,8 @@ pub data NoteIndexes {
   author: store.Index<Text>,
   cited: store.Index<(Text, Text)>,  // by audience and work
   parent: store.Index<Text>,
+  answering: store.Index<(Text, Text)>,  // by audience and parent
+  answering_at: store.Index<(Text, Text, Moment)>,  // the same, and then by `posted`
   moved: store.Index<Text>,  // those that have had another subject, by audience
 }
 
@@ -75,7 +77,12 @@ pub NoteIndexes is store.Indexes<Text, Private<Note>> {
     @posted.add(note.posted)
     @author.add(note.author)
     add_works(edit @cited, stored.owner, note)
-    if note.reply_to is some(parent) { @parent.add(parent) }
+    if note.reply_to is some(parent) {
+      @parent.add(parent)
+      @answering.add((stored.owner, parent))
+      @answering_at.add((stored.owner, parent, note.posted))
+    }
+
     if not note.former.is_empty() { @moved.add(stored.owner) }
   }
 }

@@ -4,6 +4,7 @@ import ./citations { Citation }
 import ./library { Library }
 import ./note { Note }
 import ./state { Groups }
+import ./tally { Tally }
 import ./verses
 
 pub data CitationView is Json { written: Text, reference: Text, verses: Int }
@@ -21,10 +22,12 @@ pub data NoteView is Json {
   text: Text,
   citations: List<CitationView>,
   subject: List<Text>,
+  replies: Int,
+  last_reply: Moment?,
 }
 
-// This isn't given the stored notes, so that it plainly can't depend on any other.
-pub fn NoteView.of(tables: Library, groups: Groups, id: Str, note: Note) -> NoteView {
+// This isn't given the stored notes, so that it plainly depends on others only by the tally.
+pub fn NoteView.of(tables: Library, groups: Groups, id: Str, note: Note, tally: Tally) -> NoteView {
   NoteView {
     id,
     author: note.author_name,
@@ -37,6 +40,8 @@ pub fn NoteView.of(tables: Library, groups: Groups, id: Str, note: Note) -> Note
     text: note.text,
     citations: note.citations.map(citation => citation_view(tables, citation)),
     subject: note.subject.map(passage => tables.reference(passage)),
+    replies: tally.count,
+    last_reply: tally.latest,
   }
 }
 

@@ -14,6 +14,7 @@ import ./library { Library, Passage }
 import ./note { everyone, Former, inside, max_revision, Note, NoteText, Title }
 import ./note_view { NoteView }
 import ./state { database, Groups, State }
+import ./tally { Tally }
 import ./treatment
 
 pub fn add_routes(edit router: http.Router<Text>) {
@@ -61,7 +62,8 @@ pub fn all_notes(state: State, viewer: Viewer, start: Place?, limit: PageSize) -
   claim result.leads_on(limit)
 
   part = feed.all_notes(state, viewer, start, limit)
-  Notes.of(state.library, state.groups, part, part.open(state, viewer))
+  tallies = tally.of_each(state, viewer, part.ids())
+  Notes.of(state.library, state.groups, part, part.open(state, viewer), tallies)
 }
 
 fn show(caller: SignedIn<Text>, request: Request, id: Str) -> NoteView {
@@ -69,7 +71,8 @@ fn show(caller: SignedIn<Text>, request: Request, id: Str) -> NoteView {
 }
 
 pub fn one_note(state: State, viewer: Viewer, id: Str) -> NoteView {
-  NoteView.of(state.library, state.groups, id, access.note(state, viewer, id))
+  found = access.note(state, viewer, id)
+  NoteView.of(state.library, state.groups, id, found, Tally.of(state, viewer, id))
 }
 
 fn list_replies(caller: SignedIn<Text>, request: Request, id: Str, wanted: Wanted) -> Notes {
@@ -95,10 +98,17 @@ pub fn replies(state: State, viewer: Viewer, id: Str, start: Place?, limit: Page
   _ = access.note(state, viewer, id)
   all = feed.replies_to(state, viewer, id)
   part = feed.oldest_first(all, start, limit)
-  Notes.of(state.library, state.groups, part, part.open(state, viewer))
+  tallies = tally.of_each(state, viewer, part.ids())
+  Notes.of(state.library, state.groups, part, part.open(state, viewer), tallies)
 }
 
-fn Notes.of(tables: Library, groups: Groups, part: feed.Part, notes: [Note]) -> Notes {
+fn Notes.of(
+  tables: Library,
+  groups: Groups,
+  part: feed.Part,
+  notes: [Note],
+  tallies: [Tally],
+) -> Notes {
   require notes.size == part.shown.size
   claim if every at, place in part.shown { place.time == notes[at].posted } {
     result.places() == part.shown
@@ -109,7 +119,7 @@ fn Notes.of(tables: Library, groups: Groups, part: feed.Part, notes: [Note]) -> 
   Notes {
     notes: List.filled_by(
       notes.size,
-      at => NoteView.of(tables, groups, part.shown[at].id, notes[at]),
+      at => NoteView.of(tables, groups, part.shown[at].id, notes[at], tallies[at]),
     ),
     next: part.end.map(last => last.cursor()),
   }
@@ -125,11 +135,12 @@ fn create(caller: SignedIn<Text>, request: Request, new: NewNote) -> Response {
   id = codec.hex(Random.bytes(16))
   database.write(request, caller, (state, tx) => {
     author = tx.members.get(tx.user_id) else panic("the caller is a member")
-    match review(state, access.writer_for(tx), author.name, tx.now, new) {
+    writer = access.writer_for(tx)
+    match review(state, writer, author.name, tx.now, new) {
       :returned(refusal) => refusal
       :accepted(audience, written) => {
         state.notes.insert(id, Private(audience, written))
-        Created(NoteView.of(state.library, state.groups, id, written)).respond()
+        Created(one_note(state, writer, id)).respond()
       }
     }
   })
@@ -252,11 +263,12 @@ pub data Rewording is Json { title: Title?, text: NoteText, revision: Int }
 
 fn revise(caller: SignedIn<Text>, request: Request, id: Str, new: Rewording) -> Response {
   database.write(request, caller, (state, tx) => {
-    match review_revision(state, access.writer_for(tx), id, tx.now, new) {
+    writer = access.writer_for(tx)
+    match review_revision(state, writer, id, tx.now, new) {
       :returned(refusal) => refusal
       :accepted(audience, revised) => {
         state.notes.put(id, Private(audience, revised))
-        http.json_of(200, NoteView.of(state.library, state.groups, id, revised))
+        http.json_of(200, one_note(state, writer, id))
       }
     }
   })

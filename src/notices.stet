@@ -13,6 +13,7 @@ import ./library { Library, Passage }
 import ./note { History, Note }
 import ./note_view { NoteView }
 import ./state { database, Groups, State }
+import ./tally { Tally }
 
 pub fn add_routes(edit router: http.Router<Text>) {
   router.read("GET /notices", list)
@@ -81,7 +82,8 @@ pub fn notices_for(state: State, viewer: Viewer, start: Place?, limit: PageSize)
 
   part = heard_of(state, viewer, author, start, limit)
   seen = state.notices_seen.get(viewer.id)
-  notices = author.notices(state.library, state.groups, seen, part.shown, part.open(state, viewer))
+  (others, tallies) = (part.open(state, viewer), tally.of_each(state, viewer, part.ids()))
+  notices = author.notices(state.library, state.groups, seen, part.shown, others, tallies)
   Notices { notices, next: part.end.map(last => last.cursor()) }
 }
 
@@ -163,6 +165,7 @@ fn Author.notices(
   seen: Moment?,
   places: [Place],
   others: [Note],
+  tallies: [Tally],
 ) -> List<Notice> {
   require others.size == places.size
   claim result.map(notice => notice.place()) == places
@@ -171,7 +174,7 @@ fn Author.notices(
     (other, Place { time: at, id }) = (others[i], places[i])
     (reason, your_note, _) = @reason_to_hear_of(other) else panic("it was listed for a reason")
     new = seen is not some(through) or at > through
-    Notice { reason, your_note, at, new, note: NoteView.of(tables, groups, id, other) }
+    Notice { reason, your_note, at, new, note: NoteView.of(tables, groups, id, other, tallies[i]) }
   })
 }
 

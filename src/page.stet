@@ -17,6 +17,7 @@ import ./note_view { GroupLabel, NoteView }
 import ./ranking { Rank }
 import ./schedule
 import ./state { database, Groups, Reading, State }
+import ./tally { Tally }
 import ./treatment { Treatment }
 
 pub fn add_routes(edit router: http.Router<Text>) { router.read("GET /page", show) }
@@ -146,13 +147,17 @@ pub fn assemble(state: State, viewer: Viewer, sunday: Date, after: Rank?, limit:
   leads = leads_for(state, viewer, assignments)
   all = whole_page(state, viewer, assignments, leads, proof_only(sunday))
   part = ranking.part_after(all, after, limit)
-  notes = access.open_all(state, viewer, part.shown.map(rank => rank.id))
+  ids = part.shown.map(rank => rank.id)
+  notes = access.open_all(state, viewer, ids)
+  tallies = tally.of_each(state, viewer, ids)
   below = leads.below_each(part.shown)
   Page {
     week: sunday,
     readings: assignments.map(assignment => assignment.view),
     total: all.size,
-    entries: entries_for(state.library, state.groups, assignments, part.shown, notes, below),
+    entries: entries_for(
+      state.library, state.groups, assignments, part.shown, notes, tallies, below,
+    ),
     next: part.end.map(last => last.cursor()),
   }
 }
@@ -417,6 +422,7 @@ fn entries_for(
   assignments: [Assignment],
   ranks: [Rank],
   notes: [Note],
+  tallies: [Tally],
   below: [List<Bool>],
 ) -> List<Entry> {
   require notes.size == ranks.size
@@ -427,7 +433,7 @@ fn entries_for(
   List.filled_by(ranks.size, at => Entry {
     treatment: ranks[at].treatment,
     groups: groups_reading(notes[at], assignments, below[at]),
-    note: NoteView.of(tables, groups, ranks[at].id, notes[at]),
+    note: NoteView.of(tables, groups, ranks[at].id, notes[at], tallies[at]),
   })
 }
 

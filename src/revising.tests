@@ -32,7 +32,7 @@ pub fn with_class(scene: fn(Class)) {
 
 pub fn on(title: Str) -> Draft { Draft { title: "On {title}", text: "A thought." } }
 
-fn answer(id: Str) -> Draft { Draft { text: "Agreed.", reply_to: id } }
+pub fn answer(id: Str) -> Draft { Draft { text: "Agreed.", reply_to: id } }
 
 // Revises the note's present revision to this title, and returns its `edited`.
 pub fn retitle(author: TestClient, id: Str, title: Str) -> Text {
@@ -55,7 +55,13 @@ test "a discussion follows its note to another week, and back past a removed rep
     p = post(ben, Draft { ..answer(a), group: class.private })
     posted = ann.get("/notes/{a}").text_at("posted")
     revised = revise(ann, a, Revised { revision: 1, title: "On Gen 22:2" })
-    expect revised.status() == 200 and revised.body == ben.get("/notes/{a}").body
+    expect revised.status() == 200 and revised.body == cyd.get("/notes/{a}").body
+
+    // Ben is shown the same, except that his private reply counts.
+    (of_b, of_p) =
+      (ben.get("/notes/{b}").text_at("posted"), ben.get("/notes/{p}").text_at("posted"))
+    expect ben.get("/notes/{a}").body
+      == revised.body.replace(`"replies":1`, `"replies":2`).replace(of_b, of_p)
     expect (revised.text_at("id"), revised.text_at("posted")) == (a, posted)
     expect revised.int_at("revision") == 2 and revised.text_at("edited") > posted
     for client in [ann, ben, cyd] { expect page(client, week_1).is_empty() }

@@ -90,6 +90,14 @@ pub fn entries(page: Reply) -> List<(Text, Text)> {
   })
 }
 
+// The `replies` and `last_reply` of a note, given its JSON.
+pub fn tally_in(note: Str) -> (Int, Text?) {
+  found = json.decode<Counted>(note) catch _ { panic("it's a note") }
+  (found.replies, found.last_reply)
+}
+
+data Counted is json.Json { replies: Int, last_reply: Text? }
+
 // Adds Genesis Rabbah, which has its own chapters, and Rashi, who has none.
 pub fn add_commentaries(rabbi: TestClient) {
   expect rabbi.put("/commentaries/rabbah", `{"name":"Genesis Rabbah","chapters":[15,5]}`).status()
