@@ -106,6 +106,7 @@ fn Synagogue.write(edit self, writing: Writing) {
   var post = Post { id, author, is_private, parent, title, cites, aside, posted }
   post.date_subject(posted)
   @world.posts.push(post)
+  @compare_tally(author, reply.body)
 }
 
 // With no person, it's the note's author who tries.
@@ -129,6 +130,7 @@ fn Synagogue.revise(edit self, who: Person?, pick: u8, wording: Wording) {
 
   @world.posts[at] = Post { ..post, title, cites, aside, revision: post.revision + 1 }
   @world.posts[at].date_subject(time_at(reply, "edited"))
+  @compare_tally(person, reply.body)
 }
 
 fn Synagogue.remove(edit self, person: Person, pick: u8) {
@@ -170,12 +172,36 @@ fn Synagogue.join_or_leave(edit self, circle: Circle, person: Person) {
   }
 }
 
+fn Synagogue.compare_tally(self, person: Person, note: Str) {
+  id = json.parse(note).at("id").text() catch _ { panic("it's a note") }
+  (count, latest) = scenes.tally_in(note)
+  expect (count, latest.map(text => time.parse(text) else panic("it's a time")))
+    == @world.tally(person, id)
+}
+
+// `inner` leads from an item of the list to its note.
+fn Synagogue.compare_tallies(self, person: Person, reply: Reply, list: Str, inner: Str = "") {
+  for i in 0..reply.int_at("{list}.size") {
+    @compare_tally(person, reply.json_at("{list}.{i}{inner}"))
+  }
+}
+
 fn Synagogue.compare(self) {
   for person in Person.all {
     client = @people[Int(person)]
-    expect scenes.entries(client.get("/page")) == @world.page(person)
-    expect dated_notices(client.get("/notices")) == @world.notices(person)
+    (page, notices) = (client.get("/page"), client.get("/notices"))
+    expect scenes.entries(page) == @world.page(person)
+    expect dated_notices(notices) == @world.notices(person)
+    @compare_tallies(person, page, "entries", ".note")
+    @compare_tallies(person, notices, "notices", ".note")
   }
+}
+
+// Returns the ids in a list of notes, having compared the tally of each.
+fn Synagogue.listed(self, person: Person, path: Str) -> List<Text> {
+  parts = scenes.in_parts(@people[Int(person)], path)
+  for part in parts { @compare_tallies(person, part, "notes") }
+  parts.flat_map(part => scenes.note_ids(part))
 }
 
 // The handlers pass each cursor and limit on, which the proofs don't cover.
@@ -189,12 +215,11 @@ fn Synagogue.compare_in_parts(self, person: Person) {
     == @world.notices(person)
 
   shown = @world.posts.filter(post => @world.shows(person, post))
-  expect scenes.in_parts(client, "/notes").flat_map(part => scenes.note_ids(part))
-    == shown.reversed().map(post => post.id)
+  expect @listed(person, "/notes") == shown.reversed().map(post => post.id)
   for at, parent in @world.posts {
     if not @world.shows(person, parent) { continue }
-    expect scenes.in_parts(client, "/notes/{parent.id}/replies")
-        .flat_map(part => scenes.note_ids(part))
+    @compare_tally(person, client.get("/notes/{parent.id}").body)
+    expect @listed(person, "/notes/{parent.id}/replies")
       == shown.filter(post => post.parent == at).map(post => post.id)
   }
 }

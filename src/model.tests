@@ -1,5 +1,5 @@
-// A slow, plain account of pages and notices, written from README.md. It lists every verse, and
-// shares no code with the server.
+// A slow, plain account of pages, notices and counts of replies, written from README.md. It lists
+// every verse, and shares no code with the server.
 
 pub type Volume = genesis | exodus | rabbah | rashi_on_exodus
 
@@ -106,6 +106,15 @@ pub data World {
 
 pub fn World.shows(self, person: Person, post: Post) -> Bool {
   not post.is_removed and (not post.is_private or @seats.has((:private, person)))
+}
+
+// A note's `replies` and `last_reply`.
+pub fn World.tally(self, person: Person, id: Str) -> (Int, Moment?) {
+  answers = @posts.filter(post => {
+    post.parent is some(parent) and @posts[parent].id == id and @shows(person, post)
+  })
+
+  (answers.size, answers.map(post => post.posted).max())
 }
 
 fn World.ancestors_meet(self, post: Post, reading: [Cite]) -> Bool {
