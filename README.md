@@ -201,15 +201,23 @@ JSON, is only tested.
   and so that a revision with the same subject changes no notice. So are a notice's `reason`,
   `your_note` and `new`.
 
+**Counts of replies**
+- Proved: `replies` is the number of notes that answer a note directly and that the caller may see now,
+  and `last_reply` is the latest `posted` among them, or is left out if there are none. That holds for a
+  note by itself, in either list, on a page, in a notice, and as it's sent back once it's posted or
+  revised, so they all agree.
+- Only tested: that a note keeps its `revision`, its `edited` and its place on a page when it's
+  answered, and that a repeated request gets the count that it had then.
+
 **Private groups**
 - Proved: one function opens every stored note for a reply, and another opens what's kept of a removed
   one. They open a private one just for a current member of its group, and every route calls them on
   behalf of its own caller. Only the store's own rules and the removal of a note can also look inside.
 - Proved, in src/privacy.stet: the notes that a member may not see make no difference to a note, a
   list of notes or replies, a page or their notices, or to whether they may post, revise or remove a
-  note. That covers counts, order, cursors and refusals. It's given that the same subjects are above
-  each note that they may see. That posting or revising a private note leaves those alone is proved.
-  That removing one does is only tested.
+  note. That covers counts, order, cursors and refusals, and `replies` and `last_reply` wherever
+  they're shown. It's given that the same subjects are above each note that they may see. That posting
+  or revising a private note leaves those alone is proved. That removing one does is only tested.
 - Proved: a note is for the group that its author named, and if that's private, for nobody else. One
   that names no group is for everyone, unless it answers a private note.
 - Proved: no route can change whether a group is private, let an outsider add to a private group or
@@ -228,6 +236,6 @@ JSON, is only tested.
 - Only tested: who may add someone to an open group, or remove someone from any group.
 
 Accounts, surviving a crash and requests that race are only tested. Generated passages are written with
-colons and in words, and have to be read as the verses that were meant. Pages, notices and lists are
-compared with a plain model on generated histories with revisions and removals, whole and in parts.
-Every route is tried with and without a private note, and has to send an outsider the same.
+colons and in words, and have to be read as the verses that were meant. Pages, notices, lists and counts
+of replies are compared with a plain model on generated histories with revisions and removals, whole and
+in parts. Every route is tried with and without a private note, and has to send an outsider the same.

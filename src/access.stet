@@ -27,6 +27,10 @@ pub spec fn visible_stub(state: State, member_id: Text, id: Text) -> Stub? {
   stored.read(private_rows.read_as(stored.owner))
 }
 
+pub spec fn sees_same_notes(one: State, other: State, member_id: Text) -> Bool {
+  every id: Text { visible(one, member_id, id) == visible(other, member_id, id) }
+}
+
 // Whether the two differ only in notes that the member may not see, and in stubs that aren't above
 // any that they may. A hidden reply can be all that keeps a stub.
 pub spec fn look_alike(one: State, other: State, member_id: Text) -> Bool {
@@ -36,7 +40,7 @@ pub spec fn look_alike(one: State, other: State, member_id: Text) -> Bool {
         or handed_down(one, member_id, id, distance.between)
           == handed_down(other, member_id, id, distance.between)
     })
-    and (every id: Text { visible(one, member_id, id) == visible(other, member_id, id) })
+    and sees_same_notes(one, other, member_id)
     and every id: Text {
       visible(one, member_id, id) is none or one.notes.row(id)?.owner == other.notes.row(id)?.owner
     }

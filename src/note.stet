@@ -73,6 +73,18 @@ pub NoteIndexes is store.Indexes<Text, Private<Note>> {
       @posted.has(time) == ((old @posted).has(time) or inside(stored)?.posted == time)
     }
 
+    claim every key: (Text, Text, Moment) {
+      @answering_at.has(key)
+        == ((old @answering_at).has(key)
+          or (key.0 == stored.owner
+            and inside(stored)?.reply_to == key.1
+            and inside(stored)?.posted == key.2))
+    }
+
+    claim if inside(stored) is some(reply) and reply.reply_to is some(parent) {
+      @answering_at.has((stored.owner, parent, reply.posted))
+    }
+
     note = stored.read_for_index(@posted)
     @posted.add(note.posted)
     @author.add(note.author)

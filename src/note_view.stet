@@ -3,7 +3,7 @@ import json { Json }
 import ./citations { Citation }
 import ./library { Library }
 import ./note { Note }
-import ./state { Groups }
+import ./state { Groups, State }
 import ./tally { Tally }
 import ./verses
 
@@ -24,6 +24,13 @@ pub data NoteView is Json {
   subject: List<Text>,
   replies: Int,
   last_reply: Moment?,
+}
+
+pub spec fn NoteView.tally(self) -> Tally { Tally { count: @replies, latest: @last_reply } }
+
+// Whether it shows the tally of the replies that the member may see now.
+pub spec fn NoteView.is_tallied(self, state: State, member_id: Text) -> Bool {
+  @tally().is_of(state, member_id, @id)
 }
 
 // This isn't given the stored notes, so that it plainly depends on others only by the tally.

@@ -60,6 +60,7 @@ pub fn all_notes(state: State, viewer: Viewer, start: Place?, limit: PageSize) -
 
   claim feed.is_newest_first(result.places())
   claim result.leads_on(limit)
+  claim every note in result.notes { note.is_tallied(state, viewer.id) }
 
   part = feed.all_notes(state, viewer, start, limit)
   tallies = tally.of_each(state, viewer, part.ids())
@@ -71,8 +72,15 @@ fn show(caller: SignedIn<Text>, request: Request, id: Str) -> NoteView {
 }
 
 pub fn one_note(state: State, viewer: Viewer, id: Str) -> NoteView {
-  found = access.note(state, viewer, id)
-  NoteView.of(state.library, state.groups, id, found, Tally.of(state, viewer, id))
+  claim if succeeds { result.id == id and result.is_tallied(state, viewer.id) }
+
+  view_of(state, viewer, id, access.note(state, viewer, id))
+}
+
+pub fn view_of(state: State, viewer: Viewer, id: Str, note: Note) -> NoteView {
+  claim result.id == id and result.is_tallied(state, viewer.id)
+
+  NoteView.of(state.library, state.groups, id, note, Tally.of(state, viewer, id))
 }
 
 fn list_replies(caller: SignedIn<Text>, request: Request, id: Str, wanted: Wanted) -> Notes {
@@ -94,6 +102,9 @@ pub fn replies(state: State, viewer: Viewer, id: Str, start: Place?, limit: Page
   }
 
   claim if succeeds { result.leads_on(limit) }
+  claim if succeeds {
+    every note in result.notes { note.is_tallied(state, viewer.id) }
+  }
 
   _ = access.note(state, viewer, id)
   all = feed.replies_to(state, viewer, id)
@@ -115,6 +126,9 @@ fn Notes.of(
   }
 
   claim result.next == part.end?.cursor()
+  claim result.notes.size == part.shown.size and every at, note in result.notes {
+    note.id == part.shown[at].id and tallies.get(at) == note.tally()
+  }
 
   Notes {
     notes: List.filled_by(
@@ -140,7 +154,7 @@ fn create(caller: SignedIn<Text>, request: Request, new: NewNote) -> Response {
       :returned(refusal) => refusal
       :accepted(audience, written) => {
         state.notes.insert(id, Private(audience, written))
-        Created(one_note(state, writer, id)).respond()
+        Created(view_of(state, writer, id, written)).respond()
       }
     }
   })
@@ -268,7 +282,7 @@ fn revise(caller: SignedIn<Text>, request: Request, id: Str, new: Rewording) -> 
       :returned(refusal) => refusal
       :accepted(audience, revised) => {
         state.notes.put(id, Private(audience, revised))
-        http.json_of(200, one_note(state, writer, id))
+        http.json_of(200, view_of(state, writer, id, revised))
       }
     }
   })

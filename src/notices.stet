@@ -62,6 +62,7 @@ pub fn notices_for(state: State, viewer: Viewer, start: Place?, limit: PageSize)
 
   claim feed.is_newest_first(result.places())
   claim result.next == result.end()?.cursor()
+  claim every notice in result.notices { notice.note.is_tallied(state, viewer.id) }
 
   // No reply is missed, and each is dated when it was posted.
   claim every place: Place {
@@ -169,6 +170,9 @@ fn Author.notices(
 ) -> List<Notice> {
   require others.size == places.size
   claim result.map(notice => notice.place()) == places
+  claim result.size == places.size and every i, notice in result {
+    notice.note.id == places[i].id and tallies.get(i) == notice.note.tally()
+  }
 
   List.filled_by(places.size, i => {
     (other, Place { time: at, id }) = (others[i], places[i])

@@ -139,6 +139,8 @@ pub fn assemble(state: State, viewer: Viewer, sunday: Date, after: Rank?, limit:
   claim result.next is none
     or (result.entries.size == limit and result.next == result.end()?.cursor())
 
+  claim every entry in result.entries { entry.note.is_tallied(state, viewer.id) }
+
   // The claims in main.stet need to be told this.
   claim before access.read_note(_, reader, _) { reader.id == viewer.id }
   claim before access.read_stub(_, reader, _) { reader.id == viewer.id }
@@ -428,6 +430,10 @@ fn entries_for(
   require notes.size == ranks.size
   claim if every at, rank in ranks { rank.posted == notes[at].posted } {
     result.map(entry => entry.rank()) == ranks
+  }
+
+  claim result.size == ranks.size and every at, entry in result {
+    entry.note.id == ranks[at].id and tallies.get(at) == entry.note.tally()
   }
 
   List.filled_by(ranks.size, at => Entry {

@@ -18,6 +18,7 @@ import ./notices
 import ./page
 import ./ranking { Rank }
 import ./state { State }
+import ./tally { Tally }
 
 type Outcome<T> = replied(T) | refused(error.Error)
 
@@ -50,12 +51,22 @@ pub fn outsider_sees_no_change(
   proof_only(look_alike(earlier, state, member_id))
 }
 
+// Unlike `tally.same_tallies`, this makes the calls, so the proof knows that they return.
+inline fn compare_tallies(one: State, other: State, viewer: Viewer, ids: [Text]) {
+  proved require access.sees_same_notes(one, other, viewer.id)
+
+  (first, second) = (tally.of_each(one, viewer, ids), tally.of_each(other, viewer, ids))
+  proof tally.same_tallies(one, other, viewer.id, ids, first, second)
+}
+
 // GET /notes/:id
 pub fn note_hides(one: State, other: State, viewer: Viewer, id: Str) -> ProofOnly<Bool>
     fails nothing {
   proved require look_alike(one, other, viewer.id)
   claim result
 
+  (counted, other_counted) = (Tally.of(one, viewer, id), Tally.of(other, viewer, id))
+  proof tally.same_tally(one, other, viewer.id, id, counted, other_counted)
   first = outcome(() => notes.one_note(one, viewer, id))
   second = outcome(() => notes.one_note(other, viewer, id))
   proof_only(identical(first, second))
@@ -81,6 +92,7 @@ pub fn list_hides(
     place => feed.stands_at(one, viewer.id, place, _ => true) and place.is_within(start, none),
   )
 
+  compare_tallies(one, other, viewer, part.ids())
   first = outcome(() => notes.all_notes(one, viewer, start, limit))
   second = outcome(() => notes.all_notes(other, viewer, start, limit))
   proof_only(identical(first, second))
@@ -101,6 +113,7 @@ pub fn replies_hide(
   all = feed.replies_to(one, viewer, id)
   other_all = feed.replies_to(other, viewer, id)
   proof feed.same_places(all, other_all)
+  compare_tallies(one, other, viewer, feed.oldest_first(all, start, limit).ids())
   first = outcome(() => notes.replies(one, viewer, id, start, limit))
   second = outcome(() => notes.replies(other, viewer, id, start, limit))
   proof_only(identical(first, second))
@@ -142,6 +155,7 @@ pub fn page_hides(
   opened = access.open_all(one, viewer, part.shown.map(rank => rank.id))
   other_opened = access.open_all(other, viewer, part.shown.map(rank => rank.id))
   prove opened == other_opened
+  compare_tallies(one, other, viewer, part.shown.map(rank => rank.id))
 
   first = page.assemble(one, viewer, sunday, after, limit)
   second = page.assemble(other, viewer, sunday, after, limit)
@@ -175,6 +189,7 @@ pub fn notices_hide(
   opened = part.open(one, viewer)
   other_opened = part.open(other, viewer)
   prove opened == other_opened
+  compare_tallies(one, other, viewer, part.ids())
   first = notices.notices_for(one, viewer, start, limit)
   second = notices.notices_for(other, viewer, start, limit)
   proof_only(identical(first, second))
@@ -215,6 +230,25 @@ pub fn revising_hides(
 
   first = outcome(() => notes.review_revision(one, writer, id, now, new))
   second = outcome(() => notes.review_revision(other, writer, id, now, new))
+  proof_only(identical(first, second))
+}
+
+// The note that either of those responds with, once it's saved.
+pub fn saving_hides(
+  edit one: State,
+  edit other: State,
+  writer: Viewer,
+  id: Str,
+  audience: Text,
+  note: Note,
+) -> ProofOnly<Bool> {
+  proved require look_alike(one, other, writer.id)
+  claim result
+
+  one.notes.put(id, Private(audience, note))
+  other.notes.put(id, Private(audience, note))
+  (first, second) = (notes.view_of(one, writer, id, note), notes.view_of(other, writer, id, note))
+  proof tally.same_tally(one, other, writer.id, id, first.tally(), second.tally())
   proof_only(identical(first, second))
 }
 
