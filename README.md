@@ -216,8 +216,9 @@ JSON, is only tested.
 - Proved, in src/privacy.stet: the notes that a member may not see make no difference to a note, a
   list of notes or replies, a page or their notices, or to whether they may post, revise or remove a
   note. That covers counts, order, cursors and refusals, and `replies` and `last_reply` wherever
-  they're shown. It's given that the same subjects are above each note that they may see. That posting
-  or revising a private note leaves those alone is proved. That removing one does is only tested.
+  they're shown. It's given that the same subjects are above each note that they may see. That posting,
+  revising or removing a private note leaves those alone is proved too. So is that removing any note
+  shows nothing of a hidden reply below it, though that may decide whether any of it is kept.
 - Proved: a note is for the group that its author named, and if that's private, for nobody else. One
   that names no group is for everyone, unless it answers a private note.
 - Proved: no route can change whether a group is private, let an outsider add to a private group or

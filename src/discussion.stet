@@ -343,10 +343,14 @@ proof fn has_all_below(
   }
 }
 
-// What's handed down depends only on the notes and stubs that the member may see.
+// What's handed down depends only on the notes and stubs that the member may see, and that have one
+// below them.
 pub proof fn same_above(one: State, other: State, member_id: Text, id: Text, between: Int) {
-  require every any_id: Text {
-    visible_stub(one, member_id, any_id) == visible_stub(other, member_id, any_id)
+  require visible_stub(one, member_id, id) == visible_stub(other, member_id, id)
+  require every answer: Text {
+    if visible_stub(other, member_id, answer)?.reply_to is some(parent) {
+      visible_stub(one, member_id, parent) == visible_stub(other, member_id, parent)
+    }
   }
 
   claim handed_down(one, member_id, id, between) == handed_down(other, member_id, id, between)

@@ -8,7 +8,7 @@
 import error
 import time { Date }
 import server/private_rows { Private }
-import ./access { look_alike, Viewer }
+import ./access { look_alike, Viewer, visible, visible_stub }
 import ./discussion { Distance, handed_down, inherits }
 import ./feed { PageSize, Place }
 import ./library { Passage }
@@ -49,6 +49,62 @@ pub fn outsider_sees_no_change(
   }
 
   proof_only(look_alike(earlier, state, member_id))
+}
+
+// The same when one of them is removed. That may also drop stubs that the outsider could see.
+pub fn outsider_sees_no_removal(edit state: State, member_id: Text, id: Text) -> ProofOnly<Bool> {
+  claim result
+
+  is_outsider = state.notes.get(id) is some(stored)
+    and stored.owner != everyone
+    and not state.seats.has((stored.owner, member_id))
+  if not is_outsider { return proof_only(true) }
+  earlier = copy state
+  remove_note(edit state, member_id, id)
+  proof_only(look_alike(earlier, state, member_id))
+}
+
+// Whether a removed note leaves a stub may depend on a hidden reply, but that never shows.
+pub fn removal_keeps_alike(
+  edit one: State,
+  edit other: State,
+  member_id: Text,
+  id: Text,
+) -> ProofOnly<Bool> {
+  proved require look_alike(one, other, member_id)
+  claim result
+
+  remove_note(edit one, member_id, id)
+  remove_note(edit other, member_id, id)
+  proof_only(look_alike(one, other, member_id))
+}
+
+inline fn remove_note(edit state: State, member_id: Text, id: Text) {
+  // Removing any note leaves the same subjects above each of the others.
+  claim every below: Text, distance: Distance {
+    visible(state, member_id, below) is none
+      or handed_down(old state, member_id, below, distance.between)
+        == handed_down(state, member_id, below, distance.between)
+  }
+
+  earlier = copy state
+  state.remove_note(id)
+  prove every answer: Text, parent: Text {
+    if visible_stub(state, member_id, answer)?.reply_to == parent {
+      visible_stub(earlier, member_id, parent) == visible_stub(state, member_id, parent)
+    }
+  } by {
+    prove state.is_answered_by(parent, answer)
+  }
+
+  prove every below: Text, distance: Distance {
+    if visible(state, member_id, below) is not none {
+      handed_down(earlier, member_id, below, distance.between)
+        == handed_down(state, member_id, below, distance.between)
+    }
+  } by {
+    discussion.same_above(earlier, state, member_id, below, distance.between)
+  }
 }
 
 // Unlike `tally.same_tallies`, this makes the calls, so the proof knows that they return.
@@ -138,7 +194,7 @@ pub fn page_hides(
   all = page.whole_page(one, viewer, assigned, leads, proof_only(sunday))
   other_all = page.whole_page(other, viewer, other_assigned, other_leads, proof_only(sunday))
   prove every id: Text, passage: Passage {
-    access.visible(one, viewer.id, id) is none
+    visible(one, viewer.id, id) is none
       or inherits(one, viewer.id, id, passage) == inherits(other, viewer.id, id, passage)
   }
 

@@ -91,12 +91,35 @@ pub fn State.is_answered(self, id: Str) -> Bool {
 // Leaves a stub if there's a note below it. Otherwise it also drops the stubs that were kept just
 // for its sake.
 pub fn State.remove_note(edit self, id: Str) {
+  claim identical(self, State { ..old self, notes: @notes, stubs: @stubs })
+  claim every other: Text {
+    @notes.row(other) == if other == id { none } else { (old @notes).row(other) }
+  }
+
+  // Whatever still has something below it keeps its stub, or gets one in place of its note.
+  claim every parent: Text, answer: Text {
+    if @is_answered_by(parent, answer) {
+      if parent == id and (old @notes).row(id) is some(removed) {
+        (old @stubs).row(id) is none
+          and @stubs.row(id) is some(left)
+          and left.owner == removed.owner
+          and left.read(private_rows.read_as(left.owner)) == inside(removed)?.stub()
+      } else {
+        @stubs.row(parent) == (old @stubs).row(parent)
+      }
+    }
+  }
+
   stored = @notes.get(id) else return
   @notes.remove(id)
-  if @is_answered(id) { return @stubs.put(id, stub_of(stored)) }
+  if @is_answered(id) { return @stubs.insert(id, stub_of(stored)) }
 
   var above = copy look_inside(stored).reply_to
   while above is some(parent) and not @is_answered(parent) and @stubs.get(parent) is some(stub) {
+    invariant every kept: Text, answer: Text {
+      if @is_answered_by(kept, answer) { kept != id and @stubs.row(kept) == (old @stubs).row(kept) }
+    }
+
     @stubs.remove(parent)
     above = look_inside(stub).reply_to
   }
