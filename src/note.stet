@@ -81,6 +81,7 @@ pub NoteIndexes is store.Indexes<Text, Private<Note>> {
             and inside(stored)?.posted == key.2))
     }
 
+    // This follows from the last, but it names the key for a proof about a walk.
     claim if inside(stored) is some(reply) and reply.reply_to is some(parent) {
       @answering_at.has((stored.owner, parent, reply.posted))
     }

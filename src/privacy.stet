@@ -89,6 +89,8 @@ inline fn remove_note(edit state: State, member_id: Text, id: Text) {
 
   earlier = copy state
   state.remove_note(id)
+
+  // Only a stub with nothing below it is dropped, so no chain that the member can follow is broken.
   prove every answer: Text, parent: Text {
     if visible_stub(state, member_id, answer)?.reply_to == parent {
       visible_stub(earlier, member_id, parent) == visible_stub(state, member_id, parent)

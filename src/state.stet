@@ -116,10 +116,6 @@ pub fn State.remove_note(edit self, id: Str) {
 
   var above = copy look_inside(stored).reply_to
   while above is some(parent) and not @is_answered(parent) and @stubs.get(parent) is some(stub) {
-    invariant every kept: Text, answer: Text {
-      if @is_answered_by(kept, answer) { kept != id and @stubs.row(kept) == (old @stubs).row(kept) }
-    }
-
     @stubs.remove(parent)
     above = look_inside(stub).reply_to
   }

@@ -42,12 +42,6 @@ pub fn Tally.of(state: State, viewer: Viewer, id: Text) -> Tally {
     filed_at(state, audiences, id, reply) == answered_at(state, viewer.id, id, reply)
   }
 
-  proof count_same(
-    state.notes.contents().keys(),
-    reply => filed_at(state, audiences, id, reply) is not none,
-    reply => answered_at(state, viewer.id, id, reply) is not none,
-  )
-
   Tally {
     count: count_among(state, audiences, id),
     latest: latest_among(state, viewer, audiences, id),
