@@ -153,6 +153,7 @@ proof fn counts_add(state: State, ids: [Text], audiences: [Text], next: Text, id
   if not ids.is_empty() { counts_add(state, ids[..ids.size - 1], audiences, next, id) }
 }
 
+// A map of just the notes that pass the test is as large as their count.
 proof fn has_count(state: State, rows: SpecMap<Text, Private<Note>>, test: fn(Text) -> Bool) {
   require every id: Text {
     rows.has(id) == (state.notes.row(id) is not none and test(id))
@@ -175,7 +176,6 @@ pub proof fn same_tally(
   second: Tally,
 ) {
   require access.sees_same_notes(one, other, member_id)
-
   require first.is_of(one, member_id, id), second.is_of(other, member_id, id)
   claim first == second
 
