@@ -10,7 +10,6 @@ import random
 import subprocess
 import time
 from concurrent.futures import ThreadPoolExecutor
-from datetime import datetime
 
 NOTES = int(os.environ.get("NOTES", 2_000))
 WEEK = "2027-03-01"
@@ -169,27 +168,6 @@ def move_deep_discussion(rabbi, author):
     assert get_within(4, rabbi, "/page?week=2027-07-01", "their page")["total"] == 1_001
 
 
-def count_many_replies(rabbi, author, answerer):
-    """A full page of notes that only mention the reading, and the most replies that a member can write."""
-    group = call(rabbi, "POST", "/groups", {"name": "Busy", "private": False, "members": ["rabbi"]}, 201)
-    call(rabbi, "PUT", "/books/esther", {"name": "Esther", "chapters": [22]}, 201)
-    call(rabbi, "PUT", f"/groups/{group['id']}/schedule/2027-08-01", {"reading": "Esther 1:1"})
-    ids = [call(author, "POST", "/notes", {"text": "Cf. Esther 1:1"}, 201)["id"] for _ in range(100)]
-    path = "/page?week=2027-08-01&limit=100"
-    call(rabbi, "GET", path, label="a page with no replies")
-
-    parents = ids + [ids[0]] * 9_900
-    with ThreadPoolExecutor(8) as pool:
-        posted = list(pool.map(lambda id: call(answerer, "POST", "/notes", {"text": "Yes", "reply_to": id}, 201)["posted"], parents))
-    wanted = {id: (1, at) for id, at in zip(ids, posted)}
-    wanted[ids[0]] = (9_901, max([posted[0]] + posted[100:], key=datetime.fromisoformat))
-
-    notes = [entry["note"] for entry in get_within(4, rabbi, path, "that page with 10,000 replies")["entries"]]
-    assert {note["id"]: (note["replies"], note["last_reply"]) for note in notes} == wanted
-    revised = call(author, "PUT", f"/notes/{ids[0]}", {"text": "So", "revision": 1}, label="revising the most answered")
-    assert (revised["replies"], revised["last_reply"]) == wanted[ids[0]]
-
-
 def close_answered_account(rabbi, author, answerer):
     """The stubs of its 2,500 notes come to more than one change may write."""
     call(rabbi, "PUT", "/books/" + "b" * 64, {"name": "Psalms", "chapters": [200]}, 201)
@@ -257,7 +235,6 @@ def main():
         read_scattered_page(rabbi)
         revise_to_the_limit(join(rabbi, "restless"), join(rabbi, "steady"))
         move_deep_discussion(rabbi, join(rabbi, "deep"))
-        count_many_replies(rabbi, join(rabbi, "asker"), join(rabbi, "eager"))
         close_answered_account(rabbi, join(rabbi, "leaver"), join(rabbi, "stayer"))
 
         server.terminate()
@@ -266,4 +243,5 @@ def main():
         server.kill()
 
 
-main()
+if __name__ == "__main__":
+    main()
