@@ -1,0 +1,63 @@
+# Reviews
+
+## 2027-01-09, of 6f3cb63
+Everything below was seen on the built server.
+
+**Tried, with nothing wrong:** pages, lists, notices and counts of replies against a separate model,
+over 150 random histories with revisions, removals, private groups, links and corrected tables. Also
+strangers, odd names, dates and cursors, racing revisions, keys and invitations, a kill while posting
+and while erasing an account, a second copy, a data file cut short, and data from before revising. A
+discussion 9,000 deep was fine. A page took 1.3 s over 64,000 notes, and 0.9 s with 400,000 links.
+No private note showed. About 250 ways of writing a citation gave bugs 1 to 3.
+
+### Bugs, worst first
+1. **A book's name in italics cuts a citation in two, with no warning.** `*Genesis* 1:26-2:3` and
+   `*Rashi* on Genesis 1:1` are read rightly, but these aren't:
+   - Post `*Genesis* 1:26 through *Genesis* 2:3`, or `*Gen* 1:26-*Gen* 2:3`. It should be Genesis
+     1:26-2:3, as it is without the stars (rule 2). It's saved as two single verses, and is missing from
+     the page of a group that reads Gen 2:1. The backwards `*Gen* 2:3-*Gen* 1:26` gets 201, and not 422.
+   - Link `Rashi on Gen 1:1` to `Exod 12:2`, and post `Rashi on *Genesis* 1:1`. It should be on the page
+     for Exod 12, and an earlier author on Exod 12:2 should hear of it (rules 4 and 6). It's saved as
+     plain Genesis 1:1, and neither happens. So is `Rashi on _Gen._ 1:1`.
+2. **A numbered or bulleted list after "See also:" counts as the note's subject.** Post
+   `Exod 3:14 is my text.\n\nSee also:\n1. Gen 1:1\n2. Gen 1:3`, or the same with `•`. README.md leaves
+   those two out of the subject, so the note should be `passing` for Gen 1, as it is with `*` bullets.
+   All three are its subject. It's `close`, above an older note on Gen 1:1, whose author gets a notice.
+   `-` bullets do the same, though NOTES.md does say that a dash ends an aside.
+3. **A citation just before the word "Am" can be dropped.** `gen 4:9 Am I my brother's keeper?` should
+   cite Genesis 4:9, as `gen 4:9 is his question` does. It's saved with no citation, so it's on no page.
+   So is `Genesis 4 Am I my brother's keeper?`, and with `gen 4:99` it gets 201, and not 422 (rule 3).
+   NOTES.md excuses only a later number in a list, and "Tuesday 7:30 pm".
+4. **Leaving an open group spoils a member's repeated requests.** Ann posts a note for everyone with an
+   `Idempotency-Key`, leaves any open group, and repeats the post. NOTES.md and the ticket say that she
+   gets her first response. She gets 409 `already_done`. The note isn't saved twice.
+
+### For the owner to decide
+- **A wrong password can close an account.** Within ten minutes of logging in, `DELETE /me` with
+  `{"password": "not the password"}` gets 204 and erases every note. The grace is deliberate in the code,
+  but README.md says only that the route takes `password`.
+- **A revision between two parts of a page can repeat a note or skip one.** One that goes from `close` to
+  `passing` came in both parts, and one that goes the other way came in neither. README.md called that
+  ruled out by proof, and now doesn't.
+- **Some citations are saved as other verses, or as none.** Only the note's `citations` shows it.
+  - As README.md or NOTES.md says: `Gen 1:1 to 2, verse 3` is 1:1-2, and
+    `Gen 1, verses 1-3 and 6, verses 4-5` is 1:1-3 and 1:6. `Gen 1:1 and chapter 2, verse 99` is accepted.
+    `Genesis 6 (verses 1-8)` and `Genesis chapter 6: verse 99` are all of chapter 6. `Genisis 1, verse 1`
+    and `בבראשית 1:1` cite nothing.
+  - As only the tests say: `Gen 50:22 through Exod 1:7` and `Gen 1:26—Gen 2:3` are each two single verses.
+  - Backticks that are typed for an ayin hide what's between them, so
+    ``The `Akedah (Gen 22:1) shaped Ya`akov`` cites nothing.
+- **Someone who's taken out of a private group can't remove what they wrote there,** except by closing
+  their account. If its last member is taken out, nobody can ever read its notes again.
+- **A notice that comes of a new link may never be `new`.** It has its note's old date, so it arrives as
+  already seen if the author has marked a later one.
+- **A reply can stay on a passage that its discussion has left.** A is answered by B, and B by C. If B was
+  removed before notes could be revised, C stays on A's old page when A moves, against rule 9.
+- **One member can slow others' notices, and barring them doesn't help.** With 100 notes on a whole
+  commentary of 10,000 links, each given 100 subjects, another author's `GET /notices` took 6 s. With
+  400 it took 17 s. That takes a script.
+- **An author's own notices slow with the square of their separate verses in one work.** 20,000 took
+  1.3 s, 40,000 took 6 s, and 100,000 (500 notes) got 504 after 30 s. The limits allow that, but no book
+  of the Tanakh is long enough.
+- **A removed note's words outlast it by up to a day,** for its author, who gets them with 201 by
+  repeating the post's `Idempotency-Key`. NOTES.md says that only its subject and place are kept.
