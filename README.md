@@ -139,53 +139,57 @@ change of subject may move a notice or take it away, and any other revision does
 
 ## What's proved, and what isn't
 The proofs take the store and the server library on trust. They're about calls that return, so they
-say nothing of a crash, a limit on time or memory, or how long a reply takes. Most are about the
-function that makes a reply. That its handler passes the request's inputs on, and sends that reply as
-JSON, is only tested.
+say nothing of a crash, a limit on time or memory, or how long a response takes. Several rules share
+these gaps:
+- Most proofs are about the function that works out a response. That its handler gives it the request's
+  inputs, saves what it accepts and sends its answer as JSON is only tested.
+- They start from the citations that were found in a note, a reading or a link. Finding those is only
+  tested, apart from the numbers under "Ranges". REVIEWS.md lists some that are misread.
+- They say which notes are shown, and in what order. That a note is shown with its own words is only
+  tested, and no proof or test checks that it's shown with its author's name.
 
 **Ranges**
 - Proved: a range is accepted just when both of its ends are in the table, in order. It covers exactly
-  the table's verses between them, even across chapters, and a citation's `verses` is how many those
-  are. So is the count of verses that it shares with a reading, where none counts twice.
+  the table's verses between them, even across chapters. A citation's `verses` is how many those are,
+  and each verse that it shares with a reading is counted once.
 - Proved: the numbers of "1:26", "1.26" or "1, verse 26" are read as the same verse. A range from there
   to a later "28", or to "verse 28", "2:3" or "chapter 2, verse 3", is read with those two ends.
   So is "1, verse 26 to 2, verse 3", on one line, even where the 2 could be a later verse.
 - Only tested: splitting text into words and numbers, finding a work's name and where a citation
-  begins, and passing the numbers on from there. So are whole chapters, "ff", lists, asides,
-  long dashes and a far end that names its book.
+  begins, and passing the numbers on from there. So are whole chapters, "ff", lists, asides such as
+  "cf.", long dashes and a far end that names its book.
 
 **Corrections**
-- Proved: a note gets 422 just if the reader finds a mistake in its title or its text, and no route
-  saves such a note. Every citation of a new note is in the tables. A note with no mistake and up to
-  200 citations is accepted if it isn't a reply, and names no group or one that its author is in, so
-  long as they have room.
-- Proved of every route and every text: a note is posted or revised only if the reader came to the end
-  of its title and its text, and found no mistake. A revision's citations are in the tables too.
-- Only tested: that the reader notices each citation or misspelled name, and the return of a reading
-  or a link that has a mistake.
+- Proved: a new note gets 422 just if a mistake is found in its title or its text. One with no mistake
+  and up to 200 citations is accepted if it isn't a reply, and names no group or one that its author is
+  in, so long as they're under their limit of notes.
+- Proved of every route: a note is posted or revised only if its title and text were read to the end
+  and no mistake was found. All of its citations are then in the tables.
+- Only tested: that each impossible citation or misspelled name is noticed, and that a reading or a
+  link with a mistake is returned.
 
 **Revising**
-- Proved: a revision is accepted just if its author can see the note and is still in any group that it
-  names, it names the present revision, that's under 100, and its words have no mistake and up to 200
-  citations. So no note above or below it stops it. It's read as a new note is.
-- Proved of every route, and checked on every write: a revision adds one to `revision`, sets `edited`,
-  and keeps its note's author, `posted`, group, `reply_to` and audience.
+- Proved: a revision is accepted just if its author can see the note and is still in its group, if it
+  has one, the `revision` sent is the present one and is under 100, and the new words have no mistake
+  and up to 200 citations. So no note above or below it stops it. It's read as a new note is.
+- Proved of every route, and checked on every write: a revision adds one to `revision` and sets
+  `edited`. It keeps its note's author, `posted`, group and `reply_to`, and who may see it.
 - Only tested: the order of the refusals, and their statuses and codes other than 422.
 
 **Pages**
 - Proved: a page has each note that the member may see and that's on one of their groups' readings for
-  that week, from any year, and no other. Its kind follows the three rules above, counted verse by
-  verse in the tables, through the rabbi's links. That depends on a note's present citations and
-  subject, and the present or last subjects of all the notes above it, and on nothing that a revision
-  replaced. A new or revised note's subject follows the rule above, given which citations were read as
-  asides.
+  that week, from any year, and no other. Whether it's `close`, `passing` or `reply` follows the rules
+  above, counted verse by verse in the tables, through the rabbi's links. So does a note's subject.
+- Proved: a page goes by each note's present words, and by a removed note's last subject. The exception
+  is a reply below a note that was removed before notes could be revised. It keeps the subjects that
+  were above it then.
 - Checked on every write: a removed note's last subject and place are kept while it has a note below it.
-- Proved: a good reply to a note for everyone, which names no group, is refused just if it would inherit
-  over 500 passages. For other replies that limit is only tested.
-- Proved: the order is `close`, `passing` and `reply`, and newest first within each. Each part has just
-  the notes between its two cursors, and `next` reads back as the place where it ended. So none is lost
-  or repeated, unless a change to the readings or the tables moves it between two requests.
-- Checked on every page: a reading has no commentator's notes in it.
+- Proved: the order is `close`, `passing` and `reply`, and newest first within each. Following `next`
+  loses and repeats no note, so long as none changes its kind between two requests. A revision can
+  change that, and so can a change to the readings, the tables or the member's groups.
+- Proved: an otherwise good reply is refused just if the notes above it are about over 500 passages.
+  For a reply that names a group or answers a private note, that's only tested.
+- Checked on every page: no reading cites a commentator, such as Rashi.
 - Only tested: which week it is, a page's `readings` and `total`, each entry's `groups`, and the text
   of a reference.
 
@@ -193,12 +197,12 @@ JSON, is only tested.
 - Proved: `GET /notes` lists just the notes that the member may see, newest first, and a note's replies
   are listed oldest first. Neither loses or repeats a note from one part to the next.
 - Proved: an author never has two notices of one note, or one of their own. They have one of every
-  reply by someone else, if they may see both notes, and its `at` is the reply's `posted`. Notices are
-  listed newest first by `at`.
-- Proved: a revision keeps the subject that it replaces, and when. One whose subject has the same
-  citations in the same order leaves that record as it was.
-- Only tested: dating verses from that record, which notes take up an author's passage and at what date,
-  and so that a revision with the same subject changes no notice. So are a notice's `reason`,
+  direct reply by someone else, if they may see both notes, and its `at` is the reply's `posted`.
+  Notices are listed newest first by `at`.
+- Proved: a revision records the subject that it replaces, and when, so that verses can be dated. It
+  records nothing if the subject has the same citations in the same order.
+- Only tested: dating verses from that record, who hears that their passage was taken up and at what
+  date, and that a revision with the same subject changes no notice. So are a notice's `reason`,
   `your_note` and `new`.
 
 **Counts of replies**
@@ -210,23 +214,24 @@ JSON, is only tested.
   answered, and that a repeated request gets the count that it had then.
 
 **Private groups**
-- Proved: one function opens every stored note for a reply, and another opens what's kept of a removed
-  one. They open a private one just for a current member of its group, and every route calls them on
-  behalf of its own caller. Only the store's own rules and the removal of a note can also look inside.
+- Proved: a route can open a private note, or what's kept of a removed one, only if its caller is now in
+  that group. Just the store's own rules, its indexes and the removal of a note can look inside
+  without that test.
 - Proved, in src/privacy.stet: the notes that a member may not see make no difference to a note, a
   list of notes or replies, a page or their notices, or to whether they may post, revise or remove a
-  note. That covers counts, order, cursors and refusals, and `replies` and `last_reply` wherever
-  they're shown. It's given that the same subjects are above each note that they may see. That posting,
-  revising or removing a private note leaves those alone is proved too. So is that removing any note
-  shows nothing of a hidden reply below it, though that may decide whether any of it is kept.
+  note. That covers counts, order, cursors and refusals, and `replies` and `last_reply`. So posting,
+  revising or removing a private note changes none of those for an outsider. Nor does removing any note
+  give away a hidden reply below it.
 - Proved: a note is for the group that its author named, and if that's private, for nobody else. One
   that names no group is for everyone, unless it answers a private note.
-- Proved: no route can change whether a group is private, let an outsider add to a private group or
-  write for any group, save a private group's note for a wider audience, or take a reply to such a note
-  out of its group.
+- Proved of every route: a group stays private or open. Once a private group is made, only its members
+  add to it. Only a group's members write for it. A private group's note is saved for that group alone,
+  and so is any reply to it.
 - Only tested: that the other routes, and the few lines of each handler around those proofs, give away
   nothing of a private note, and that a private group's name and schedule are hidden. So is that a
   group is made private when the rabbi asks, and that someone who leaves or is removed is taken out.
+- No proof or test checks that someone who has left can't see their own private note again by repeating
+  an `Idempotency-Key`, though the code refuses that.
 - Not hidden: a list or a page takes slightly longer for each private note that it passes over. A
   member's limit of 10,000 notes counts their own in a group that they've left.
 
