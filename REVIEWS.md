@@ -61,3 +61,67 @@ No private note showed. About 250 ways of writing a citation gave bugs 1 to 3.
   of the Tanakh is long enough.
 - **A removed note's words outlast it by up to a day,** for its author, who gets them with 201 by
   repeating the post's `Idempotency-Key`. NOTES.md says that only its subject and place are kept.
+
+## 2027-01-09, again, of 9994a08
+The code is the same, so the bugs above stand. Everything below was seen on the built server.
+
+**Tried, with nothing wrong:** data from the first release and from before replies were counted, a limit
+on file size, a member barred or gone in the middle of a request, keys that are reused or follow a 422,
+clashing names of works, about 65 readings and links, and one group's cursor on another's schedule. So
+was erasing a discussion 10,000 deep, or 2,500 deep with 200 citations a note. No private note showed,
+and no acknowledged write was lost. About 300 sentences, mostly with prose, paragraphs or links around a
+citation, gave bugs 1 to 3 and 5.
+
+### Bugs, worst first
+1. **After a chapter and a colon, the 2 of "2 Kings" is taken for a verse.** Post
+   `The haftarah for Genesis 18: 2 Kings 4`. It should cite Genesis 18 and 2 Kings 4, as it does with
+   `II Kings`. It's saved as Genesis 18:2 alone. It's missing from the page for 2 Kings 4, and an earlier
+   author there hears nothing (rules 4 and 6). `Genesis 18: 2 Kings 99` gets 201, and not 422 (rule 3).
+   The good `Genesis 18: 2 Kings 4:1-37` gets 422 `unknown_name`.
+2. **A "cf." list counts as the subject from the first thing in it that isn't read as a citation.** Post
+   ``Exod 3:14 is my text (cf. `Berakhot 1:1`; Gen 1:1).``, with the backticks that the service asks
+   for. README.md leaves Gen 1:1 out of the subject, so the note should be `passing` for Gen 1, as it is
+   with the two swapped. It's `close`, above an older note on Gen 1:1, whose author gets a notice
+   (rule 5). So is one with `(cf. Rashi and Ramban on Gen 1:1)`. `(cf. Berakhot 2a; Gen 1:1)` and
+   `(cf. Kimhi on Gen 1:1)`, with no Kimhi in the tables, also put Gen 1:1 in the subject.
+3. **A range runs on into the next paragraph.** Post
+   `Genesis 1\n\nThrough 10 utterances the world was made.` It should cite Genesis 1, as it does with a
+   period after the heading. It's saved as Genesis 1-10. So it's only `passing` for Gen 1, it's on the
+   page for Gen 6:9-11:32, and an author on Gen 7:1 gets a notice. The good
+   `Genesis 18\n\nTo 3 strangers Abraham opens his tent.` gets 422 `backwards_range`. NOTES.md lets a
+   list or a citation in words cross a line break, and says nothing of a range or a blank line.
+4. **With a large library, a regular author can't get any notices.** Add 32 commentaries, each with
+   10,000 links to single verses of the Torah, which the limits allow. Ann has 48 notes that cover the
+   Torah four chapters at a time, and Ben answers one. She should hear of it (rule 6). `GET /notices` gets
+   507 `over_memory`, even with `?limit=1` and after a restart. With 31 commentaries it works. If all the
+   links are to Genesis, a note on each of its twelve weekly readings is enough.
+5. **A soft hyphen in a book's name drops the citation, with no warning.** That's U+00AD, which comes
+   with text pasted from some web pages, and which the author can't see. `Deuter\u00adonomy 6:4` should be
+   Deuteronomy 6:4, as it is with that character after the name. It's saved with no citation, so it's on
+   no page, and with 6:99 it gets 201 (rule 3). A zero-width space drops it too.
+6. **A repeated `PUT` of links can say "Nothing was saved" when they were.** Save a link to a chapter's
+   last verse with an `Idempotency-Key`, shorten that chapter, and repeat the request. NOTES.md says that
+   it gets its first response, 204. It gets 422 `no_such_verse`.
+
+### For the owner to decide
+- **No route can shut out a rabbi.** After a start with a new `RABBI_NAME`, as README.md advises for a
+  lost password, barring the old account gets 403 `outranked`. Its session still works, and still
+  invites. So a rabbi who has left, or whoever has stolen their password, keeps the role.
+- **A notice can be marked as seen before it was shown.** If two replies share a millisecond, a list of
+  notices may have just the first. Marking it seen covers the second, which is then never `new`. That
+  happened in 13 of 500 tries with two replies at once. Also, an older `through`, as from a second
+  device, makes seen notices `new` again.
+- **More citations are saved as other verses, or as none.** Only the note's `citations` shows it.
+  - Prose is taken for numbers: `In Genesis 7, 40 days of rain fall` also cites Genesis 40, and
+    `Compare Genesis 1 to 2 Samuel` is Genesis 1-2.
+  - A commentator is lost, and so are their links: Rashi in `Rashi and Ramban on Gen 1:1` or
+    `Rashi's comment on Gen 1:1`, and Ibn Ezra in `Abraham ibn Ezra on Genesis 3`.
+  - A work that isn't in the tables is taken for a book: `Midrash Tehillim 23:1` is Psalms 23:1.
+  - Impossible ones are accepted: `Genesis chs. 1-99` is in no form that README.md lists, and nor is
+    `"Genesis" 1:99`, `Genesis: 1:99`, `Genesis 1, vs. 99` or `Gen 1:26 thru 2:99`.
+  - Web addresses are read as prose. One that ends in `/Rashi_on_Genesis.1.1` is plain Genesis 1:1, and
+    one that ends in `/Rashi_on_Genesis.1.1.1` or `/Ex7kq2` gets 422.
+- **A closed account's words stay in the data folder for a time.** A private note's text was still there
+  after its erasure and a clean stop. It went at the next start.
+- **A page slows with each of the member's groups.** With 20,000 notes and 330,000 links on Genesis, it
+  took 1.7 s for five groups, and got 504 after 30 s for a hundred.
