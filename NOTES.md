@@ -1,9 +1,7 @@
 # Notes
 
 ## Open questions
-- **Does `replies` count a private group's replies?** Taken as only for that group's members, and
-  likewise `last_reply`. The ticket counts every direct reply, but that would tell an outsider that a
-  private note was written, and when, against rules 1 and 10. So two members may see different counts.
+None.
 
 ## Rules that must always hold
 1. A note that I write for a private group is never shown to, or hinted at to, anyone outside it.
