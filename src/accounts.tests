@@ -51,6 +51,21 @@ test "an old session needs the password to delete the account" with scenarios {
   })
 }
 
+test "a new session needs the password to delete the account too" with scenarios {
+  scenes.with_server(() => {
+    rabbi = scenes.log_in("rabbi")
+    (ann, ben) = (scenes.sign_up(rabbi, "ann"), scenes.sign_up(rabbi, "ben"))
+    id = scenes.post(ann, scenes.Draft { text: "A thought." })
+    refusal = ann.call("DELETE", "/me", `{"password":"not the password"}`)
+    expect refusal.status() == 403
+    expect refusal.text_at("error") == "bad_password"
+    expect ann.delete("/me").status() == 403
+
+    expect ann.get("/notes").status() == 200 and ben.get("/notes/{id}").status() == 200
+    expect ann.call("DELETE", "/me", `{"password":"ann password"}`).status() == 204
+  })
+}
+
 test "a new password takes the old one, and ends the old sessions" with scenarios {
   scenes.with_server(() => {
     ann = scenes.sign_up(scenes.log_in("rabbi"), "ann")
