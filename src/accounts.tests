@@ -1,5 +1,5 @@
 import tasks
-import server/scenarios { day, wait }
+import server/scenarios { anonymous, day, move_clock, wait }
 import ./scenes
 
 test "joining takes the rabbi's invitation, which works once" with scenarios {
@@ -63,6 +63,34 @@ test "a new session needs the password to delete the account too" with scenarios
 
     expect ann.get("/notes").status() == 200 and ben.get("/notes/{id}").status() == 200
     expect ann.call("DELETE", "/me", `{"password":"ann password"}`).status() == 204
+  })
+}
+
+test "however a session began, and whenever, only its own password closes the account"
+    with scenarios {
+  scenes.with_server(() => {
+    var ann = scenes.sign_up(scenes.log_in("rabbi"), "ann")
+    id = scenes.post(ann, scenes.Draft { text: "A thought." })
+    change = `{"old_password":"ann password","new_password":"another phrase"}`
+    ann = ann.with_login(ann.post("/password", change))
+    if each(false, true) {
+      ann = ann.with_login(anonymous().post("/login", `{"name":"ann","password":"another phrase"}`))
+    }
+
+    move_clock(each(-1h, 0s, 9m, 11m, day))
+    for body in [
+      "",
+      `{}`,
+      `{"password":null}`,
+      `{"password":""}`,
+      `{"password":"ann password"}`,
+      `{"password":"rabbi password"}`,
+    ] {
+      expect (body, ann.call("DELETE", "/me", body).status()) == (body, 403)
+      expect ann.get("/notes/{id}").status() == 200
+    }
+
+    expect ann.call("DELETE", "/me", `{"password":"another phrase"}`).status() == 204
   })
 }
 
