@@ -22,6 +22,7 @@ None.
 12. A note's `replies` and `last_reply` are up to date as soon as a reply is posted or removed, and are
     the same wherever I'm shown that note.
 13. Being answered never changes a note's `revision`, its `edited` or its place on a page.
+14. My account is never closed without my password.
 
 ## Other rules
 - The rabbi is outside a private group unless they're one of its members. They see its name, members
@@ -46,6 +47,8 @@ None.
   to any of the verses or sections that set the notice's `at`.
 - The service sends no mail. Authors fetch their notices, and a forgotten password can't be reset.
 - The only rabbi may close their own account.
+- After five wrong passwords, a try at closing an account is allowed every 30 seconds. One that comes
+  sooner waits, or gets 429.
 - "Newest" and "later" go by the server's clock, to the millisecond. Notes that tie have a fixed order,
   and each counts as later than the other. If the clock is set back, an author still hears of a reply,
   but not of a note on their passage that's dated before their own.

@@ -49,7 +49,7 @@ A write to the tables, groups or notes that repeats an `Idempotency-Key` header 
 | `POST /join` | anyone | Takes `name`, `password` and `invitation`, and gives a `token` |
 | `POST /login`, `POST /logout` | members | Logging in takes `name` and `password` |
 | `POST /password` | members | Takes `old_password` and `new_password`, and gives a new `token` |
-| `DELETE /me` | members | Takes `password`, and erases the account and its notes |
+| `DELETE /me` | members | Takes `password`, and erases the account and its notes. A wrong or missing one gets 403 |
 | `PUT`, `DELETE /members/:name/barred` | rabbi | Shuts a member out, or lets them back. Their notes stay |
 | `PUT /books/:id` | rabbi | Takes `name`, `abbreviations` and `chapters`, which is each chapter's length |
 | `PUT /commentaries/:id` | rabbi | The same. Leave out `chapters` for one that's cited by verse, as Rashi is |

@@ -123,8 +123,8 @@ fn readmit(rabbi: Staff<Text>, request: Request, name: Str) -> Response {
   })
 }
 
-// Ten minutes after logging in, a member has to send their password to do this.
+// This takes the password, however new the session is.
 fn leave(caller: SignedIn<Text>, request: Request) -> Response {
   password = account.password_if_sent(request)
-  members.delete_account(request, caller, password, database, password_grace: 600s)
+  members.delete_account(request, caller, password, database, password_grace: 0s)
 }

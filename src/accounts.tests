@@ -37,7 +37,7 @@ test "an invitation ends after 30 days, or when its rabbi leaves" with scenarios
 
     again = scenes.log_in("rabbi")
     third = scenes.invite(again)
-    expect again.delete("/me").status() == 204
+    expect scenes.close_account(again, "rabbi").status() == 204
     expect scenes.join("bo", third).status() == 403
   })
 }

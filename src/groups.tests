@@ -14,7 +14,7 @@ test "anyone may join or leave an open group" with scenarios {
     expect ann.delete("/groups/{id}/members/bo").status() == 403
     expect bo.delete("/groups/{id}/members/bo").status() == 204
     expect bo.delete("/groups/{id}/members/bo").status() == 404
-    expect ann.delete("/me").status() == 204
+    expect scenes.close_account(ann, "ann").status() == 204
     expect becomes_true(5m, () => bo.get("/groups").int_at("groups.0.members.size") == 0)
   })
 }

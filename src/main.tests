@@ -33,6 +33,7 @@ fn set_up_group(name: Str) -> Customer {
   _ = post(spare, Draft { text: "{name} on Gen Rab 1:1", group })
   _ = post(second, Draft { text: "{name} agrees", reply_to: id })
   expect first.get("/page?from={first.get("/page?limit=1").text_at("next")}").status() == 200
+  expect scenes.close_account(sign_up(rabbi, "{name}4"), "{name}4").status() == 204
   Customer {
     people: [first, second],
     staff: [rabbi],

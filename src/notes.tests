@@ -69,7 +69,7 @@ test "only its author removes a note, and closing an account removes them all" w
     expect ann.delete("/notes/{first}").status() == 204
     expect not can_read(rabbi, first) and can_read(rabbi, second)
 
-    expect ann.delete("/me").status() == 204
+    expect scenes.close_account(ann, "ann").status() == 204
     expect becomes_true(5m, () => not rabbi.get("/notes").contains(second))
     expect can_read(rabbi, kept)
   })

@@ -106,7 +106,7 @@ test "a closed account's note passes on its last subject, and its reply can be r
     b = post(ben, Draft { ..on("Gen 2:1"), reply_to: a })
     c = post(cyd, answer(b))
     _ = retitle(ben, b, "Gen 12:2")
-    expect ben.delete("/me").status() == 204
+    expect scenes.close_account(ben, "ben").status() == 204
     expect becomes_true(5m, () => cyd.get("/notes/{b}").status() == 404)
     _ = retitle(ann, a, "Gen 22:2")
     _ = retitle(cyd, c, "Gen 3:1")

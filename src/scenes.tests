@@ -29,6 +29,10 @@ pub fn sign_up(rabbi: TestClient, name: Str) -> TestClient {
   as_user(name).with_login(join(name, invite(rabbi)))
 }
 
+pub fn close_account(member: TestClient, name: Str) -> Reply {
+  member.call("DELETE", "/me", json.object().put("password", "{name} password").finish())
+}
+
 // Returns the new group's id.
 pub fn add_group(rabbi: TestClient, name: Str, is_private: Bool, members: List<Text>) -> Text {
   group = json.object().put("name", name).put("private", is_private).put("members", members)

@@ -82,7 +82,7 @@ test "a barred member's replies count, and a closed account's don't" with scenar
     expect rabbi.put("/members/ben/barred", "").status() == 204
     expect tally(ann, a) == all
 
-    expect cyd.delete("/me").status() == 204
+    expect scenes.close_account(cyd, "cyd").status() == 204
     expect becomes_true(5m, () => tally(ann, a) == (120, posted(ann, bens[119])))
   })
 }
