@@ -2,8 +2,8 @@
 import json
 import server/scenarios { TestClient }
 import ./scenes {
-  Draft, add_commentaries, add_group, assign, entries, post, rabbi_with_whole_books, set_links,
-  with_server,
+  Draft, add_commentaries, add_group, assign, entries, notices, post, rabbi_with_whole_books,
+  set_links, sign_up, with_server,
 }
 
 // Posts the text, and returns each citation's reference and size, or else each correction.
@@ -118,5 +118,57 @@ test "a chapter and verse after an ordinary word is prose" with scenarios {
       == "Genesis 12:1 (1)"
     expect outcome(rabbi, "In Genisis 12:10 he leaves.") == "unknown_name: Genisis 12:10"
     expect rabbi.get("/notes").int_at("notes.size") == 1
+  })
+}
+
+const genesis_1 = "2027-03-01"
+const exodus_12 = "2027-03-08"
+
+// Ann's group reads those two chapters in those weeks. Rashi on Gen 1:1 is linked to Exod 12:2.
+fn with_ann_and_ben(scene: fn(TestClient, TestClient)) {
+  with_server(() => {
+    rabbi = rabbi_with_whole_books()
+    add_commentaries(rabbi)
+    for (path, work) in [
+      ("/books/exodus", `{"name":"Exodus","chapters":[22,25,22,31,23,30,29,28,35,29,10,51]}`),
+      ("/books/2-kings", `{"name":"2 Kings","chapters":[18,25,27,44]}`),
+      ("/commentaries/ramban", `{"name":"Ramban"}`),
+    ] {
+      expect rabbi.put(path, work).status() == 201
+    }
+
+    expect set_links(rabbi, "rashi", [("Rashi on Gen 1:1", "Exod 12:2")]).status() == 204
+    (ann, ben) = (sign_up(rabbi, "ann"), sign_up(rabbi, "ben"))
+    group = add_group(rabbi, "Parashah", false, ["ann"])
+    expect assign(rabbi, group, genesis_1, "Gen 1").status() == 200
+    expect assign(rabbi, group, exodus_12, "Exod 12").status() == 200
+    scene(ann, ben)
+  })
+}
+
+test "italics and bold don't cut a citation in two" with scenarios {
+  with_ann_and_ben((ann, _) => {
+    for (text, expected) in [
+      ("*Genesis* 1:26 through *Genesis* 2:3", "Genesis 1:26-2:3 (9)"),
+      ("from _Gen_ 1:26 to _Gen_ 2:3", "Genesis 1:26-2:3 (9)"),
+      ("**Gen 1:26**-**Gen 2:3**", "Genesis 1:26-2:3 (9)"),
+      ("Gen **1:26**-**2:3**", "Genesis 1:26-2:3 (9)"),
+      ("*Gen* 2:3-*Gen* 1:26", "backwards_range: Gen* 2:3-*Gen* 1:26"),
+      ("2 *Kings* 4:1", "2 Kings 4:1 (1)"),
+      ("*Genesis* 3", "Genesis 3 (24)"),
+    ] {
+      expect (text, outcome(ann, text)) == (text, expected)
+    }
+  })
+}
+
+test "italics and bold don't lose a commentator, or his links" with scenarios {
+  text = each("Rashi on *Genesis* 1:1", "*Rashi* on _Gen._ 1:1", "Rashi on **Genesis 1:1**")
+  with_ann_and_ben((ann, ben) => {
+    first = post(ann, Draft { text: "Exod 12:2" })
+    second = post(ben, Draft { text })
+    expect ben.get("/notes/{second}").text_at("citations.0.reference") == "Rashi on Genesis 1:1"
+    expect entries(ann.get("/page?week={exodus_12}")).map(it => it.0) == [second, first]
+    expect notices(ann).map(it => it.0) == [second]
   })
 }
