@@ -23,6 +23,7 @@ None.
     the same wherever I'm shown that note.
 13. Being answered never changes a note's `revision`, its `edited` or its place on a page.
 14. My account is never closed without my password.
+15. Italics and bold never change how my citations are read.
 
 ## Other rules
 - The rabbi is outside a private group unless they're one of its members. They see its name, members
@@ -70,7 +71,7 @@ None.
 - A lone "2:4" with no name before it isn't a citation. Nor is "Tuesday 7:30 pm".
 - A list goes on over a line break, so the "2." of a numbered list joins a citation that ends in a
   comma or a semicolon. It stops at a number before "am" or "pm", in any case.
-- A whole chapter's number comes right after its name, so "*Genesis* 3" and "Genesis (3)" cite nothing.
+- A whole chapter's number comes right after its name, so "Genesis (3)" cites nothing.
 - A citation in words may run over a line break, but not past the end of a sentence, as in
   "Genesis 6. Verse 8", "Genesis. Chapter 3" or "Rashi. On Gen 1:1". But "Amos. 1:1" is a citation.
 - The reference of "Gen 1:26 to chapter 2" ends at the table's last verse, as in Genesis 1:26-2:25. It

@@ -89,6 +89,11 @@ Names may be in Hebrew, but numbers have to be digits. A note shows how its cita
 A "verse 5" anywhere else isn't a citation, as in "Genesis, verse 5" or "Gen 1:1 and verse 5". Nor is
 a "chapter 2" later in a list, so write "Genesis 1, verse 1; 2, verse 4".
 
+Stars and underscores for italics or bold are passed over, so `*Genesis* 3` cites that chapter. So is a
+stray one that touches a word. They're punctuation if they stand alone, between two digits or as a
+bullet, and so is an underscore that joins words, as in a web address. `written` and `at` go by the
+text as it was typed.
+
 A note, a reading or a link with an impossible citation gets 422 and isn't saved. `corrections` lists
 each mistake, with its `field`, what was `written`, the character that it's `at`, a `code` and a
 `message`. An unknown name before a chapter and verse, as in "Genisis 1:1", is a mistake too, but only

@@ -1,5 +1,6 @@
 // Finds the citations in a text, and checks each against the rabbi's tables.
 import unicode
+import ./layout
 import ./library { Library, Passage, Work }
 import ./names { Name }
 import ./numbers { chapter_words, Joiner, Point }
@@ -38,7 +39,7 @@ pub spec fn has_no_mistake(tables: Library, text: Str) -> Bool {
 pub fn scan(tables: Library, text: Str) -> Scan {
   claim are_possible(tables, result.citations)
 
-  source = Source { tables, text, tokens: tokens.split(text) }
+  source = Source { tables, text, tokens: layout.split(text) }
   var found = Scan {}, at: Size = 0, is_aside = false
   while at < source.tokens.size {
     is_aside = is_aside and not source.leaves_paragraph(at)
@@ -60,7 +61,7 @@ pub fn scan(tables: Library, text: Str) -> Scan {
 pub fn scan_list(tables: Library, text: Str, commentary: Text? = none) -> Scan {
   claim are_possible(tables, result.citations)
 
-  source = Source { tables, text, tokens: tokens.split(text), is_list: true }
+  source = Source { tables, text, tokens: layout.split(text), is_list: true }
   message = "Write only citations here, as in Genesis 1:1-6:8; Isaiah 42:5-21."
   var found = Scan {}, at: Size = 0
   while at < source.tokens.size {
@@ -276,7 +277,7 @@ fn Source.point_after(self, mention: Mention) -> Point? {
   Point { ..try numbers.chapter_at(@tokens, mention.next), says_chapter: mention.says_chapter }
 }
 
-// Drops what may stand between a name and its numbers, as in "*Genesis* (1:1)" or "Genesis ch. 1".
+// Drops what may stand between a name and its numbers, as in "Genesis (1:1)" or "Genesis ch. 1".
 fn without_lead_in(parts: [Token]) -> [Token] {
   last = parts.find_last_where(token => {
     not token.is_one_of([".", ",", "*", "_", "(", "["]) and not token.is_one_of(chapter_words)

@@ -31,6 +31,27 @@ test "a citation is found in prose, however its book is written" {
   expect read("Obadiah 15-17, 21 and Obad 1:3") == "obadiah 1:15-17 | obadiah 1:21 | obadiah 1:3"
 }
 
+test "italics may begin or end inside a citation's word" {
+  expect read(each("**G**enesis 1:26ff", "*Gen 1:26*ff", "_Gen 1:26_ff", "Gen 1:26_ff_"))
+    == "genesis 1:26ff"
+  expect read("G*d made (*Genesis* 3) and *Ex\n2:1*-3") == "genesis 3 | exodus 2:1-3"
+}
+
+test "a star or an underscore that isn't around words is still punctuation" {
+  before = each("", "_Light_ and *dark*. ")
+  after = each("", " _Light_ and *dark*.")
+  for (text, expected) in [
+    ("Genesis * 3", ""),
+    ("Gen 1:2*3", "genesis 1:2"),
+    ("Gen 1:1,\n* 3 things", "genesis 1:1"),
+    ("Gen 1:1,\n*3 things\n*4 more", "genesis 1:1"),
+    ("example.org/SS_Exodus_1947", ""),
+    ("example.org/Rashi_on_Genesis_1:1_today", "genesis 1:1"),
+  ] {
+    expect (text, read(before + text + after)) == (text, expected)
+  }
+}
+
 test "a Hebrew name is read with a keyboard's apostrophe, or with a maqaf" {
   expect read("ברא' 1:26") == "genesis 1:26"
   expect read("ברא' 1:99") == "no_such_verse: ברא' 1:99"
