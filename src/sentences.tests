@@ -172,3 +172,18 @@ test "italics and bold don't lose a commentator, or his links" with scenarios {
     expect notices(ann).map(it => it.0) == [second]
   })
 }
+
+test "a heading doesn't run on into the next paragraph" with scenarios {
+  with_ann_and_ben((ann, _) => {
+    for (text, expected) in [
+      ("Genesis 1\n\nThrough 10 utterances the world was made.", "Genesis 1 (31)"),
+      ("Genesis 1\n \nVerse 3 brings light.", "Genesis 1 (31)"),
+      ("Genesis 18\n\nTo 3 strangers Abraham opens his tent.", "Genesis 18 (33)"),
+      ("Gen 1:1,\n\n3 things follow.", "Genesis 1:1 (1)"),
+      ("Rashi\n\nOn Gen 1:1", "Genesis 1:1 (1)"),
+      ("Gen 1:26 to\n2:3", "Genesis 1:26-2:3 (9)"),
+    ] {
+      expect (text, outcome(ann, text)) == (text, expected)
+    }
+  })
+}
