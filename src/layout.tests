@@ -27,7 +27,7 @@ const phrases: [Str; 26] = [
   "ברא|' 1|:|26",
   "Genisis 1|:|1",
   "Tuesday 7|:|30 pm",
-  "`Gen 99:1`",
+  "`Gen99:1`",
   "cf|. Gen 1|:|1",
   "(|e|.|g|.|, Berakhot 2^a|; Ex 1|)",
   "See also|:\n1|. Gen 1|:|1|,\n2|. Ex 2",
