@@ -30,7 +30,7 @@ const phrases: [Str; 26] = [
   "`Gen99:1`",
   "cf|. Gen 1|:|1",
   "(|e|.|g|.|, Berakhot 2^a|; Ex 1|)",
-  "See also|:\n1|. Gen 1|:|1|,\n2|. Ex 2",
+  "See also|:\n1|. Gen 1|:|1|, first\n2|. Ex 2",
   "See also|:\n- Gen 1|:|1\nEx 2",
   "We finished Genesis|. 3 stayed",
   "I am 2",
@@ -86,6 +86,35 @@ test "italics and bold never change how a text is read" (seed: u64) {
     // A correction still points at the author's own words.
     for problem in found.problems {
       expect text.char_list()[problem.at..].starts_with(problem.written.char_list())
+    }
+  }
+}
+
+fn passages(found: citations.Scan) -> List<(Passage, Text)> {
+  found.citations.map(it => (it.passage, it.written))
+}
+
+fn mistakes(found: citations.Scan) -> List<(Mistake, Text)> {
+  found.problems.map(it => (it.code, it.written))
+}
+
+test "wherever a blank line is put, the text cites just what its two parts do" (seed: u64) {
+  tables = samples.tanakh()
+  var rng = random.new(seed)
+  text = prose(edit rng).replace("^", "|").replace(" ", "| ")
+  for at, byte in text.bytes {
+    if byte != '|' { continue }
+
+    (first, second) = (text[..at].replace("|", ""), text[at..].replace("|", ""))
+    whole = first + pick(edit rng, ["\n\n", "\r\n\r\n", "\n \t\n", " \n\u{a0}\n\n"]) + second
+    found = citations.scan(tables, whole)
+    (upper, lower) = (citations.scan(tables, first), citations.scan(tables, second))
+    expect (whole, passages(found)) == (whole, passages(upper) + passages(lower))
+    expect (whole, mistakes(found)) == (whole, mistakes(upper) + mistakes(lower))
+
+    // A reading may have several paragraphs too.
+    for citation in citations.scan_list(tables, whole).citations {
+      expect (whole, citation.written.count("\n") <= 1) == (whole, true)
     }
   }
 }
