@@ -24,6 +24,7 @@ None.
 13. Being answered never changes a note's `revision`, its `edited` or its place on a page.
 14. My account is never closed without my password.
 15. Italics and bold never change how my citations are read.
+16. No citation is put together from two paragraphs.
 
 ## Other rules
 - The rabbi is outside a private group unless they're one of its members. They see its name, members

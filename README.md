@@ -94,6 +94,8 @@ stray one that touches a word. They're punctuation if they stand alone, between 
 bullet, and so is an underscore that joins words, as in a web address. `written` and `at` go by the
 text as it was typed.
 
+A citation may run over a line break, but never past a blank line. A line with only spaces is blank.
+
 A note, a reading or a link with an impossible citation gets 422 and isn't saved. `corrections` lists
 each mistake, with its `field`, what was `written`, the character that it's `at`, a `code` and a
 `message`. An unknown name before a chapter and verse, as in "Genisis 1:1", is a mistake too, but only

@@ -42,7 +42,6 @@ pub fn scan(tables: Library, text: Str) -> Scan {
   source = Source { tables, text, tokens: layout.split(text) }
   var found = Scan {}, at: Size = 0, is_aside = false
   while at < source.tokens.size {
-    is_aside = is_aside and not source.leaves_paragraph(at)
     count = found.citations.size
     if source.read_citation(at, edit found) is some(end) {
       for edit citation in found.citations[count..] { citation.is_aside = is_aside }
@@ -65,7 +64,8 @@ pub fn scan_list(tables: Library, text: Str, commentary: Text? = none) -> Scan {
   message = "Write only citations here, as in Genesis 1:1-6:8; Isaiah 42:5-21."
   var found = Scan {}, at: Size = 0
   while at < source.tokens.size {
-    if source.tokens[at].is_one_of([";", ",", ".", "and", "&"]) {
+    token = source.tokens[at]
+    if token.kind is :blank_line or token.is_one_of([";", ",", ".", "and", "&"]) {
       at += 1
       continue
     }
@@ -144,19 +144,13 @@ fn Source.opens_aside(self, at: Size) -> Bool {
   }
 }
 
-// A period ends an aside, unless it's the one in "cf." or "e.g.".
+// A period ends an aside, unless it's the one in "cf." or "e.g.". So does a blank line, unless it's
+// just after a heading such as "See also:".
 fn Source.continues_aside(self, at: Size) -> Bool {
   token = @tokens[at]
+  if token.kind is :blank_line { return @tokens[at - 1].key == ":" or @opens_aside(at - 1) }
   if token.key == "." { return at >= 1 and @opens_aside(at - 1) }
   token.is_one_of([",", ";", ":", "and", "&", "or", "also", "*", "_", "(", "["])
-}
-
-// Whether a blank line comes before this token, and not just after a heading such as "See also:".
-fn Source.leaves_paragraph(self, at: Size) -> Bool {
-  previous = @tokens.get(at - 1) else return false
-  @text[previous.end..@tokens[at].start].count("\n") > 1
-    and previous.key != ":"
-    and not @opens_aside(at - 1)
 }
 
 // Reads the citation that begins here, if one does, and returns where it ends.

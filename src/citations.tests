@@ -286,6 +286,14 @@ test "a name that ends one sentence doesn't begin a citation in the next" {
   expect read("So says Rashi. On Gen 1:1, I differ.") == "genesis 1:1"
 }
 
+test "a reading may have several paragraphs, but each has to name its book" {
+  tables = samples.tanakh()
+  found = scan_list(tables, "Gen 1:1;\n\nEx 2\n\nObad 3")
+  expect found.citations.map(it => it.written) == ["Gen 1:1", "Ex 2", "Obad 3"]
+  expect found.problems.is_empty()
+  expect scan_list(tables, "Gen 1:1,\n\n3").problems.map(it => it.code) == [:unreadable]
+}
+
 test "an impossible citation is a problem" {
   expect read("Gen 1:32") == "no_such_verse: Gen 1:32"
   expect read("Gen 1:0") == "no_such_verse: Gen 1:0"

@@ -1,8 +1,9 @@
 // Splits what people write into words, numbers and punctuation.
 import unicode
 
-// `literal` is text between backticks, which is never read as a citation.
-pub type Kind = word | number | mark | literal
+// `literal` is text between backticks, which is never read as a citation. Only src/layout.stet
+// makes a `blank_line`.
+pub type Kind = word | number | mark | literal | blank_line
 
 // What separates a token from the one before it.
 pub type Gap = touching | space | line_break
