@@ -187,3 +187,18 @@ test "a heading doesn't run on into the next paragraph" with scenarios {
     }
   })
 }
+
+test "the 2 of 2 Kings isn't taken for a verse or a chapter" with scenarios {
+  with_ann_and_ben((ann, _) => {
+    for (text, expected) in [
+      ("The haftarah for Genesis 18: 2 Kings 4", "Genesis 18 (33) | 2 Kings 4 (44)"),
+      ("Genesis 18: 2 Kings 4:1-37", "Genesis 18 (33) | 2 Kings 4:1-37 (37)"),
+      ("Genesis 18: 2 Kings 99", "no_such_chapter: 2 Kings 99"),
+      ("Compare Genesis 1 to 2 Kings", "Genesis 1 (31)"),
+      ("Genesis 18: 2", "Genesis 18:2 (1)"),
+      ("Genesis 18:2 Kings are like that.", "Genesis 18:2 (1)"),
+    ] {
+      expect (text, outcome(ann, text)) == (text, expected)
+    }
+  })
+}
