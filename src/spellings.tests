@@ -205,6 +205,33 @@ test "a sentence is read the same after one that ends in a work's full name" {
   expect (text, meaning(tables, text)) == (text, meaning(tables, second))
 }
 
+// Nothing could take "II" for a chapter or a verse, so it shows how the text should be read.
+test "after any citation, a name that begins with 2 is read as one that begins with II" {
+  tables = samples.tanakh()
+  before = each(
+    "Genesis 1",
+    "Genesis chapter 1",
+    "Gen 1:1",
+    "Gen 1-3",
+    "Gen 1:1-5",
+    "Gen 1, 3",
+    "Gen 1:1; 3",
+    "Gen 1, verse 1",
+    "Gen 1:1 to chapter 2",
+    "Gen 1:1 to verse 3",
+    "Obadiah, v. 1",
+    "Rashi on Gen 1",
+    "from 2 Samuel 1",
+    "Genisis 1",
+  )
+  for joint in [": ", ":\n", " to ", " to\n", " Through ", ", ", "; ", " and "] {
+    for rest in ["Samuel", "Samuel 3", "Sam. 3:1-4", "Samuel 99", "Samuel, chapter 2"] {
+      text = "{before}{joint}2 {rest}"
+      expect (text, meaning(tables, text)) == (text, meaning(tables, "{before}{joint}II {rest}"))
+    }
+  }
+}
+
 type Length = Int where 1 <= it <= 3
 type Sentences = List<(Bool, Length)> where it.size <= 4
 
