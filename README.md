@@ -94,6 +94,10 @@ stray one that touches a word. They're punctuation if they stand alone, between 
 bullet, and so is an underscore that joins words, as in a web address. `written` and `at` go by the
 text as it was typed.
 
+A number that begins a work's name belongs to that name after a comma, a colon and a space, "to" or
+"through". So `Genesis 18: 2 Kings 4` cites two chapters, while `Genesis 18: 2` and `Genesis 18:2 Kings`
+cite a verse.
+
 A citation may run over a line break, but never past a blank line. A line with only spaces is blank.
 
 A note, a reading or a link with an impossible citation gets 422 and isn't saved. `corrections` lists

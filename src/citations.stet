@@ -39,7 +39,7 @@ pub spec fn has_no_mistake(tables: Library, text: Str) -> Bool {
 pub fn scan(tables: Library, text: Str) -> Scan {
   claim are_possible(tables, result.citations)
 
-  source = Source { tables, text, tokens: layout.split(text) }
+  source = Source { tables, text, tokens: tokens_of(tables, text) }
   var found = Scan {}, at: Size = 0, is_aside = false
   while at < source.tokens.size {
     count = found.citations.size
@@ -60,7 +60,7 @@ pub fn scan(tables: Library, text: Str) -> Scan {
 pub fn scan_list(tables: Library, text: Str, commentary: Text? = none) -> Scan {
   claim are_possible(tables, result.citations)
 
-  source = Source { tables, text, tokens: layout.split(text), is_list: true }
+  source = Source { tables, text, tokens: tokens_of(tables, text), is_list: true }
   message = "Write only citations here, as in Genesis 1:1-6:8; Isaiah 42:5-21."
   var found = Scan {}, at: Size = 0
   while at < source.tokens.size {
@@ -99,6 +99,22 @@ pub fn scan_list(tables: Library, text: Str, commentary: Text? = none) -> Scan {
 
 // Every position below is an index into `tokens`. A list has only citations, and no prose.
 type Source { tables: read Library, text: Str, tokens: List<Token>, is_list: Bool = false }
+
+// After a colon and a space, "to" or "through", a number that begins a name is no longer a
+// `number`, so nothing takes it for a chapter or a verse.
+fn tokens_of(tables: Library, text: Str) -> List<Token> {
+  var source = Source { tables, text, tokens: layout.split(text) }
+  for at in 1..source.tokens.size {
+    (previous, token) = (source.tokens[at - 1], source.tokens[at])
+    may_be_name = token.kind is :number
+      and (previous.is_one_of(["to", "through"]) or (previous.key == ":" and token.gap is :space))
+    if may_be_name and source.mention_at(at, before_number: false) is not none {
+      source.tokens[at].kind = :number_in_name
+    }
+  }
+
+  source.tokens
+}
 
 // A name in the text, which may mean any of `works`. `says_chapter` is whether a chapter word
 // follows it, and `has_period` is whether a period comes before any such word.

@@ -17,7 +17,7 @@ pub data Name { words: List<Text> }
 pub fn Name.of(parts: [Token]) -> Name? {
   var words = List<Text>()
   for at, token in parts {
-    if token.kind is :word | :number {
+    if token.kind is :word | :number | :number_in_name {
       words.push(token.key)
     } else if at == 0 or parts[at - 1].kind is not :word or not token.is_one_of(inner_marks) {
       return none

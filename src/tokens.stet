@@ -1,9 +1,14 @@
 // Splits what people write into words, numbers and punctuation.
 import unicode
 
-// `literal` is text between backticks, which is never read as a citation. Only src/layout.stet
-// makes a `blank_line`.
-pub type Kind = word | number | mark | literal | blank_line
+pub type Kind =
+  | word
+  | number
+  | mark
+  | literal  // text between backticks, which is never read as a citation
+  // `split` makes none of the rest. They depend on what's around them.
+  | blank_line
+  | number_in_name  // as in "to 2 Kings"
 
 // What separates a token from the one before it.
 pub type Gap = touching | space | line_break
