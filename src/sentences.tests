@@ -202,3 +202,37 @@ test "the 2 of 2 Kings isn't taken for a verse or a chapter" with scenarios {
     }
   })
 }
+
+fn subject(author: TestClient, id: Str) -> Text { author.get("/notes/{id}").json_at("subject") }
+
+test "a passing reference isn't a note's subject, and sends no notice" with scenarios {
+  text = each(
+    "Exod 3:14 is my text (cf. Berakhot 2a; Gen 1:1).",
+    "Exod 3:14 is my text (cf. `Berakhot 1:1`; Gen 1:1).",
+    "Exod 3:14 is my text. See also Rashi and Ramban on Gen 1:1.",
+    "Exod 3:14 is my text.\n\nSee also:\n1. Gen 1:1, on the beginning\n2. Gen 1:3",
+    "Exod 3:14 is my text.\n\nSee also:\n- Gen 1:1, on the beginning\n- Gen 1:3",
+    "Exod 3:14 is my text.\n\nSee also:\n• Gen 1:1, on the beginning\n• Gen 1:3",
+  )
+  with_ann_and_ben((ann, ben) => {
+    first = post(ann, Draft { text: "Gen 1:1" })
+    second = post(ben, Draft { text })
+    expect subject(ben, second) == `["Exodus 3:14"]`
+    expect entries(ann.get("/page?week={genesis_1}")) == [(first, "close"), (second, "passing")]
+    expect notices(ann).is_empty()
+  })
+}
+
+test "an aside still ends" with scenarios {
+  with_ann_and_ben((ann, _) => {
+    for text in [
+      "Exod 3:14 (cf. Berakhot 2a; Gen 1:1) leads to Exod 6:2.",
+      "Exod 3:14 is my text. See also Berakhot 2a; Gen 1:1. Exod 6:2 matters too.",
+      "Exod 3:14 is my text.\n\nSee also:\n- Gen 1:1\n- Gen 1:3\nExod 6:2 matters too.",
+      "Exod 3:14 and other verses, e.g. Gen 1:1, prepare for Exod 6:2.",
+    ] {
+      expect (text, subject(ann, post(ann, Draft { text })))
+        == (text, `["Exodus 3:14","Exodus 6:2"]`)
+    }
+  })
+}
