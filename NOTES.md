@@ -1,7 +1,9 @@
 # Notes
 
 ## Open questions
-None.
+- **Does a blank line just after "See also:" end the aside, if no list follows?** Taken as no, so the
+  citations that begin the next paragraph stay out of the subject. The ticket ends a sentence's aside
+  at a blank line, but here that would make passing references the subject, which they weren't before.
 
 ## Rules that must always hold
 1. A note that I write for a private group is never shown to, or hinted at to, anyone outside it.
@@ -56,8 +58,8 @@ None.
   but not of a note on their passage that's dated before their own.
 - A note's replies are listed oldest first, and `GET /notes` newest first. A `from` that isn't a cursor
   gets the first part of a list, except on a page, where it gets 400.
-- An aside, after "cf.", "e.g." or "see also", lasts as long as its list of citations, and not past a
-  closing bracket, a dash or a blank line.
+- An aside's list may have blank lines before and between its items. One that's inside brackets ends
+  when they close, even partway along a line.
 - A note needn't cite anything. Unless it's a reply, it's then on no page.
 - After a verse, a number in a range or a list is still a verse if it can be a later one, and the words
   after it are prose. So "Gen 1:26 to 2, verse 3" ends at 2:3, but "Gen 1:1 to 2, verse 3" ends at 1:2
@@ -71,7 +73,8 @@ None.
 - A range stays within one book, and a reading cites books and not commentaries.
 - A lone "2:4" with no name before it isn't a citation. Nor is "Tuesday 7:30 pm".
 - A list goes on over a line break, so the "2." of a numbered list joins a citation that ends in a
-  comma or a semicolon. It stops at a number before "am" or "pm", in any case.
+  comma or a semicolon, unless that list is an aside's. It stops at a number before "am" or "pm", in
+  any case.
 - A whole chapter's number comes right after its name, so "Genesis (3)" cites nothing.
 - A citation in words may run over a line break, but not past the end of a sentence, as in
   "Genesis 6. Verse 8", "Genesis. Chapter 3" or "Rashi. On Gen 1:1". But "Amos. 1:1" is a citation.

@@ -130,9 +130,23 @@ afresh, as a new note's are. Leaving out the title removes it. The id, author, `
 5. Whatever posting its citations would get, such as 422.
 
 ## Pages and notices
-A note's *subject* is what its title cites, or failing that its text, leaving out citations after
-"cf.", "e.g." or "see also". A page goes by every note's present words. It lists each once, newest
-first by `posted` within these three kinds:
+A note's *subject* is what its title cites, or failing that its text, leaving out its *asides*. Those
+come after "cf.", "e.g." or "see also":
+- One that begins inside round or square brackets lasts until they close, but not past a blank line.
+- One that's directly followed by a list, whose lines begin with `1.`, `1)`, `-`, `•` or `*`, takes in
+  all of each such line, up to the first line with other text. Those numbers are never chapters or verses.
+- Failing those, one that begins a sentence lasts to that sentence's end, or to a blank line.
+- Any other lasts as long as its run of citations, and not past a closing bracket, a dash or a blank
+  line. So does a heading such as "See also:", with a blank line and no list after it. Its run begins
+  the next paragraph.
+
+A sentence ends at a `.`, `?` or `!` that's followed by a space or a line break, perhaps after a closing
+quote or bracket, unless it's part of a citation, "cf." or "e.g.". That's a guess. Any other abbreviation
+ends one too soon, so Gen 1:1 is in the subject of "See also Sanh. 2a; Gen 1:1", unless "Sanh. 2a" is in
+backticks. And a line with no such mark runs on into the next.
+
+A page goes by every note's present words. It lists each once, newest first by `posted` within these
+three kinds:
 1. `close`: at least half of its subject's citations have at least half of their verses in one
    group's reading.
 2. `passing`: one of its citations shares a verse with a reading.

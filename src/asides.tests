@@ -93,3 +93,38 @@ test "an aside takes in all that its brackets, list or sentence do, and no more"
     expect (author.text, found.problems.size) == (author.text, 0)
   }
 }
+
+// What the text cites, with a "cf." before each aside.
+fn read(text: Str) -> Text {
+  found = citations.scan(samples.tanakh(), text)
+  expect found.problems.is_empty()
+  found.citations.map(it => if it.is_aside { "cf. {it.written}" } else { it.written }).join(" | ")
+}
+
+test "the number of a list's line is never a chapter or a verse" {
+  line = each("Gen 1:1,", "Gen 1:1;", "Gen 1:1 to", "Gen 1:1-", "Gen 1:1 in Ex chapter")
+  expect read("See also:\n1. {line}\n{each("2.", "2)", "99.")} Ex 2") == "cf. Gen 1:1 | cf. Ex 2"
+}
+
+test "a star that begins a line is a bullet, unless it begins italics" {
+  expect read("See also:\n*Gen 1:1\n*Gen 1:3\n*Ex* 2 matters too.")
+    == "cf. Gen 1:1 | cf. Gen 1:3 | Ex* 2"
+}
+
+test "a list in brackets ends with them, and not with the bracket of its number" {
+  expect read("Ex 1 (see also:\n1) Gen 1:1\n2) Gen 1:3) leads to Ex 2")
+    == "Ex 1 | cf. Gen 1:1 | cf. Gen 1:3 | Ex 2"
+}
+
+test "a blank line ends an aside, unless it's just after a heading" {
+  expect read("{each("(cf.", "See also")} Gen 1:1:\n\nEx 2") == "cf. Gen 1:1 | Ex 2"
+  expect read("Sad :(\n\nSome, e.g. Gen 1:1, lead to Ex 2") == "cf. Gen 1:1 | Ex 2"
+  expect read("See also:\n\nGen 1:1; Gen 1:3 but mainly Ex 2") == "cf. Gen 1:1 | cf. Gen 1:3 | Ex 2"
+}
+
+test "a sentence ends where README.md guesses that it does" {
+  expect read("See also Gen. Rab. 2:1, etc., and Gen 1:26ff. and Ex 1. 2 Sam 3 is next")
+    == "cf. Gen. Rab. 2:1 | cf. Gen 1:26ff. | cf. Ex 1 | 2 Sam 3"
+  expect read("See also Sanh. 2a; Gen 1:1") == "Gen 1:1"
+  expect read("Ex 2\nSee also Berakhot 2a; Gen 1:1") == "Ex 2 | Gen 1:1"
+}

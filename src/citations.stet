@@ -1,5 +1,6 @@
 // Finds the citations in a text, and checks each against the rabbi's tables.
 import unicode
+import ./asides { Asides }
 import ./layout
 import ./library { Library, Passage, Work }
 import ./names { Name }
@@ -7,7 +8,7 @@ import ./numbers { chapter_words, Joiner, Point }
 import ./tokens { Token }
 import ./verses { Chapters, Fault, Range }
 
-// An aside is introduced by words such as "cf.", or carries on a list that was.
+// An aside is introduced by words such as "cf.".
 pub data Citation { written: Text, passage: Passage, is_aside: Bool = false }
 
 pub type Mistake =
@@ -40,16 +41,17 @@ pub fn scan(tables: Library, text: Str) -> Scan {
   claim are_possible(tables, result.citations)
 
   source = Source { tables, text, tokens: tokens_of(tables, text) }
-  var found = Scan {}, at: Size = 0, is_aside = false
+  var found = Scan {}, at: Size = 0, open = Asides()
   while at < source.tokens.size {
     count = found.citations.size
-    if source.read_citation(at, edit found) is some(end) {
-      for edit citation in found.citations[count..] { citation.is_aside = is_aside }
-      at = end
-    } else {
-      is_aside = source.opens_aside(at) or (is_aside and source.continues_aside(at))
-      at += 1
-    }
+    end = source.read_citation(at, edit found)
+    is_aside = open.read(source.tokens, at, is_cited: end is not none)
+    for edit citation in found.citations[count..] { citation.is_aside = is_aside }
+
+    // A citation may have a bracket or a line break in it.
+    next = end else at + 1
+    for rest in at + 1..next { _ = open.read(source.tokens, rest, is_cited: true) }
+    at = next
   }
 
   found
@@ -149,25 +151,6 @@ data Item { start: Size, from: Point, to: Point? = none, crosses_books: Bool = f
 fn Item.next(self) -> Size { (@to else @from).next }
 
 fn Item.in_words(self) -> Bool { @from.in_words or @to?.in_words == true }
-
-// Whether this token ends "cf", "e.g" or "see also".
-fn Source.opens_aside(self, at: Size) -> Bool {
-  match @tokens[at].key {
-    "cf" => true
-    "g" => at >= 2 and @tokens[at - 2].key == "e"
-    "also" => at >= 1 and @tokens[at - 1].key == "see"
-    else => false
-  }
-}
-
-// A period ends an aside, unless it's the one in "cf." or "e.g.". So does a blank line, unless it's
-// just after a heading such as "See also:".
-fn Source.continues_aside(self, at: Size) -> Bool {
-  token = @tokens[at]
-  if token.kind is :blank_line { return @tokens[at - 1].key == ":" or @opens_aside(at - 1) }
-  if token.key == "." { return at >= 1 and @opens_aside(at - 1) }
-  token.is_one_of([",", ";", ":", "and", "&", "or", "also", "*", "_", "(", "["])
-}
 
 // Reads the citation that begins here, if one does, and returns where it ends.
 fn Source.read_citation(self, start: Size, edit found: Scan) -> Size? {

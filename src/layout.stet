@@ -1,5 +1,6 @@
 // Splits a text into tokens as a person would read it, and not as it's typed.
 import unicode
+import ./asides
 import ./emphasis
 import ./tokens { Token }
 
@@ -16,6 +17,7 @@ pub fn split(text: Str) -> List<Token> {
     all.push(token)
   }
 
+  asides.mark_bullets(edit all)
   all
 }
 

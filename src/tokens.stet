@@ -8,6 +8,7 @@ pub type Kind =
   | literal  // text between backticks, which is never read as a citation
   // `split` makes none of the rest. They depend on what's around them.
   | blank_line
+  | bullet          // or the number of a line, in an aside's list
   | number_in_name  // as in "to 2 Kings"
 
 // What separates a token from the one before it.

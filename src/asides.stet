@@ -1,0 +1,136 @@
+// Works out how far an aside lasts, after "cf.", "e.g." or "see also". README.md has the rules.
+import ./tokens { Token }
+
+// If this token ends one of those, returns how many words it has.
+fn opener_at(all: [Token], at: Int) -> Int? {
+  match (try all.get(at)).key {
+    "cf" => 1
+    "g" if all.get(at - 2)?.key == "e" and all[at - 1].kind is :mark => 2
+    "also" if all.get(at - 1)?.key == "see" => 2
+    else => none
+  }
+}
+
+fn opens_aside(all: [Token], at: Int) -> Bool { opener_at(all, at) is not none }
+
+// What follows the opener that ends here, apart from its punctuation.
+fn after_opener(all: [Token], at: Size) -> read Token? {
+  all[at + 1..].first_where(token => {
+    token.gap is :line_break or not token.is_one_of([".", ",", ":", "-", "–", "—"])
+  })
+}
+
+// Turns what begins each line of an aside's list into a `bullet`, which is no part of any citation.
+pub fn mark_bullets(edit all: List<Token>) {
+  var may_be_item = false
+  for at in 0..all.size {
+    if may_be_item and all[at].gap is :line_break and all[at].kind is not :blank_line {
+      size = bullet_size(all[at..])
+      for edit token in all[at..at + size] { token = Token { ..token, kind: :bullet, key: "" } }
+      may_be_item = size > 0
+    }
+
+    if opens_aside(all, at) and after_opener(all, at)?.gap is some(:line_break) {
+      may_be_item = true
+    }
+  }
+}
+
+// How many tokens the line's bullet or number takes, or 0 if it has none. "2.3" is a verse.
+fn bullet_size(line: [Token]) -> Size {
+  if line[0].is_one_of(["-", "•", "*"]) { return 1 }
+  [number, mark, ..] = line else return 0
+  is_verse = line.get(2) is some(next) and next.kind is :number and next.gap is :touching
+  is_numbered = number.kind is :number and mark.gap is :touching
+  if is_numbered and (mark.key == ")" or (mark.key == "." and not is_verse)) { 2 } else { 0 }
+}
+
+// How far an aside that isn't in brackets lasts. A `run` is citations and what joins them.
+type Extent = list | sentence | run
+
+// Follows a text from its start, a token at a time.
+pub type Asides {
+  closers: List<Text> = [],  // for the brackets that are open
+  depth: Size? = none,       // how many of those an aside began inside
+  extent: Extent? = none,
+  words: Int = 0,  // so far in this sentence
+  is_after_stop: Bool = false,
+}
+
+pub fn Asides.new() -> Asides { Asides {} }
+
+// Takes the next token, and returns whether it's in an aside.
+pub fn Asides.read(edit self, all: [Token], at: Size, is_cited: Bool) -> Bool {
+  token = all[at]
+  if @extent is some(:run) and not is_cited and not continues_run(all, at) { @extent = none }
+  if token.kind is :blank_line {
+    self = Asides { extent: if @extent is some(:sentence) { none } else { @extent } }
+  } else {
+    @follow_sentence(token, is_stop: not is_cited and is_stop(all, at))
+    @follow_list(token)
+    @follow_brackets(token)
+    if not is_cited and opener_at(all, at) is some(words) {
+      @open(
+        begins_sentence: @words == words,
+        is_heading: after_opener(all, at)?.kind == :blank_line,
+      )
+    }
+  }
+
+  @depth is not none or @extent is not none
+}
+
+// A heading has no sentence of its own, so it takes the citations that begin the next paragraph.
+fn Asides.open(edit self, begins_sentence: Bool, is_heading: Bool) {
+  if not @closers.is_empty() {
+    @depth = @depth else @closers.size
+  } else if @extent is none {
+    @extent = if begins_sentence and not is_heading { :sentence } else { :run }
+  }
+}
+
+// A sentence ends at the space after a stop, with only marks such as a closing quote between them.
+fn Asides.follow_sentence(edit self, token: Token, is_stop: Bool) {
+  if @is_after_stop and token.gap is not :touching {
+    @words = 0
+    @is_after_stop = false
+    if @extent is some(:sentence) { @extent = none }
+  }
+
+  if token.kind is not :mark | :bullet { @words += 1 }
+  is_closing = token.kind is :mark and not token.is_one_of([",", ";", ":"])
+  @is_after_stop = is_stop or (@is_after_stop and is_closing)
+}
+
+// A list inside brackets ends with them.
+fn Asides.follow_list(edit self, token: Token) {
+  if token.kind is :bullet and @depth is none {
+    @extent = :list
+  } else if token.gap is :line_break and @extent is some(:list) {
+    @extent = none
+  }
+}
+
+fn Asides.follow_brackets(edit self, token: Token) {
+  if token.key == "(" { @closers.push(")") }
+  if token.key == "[" { @closers.push("]") }
+  if @closers.last() == token.key {
+    if @depth == @closers.size { @depth = none }
+    _ = @closers.pop()
+  }
+}
+
+fn is_stop(all: [Token], at: Size) -> Bool {
+  if all[at].key != "." { return all[at].is_one_of(["?", "!"]) }
+  is_inside_opener = opens_aside(all, at + 1) and all[at + 1].key == "g"
+  not is_inside_opener and not opens_aside(all, at - 1)
+}
+
+// A period ends a run, unless it's the one in "cf." or "e.g.". So does a blank line, unless it's
+// just after a heading such as "See also:".
+fn continues_run(all: [Token], at: Size) -> Bool {
+  token = all[at]
+  if token.kind is :blank_line { return all[at - 1].key == ":" or opens_aside(all, at - 1) }
+  if token.key == "." { return opens_aside(all, at - 1) }
+  token.is_one_of([",", ";", ":", "and", "&", "or", "also", "*", "_", "(", "["])
+}
