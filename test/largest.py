@@ -77,6 +77,11 @@ def post_largest_notes(author):
     post("Gen v 1 " * 2_500, 201, "verse words that don't cite")
     post("In 1:1 " * 3_000, 201, "ordinary words before verses")
     post("1 ch ch ch ch ch ch " * 1_000, 201, "chapter words that might end a name")
+    post("*a_ " * 5_000, 201, "italics")
+    post("a\n\n" * 7_000, 201, "paragraphs")
+    post("(cf " * 5_000, 201, "asides in brackets")
+    post("cf\n1." * 4_000, 201, "asides in lists")
+    post("to 1 a " * 3_000, 201, "numbers that might begin a name")
     post("Huge 1 v 1 to ch 1000" + ";1 v 1-ch 1000" * 1_500, 400, "too many citations in words")
     post("Gen 1:1" + ",1" * 10_000, 400, "too many citations")
     refusal = post("Huge 1:1" + ",0" * 10_000, 422, "the most mistakes")
