@@ -182,7 +182,8 @@ these gaps:
   So is "1, verse 26 to 2, verse 3", on one line, even where the 2 could be a later verse.
 - Only tested: splitting text into words and numbers, finding a work's name and where a citation
   begins, and passing the numbers on from there. So are whole chapters, "ff", lists, asides such as
-  "cf.", long dashes and a far end that names its book.
+  "cf.", long dashes and a far end that names its book. So are passing over italics and bold, stopping
+  at a blank line, and telling the 2 of "2 Kings" from a verse.
 
 **Corrections**
 - Proved: a new note gets 422 just if a mistake is found in its title or its text. One with no mistake
@@ -266,7 +267,9 @@ these gaps:
 - Checked on every write: the limit of 10,000 notes.
 - Only tested: who may add someone to an open group, or remove someone from any group.
 
-Accounts, surviving a crash and requests that race are only tested. Generated passages are written with
-colons and in words, and have to be read as the verses that were meant. Pages, notices, lists and counts
-of replies are compared with a plain model on generated histories with revisions and removals, whole and
-in parts. Every route is tried with and without a private note, and has to send an outsider the same.
+Accounts, including the password that closes one, surviving a crash and requests that race are only
+tested. Generated passages are written with colons and in words, and have to be read as the verses that
+were meant. Generated prose has to be read the same in italics and bold, to cite just what its paragraphs
+do by themselves, and to have the asides that were meant. Pages, notices, lists and counts of replies are
+compared with a plain model on generated histories with revisions and removals, whole and in parts. Every
+route is tried with and without a private note, and has to send an outsider the same.

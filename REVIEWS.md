@@ -1,4 +1,6 @@
 # Reviews
+Fixed since: the first review's bugs 1 and 2, the second's 1 to 3, closing an account with a wrong
+password, and `Compare Genesis 1 to 2 Samuel`.
 
 ## 2027-01-09, of 6f3cb63
 Everything below was seen on the built server.
