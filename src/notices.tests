@@ -1,8 +1,8 @@
 import server/scenarios { TestClient }
-import ./revising { Class, on, retitle, with_class }
+import ./classes { Class, on, retitle, with_class }
 import ./scenes {
-  Draft, Revised, add_commentaries, add_group, notices, post, rabbi_with_books, revise, set_links,
-  sign_up, with_server,
+  Draft, Revised, add_commentaries, add_group, notices, post, posted, rabbi_with_books, revise,
+  set_links, sign_up, with_server,
 }
 
 test "an author hears once of each later note that answers theirs or takes up its passage"
@@ -97,8 +97,6 @@ fn dated(client: TestClient) -> List<(Text, Text, Bool)> {
   })
 }
 
-fn posted(client: TestClient, id: Str) -> Text { client.get("/notes/{id}").text_at("posted") }
-
 fn see_through(client: TestClient, time: Str) {
   expect client.put("/notices/seen", json.object().put("through", time).finish()).status() == 204
 }
@@ -129,7 +127,7 @@ test "whoever comes to a verse later takes it up, even with the older note" with
     (anns, cyds) = (post(ann, on("Gen 12:2")), post(cyd, on("Gen 22:2")))
     edited = retitle(ann, anns, "Gen 22:2")
     expect dated(cyd) == [(anns, edited, true)] and dated(ann).is_empty()
-    expect revising.page(ann, "2027-03-08") == [(cyds, "close"), (anns, "close")]
+    expect classes.page(ann, classes.week_2) == [(cyds, "close"), (anns, "close")]
   })
 }
 

@@ -60,6 +60,8 @@ pub fn post(author: TestClient, draft: Draft) -> Text {
   author.post("/notes", json.encode(draft)).text_at("id")
 }
 
+pub fn posted(client: TestClient, id: Str) -> Text { client.get("/notes/{id}").text_at("posted") }
+
 pub data Revised is json.Json { revision: Int, title: Text? = none, text: Text = "A thought." }
 
 // It waits first, as `post` does.
@@ -128,16 +130,46 @@ pub fn notices_in(reply: Reply) -> List<(Text, Text, Text)> {
   })
 }
 
-// Logs the rabbi in, and has them supply the whole of Genesis and Obadiah.
+const whole_books: List<(Text, Text, List<Int>)> = [
+  (
+    "genesis",
+    "Genesis",
+    [
+      31, 25, 24, 26, 32, 22, 24, 22, 29, 32, 32, 20, 18, 24, 21, 16, 27, 33, 38, 18, 34, 24, 20,
+      67,
+      34, 35, 46, 22, 35, 43, 54, 33, 20, 31, 29, 43, 36, 30, 23, 23, 57, 38, 34, 34, 28, 34, 31,
+      22,
+      33, 26,
+    ],
+  ),
+  (
+    "exodus",
+    "Exodus",
+    [
+      22, 25, 22, 31, 23, 30, 29, 28, 35, 29, 10, 51, 22, 31, 27, 36, 16, 27, 25, 23, 37, 30, 33,
+      18,
+      40, 37, 21, 43, 46, 38, 18, 35, 23, 35, 35, 38, 29, 31, 43, 38,
+    ],
+  ),
+  (
+    "2-kings",
+    "2 Kings",
+    [
+      18, 25, 27, 44, 27, 33, 20, 29, 37, 36, 20, 22, 25, 29, 38, 20, 41, 37, 37, 21, 26, 20, 37,
+      20,
+      30,
+    ],
+  ),
+  ("obadiah", "Obadiah", [21]),
+]
+
+// Logs the rabbi in, and has them supply those.
 pub fn rabbi_with_whole_books() -> TestClient {
   rabbi = log_in("rabbi")
-  chapters: List<Int> = [
-    31, 25, 24, 26, 32, 22, 24, 22, 29, 32, 32, 20, 18, 24, 21, 16, 27, 33, 38, 18, 34, 24, 20, 67,
-    34, 35, 46, 22, 35, 43, 54, 33, 20, 31, 29, 43, 36, 30, 23, 23, 57, 38, 34, 34, 28, 34, 31, 22,
-    33, 26,
-  ]
-  genesis = json.object().put("name", "Genesis").put("chapters", chapters).finish()
-  expect rabbi.put("/books/genesis", genesis).status() == 201
-  expect rabbi.put("/books/obadiah", `{"name":"Obadiah","chapters":[21]}`).status() == 201
+  for (id, name, chapters) in whole_books {
+    book = json.object().put("name", name).put("chapters", chapters).finish()
+    expect rabbi.put("/books/{id}", book).status() == 201
+  }
+
   rabbi
 }

@@ -1,9 +1,10 @@
 // Sentences that members write, sent to the real server.
 import json
 import server/scenarios { TestClient }
+import ./classes { Class, page, week_1, with_class }
 import ./scenes {
   Draft, add_commentaries, add_group, assign, entries, notices, post, rabbi_with_whole_books,
-  set_links, sign_up, with_server,
+  set_links, with_server,
 }
 
 // Posts the text, and returns each citation's reference and size, or else each correction.
@@ -121,33 +122,15 @@ test "a chapter and verse after an ordinary word is prose" with scenarios {
   })
 }
 
-const genesis_1 = "2027-03-01"
-const exodus_12 = "2027-03-08"
-
-// Ann's group reads those two chapters in those weeks. Rashi on Gen 1:1 is linked to Exod 12:2.
-fn with_ann_and_ben(scene: fn(TestClient, TestClient)) {
-  with_server(() => {
-    rabbi = rabbi_with_whole_books()
-    add_commentaries(rabbi)
-    for (path, work) in [
-      ("/books/exodus", `{"name":"Exodus","chapters":[22,25,22,31,23,30,29,28,35,29,10,51]}`),
-      ("/books/2-kings", `{"name":"2 Kings","chapters":[18,25,27,44]}`),
-      ("/commentaries/ramban", `{"name":"Ramban"}`),
-    ] {
-      expect rabbi.put(path, work).status() == 201
-    }
-
-    expect set_links(rabbi, "rashi", [("Rashi on Gen 1:1", "Exod 12:2")]).status() == 204
-    (ann, ben) = (sign_up(rabbi, "ann"), sign_up(rabbi, "ben"))
-    group = add_group(rabbi, "Parashah", false, ["ann"])
-    expect assign(rabbi, group, genesis_1, "Gen 1").status() == 200
-    expect assign(rabbi, group, exodus_12, "Exod 12").status() == 200
-    scene(ann, ben)
-  })
+// Adds the commentaries that these sentences name. Rashi on Gen 1:1 is linked to Exod 12:2.
+fn add_commentators(rabbi: TestClient) {
+  add_commentaries(rabbi)
+  expect rabbi.put("/commentaries/ramban", `{"name":"Ramban"}`).status() == 201
+  expect set_links(rabbi, "rashi", [("Rashi on Gen 1:1", "Exod 12:2")]).status() == 204
 }
 
 test "italics and bold don't cut a citation in two" with scenarios {
-  with_ann_and_ben((ann, _) => {
+  with_class(class => {
     for (text, expected) in [
       ("*Genesis* 1:26 through *Genesis* 2:3", "Genesis 1:26-2:3 (9)"),
       ("from _Gen_ 1:26 to _Gen_ 2:3", "Genesis 1:26-2:3 (9)"),
@@ -157,24 +140,28 @@ test "italics and bold don't cut a citation in two" with scenarios {
       ("2 *Kings* 4:1", "2 Kings 4:1 (1)"),
       ("*Genesis* 3", "Genesis 3 (24)"),
     ] {
-      expect (text, outcome(ann, text)) == (text, expected)
+      expect (text, outcome(class.ann, text)) == (text, expected)
     }
   })
 }
 
 test "italics and bold don't lose a commentator, or his links" with scenarios {
   text = each("Rashi on *Genesis* 1:1", "*Rashi* on _Gen._ 1:1", "Rashi on **Genesis 1:1**")
-  with_ann_and_ben((ann, ben) => {
+  with_class(class => {
+    Class { rabbi, ann, ben, open, .. } = class
+    add_commentators(rabbi)
+    expect assign(rabbi, open, week_1, "Exod 12").status() == 200
     first = post(ann, Draft { text: "Exod 12:2" })
     second = post(ben, Draft { text })
     expect ben.get("/notes/{second}").text_at("citations.0.reference") == "Rashi on Genesis 1:1"
-    expect entries(ann.get("/page?week={exodus_12}")).map(it => it.0) == [second, first]
+    expect page(ann, week_1).map(it => it.0) == [second, first]
     expect notices(ann).map(it => it.0) == [second]
   })
 }
 
 test "a heading doesn't run on into the next paragraph" with scenarios {
-  with_ann_and_ben((ann, _) => {
+  with_class(class => {
+    add_commentators(class.rabbi)
     for (text, expected) in [
       ("Genesis 1\n\nThrough 10 utterances the world was made.", "Genesis 1 (31)"),
       ("Genesis 1\n \nVerse 3 brings light.", "Genesis 1 (31)"),
@@ -183,13 +170,13 @@ test "a heading doesn't run on into the next paragraph" with scenarios {
       ("Rashi\n\nOn Gen 1:1", "Genesis 1:1 (1)"),
       ("Gen 1:26 to\n2:3", "Genesis 1:26-2:3 (9)"),
     ] {
-      expect (text, outcome(ann, text)) == (text, expected)
+      expect (text, outcome(class.ann, text)) == (text, expected)
     }
   })
 }
 
 test "the 2 of 2 Kings isn't taken for a verse or a chapter" with scenarios {
-  with_ann_and_ben((ann, _) => {
+  with_class(class => {
     for (text, expected) in [
       ("The haftarah for Genesis 18: 2 Kings 4", "Genesis 18 (33) | 2 Kings 4 (44)"),
       ("Genesis 18: 2 Kings 4:1-37", "Genesis 18 (33) | 2 Kings 4:1-37 (37)"),
@@ -198,7 +185,7 @@ test "the 2 of 2 Kings isn't taken for a verse or a chapter" with scenarios {
       ("Genesis 18: 2", "Genesis 18:2 (1)"),
       ("Genesis 18:2 Kings are like that.", "Genesis 18:2 (1)"),
     ] {
-      expect (text, outcome(ann, text)) == (text, expected)
+      expect (text, outcome(class.ann, text)) == (text, expected)
     }
   })
 }
@@ -214,24 +201,27 @@ test "a passing reference isn't a note's subject, and sends no notice" with scen
     "Exod 3:14 is my text.\n\nSee also:\n- Gen 1:1, on the beginning\n- Gen 1:3",
     "Exod 3:14 is my text.\n\nSee also:\n• Gen 1:1, on the beginning\n• Gen 1:3",
   )
-  with_ann_and_ben((ann, ben) => {
+  with_class(class => {
+    Class { rabbi, ann, ben, open, .. } = class
+    add_commentators(rabbi)
+    expect assign(rabbi, open, week_1, "Gen 1").status() == 200
     first = post(ann, Draft { text: "Gen 1:1" })
     second = post(ben, Draft { text })
     expect subject(ben, second) == `["Exodus 3:14"]`
-    expect entries(ann.get("/page?week={genesis_1}")) == [(first, "close"), (second, "passing")]
+    expect page(ann, week_1) == [(first, "close"), (second, "passing")]
     expect notices(ann).is_empty()
   })
 }
 
 test "an aside still ends" with scenarios {
-  with_ann_and_ben((ann, _) => {
+  with_class(class => {
     for text in [
       "Exod 3:14 (cf. Berakhot 2a; Gen 1:1) leads to Exod 6:2.",
       "Exod 3:14 is my text. See also Berakhot 2a; Gen 1:1. Exod 6:2 matters too.",
       "Exod 3:14 is my text.\n\nSee also:\n- Gen 1:1\n- Gen 1:3\nExod 6:2 matters too.",
       "Exod 3:14 and other verses, e.g. Gen 1:1, prepare for Exod 6:2.",
     ] {
-      expect (text, subject(ann, post(ann, Draft { text })))
+      expect (text, subject(class.ann, post(class.ann, Draft { text })))
         == (text, `["Exodus 3:14","Exodus 6:2"]`)
     }
   })

@@ -4,12 +4,10 @@ import server/private_rows { Private }
 import server/saved_state
 import server/scenarios { TestClient, becomes_true, kill, start }
 import ./note { Note }
-import ./revising { Class, answer, on, with_class }
-import ./scenes { Draft, Revised, post, revise, tally_in }
+import ./classes { Class, answer, on, with_class }
+import ./scenes { Draft, Revised, post, posted, revise, tally_in }
 
 fn tally(client: TestClient, id: Str) -> (Int, Text?) { tally_in(client.get("/notes/{id}").body) }
-
-fn posted(client: TestClient, id: Str) -> Text? { client.get("/notes/{id}").text_at("posted") }
 
 test "a new note has no replies, and a request can't say that it has" with scenarios {
   with_class(class => {
