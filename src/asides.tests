@@ -1,11 +1,12 @@
 // Draws notes whose author knows which citations are asides, by README.md's four rules.
 import random { Rng }
 import ./citations
+import ./drawing { pick }
 import ./samples
 
 type Author { rng: Rng, text: Text = "", meant: List<Bool> = [] }
 
-fn Author.write(edit self, choices: [Str]) { @text.add(choices[@rng.below(choices.size)]) }
+fn Author.write(edit self, choices: [Str]) { @text.add(pick(edit @rng, choices)) }
 
 fn Author.cite(edit self, is_aside: Bool) {
   @write(["Gen 1:1", "Ex. 2", "Gen. Rab. 2:1", "Rashi (Gen 1:2-3)", "Obad. v. 3", "*Genesis* 1.4"])

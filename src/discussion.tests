@@ -1,6 +1,6 @@
 import server/private_rows { Private }
-import server/saved_state
 import ./note { everyone, Note }
+import ./samples { viewer }
 import ./verses { Place, Range }
 
 fn verse(number: Int) -> Passage {
@@ -11,13 +11,7 @@ fn verse(number: Int) -> Passage {
 // As it was saved before notes could be revised, with a copy of all that it inherited.
 fn old_note(reply_to: Text?, subject: Int, inherited: [Int]) -> Private<Note> {
   Private(everyone, Note {
-    author: "ann",
-    author_name: "Ann",
-    group: none,
-    posted: Moment.epoch(),
-    title: none,
-    text: "a",
-    citations: [],
+    ..samples.plain_note,
     subject: [verse(subject)],
     reply_to,
     inherited: inherited.map(number => verse(number)),
@@ -34,12 +28,9 @@ fn old_discussion() -> State {
   state
 }
 
-fn bo() -> Viewer {
-  access.writer_for(saved_state.fake_tx("bo", Moment.epoch(), 0))
-}
-
 fn below(state: State, number: Int) -> List<Text> {
-  found = replies_below(state, bo(), Set.of(state.notes.all().keys()), it => it == verse(number))
+  found =
+    replies_below(state, viewer("bo"), Set.of(state.notes.all().keys()), it => it == verse(number))
   found.keys().filter(id => state.notes.has(id)).sorted()
 }
 
@@ -49,7 +40,8 @@ test "old replies follow the present subjects above them, past a stub" {
   state.notes.put("a", old_note(none, 9, []))
   expect below(state, 1).is_empty()
   expect below(state, each(2, 9)) == ["c", "d"]
-  expect is_wider_than(state, bo(), "d", 3) and not is_wider_than(state, bo(), "d", 4)
+  expect is_wider_than(state, viewer("bo"), "d", 3)
+    and not is_wider_than(state, viewer("bo"), "d", 4)
 }
 
 test "below a note that left no stub, replies keep all that it had passed on" {
@@ -59,7 +51,8 @@ test "below a note that left no stub, replies keep all that it had passed on" {
   state.notes.put("c", old_note("b", 8, [1, 2]))
   expect below(state, each(1, 2)) == ["c", "d"]
   expect below(state, each(3, 9)).is_empty() and below(state, 8) == ["d"]
-  expect is_wider_than(state, bo(), "d", 3) and not is_wider_than(state, bo(), "d", 4)
+  expect is_wider_than(state, viewer("bo"), "d", 3)
+    and not is_wider_than(state, viewer("bo"), "d", 4)
 
   state.remove_note("c")
   expect below(state, each(1, 2, 8)) == ["d"]

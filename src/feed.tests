@@ -1,24 +1,14 @@
 import server/private_rows { Private }
-import server/saved_state
 import ./note { everyone }
+import ./samples { plain_note }
 
 // Every third note is for a group that Bo isn't in. Each moment has `per_moment` notes.
 fn archive(size: Int, per_moment: Int) -> State {
   var state = State {}
   for number in 0..size {
-    state.notes.put(
-      number.zero_pad(3),
-      Private(if number % 3 == 0 { "group" } else { everyone }, Note {
-        author: "ann",
-        author_name: "Ann",
-        group: none,
-        posted: Moment.from_ms(number / per_moment),
-        title: none,
-        text: "{number}",
-        citations: [],
-        subject: [],
-      }),
-    )
+    audience = if number % 3 == 0 { "group" } else { everyone }
+    note = Note { ..plain_note, posted: Moment.from_ms(number / per_moment), text: "{number}" }
+    state.notes.put(number.zero_pad(3), Private(audience, note))
   }
 
   state
@@ -29,7 +19,7 @@ test "a list is whole and in order, however many steps it takes and however many
   (size, per_moment) = (2 * step_size + each(0, 1), each(1, 7, step_size + 1))
   (limit, ending) = each((7, ""), (100, ""), (1, "97"))
   state = archive(size, per_moment)
-  bo = access.writer_for(saved_state.fake_tx("bo", Moment.epoch(), 0))
+  bo = samples.viewer("bo")
 
   var listed = List<Text>(), start: Place? = none
   loop {

@@ -2,6 +2,7 @@
 // the effect on them that README.md gives.
 import random { Rng }
 import ./citations { Citation, Mistake }
+import ./drawing { meaning, pick }
 import ./library { Library, Passage }
 import ./samples
 
@@ -36,8 +37,6 @@ const phrases: [Str; 26] = [
   "I am 2",
 ]
 
-fn pick(edit rng: Rng, choices: [Str]) -> Text { choices[rng.below(choices.size)] }
-
 fn prose(edit rng: Rng) -> Text {
   var text = pick(edit rng, phrases)
   for _ in 0..rng.below(3) {
@@ -65,11 +64,6 @@ fn emphasized(edit rng: Rng, text: Str) -> Text {
   }
 
   pieces.join("")
-}
-
-// The passages, whether each is an aside, and the mistakes.
-fn meaning(found: citations.Scan) -> (List<(Passage, Bool)>, List<Mistake>) {
-  (found.citations.map(it => (it.passage, it.is_aside)), found.problems.map(it => it.code))
 }
 
 test "italics and bold never change how a text is read" (seed: u64) {

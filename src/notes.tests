@@ -1,5 +1,4 @@
 import tasks
-import server/saved_state
 import server/scenarios { TestClient, becomes_true, kill, start }
 import ./scenes { Draft, add_group, post, rabbi_with_books, sign_up, with_server }
 import ./samples
@@ -163,7 +162,7 @@ test "notes come newest first and replies oldest first, in parts that pass over 
 test "a note that was misread keeps its citation until it's revised, even to the same words" {
   text = "Rashi on *Genesis* 1:1"
   var state = State { library: samples.tanakh() }
-  (ann, now) = (access.writer_for(saved_state.fake_tx("ann", Moment.epoch(), 0)), Moment.epoch())
+  (ann, now) = (samples.viewer("ann"), Moment.epoch())
   plain = NewNote { title: none, text: "Genesis 1:1", group: none, reply_to: none }
   :accepted(audience, misread) = review(state, ann, "Ann", now, plain) else panic("it's good")
   state.notes.put("a", Private(audience, Note { ..misread, text }))

@@ -1,11 +1,15 @@
-// Small tables for tests. The longer books are cut off after a few chapters.
+// Tables, notes and callers for the tests that don't start the server.
+import server/saved_state
+import ./access { Viewer }
 import ./library { Abbreviations, Library, Work, WorkName }
+import ./note { Note }
 import ./verses { Chapters }
 
 fn book(name: WorkName, abbreviations: Abbreviations, chapters: Chapters) -> Work {
   Work { name, abbreviations, chapters }
 }
 
+// The longer books are cut off after a few chapters.
 pub fn tanakh() -> Library {
   var all = Library {}
   all.works.put("genesis", book("Genesis", ["Gn", "Bereshit", "בראשית"], [31, 25, 24, 26, 32, 22]))
@@ -28,4 +32,20 @@ pub fn tanakh() -> Library {
   })
 
   all
+}
+
+// It sets just the fields that the first build saved, so it also stands for an old row.
+pub const plain_note = Note {
+  author: "ann",
+  author_name: "Ann",
+  group: none,
+  posted: Moment.epoch(),
+  title: none,
+  text: "a",
+  citations: [],
+  subject: [],
+}
+
+pub fn viewer(id: Str) -> Viewer {
+  access.writer_for(saved_state.fake_tx(id, Moment.epoch(), 0))
 }

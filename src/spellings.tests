@@ -1,8 +1,8 @@
 // Draws passages, writes each in one of the ways that README.md allows, and checks that it's read
 // as the verses that were meant. What was meant is worked out here, and not by the code under test.
 import random { Rng }
-import unicode
-import ./citations
+import ./citations { scan }
+import ./drawing { meaning, pick, pick_in_any_case }
 import ./library { Library, Passage, Volume }
 import ./samples
 import ./verses { Place }
@@ -41,19 +41,12 @@ fn Work.meant(self, near: Place, far: Place) -> (Int, Int)? {
 
 type Author { rng: Rng, work: Work }
 
-fn Author.pick(edit self, choices: [Str]) -> Text { choices[@rng.below(choices.size)] }
-
-fn Author.word(edit self, choices: [Str]) -> Text {
-  word = @pick(choices)
-  @pick([word, unicode.upper(word), unicode.upper(word[..1]) + word[1..]])
-}
-
 fn Author.chapter_word(edit self) -> Text {
-  @word(["chapter ", "chapters ", "chap ", "chap. ", "ch ", "ch. ", "ch."])
+  pick_in_any_case(edit @rng, ["chapter ", "chapters ", "chap ", "chap. ", "ch ", "ch. ", "ch."])
 }
 
 fn Author.verse_word(edit self) -> Text {
-  @word(["verse ", "verses ", "v ", "v. ", "v.", "vv ", "vv. "])
+  pick_in_any_case(edit @rng, ["verse ", "verses ", "v ", "v. ", "v.", "vv ", "vv. "])
 }
 
 // About one in four is just outside the work.
@@ -67,14 +60,18 @@ fn Author.place(edit self) -> Place {
 
 fn Author.numbers(edit self, place: Place) -> Text {
   verse = place.verse else return "{place.chapter}"
-  divider = if @rng.chance(0.3) { ":" } else { @pick([" ", ", ", ","]) + @verse_word() }
+  divider = if @rng.chance(0.3) { ":" } else { pick(edit @rng, [" ", ", ", ","]) + @verse_word() }
   "{place.chapter}{divider}{verse}"
 }
 
 fn Author.near_end(edit self, near: Place) -> Text {
   has_one_chapter = @work.lengths.size == 1
   if has_one_chapter and near.chapter == 1 and near.verse is some(verse) and @rng.chance(0.5) {
-    return if @rng.chance(0.3) { " {verse}" } else { "{@pick([" ", ", "])}{@verse_word()}{verse}" }
+    return if @rng.chance(0.3) {
+      " {verse}"
+    } else {
+      "{pick(edit @rng, [" ", ", "])}{@verse_word()}{verse}"
+    }
   }
 
   says_chapter = (has_one_chapter and near.verse is none) or @rng.chance(0.5)
@@ -101,12 +98,12 @@ fn Author.citation(edit self, near: Place, far: Place) -> Text {
   start = name + @near_end(near)
   if far == near { return start }
   if @rng.chance(0.3) {
-    return start + @pick(["-", "–", " - ", " to ", " through "]) + name + @near_end(far)
+    return start + pick(edit @rng, ["-", "–", " - ", " to ", " through "]) + name + @near_end(far)
   }
 
   end = @far_end(near, far)
-  if end.has(':') and @rng.chance(0.3) { return start + @pick([" — ", " -- "]) + end }
-  start + @pick(["-", "–", " - ", "—", "--", " to ", " through "]) + end
+  if end.has(':') and @rng.chance(0.3) { return start + pick(edit @rng, [" — ", " -- "]) + end }
+  start + pick(edit @rng, ["-", "–", " - ", "—", "--", " to ", " through "]) + end
 }
 
 fn positions(tables: Library, passage: Passage) -> (Volume, Int, Int) {
@@ -124,8 +121,8 @@ test "however a passage is written, it's read as its own verses, or returned if 
       near = author.place()
       far = if author.rng.chance(0.3) { near } else { author.place() }
       written = author.citation(near, far)
-      after = author.pick([".", " says so", ", verses that I love", ". Verse 2 is next"])
-      found = citations.scan(tables, "Read from {written}{after}")
+      after = pick(edit author.rng, [".", " says so", ", verses that I love", ". Verse 2 is next"])
+      found = scan(tables, "Read from {written}{after}")
       (first, last) = work.meant(near, far) else {
         expect found.problems.map(it => it.written) == [written] and found.citations.is_empty()
         continue
@@ -152,26 +149,21 @@ type Small = Int where 1 <= it <= 7
 // Each is a mark or a word, and then a number or two.
 type Rest = List<(u8, Small?, Small)> where it.size <= 3
 
-fn meaning(tables: Library, text: Str) -> (List<(Passage, Bool)>, List<citations.Mistake>) {
-  found = citations.scan(tables, text)
-  (found.citations.map(it => (it.passage, it.is_aside)), found.problems.map(it => it.code))
-}
-
 test "writing each of a citation's colons as \"verse\" doesn't change it" (
   chapter: Small,
   verse: Small,
   rest: Rest,
 ) {
   var text = "Genesis {chapter}:{verse}"
-  for (pick, major, minor) in rest {
-    text.add(["-", " to ", ", ", " and ", "; "][pick % 5])
+  for (joint, major, minor) in rest {
+    text.add(["-", " to ", ", ", " and ", "; "][joint % 5])
     text.add(if major is some(number) { "{number}:{minor}" } else { "{minor}" })
   }
 
   tables = samples.tanakh()
   for colon in [" verse ", ", verse ", " v. ", "v"] {
     in_words = text.replace(":", colon)
-    expect (in_words, meaning(tables, in_words)) == (in_words, meaning(tables, text))
+    expect (in_words, meaning(scan(tables, in_words))) == (in_words, meaning(scan(tables, text)))
   }
 }
 
@@ -180,8 +172,8 @@ test "a period after any of a citation's short words doesn't change it, or what 
   short = each("Gen# 1:26", "Gen 1:26ff#", "Gen 1:26 ff#", "Gen ch# 1", "Gen 1 vv# 2ff#", "Obad# 3")
   joint = each(", ", "; ", " and ", ", and ", " & ")
   text = each("", "cf# ") + short + joint + each("2:4", "2:99", "3", "Ex# 1:1")
-  expect (text, meaning(tables, text.replace("#", ".")))
-    == (text, meaning(tables, text.replace("#", "")))
+  expect (text, meaning(scan(tables, text.replace("#", "."))))
+    == (text, meaning(scan(tables, text.replace("#", ""))))
 }
 
 // The second doesn't begin with a chapter and verse, since "Amos. 1:1" is taken for a citation.
@@ -202,7 +194,7 @@ test "a sentence is read the same after one that ends in a work's full name" {
   )
   second = each("", "(", "*") + opening + " is next."
   text = "We finished {name}. {second}"
-  expect (text, meaning(tables, text)) == (text, meaning(tables, second))
+  expect (text, meaning(scan(tables, text))) == (text, meaning(scan(tables, second)))
 }
 
 // Nothing could take "II" for a chapter or a verse, so it shows how the text should be read.
@@ -227,7 +219,8 @@ test "after any citation, a name that begins with 2 is read as one that begins w
   for joint in [": ", ":\n", " to ", " to\n", " Through ", ", ", "; ", " and "] {
     for rest in ["Samuel", "Samuel 3", "Sam. 3:1-4", "Samuel 99", "Samuel, chapter 2"] {
       text = "{before}{joint}2 {rest}"
-      expect (text, meaning(tables, text)) == (text, meaning(tables, "{before}{joint}II {rest}"))
+      expect (text, meaning(scan(tables, text)))
+        == (text, meaning(scan(tables, "{before}{joint}II {rest}")))
     }
   }
 }
@@ -240,23 +233,24 @@ test "a citation is an aside just if its own sentence says so" (seed: u64, sente
   var text = "", expected = List<Bool>()
   for (is_aside, length) in sentences {
     if is_aside {
-      text.add(author.word(["cf. ", "cf ", "e.g., ", "see also ", "see also:\n\n"]))
+      text.add(pick_in_any_case(edit author.rng, [
+        "cf. ", "cf ", "e.g., ", "see also ", "see also:\n\n",
+      ]))
     }
 
     (open, close) = [("", ""), ("(", ")"), ("[", "]"), ("*", "*")][author.rng.below(4)]
     text.add(open)
     for at in 0..length {
       if at > 0 {
-        text.add(author.pick([", ", "; ", ";\n", " and ", " or ", ", and also "]))
+        text.add(pick(edit author.rng, [", ", "; ", ";\n", " and ", " or ", ", and also "]))
       }
 
-      text.add(author.pick(["Gen 1:1", "Ex. 2", "Rashi on Gen 1:2-3", "Obad. v. 3"]))
+      text.add(pick(edit author.rng, ["Gen 1:1", "Ex. 2", "Rashi on Gen 1:2-3", "Obad. v. 3"]))
       expected.push(is_aside)
     }
 
-    text.add(close + author.pick([". ", " says so. ", "\n\n", "\r\n\r\n"]))
+    text.add(close + pick(edit author.rng, [". ", " says so. ", "\n\n", "\r\n\r\n"]))
   }
 
-  expect (text, citations.scan(samples.tanakh(), text).citations.map(it => it.is_aside))
-    == (text, expected)
+  expect (text, scan(samples.tanakh(), text).citations.map(it => it.is_aside)) == (text, expected)
 }

@@ -1,23 +1,13 @@
 // These tests break each rule in `State.rules` on purpose. The routes never do, so nothing else
 // would notice if a rule were weakened or removed.
 import ./library { Work }
+import ./samples { plain_note }
 import ./verses
 
 const ruth = Work { name: "Ruth", abbreviations: [], chapters: [22, 23, 18, 22] }
 
 fn note_by(author: Str, group: Text?, audience: Str, reply_to: Text? = none) -> Private<Note> {
-  posted = Moment.epoch()
-  Private(audience, Note {
-    author,
-    author_name: author,
-    group,
-    posted,
-    title: none,
-    text: "a",
-    citations: [],
-    subject: [],
-    reply_to,
-  })
+  Private(audience, Note { ..plain_note, author, author_name: author, group, reply_to })
 }
 
 // Ann is in a private group and an open one, and has written a note for the private one.
@@ -200,8 +190,10 @@ test "a stub has its note's last subject, place and audience" {
 fn note_citing(work: Str, chapter: Int, verse: Int) -> Private<Note> {
   place = verses.Place { chapter, verse }
   passage = Passage { work, range: verses.Range { first: place, last: place } }
-  plain = look_inside(note_by("ann", none, everyone))
-  Private(everyone, Note { ..plain, citations: [citations.Citation { written: "a", passage }] })
+  Private(everyone, Note {
+    ..plain_note,
+    citations: [citations.Citation { written: "a", passage }],
+  })
 }
 
 test "a new or revised note's citations are in the tables" {

@@ -1,10 +1,10 @@
 import json
 import tasks
 import server/private_rows { Private }
-import server/saved_state
 import server/scenarios { TestClient, becomes_true, kill, start }
 import ./note { Note }
 import ./classes { Class, answer, on, with_class }
+import ./samples
 import ./scenes { Draft, Revised, post, posted, revise, tally_in }
 
 fn tally(client: TestClient, id: Str) -> (Int, Text?) { tally_in(client.get("/notes/{id}").body) }
@@ -130,28 +130,19 @@ test "replies that are posted and removed at the same time are all accounted for
   })
 }
 
-// It has just the fields that the first build saved.
-fn old_note(reply_to: Text?, posted: Moment) -> Private<Note> {
-  Private(everyone, Note {
-    author: "ann",
-    author_name: "Ann",
-    group: none,
-    posted,
-    title: none,
-    text: "a",
-    citations: [],
-    subject: [],
-    reply_to,
-  })
-}
-
 test "older rows are counted by `posted`, even if they tie or the clock was set back" {
   (first, second) = (Moment.from_ms(each(-1, 5, 9)), Moment.from_ms(each(-1, 5, 9)))
   var state = State {}
-  state.notes.put("a", old_note(none, Moment.from_ms(7)))
-  state.notes.put("b", old_note("a", first))
-  state.notes.put("c", old_note("a", second))
-  state.notes.put("d", old_note("ab", Moment.from_ms(99)))
-  bo = access.writer_for(saved_state.fake_tx("bo", Moment.epoch(), 0))
+  rows: List<(Text, Text?, Moment)> = [
+    ("a", none, Moment.from_ms(7)),
+    ("b", "a", first),
+    ("c", "a", second),
+    ("d", "ab", Moment.from_ms(99)),
+  ]
+  for (id, reply_to, time) in rows {
+    state.notes.put(id, Private(everyone, Note { ..samples.plain_note, reply_to, posted: time }))
+  }
+
+  bo = samples.viewer("bo")
   expect Tally.of(state, bo, "a") == Tally { count: 2, latest: max(first, second) }
 }

@@ -6,11 +6,7 @@ fn treatment(reading: Str, text: NoteText, title: Str = "") -> Treatment? {
   (in_title, in_text) =
     (citations.scan(tables, title).citations, citations.scan(tables, text).citations)
   written = Note {
-    author: "ann",
-    author_name: "Ann",
-    group: none,
-    posted: Moment.epoch(),
-    title: none,
+    ..samples.plain_note,
     text,
     citations: in_title + in_text,
     subject: subject_of(in_title, in_text),
