@@ -1,7 +1,8 @@
-// Draws notes whose author knows which citations are asides, by README.md's four rules.
+// How long an aside lasts, by README.md's four rules. The first tests draw notes whose author knows
+// which citations are asides.
 import random { Rng }
 import ./citations
-import ./drawing { pick }
+import ./drawing { pick, pick_in_any_case }
 import ./samples
 
 type Author { rng: Rng, text: Text = "", meant: List<Bool> = [] }
@@ -95,11 +96,49 @@ test "an aside takes in all that its brackets, list or sentence do, and no more"
   }
 }
 
+type Length = Int where 1 <= it <= 3
+type Sentences = List<(Bool, Length)> where it.size <= 4
+
+test "a citation is an aside just if its own sentence says so" (seed: u64, sentences: Sentences) {
+  var rng = random.stream(seed, 0), text = "", expected = List<Bool>()
+  for (is_aside, length) in sentences {
+    if is_aside {
+      text.add(pick_in_any_case(edit rng, ["cf. ", "cf ", "e.g., ", "see also ", "see also:\n\n"]))
+    }
+
+    (open, close) = [("", ""), ("(", ")"), ("[", "]"), ("*", "*")][rng.below(4)]
+    text.add(open)
+    for at in 0..length {
+      if at > 0 {
+        text.add(pick(edit rng, [", ", "; ", ";\n", " and ", " or ", ", and also "]))
+      }
+
+      text.add(pick(edit rng, ["Gen 1:1", "Ex. 2", "Rashi on Gen 1:2-3", "Obad. v. 3"]))
+      expected.push(is_aside)
+    }
+
+    text.add(close + pick(edit rng, [". ", " says so. ", "\n\n", "\r\n\r\n"]))
+  }
+
+  expect (text, citations.scan(samples.tanakh(), text).citations.map(it => it.is_aside))
+    == (text, expected)
+}
+
 // What the text cites, with a "cf." before each aside.
 fn read(text: Str) -> Text {
   found = citations.scan(samples.tanakh(), text)
   expect found.problems.is_empty()
   found.citations.map(it => if it.is_aside { "cf. {it.written}" } else { it.written }).join(" | ")
+}
+
+test "an aside takes in brackets and alternatives, and ends with its sentence or paragraph" {
+  expect read("Gen 1:3. See also Ex 1:1, 2; Amos 1:1 and Ezra 1:1.")
+    == "Gen 1:3 | cf. Ex 1:1 | cf. 2 | cf. Amos 1:1 | cf. Ezra 1:1"
+  expect read("Ex 1:1 is my subject, but cf. (Gen 1:3).") == "Ex 1:1 | cf. Gen 1:3"
+  expect read("Ex 1:1 is my subject. See also Ex 2:1 or Gen 1:3.")
+    == "Ex 1:1 | cf. Ex 2:1 | cf. Gen 1:3"
+  expect read(each("Cf. Ex 1:1. But Gen 1:3 differs.", "Cf. Ex 1:1\n\nGen 1:3 is my subject."))
+    == "cf. Ex 1:1 | Gen 1:3"
 }
 
 test "the number of a list's line is never a chapter or a verse" {

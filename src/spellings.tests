@@ -224,33 +224,3 @@ test "after any citation, a name that begins with 2 is read as one that begins w
     }
   }
 }
-
-type Length = Int where 1 <= it <= 3
-type Sentences = List<(Bool, Length)> where it.size <= 4
-
-test "a citation is an aside just if its own sentence says so" (seed: u64, sentences: Sentences) {
-  var author = Author { rng: random.stream(seed, 0), work: works[0] }
-  var text = "", expected = List<Bool>()
-  for (is_aside, length) in sentences {
-    if is_aside {
-      text.add(pick_in_any_case(edit author.rng, [
-        "cf. ", "cf ", "e.g., ", "see also ", "see also:\n\n",
-      ]))
-    }
-
-    (open, close) = [("", ""), ("(", ")"), ("[", "]"), ("*", "*")][author.rng.below(4)]
-    text.add(open)
-    for at in 0..length {
-      if at > 0 {
-        text.add(pick(edit author.rng, [", ", "; ", ";\n", " and ", " or ", ", and also "]))
-      }
-
-      text.add(pick(edit author.rng, ["Gen 1:1", "Ex. 2", "Rashi on Gen 1:2-3", "Obad. v. 3"]))
-      expected.push(is_aside)
-    }
-
-    text.add(close + pick(edit author.rng, [". ", " says so. ", "\n\n", "\r\n\r\n"]))
-  }
-
-  expect (text, scan(samples.tanakh(), text).citations.map(it => it.is_aside)) == (text, expected)
-}

@@ -42,12 +42,5 @@ test "a title sets the subject, and an aside is never part of it" {
   expect treatment("Gen 1", "Ex 1:1, 2, 3", title: "On Gen 1:3") == :close
   expect treatment("Gen 1", "Gen 1:3", title: "On Ex 1") == :passing
   expect treatment("Gen 1", "Light (cf. Gen 1:3)") == :passing
-  expect treatment("Gen 1", "Gen 1:3. See also Ex 1:1, 2; Amos 1:1 and Ezra 1:1.") == :close
-  expect treatment("Gen 1", "Cf. Ex 1:1. But Gen 1:3 differs.") == :close
-}
-
-test "an aside takes in brackets and alternatives, and ends with its paragraph" {
-  expect treatment("Gen 1", "Cf. Ex 1:1\n\nGen 1:3 is my subject.") == :close
-  expect treatment("Gen 1", "Ex 1:1 is my subject, but cf. (Gen 1:3).") == :passing
-  expect treatment("Gen 1", "Ex 1:1 is my subject. See also Ex 2:1 or Gen 1:3.") == :passing
+  expect treatment("Gen 1", "Gen 1:3 (cf. Ex 1:1, 2; Amos 1:1)") == :close
 }
