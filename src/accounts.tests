@@ -42,55 +42,41 @@ test "an invitation ends after 30 days, or when its rabbi leaves" with scenarios
   })
 }
 
-test "an old session needs the password to delete the account" with scenarios {
-  scenes.with_server(() => {
-    ann = scenes.sign_up(scenes.log_in("rabbi"), "ann")
-    wait(day)
-    expect ann.delete("/me").status() == 403
-    expect ann.call("DELETE", "/me", `{"password":"ann password"}`).status() == 204
-  })
-}
-
-test "a new session needs the password to delete the account too" with scenarios {
-  scenes.with_server(() => {
-    rabbi = scenes.log_in("rabbi")
-    (ann, ben) = (scenes.sign_up(rabbi, "ann"), scenes.sign_up(rabbi, "ben"))
-    id = scenes.post(ann, scenes.Draft { text: "A thought." })
-    refusal = ann.call("DELETE", "/me", `{"password":"not the password"}`)
-    expect refusal.status() == 403
-    expect refusal.text_at("error") == "bad_password"
-    expect ann.delete("/me").status() == 403
-
-    expect ann.get("/notes").status() == 200 and ben.get("/notes/{id}").status() == 200
-    expect ann.call("DELETE", "/me", `{"password":"ann password"}`).status() == 204
-  })
-}
+type Origin = joining | new_password | logging_in
 
 test "however a session began, and whenever, only its own password closes the account"
     with scenarios {
   scenes.with_server(() => {
-    var ann = scenes.sign_up(scenes.log_in("rabbi"), "ann")
+    rabbi = scenes.log_in("rabbi")
+    var ann = scenes.sign_up(rabbi, "ann"), password = "ann password", wrong = "not the password"
     id = scenes.post(ann, scenes.Draft { text: "A thought." })
-    change = `{"old_password":"ann password","new_password":"another phrase"}`
-    ann = ann.with_login(ann.post("/password", change))
-    if each(false, true) {
+    origin = each(Origin.all)
+    if origin is not :joining {
+      change = `{"old_password":"ann password","new_password":"another phrase"}`
+      ann = ann.with_login(ann.post("/password", change))
+      wrong = replace(edit password, "another phrase")
+    }
+
+    if origin is :logging_in {
       ann = ann.with_login(anonymous().post("/login", `{"name":"ann","password":"another phrase"}`))
     }
 
-    move_clock(each(-1h, 0s, 9m, 11m, day))
-    for body in [
-      "",
-      `{}`,
-      `{"password":null}`,
-      `{"password":""}`,
-      `{"password":"ann password"}`,
-      `{"password":"rabbi password"}`,
-    ] {
+    if each(false, true) { wait(day) } else { move_clock(each(-1h, 0s, 9m, 11m, day)) }
+
+    expect ann.delete("/me").status() == 403
+    for body in ["", `{}`, `{"password":null}`, `{"password":""}`] {
       expect (body, ann.call("DELETE", "/me", body).status()) == (body, 403)
       expect ann.get("/notes/{id}").status() == 200
     }
 
-    expect ann.call("DELETE", "/me", `{"password":"another phrase"}`).status() == 204
+    for guess in [wrong[..], "rabbi password"] {
+      refusal = scenes.close_account_with(ann, guess)
+      expect (refusal.status(), refusal.text_at("error")) == (403, "bad_password")
+      expect ann.get("/notes/{id}").status() == 200
+    }
+
+    expect ann.get("/notes").status() == 200 and rabbi.get("/notes/{id}").status() == 200
+    expect scenes.close_account_with(ann, password).status() == 204
   })
 }
 

@@ -30,7 +30,11 @@ pub fn sign_up(rabbi: TestClient, name: Str) -> TestClient {
 }
 
 pub fn close_account(member: TestClient, name: Str) -> Reply {
-  member.call("DELETE", "/me", json.object().put("password", "{name} password").finish())
+  close_account_with(member, "{name} password")
+}
+
+pub fn close_account_with(member: TestClient, password: Str) -> Reply {
+  member.call("DELETE", "/me", json.object().put("password", password).finish())
 }
 
 // Returns the new group's id.
