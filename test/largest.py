@@ -3,47 +3,14 @@
 
 NOTES sets how many ordinary notes it posts, for timing a larger archive by hand.
 """
-import http.client
-import json
 import os
 import random
-import subprocess
-import time
 from concurrent.futures import ThreadPoolExecutor
+
+from harness import Server, call, get_within, join
 
 NOTES = int(os.environ.get("NOTES", 2_000))
 WEEK = "2027-03-01"
-
-
-def start():
-    env = dict(os.environ, RABBI_NAME="rabbi", RABBI_PASSWORD="a long password")
-    server = subprocess.Popen(
-        [env["PROGRAM"]], env=env, stdout=subprocess.PIPE, stderr=open("server.log", "a")
-    )
-    assert server.stdout.readline(), "the server didn't start"
-    return server
-
-
-def call(token, method, path, body=None, status=200, label=None):
-    connection = http.client.HTTPConnection("127.0.0.1", int(os.environ["PORT"]), timeout=60)
-    headers = {"content-type": "application/json"}
-    if token:
-        headers["authorization"] = f"Bearer {token}"
-    began = time.monotonic()
-    connection.request(method, path, None if body is None else json.dumps(body), headers)
-    response = connection.getresponse()
-    text = response.read()
-    connection.close()
-    if label:
-        print(f"{(time.monotonic() - began) * 1000:7.0f} ms  {label}")
-    assert response.status in (status if isinstance(status, tuple) else [status]), (method, path, response.status, text[:300])
-    return json.loads(text) if text else None
-
-
-def join(rabbi, name):
-    code = call(rabbi, "POST", "/invitations", status=201)["code"]
-    form = {"name": name, "password": "a long password", "invitation": code}
-    return call(None, "POST", "/join", form, 201)["token"]
 
 
 def supply_tables(rabbi):
@@ -112,13 +79,6 @@ def list_largest_notes(author, answerer):
         assert len(call(author, "GET", f"{path}?limit=100", label=f"the largest {field}")[field]) == 100
 
 
-def get_within(seconds, member, path, label):
-    began = time.monotonic()
-    reply = call(member, "GET", path, label=label)
-    assert time.monotonic() - began < seconds, f"{label} took over {seconds} s"
-    return reply
-
-
 def pass_over_notes(author, other):
     """The author's one note is about 9,800 linked sections. The other's million citations miss them."""
     call(author, "POST", "/notes", {"text": "Gen 1-49"}, 201)
@@ -180,9 +140,8 @@ def read_page(member):
 
 
 def main():
-    server = start()
-    try:
-        rabbi = call(None, "POST", "/login", {"name": "rabbi", "password": "a long password"})["token"]
+    with Server() as server:
+        rabbi = server.rabbi
         supply_tables(rabbi)
         authors = [join(rabbi, f"member{n}") for n in range(NOTES // 10_000 + 2)]
         group = call(rabbi, "POST", "/groups", {"name": "All", "private": False, "members": ["rabbi"]}, 201)
@@ -192,8 +151,7 @@ def main():
         wanted = post_archive(authors)
 
         server.kill()
-        server.wait()
-        server = start()
+        server.start()
         entries = read_page(rabbi)
         ids = [entry["note"]["id"] for entry in entries]
         assert len(ids) == len(wanted) + 2 and set(ids[:-2]) == wanted
@@ -205,11 +163,5 @@ def main():
         read_scattered_page(rabbi)
         revise_to_the_limit(join(rabbi, "restless"), join(rabbi, "steady"))
 
-        server.terminate()
-        assert server.wait(30) == 0
-    finally:
-        server.kill()
 
-
-if __name__ == "__main__":
-    main()
+main()

@@ -3,7 +3,7 @@
 import time
 from concurrent.futures import ThreadPoolExecutor
 
-from largest import call, get_within, join, start
+from harness import PASSWORD, Server, call, get_within, join
 
 
 def move_deep_discussion(rabbi, author):
@@ -34,7 +34,7 @@ def close_answered_account(rabbi, author, answerer):
 
     with ThreadPoolExecutor(8) as pool:
         last = max(pool.map(post, range(2_500)))
-    call(author, "DELETE", "/me", {"password": "a long password"}, 204)
+    call(author, "DELETE", "/me", {"password": PASSWORD}, 204)
     deadline = time.monotonic() + 30
     while call(answerer, "GET", f"/notes/{last}", status=(200, 404)).get("id"):
         assert time.monotonic() < deadline, "the account's notes weren't removed"
@@ -42,16 +42,10 @@ def close_answered_account(rabbi, author, answerer):
 
 
 def main():
-    server = start()
-    try:
-        rabbi = call(None, "POST", "/login", {"name": "rabbi", "password": "a long password"})["token"]
+    with Server() as server:
+        rabbi = server.rabbi
         move_deep_discussion(rabbi, join(rabbi, "deep"))
         close_answered_account(rabbi, join(rabbi, "leaver"), join(rabbi, "stayer"))
-
-        server.terminate()
-        assert server.wait(30) == 0
-    finally:
-        server.kill()
 
 
 main()

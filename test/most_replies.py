@@ -3,7 +3,7 @@
 from concurrent.futures import ThreadPoolExecutor
 from datetime import datetime
 
-from largest import call, get_within, join, start
+from harness import Server, call, get_within, join
 
 
 def count_many_replies(rabbi, author, answerer):
@@ -29,12 +29,9 @@ def count_many_replies(rabbi, author, answerer):
 
 
 def main():
-    server = start()
-    try:
-        rabbi = call(None, "POST", "/login", {"name": "rabbi", "password": "a long password"})["token"]
+    with Server() as server:
+        rabbi = server.rabbi
         count_many_replies(rabbi, join(rabbi, "asker"), join(rabbi, "eager"))
-    finally:
-        server.kill()
 
 
 main()
