@@ -18,9 +18,8 @@ pub const week_2 = "2027-03-08"
 // The open group reads Lech Lecha in week 1, and Vayera in week 2.
 pub fn with_class(scene: fn(Class)) {
   scenes.with_server(() => {
-    rabbi = scenes.rabbi_with_whole_books()
-    (ann, ben, cyd) =
-      (scenes.sign_up(rabbi, "ann"), scenes.sign_up(rabbi, "ben"), scenes.sign_up(rabbi, "cyd"))
+    (rabbi, ann, ben) = scenes.rabbi_ann_and_ben()
+    cyd = scenes.sign_up(rabbi, "cyd")
     open = scenes.add_group(rabbi, "Parashah", false, ["ann", "ben", "cyd"])
     private = scenes.add_group(rabbi, "Mourners", true, ["ben"])
     expect scenes.assign(rabbi, open, week_1, "Gen 12:1-17:27").status() == 200

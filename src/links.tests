@@ -56,3 +56,14 @@ test "links are replaced all together, or returned for correction" with scenario
       == `[{"from":"Genesis Rabbah 1:1","to":"Genesis 1:1"}]`
   })
 }
+
+test "links come in parts, in the rabbi's order" with scenarios {
+  with_server(() => {
+    rabbi = scenes.rabbi_with_whole_books()
+    add_commentaries(rabbi)
+    sections = ["Rashi on Gen 3:1", "Rashi on Gen 1:1", "Rashi on Gen 2:1"]
+    expect set_links(rabbi, "rashi", sections.map(from => (from, "Exod 12:2"))).status() == 204
+    expect scenes.fields_in_parts(rabbi, "/commentaries/rashi/links", "links", "from")
+      == [["Rashi on Genesis 3:1", "Rashi on Genesis 1:1"], ["Rashi on Genesis 2:1"]]
+  })
+}

@@ -170,3 +170,14 @@ test "no outsider can tell that a private reply was revised or removed" with sce
     worlds.also_get(["/page?limit=1", "/notices?limit=1"])
   })
 }
+
+test "each list takes a limit from 1 to 100" with scenarios {
+  with_tables(() => {
+    rabbi = log_in("rabbi")
+    schedule = "/groups/{add_group(rabbi, "All", false, ["rabbi"])}/schedule"
+    for path in [schedule[..], "/commentaries/rashi/links", "/notes", "/page", "/notices"] {
+      statuses = [0, 1, 100, 101].map(limit => rabbi.get("{path}?limit={limit}").status())
+      expect (path, statuses) == (path, [400, 200, 200, 400])
+    }
+  })
+}

@@ -94,6 +94,55 @@ test "whatever fails, an acknowledged note is kept and a retry doesn't save it t
   })
 }
 
+test "someone who has left a private group can't see their note by repeating its request"
+    with scenarios {
+  with_server(() => {
+    (rabbi, ann, ben) = scenes.rabbi_ann_and_ben()
+    group = add_group(rabbi, "Mourners", true, ["ann", "ben"])
+    draft = json.encode(Draft { text: "My father's psalm", group })
+    keyed = ben.with_header("idempotency-key", "first")
+    (first, again) = (keyed.post("/notes", draft), keyed.post("/notes", draft))
+    expect (first.status(), again.status()) == (201, 201) and again.body == first.body
+
+    remover = if each(false, true) { rabbi } else { ben }
+    expect remover.delete("/groups/{group}/members/ben").status() == 204
+    refusal = keyed.post("/notes", draft)
+    expect refusal.status() == 409
+    for secret in ["father", "psalm", first.text_at("id")[..], "Mourners"] {
+      expect not refusal.contains(secret)
+    }
+
+    expect scenes.note_ids(ann.get("/notes")) == [first.text_at("id")]
+  })
+}
+
+test "a note has its author's name wherever it's shown, even once they're barred" with scenarios {
+  with_server(() => {
+    (rabbi, ann, ben) = scenes.rabbi_ann_and_ben()
+    group = add_group(rabbi, "Torah", false, ["ann"])
+    expect scenes.assign(rabbi, group, "2027-03-07", "Gen 1").status() == 200
+    note = ann.post("/notes", `{"text":"Gen 1:1"}`)
+    id = note.text_at("id")
+    scenarios.wait(1s)
+    reply = ben.post("/notes", json.encode(Draft { text: "Agreed.", reply_to: id }))
+    revised = scenes.revise(ben, reply.text_at("id"), scenes.Revised { revision: 1 })
+    expect [note, reply, revised].map(it => it.text_at("author")) == ["ann", "ben", "ben"]
+
+    expect rabbi.put("/members/ben/barred", "").status() == 204
+    for (path, field, name) in [
+      ("/notes/{reply.text_at("id")}", "author", "ben"),
+      ("/notes", "notes.0.author", "ben"),
+      ("/notes", "notes.1.author", "ann"),
+      ("/notes/{id}/replies", "notes.0.author", "ben"),
+      ("/page?week=2027-03-07", "entries.0.note.author", "ann"),
+      ("/page?week=2027-03-07", "entries.1.note.author", "ben"),
+      ("/notices", "notices.0.note.author", "ben"),
+    ] {
+      expect (path, ann.get(path).text_at(field)) == (path, name)
+    }
+  })
+}
+
 test "a reply to a private note stays in its group" with scenarios {
   with_server(() => {
     rabbi = rabbi_with_books()
@@ -137,7 +186,7 @@ test "a discussion is about at most 500 passages" with scenarios {
 }
 
 fn parts(client: TestClient, path: Str) -> List<List<Text>> {
-  scenes.in_parts(client, path).map(part => scenes.note_ids(part))
+  scenes.fields_in_parts(client, path, "notes", "id")
 }
 
 test "notes come newest first and replies oldest first, in parts that pass over private ones"

@@ -122,3 +122,52 @@ test "a reply names just the groups whose readings are above it" with scenarios 
     expect rabbi.get("/page").json_at("entries.0.groups") == json.encode([b])
   })
 }
+
+test "a page has just the readings of the member's own groups, in order of their names"
+    with scenarios {
+  with_server(() => {
+    (rabbi, ann, _) = scenes.rabbi_ann_and_ben()
+    torah = add_group(rabbi, "Torah", false, ["ann"])
+    haftarah = add_group(rabbi, "Haftarah", true, ["ann"])
+    _ = add_group(rabbi, "Idle", false, ["ann"])
+    for (group, reading) in [
+      (torah, "Gen 18; 21:1-4"),
+      (haftarah, "2 Kings 4:1-37"),
+      (add_group(rabbi, "Others", false, ["ben"]), "Gen 1"),
+    ] {
+      expect assign(rabbi, group, "2027-03-07", reading).status() == 200
+    }
+
+    expect ann.get("/page?week=2027-03-07").json_at("readings") == json.encode([
+      ReadingView {
+        group: GroupLabel { id: haftarah, name: "Haftarah", private: true },
+        passages: ["2 Kings 4:1-37"],
+      },
+      ReadingView {
+        group: GroupLabel { id: torah, name: "Torah", private: false },
+        passages: ["Genesis 18", "Genesis 21:1-4"],
+      },
+    ])
+  })
+}
+
+test "a renamed book keeps its readings and notes, but its old name is no longer read"
+    with scenarios {
+  with_server(() => {
+    (rabbi, ann, _) = scenes.rabbi_ann_and_ben()
+    _ = assign(rabbi, add_group(rabbi, "Torah", false, ["ann"]), "2027-03-07", "Exod 3")
+    id = post(ann, Draft { text: "Exod 3:14" })
+    exodus = rabbi.get("/books").json_at("books.1")
+    renamed = exodus.replace(`"id":"exodus",`, "").replace("Exodus", "Shemot")
+    expect rabbi.put("/books/exodus", renamed).status() == 200
+
+    page = ann.get("/page?week=2027-03-07")
+    expect page.json_at("readings.0.passages") == `["Shemot 3"]`
+      and entries(page) == [(id, "close")]
+    expect page.json_at("entries.0.note.citations")
+      == `[{"written":"Exod 3:14","reference":"Shemot 3:14","verses":1}]`
+
+    refusal = scenes.revise(ann, id, scenes.Revised { revision: 1, text: "Exod 3:14" })
+    expect (refusal.status(), refusal.text_at("corrections.0.code")) == (422, "unknown_name")
+  })
+}

@@ -89,6 +89,13 @@ pub fn in_parts(client: TestClient, path: Str) -> List<Reply> {
   }
 }
 
+// One field of each item of a list, part by part.
+pub fn fields_in_parts(client: TestClient, path: Str, list: Str, field: Str) -> List<List<Text>> {
+  in_parts(client, path).map(part => {
+    List.filled_by(part.int_at("{list}.size"), i => part.text_at("{list}.{i}.{field}"))
+  })
+}
+
 pub fn note_ids(list: Reply) -> List<Text> {
   List.filled_by(list.int_at("notes.size"), i => list.text_at("notes.{i}.id"))
 }
@@ -176,4 +183,10 @@ pub fn rabbi_with_whole_books() -> TestClient {
   }
 
   rabbi
+}
+
+// Has Ann and Ben join a synagogue that has the whole books, and no groups or notes.
+pub fn rabbi_ann_and_ben() -> (TestClient, TestClient, TestClient) {
+  rabbi = rabbi_with_whole_books()
+  (rabbi, sign_up(rabbi, "ann"), sign_up(rabbi, "ben"))
 }

@@ -43,3 +43,16 @@ test "an outsider can't see a private group's schedule" with scenarios {
     expect sign_up(rabbi, "ann").get("/groups/{id}/schedule").status() == 404
   })
 }
+
+test "a schedule comes in parts, by date" with scenarios {
+  with_server(() => {
+    rabbi = rabbi_with_books()
+    id = add_group(rabbi, "Parashah", false, [])
+    for date in ["2027-03-21", "2027-03-07", "2027-03-14"] {
+      expect assign(rabbi, id, date, "Gen 1").status() == 200
+    }
+
+    expect scenes.fields_in_parts(rabbi, "/groups/{id}/schedule", "weeks", "week")
+      == [["2027-03-07", "2027-03-14"], ["2027-03-21"]]
+  })
+}

@@ -226,3 +226,29 @@ test "an aside still ends" with scenarios {
     }
   })
 }
+
+test "a star or an underscore that stands alone cuts neither a citation nor an aside"
+    with scenarios {
+  mark = each("*", "_")
+  with_class(class => {
+    expect outcome(class.ann, "Genesis {mark} 3:1") == "Genesis 3:1 (1)"
+    id = post(class.ann, Draft { text: "Exod 3:14 has echoes, e.g. Gen 1:1 {mark} Gen 1:3" })
+    expect class.ann.get("/notes/{id}").int_at("citations.size") == 3
+    expect subject(class.ann, id) == `["Exodus 3:14"]`
+  })
+}
+
+test "an aside in a title leaves the subject to the text, and doesn't run on into it"
+    with scenarios {
+  with_class(class => {
+    for draft in [
+      Draft { title: "See also *Genesis* 1:1", text: "Exod 3:14" },
+      Draft { title: "Names (cf. Gen 1:1", text: "Exod 3:14 is my text." },
+    ] {
+      note = class.ann.get("/notes/{post(class.ann, draft)}")
+      expect [0, 1].map(i => note.text_at("citations.{i}.reference"))
+        == ["Genesis 1:1", "Exodus 3:14"]
+      expect note.json_at("subject") == `["Exodus 3:14"]`
+    }
+  })
+}
