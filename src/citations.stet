@@ -3,27 +3,14 @@ import unicode
 import ./asides { Asides }
 import ./layout
 import ./library { Library, Passage, Work }
+import ./mistakes { Advice, Problem }
 import ./names { Name }
 import ./numbers { chapter_words, Joiner, Point }
 import ./tokens { Token }
-import ./verses { Chapters, Fault, Range }
+import ./verses { Chapters, Range }
 
 // An aside is introduced by words such as "cf.".
 pub data Citation { written: Text, passage: Passage, is_aside: Bool = false }
-
-pub type Mistake =
-  | unknown_name
-  | ambiguous_name
-  | no_such_chapter
-  | no_such_verse
-  | backwards_range
-  | crosses_books
-  | names_no_book
-  | wrong_work
-  | unreadable
-
-// Something for the author to correct. `at` counts characters from the start of the text.
-pub data Problem { written: Text, at: Int, code: Mistake, message: Text }
 
 pub data Scan { citations: List<Citation> = [], problems: List<Problem> = [] }
 
@@ -63,7 +50,6 @@ pub fn scan_list(tables: Library, text: Str, commentary: Text? = none) -> Scan {
   claim are_possible(tables, result.citations)
 
   source = Source { tables, text, tokens: tokens_of(tables, text), is_list: true }
-  message = "Write only citations here, as in Genesis 1:1-6:8; Isaiah 42:5-21."
   var found = Scan {}, at: Size = 0
   while at < source.tokens.size {
     token = source.tokens[at]
@@ -74,26 +60,22 @@ pub fn scan_list(tables: Library, text: Str, commentary: Text? = none) -> Scan {
 
     count = found.citations.size
     end = source.read_citation(at, edit found) else {
-      found.problems.push(source.problem(at, source.tokens.size, :unreadable, message))
+      found.problems.push(source.problem(at, source.tokens.size, mistakes.not_a_list))
       break
     }
 
     if found.citations.get(count) is some(first)
         and tables.commentary_of(first.passage) != commentary {
-      wanted = if commentary is some(id) {
-        tables.work(id).name
-      } else {
-        "a book, and not a commentary"
-      }
-
-      found.problems.push(source.problem(at, end, :wrong_work, "This has to cite {wanted}."))
+      advice = mistakes.wrong_work(commentary.map(id => tables.work(id).name))
+      found.problems.push(source.problem(at, end, advice))
     }
 
     at = end
   }
 
   if found == Scan {} {
-    found.problems.push(Problem { written: text, at: 0, code: :unreadable, message })
+    Advice { code, message } = mistakes.not_a_list
+    found.problems.push(Problem { written: text, at: 0, code, message })
   }
 
   found
@@ -167,14 +149,13 @@ fn Source.read_citation(self, start: Size, edit found: Scan) -> Size? {
   if not @is_citation(start, mention, point) { return none }
 
   [(id, work)] = mention.works else {
-    choices = mention.works.map(((_, choice)) => choice.name).join(" or ")
-    found.problems.push(@problem(start, point.next, :ambiguous_name, "This could be {choices}."))
+    advice = mistakes.ambiguous_name(mention.works.map(((_, choice)) => choice.name))
+    found.problems.push(@problem(start, point.next, advice))
     return point.next
   }
 
   chapters = work.chapters else {
-    message = "Name the book too, as in {work.name} on Genesis 1:1."
-    found.problems.push(@problem(start, point.next, :names_no_book, message))
+    found.problems.push(@problem(start, point.next, mistakes.names_no_book(work.name)))
     return point.next
   }
 
@@ -316,8 +297,7 @@ fn Source.read_unknown_name(self, start: Size, edit found: Scan) -> Size? {
   if not has_colon or point.ending is :time or @tokens[at].gap is :line_break { return none }
   if word.is_one_of(ordinary_words) { return none }
 
-  message = "No book or commentary has this name. If it isn't a citation, put it in backticks."
-  found.problems.push(@problem(start, point.next, :unknown_name, message))
+  found.problems.push(@problem(start, point.next, mistakes.unknown_name))
   point.next
 }
 
@@ -395,20 +375,20 @@ fn Source.record(self, item: Item, range: Range?, work: Cited, edit found: Scan)
     found.citations == old found.citations and found.problems.size == old found.problems.size + 1
   }
 
-  (code, message): (Mistake, Text) = if item.crosses_books {
-    (:crosses_books, "A range stays within one book. Cite each book separately.")
+  advice = if item.crosses_books {
+    mistakes.crosses_books
   } else if range is some(readable) and not @runs_on(item.next(), readable) {
     fault = readable.fault(work.chapters) else {
       passage = Passage { work: work.id, range: readable, commentator: work.commentator }
       return found.citations.push(Citation { written: @written(item.start, item.next()), passage })
     }
 
-    explain(fault, work)
+    mistakes.impossible_range(fault, work.name, work.chapters.size)
   } else {
-    (:unreadable, "Write a chapter and verse as in 1:26, and a range as in 1:26-2:3.")
+    mistakes.unreadable_numbers
   }
 
-  found.problems.push(@problem(item.start, item.next(), code, message))
+  found.problems.push(@problem(item.start, item.next(), advice))
 }
 
 // As 1:1-3 does in 1:1-3-5.
@@ -418,21 +398,11 @@ fn Source.runs_on(self, end: Size, range: Range) -> Bool {
     and numbers.far_end_at(@tokens, at, range.last.verse, in_words: false) is not none
 }
 
-fn explain(fault: Fault, work: Cited) -> (Mistake, Text) {
-  match fault {
-    :no_chapter(chapter) =>
-      (:no_such_chapter, "{work.name} has no chapter {chapter}. Its last is {work.chapters.size}.")
-    :no_verse(chapter, verse, length) =>
-      (:no_such_verse, "{work.name} {chapter} has no verse {verse}. Its last is {length}.")
-    :backwards => (:backwards_range, "This range ends before it begins.")
-  }
-}
-
 fn Source.written(self, start: Size, end: Size) -> Str {
   @text[@tokens[start].start..@tokens[end - 1].end]
 }
 
-fn Source.problem(self, start: Size, end: Size, code: Mistake, message: Str) -> Problem {
+fn Source.problem(self, start: Size, end: Size, advice: Advice) -> Problem {
   at = @text[..@tokens[start].start].char_count()
-  Problem { written: @written(start, end), at, code, message }
+  Problem { written: @written(start, end), at, code: advice.code, message: advice.message }
 }

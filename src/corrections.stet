@@ -1,8 +1,9 @@
 // Reads the citations in a request's fields, and collects all that has to go back for correction.
 import json { Json }
 import server/http { Response }
-import ./citations { Citation, Mistake, Problem }
+import ./citations { Citation }
 import ./library { Library, Passage }
+import ./mistakes { Mistake, Problem }
 
 data Correction is Json { field: Text, written: Text, at: Int, code: Mistake, message: Text }
 data Refusal is Json { error: Text, message: Text, corrections: List<Correction> }

@@ -1,8 +1,9 @@
 // Helpers for the tests that draw texts at random, and compare how they're read.
 import random { Rng }
 import unicode
-import ./citations { Mistake, Scan }
+import ./citations { Scan }
 import ./library { Passage }
+import ./mistakes { Mistake }
 
 pub fn pick(edit rng: Rng, choices: [Str]) -> Text { choices[rng.below(choices.size)] }
 

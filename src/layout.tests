@@ -1,9 +1,10 @@
 // Draws prose with citations in it, and checks that the way it's laid out and formatted has just
 // the effect on them that README.md gives.
 import random { Rng }
-import ./citations { Citation, Mistake }
+import ./citations
 import ./drawing { meaning, pick }
-import ./library { Library, Passage }
+import ./library { Passage }
+import ./mistakes { Mistake }
 import ./samples
 
 // Italics may begin or end at a space or a bar. A caret is between a letter and a digit, where
@@ -88,7 +89,7 @@ fn passages(found: citations.Scan) -> List<(Passage, Text)> {
   found.citations.map(it => (it.passage, it.written))
 }
 
-fn mistakes(found: citations.Scan) -> List<(Mistake, Text)> {
+fn problems(found: citations.Scan) -> List<(Mistake, Text)> {
   found.problems.map(it => (it.code, it.written))
 }
 
@@ -104,7 +105,7 @@ test "wherever a blank line is put, the text cites just what its two parts do" (
     found = citations.scan(tables, whole)
     (upper, lower) = (citations.scan(tables, first), citations.scan(tables, second))
     expect (whole, passages(found)) == (whole, passages(upper) + passages(lower))
-    expect (whole, mistakes(found)) == (whole, mistakes(upper) + mistakes(lower))
+    expect (whole, problems(found)) == (whole, problems(upper) + problems(lower))
 
     // A reading may have several paragraphs too.
     for citation in citations.scan_list(tables, whole).citations {
