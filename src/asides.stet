@@ -127,7 +127,8 @@ fn is_stop(all: [Token], at: Size) -> Bool {
 }
 
 // A period ends a run, unless it's the one in "cf." or "e.g.". So does a blank line, unless it's
-// just after a heading such as "See also:".
+// just after a heading such as "See also:". Italics are gone by now, so a star or an underscore
+// here is punctuation, as in "e.g. Gen 1:1 * Gen 1:3".
 fn continues_run(all: [Token], at: Size) -> Bool {
   token = all[at]
   if token.kind is :blank_line { return all[at - 1].key == ":" or opens_aside(all, at - 1) }

@@ -1,11 +1,10 @@
 // Finds the citations in a text, and checks each against the rabbi's tables.
-import unicode
 import ./asides { Asides }
 import ./layout
-import ./library { Library, Passage, Work }
+import ./library { Library, Passage }
+import ./mentions
 import ./mistakes { Advice, Problem }
-import ./names { Name }
-import ./numbers { chapter_words, Joiner, Point }
+import ./numbers { Joiner, Point }
 import ./tokens { Token }
 import ./verses { Chapters, Range }
 
@@ -92,37 +91,13 @@ fn tokens_of(tables: Library, text: Str) -> List<Token> {
     (previous, token) = (source.tokens[at - 1], source.tokens[at])
     may_be_name = token.kind is :number
       and (previous.is_one_of(["to", "through"]) or (previous.key == ":" and token.gap is :space))
-    if may_be_name and source.mention_at(at, before_number: false) is not none {
+    if may_be_name and mentions.begins_name(tables, source.tokens, at) {
       source.tokens[at].kind = :number_in_name
     }
   }
 
   source.tokens
 }
-
-// A name in the text, which may mean any of `works`. `says_chapter` is whether a chapter word
-// follows it, and `has_period` is whether a period comes before any such word.
-data Mention {
-  name: Name,
-  works: List<(Text, Work)>,
-  next: Size,
-  says_chapter: Bool,
-  has_period: Bool,
-  commentator: Text? = none,
-}
-
-fn Mention.is_full_name(self) -> Bool {
-  @works.any(((_, work)) => Name.read(work.name) == some(@name))
-}
-
-// A period after any other name may only say that it's short.
-fn Mention.ends_sentence(self) -> Bool { @has_period and @is_full_name() }
-
-// Whether it's written as the rabbi gave it, and isn't cut down.
-fn Mention.is_listed_name(self) -> Bool { @works.any(((_, work)) => work.names().has(@name)) }
-
-// Whether it can only mean a commentary that's cited by a book's verses.
-fn Mention.is_commentator(self) -> Bool { @works.all(((_, work)) => work.chapters is none) }
 
 // The one work that a citation's numbers are in.
 data Cited { id: Text, name: Text, chapters: Chapters, commentator: Text? }
@@ -138,15 +113,20 @@ fn Item.in_words(self) -> Bool { @from.in_words or @to?.in_words == true }
 fn Source.read_citation(self, start: Size, edit found: Scan) -> Size? {
   claim if are_possible(@tables, old found.citations) { are_possible(@tables, found.citations) }
 
-  mention = @cited_work_at(start) else return @read_unknown_name(start, edit found)
-  point = try @point_after(mention)
+  mention = mentions.cited_at(@tables, @tokens, start) else {
+    end = try mentions.unknown_name_at(@tokens, start)
+    found.problems.push(@problem(start, end, mistakes.unknown_name))
+    return end
+  }
+
+  point = try mention.point(@tokens)
 
   // Pass over the whole name, or "Ibn Ezra 1089-1167" would go on to cite Ezra.
   if mention.works.size == 1 and mention.is_commentator() and point.minor is none {
-    return if @is_list { none } else { start + without_lead_in(@tokens[start..mention.next]).size }
+    return if @is_list { none } else { mention.name_end(@tokens, start) }
   }
 
-  if not @is_citation(start, mention, point) { return none }
+  if not mention.is_citation(@tokens, start, point) { return none }
 
   [(id, work)] = mention.works else {
     advice = mistakes.ambiguous_name(mention.works.map(((_, choice)) => choice.name))
@@ -188,119 +168,6 @@ fn Source.read_items(self, start: Size, point: Point, work: Cited, edit found: S
   }
 }
 
-// Returns the name that begins here and is followed by a number. It may be a book's name that comes
-// after a commentator's, as in "Rashi on Gen 1:1".
-fn Source.cited_work_at(self, start: Size) -> Mention? {
-  claim result is not some(mention) or @tables.has_works(mention.works)
-
-  direct = @mention_at(start, before_number: true)
-  if direct is some(mention) and not mention.is_commentator() { return direct }
-  @book_after_commentator(start) else direct
-}
-
-// If the commentator's name fits several, the mention's `works` are those.
-fn Source.book_after_commentator(self, start: Size) -> Mention? {
-  first = try @mention_at(start, before_number: false)
-  if not first.is_commentator() or first.ends_sentence() { return none }
-  has_preposition = (try @tokens.get(first.next)).is_one_of(["on", "to", "al", "על"])
-  if not has_preposition and @tokens[first.next - 1].key == "." { return none }
-
-  // The ram of "a ram (Gen 22:13)" isn't short for Ramban.
-  may_be_short = has_preposition and not unicode.is_lower(@tokens[start].first_char)
-  if not may_be_short and not first.is_listed_name() { return none }
-
-  book =
-    try @mention_at(if has_preposition { first.next + 1 } else { first.next }, before_number: true)
-  if book.works.any(((_, work)) => work.is_commentary) { return none }
-  [(commentator, _)] = first.works else return Mention { ..book, works: first.works }
-  Mention { ..book, commentator }
-}
-
-// Returns the longest name that begins here. If it's a work of one chapter, its number may have a
-// verse word before it.
-fn Source.mention_at(self, start: Size, before_number: Bool) -> Mention? {
-  claim result is not some(mention) or @tables.has_works(mention.works)
-
-  if not @tables.may_open_a_name((try @tokens.get(start)).key) { return none }
-  for next in reverse start + 1..min(start + names.max_tokens, @tokens.size) + 1 {
-    lacks_number = before_number and @tokens.get(next)?.kind is not some(:number)
-    if lacks_number and numbers.verse_at(@tokens, next) is none { continue }
-
-    // What looks like a lead-in may be the end of the name, as in "2 Ch".
-    for end in start + without_lead_in(@tokens[start..next]).size..=next {
-      name = Name.of(@tokens[start..end]) else continue
-      works = @tables.works_called(name)
-      if works.any(((_, work)) => not lacks_number or work.chapters?.size == 1) {
-        lead_in = @tokens[end..next]
-        word_at = lead_in.find_where(token => token.is_one_of(chapter_words))
-        has_period = lead_in[..word_at else lead_in.size].any(token => token.key == ".")
-        return Mention { name, works, next, says_chapter: word_at is not none, has_period }
-      }
-    }
-  }
-
-  none
-}
-
-// Reads the numbers that follow a name. "Obadiah, v. 15" is Obadiah 1:15.
-fn Source.point_after(self, mention: Mention) -> Point? {
-  if numbers.verse_at(@tokens, mention.next) is some(point) {
-    return if point.minor is none { Point { ..point, major: 1, minor: point.major } } else { point }
-  }
-
-  Point { ..try numbers.chapter_at(@tokens, mention.next), says_chapter: mention.says_chapter }
-}
-
-// Drops what may stand between a name and its numbers, as in "Genesis (1:1)" or "Genesis ch. 1".
-fn without_lead_in(parts: [Token]) -> [Token] {
-  last = parts.find_last_where(token => {
-    not token.is_one_of([".", ",", "*", "_", "(", "["]) and not token.is_one_of(chapter_words)
-  })
-
-  if last is some(at) { parts[..at + 1] } else { parts }
-}
-
-// Tells "Am 2" from "I am 2", "Genesis 3" from "…in Genesis. 3 people agreed", and "Obad. verse 3"
-// from "…in Obadiah. Verse 3 of the psalm".
-fn Source.is_citation(self, start: Size, mention: Mention, point: Point) -> Bool {
-  is_in_words = mention.says_chapter or @tokens[mention.next].kind is :word
-  if is_in_words and mention.ends_sentence() { return false }
-
-  first_word = @tokens[start..].first_where(token => token.kind is :word) else return false
-  is_lower_case = unicode.is_lower(first_word.first_char)
-  if point.minor is not none { return not (is_lower_case and point.ending is :time) }
-
-  if mention.says_chapter { return true }
-
-  last = @tokens[mention.next - 1]
-  is_detached = @tokens[mention.next].gap is :line_break
-    or (last.kind is :mark and (mention.is_full_name() or last.key != "."))
-  not is_lower_case and not is_detached and point.ending is not :time | :ordinal
-}
-
-// These often begin a sentence, as in "In 12:10 he leaves".
-const ordinary_words: [Str; 28] = [
-  "after", "also", "and", "at", "before", "but", "by", "cf", "chapter", "compare", "for", "from",
-  "in", "like", "now", "of", "on", "see", "since", "so", "then", "to", "unlike", "until", "verse",
-  "verses", "with", "yet",
-]
-
-// Any other capitalized word before a chapter and verse is likely to be a misspelled book. If it
-// were passed over, the note would silently be missing from that book's pages.
-fn Source.read_unknown_name(self, start: Size, edit found: Scan) -> Size? {
-  word = @tokens[start]
-  if word.kind is not :word or not unicode.is_upper(word.first_char) { return none }
-  at = if @tokens.get(start + 1)?.key == "." { start + 2 } else { start + 1 }
-  point = try numbers.point_at(@tokens, at)
-  has_colon =
-    point.minor is not none and @tokens[at + 1].key == ":" and @tokens[at + 2].gap is :touching
-  if not has_colon or point.ending is :time or @tokens[at].gap is :line_break { return none }
-  if word.is_one_of(ordinary_words) { return none }
-
-  found.problems.push(@problem(start, point.next, mistakes.unknown_name))
-  point.next
-}
-
 // Reads the other end of the range that `from` begins, if it has one. A lone number is a verse of
 // `chapter` if there is one.
 fn Source.item(self, start: Size, from: Point, chapter: Int?, work: Cited) -> Item {
@@ -308,7 +175,7 @@ fn Source.item(self, start: Size, from: Point, chapter: Int?, work: Cited) -> It
   claim if @tokens.get(from.next) is some(between)
       and between.gap is not :line_break
       and between.is_one_of(["-", "–", "to", "through"])
-      and @cited_work_at(from.next + 1) is none
+      and mentions.cited_at(@tables, @tokens, from.next + 1) is none
       and numbers.far_end_at(@tokens, from.next + 1, from.place(chapter)?.verse, from.in_words)
         is some(far)
       and far.ending is :plain {
@@ -317,11 +184,11 @@ fn Source.item(self, start: Size, from: Point, chapter: Int?, work: Cited) -> It
 
   single = Item { start, from }
   (joiner, at) = numbers.joiner_at(@tokens, from.next) else return single
-  if @cited_work_at(at) is some(mention) {
+  if mentions.cited_at(@tables, @tokens, at) is some(mention) {
     if mention.commentator is not none and mention.commentator != work.commentator { return single }
     is_same_book = mention.works.any(((id, _)) => id == work.id)
     if joiner is :dash or (is_same_book and @joins_names(start, joiner)) {
-      to = @point_after(mention).map(point => point.after_name(work.chapters.size))
+      to = mention.point(@tokens).map(point => point.after_name(work.chapters.size))
       return Item { start, from, to, crosses_books: not is_same_book }
     }
 
@@ -353,9 +220,7 @@ fn Source.next_item(self, last: Item, chapter: Int?, verse: Int?, work: Cited) -
 // The 2 of "2 Samuel", "2nd" or "2 pm" doesn't carry on the citation before it.
 fn Source.point_in_list(self, at: Size, verse: Int?, in_words: Bool) -> Point? {
   point = try numbers.continuation_at(@tokens, at, verse, in_words)
-  if point.ending is :time | :ordinal or @mention_at(at, before_number: false) is not none {
-    return none
-  }
+  if point.ending is :time | :ordinal or mentions.begins_name(@tables, @tokens, at) { return none }
 
   Point { ..point, in_words: in_words or point.in_words }
 }

@@ -1,5 +1,5 @@
 import unicode
-import ./library { WorkName }
+import ./library { Work, WorkName }
 import ./samples
 
 // The citations in the text, and then its problems.
