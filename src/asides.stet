@@ -20,29 +20,9 @@ fn after_opener(all: [Token], at: Size) -> read Token? {
   })
 }
 
-// Turns what begins each line of an aside's list into a `bullet`, which is no part of any citation.
-pub fn mark_bullets(edit all: List<Token>) {
-  var may_be_item = false
-  for at in 0..all.size {
-    if may_be_item and all[at].gap is :line_break and all[at].kind is not :blank_line {
-      size = bullet_size(all[at..])
-      for edit token in all[at..at + size] { token = Token { ..token, kind: :bullet, key: "" } }
-      may_be_item = size > 0
-    }
-
-    if opens_aside(all, at) and after_opener(all, at)?.gap is some(:line_break) {
-      may_be_item = true
-    }
-  }
-}
-
-// How many tokens the line's bullet or number takes, or 0 if it has none. "2.3" is a verse.
-fn bullet_size(line: [Token]) -> Size {
-  if line[0].is_one_of(["-", "•", "*"]) { return 1 }
-  [number, mark, ..] = line else return 0
-  is_verse = line.get(2) is some(next) and next.kind is :number and next.gap is :touching
-  is_numbered = number.kind is :number and mark.gap is :touching
-  if is_numbered and (mark.key == ")" or (mark.key == "." and not is_verse)) { 2 } else { 0 }
+// Whether an opener ends here and ends its line too, so that a list may follow.
+pub fn may_open_list(all: [Token], at: Size) -> Bool {
+  opens_aside(all, at) and after_opener(all, at)?.gap is some(:line_break)
 }
 
 // How far an aside that isn't in brackets lasts. A `run` is citations and what joins them.

@@ -26,7 +26,7 @@ pub spec fn has_no_mistake(tables: Library, text: Str) -> Bool {
 pub fn scan(tables: Library, text: Str) -> Scan {
   claim are_possible(tables, result.citations)
 
-  source = Source { tables, text, tokens: tokens_of(tables, text) }
+  source = Source { tables, text, tokens: layout.split(tables, text) }
   var found = Scan {}, at: Size = 0, open = Asides()
   while at < source.tokens.size {
     count = found.citations.size
@@ -48,7 +48,7 @@ pub fn scan(tables: Library, text: Str) -> Scan {
 pub fn scan_list(tables: Library, text: Str, commentary: Text? = none) -> Scan {
   claim are_possible(tables, result.citations)
 
-  source = Source { tables, text, tokens: tokens_of(tables, text), is_list: true }
+  source = Source { tables, text, tokens: layout.split(tables, text), is_list: true }
   var found = Scan {}, at: Size = 0
   while at < source.tokens.size {
     token = source.tokens[at]
@@ -82,22 +82,6 @@ pub fn scan_list(tables: Library, text: Str, commentary: Text? = none) -> Scan {
 
 // Every position below is an index into `tokens`. A list has only citations, and no prose.
 type Source { tables: read Library, text: Str, tokens: List<Token>, is_list: Bool = false }
-
-// After a colon and a space, "to" or "through", a number that begins a name is no longer a
-// `number`, so nothing takes it for a chapter or a verse.
-fn tokens_of(tables: Library, text: Str) -> List<Token> {
-  var source = Source { tables, text, tokens: layout.split(text) }
-  for at in 1..source.tokens.size {
-    (previous, token) = (source.tokens[at - 1], source.tokens[at])
-    may_be_name = token.kind is :number
-      and (previous.is_one_of(["to", "through"]) or (previous.key == ":" and token.gap is :space))
-    if may_be_name and mentions.begins_name(tables, source.tokens, at) {
-      source.tokens[at].kind = :number_in_name
-    }
-  }
-
-  source.tokens
-}
 
 // The one work that a citation's numbers are in.
 data Cited { id: Text, name: Text, chapters: Chapters, commentator: Text? }
@@ -217,11 +201,10 @@ fn Source.next_item(self, last: Item, chapter: Int?, verse: Int?, work: Cited) -
   @item(start, try @point_in_list(start, verse, last.in_words()), chapter, work)
 }
 
-// The 2 of "2 Samuel", "2nd" or "2 pm" doesn't carry on the citation before it.
+// The 2 of "2nd" or "2 pm" doesn't carry on the citation before it.
 fn Source.point_in_list(self, at: Size, verse: Int?, in_words: Bool) -> Point? {
   point = try numbers.continuation_at(@tokens, at, verse, in_words)
-  if point.ending is :time | :ordinal or mentions.begins_name(@tables, @tokens, at) { return none }
-
+  if point.ending is :time | :ordinal { return none }
   Point { ..point, in_words: in_words or point.in_words }
 }
 

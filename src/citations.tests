@@ -102,6 +102,11 @@ test "a listed name is read as its work, whichever of the reader's own words it 
   }
 }
 
+test "a number that begins one name may still follow another, unless that ends in \"to\"" {
+  expect read("Genesis chapter, 2 Samuel") == "genesis 2"
+  expect references(with_chronicles("To"), "To 2 Samuel 3") == ["2 Samuel 3"]
+}
+
 test "a range may cross chapters" {
   joined = each("-", "–", " - ", "—", " to ", " through ", "-Gen ")
   expect read("Gen 1:26{joined}2:3") == "genesis 1:26-2:3"

@@ -69,7 +69,7 @@ fn longest_at(tables: Library, all: [Token], start: Size, before_number: Bool) -
 
   if not tables.may_open_a_name((try all.get(start)).key) { return none }
   for next in reverse start + 1..min(start + names.max_tokens, all.size) + 1 {
-    lacks_number = before_number and all.get(next)?.kind is not some(:number)
+    lacks_number = before_number and not has_own_number(all, next)
     if lacks_number and numbers.verse_at(all, next) is none { continue }
 
     // What looks like a lead-in may be the end of the name, as in "2 Ch".
@@ -86,6 +86,14 @@ fn longest_at(tables: Library, all: [Token], start: Size, before_number: Bool) -
   }
 
   none
+}
+
+// Whether a name that ends here is followed by its number. After a comma, that may also begin
+// another name, as it may after a space. But "To 2 Kings" doesn't cite Tobit, even if "To" is short
+// for it.
+fn has_own_number(all: [Token], at: Size) -> Bool {
+  kind = (all.get(at) else return false).kind
+  kind is :number or (kind is :number_in_name and not all[at - 1].is_one_of(["to", "through"]))
 }
 
 // Reads the numbers that follow a name. "Obadiah, v. 15" is Obadiah 1:15.

@@ -57,6 +57,7 @@ pub fn chapter_at(all: [Token], at: Int) -> Point? {
 // "1:26-2, verse 3" or "1v1-2v3" can't be one, so it's a chapter. So is the 6 of
 // "1, verse 1 to 6, verse 8", whose author writes a colon in that way.
 pub fn continuation_at(all: [Token], at: Int, verse: Int?, in_words: Bool) -> Point? {
+  if all.get(at)?.kind is some(:number_in_name) { return none }
   if in_words and all.get(at + 1)?.gap is not some(:line_break) { return chapter_at(all, at) }
 
   point = try point_at(all, at)
@@ -77,7 +78,7 @@ pub fn far_end_at(all: [Token], at: Int, verse: Int?, in_words: Bool) -> Point? 
 
 fn read_point(all: [Token], at: Int, minor_at: Int?) -> Point? {
   first = try all.get(at)
-  if first.kind is not :number { return none }
+  if first.kind is not :number | :number_in_name { return none }
 
   end = (minor_at else at) + 1
   major = first.key.to_int() else return garbled_point(end)

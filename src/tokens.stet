@@ -1,15 +1,16 @@
 // Splits what people write into words, numbers and punctuation.
 import unicode
 
+// `split` makes the first four. The rest depend on what's around them, and come from
+// `layout.split`.
 pub type Kind =
   | word
   | number
   | mark
-  | literal  // text between backticks, which is never read as a citation
-  // `split` makes none of the rest. They depend on what's around them.
-  | blank_line
+  | literal         // text between backticks, which is never read as a citation
+  | blank_line      // between two paragraphs
   | bullet          // or the number of a line, in an aside's list
-  | number_in_name  // as in "to 2 Kings"
+  | number_in_name  // as in "to 2 Kings", which doesn't carry on the citation before it
 
 // What separates a token from the one before it.
 pub type Gap = touching | space | line_break
