@@ -39,8 +39,17 @@ pub type Asides {
 
 pub fn Asides.new() -> Asides { Asides {} }
 
-// Takes the next token, and returns whether it's in an aside.
-pub fn Asides.read(edit self, all: [Token], at: Size, is_cited: Bool) -> Bool {
+// Takes the next token of prose, or all those of a citation, and returns whether the first is in an
+// aside. The rest count for what follows, since a citation may have a bracket or a line break in
+// it.
+pub fn Asides.read(edit self, all: [Token], start: Size, end: Size, is_cited: Bool) -> Bool {
+  @follow(all, start, is_cited)
+  is_aside = @depth is not none or @extent is not none
+  for at in start + 1..end { @follow(all, at, is_cited) }
+  is_aside
+}
+
+fn Asides.follow(edit self, all: [Token], at: Size, is_cited: Bool) {
   token = all[at]
   if @extent is some(:run) and not is_cited and not continues_run(all, at) { @extent = none }
   if token.kind is :blank_line {
@@ -56,8 +65,6 @@ pub fn Asides.read(edit self, all: [Token], at: Size, is_cited: Bool) -> Bool {
       )
     }
   }
-
-  @depth is not none or @extent is not none
 }
 
 // A heading has no sentence of its own, so it takes the citations that begin the next paragraph.
