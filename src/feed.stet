@@ -9,66 +9,66 @@ import ./state { State }
 pub type PageSize = Int where 1 <= it <= 100
 
 // Where a note stands, which is by when it was posted, except in a list of notices. No two notes
-// stand in the same place, so this is also a list's cursor.
-pub data Place { time: Moment, id: Text }
+// have the same stamp, so this is also a list's cursor.
+pub data Stamp { time: Moment, id: Text }
 
-pub spec fn Place.is_older_than(self, other: Place) -> Bool {
+pub spec fn Stamp.is_older_than(self, other: Stamp) -> Bool {
   @time < other.time or (@time == other.time and @id < other.id)
 }
 
-fn Place.key(self) -> (Int, Str) { (@time.micros(), @id) }
+fn Stamp.key(self) -> (Int, Str) { (@time.micros(), @id) }
 
-pub spec fn is_oldest_first(places: [Place]) -> Bool {
-  every i in 0..places.size {
-    every j in 0..i { places[j].is_older_than(places[i]) }
+pub spec fn is_oldest_first(stamps: [Stamp]) -> Bool {
+  every i in 0..stamps.size {
+    every j in 0..i { stamps[j].is_older_than(stamps[i]) }
   }
 }
 
-pub spec fn is_newest_first(places: [Place]) -> Bool {
-  every i in 0..places.size {
-    every j in 0..i { places[i].is_older_than(places[j]) }
+pub spec fn is_newest_first(stamps: [Stamp]) -> Bool {
+  every i in 0..stamps.size {
+    every j in 0..i { stamps[i].is_older_than(stamps[j]) }
   }
 }
 
 // Whether a note that the member may see stands here, and passes the test.
-pub spec fn stands_at(state: State, member_id: Text, place: Place, test: fn(Note) -> Bool) -> Bool {
-  visible(state, member_id, place.id) is some(note) and note.posted == place.time and test(note)
+pub spec fn stands_at(state: State, member_id: Text, stamp: Stamp, test: fn(Note) -> Bool) -> Bool {
+  visible(state, member_id, stamp.id) is some(note) and note.posted == stamp.time and test(note)
 }
 
 // The same, in a list that goes by a date of its own, and leaves out the notes that have none.
 pub spec fn is_dated_at(
   state: State,
   member_id: Text,
-  place: Place,
+  stamp: Stamp,
   date: fn(Note) -> Moment?,
 ) -> Bool {
-  visible(state, member_id, place.id) is some(note) and date(note) == place.time
+  visible(state, member_id, stamp.id) is some(note) and date(note) == stamp.time
 }
 
 // Of the notes with these ids, returns those that the viewer may see and that pass the test.
-fn places_of(
+fn stamps_of(
   state: State,
   viewer: Viewer,
   ids: [Text],
   test: pure fn(Note) -> Bool,
-) -> List<Place> {
-  claim every place: Place {
-    result.has(place) == (ids.has(place.id) and stands_at(state, viewer.id, place, test))
+) -> List<Stamp> {
+  claim every stamp: Stamp {
+    result.has(stamp) == (ids.has(stamp.id) and stands_at(state, viewer.id, stamp, test))
   }
 
   claim is_oldest_first(result)
 
-  places_by(state, viewer, ids, note => if test(note) { some(note.posted) } else { none })
+  stamps_by(state, viewer, ids, note => if test(note) { some(note.posted) } else { none })
 }
 
-fn places_by(
+fn stamps_by(
   state: State,
   viewer: Viewer,
   ids: [Text],
   date: pure fn(Note) -> Moment?,
-) -> List<Place> {
-  claim every place: Place {
-    result.has(place) == (ids.has(place.id) and is_dated_at(state, viewer.id, place, date))
+) -> List<Stamp> {
+  claim every stamp: Stamp {
+    result.has(stamp) == (ids.has(stamp.id) and is_dated_at(state, viewer.id, stamp, date))
   }
 
   claim is_oldest_first(result)
@@ -91,83 +91,83 @@ fn places_by(
   in_order(found)
 }
 
-fn in_order(found: Map<Text, Moment>) -> List<Place> {
-  claim every place: Place { result.has(place) == (found.get(place.id) == place.time) }
+fn in_order(found: Map<Text, Moment>) -> List<Stamp> {
+  claim every stamp: Stamp { result.has(stamp) == (found.get(stamp.id) == stamp.time) }
   claim is_oldest_first(result)
 
-  found.map((id, posted) => Place { time: posted, id }).sorted_by(place => place.key())
+  found.map((id, posted) => Stamp { time: posted, id }).sorted_by(stamp => stamp.key())
 }
 
 // The replies to a note that the viewer may see.
-pub fn replies_to(state: State, viewer: Viewer, id: Str) -> List<Place> {
-  claim every place: Place {
-    result.has(place) == stands_at(state, viewer.id, place, note => note.reply_to == id)
+pub fn replies_to(state: State, viewer: Viewer, id: Str) -> List<Stamp> {
+  claim every stamp: Stamp {
+    result.has(stamp) == stands_at(state, viewer.id, stamp, note => note.reply_to == id)
   }
 
   claim is_oldest_first(result)
 
-  places_of(state, viewer, state.notes.all_with_key(it => it.parent, id).keys(), _ => true)
+  stamps_of(state, viewer, state.notes.all_with_key(it => it.parent, id).keys(), _ => true)
 }
 
 // The viewer's own notes, apart from those for a private group that they've left.
-pub fn written_by(state: State, viewer: Viewer) -> List<Place> {
-  claim every place: Place {
-    result.has(place) == stands_at(state, viewer.id, place, note => note.author == viewer.id)
+pub fn written_by(state: State, viewer: Viewer) -> List<Stamp> {
+  claim every stamp: Stamp {
+    result.has(stamp) == stands_at(state, viewer.id, stamp, note => note.author == viewer.id)
   }
 
   claim is_oldest_first(result)
 
-  places_of(state, viewer, state.notes_by(viewer.id), _ => true)
+  stamps_of(state, viewer, state.notes_by(viewer.id), _ => true)
 }
 
 // One reply's worth of a list. `end` is its last note if there are more to come, and the next part
 // starts there.
-pub data Part { shown: List<Place>, end: Place? }
+pub data ListPart { shown: List<Stamp>, end: Stamp? }
 
-fn Part.of(rest: [Place], limit: PageSize) -> Part {
-  Part {
+fn ListPart.of(rest: [Stamp], limit: PageSize) -> ListPart {
+  ListPart {
     shown: rest.first_items(limit),
     end: if rest.size > limit { rest[limit - 1] } else { none },
   }
 }
 
-pub fn Part.ids(self) -> List<Text> { @shown.map(place => place.id) }
+pub fn ListPart.ids(self) -> List<Text> { @shown.map(stamp => stamp.id) }
 
-pub inline fn Part.open(self, state: State, viewer: Viewer) -> List<Note> {
-  proved require every place in @shown { visible(state, viewer.id, place.id) is not none }
+pub inline fn ListPart.open(self, state: State, viewer: Viewer) -> List<Note> {
+  proved require every stamp in @shown { visible(state, viewer.id, stamp.id) is not none }
 
   access.open_all(state, viewer, @ids())
 }
 
 // Whether it's past `start` and not past `end`, in a list that's newest first. A none leaves that
 // side open.
-pub spec fn Place.is_within(self, start: Place?, end: Place?) -> Bool {
+pub spec fn Stamp.is_within(self, start: Stamp?, end: Stamp?) -> Bool {
   (start is not some(seen) or @is_older_than(seen))
     and not (end is some(last) and @is_older_than(last))
 }
 
-pub spec fn Place.is_within_oldest_first(self, start: Place?, end: Place?) -> Bool {
+pub spec fn Stamp.is_within_oldest_first(self, start: Stamp?, end: Stamp?) -> Bool {
   (start is not some(seen) or seen.is_older_than(self))
     and not (end is some(last) and last.is_older_than(self))
 }
 
 // Returns a part of a list that has been found in full.
-pub fn oldest_first(all: [Place], start: Place?, limit: PageSize) -> Part {
+pub fn oldest_first(all: [Stamp], start: Stamp?, limit: PageSize) -> ListPart {
   proved require is_oldest_first(all)
-  claim every place: Place {
-    result.shown.has(place) == (all.has(place) and place.is_within_oldest_first(start, result.end))
+  claim every stamp: Stamp {
+    result.shown.has(stamp) == (all.has(stamp) and stamp.is_within_oldest_first(start, result.end))
   }
 
   claim is_oldest_first(result.shown)
   claim result.end is none or (result.shown.size == limit and result.end == result.shown.last())
 
   skipped = if start is some(seen) {
-    all.partition_point(place => place.key() <= seen.key())
+    all.partition_point(stamp => stamp.key() <= seen.key())
   } else {
     0
   }
 
-  Part.of(all[skipped..], limit)
+  ListPart.of(all[skipped..], limit)
 }
 
 // Returns a part of the list of notes that pass the test. It doesn't look further back than
@@ -175,15 +175,15 @@ pub fn oldest_first(all: [Place], start: Place?, limit: PageSize) -> Part {
 pub fn newest_first(
   state: State,
   viewer: Viewer,
-  start: Place?,
+  start: Stamp?,
   limit: PageSize,
   since: Moment?,
   test: pure fn(Note) -> Bool,
-) -> Part {
+) -> ListPart {
   proved require are_all_since(state, viewer.id, since, test)
-  claim every place: Place {
-    result.shown.has(place)
-      == (stands_at(state, viewer.id, place, test) and place.is_within(start, result.end))
+  claim every stamp: Stamp {
+    result.shown.has(stamp)
+      == (stands_at(state, viewer.id, stamp, test) and stamp.is_within(start, result.end))
   }
 
   claim is_newest_first(result.shown)
@@ -191,13 +191,13 @@ pub fn newest_first(
 
   claim result.is_top(
     limit,
-    place => stands_at(state, viewer.id, place, test) and place.is_within(start, none),
+    stamp => stands_at(state, viewer.id, stamp, test) and stamp.is_within(start, none),
   )
 
-  Part.of(newest(state, viewer, start, limit + 1, since, test), limit)
+  ListPart.of(newest(state, viewer, start, limit + 1, since, test), limit)
 }
 
-pub fn all_notes(state: State, viewer: Viewer, start: Place?, limit: PageSize) -> Part {
+pub fn all_notes(state: State, viewer: Viewer, start: Stamp?, limit: PageSize) -> ListPart {
   newest_first(state, viewer, start, limit, none, _ => true)
 }
 
@@ -207,25 +207,25 @@ pub fn all_notes(state: State, viewer: Viewer, start: Place?, limit: PageSize) -
 pub fn newest_by_date(
   state: State,
   viewer: Viewer,
-  start: Place?,
+  start: Stamp?,
   limit: PageSize,
   since: Moment,
   date: pure fn(Note) -> Moment?,
-) -> Part {
+) -> ListPart {
   proved require are_dated_as_posted(state, viewer.id, since, date)
-  claim every place: Place {
-    result.shown.has(place)
-      == (is_dated_at(state, viewer.id, place, date) and place.is_within(start, result.end))
+  claim every stamp: Stamp {
+    result.shown.has(stamp)
+      == (is_dated_at(state, viewer.id, stamp, date) and stamp.is_within(start, result.end))
   }
 
   claim is_newest_first(result.shown)
   claim result.end is none or (result.shown.size == limit and result.end == result.shown.last())
   claim result.is_top(
     limit,
-    place => is_dated_at(state, viewer.id, place, date) and place.is_within(start, none),
+    stamp => is_dated_at(state, viewer.id, stamp, date) and stamp.is_within(start, none),
   )
 
-  Part.of(newest_dated(state, viewer, start, limit + 1, since, date), limit)
+  ListPart.of(newest_dated(state, viewer, start, limit + 1, since, date), limit)
 }
 
 pub spec fn are_dated_as_posted(
@@ -246,42 +246,42 @@ pub spec fn are_dated_as_posted(
 fn newest_dated(
   state: State,
   viewer: Viewer,
-  start: Place?,
+  start: Stamp?,
   count: Size,
   since: Moment,
   date: pure fn(Note) -> Moment?,
-) -> List<Place> {
+) -> List<Stamp> {
   proved require are_dated_as_posted(state, viewer.id, since, date)
   claim are_newest(
     result,
     count,
-    place => is_dated_at(state, viewer.id, place, date) and place.is_within(start, none),
+    stamp => is_dated_at(state, viewer.id, stamp, date) and stamp.is_within(start, none),
   )
 
   unmoved = newest(state, viewer, start, count, since, note => {
     note.former.is_empty() and date(note) is not none
   })
 
-  ids = unmoved.map(place => place.id) + moved_ids(state, viewer)
-  all = past(places_by(state, viewer, ids, date), start)
+  ids = unmoved.map(stamp => stamp.id) + moved_ids(state, viewer)
+  all = past(stamps_by(state, viewer, ids, date), start)
   proof first_are_newest(
     all,
     unmoved,
     count,
-    place => is_dated_at(state, viewer.id, place, date) and place.is_within(start, none),
+    stamp => is_dated_at(state, viewer.id, stamp, date) and stamp.is_within(start, none),
   )
 
   all.first_items(count)
 }
 
-// `all` needn't have the places that are older than `count` of its own.
-proof fn first_are_newest(all: [Place], known: [Place], count: Int, belongs: fn(Place) -> Bool) {
+// `all` needn't have the stamps that are older than `count` of its own.
+proof fn first_are_newest(all: [Stamp], known: [Stamp], count: Int, belongs: fn(Stamp) -> Bool) {
   require count >= 0, is_newest_first(all), is_newest_first(known)
-  require every place in all { belongs(place) }
-  require every place in known { all.has(place) }
-  require every place: Place {
-    if belongs(place) and not all.has(place) {
-      known.size == count and every listed in known { place.is_older_than(listed) }
+  require every stamp in all { belongs(stamp) }
+  require every stamp in known { all.has(stamp) }
+  require every stamp: Stamp {
+    if belongs(stamp) and not all.has(stamp) {
+      known.size == count and every listed in known { stamp.is_older_than(listed) }
     }
   }
 
@@ -290,23 +290,23 @@ proof fn first_are_newest(all: [Place], known: [Place], count: Int, belongs: fn(
   if known.size == count and count > 0 { stands_no_sooner(all, known, count - 1) }
 }
 
-proof fn stands_no_sooner(all: [Place], known: [Place], at: Int) {
+proof fn stands_no_sooner(all: [Stamp], known: [Stamp], at: Int) {
   require is_newest_first(all), is_newest_first(known), 0 <= at < known.size
-  require every place in known { all.has(place) }
+  require every stamp in known { all.has(stamp) }
   claim any i in at..all.size { all[i] == known[at] }
 
   if at > 0 { stands_no_sooner(all, known, at - 1) }
 }
 
 // Turns a list round, and leaves out what isn't past `start`.
-fn past(places: [Place], start: Place?) -> List<Place> {
-  proved require is_oldest_first(places)
+fn past(stamps: [Stamp], start: Stamp?) -> List<Stamp> {
+  proved require is_oldest_first(stamps)
   claim is_newest_first(result)
-  claim every place: Place {
-    result.has(place) == (places.has(place) and place.is_within(start, none))
+  claim every stamp: Stamp {
+    result.has(stamp) == (stamps.has(stamp) and stamp.is_within(start, none))
   }
 
-  places.filter(place => start is not some(seen) or place.key() < seen.key()).reversed()
+  stamps.filter(stamp => start is not some(seen) or stamp.key() < seen.key()).reversed()
 }
 
 fn moved_ids(state: State, viewer: Viewer) -> List<Text> {
@@ -350,26 +350,26 @@ pub spec fn are_all_since(
   since: Moment?,
   test: fn(Note) -> Bool,
 ) -> Bool {
-  every place: Place {
-    if stands_at(state, member_id, place, test) { (since else place.time) <= place.time }
+  every stamp: Stamp {
+    if stands_at(state, member_id, stamp, test) { (since else stamp.time) <= stamp.time }
   }
 }
 
-// Whether these are the `count` newest of the places that belong, or else all of them.
-spec fn are_newest(places: [Place], count: Int, belongs: fn(Place) -> Bool) -> Bool {
-  is_newest_first(places)
-    and places.size <= count
-    and (every place in places { belongs(place) })
-    and every place: Place {
-      if belongs(place) and not places.has(place) {
-        places.size == count and every listed in places { place.is_older_than(listed) }
+// Whether these are the `count` newest of the stamps that belong, or else all of them.
+spec fn are_newest(stamps: [Stamp], count: Int, belongs: fn(Stamp) -> Bool) -> Bool {
+  is_newest_first(stamps)
+    and stamps.size <= count
+    and (every stamp in stamps { belongs(stamp) })
+    and every stamp: Stamp {
+      if belongs(stamp) and not stamps.has(stamp) {
+        stamps.size == count and every listed in stamps { stamp.is_older_than(listed) }
       }
     }
 }
 
-// Whether it has the newest places that belong, and has an end just if there are more.
-pub spec fn Part.is_top(self, limit: Int, belongs: fn(Place) -> Bool) -> Bool {
-  has_more = any place: Place { belongs(place) and not @shown.has(place) }
+// Whether it has the newest stamps that belong, and has an end just if there are more.
+pub spec fn ListPart.is_top(self, limit: Int, belongs: fn(Stamp) -> Bool) -> Bool {
+  has_more = any stamp: Stamp { belongs(stamp) and not @shown.has(stamp) }
   are_newest(@shown, limit, belongs) and @end == if has_more { @shown.last() } else { none }
 }
 
@@ -377,26 +377,26 @@ pub spec fn Part.is_top(self, limit: Int, belongs: fn(Place) -> Bool) -> Bool {
 fn newest(
   state: State,
   viewer: Viewer,
-  start: Place?,
+  start: Stamp?,
   count: Size,
   since: Moment?,
   test: pure fn(Note) -> Bool,
-) -> List<Place> {
+) -> List<Stamp> {
   proved require are_all_since(state, viewer.id, since, test)
   claim are_newest(
     result,
     count,
-    place => stands_at(state, viewer.id, place, test) and place.is_within(start, none),
+    stamp => stands_at(state, viewer.id, stamp, test) and stamp.is_within(start, none),
   )
 
-  var found = List<Place>(), reached = copy start
+  var found = List<Stamp>(), reached = copy start
   loop {
     invariant is_newest_first(found)
     invariant if reached is none { start is none and found.is_empty() }
     invariant if reached is some(last) {
-      (start is not some(first) or not first.is_older_than(last)) and every place: Place {
-        found.has(place)
-          == (stands_at(state, viewer.id, place, test) and place.is_within(start, last))
+      (start is not some(first) or not first.is_older_than(last)) and every stamp: Stamp {
+        found.has(stamp)
+          == (stands_at(state, viewer.id, stamp, test) and stamp.is_within(start, last))
       }
     }
 
@@ -405,7 +405,7 @@ fn newest(
     if found.size >= count { return found.first_items(count) }
 
     // No id comes before "", so this is past every note of that moment.
-    reached = Place { time: floor else return found, id: "" }
+    reached = Stamp { time: floor else return found, id: "" }
   }
 }
 
@@ -413,22 +413,22 @@ fn newest(
 fn stretch(
   state: State,
   viewer: Viewer,
-  start: Place?,
+  start: Stamp?,
   earliest: Moment?,
   test: pure fn(Note) -> Bool,
-) -> List<Place> {
+) -> List<Stamp> {
   claim is_newest_first(result)
-  claim every place: Place {
-    result.has(place)
-      == (stands_at(state, viewer.id, place, test)
-        and place.is_within(start, none)
-        and (earliest else place.time) <= place.time)
+  claim every stamp: Stamp {
+    result.has(stamp)
+      == (stands_at(state, viewer.id, stamp, test)
+        and stamp.is_within(start, none)
+        and (earliest else stamp.time) <= stamp.time)
   }
 
-  places_of(state, viewer, ids_between(state, earliest, start?.time), test)
+  stamps_of(state, viewer, ids_between(state, earliest, start?.time), test)
     .filter(
-      place => (start is not some(seen) or place.key() < seen.key())
-        and (earliest else place.time) <= place.time
+      stamp => (start is not some(seen) or stamp.key() < seen.key())
+        and (earliest else stamp.time) <= stamp.time
     )
     .reversed()
 }
@@ -462,27 +462,27 @@ fn ids_between(state: State, earliest: Moment?, latest: Moment?) -> List<Text> {
   walk.keys()
 }
 
-pub fn Place.cursor(self) -> Text { "{@time.micros()}.{@id}" }
+pub fn Stamp.cursor(self) -> Text { "{@time.micros()}.{@id}" }
 
 // Returns none for anything but a cursor, and the list then starts from its top.
-pub fn Place.from_cursor(cursor: Str) -> Place? {
+pub fn Stamp.from_cursor(cursor: Str) -> Stamp? {
   (micros, id) = cursor.cut('.')
-  Place { time: try Moment.checked_from_micros(try micros.to_int()), id: try id }
+  Stamp { time: try Moment.checked_from_micros(try micros.to_int()), id: try id }
 }
 
-pub proof fn cursor_reads_back(place: Place) { claim Place.from_cursor(place.cursor()) == place }
+pub proof fn cursor_reads_back(stamp: Stamp) { claim Stamp.from_cursor(stamp.cursor()) == stamp }
 
 // The lemmas from here on say that the claims above leave only one answer. src/privacy.stet uses
 // them to show that two runs agree.
-pub proof fn same_places(one: [Place], other: [Place]) {
+pub proof fn same_stamps(one: [Stamp], other: [Stamp]) {
   require is_oldest_first(one), is_oldest_first(other)
-  require every place: Place { one.has(place) == other.has(place) }
+  require every stamp: Stamp { one.has(stamp) == other.has(stamp) }
   claim one == other
 
   same_members_sorted(one, other, (a, b) => a.is_older_than(b))
 }
 
-proof fn newest_agree(one: [Place], other: [Place], count: Int, belongs: fn(Place) -> Bool) {
+proof fn newest_agree(one: [Stamp], other: [Stamp], count: Int, belongs: fn(Stamp) -> Bool) {
   require are_newest(one, count, belongs), are_newest(other, count, belongs)
   claim one == other
 
@@ -495,10 +495,10 @@ proof fn newest_agree(one: [Place], other: [Place], count: Int, belongs: fn(Plac
 }
 
 proof fn newest_agree_up_to(
-  one: [Place],
-  other: [Place],
+  one: [Stamp],
+  other: [Stamp],
   count: Int,
-  belongs: fn(Place) -> Bool,
+  belongs: fn(Stamp) -> Bool,
   size: Int,
 ) {
   require are_newest(one, count, belongs), are_newest(other, count, belongs)
@@ -516,7 +516,7 @@ proof fn newest_agree_up_to(
 }
 
 // There's only one first part of a list.
-pub proof fn same_part(one: Part, other: Part, limit: Int, belongs: fn(Place) -> Bool) {
+pub proof fn same_part(one: ListPart, other: ListPart, limit: Int, belongs: fn(Stamp) -> Bool) {
   require one.is_top(limit, belongs), other.is_top(limit, belongs)
   claim one == other
 

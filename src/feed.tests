@@ -21,11 +21,11 @@ test "a list is whole and in order, however many steps it takes and however many
   state = archive(size, per_moment)
   bo = samples.viewer("bo")
 
-  var listed = List<Text>(), start: Place? = none
+  var listed = List<Text>(), start: Stamp? = none
   loop {
     part = newest_first(state, bo, start, limit, none, note => note.text.ends_with(ending))
-    listed.append(part.shown.map(place => place.id))
-    start = Place.from_cursor((part.end else break).cursor())
+    listed.append(part.shown.map(stamp => stamp.id))
+    start = Stamp.from_cursor((part.end else break).cursor())
   }
 
   wanted =

@@ -9,7 +9,7 @@ import ./access { Viewer }
 import ./citations { Citation, has_no_mistake }
 import ./corrections { Corrections }
 import ./discussion
-import ./feed { PageSize, Place }
+import ./feed { PageSize, Stamp }
 import ./library { Library, Passage }
 import ./note { everyone, Former, inside, max_revision, Note, NoteText, Title }
 import ./note_view { NoteView }
@@ -32,33 +32,33 @@ pub fn add_routes(edit router: http.Router<Text>) {
 data Wanted is http.Query { from: Text = "", limit: PageSize = 50 }
 pub data Notes is Json { notes: List<NoteView>, next: Text? }
 
-spec fn Notes.places(self) -> [Place] {
-  @notes.map(note => Place { time: note.posted, id: note.id })
+spec fn Notes.stamps(self) -> [Stamp] {
+  @notes.map(note => Stamp { time: note.posted, id: note.id })
 }
 
 // Where the next part of the list starts, if there is one.
-spec fn Notes.end(self) -> Place? {
-  if @next is none { none } else { @places().last() }
+spec fn Notes.end(self) -> Stamp? {
+  if @next is none { none } else { @stamps().last() }
 }
 
-// Only the last part is short, and `next` is the cursor of the place where this one ended.
+// Only the last part is short, and `next` is the cursor of the stamp where this one ended.
 spec fn Notes.leads_on(self, limit: PageSize) -> Bool {
   @next is none or (@notes.size == limit and @next == @end()?.cursor())
 }
 
 fn list(caller: SignedIn<Text>, request: Request, wanted: Wanted) -> Notes {
-  start = Place.from_cursor(wanted.from)
+  start = Stamp.from_cursor(wanted.from)
   database.read(request, state => all_notes(state, access.viewer_for(caller), start, wanted.limit))
 }
 
-pub fn all_notes(state: State, viewer: Viewer, start: Place?, limit: PageSize) -> Notes {
-  claim every place: Place {
-    result.places().has(place)
-      == (feed.stands_at(state, viewer.id, place, _ => true)
-        and place.is_within(start, result.end()))
+pub fn all_notes(state: State, viewer: Viewer, start: Stamp?, limit: PageSize) -> Notes {
+  claim every stamp: Stamp {
+    result.stamps().has(stamp)
+      == (feed.stands_at(state, viewer.id, stamp, _ => true)
+        and stamp.is_within(start, result.end()))
   }
 
-  claim feed.is_newest_first(result.places())
+  claim feed.is_newest_first(result.stamps())
   claim result.leads_on(limit)
   claim every note in result.notes { note.is_tallied(state, viewer.id) }
 
@@ -84,20 +84,20 @@ pub fn view_of(state: State, viewer: Viewer, id: Str, note: Note) -> NoteView {
 }
 
 fn list_replies(caller: SignedIn<Text>, request: Request, id: Str, wanted: Wanted) -> Notes {
-  start = Place.from_cursor(wanted.from)
+  start = Stamp.from_cursor(wanted.from)
   database.read(
     request,
     state => replies(state, access.viewer_for(caller), id, start, wanted.limit),
   )
 }
 
-pub fn replies(state: State, viewer: Viewer, id: Str, start: Place?, limit: PageSize) -> Notes {
+pub fn replies(state: State, viewer: Viewer, id: Str, start: Stamp?, limit: PageSize) -> Notes {
   claim succeeds == (access.visible(state, viewer.id, id) is not none)
   claim if succeeds {
-    feed.is_oldest_first(result.places()) and every place: Place {
-      result.places().has(place)
-        == (feed.stands_at(state, viewer.id, place, note => note.reply_to == id)
-          and place.is_within_oldest_first(start, result.end()))
+    feed.is_oldest_first(result.stamps()) and every stamp: Stamp {
+      result.stamps().has(stamp)
+        == (feed.stands_at(state, viewer.id, stamp, note => note.reply_to == id)
+          and stamp.is_within_oldest_first(start, result.end()))
     }
   }
 
@@ -116,13 +116,13 @@ pub fn replies(state: State, viewer: Viewer, id: Str, start: Place?, limit: Page
 fn Notes.of(
   tables: Library,
   groups: Groups,
-  part: feed.Part,
+  part: feed.ListPart,
   notes: [Note],
   tallies: [Tally],
 ) -> Notes {
   require notes.size == part.shown.size
-  claim if every at, place in part.shown { place.time == notes[at].posted } {
-    result.places() == part.shown
+  claim if every at, stamp in part.shown { stamp.time == notes[at].posted } {
+    result.stamps() == part.shown
   }
 
   claim result.next == part.end?.cursor()

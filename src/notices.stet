@@ -7,7 +7,7 @@ import json { Json }
 import server/http { Request, Response, SignedIn }
 import server/verbs { Verbs }
 import ./access { Viewer, visible }
-import ./feed { PageSize, Place }
+import ./feed { PageSize, Stamp }
 import ./interests { Interests }
 import ./library { Library, Passage }
 import ./note { History, Note }
@@ -27,7 +27,7 @@ pub data Notices is Json { notices: List<Notice>, next: Text? }
 data Wanted is http.Query { from: Text = "", limit: PageSize = 50 }
 
 fn list(caller: SignedIn<Text>, request: Request, wanted: Wanted) -> Notices {
-  start = Place.from_cursor(wanted.from)
+  start = Stamp.from_cursor(wanted.from)
   database.read(
     request,
     state => notices_for(state, access.viewer_for(caller), start, wanted.limit),
@@ -41,34 +41,34 @@ spec fn answers(state: State, member_id: Text, other: Note) -> Bool {
     and visible(state, member_id, parent)?.author == member_id
 }
 
-spec fn Notice.place(self) -> Place { Place { time: @at, id: @note.id } }
+spec fn Notice.stamp(self) -> Stamp { Stamp { time: @at, id: @note.id } }
 
-spec fn Notices.places(self) -> [Place] { @notices.map(notice => notice.place()) }
+spec fn Notices.stamps(self) -> [Stamp] { @notices.map(notice => notice.stamp()) }
 
 // Where the next part of the list starts, if there is one.
-spec fn Notices.end(self) -> Place? {
-  if @next is none { none } else { @places().last() }
+spec fn Notices.end(self) -> Stamp? {
+  if @next is none { none } else { @stamps().last() }
 }
 
-pub fn notices_for(state: State, viewer: Viewer, start: Place?, limit: PageSize) -> Notices {
-  // Each notice is of someone else's note, and is between the two cursors. A note has one place and
+pub fn notices_for(state: State, viewer: Viewer, start: Stamp?, limit: PageSize) -> Notices {
+  // Each notice is of someone else's note, and is between the two cursors. A note has one stamp and
   // they're in order, so none comes twice, in this part or in another.
-  claim every place in result.places() {
-    visible(state, viewer.id, place.id) is some(other)
+  claim every stamp in result.stamps() {
+    visible(state, viewer.id, stamp.id) is some(other)
       and other.author != viewer.id
-      and Author.of(state, viewer).hears_at(other) == place.time
-      and place.is_within(start, result.end())
+      and Author.of(state, viewer).hears_at(other) == stamp.time
+      and stamp.is_within(start, result.end())
   }
 
-  claim feed.is_newest_first(result.places())
+  claim feed.is_newest_first(result.stamps())
   claim result.next == result.end()?.cursor()
   claim every notice in result.notices { notice.note.is_tallied(state, viewer.id) }
 
   // No reply is missed, and each is dated when it was posted.
-  claim every place: Place {
-    if feed.stands_at(state, viewer.id, place, other => answers(state, viewer.id, other))
-        and place.is_within(start, result.end()) {
-      result.places().has(place)
+  claim every stamp: Stamp {
+    if feed.stands_at(state, viewer.id, stamp, other => answers(state, viewer.id, other))
+        and stamp.is_within(start, result.end()) {
+      result.stamps().has(stamp)
     }
   }
 
@@ -77,7 +77,7 @@ pub fn notices_for(state: State, viewer: Viewer, start: Place?, limit: PageSize)
     if answers(state, viewer.id, other) { author.hears_at(other) == other.posted }
   } by {
     if other.reply_to is some(parent) and visible(state, viewer.id, parent) is some(own) {
-      prove author.notes.has(Place { time: own.posted, id: parent })
+      prove author.notes.has(Stamp { time: own.posted, id: parent })
     }
   }
 
@@ -92,25 +92,26 @@ pub fn heard_of(
   state: State,
   viewer: Viewer,
   author: Author,
-  start: Place?,
+  start: Stamp?,
   limit: PageSize,
-) -> feed.Part {
+) -> feed.ListPart {
   proved require author.is_of(state, viewer.id)
-  claim every place: Place {
-    result.shown.has(place)
-      == (feed.is_dated_at(state, viewer.id, place, other => author.hears_at(other))
-        and place.is_within(start, result.end))
+  claim every stamp: Stamp {
+    result.shown.has(stamp)
+      == (feed.is_dated_at(state, viewer.id, stamp, other => author.hears_at(other))
+        and stamp.is_within(start, result.end))
   }
 
   claim feed.is_newest_first(result.shown)
   claim result.is_top(
     limit,
-    place => feed.is_dated_at(state, viewer.id, place, other => author.hears_at(other))
-      and place.is_within(start, none),
+    stamp => feed.is_dated_at(state, viewer.id, stamp, other => author.hears_at(other))
+      and stamp.is_within(start, none),
   )
   claim result.end is none or (result.shown.size == limit and result.end == result.shown.last())
 
-  since = earliest_possible(state, viewer, author) else return feed.Part { shown: [], end: none }
+  since = earliest_possible(state, viewer, author)
+    else return feed.ListPart { shown: [], end: none }
   feed.newest_by_date(state, viewer, start, limit, since, other => author.hears_at(other))
 }
 
@@ -128,10 +129,10 @@ fn earliest_possible(state: State, viewer: Viewer, author: Author) -> Moment? {
   if author.interests.earliest is some(time) { earliest = min(earliest, time) }
   for done, own in author.notes {
     invariant author.interests.earliest is not some(first) or earliest <= first
-    invariant every place: Place {
+    invariant every stamp: Stamp {
       every earlier in author.notes[..done] {
-        if feed.stands_at(state, viewer.id, place, other => other.reply_to == earlier.id) {
-          earliest <= place.time
+        if feed.stands_at(state, viewer.id, stamp, other => other.reply_to == earlier.id) {
+          earliest <= stamp.time
         }
       }
     }
@@ -149,9 +150,9 @@ fn earliest_possible(state: State, viewer: Viewer, author: Author) -> Moment? {
     }
   } by {
     if visible(state, viewer.id, id) is some(other) {
-      place = Place { time: other.posted, id }
+      stamp = Stamp { time: other.posted, id }
       prove any own in author.notes {
-        feed.stands_at(state, viewer.id, place, note => note.reply_to == own.id)
+        feed.stands_at(state, viewer.id, stamp, note => note.reply_to == own.id)
       }
     }
   }
@@ -164,18 +165,18 @@ fn Author.notices(
   tables: Library,
   groups: Groups,
   seen: Moment?,
-  places: [Place],
+  stamps: [Stamp],
   others: [Note],
   tallies: [Tally],
 ) -> List<Notice> {
-  require others.size == places.size
-  claim result.map(notice => notice.place()) == places
-  claim result.size == places.size and every i, notice in result {
-    notice.note.id == places[i].id and tallies.get(i) == notice.note.tally()
+  require others.size == stamps.size
+  claim result.map(notice => notice.stamp()) == stamps
+  claim result.size == stamps.size and every i, notice in result {
+    notice.note.id == stamps[i].id and tallies.get(i) == notice.note.tally()
   }
 
-  List.filled_by(places.size, i => {
-    (other, Place { time: at, id }) = (others[i], places[i])
+  List.filled_by(stamps.size, i => {
+    (other, Stamp { time: at, id }) = (others[i], stamps[i])
     (reason, your_note, _) = @reason_to_hear_of(other) else panic("it was listed for a reason")
     new = seen is not some(through) or at > through
     Notice { reason, your_note, at, new, note: NoteView.of(tables, groups, id, other, tallies[i]) }
@@ -183,16 +184,16 @@ fn Author.notices(
 }
 
 // `notes` is oldest first, and `interests` numbers them in that order.
-pub type Author { id: Text, notes: List<Place>, note_ids: Set<Text>, interests: Interests }
+pub type Author { id: Text, notes: List<Stamp>, note_ids: Set<Text>, interests: Interests }
 
 spec fn Author.is_of(self, state: State, member_id: Text) -> Bool {
   @id == member_id
     and feed.is_oldest_first(@notes)
-    and (every place: Place {
-      @notes.has(place) == feed.stands_at(state, member_id, place, own => own.author == member_id)
+    and (every stamp: Stamp {
+      @notes.has(stamp) == feed.stands_at(state, member_id, stamp, own => own.author == member_id)
     })
     and every id: Text {
-      @note_ids.has(id) == any place in @notes { place.id == id }
+      @note_ids.has(id) == any stamp in @notes { stamp.id == id }
     }
 }
 
@@ -221,19 +222,19 @@ pub fn Author.of(state: State, viewer: Viewer) -> Author {
   }
 }
 
-fn ids_of(places: [Place]) -> Set<Text> { Set.of(places.map(place => place.id)) }
+fn ids_of(stamps: [Stamp]) -> Set<Text> { Set.of(stamps.map(stamp => stamp.id)) }
 
-spec fn histories_at(state: State, member_id: Text, places: [Place]) -> [History] {
-  places.map(place => {
-    visible(state, member_id, place.id)?.history()
-      else History { posted: place.time, former: [], subject: [] }
+spec fn histories_at(state: State, member_id: Text, stamps: [Stamp]) -> [History] {
+  stamps.map(stamp => {
+    visible(state, member_id, stamp.id)?.history()
+      else History { posted: stamp.time, former: [], subject: [] }
   })
 }
 
-fn history_at(state: State, viewer: Viewer, place: Place) -> History {
-  claim visible(state, viewer.id, place.id)?.history() == result
+fn history_at(state: State, viewer: Viewer, stamp: Stamp) -> History {
+  claim visible(state, viewer.id, stamp.id)?.history() == result
 
-  (access.note(state, viewer, place.id) catch _ { panic("the viewer may see it") }).history()
+  (access.note(state, viewer, stamp.id) catch _ { panic("the viewer may see it") }).history()
 }
 
 // The date of the author's notice of this note, if they have one.
@@ -268,5 +269,5 @@ pub proof fn same_author(one: State, other: State, viewer: Viewer, first: Author
   require first.is_made_from(one), second.is_made_from(other)
   claim identical(first, second)
 
-  feed.same_places(first.notes, second.notes)
+  feed.same_stamps(first.notes, second.notes)
 }

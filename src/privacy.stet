@@ -10,7 +10,7 @@ import time { Date }
 import server/private_rows { Private }
 import ./access { look_alike, Viewer, visible, visible_stub }
 import ./discussion { Distance, handed_down, inherits }
-import ./feed { PageSize, Place }
+import ./feed { PageSize, Stamp }
 import ./library { Passage }
 import ./note { everyone, Note }
 import ./notes
@@ -135,7 +135,7 @@ pub fn list_hides(
   one: State,
   other: State,
   viewer: Viewer,
-  start: Place?,
+  start: Stamp?,
   limit: PageSize,
 ) -> ProofOnly<Bool> fails nothing {
   proved require look_alike(one, other, viewer.id)
@@ -147,7 +147,7 @@ pub fn list_hides(
     part,
     other_part,
     limit,
-    place => feed.stands_at(one, viewer.id, place, _ => true) and place.is_within(start, none),
+    stamp => feed.stands_at(one, viewer.id, stamp, _ => true) and stamp.is_within(start, none),
   )
 
   compare_tallies(one, other, viewer, part.ids())
@@ -162,7 +162,7 @@ pub fn replies_hide(
   other: State,
   viewer: Viewer,
   id: Str,
-  start: Place?,
+  start: Stamp?,
   limit: PageSize,
 ) -> ProofOnly<Bool> fails nothing {
   proved require look_alike(one, other, viewer.id)
@@ -170,7 +170,7 @@ pub fn replies_hide(
 
   all = feed.replies_to(one, viewer, id)
   other_all = feed.replies_to(other, viewer, id)
-  proof feed.same_places(all, other_all)
+  proof feed.same_stamps(all, other_all)
   compare_tallies(one, other, viewer, feed.oldest_first(all, start, limit).ids())
   first = outcome(() => notes.replies(one, viewer, id, start, limit))
   second = outcome(() => notes.replies(other, viewer, id, start, limit))
@@ -225,7 +225,7 @@ pub fn notices_hide(
   one: State,
   other: State,
   viewer: Viewer,
-  start: Place?,
+  start: Stamp?,
   limit: PageSize,
 ) -> ProofOnly<Bool> fails nothing {
   proved require look_alike(one, other, viewer.id)
@@ -240,8 +240,8 @@ pub fn notices_hide(
     part,
     other_part,
     limit,
-    place => feed.is_dated_at(one, viewer.id, place, note => author.hears_at(note))
-      and place.is_within(start, none),
+    stamp => feed.is_dated_at(one, viewer.id, stamp, note => author.hears_at(note))
+      and stamp.is_within(start, none),
   )
 
   opened = part.open(one, viewer)
