@@ -170,35 +170,21 @@ pub fn oldest_first(all: [Stamp], start: Stamp?, limit: PageSize) -> ListPart {
   ListPart.of(all[skipped..], limit)
 }
 
-// Returns a part of the list of notes that pass the test. It doesn't look further back than
-// `since`.
-pub fn newest_first(
-  state: State,
-  viewer: Viewer,
-  start: Stamp?,
-  limit: PageSize,
-  since: Moment?,
-  test: pure fn(Note) -> Bool,
-) -> ListPart {
-  proved require are_all_since(state, viewer.id, since, test)
+// Returns a part of the list of all the notes that the viewer may see.
+pub fn all_notes(state: State, viewer: Viewer, start: Stamp?, limit: PageSize) -> ListPart {
   claim every stamp: Stamp {
     result.shown.has(stamp)
-      == (stands_at(state, viewer.id, stamp, test) and stamp.is_within(start, result.end))
+      == (stands_at(state, viewer.id, stamp, _ => true) and stamp.is_within(start, result.end))
   }
 
   claim is_newest_first(result.shown)
   claim result.end is none or (result.shown.size == limit and result.end == result.shown.last())
-
   claim result.is_top(
     limit,
-    stamp => stands_at(state, viewer.id, stamp, test) and stamp.is_within(start, none),
+    stamp => stands_at(state, viewer.id, stamp, _ => true) and stamp.is_within(start, none),
   )
 
-  ListPart.of(newest(state, viewer, start, limit + 1, since, test), limit)
-}
-
-pub fn all_notes(state: State, viewer: Viewer, start: Stamp?, limit: PageSize) -> ListPart {
-  newest_first(state, viewer, start, limit, none, _ => true)
+  ListPart.of(newest(state, viewer, start, limit + 1, none, _ => true), limit)
 }
 
 // Returns a part of a list that goes by `date`. That has to be when a note was posted, and no
@@ -425,12 +411,12 @@ fn stretch(
         and (earliest else stamp.time) <= stamp.time)
   }
 
-  stamps_of(state, viewer, ids_between(state, earliest, start?.time), test)
-    .filter(
-      stamp => (start is not some(seen) or stamp.key() < seen.key())
-        and (earliest else stamp.time) <= stamp.time
-    )
-    .reversed()
+  // No claim says that the index gives only these times, so each is tested again.
+  found = stamps_of(state, viewer, ids_between(state, earliest, start?.time), note => {
+    (earliest else note.posted) <= note.posted and test(note)
+  })
+
+  past(found, start)
 }
 
 const step_size = 100

@@ -23,7 +23,14 @@ test "a list is whole and in order, however many steps it takes and however many
 
   var listed = List<Text>(), start: Stamp? = none
   loop {
-    part = newest_first(state, bo, start, limit, none, note => note.text.ends_with(ending))
+    part = if ending == "" {
+      all_notes(state, bo, start, limit)
+    } else {
+      newest_by_date(state, bo, start, limit, Moment.epoch(), note => {
+        if note.text.ends_with(ending) { some(note.posted) } else { none }
+      })
+    }
+
     listed.append(part.shown.map(stamp => stamp.id))
     start = Stamp.from_cursor((part.end else break).cursor())
   }
