@@ -4,8 +4,8 @@ import json { Json }
 import server/http { Request, Response, SignedIn, Staff }
 import server/verbs { Verbs }
 import ./corrections { Corrections }
-import ./feed { PageSize }
 import ./library { Library, Link }
+import ./paging { PageSize }
 import ./schedule { PassageList }
 import ./state { database }
 

@@ -9,12 +9,15 @@ import ./access { Viewer }
 import ./citations { Citation, has_no_mistake }
 import ./corrections { Corrections }
 import ./discussion
-import ./feed { PageSize, Stamp }
+import ./feed
 import ./library { Library, Passage }
 import ./note { everyone, Former, inside, max_revision, Note, NoteText, Title }
 import ./note_view { NoteView }
+import ./paging { ListPart, PageSize }
+import ./stamps { Stamp }
 import ./state { database, Groups, State }
 import ./tally { Tally }
+import ./timeline
 import ./treatment
 
 pub fn add_routes(edit router: http.Router<Text>) {
@@ -58,13 +61,13 @@ pub fn all_notes(state: State, viewer: Viewer, start: Stamp?, limit: PageSize) -
         and stamp.is_within(start, result.end()))
   }
 
-  claim feed.is_newest_first(result.stamps())
+  claim stamps.is_newest_first(result.stamps())
   claim result.leads_on(limit)
   claim every note in result.notes { note.is_tallied(state, viewer.id) }
 
-  part = feed.all_notes(state, viewer, start, limit)
+  part = timeline.all_notes(state, viewer, start, limit)
   tallies = tally.of_each(state, viewer, part.ids())
-  Notes.of(state.library, state.groups, part, part.open(state, viewer), tallies)
+  Notes.of(state.library, state.groups, part, feed.open(state, viewer, part), tallies)
 }
 
 fn show(caller: SignedIn<Text>, request: Request, id: Str) -> NoteView {
@@ -94,7 +97,7 @@ fn list_replies(caller: SignedIn<Text>, request: Request, id: Str, wanted: Wante
 pub fn replies(state: State, viewer: Viewer, id: Str, start: Stamp?, limit: PageSize) -> Notes {
   claim succeeds == (access.visible(state, viewer.id, id) is not none)
   claim if succeeds {
-    feed.is_oldest_first(result.stamps()) and every stamp: Stamp {
+    stamps.is_oldest_first(result.stamps()) and every stamp: Stamp {
       result.stamps().has(stamp)
         == (feed.stands_at(state, viewer.id, stamp, note => note.reply_to == id)
           and stamp.is_within_oldest_first(start, result.end()))
@@ -108,15 +111,15 @@ pub fn replies(state: State, viewer: Viewer, id: Str, start: Stamp?, limit: Page
 
   _ = access.note(state, viewer, id)
   all = feed.replies_to(state, viewer, id)
-  part = feed.oldest_first(all, start, limit)
+  part = paging.oldest_first(all, start, limit)
   tallies = tally.of_each(state, viewer, part.ids())
-  Notes.of(state.library, state.groups, part, part.open(state, viewer), tallies)
+  Notes.of(state.library, state.groups, part, feed.open(state, viewer, part), tallies)
 }
 
 fn Notes.of(
   tables: Library,
   groups: Groups,
-  part: feed.ListPart,
+  part: ListPart,
   notes: [Note],
   tallies: [Tally],
 ) -> Notes {

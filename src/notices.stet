@@ -7,11 +7,15 @@ import json { Json }
 import server/http { Request, Response, SignedIn }
 import server/verbs { Verbs }
 import ./access { Viewer, visible }
-import ./feed { PageSize, Stamp }
+import ./dated_feed
+import ./feed
 import ./interests { Interests }
 import ./library { Library, Passage }
+import ./list_lemmas
 import ./note { History, Note }
 import ./note_view { NoteView }
+import ./paging { ListPart, PageSize }
+import ./stamps { Stamp }
 import ./state { database, Groups, State }
 import ./tally { Tally }
 
@@ -60,7 +64,7 @@ pub fn notices_for(state: State, viewer: Viewer, start: Stamp?, limit: PageSize)
       and stamp.is_within(start, result.end())
   }
 
-  claim feed.is_newest_first(result.stamps())
+  claim stamps.is_newest_first(result.stamps())
   claim result.next == result.end()?.cursor()
   claim every notice in result.notices { notice.note.is_tallied(state, viewer.id) }
 
@@ -83,7 +87,7 @@ pub fn notices_for(state: State, viewer: Viewer, start: Stamp?, limit: PageSize)
 
   part = heard_of(state, viewer, author, start, limit)
   seen = state.notices_seen.get(viewer.id)
-  (others, tallies) = (part.open(state, viewer), tally.of_each(state, viewer, part.ids()))
+  (others, tallies) = (feed.open(state, viewer, part), tally.of_each(state, viewer, part.ids()))
   notices = author.notices(state.library, state.groups, seen, part.shown, others, tallies)
   Notices { notices, next: part.end.map(last => last.cursor()) }
 }
@@ -94,7 +98,7 @@ pub fn heard_of(
   author: Author,
   start: Stamp?,
   limit: PageSize,
-) -> feed.ListPart {
+) -> ListPart {
   proved require author.is_of(state, viewer.id)
   claim every stamp: Stamp {
     result.shown.has(stamp)
@@ -102,7 +106,7 @@ pub fn heard_of(
         and stamp.is_within(start, result.end))
   }
 
-  claim feed.is_newest_first(result.shown)
+  claim stamps.is_newest_first(result.shown)
   claim result.is_top(
     limit,
     stamp => feed.is_dated_at(state, viewer.id, stamp, other => author.hears_at(other))
@@ -110,9 +114,8 @@ pub fn heard_of(
   )
   claim result.end is none or (result.shown.size == limit and result.end == result.shown.last())
 
-  since = earliest_possible(state, viewer, author)
-    else return feed.ListPart { shown: [], end: none }
-  feed.newest_by_date(state, viewer, start, limit, since, other => author.hears_at(other))
+  since = earliest_possible(state, viewer, author) else return ListPart { shown: [], end: none }
+  dated_feed.newest_by_date(state, viewer, start, limit, since, other => author.hears_at(other))
 }
 
 // No notice of a note that has kept its subject is older than this. If the clock was set back, a
@@ -188,7 +191,7 @@ pub type Author { id: Text, notes: List<Stamp>, note_ids: Set<Text>, interests: 
 
 spec fn Author.is_of(self, state: State, member_id: Text) -> Bool {
   @id == member_id
-    and feed.is_oldest_first(@notes)
+    and stamps.is_oldest_first(@notes)
     and (every stamp: Stamp {
       @notes.has(stamp) == feed.stands_at(state, member_id, stamp, own => own.author == member_id)
     })
@@ -269,5 +272,5 @@ pub proof fn same_author(one: State, other: State, viewer: Viewer, first: Author
   require first.is_made_from(one), second.is_made_from(other)
   claim identical(first, second)
 
-  feed.same_stamps(first.notes, second.notes)
+  list_lemmas.same_stamps(first.notes, second.notes)
 }

@@ -10,10 +10,10 @@ import server/verbs { Verbs }
 import ./access { Viewer }
 import ./cover { Cover, overlap_of }
 import ./discussion
-import ./feed { PageSize }
 import ./library { Library, Passage }
 import ./note { Note }
 import ./note_view { GroupLabel, NoteView }
+import ./paging { PageSize }
 import ./ranking { Rank }
 import ./schedule
 import ./state { database, Groups, Reading, State }

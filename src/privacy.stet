@@ -10,15 +10,19 @@ import time { Date }
 import server/private_rows { Private }
 import ./access { look_alike, Viewer, visible, visible_stub }
 import ./discussion { Distance, handed_down, inherits }
-import ./feed { PageSize, Stamp }
+import ./feed
 import ./library { Passage }
+import ./list_lemmas
 import ./note { everyone, Note }
 import ./notes
 import ./notices
 import ./page
+import ./paging { PageSize }
 import ./ranking { Rank }
+import ./stamps { Stamp }
 import ./state { State }
 import ./tally { Tally }
+import ./timeline
 
 type Outcome<T> = replied(T) | refused(error.Error)
 
@@ -141,9 +145,9 @@ pub fn list_hides(
   proved require look_alike(one, other, viewer.id)
   claim result
 
-  part = feed.all_notes(one, viewer, start, limit)
-  other_part = feed.all_notes(other, viewer, start, limit)
-  proof feed.same_part(
+  part = timeline.all_notes(one, viewer, start, limit)
+  other_part = timeline.all_notes(other, viewer, start, limit)
+  proof list_lemmas.same_part(
     part,
     other_part,
     limit,
@@ -170,8 +174,8 @@ pub fn replies_hide(
 
   all = feed.replies_to(one, viewer, id)
   other_all = feed.replies_to(other, viewer, id)
-  proof feed.same_stamps(all, other_all)
-  compare_tallies(one, other, viewer, feed.oldest_first(all, start, limit).ids())
+  proof list_lemmas.same_stamps(all, other_all)
+  compare_tallies(one, other, viewer, paging.oldest_first(all, start, limit).ids())
   first = outcome(() => notes.replies(one, viewer, id, start, limit))
   second = outcome(() => notes.replies(other, viewer, id, start, limit))
   proof_only(identical(first, second))
@@ -236,7 +240,7 @@ pub fn notices_hide(
   proof notices.same_author(one, other, viewer, author, other_author)
   part = notices.heard_of(one, viewer, author, start, limit)
   other_part = notices.heard_of(other, viewer, other_author, start, limit)
-  proof feed.same_part(
+  proof list_lemmas.same_part(
     part,
     other_part,
     limit,
@@ -244,8 +248,8 @@ pub fn notices_hide(
       and stamp.is_within(start, none),
   )
 
-  opened = part.open(one, viewer)
-  other_opened = part.open(other, viewer)
+  opened = feed.open(one, viewer, part)
+  other_opened = feed.open(other, viewer, part)
   prove opened == other_opened
   compare_tallies(one, other, viewer, part.ids())
   first = notices.notices_for(one, viewer, start, limit)

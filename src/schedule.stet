@@ -6,8 +6,8 @@ import server/http { Request, Response, SignedIn, Staff }
 import server/verbs { Verbs }
 import ./access
 import ./corrections { Corrections }
-import ./feed { PageSize }
 import ./library { Library }
+import ./paging { PageSize }
 import ./state { database, Reading }
 import ./week
 

@@ -1,4 +1,5 @@
 import server/private_rows { Private }
+import ./dated_feed
 import ./note { everyone }
 import ./samples { plain_note }
 
@@ -26,7 +27,7 @@ test "a list is whole and in order, however many steps it takes and however many
     part = if ending == "" {
       all_notes(state, bo, start, limit)
     } else {
-      newest_by_date(state, bo, start, limit, Moment.epoch(), note => {
+      dated_feed.newest_by_date(state, bo, start, limit, Moment.epoch(), note => {
         if note.text.ends_with(ending) { some(note.posted) } else { none }
       })
     }
