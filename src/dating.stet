@@ -1,7 +1,8 @@
 // Says when each verse or section of a note's subject last came into it.
 //
 // That's worked out from the note's former subjects by today's tables, so the rabbi's corrections
-// apply to it as they do to any citation.
+// apply to it as they do to any citation. The top of src/interests.stet says how it leads to a
+// notice.
 import ./library { Library, Passage, Volume }
 import ./note { History }
 import ./verse_set { VerseSet }

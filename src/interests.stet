@@ -1,4 +1,20 @@
 // The passages that one author has written about, and which of their notes came first on each.
+//
+// This is how src/notices.stet finds that someone has taken up the author's passage:
+// 1. A `Collector` goes through the author's notes, and puts a `Mark` on each run of verses in
+//    their subjects, saying when it arrived and by which note. For a note that has had another
+//    subject, a `Dater` (src/dating.stet) works out those dates. Any other note's is when it was
+//    posted.
+// 2. A `Shelf` keeps the marks by volume. Each volume's are also in a `Marks` (src/marks.stet),
+//    which quickly finds the earliest one on a passage.
+// 3. `Interests` is the finished shelves. For someone else's note, `taken_up_by` looks for a mark
+//    on its subject that's no later than that note's own date for it. If there's one, that's a
+//    notice.
+//
+// Links are followed in two places, for speed. A revised note's verses may each have their own
+// date, so the Dater has to follow the links from each subject that it has had. Doing that for
+// every note would be slow. So here they're followed just once, from the whole shelf and in both
+// directions, and a note that has kept its subject is then looked up as it's cited.
 import ./dating { Dated, Dater }
 import ./library { Library, Passage, Volume }
 import ./marks { Arrival, Mark, Marks }
@@ -6,15 +22,19 @@ import ./note { History, Note }
 import ./verse_set { VerseSet }
 import ./verses { Chapters }
 
-// `own` has the verses and sections in the author's subjects, and `explaining` has the sections
-// that are linked to any of those verses. `unplaced` waits for `with_links`.
+// `own` has the verses and sections in the author's subjects, and the verses that those explain.
+// `explaining` has the sections that are linked to any of its verses.
 pub type Interests {
   dater: Dater,
-  own: Shelf = Shelf {},
-  explaining: Shelf = Shelf {},
-  unplaced: List<(Arrival, Dated)> = [],
-  pub readonly earliest: Moment? = none,  // no mark is older
+  own: Shelf,
+  explaining: Shelf,
+  pub readonly earliest: Moment?,  // no mark is older
 }
+
+// The author's notes so far. Those that have kept their subjects come in order of their dates, and
+// go straight on `own`. The verses of the rest wait in `revised`, until they can all be put in
+// order.
+type Collector { dater: Dater, own: Shelf = Shelf {}, revised: List<(Arrival, Dated)> = [] }
 
 type Shelf { volumes: Map<Volume, Marked> = Map() }
 
@@ -39,69 +59,76 @@ pub fn Interests.of(
     interests_in(tables, range_list(0, count).map(number => history_of(number))),
   )
 
-  var interests = Interests.empty(tables)
+  var collector = Collector(tables)
   for number in 0..count {
     invariant identical(
-      interests,
-      cited_in(tables, range_list(0, number).map(at => history_of(at))),
+      collector,
+      collected(tables, range_list(0, number).map(at => history_of(at))),
     )
 
-    interests = interests.with_subject(tables, number, history_of(number))
+    collector = collector.with_note(tables, number, history_of(number))
   }
 
-  interests.with_links(tables)
+  collector.finish(tables)
 }
-
-fn Interests.empty(tables: Library) -> Interests { Interests { dater: Dater.of(tables) } }
 
 // The same steps, on a list of the subjects. That's too large for the code to hold, but it lets
 // src/privacy.stet compare two runs. It doesn't say that the steps are right.
 pub spec fn interests_in(tables: Library, subjects: [History]) -> Interests {
-  cited_in(tables, subjects).with_links(tables)
+  collected(tables, subjects).finish(tables)
 }
 
-spec fn cited_in(tables: Library, subjects: [History]) -> Interests {
-  last = subjects.last() else return Interests.empty(tables)
-  number = Size.of(subjects.size - 1) else return Interests.empty(tables)
-  cited_in(tables, subjects[..number]).with_subject(tables, number, last)
+spec fn collected(tables: Library, subjects: [History]) -> Collector {
+  last = subjects.last() else return Collector(tables)
+  number = Size.of(subjects.size - 1) else return Collector(tables)
+  collected(tables, subjects[..number]).with_note(tables, number, last)
 }
 
-fn Interests.with_subject(take self, tables: Library, number: Size, history: History) -> Interests {
-  if not history.former.is_empty() {
+fn Collector.new(tables: Library) -> Collector { Collector { dater: Dater.of(tables) } }
+
+// It returns the collector, and doesn't edit it, so that `collected` can call it too.
+fn Collector.with_note(take self, tables: Library, number: Size, history: History) -> Collector {
+  if history.former.is_empty() {
+    @own.add_subject(tables, Arrival { since: history.posted, number }, history.subject)
+  } else {
     for dated in @dater.dates_in(history) {
-      @unplaced.push((Arrival { since: dated.since, number }, dated))
-    }
-
-    return self
-  }
-
-  arrival = Arrival { since: history.posted, number }
-  for passage in history.subject {
-    @own.add_cited(tables, arrival, passage)
-    if passage.commentator is not none {
-      @own.add_cited(tables, arrival, Passage { ..passage, commentator: none })
+      @revised.push((Arrival { since: dated.since, number }, dated))
     }
   }
 
   self
 }
 
-fn Interests.with_links(take self, tables: Library) -> Interests {
-  @own.add_dated(tables, replace(edit @unplaced, []))
-  @own.put_in_order()
-  @earliest = @own.volumes.filter_map((_, marked) => marked.marks.first()?.arrival.since).min()
-  @own.add_linked(tables, @own.verses_explained(tables))
-  @explaining.add_linked(tables, @own.sections_explaining(tables))
-  self
+fn Collector.finish(take self, tables: Library) -> Interests {
+  var own = take @own, explaining = Shelf {}
+  own.add_revised(tables, take @revised)
+  own.put_in_order()
+  earliest = own.volumes.filter_map((_, marked) => marked.marks.first()?.arrival.since).min()
+
+  own.add_linked(tables, own.verses_explained(tables))
+  explaining.add_linked(tables, own.sections_explaining(tables))
+  Interests { dater: take @dater, own, explaining, earliest }
+}
+
+// Adds the volume if it isn't on the shelf yet.
+fn Shelf.marked(edit self, tables: Library, volume: Volume) -> edit Marked {
+  @volumes.get_or_insert_by(volume, () => Marked { chapters: tables.chapters(volume.work) })
+}
+
+// A note on a commentator is also about the verses that he's commenting on.
+fn Shelf.add_subject(edit self, tables: Library, arrival: Arrival, subject: [Passage]) {
+  for passage in subject {
+    @add_cited(tables, arrival, passage)
+    if passage.commentator is not none {
+      @add_cited(tables, arrival, Passage { ..passage, commentator: none })
+    }
+  }
 }
 
 // A passage that earlier notes cover can never come first. Leaving it out keeps these marks no more
 // than the volume's verses, however much the author has written.
 fn Shelf.add_cited(edit self, tables: Library, arrival: Arrival, passage: Passage) {
-  edit marked = @volumes.get_or_insert_by(passage.volume(), () => Marked {
-    chapters: tables.chapters(passage.work),
-  })
-
+  edit marked = @marked(tables, passage.volume())
   span = passage.range.span(marked.chapters)
   if marked.cited.count_in(span) == span.size() { return }
   marked.marks.push(Mark { arrival, span })
@@ -110,7 +137,7 @@ fn Shelf.add_cited(edit self, tables: Library, arrival: Arrival, passage: Passag
 
 // The same for notes whose subjects have changed. Their verses didn't arrive in the order that the
 // notes were posted, so they're compared only with each other.
-fn Shelf.add_dated(edit self, tables: Library, take all: List<(Arrival, Dated)>) {
+fn Shelf.add_revised(edit self, tables: Library, take all: List<(Arrival, Dated)>) {
   all.sort_by(((arrival, _)) => arrival)
   var covered = Map<Volume, VerseSet>()
   for (arrival, Dated { volume, verses, .. }) in all {
@@ -118,9 +145,7 @@ fn Shelf.add_dated(edit self, tables: Library, take all: List<(Arrival, Dated)>)
     fresh = verses.without(earlier)
     if fresh.is_empty() { continue }
     earlier.add_all(fresh)
-    edit marked =
-      @volumes.get_or_insert_by(volume, () => Marked { chapters: tables.chapters(volume.work) })
-
+    edit marked = @marked(tables, volume)
     for span in fresh.spans { marked.marks.push(Mark { arrival, span }) }
   }
 }
@@ -128,10 +153,7 @@ fn Shelf.add_dated(edit self, tables: Library, take all: List<(Arrival, Dated)>)
 fn Shelf.add_linked(edit self, tables: Library, linked: [(Arrival, Passage)]) {
   if linked.is_empty() { return }
   for (arrival, passage) in linked {
-    edit marked = @volumes.get_or_insert_by(passage.volume(), () => Marked {
-      chapters: tables.chapters(passage.work),
-    })
-
+    edit marked = @marked(tables, passage.volume())
     marked.marks.push(Mark { arrival, span: passage.range.span(marked.chapters) })
   }
 
