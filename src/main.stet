@@ -23,6 +23,7 @@ import ./page
 import ./privacy
 import ./schedule
 import ./state { database, rabbi_role }
+import ./writing
 
 // Apart from the store's own rules, nothing can look inside a note except through
 // `access.read_note`, whose claim says who may. That doesn't hide ids, counts or indexes.
@@ -53,6 +54,7 @@ fn add_routes(edit router: http.Router<Text>) {
   groups.add_routes(edit router)
   schedule.add_routes(edit router)
   notes.add_routes(edit router)
+  writing.add_routes(edit router)
   page.add_routes(edit router)
   notices.add_routes(edit router)
   router.health("/healthz", () => true)

@@ -1,7 +1,6 @@
 import tasks
 import server/scenarios { TestClient, becomes_true, kill, start }
 import ./scenes { Draft, add_group, post, rabbi_with_books, sign_up, with_server }
-import ./samples
 
 test "a note shows how its citations were read, and survives a crash" with scenarios {
   with_server(() => {
@@ -206,20 +205,4 @@ test "notes come newest first and replies oldest first, in parts that pass over 
     expect parts(ann, "/notes/{first}/replies") == [[ids[0], ids[1]], [ids[2], ids[3]], [ids[4]]]
     expect rabbi.get("/notes?from=junk").body == rabbi.get("/notes").body
   })
-}
-
-test "a note that was misread keeps its citation until it's revised, even to the same words" {
-  text = "Rashi on *Genesis* 1:1"
-  var state = State { library: samples.tanakh() }
-  (ann, now) = (samples.viewer("ann"), Moment.epoch())
-  plain = NewNote { title: none, text: "Genesis 1:1", group: none, reply_to: none }
-  :accepted(audience, misread) = review(state, ann, "Ann", now, plain) else panic("it's good")
-  state.notes.put("a", Private(audience, Note { ..misread, text }))
-  expect one_note(state, ann, "a").subject == ["Genesis 1:1"]
-
-  verdict = review_revision(state, ann, "a", now, Rewording { title: none, text, revision: 1 })
-  :accepted(_, revised) = verdict else panic("it's good")
-  shown = view_of(state, ann, "a", revised)
-  expect shown.citations.map(it => it.reference) == ["Rashi on Genesis 1:1"]
-  expect shown.subject == ["Rashi on Genesis 1:1"]
 }

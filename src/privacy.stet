@@ -23,6 +23,7 @@ import ./stamps { Stamp }
 import ./state { State }
 import ./tally { Tally }
 import ./timeline
+import ./writing
 
 type Outcome<T> = replied(T) | refused(error.Error)
 
@@ -264,17 +265,17 @@ pub fn posting_hides(
   writer: Viewer,
   name: Str,
   now: Moment,
-  new: notes.NewNote,
+  new: writing.NewNote,
 ) -> ProofOnly<Bool> fails nothing {
   proved require look_alike(one, other, writer.id)
   claim result
 
-  placed = outcome(() => notes.placement(one, writer, new))
-  other_placed = outcome(() => notes.placement(other, writer, new))
+  placed = outcome(() => writing.placement(one, writer, new))
+  other_placed = outcome(() => writing.placement(other, writer, new))
   prove identical(placed, other_placed)
 
-  first = outcome(() => notes.review(one, writer, name, now, new))
-  second = outcome(() => notes.review(other, writer, name, now, new))
+  first = outcome(() => writing.review(one, writer, name, now, new))
+  second = outcome(() => writing.review(other, writer, name, now, new))
   proof_only(identical(first, second))
 }
 
@@ -285,13 +286,13 @@ pub fn revising_hides(
   writer: Viewer,
   id: Str,
   now: Moment,
-  new: notes.Rewording,
+  new: writing.Rewording,
 ) -> ProofOnly<Bool> fails nothing {
   proved require look_alike(one, other, writer.id)
   claim result
 
-  first = outcome(() => notes.review_revision(one, writer, id, now, new))
-  second = outcome(() => notes.review_revision(other, writer, id, now, new))
+  first = outcome(() => writing.review_revision(one, writer, id, now, new))
+  second = outcome(() => writing.review_revision(other, writer, id, now, new))
   proof_only(identical(first, second))
 }
 
