@@ -25,6 +25,7 @@ pub fn Corrections.citations_in(
   text: Str,
 ) -> List<Citation> {
   claim @found.size > old @found.size or citations.has_no_mistake(tables, text)
+  claim @found.size == old @found.size or not citations.has_no_mistake(tables, text)
 
   scan = citations.scan(tables, text)
   for problem in scan.problems { @add(field, problem) }

@@ -6,14 +6,12 @@ import server/http { Created, Reply, Request, Response, SignedIn }
 import server/private_rows { Private }
 import server/verbs { Verbs }
 import ./access { Viewer }
-import ./citations { Citation, has_no_mistake }
-import ./corrections { Corrections }
 import ./discussion
-import ./library { Library, Passage }
+import ./library { Library }
 import ./note { everyone, Former, inside, max_revision, Note, NoteText, Title }
 import ./notes { view_of }
 import ./state { database, State }
-import ./treatment
+import ./wording { has_mistake, is_within_limit }
 
 pub fn add_routes(edit router: http.Router<Text>) {
   router.with(http.Options { cpu: 1s }, group => {
@@ -24,7 +22,6 @@ pub fn add_routes(edit router: http.Router<Text>) {
   router.write("DELETE /notes/:id", delete)
 }
 
-const max_citations = 200
 const max_inherited = 500
 
 pub data NewNote is Json { title: Title?, text: NoteText, group: Text?, reply_to: Text? }
@@ -47,6 +44,16 @@ fn create(caller: SignedIn<Text>, request: Request, new: NewNote) -> Response {
 
 pub type Verdict = accepted(audience: Text, note: Note) | returned(Response)
 
+// What posting and revising both claim. The words come back for correction just if they have a
+// mistake, and otherwise they're saved as they were read.
+spec fn Verdict.is_true_to(self, tables: Library, title: Title?, text: NoteText) -> Bool {
+  match self {
+    :returned(refusal) => has_mistake(tables, title, text) and refusal.status == 422
+    :accepted(_, note) =>
+      not has_mistake(tables, title, text) and wording.has_words(note, tables, title, text)
+  }
+}
+
 // Decides whether a new note is saved, and as what.
 pub fn review(
   state: State,
@@ -55,32 +62,23 @@ pub fn review(
   now: Moment,
   new: NewNote,
 ) -> Verdict {
-  spec title_scan = citations.scan(state.library, new.title else "")
-  spec text_scan = citations.scan(state.library, new.text)
-  spec has_mistake = not title_scan.problems.is_empty() or not text_scan.problems.is_empty()
+  spec is_mistaken = has_mistake(state.library, new.title, new.text)
+  spec is_short = is_within_limit(state.library, new.title, new.text)
 
-  // It comes back for correction just if the reader finds a mistake in its title or its text.
-  claim (succeeds and result is :returned(_)) == has_mistake
-  claim if succeeds and result is :returned(refusal) { refusal.status == 422 }
+  claim if succeeds { result.is_true_to(state.library, new.title, new.text) }
 
-  // What's saved is what was sent, with all that it cites, and all of that is in the tables.
+  // A correction comes ahead of any other refusal.
+  claim if is_mistaken { succeeds }
+
   claim if succeeds and result is :accepted(_, note) {
-    (note.author, note.title, note.text, note.reply_to)
-        == (writer.id, new.title, new.text, new.reply_to)
-      and note.citations == title_scan.citations + text_scan.citations
-      and note.subject == treatment.subject_of(title_scan.citations, text_scan.citations)
-      and citations.are_possible(state.library, note.citations)
-  }
-
-  claim if succeeds and result is :accepted(_, _) {
-    has_no_mistake(state.library, new.title else "") and has_no_mistake(state.library, new.text)
+    (note.author, note.reply_to) == (writer.id, new.reply_to)
   }
 
   // A reply is refused for its width just if the notes above it are now about over 500 passages.
   claim if new.reply_to is some(id)
       and new.group is none
       and state.notes.row(id)?.owner == everyone {
-    if not has_mistake and title_scan.citations.size + text_scan.citations.size <= 200 {
+    if not is_mistaken and is_short {
       fails == discussion.passes_on_over(state, writer.id, id, 500)
     }
   }
@@ -102,11 +100,11 @@ pub fn review(
   claim if (new.group is not some(id)
         or (state.groups.row(id) is not none and state.seats.row((id, writer.id)) is not none))
       and new.reply_to is none
-      and title_scan.citations.size + text_scan.citations.size <= 200 {
+      and is_short {
     succeeds
   }
 
-  match cited_in(state.library, new.title, new.text) {
+  match wording.read(state.library, new.title, new.text) {
     :mistaken(refusal) => :returned(refusal)
     :good(cited, subject) => {
       Placement { group, audience } = placement(state, writer, new)
@@ -123,22 +121,6 @@ pub fn review(
       })
     }
   }
-}
-
-type Cited = good(List<Citation>, subject: List<Passage>) | mistaken(Response)
-
-fn cited_in(tables: Library, title: Title?, text: NoteText) -> Cited {
-  var corrections = Corrections()
-  in_title = corrections.citations_in(tables, "title", title else "")
-  in_text = corrections.citations_in(tables, "text", text)
-  if corrections.refusal() is some(refusal) { return :mistaken(refusal) }
-  error.check(
-    in_title.size + in_text.size <= max_citations,
-    "A note has at most 200 citations.",
-    code: "too_many_citations",
-  )
-
-  :good(in_title + in_text, treatment.subject_of(in_title, in_text))
 }
 
 // All that a new note takes from the notes and groups that are there already.
@@ -181,9 +163,8 @@ pub fn review_revision(
   now: Moment,
   new: Rewording,
 ) -> Verdict {
-  spec title_scan = citations.scan(state.library, new.title else "")
-  spec text_scan = citations.scan(state.library, new.text)
-  spec has_mistake = not title_scan.problems.is_empty() or not text_scan.problems.is_empty()
+  spec is_mistaken = has_mistake(state.library, new.title, new.text)
+  spec is_short = is_within_limit(state.library, new.title, new.text)
   spec present = access.visible(state, writer.id, id)
   spec may_revise = present is some(own)
     and own.author == writer.id
@@ -191,19 +172,10 @@ pub fn review_revision(
     and own.revision == new.revision
     and own.revision < 100
 
-  // Nothing else refuses it, and so no note above or below it does.
-  claim succeeds
-    == (may_revise and (has_mistake or title_scan.citations.size + text_scan.citations.size <= 200))
-  claim if succeeds { (result is :returned(_)) == has_mistake }
-  claim if succeeds and result is :returned(refusal) { refusal.status == 422 }
+  claim if succeeds { result.is_true_to(state.library, new.title, new.text) }
 
-  // It's read as a new note would be.
-  claim if succeeds and result is :accepted(_, note) {
-    (note.title, note.text) == (new.title, new.text)
-      and note.citations == title_scan.citations + text_scan.citations
-      and note.subject == treatment.subject_of(title_scan.citations, text_scan.citations)
-      and citations.are_possible(state.library, note.citations)
-  }
+  // Nothing else refuses it, and so no note above or below it does.
+  claim succeeds == (may_revise and (is_mistaken or is_short))
 
   // It's counted, and nothing else about it changes.
   claim if succeeds and result is :accepted(audience, note) {
@@ -219,10 +191,6 @@ pub fn review_revision(
       and note.posted == before.posted
       and note.reply_to == before.reply_to
       and note.inherited == before.inherited
-  }
-
-  claim if succeeds and result is :accepted(_, _) {
-    has_no_mistake(state.library, new.title else "") and has_no_mistake(state.library, new.text)
   }
 
   // The subject that it replaces is kept, with the time. If that's the same, no date changes.
@@ -244,7 +212,7 @@ pub fn review_revision(
     fail error.conflict("A note has at most 100 revisions.", code: "too_many_revisions")
   }
 
-  match cited_in(state.library, new.title, new.text) {
+  match wording.read(state.library, new.title, new.text) {
     :mistaken(refusal) => :returned(refusal)
     :good(cited, subject) => :accepted(error.found(state.notes.get(id)).owner, Note {
       ..earlier,
