@@ -160,76 +160,19 @@ pub State is saved_state.Stored {
     State {
       library: Library { works: _, links: _ },
       invitations: _,
-      groups,
-      seats,
+      groups: _,
+      seats: _,
       readings: _,
-      notes,
+      notes: _,
       stubs: _,
       notices_seen: _,
     } = after
 
     keep_rabbis_rules(before, after, edit tx)
+    keep_groups_private(before, after, edit tx)
     keep_members_rules(before, after, edit tx)
+    keep_citations_possible(before, after, edit tx)
     keep_discussions_whole(before, after, edit tx)
-
-    groups_are_fixed = groups.all_old_rows(before.groups, _ => false)
-    kept_groups = tx.keeps_rule("a group stays private or open", groups_are_fixed)
-    proved require kept_groups
-
-    admitted_from_inside = seats.all_changes(before.seats, ((group_id, _), _, new) => {
-      new is none
-        or before.groups.get(group_id)?.is_private != true
-        or before.is_in_group(group_id, tx.user_id)
-    })
-
-    kept_admissions =
-      tx.keeps_rule("only a private group's members add to it", admitted_from_inside)
-    proved require kept_admissions
-
-    has_right_audience = notes.all_changes(before.notes, (_, earlier, new) => {
-      stored = new else return true
-      if earlier is some(was) { return has_same_place(was, stored) }
-      group_id = look_inside(stored).group else return stored.owner == everyone
-      group = groups.get(group_id) else return false
-      stored.owner == if group.is_private { group_id } else { everyone }
-    })
-
-    kept_audience =
-      tx.keeps_rule("a note for a private group is for that group alone", has_right_audience)
-    proved require kept_audience
-
-    replies_stay_inside = notes.all_changes(before.notes, (_, earlier, new) => {
-      stored = new else return true
-      if earlier is some(was) { return has_same_place(was, stored) }
-      parent_id = look_inside(stored).reply_to else return true
-      parent = before.notes.get(parent_id) else return false
-      parent.owner == everyone or parent.owner == stored.owner
-    })
-
-    kept_replies =
-      tx.keeps_rule("a reply to a private note stays in its group", replies_stay_inside)
-    proved require kept_replies
-
-    citations_are_possible = notes.all_changes(before.notes, (_, _, new) => {
-      look_inside(new else return true).citations
-        .all(citation => is_in(after.library, citation.passage))
-    })
-
-    kept_citations =
-      tx.keeps_rule("a new or revised note's citations are in the tables", citations_are_possible)
-    proved require kept_citations
-
-    // Reading the note again would double the cost of a write, so this one is only proved.
-    if not tx.skips_proof {
-      proved require every id: Text {
-        if notes.row(id) is some(stored)
-            and before.notes.row(id) != stored
-            and inside(stored) is some(new) {
-          has_no_mistake(before.library, new.title else "")
-            and has_no_mistake(before.library, new.text)
-        }
-      }
-    }
   }
 }
 
@@ -264,6 +207,53 @@ fn keep_rabbis_rules(before: State, after: State, edit tx: Tx) {
   proved require kept_additions
 }
 
+fn keep_groups_private(before: State, after: State, edit tx: Tx) {
+  State { groups, seats, notes, .. } = after
+
+  groups_are_fixed = groups.all_old_rows(before.groups, _ => false)
+  kept_groups = tx.keeps_rule("a group stays private or open", groups_are_fixed)
+  proved require kept_groups
+
+  admitted_from_inside = seats.all_changes(before.seats, ((group_id, _), _, new) => {
+    new is none
+      or before.groups.get(group_id)?.is_private != true
+      or before.is_in_group(group_id, tx.user_id)
+  })
+
+  kept_admissions = tx.keeps_rule("only a private group's members add to it", admitted_from_inside)
+  proved require kept_admissions
+
+  written_from_inside = notes.all_changes(before.notes, (_, _, new) => {
+    look_inside(new else return true).group is not some(id) or before.is_in_group(id, tx.user_id)
+  })
+
+  kept_writers = tx.keeps_rule("only a group's members write for it", written_from_inside)
+  proved require kept_writers
+
+  has_right_audience = notes.all_changes(before.notes, (_, earlier, new) => {
+    stored = new else return true
+    if earlier is some(was) { return has_same_place(was, stored) }
+    group_id = look_inside(stored).group else return stored.owner == everyone
+    group = groups.get(group_id) else return false
+    stored.owner == if group.is_private { group_id } else { everyone }
+  })
+
+  kept_audience =
+    tx.keeps_rule("a note for a private group is for that group alone", has_right_audience)
+  proved require kept_audience
+
+  replies_stay_inside = notes.all_changes(before.notes, (_, earlier, new) => {
+    stored = new else return true
+    if earlier is some(was) { return has_same_place(was, stored) }
+    parent_id = look_inside(stored).reply_to else return true
+    parent = before.notes.get(parent_id) else return false
+    parent.owner == everyone or parent.owner == stored.owner
+  })
+
+  kept_replies = tx.keeps_rule("a reply to a private note stays in its group", replies_stay_inside)
+  proved require kept_replies
+}
+
 fn keep_members_rules(before: State, after: State, edit tx: Tx) {
   State { notes, notices_seen, .. } = after
 
@@ -290,13 +280,6 @@ fn keep_members_rules(before: State, after: State, edit tx: Tx) {
   )
   proved require kept_identity
 
-  written_from_inside = notes.all_changes(before.notes, (_, _, new) => {
-    look_inside(new else return true).group is not some(id) or before.is_in_group(id, tx.user_id)
-  })
-
-  kept_writers = tx.keeps_rule("only a group's members write for it", written_from_inside)
-  proved require kept_writers
-
   only_own_notices =
     notices_seen.all_changes(before.notices_seen, (member_id, _, _) => member_id == tx.user_id)
   kept_notices = tx.keeps_rule("a member marks only their own notices as seen", only_own_notices)
@@ -309,6 +292,31 @@ fn keep_members_rules(before: State, after: State, edit tx: Tx) {
     note_count <= 10_000,
     message: "You have too many notes.",
   )
+}
+
+fn keep_citations_possible(before: State, after: State, edit tx: Tx) {
+  State { notes, .. } = after
+
+  citations_are_possible = notes.all_changes(before.notes, (_, _, new) => {
+    look_inside(new else return true).citations
+      .all(citation => is_in(after.library, citation.passage))
+  })
+
+  kept_citations =
+    tx.keeps_rule("a new or revised note's citations are in the tables", citations_are_possible)
+  proved require kept_citations
+
+  // Reading the note again would double the cost of a write, so this one is only proved.
+  if not tx.skips_proof {
+    proved require every id: Text {
+      if notes.row(id) is some(stored)
+          and before.notes.row(id) != stored
+          and inside(stored) is some(new) {
+        has_no_mistake(before.library, new.title else "")
+          and has_no_mistake(before.library, new.text)
+      }
+    }
+  }
 }
 
 fn keep_discussions_whole(before: State, after: State, edit tx: Tx) {
