@@ -157,7 +157,7 @@ pub fn notes_in(state: State, viewer: Viewer, works: [Text]) -> Set<Text> {
         and any work in works { found.is_in_work(work) })
   }
 
-  audiences = state.groups_of(viewer.id) + [everyone]
+  audiences = state.audiences_of(viewer.id)
   var ids = Set<Text>()
   for done, audience in audiences {
     invariant every id: Text {

@@ -1,7 +1,7 @@
 // The list behind a member's notices, where a revised note may have a later date than its `posted`.
 import ./access { Viewer, visible }
 import ./feed { is_dated_at, stamps_by }
-import ./note { everyone, inside, Note }
+import ./note { inside, Note }
 import ./paging { are_newest, ListPart, PageSize }
 import ./stamps { is_newest_first, past, Stamp }
 import ./state { State }
@@ -109,7 +109,7 @@ fn moved_ids(state: State, viewer: Viewer) -> List<Text> {
     if visible(state, viewer.id, id) is some(note) and not note.former.is_empty() { result.has(id) }
   }
 
-  audiences = state.groups_of(viewer.id) + [everyone]
+  audiences = state.audiences_of(viewer.id)
   var ids = List<Text>()
   for done, audience in audiences {
     invariant every id: Text {

@@ -61,6 +61,17 @@ pub fn State.groups_of(self, member_id: Str) -> List<Text> {
   @seats.all_with_key(it => it.member, member_id).keys().map(key => key.0)
 }
 
+// A member may see just the notes that are for one of these.
+pub fn State.audiences_of(self, member_id: Str) -> List<Text> {
+  claim every audience: Text {
+    result.has(audience) == (audience == everyone or @seats.row((audience, member_id)) is not none)
+  }
+
+  claim result.all_distinct(it => it)
+
+  Set.of(@groups_of(member_id) + [everyone]).keys()
+}
+
 pub fn State.notes_by(self, member_id: Str) -> List<Text> {
   claim every id: Text {
     result.has(id) == (@notes.row(id) is some(stored) and inside(stored)?.author == member_id)

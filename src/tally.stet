@@ -5,7 +5,7 @@
 // short one.
 import server/private_rows { Private }
 import ./access { Viewer, visible }
-import ./note { everyone, inside, Note }
+import ./note { inside, Note }
 import ./state { State }
 
 // `latest` is when the last of them was posted.
@@ -37,7 +37,7 @@ spec fn is_latest(latest: Moment?, date: fn(Text) -> Moment?) -> Bool {
 pub fn Tally.of(state: State, viewer: Viewer, id: Text) -> Tally {
   claim result.is_of(state, viewer.id, id)
 
-  audiences = Set.of(state.groups_of(viewer.id) + [everyone]).keys()
+  audiences = state.audiences_of(viewer.id)
   prove every reply: Text {
     filed_at(state, audiences, id, reply) == answered_at(state, viewer.id, id, reply)
   }

@@ -2,7 +2,7 @@ import json
 import tasks
 import server/private_rows { Private }
 import server/scenarios { TestClient, becomes_true, kill, start }
-import ./note { Note }
+import ./note { everyone }
 import ./classes { Class, answer, on, with_class }
 import ./samples
 import ./scenes { Draft, Revised, post, posted, revise, tally_in }
