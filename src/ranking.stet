@@ -29,13 +29,6 @@ pub fn ranked(found: Map<Text, (Treatment, Moment)>) -> List<Rank> {
 
   claim is_in_order(result)
 
-  // Only close treatments come before a close treatment.
-  claim every i in 0..result.size {
-    every j in 0..i {
-      if result[i].treatment is :close { result[j].treatment is :close }
-    }
-  }
-
   found
     .map((id, (treatment, posted)) => Rank { treatment, posted, id })
     .sorted_by(rank => rank.key())
@@ -44,6 +37,16 @@ pub fn ranked(found: Map<Text, (Treatment, Moment)>) -> List<Rank> {
 pub spec fn is_in_order(ranks: [Rank]) -> Bool {
   every i in 0..ranks.size {
     every j in 0..i { ranks[j].precedes(ranks[i]) }
+  }
+}
+
+// Only close treatments come before a close treatment. This would catch a slip in `precedes`.
+pub proof fn close_comes_first(ranks: [Rank]) {
+  require is_in_order(ranks)
+  claim every i in 0..ranks.size {
+    every j in 0..i {
+      if ranks[i].treatment is :close { ranks[j].treatment is :close }
+    }
   }
 }
 
