@@ -4,7 +4,7 @@ import time { Date }
 import server/private_rows { Private }
 import server/saved_state { Tx }
 import server/store
-import ./citations { has_no_mistake }
+import ./citations { Citation, has_no_mistake }
 import ./library { Library, Passage }
 import ./note { everyone, inside, Note, NoteIndexes, Stub, StubIndexes }
 
@@ -174,7 +174,7 @@ pub State is saved_state.Stored {
       groups: _,
       seats: _,
       readings: _,
-      notes: _,
+      notes,
       stubs: _,
       notices_seen: _,
     } = after
@@ -184,6 +184,20 @@ pub State is saved_state.Stored {
     keep_members_rules(before, after, edit tx)
     keep_citations_possible(before, after, edit tx)
     keep_discussions_whole(before, after, edit tx)
+
+    // Reading the note again would double the cost of a write, so this one is only proved. It stays
+    // here because the prover leaves the helpers' rules to each route only if this function has a
+    // `proved require` of its own.
+    if not tx.skips_proof {
+      proved require every id: Text {
+        if notes.row(id) is some(stored)
+            and before.notes.row(id) != stored
+            and inside(stored) is some(new) {
+          has_no_mistake(before.library, new.title else "")
+            and has_no_mistake(before.library, new.text)
+        }
+      }
+    }
   }
 }
 
@@ -309,25 +323,12 @@ fn keep_citations_possible(before: State, after: State, edit tx: Tx) {
   State { notes, .. } = after
 
   citations_are_possible = notes.all_changes(before.notes, (_, _, new) => {
-    look_inside(new else return true).citations
-      .all(citation => is_in(after.library, citation.passage))
+    are_in(after.library, look_inside(new else return true).citations)
   })
 
   kept_citations =
     tx.keeps_rule("a new or revised note's citations are in the tables", citations_are_possible)
   proved require kept_citations
-
-  // Reading the note again would double the cost of a write, so this one is only proved.
-  if not tx.skips_proof {
-    proved require every id: Text {
-      if notes.row(id) is some(stored)
-          and before.notes.row(id) != stored
-          and inside(stored) is some(new) {
-        has_no_mistake(before.library, new.title else "")
-          and has_no_mistake(before.library, new.text)
-      }
-    }
-  }
 }
 
 fn keep_discussions_whole(before: State, after: State, edit tx: Tx) {
@@ -361,11 +362,13 @@ fn has_same_place(one: Private<Note>, other: Private<Note>) -> Bool {
     and look_inside(one).reply_to == look_inside(other).reply_to
 }
 
-fn is_in(tables: Library, passage: Passage) -> Bool {
-  claim result == tables.has_passage(passage)
+fn are_in(tables: Library, cited: [Citation]) -> Bool {
+  claim result == citations.are_possible(tables, cited)
 
-  tables.works.get(passage.work)?.chapters is some(chapters)
-    and passage.range.fault(chapters) is none
+  cited.all(citation => {
+    tables.works.get(citation.passage.work)?.chapters is some(chapters)
+      and citation.passage.range.fault(chapters) is none
+  })
 }
 
 // The claim in main.stet keeps everything but the rules and `remove_note` from calling this.
