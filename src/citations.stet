@@ -32,10 +32,10 @@ pub fn scan(tables: Library, text: Str) -> Scan {
   source = Source { tables, text, tokens: layout.split(tables, text) }
   var found = Scan {}, at: Size = 0, open = Asides()
   while at < source.tokens.size {
-    stretch = source.stretch_at(at)
-    end = stretch?.end else at + 1
-    is_aside = open.read(source.tokens, at, end, is_cited: stretch is not none)
-    if stretch is some(cited) { source.record(cited, is_aside, edit found) }
+    phrase = source.phrase_at(at)
+    end = phrase?.end else at + 1
+    is_aside = open.read(source.tokens, at, end, is_cited: phrase is not none)
+    if phrase is some(cited) { source.record(cited, is_aside, edit found) }
     at = end
   }
 
@@ -56,20 +56,20 @@ pub fn scan_list(tables: Library, text: Str, commentary: Text? = none) -> Scan {
       continue
     }
 
-    stretch = source.stretch_at(at) else {
+    phrase = source.phrase_at(at) else {
       found.problems.push(source.problem(at, source.tokens.size, mistakes.not_a_list))
       break
     }
 
     count = found.citations.size
-    source.record(stretch, is_aside: false, edit found)
+    source.record(phrase, is_aside: false, edit found)
     if found.citations.get(count) is some(first)
         and tables.commentary_of(first.passage) != commentary {
       advice = mistakes.wrong_work(commentary.map(id => tables.work(id).name))
-      found.problems.push(source.problem(at, stretch.end, advice))
+      found.problems.push(source.problem(at, phrase.end, advice))
     }
 
-    at = stretch.end
+    at = phrase.end
   }
 
   if found == Scan {} {
@@ -84,21 +84,22 @@ pub fn scan_list(tables: Library, text: Str, commentary: Text? = none) -> Scan {
 type Source { tables: read Library, text: Str, tokens: List<Token>, is_list: Bool = false }
 
 // Some tokens that are read together, since they're a citation or look like one.
-data Stretch { start: Size, end: Size, content: Content }
+data Phrase { start: Size, end: Size, content: Content }
 
 type Content = ranges(CitedWork, List<Item>) | mistake(Advice) | name_alone
 
-spec fn Stretch.fits(self, tables: Library) -> Bool {
+// Whether its work's chapters are the ones in the tables.
+spec fn Phrase.fits(self, tables: Library) -> Bool {
   @content is not :ranges(work, _) or tables.table_of(work.id) == work.chapters
 }
 
 // Returns none if what begins here is only prose.
-fn Source.stretch_at(self, start: Size) -> Stretch? {
-  claim result is not some(stretch) or stretch.fits(@tables)
+fn Source.phrase_at(self, start: Size) -> Phrase? {
+  claim result is not some(phrase) or phrase.fits(@tables)
 
   mention = mentions.cited_at(@tables, @tokens, start) else {
     end = try mentions.unknown_name_at(@tokens, start)
-    return Stretch { start, end, content: :mistake(mistakes.unknown_name) }
+    return Phrase { start, end, content: :mistake(mistakes.unknown_name) }
   }
 
   point = try mention.point(@tokens)
@@ -106,17 +107,17 @@ fn Source.stretch_at(self, start: Size) -> Stretch? {
   // Pass over the whole name, or "Ibn Ezra 1089-1167" would go on to cite Ezra.
   if mention.works.size == 1 and mention.is_commentator() and point.minor is none {
     if @is_list { return none }
-    return Stretch { start, end: mention.name_end(@tokens, start), content: :name_alone }
+    return Phrase { start, end: mention.name_end(@tokens, start), content: :name_alone }
   }
 
   if not mention.is_citation(@tokens, start, point) { return none }
 
   [(id, work)] = mention.works else {
     advice = mistakes.ambiguous_name(mention.works.map(((_, choice)) => choice.name))
-    return Stretch { start, end: point.next, content: :mistake(advice) }
+    return Phrase { start, end: point.next, content: :mistake(advice) }
   }
 
-  chapters = work.chapters else return Stretch {
+  chapters = work.chapters else return Phrase {
     start,
     end: point.next,
     content: :mistake(mistakes.names_no_book(work.name)),
@@ -125,16 +126,16 @@ fn Source.stretch_at(self, start: Size) -> Stretch? {
   cited = CitedWork { id, name: work.name, chapters, commentator: mention.commentator }
   reader = ranges.Reader { tables: @tables, tokens: @tokens, work: cited, is_list: @is_list }
   items = reader.items(start, point)
-  Stretch { start, end: items[items.size - 1].end, content: :ranges(cited, items) }
+  Phrase { start, end: items[items.size - 1].end, content: :ranges(cited, items) }
 }
 
-fn Source.record(self, stretch: Stretch, is_aside: Bool, edit found: Scan) {
-  proved require stretch.fits(@tables)
+fn Source.record(self, phrase: Phrase, is_aside: Bool, edit found: Scan) {
+  proved require phrase.fits(@tables)
   claim if are_possible(@tables, old found.citations) { are_possible(@tables, found.citations) }
 
-  match stretch.content {
+  match phrase.content {
     :ranges(work, items) => for item in items { @record_item(item, work, is_aside, edit found) }
-    :mistake(advice) => found.problems.push(@problem(stretch.start, stretch.end, advice))
+    :mistake(advice) => found.problems.push(@problem(phrase.start, phrase.end, advice))
     :name_alone => {}
   }
 }

@@ -69,8 +69,9 @@ fn bullet_size(line: [Token]) -> Size {
   if is_numbered and (mark.key == ")" or (mark.key == "." and not is_verse)) { 2 } else { 0 }
 }
 
-// Marks each number that could carry on a citation, but begins a work's name, as in "Gen 1:1, 2
-// Kings". One after a dash is left alone, since "1 Sam 3:1-2 Samuel is a boy" ends at verse 2.
+// Marks each number that could carry on a citation, but begins a work's name, as the 2 of
+// "Gen 1:1, 2 Kings" does. One after a dash is left alone, since "1 Sam 3:1-2 Samuel is a boy" ends
+// at verse 2.
 fn mark_numbers_in_names(tables: Library, edit all: List<Token>) {
   for at in 1..all.size - 1 {
     // A name has a word in it, and no mark after a number. That saves looking most numbers up.

@@ -76,6 +76,7 @@ pub fn far_end_at(all: [Token], at: Int, verse: Int?, in_words: Bool) -> Point? 
   continuation_at(all, at, verse, in_words)
 }
 
+// A number that begins a name gets here only as another name's own, by `Mention.point`.
 fn read_point(all: [Token], at: Int, minor_at: Int?) -> Point? {
   first = try all.get(at)
   if first.kind is not :number | :number_in_name { return none }
