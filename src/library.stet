@@ -76,6 +76,15 @@ pub fn Library.may_open_a_name(self, word: Str) -> Bool {
   @works.count_by(it => it.opening, names.opening(word)) > 0
 }
 
+// The same for a commentary that has no chapters of its own. It also rules out most books' names.
+pub fn Library.may_open_a_commentator(self, word: Str) -> Bool {
+  for row in @works.all_with_key(it => it.opening, names.opening(word)) {
+    if row.value().chapters is none { return true }
+  }
+
+  false
+}
+
 pub spec fn Library.has_works(self, works: [(Text, Work)]) -> Bool {
   every (id, work) in works { @works.row(id) == work }
 }

@@ -34,6 +34,7 @@ pub fn Mention.is_commentator(self) -> Bool { @works.all(((_, work)) => work.cha
 pub fn cited_at(tables: Library, all: [Token], start: Size) -> Mention? {
   claim result is not some(mention) or tables.has_works(mention.works)
 
+  if not may_begin_name(tables, all, start) { return none }
   direct = longest_at(tables, all, start, before_number: true)
   if direct is some(mention) and not mention.is_commentator() { return direct }
   book_after_commentator(tables, all, start) else direct
@@ -41,6 +42,7 @@ pub fn cited_at(tables: Library, all: [Token], start: Size) -> Mention? {
 
 // If the commentator's name fits several, the mention's `works` are those.
 fn book_after_commentator(tables: Library, all: [Token], start: Size) -> Mention? {
+  if not tables.may_open_a_commentator(all[start].key) { return none }
   first = try longest_at(tables, all, start, before_number: false)
   if not first.is_commentator() or first.ends_sentence() { return none }
   has_preposition = (try all.get(first.next)).is_one_of(["on", "to", "al", "על"])
@@ -51,6 +53,7 @@ fn book_after_commentator(tables: Library, all: [Token], start: Size) -> Mention
   if not may_be_short and not first.is_listed_name() { return none }
 
   book_at = if has_preposition { first.next + 1 } else { first.next }
+  if not may_begin_name(tables, all, book_at) { return none }
   book = try longest_at(tables, all, book_at, before_number: true)
   if book.works.any(((_, work)) => work.is_commentary) { return none }
   [(commentator, _)] = first.works else return Mention { ..book, works: first.works }
@@ -59,7 +62,13 @@ fn book_after_commentator(tables: Library, all: [Token], start: Size) -> Mention
 
 // Whether a work's name begins here, with or without numbers after it.
 pub fn begins_name(tables: Library, all: [Token], start: Size) -> Bool {
-  longest_at(tables, all, start, before_number: false) is not none
+  may_begin_name(tables, all, start)
+    and longest_at(tables, all, start, before_number: false) is not none
+}
+
+// `longest_at` is slow, so ask this first.
+fn may_begin_name(tables: Library, all: [Token], start: Size) -> Bool {
+  all.get(start) is some(token) and tables.may_open_a_name(token.key)
 }
 
 // Returns the longest name that begins here. If it's a work of one chapter, its number may have a
@@ -67,7 +76,6 @@ pub fn begins_name(tables: Library, all: [Token], start: Size) -> Bool {
 fn longest_at(tables: Library, all: [Token], start: Size, before_number: Bool) -> Mention? {
   claim result is not some(mention) or tables.has_works(mention.works)
 
-  if not tables.may_open_a_name((try all.get(start)).key) { return none }
   for next in reverse start + 1..min(start + names.max_tokens, all.size) + 1 {
     lacks_number = before_number and not has_own_number(all, next)
     if lacks_number and numbers.verse_at(all, next) is none { continue }
